@@ -1,0 +1,86 @@
+// What one region's addresses, one from each launch, say about how it moves.
+
+// With fewer launches than this, chance explains too much for any verdict.
+pub const launches_to_judge = 8
+
+// Fewer launches than this at one address are always taken for coincidence.
+const suspicious_repeats = 4
+
+pub type Addresses = List<u64> where it.size > 0
+
+// A region that `repeats` does move, but returns to one address more often than chance explains.
+pub type Verdict = too_few | fixed | repeats | moves
+
+pub fn judge(addresses: Addresses) -> Verdict {
+  claim (result == :too_few) == (addresses.size < 8)
+  claim (result == :fixed)
+    == (addresses.size >= 8 and every address in addresses { address == addresses[0] })
+
+  if addresses.size < launches_to_judge { return :too_few }
+  if addresses.all(address => address == addresses[0]) { return :fixed }
+  if repeats_beyond_chance(addresses) { :repeats } else { :moves }
+}
+
+fn repeats_beyond_chance(addresses: Addresses) -> Bool {
+  repeats = most_at_one_address(addresses)
+  if repeats < suspicious_repeats { return false }
+
+  // With 16 n² places for n launches, four meet by chance in less than one sample in a million.
+  has_ample_room = moving_bits(addresses).count_ones() >= 2 * u64(addresses.size).bit_width() + 4
+  has_ample_room or repeats * 4 >= addresses.size
+}
+
+pub fn most_at_one_address(addresses: [u64]) -> Int {
+  var counts = Map<u64, Int>()
+  for address in addresses { counts.increment(address) }
+  counts.values().max() else 0
+}
+
+pub fn distinct_count(addresses: [u64]) -> Int { Set.of(addresses).size }
+
+pub fn has_bit(word: u64, bit: Int) -> Bool {
+  require 0 <= bit < 64
+
+  ((word >> bit) & 1) == 1
+}
+
+// The bits that were seen both as 0 and as 1.
+pub fn varying_bits(addresses: Addresses) -> u64 {
+  claim every bit in 0..64 {
+    has_bit(result, bit)
+      == any address in addresses { has_bit(address, bit) != has_bit(addresses[0], bit) }
+  }
+
+  var varying: u64 = 0
+  for address in addresses { varying |= address ^ addresses[0] }
+  varying
+}
+
+// The distance from the lowest address to the highest.
+pub fn spread(addresses: Addresses) -> u64 {
+  highest = addresses.max() else panic("there is an address")
+  lowest = addresses.min() else panic("there is an address")
+  highest - lowest
+}
+
+// The varying bits, without those that only a carry flips. Between 0x7fff and 0x8000 sixteen bits
+// vary, though the region has moved by one byte.
+pub fn moving_bits(addresses: Addresses) -> u64 {
+  varying_bits(addresses) & bits_below(spread(addresses).bit_width())
+}
+
+pub fn bits_below(bit: Int) -> u64 {
+  require 0 <= bit <= 64
+
+  if bit == 64 { u64.max_value() } else { (u64(1) << bit) - 1 }
+}
+
+// How many bits' worth of places the region was seen at. The varying bits would overstate that:
+// two addresses can differ in forty bits, and still show only one bit of choice.
+pub fn shown_bits(addresses: Addresses) -> Int {
+  claim 0 <= result < 64
+  claim u64(1) << result <= Set.of(addresses).size
+  claim u64(1) << result <= addresses.size
+
+  u64(distinct_count(addresses)).bit_width() - 1
+}
