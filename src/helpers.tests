@@ -1,5 +1,7 @@
 // Made-up launches, for the tests of several modules.
 import random
+import ./maps { Mapping, Permissions }
+import ./sample { Launch, Process }
 
 pub const page: u64 = 0x1000
 
@@ -13,4 +15,46 @@ pub fn random_addresses(
 ) -> List<u64> {
   var rng = random.new(seed)
   List.filled_by(count, _ => base + u64(rng.below(1 << bits)) * step)
+}
+
+pub fn mapping(
+  name: Str,
+  start: u64,
+  permissions: Permissions = "r-xp",
+  pages: u64 = 1,
+) -> Mapping {
+  Mapping { start, end: start + pages * page, permissions, name }
+}
+
+// The four places that Linux chooses when it executes a program.
+pub data Bases { executable: u64, heap: u64, libraries: u64, stack: u64 }
+
+pub fn random_bases(seed: Int) -> Bases {
+  var rng = random.new(seed)
+  executable = 0x5555_5555_4000 + u64(rng.below(1 << 28)) * page
+  Bases {
+    executable,
+    heap: executable + u64(16 + rng.below(1 << 18)) * page,
+    libraries: 0x7eff_0000_0000 + u64(rng.below(1 << 28)) * page,
+    stack: 0x7ffb_ffff_f000 + u64(rng.below(1 << 22)) * page,
+  }
+}
+
+pub fn process_at(bases: Bases, path: Str = "/opt/1.0/server") -> Process {
+  Process {
+    code_start: bases.executable,
+    stack_start: bases.stack - 64,
+    mappings: [
+      mapping(path, bases.executable),
+      mapping("[heap]", bases.heap, "rw-p"),
+      mapping("/lib/libc.so.6", bases.libraries),
+      mapping("/lib/libssl.so.3", bases.libraries + 16 * page),
+      mapping("[stack]", bases.stack - page, "rw-p"),
+    ],
+  }
+}
+
+// Launches of a well-randomized server with one process.
+pub fn healthy_launches(count: Int, seed: Int = 0) -> List<Launch> {
+  List.filled_by(count, at => Launch { processes: [process_at(random_bases(seed * 10_000 + at))] })
 }

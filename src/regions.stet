@@ -31,6 +31,11 @@ pub fn executable_path(mappings: [Mapping], code_start: u64) -> Text? {
   mappings.last_where(mapping => is_file(mapping) and mapping.start <= code_start)?.name
 }
 
+pub fn file_name(path: Str) -> Text {
+  (folder, name) = path.cut_last('/')
+  name else folder
+}
+
 // These are at the same address in every process of a machine, and no build can change that.
 fn is_kernel_page(mapping: Mapping) -> Bool { mapping.name is "[vsyscall]" | "[vectors]" }
 
