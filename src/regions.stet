@@ -8,6 +8,18 @@ pub type Identity =
   | file(path: Text, offset: u64)
   | labeled(Text)  // by the kernel, such as "[heap]"
   | anonymous(permissions: Permissions, size: u64)
+  | pinned(owner: Text, address: u64)  // It's only known by being here in every launch.
+
+// What the memory belongs to, which several regions may have in common.
+pub fn Identity.owner(self) -> Text {
+  match self {
+    :executable => "executable"
+    :file(path, _) => path
+    :labeled(label) => label
+    :anonymous(_, _) => "anonymous memory"
+    :pinned(owner, _) => owner
+  }
+}
 
 pub data Region { identity: Identity, address: u64, page_bits: PageBits, has_code: Bool }
 

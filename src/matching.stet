@@ -1,0 +1,120 @@
+// Finds the regions that correspond across the observations of one program. A match is confident
+// only if each observation has exactly one candidate, so nothing is ever picked from several.
+import ./maps { PageBits }
+import ./movement { Addresses }
+import ./programs { Observation }
+import ./regions { Identity, Region }
+
+// `addresses` has one address from each observation, in order.
+pub data Matched { identity: Identity, addresses: Addresses, page_bits: PageBits }
+
+// - `seen_in`: how many observations have it.
+// - `most_copies`: the most addresses that it has in one of those.
+// - `only_address`: its address, if that was the same in several observations and never another.
+pub data Unmatched {
+  identity: Identity,
+  seen_in: Int,
+  most_copies: Int,
+  has_code: Bool,
+  only_address: u64?,
+}
+
+pub data Matching { matched: List<Matched>, unmatched: List<Unmatched> }
+
+// One observation's regions, by what they might be.
+type Candidates = Map<Identity, List<Region>>
+
+pub fn match_regions(observations: [Observation]) -> Matching {
+  // A matched region has one address for each observation, and no more.
+  claim every region in result.matched { region.addresses.size == observations.size }
+
+  candidates = pin_stationary_regions(observations).map(found => by_identity(found))
+  var identities = Set<Identity>()
+  for by_name in candidates { identities.extend(by_name.keys()) }
+
+  var matched = List<Matched>(), unmatched = List<Unmatched>()
+  for identity in identities {
+    if confident_addresses(candidates, identity) is some(addresses) {
+      matched.push(Matched { identity, addresses, page_bits: largest_page(candidates, identity) })
+    } else {
+      unmatched.push(describe_unmatched(candidates, identity))
+    }
+  }
+
+  Matching { matched, unmatched }
+}
+
+fn by_identity(found: [Region]) -> Candidates { found.group_by(region => region.identity) }
+
+// A region that never moves mustn't escape notice because its size varies or it has a twin. So one
+// that has no name to itself is known by its address, if that's the same in every observation.
+fn pin_stationary_regions(observations: [Observation]) -> List<List<Region>> {
+  claim result.size == observations.size
+
+  var sightings = Map<Identity, Int>(), has_twins = Set<Identity>()
+  for observation in observations {
+    for place in Set.of(observation.regions.map(region => pinned(region))) {
+      sightings.increment(place)
+    }
+
+    for identity, twins in by_identity(observation.regions) {
+      if sole_address(twins) is none { has_twins.add(identity) }
+    }
+  }
+
+  observations.map(observation => observation.regions.map(region => {
+    is_nameless = region.identity is :anonymous(_, _) or has_twins.has(region.identity)
+    is_stationary = observations.size > 1 and sightings.get(pinned(region)) == observations.size
+    if is_nameless and is_stationary {
+      Region { ..region, identity: pinned(region) }
+    } else {
+      region
+    }
+  }))
+}
+
+fn pinned(region: Region) -> Identity { :pinned(region.identity.owner(), region.address) }
+
+// There is a candidate, and all of them are at this address.
+spec fn only_at(candidates: Candidates, identity: Identity, address: u64) -> Bool {
+  found = candidates.get(identity) else return false
+  found.size > 0 and every region in found { region.address == address }
+}
+
+fn confident_addresses(candidates: [Candidates], identity: Identity) -> Addresses? {
+  claim if result is some(addresses) {
+    addresses.size == candidates.size
+      and every at in 0..candidates.size { only_at(candidates[at], identity, addresses[at]) }
+  }
+
+  var addresses = List<u64>()
+  for by_name in candidates { addresses.push(try sole_address(try by_name.get(identity))) }
+  Addresses.of(addresses)
+}
+
+fn sole_address(found: [Region]) -> u64? {
+  address = (try found.first()).address
+  if found.all(region => region.address == address) { address } else { none }
+}
+
+fn all_sightings(candidates: [Candidates], identity: Identity) -> List<List<Region>> {
+  candidates.filter_map(by_name => copy by_name.get(identity))
+}
+
+fn largest_page(candidates: [Candidates], identity: Identity) -> PageBits {
+  sizes = all_sightings(candidates, identity).flat_map(found => found.map(each => each.page_bits))
+  sizes.max() else panic("a matched region was seen")
+}
+
+fn describe_unmatched(candidates: [Candidates], identity: Identity) -> Unmatched {
+  sightings = all_sightings(candidates, identity)
+  all = sightings.flat_map(found => found)
+  copies = sightings.map(found => movement.distinct_count(found.map(region => region.address)))
+  Unmatched {
+    identity,
+    seen_in: sightings.size,
+    most_copies: copies.max() else panic("an unmatched region was seen"),
+    has_code: all.any(region => region.has_code),
+    only_address: if sightings.size > 1 { sole_address(all) } else { none },
+  }
+}

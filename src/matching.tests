@@ -1,0 +1,78 @@
+const library: Identity = :file("/lib/a.so", 0)
+const buffer: Identity = :anonymous("rw-p", 0x1000)
+const large_buffer: Identity = :anonymous("rw-p", 0x8000)
+
+fn match_places(launches: [List<(Identity, u64)>]) -> Matching {
+  match_regions(launches.map(places => Observation {
+    process_count: 1,
+    regions: places.map(((identity, address)) => {
+      Region { identity, address, page_bits: 12, has_code: identity == library }
+    }),
+  }))
+}
+
+fn Matching.places(self) -> List<(Identity, List<u64>)> {
+  @matched.map(region => (region.identity, copy region.addresses[..]))
+}
+
+test "regions are matched by what they are, and not by their order" {
+  matching = match_places([[(library, 1), (buffer, 2)], [(buffer, 3), (library, 4)]])
+  expect matching.places() == [(library, [1, 4]), (buffer, [2, 3])]
+  expect matching.unmatched == []
+}
+
+test "twins aren't guessed at" {
+  matching = match_places([[(buffer, 1), (buffer, 2)], [(buffer, 3)]])
+  expect matching.matched == []
+  expect matching.unmatched == [
+    Unmatched { identity: buffer, seen_in: 2, most_copies: 2, has_code: false, only_address: none },
+  ]
+}
+
+test "a region that some launches lack is listed, with its address if that never changes" {
+  expect match_places([[(library, 7)], [], [(library, 7)]]).unmatched == [
+    Unmatched { identity: library, seen_in: 2, most_copies: 1, has_code: true, only_address: 7 },
+  ]
+}
+
+test "a stationary region is found though its size changes" {
+  matching = match_places([[(buffer, 7)], [(large_buffer, 7)]])
+  expect matching.places() == [(:pinned("anonymous memory", 7), [7, 7])]
+}
+
+test "a stationary region is found though it has a twin that moves" {
+  matching = match_places([[(library, 1), (library, 7)], [(library, 7), (library, 9)]])
+  expect matching.places() == [(library, [1, 9]), (:pinned("/lib/a.so", 7), [7, 7])]
+}
+
+// Few kinds and few addresses, so that they often coincide.
+type Kind = code | small | large
+type Place = u8 where it < 3
+
+table identity_of(kind: Kind) -> Identity {
+  :code  => library
+  :small => buffer
+  :large => large_buffer
+}
+
+test "every region is matched at its own address, or else listed" (
+  drawn: List<List<(Kind, Place)>>,
+) {
+  launches = drawn.map(places => places.map(((kind, at)) => (identity_of(kind), u64(at))))
+  matching = match_places(launches)
+  for at, places in launches {
+    for (identity, address) in places {
+      is_matched = matching.matched.any(region => {
+        region.identity.owner() == identity.owner() and region.addresses[at] == address
+      })
+
+      expect is_matched or matching.unmatched.any(region => region.identity == identity)
+    }
+
+    for region in matching.matched {
+      expect places.any(((identity, address)) => {
+        identity.owner() == region.identity.owner() and address == region.addresses[at]
+      })
+    }
+  }
+}
