@@ -3,12 +3,17 @@
 // layout are one observation.
 import ./regions { Region }
 import ./sample { Launch, Process }
+import ./writable { WritableCode }
 
 // `copy_number` tells apart the times that one launch executed the same file, in order, from 1.
 pub data Role { file_name: Text, copy_number: Int }
 
 // One program in one launch. A region that several of its processes share is listed once.
-pub data Observation { process_count: Int, regions: List<Region> }
+pub data Observation {
+  process_count: Int,
+  regions: List<Region>,
+  writable_code: List<WritableCode> = [],
+}
 
 pub data Program { role: Role, observations: List<Observation> }
 
@@ -59,5 +64,9 @@ fn observe_family(family: [Process]) -> Observation {
     found.extend(regions.find(process.mappings, process.code_start))
   }
 
-  Observation { process_count: family.size, regions: found.keys() }
+  Observation {
+    process_count: family.size,
+    regions: found.keys(),
+    writable_code: Set.of(family.flat_map(process => writable.find(process))).keys(),
+  }
 }

@@ -39,3 +39,11 @@ test "each program that a launch executes is observed by itself" {
 test "separate launches count separately, even with the same layout" {
   expect find(List.filled(3, healthy_launches(1)[0]))[0].observations.size == 3
 }
+
+test "writable code in one worker is enough" {
+  parent = process_at(random_bases(1))
+  var worker = copy parent
+  worker.mappings.push(mapping("", 0x7fff_ffff_0000, "rwxp"))
+  expect find([Launch { processes: [parent, parent, worker] }])[0].observations[0].writable_code
+    == [WritableCode { owner: "anonymous memory", route: :direct }]
+}

@@ -89,20 +89,18 @@ fn is_zeroed_data(run: Run, next: Mapping) -> Bool {
     and next.permissions == last.permissions
 }
 
+// The identity of a region that begins with this mapping.
+pub fn identity_of(first: Mapping, is_executable: Bool) -> Identity {
+  if is_executable { return :executable }
+  if is_file(first) { return :file(first.name, first.offset) }
+  if first.name != "" { return :labeled(first.name) }
+  :anonymous(first.permissions, first.end - first.start)
+}
+
 fn region_of(run: Run, is_executable: Bool) -> Region {
   first = run[0]
-  identity: Identity = if is_executable {
-    :executable
-  } else if is_file(first) {
-    :file(first.name, first.offset)
-  } else if first.name != "" {
-    :labeled(first.name)
-  } else {
-    :anonymous(first.permissions, first.end - first.start)
-  }
-
   Region {
-    identity,
+    identity: identity_of(first, is_executable),
     // A stack grows down, so its start says how much was used, and its end where it was put.
     address: if first.name == "[stack]" { run[run.size - 1].end } else { first.start },
     page_bits: first.page_bits,
