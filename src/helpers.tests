@@ -58,3 +58,16 @@ pub fn process_at(bases: Bases, path: Str = "/opt/1.0/server") -> Process {
 pub fn healthy_launches(count: Int, seed: Int = 0) -> List<Launch> {
   List.filled_by(count, at => Launch { processes: [process_at(random_bases(seed * 10_000 + at))] })
 }
+
+// The same launches, after `change` has had each one's number and process.
+pub fn changed(take launches: List<Launch>, change: fn(Int, edit Process)) -> List<Launch> {
+  for at in 0..launches.size { change(at, edit launches[at].processes[0]) }
+  launches
+}
+
+// Moves one of `process_at`'s mappings.
+pub fn move_mapping(edit process: Process, index: Int, start: u64) {
+  before = process.mappings[index]
+  process.mappings[index] = Mapping { ..before, start, end: start + page }
+  if index == 0 { process.code_start = start }
+}

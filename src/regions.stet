@@ -21,6 +21,16 @@ pub fn Identity.owner(self) -> Text {
   }
 }
 
+pub fn Identity.title(self) -> Text {
+  match self {
+    :executable | :labeled(_) | :file(_, 0) => @owner()
+    :file(path, offset) => "{path} from offset 0x{offset.hex(1)}"
+    :anonymous(permissions, size) =>
+      "{@owner()}, {permissions}, {Int(size / 1024).with_commas()} KiB"
+    :pinned(owner, address) => "{owner} at 0x{address.hex(1)}"
+  }
+}
+
 pub data Region { identity: Identity, address: u64, page_bits: PageBits, has_code: Bool }
 
 // The mappings of one region, in order.

@@ -1,0 +1,104 @@
+// Decides what is wrong with each program, and what the launches leave in doubt.
+import ./matching { Matched, Unmatched }
+import ./movement { launches_to_judge }
+import ./programs { Program, Role }
+import ./regions { Identity }
+import ./sample { Launch }
+import ./writable { WritableCode }
+
+pub type Analysis {
+  pub readonly role: Role,
+  pub readonly observation_count: Int,
+  pub readonly process_count: Int,  // in all observations together
+  pub readonly matched: List<Matched>,
+  pub readonly unmatched: List<Unmatched>,
+  pub readonly writable_code: List<WritableCode>,
+}
+  claim every region in @matched { region.addresses.size == @observation_count }
+
+pub type Fault = fixed(Identity) | repeats(Identity) | writable(WritableCode)
+
+// A reason why finding no fault isn't enough to pass.
+pub type Doubt = too_few_launches | unmatched_code(Identity) | may_be_fixed(Identity)
+
+pub table Outcome | exit_code: u8 {
+  passed          | 0
+  failed          | 1
+  inconclusive    | 3
+}
+
+pub fn analyze(launches: [Launch]) -> List<Analysis> {
+  // However many workers there are, a region is measured at most once for each launch.
+  claim every program in result {
+    every region in program.matched { region.addresses.size <= launches.size }
+  }
+
+  programs.find(launches).map(program => analyze_program(program))
+}
+
+fn analyze_program(program: Program) -> Analysis {
+  claim result.observation_count == program.observations.size
+
+  found = matching.match_regions(program.observations)
+  Analysis {
+    role: program.role,
+    observation_count: program.observations.size,
+    process_count: program.observations.sum(observation => observation.process_count),
+    matched: found.matched,
+    unmatched: found.unmatched,
+    writable_code: Set.of(program.observations.flat_map(each => each.writable_code)).keys(),
+  }
+}
+
+pub fn Analysis.faults(self) -> List<Fault> {
+  claim every region in @matched {
+    if is_seen_to_be_fixed(region.addresses) { result.has(:fixed(region.identity)) }
+  }
+
+  claim every code in @writable_code { result.has(:writable(code)) }
+
+  @matched.filter_map(region => placement_fault(region))
+    + @writable_code.map(code => Fault.writable(code))
+}
+
+pub spec fn is_seen_to_be_fixed(addresses: [u64]) -> Bool {
+  addresses.size >= 8 and every address in addresses { address == addresses[0] }
+}
+
+pub fn placement_fault(region: Matched) -> Fault? {
+  match movement.judge(region.addresses) {
+    :fixed => :fixed(region.identity)
+    :repeats => :repeats(region.identity)
+    :moves | :too_few => none
+  }
+}
+
+pub fn Analysis.doubts(self) -> List<Doubt> {
+  if @observation_count < launches_to_judge { return [:too_few_launches] }
+  @unmatched.filter_map(region => doubt_about(region))
+}
+
+// Thread stacks and allocators' arenas can seldom be matched, so they alone don't stop a pass.
+fn doubt_about(region: Unmatched) -> Doubt? {
+  if region.only_address is not none { return :may_be_fixed(region.identity) }
+  if region.has_code and region.identity is not :anonymous(_, _) {
+    return :unmatched_code(region.identity)
+  }
+
+  none
+}
+
+pub fn outcome(analyses: [Analysis]) -> Outcome {
+  // Nothing passes on a small sample, with writable code, or with a region that never moved.
+  claim if result == :passed {
+    every program in analyses {
+      program.observation_count >= 8
+        and program.writable_code.size == 0
+        and every region in program.matched { not is_seen_to_be_fixed(region.addresses) }
+    }
+  }
+
+  if analyses.any(program => not program.faults().is_empty()) { return :failed }
+  if analyses.any(program => not program.doubts().is_empty()) { return :inconclusive }
+  :passed
+}

@@ -1,0 +1,56 @@
+import ./helpers { changed, healthy_launches, mapping, move_mapping, page }
+
+test "a well-randomized program passes, though its low bits never vary" {
+  expect outcome(analyze(healthy_launches(each(8, 64), each(0..10)))) == :passed
+}
+
+test "seven launches are too few, with any number of workers" {
+  launches = healthy_launches(7).map(launch => {
+    Launch { processes: List.filled(each(1, 50), launch.processes[0]) }
+  })
+
+  expect analyze(launches)[0].doubts() == [:too_few_launches]
+  expect outcome(analyze(launches)) == :inconclusive
+}
+
+test "a fixed executable fails" {
+  found = analyze(changed(healthy_launches(8), (_, edit process) => {
+    move_mapping(edit process, 0, 0x40_0000)
+  }))
+
+  expect found[0].faults() == [:fixed(:executable)]
+  expect outcome(found) == :failed
+}
+
+test "a stack that's fixed in every other launch fails" {
+  found = analyze(changed(healthy_launches(16), (at, edit process) => {
+    if at % 2 == 0 { move_mapping(edit process, 4, 0x7fff_ffff_e000) }
+  }))
+
+  expect found[0].faults() == [:repeats(:labeled("[stack]"))]
+}
+
+test "writable code in one launch fails, even in a small sample" {
+  found = analyze(changed(healthy_launches(2), (at, edit process) => {
+    if at == 1 { process.mappings.push(mapping("", page, "rwxp")) }
+  }))
+
+  expect outcome(found) == :failed
+}
+
+test "what can't be matched stops a pass if it's a library, or may be fixed" {
+  (name, permissions, step, expected) = each(
+    ("", "rw-p", page, Outcome.passed),
+    ("", "rw-p", u64(0), Outcome.inconclusive),
+    ("/lib/plugin.so", "r-xp", page, Outcome.inconclusive),
+  )
+
+  found = analyze(changed(healthy_launches(8), (at, edit process) => {
+    if at > 0 {
+      process.mappings.push(mapping(name, 0x7fff_ffff_0000 + u64(at) * step, permissions))
+    }
+  }))
+
+  expect found[0].unmatched.size == 1
+  expect outcome(found) == expected
+}
