@@ -1,0 +1,55 @@
+// A program to measure. Its one argument chooses what it does before it goes to sleep.
+#define _GNU_SOURCE
+#include <fcntl.h>
+#include <pthread.h>
+#include <signal.h>
+#include <stdio.h>
+#include <stdlib.h>
+#include <string.h>
+#include <sys/mman.h>
+#include <unistd.h>
+
+enum { PAGE = 4096, ANONYMOUS = MAP_PRIVATE | MAP_ANONYMOUS };
+
+// Adds this process to the file "pids", so that a test can check that it was stopped.
+static void *sleep_forever(void *unused) {
+  dprintf(open("pids", O_WRONLY | O_CREAT | O_APPEND, 0644), "%d\n", getpid());
+  for (;;) pause();
+  return unused;
+}
+
+static void map(void *address, size_t size, int protection, int flags, int file) {
+  if (mmap(address, size, protection, flags, file, 0) == MAP_FAILED) exit(90);
+}
+
+int main(int count, char **arguments) {
+  const char *mode = count > 1 ? arguments[1] : "";
+  if (!strcmp(mode, "workers")) {
+    for (int worker = 0; worker < 4 && fork(); worker++) {}
+  } else if (!strcmp(mode, "daemon")) {
+    if (fork()) return 0;
+    setsid();
+  } else if (!strcmp(mode, "fails-after-fork")) {
+    if (fork()) return 7;
+  } else if (!strcmp(mode, "first-thread-exits")) {
+    pthread_t thread;
+    pthread_create(&thread, NULL, sleep_forever, NULL);
+    pthread_exit(NULL);
+  } else if (!strcmp(mode, "ignores-term")) {
+    signal(SIGTERM, SIG_IGN);
+    fork();
+  } else if (!strcmp(mode, "restless")) {
+    for (;;) map(NULL, PAGE, PROT_READ, ANONYMOUS, -1), usleep(1000);
+  } else if (!strcmp(mode, "fixed")) {
+    map((void *)0x200000000, PAGE, PROT_READ | PROT_WRITE, ANONYMOUS | MAP_FIXED, -1);
+  } else if (!strcmp(mode, "writable-in-worker")) {
+    if (!fork()) map(NULL, PAGE, PROT_READ | PROT_WRITE | PROT_EXEC, ANONYMOUS, -1);
+  } else if (!strcmp(mode, "mapped-twice")) {
+    int file = memfd_create("jit", 0);
+    if (ftruncate(file, PAGE)) return 91;
+    map(NULL, PAGE, PROT_READ | PROT_WRITE, MAP_SHARED, file);
+    map(NULL, PAGE, PROT_READ | PROT_EXEC, MAP_SHARED, file);
+  }
+
+  sleep_forever(NULL);
+}
