@@ -2,6 +2,7 @@ import cli
 import io
 import ./analysis
 import ./launcher
+import ./report
 import ./sample { Launch }
 
 // Checks that a program's memory layout really moves from one launch to the next.
@@ -43,8 +44,12 @@ fn measure(options: Measure) -> u8 {
     launches.push(launch)
   }
 
-  outcome = analysis.outcome(analysis.analyze(launches))
-  Console.print(outcome.name)
+  analyses = analysis.analyze(launches)
+  outcome = analysis.outcome(analyses)
+  io.write_stdout(report.describe(analyses) + report.conclusion(outcome)) catch e {
+    return io.report(error_code, "layout-moves: the report is incomplete: {e}")
+  }
+
   outcome.exit_code
 }
 

@@ -1,0 +1,140 @@
+// Words the findings. A path comes from the measured program, so it's made safe for a terminal.
+import printf
+import unicode
+import ./analysis { Analysis, Doubt, Fault, Outcome }
+import ./groups
+import ./matching { Matched, Unmatched }
+import ./movement { launches_to_judge }
+
+const legend = """
+  VARYING BITS were seen as both 0 and 1. Those below the page size never vary, which is no fault.
+  SHOWN is how many bits' worth of places were seen. There may be more, which takes more launches to
+  show, and no number of launches shows that they can't be predicted.
+  Regions in one GROUP keep a constant distance, so the address of one gives away the others.
+
+  """
+
+pub fn describe(analyses: [Analysis]) -> Text {
+  analyses.map(program => describe_program(program)).join("") + legend
+}
+
+pub fn conclusion(outcome: Outcome) -> Text {
+  match outcome {
+    :passed => "\nPASSED: every matched region moves, and no code is writable.\n"
+    :failed => "\nFAILED: see the faults above.\n"
+    :inconclusive => "\nINCONCLUSIVE: no fault was found, but see the doubts above.\n"
+  }
+}
+
+fn describe_program(program: Analysis) -> Text {
+  printf.replace_control_chars(heading(program))
+    + "\n\n"
+    + region_table(program.matched)
+    + section("Not matched, and so not measured", unmatched_lines(program))
+    + section("Faults", program.faults().map(fault => describe_fault(fault)))
+    + section("Doubts", program.doubts().map(doubt => describe_doubt(doubt)))
+    + "\n"
+}
+
+fn heading(program: Analysis) -> Text {
+  observations = program.observation_count.with_noun("observation", "observations")
+  workers = program.process_count - program.observation_count
+  if workers == 0 { return "{program.role.title()}: {observations}" }
+  counted = workers.with_noun("worker", "workers")
+  "{program.role.title()}: {observations}, not counting {counted} with an inherited layout"
+}
+
+// A title and its indented lines, or nothing if there are no lines.
+fn section(title: Str, lines: [Text]) -> Text {
+  if lines.is_empty() { return "" }
+  "\n{title}:\n" + lines.map(line => "  {printf.replace_control_chars(line)}\n").join("")
+}
+
+fn region_table(matched: [Matched]) -> Text {
+  var rows: List<List<Text>> = [["GROUP", "VERDICT", "PLACES", "SHOWN", "VARYING BITS", "REGION"]]
+
+  // Regions that stay put keep their distance too, and in a small sample any might.
+  for region in matched.filter(region => not is_seen_to_move(region)) {
+    rows.push(row("-", region))
+  }
+
+  for at, group in groups.moving_together(matched.filter(region => is_seen_to_move(region))) {
+    for region in group { rows.push(row("{at + 1}", region)) }
+  }
+
+  unicode.format_table(rows, [])
+}
+
+fn is_seen_to_move(region: Matched) -> Bool {
+  movement.judge(region.addresses) is :moves | :repeats
+}
+
+fn row(group: Str, region: Matched) -> List<Text> {
+  verdict = match movement.judge(region.addresses) {
+    :too_few => "too few"
+    :fixed => "FIXED"
+    :repeats => "REPEATS"
+    :moves => "moves"
+  }
+
+  [
+    group,
+    verdict,
+    "{movement.distinct_count(region.addresses)}",
+    movement.shown_bits(region.addresses).with_noun("bit", "bits"),
+    bit_ranges(movement.varying_bits(region.addresses)),
+    region.identity.title(),
+  ]
+}
+
+// Lists the bits that are set, as in "12-39,41".
+fn bit_ranges(bits: u64) -> Text {
+  var ranges = List<(Int, Int)>()
+  for bit in 0..64 {
+    if not movement.has_bit(bits, bit) { continue }
+    if edit ranges.last() is some(range) and range.1 == bit - 1 {
+      range.1 = bit
+    } else {
+      ranges.push((bit, bit))
+    }
+  }
+
+  if ranges.is_empty() { return "none" }
+  ranges.map(((low, high)) => if low == high { "{low}" } else { "{low}-{high}" }).join(",")
+}
+
+fn unmatched_lines(program: Analysis) -> List<Text> {
+  program.unmatched.map(region => {
+    "{region.identity.title()}: {why_unmatched(region, program.observation_count)}"
+  })
+}
+
+fn why_unmatched(region: Unmatched, observation_count: Int) -> Text {
+  var reasons = List<Text>()
+  if region.seen_in < observation_count {
+    reasons.push("seen in {region.seen_in} of {observation_count} launches")
+  }
+
+  if region.most_copies > 1 {
+    reasons.push("up to {region.most_copies} alike in one launch")
+  }
+
+  if region.only_address is some(address) { reasons.push("always at 0x{address.hex(1)}") }
+  reasons.join(", ")
+}
+
+fn describe_fault(fault: Fault) -> Text {
+  match fault {
+    :fixed(region) => "{region.title()} has the same address in every launch"
+    :repeats(region) => "{region.title()} keeps returning to one address"
+    :writable(code) => code.description()
+  }
+}
+
+fn describe_doubt(doubt: Doubt) -> Text {
+  match doubt {
+    :too_few_launches => "it takes {launches_to_judge} observations to judge whether a region moves"
+    :unmatched_code(region) => "{region.title()} has code, and couldn't be matched"
+    :may_be_fixed(region) => "{region.title()} has the same address whenever it's there"
+  }
+}

@@ -1,0 +1,57 @@
+import ./helpers { changed, healthy_launches, mapping, move_mapping, page }
+import ./sample { Launch }
+
+expect bit_ranges(0) == "none"
+expect bit_ranges(0x2ff_ffff_f000) == "12-39,41"
+expect bit_ranges(u64.max_value()) == "0-63"
+
+test "a whole report" {
+  alone = changed(healthy_launches(16), (at, edit process) => {
+    move_mapping(edit process, 0, 0x40_0000)
+    process.mappings.push(mapping("", 0x7fff_ffff_0000 + u64(at) * page, "rwxp"))
+    process.mappings.push(mapping("", 0x7fff_fff0_0000 + u64(at) * page, "rwxp"))
+    if at < 3 {
+      process.mappings.push(mapping("/data/cache", 0x2_0000_0000, "r--p"))
+    }
+  })
+
+  launches = alone.map(launch => Launch { processes: launch.processes + launch.processes })
+  expect describe_program(analysis.analyze(launches)[0]) == """
+    server: 16 observations, not counting 16 workers with an inherited layout
+
+    GROUP  VERDICT  PLACES  SHOWN   VARYING BITS  REGION
+    -      FIXED    1       0 bits  none          executable
+    1      moves    16      4 bits  12-41         [heap]
+    2      moves    16      4 bits  12-39         /lib/libc.so.6
+    2      moves    16      4 bits  12-39         /lib/libssl.so.3
+    3      moves    16      4 bits  12-33         [stack]
+
+    Not matched, and so not measured:
+      anonymous memory, rwxp, 4 KiB: up to 2 alike in one launch
+      /data/cache: seen in 3 of 16 launches, always at 0x200000000
+
+    Faults:
+      executable has the same address in every launch
+      anonymous memory is writable and executable
+
+    Doubts:
+      /data/cache has the same address whenever it's there
+
+
+    """
+}
+
+test "a small sample never says that anything moves, or moves together" {
+  text = describe_program(analysis.analyze(healthy_launches(each(1..8)))[0])
+  expect text.count("-      too few") == 5
+  expect not text.contains("  moves  ")
+}
+
+test "a path can't send commands to the terminal" {
+  launches = changed(healthy_launches(8), (_, edit process) => {
+    process.mappings[0].name = "/bin/\u{1b}[2J"
+    process.mappings.push(mapping("/lib/\u{1b}[2J", 0x7fff_ffff_0000, "rwxp"))
+  })
+
+  expect not describe(analysis.analyze(launches)).contains("\u{1b}")
+}
