@@ -1,24 +1,30 @@
 import cli
+import error
 import io
 import ./analysis
 import ./launcher
+import ./procfs
 import ./report
-import ./sample { Launch }
+import ./sample { Launch, Sample }
 
 // Checks that a program's memory layout really moves from one launch to the next.
 type Action =
   | measure(Measure)  // launch a program many times, and report on its layout
+  | report(Report)    // report on a sample that was saved
 
 data Measure {
   launches: LaunchCount = 64,  // how many times to launch it
   settle: Duration = 200ms,    // how long its memory maps have to stay the same
   timeout: Duration = 30s,     // how long one launch may take to settle
   show_errors: Bool,           // let the program write to standard error
+  save: cli.File?,             // keep the sample in this file
   program: cli.Setting,
   arguments: cli.Rest,
 } where 0s < settle < timeout, "--settle must be above 0, and below --timeout"
 
 type LaunchCount = Int where it >= 1
+
+data Report { sample: cli.File }
 
 Action is cli.Cli
 
@@ -26,9 +32,20 @@ Measure is cli.Cli {
   launches as "-n --launches", program as "PROGRAM", arguments as "ARGUMENT"
 }
 
-const error_code: u8 = 2
+Report is cli.Cli { sample as "SAMPLE" }
 
 fn measure(options: Measure) -> u8 {
+  if options.save is some(file) and io.is_same_file(file.path(), "{options.program.setting()}") {
+    fail error.other("--save would overwrite the program")
+  }
+
+  measured = take_sample(options)
+  if options.save is some(file) { io.save(file.path(), measured.encode()) }
+  print_report(measured)
+}
+
+fn take_sample(options: Measure) -> Sample {
+  machine = procfs.describe_machine()
   plan = launcher.Plan {
     quiet_time: options.settle,
     timeout: options.timeout,
@@ -38,24 +55,35 @@ fn measure(options: Measure) -> u8 {
   var launches = List<Launch>()
   for number in 1..=options.launches {
     launch = launcher.launch(options.program.setting(), options.arguments.texts(), plan) catch e {
-      return io.report(error_code, "layout-moves: launch {number}: {e}")
+      fail error.other("launch {number}: {e}")
     }
 
     launches.push(launch)
   }
 
-  analyses = analysis.analyze(launches)
-  outcome = analysis.outcome(analyses)
-  io.write_stdout(report.describe(analyses) + report.conclusion(outcome)) catch e {
-    return io.report(error_code, "layout-moves: the report is incomplete: {e}")
-  }
+  Sample { machine, launches }
+}
 
+fn load(file: cli.File) -> Sample {
+  saved = io.read(file.path())
+  sample.decode(saved) catch e { fail error.other("{file} isn't a saved sample: {e}") }
+}
+
+fn print_report(measured: Sample) -> u8 {
+  analyses = analysis.analyze(measured.launches)
+  outcome = analysis.outcome(analyses)
+  io.write_stdout(report.describe(measured.machine, analyses) + report.conclusion(outcome))
   outcome.exit_code
+}
+
+fn run(action: Action) -> u8 {
+  match action {
+    :measure(options) => measure(options)
+    :report(options) => print_report(load(options.sample))
+  }
 }
 
 fn main() -> u8 {
   action = cli.read<Action>("layout-moves") catch e { return cli.report(e) }
-  match action {
-    :measure(options) => measure(options)
-  }
+  run(action) catch e { io.report(2, "layout-moves: {e}") }
 }

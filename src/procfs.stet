@@ -37,6 +37,12 @@ pub BadStatus is Shown {
 // Linux reports CPU time in hundredths of a second, whatever its own clock's rate.
 const tick = 10ms
 
+pub fn describe_machine() -> Text {
+  release = io.read_text("/proc/sys/kernel/osrelease")
+  randomization = io.read_text("/proc/sys/kernel/randomize_va_space")
+  "Linux {release.trim()}, with randomize_va_space = {randomization.trim()}"
+}
+
 pub fn parent_of(pid: Int) -> Int? { read_status(pid, "/proc/{pid}")?.parent }
 
 // The running descendants of `ancestor`, eldest first.

@@ -14,8 +14,10 @@ const legend = """
 
   """
 
-pub fn describe(analyses: [Analysis]) -> Text {
-  analyses.map(program => describe_program(program)).join("") + legend
+pub fn describe(machine: Str, analyses: [Analysis]) -> Text {
+  "Measured on {printf.replace_control_chars(machine)}.\n\n"
+    + analyses.map(program => describe_program(program)).join("")
+    + legend
 }
 
 pub fn conclusion(outcome: Outcome) -> Text {

@@ -53,5 +53,5 @@ test "a path can't send commands to the terminal" {
     process.mappings.push(mapping("/lib/\u{1b}[2J", 0x7fff_ffff_0000, "rwxp"))
   })
 
-  expect not describe(analysis.analyze(launches)).contains("\u{1b}")
+  expect not describe("\u{1b}", analysis.analyze(launches)).contains("\u{1b}")
 }

@@ -36,3 +36,10 @@ if setarch -R true 2> /dev/null; then
   measure 1 setarch -R ./healthy
   if grep -q '  moves  ' out; then echo "something moved: $(cat out)"; exit 1; fi
 fi
+
+# A saved sample gives the same report again, and doesn't keep the program's arguments.
+measure 1 --save sample.json ./no-pie --password=swordfish
+mv out first
+expect_exit 1 report sample.json
+diff first out
+if grep -q swordfish sample.json; then echo "an argument was saved"; exit 1; fi

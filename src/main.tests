@@ -1,0 +1,71 @@
+// These run the real main on a simulated machine. The scripts in test/ launch real programs.
+import exec { Script }
+import server/scenarios { CommandResult, run_command, write_file }
+import ./helpers { changed, healthy_launches, move_mapping }
+
+fn with_tool(scene: fn()) {
+  files: List<(Str, [u8])> = [
+    ("/proc/sys/kernel/osrelease", "6.1\n".bytes),
+    ("/proc/sys/kernel/randomize_va_space", "2\n".bytes),
+  ]
+
+  scenarios.run(main, autostart: false, files: files, scene)
+}
+
+fn write_sample(path: Str, take launches: List<Launch>) {
+  write_file(path, Sample { machine: "test", launches }.encode())
+}
+
+fn without_pie(take launches: List<Launch>) -> List<Launch> {
+  changed(launches, (_, edit process) => move_mapping(edit process, 0, 0x40_0000))
+}
+
+// The exit code, and the last line of the output.
+fn ending(arguments: Str) -> (Int, Text) {
+  result = run_command(arguments)
+  (result.exit_code, (result.stdout + result.stderr).lines().last() else "")
+}
+
+test "each outcome has its exit code" with scenarios {
+  with_tool(() => {
+    write_sample("healthy", healthy_launches(8))
+    write_sample("fixed", without_pie(healthy_launches(8)))
+    write_sample("small", healthy_launches(7))
+    expect ending("report healthy")
+      == (0, "PASSED: every matched region moves, and no code is writable.")
+    expect ending("report fixed") == (1, "FAILED: see the faults above.")
+    expect ending("report small")
+      == (3, "INCONCLUSIVE: no fault was found, but see the doubts above.")
+  })
+}
+
+test "a sample that's missing or damaged is an error" with scenarios {
+  with_tool(() => {
+    expect ending("report lost") == (2, `layout-moves: "lost": no such file or folder`)
+    write_file("damaged", `{"machine":"test","laun`)
+    (code, message) = ending("report damaged")
+    expect code == 2 and message.contains("isn't a saved sample")
+  })
+}
+
+test "a launch that ends early is an error, and nothing is saved" with scenarios {
+  with_tool(() => {
+    Exec.register("server", Script { code: 3 })
+    expect ending("measure --save new server")
+      == (
+        2,
+        "layout-moves: launch 1: the program exited with code 3 before it settled (see --show-errors)",
+      )
+    expect scenarios.read_file("new") is none
+  })
+}
+
+test "options that can't work are refused" with scenarios {
+  with_tool(() => {
+    write_file("server", "")
+    expect ending("measure --save server ./server")
+      == (2, "layout-moves: --save would overwrite the program")
+    expect run_command("measure -n 0 server").exit_code == 2
+    expect run_command("measure --settle 1m server").stderr.contains("below --timeout")
+  })
+}
