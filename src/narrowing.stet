@@ -1,0 +1,73 @@
+// Compares how one region moved in two releases, when it still moves in both. Samples differ by
+// chance, so a difference only counts if it's far larger than chance would make.
+import ./maps { PageBits }
+import ./matching { Matched }
+import ./movement { Addresses, has_bit }
+
+// A fair bit stays the same through this many launches once in two billion samples.
+pub const launches_to_compare = 32
+
+pub type Narrowing = lost_bits(u64) | fewer_places(before: Int, after: Int, launches: Int)
+
+pub fn find(before: Matched, after: Matched) -> Narrowing? {
+  // A bit that's below either release's page size is never blamed.
+  claim if result is some(:lost_bits(bits)) {
+    bits != 0 and every bit in 0..64 {
+      if bit < before.page_bits or bit < after.page_bits { not has_bit(bits, bit) }
+    }
+  }
+
+  claim if before.addresses.size < 32 or after.addresses.size < 32 { result is none }
+
+  launches = min(before.addresses.size, after.addresses.size)
+  if launches < launches_to_compare { return none }
+
+  page_bits = max(before.page_bits, after.page_bits)
+  earlier = page_numbers(before.addresses, page_bits)
+  later = page_numbers(after.addresses, page_bits)
+  bits = lost_bits(earlier, later) <<% page_bits
+  if bits != 0 { return :lost_bits(bits) }
+
+  // A few places that are far apart vary every bit. More launches see more places, so the two
+  // samples are cut to one size.
+  places_before = movement.distinct_count(earlier[..launches])
+  places_after = movement.distinct_count(later[..launches])
+  if places_after * 2 >= places_before { return none }
+  :fewer_places(places_before, places_after, launches)
+}
+
+fn page_numbers(addresses: Addresses, page_bits: PageBits) -> Addresses {
+  addresses.map(address => address >> page_bits)
+}
+
+// Bits that moved reliably and no longer move, unless as many others have taken their place.
+fn lost_bits(before: Addresses, after: Addresses) -> u64 {
+  reliable = reliable_bits(before)
+  moving = movement.moving_bits(after)
+  if moving.count_ones() < reliable.count_ones() { reliable & ~moving } else { 0 }
+}
+
+// The bits that would move in any other sample of the same build. That leaves out one that seldom
+// flips, and one so high that it wouldn't flip if the whole range were shifted a little.
+fn reliable_bits(addresses: Addresses) -> u64 {
+  spread = movement.spread(addresses)
+  var reliable: u64 = 0
+  for bit in 0..64 {
+    ones = addresses.count(address => has_bit(address, bit))
+    is_balanced = 4 * min(ones, addresses.size - ones) >= addresses.size
+    weight = u64(1) << bit
+    if is_balanced and spread >= weight + weight / 2 { reliable |= weight }
+  }
+
+  reliable
+}
+
+// Whether one region's address said little about the other's: no one distance between them was seen
+// in a quarter of the launches.
+pub fn were_independent(first: Matched, second: Matched) -> Bool {
+  require first.addresses.size == second.addresses.size
+
+  distances =
+    List.filled_by(first.addresses.size, at => first.addresses[at] -% second.addresses[at])
+  4 * movement.most_at_one_address(distances) < distances.size
+}
