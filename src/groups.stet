@@ -16,7 +16,7 @@ pub fn moving_together(regions: [Matched]) -> List<List<Matched>> {
 }
 
 // How far each address is from the first. Comparing these spares us from trying every pair.
-fn displacements(addresses: Addresses) -> List<i128> {
+pub fn displacements(addresses: Addresses) -> List<i128> {
   addresses.map(address => i128(address) - i128(addresses[0]))
 }
 

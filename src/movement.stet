@@ -21,6 +21,8 @@ pub fn judge(addresses: Addresses) -> Verdict {
   if repeats_beyond_chance(addresses) { :repeats } else { :moves }
 }
 
+pub fn is_seen_to_move(addresses: Addresses) -> Bool { judge(addresses) is :moves | :repeats }
+
 fn repeats_beyond_chance(addresses: Addresses) -> Bool {
   repeats = most_at_one_address(addresses)
   if repeats < suspicious_repeats { return false }

@@ -4,7 +4,7 @@ import unicode
 import ./analysis { Analysis, Doubt, Fault, Outcome }
 import ./groups
 import ./matching { Matched, Unmatched }
-import ./movement { launches_to_judge }
+import ./movement { is_seen_to_move, launches_to_judge }
 
 const legend = """
   VARYING BITS were seen as both 0 and 1. Those below the page size never vary, which is no fault.
@@ -56,19 +56,17 @@ fn region_table(matched: [Matched]) -> Text {
   var rows: List<List<Text>> = [["GROUP", "VERDICT", "PLACES", "SHOWN", "VARYING BITS", "REGION"]]
 
   // Regions that stay put keep their distance too, and in a small sample any might.
-  for region in matched.filter(region => not is_seen_to_move(region)) {
+  for region in matched.filter(region => not is_seen_to_move(region.addresses)) {
     rows.push(row("-", region))
   }
 
-  for at, group in groups.moving_together(matched.filter(region => is_seen_to_move(region))) {
+  for at, group in groups.moving_together(
+    matched.filter(region => is_seen_to_move(region.addresses))
+  ) {
     for region in group { rows.push(row("{at + 1}", region)) }
   }
 
   unicode.format_table(rows, [])
-}
-
-fn is_seen_to_move(region: Matched) -> Bool {
-  movement.judge(region.addresses) is :moves | :repeats
 }
 
 fn row(group: Str, region: Matched) -> List<Text> {

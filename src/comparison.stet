@@ -1,0 +1,196 @@
+// Finds the protections that a release has lost since the one before it.
+import ./analysis { Analysis, Doubt, Fault, Outcome }
+import ./groups
+import ./matching { Matched }
+import ./movement
+import ./narrowing { Narrowing, launches_to_compare }
+import ./pairing
+import ./programs { Role }
+import ./regions { Identity }
+import ./writable { WritableCode }
+
+pub type Loss = new_fault(Fault) | narrowed(Identity, Narrowing) | tied(Identity, Identity)
+
+// Something that couldn't be compared, and so might hide a loss.
+pub type Gap = new_doubt(Doubt) | small_sample | no_longer_matched(Identity) | program_gone
+
+// What has changed in one program. `added` and `removed` have nothing to be compared with.
+pub data Change {
+  role: Role,
+  is_new: Bool = false,
+  losses: List<Loss> = [],
+  gaps: List<Gap> = [],
+  added: List<Identity> = [],
+  removed: List<Identity> = [],
+}
+
+// What each region was called in the previous release.
+type EarlierNames = Map<Identity, Identity>
+
+// One region, matched in both releases.
+data Pair { before: Matched, after: Matched }
+
+pub fn compare(before: [Analysis], after: [Analysis]) -> List<Change> {
+  // After a release with no faults, any fault is a loss, however the programs are paired.
+  claim result.size >= after.size
+  claim if before.all(program => program.faults().size == 0) {
+    every at in 0..after.size {
+      if after[at].faults().size > 0 { result[at].losses.size > 0 }
+    }
+  }
+
+  pairs = pairing.pair_programs(before.map(each => each.role), after.map(each => each.role))
+  var changes = List<Change>()
+  for at, program in after {
+    changes.push(
+      if pairs.get(at) is some(earlier) {
+        compare_program(before[earlier], program)
+      } else {
+        new_program(program)
+      }
+    )
+  }
+
+  changes + gone_programs(before, pairs.values())
+}
+
+pub fn outcome(changes: [Change]) -> Outcome {
+  claim (result == :failed) == any change in changes { change.losses.size > 0 }
+  claim (result == :passed) == every change in changes { change.losses == [] and change.gaps == [] }
+
+  if changes.any(change => not change.losses.is_empty()) { return :failed }
+  if changes.any(change => not change.gaps.is_empty()) { return :inconclusive }
+  :passed
+}
+
+fn gone_programs(before: [Analysis], paired: [Int]) -> List<Change> {
+  var changes = List<Change>()
+  for at, program in before {
+    if not paired.has(at) {
+      changes.push(Change { role: program.role, gaps: [:program_gone] })
+    }
+  }
+
+  changes
+}
+
+fn new_program(program: Analysis) -> Change {
+  claim result.losses.size == program.faults().size
+
+  Change {
+    role: program.role,
+    is_new: true,
+    losses: program.faults().map(fault => Loss.new_fault(fault)),
+    gaps: program.doubts().map(doubt => Gap.new_doubt(doubt)),
+  }
+}
+
+fn compare_program(before: Analysis, after: Analysis) -> Change {
+  claim if before.faults().size == 0 { result.losses.size >= after.faults().size }
+  claim if min(before.observation_count, after.observation_count) < 32 { result.gaps.size > 0 }
+
+  names = pairing.pair_regions(identities(before), identities(after))
+  survivors = Set.of(names.values())
+  losses = new_faults(before.faults(), after.faults(), names)
+  gaps = new_doubts(before, after, names) + no_longer_matched(before, after, names)
+  change = Change {
+    role: after.role,
+    losses,
+    gaps,
+    added: identities(after).filter(region => has_name(region) and not names.has(region)),
+    removed: identities(before).filter(region => has_name(region) and not survivors.has(region)),
+  }
+
+  if min(before.observation_count, after.observation_count) < launches_to_compare {
+    return Change { ..change, gaps: gaps + [:small_sample] }
+  }
+
+  pairs = moving_pairs(before, after, names)
+  Change { ..change, losses: losses + narrowings(pairs) + new_ties(pairs) }
+}
+
+fn identities(program: Analysis) -> List<Identity> {
+  program.matched.map(region => region.identity) + program.unmatched.map(region => region.identity)
+}
+
+// Anonymous memory of one size in two different builds needn't be the same allocation.
+fn has_name(region: Identity) -> Bool { region is not :anonymous(_, _) }
+
+fn earlier_name(region: Identity, names: EarlierNames) -> Identity { names.get(region) else region }
+
+fn new_faults(before: [Fault], after: [Fault], names: EarlierNames) -> List<Loss> {
+  claim if before.size == 0 { result.size == after.size }
+
+  known = Set.of(before.map(fault => comparable(fault, Map())))
+  after
+    .filter(fault => not is_known(comparable(fault, names), known))
+    .map(fault => Loss.new_fault(fault))
+}
+
+// A fault in the form that it would have had in the previous release.
+fn comparable(fault: Fault, names: EarlierNames) -> Fault {
+  match fault {
+    :fixed(region) => :fixed(earlier_name(region, names))
+    :repeats(region) => :repeats(earlier_name(region, names))
+    :writable(code) => :writable(WritableCode { ..code, owner: pairing.unversioned(code.owner) })
+  }
+}
+
+// A region that was fixed and now only repeats has got better.
+fn is_known(fault: Fault, known: Set<Fault>) -> Bool {
+  known.has(fault) or (fault is :repeats(region) and known.has(:fixed(region)))
+}
+
+fn new_doubts(before: Analysis, after: Analysis, names: EarlierNames) -> List<Gap> {
+  known = Set.of(before.doubts())
+  doubts = after.doubts().filter(doubt => match doubt {
+    :too_few_launches => false  // `small_sample` covers it.
+    :unmatched_code(region) => not known.has(:unmatched_code(earlier_name(region, names)))
+    :may_be_fixed(region) => not known.has(:may_be_fixed(earlier_name(region, names)))
+  })
+
+  doubts.map(doubt => Gap.new_doubt(doubt))
+}
+
+fn no_longer_matched(before: Analysis, after: Analysis, names: EarlierNames) -> List<Gap> {
+  were_matched = Set.of(before.matched.map(region => region.identity))
+  after.unmatched
+    .map(region => region.identity)
+    .filter(region => has_name(region) and were_matched.has(earlier_name(region, names)))
+    .map(region => Gap.no_longer_matched(region))
+}
+
+// The named regions that move in both releases.
+fn moving_pairs(before: Analysis, after: Analysis, names: EarlierNames) -> List<Pair> {
+  earlier = Map.of(before.matched, region => (region.identity, region))
+  after.matched.filter_map(region => {
+    pair = Pair { before: try earlier.get(try names.get(region.identity)), after: region }
+    moves = movement.is_seen_to_move(pair.before.addresses)
+      and movement.is_seen_to_move(pair.after.addresses)
+    if moves and has_name(region.identity) { pair } else { none }
+  })
+}
+
+fn narrowings(pairs: [Pair]) -> List<Loss> {
+  pairs.filter_map(pair => {
+    Loss.narrowed(pair.after.identity, try narrowing.find(pair.before, pair.after))
+  })
+}
+
+// When two groups merge, one region speaks for each, so that it's reported once.
+fn new_ties(pairs: [Pair]) -> List<Loss> {
+  var ties = List<Loss>()
+  for group in pairs.group_by(pair => groups.displacements(pair.after.addresses)).values() {
+    earlier_groups = group.group_by(pair => groups.displacements(pair.before.addresses)).values()
+    speakers = earlier_groups.map(members => members[0])
+    for at, pair in speakers {
+      other =
+        speakers[..at].first_where(each => narrowing.were_independent(each.before, pair.before))
+      if other is some(earlier) {
+        ties.push(:tied(earlier.after.identity, pair.after.identity))
+      }
+    }
+  }
+
+  ties
+}
