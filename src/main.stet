@@ -2,6 +2,7 @@ import cli
 import error
 import io
 import ./analysis
+import ./comparison
 import ./launcher
 import ./procfs
 import ./report
@@ -18,13 +19,17 @@ data Measure {
   timeout: Duration = 30s,     // how long one launch may take to settle
   show_errors: Bool,           // let the program write to standard error
   save: cli.File?,             // keep the sample in this file
+  baseline: cli.File?,         // report what was lost since this saved sample
   program: cli.Setting,
   arguments: cli.Rest,
 } where 0s < settle < timeout, "--settle must be above 0, and below --timeout"
 
 type LaunchCount = Int where it >= 1
 
-data Report { sample: cli.File }
+data Report {
+  baseline: cli.File?,  // report what was lost since this saved sample
+  sample: cli.File,
+}
 
 Action is cli.Cli
 
@@ -35,13 +40,22 @@ Measure is cli.Cli {
 Report is cli.Cli { sample as "SAMPLE" }
 
 fn measure(options: Measure) -> u8 {
-  if options.save is some(file) and io.is_same_file(file.path(), "{options.program.setting()}") {
+  if options.save is some(file) { refuse_to_overwrite_an_input(file, options) }
+  baseline = load_baseline(options.baseline)
+  measured = take_sample(options)
+  if options.save is some(file) { io.save(file.path(), measured.encode()) }
+  print_report(measured, baseline)
+}
+
+fn refuse_to_overwrite_an_input(save: cli.File, options: Measure) {
+  if io.is_same_file(save.path(), "{options.program.setting()}") {
     fail error.other("--save would overwrite the program")
   }
 
-  measured = take_sample(options)
-  if options.save is some(file) { io.save(file.path(), measured.encode()) }
-  print_report(measured)
+  // A release that had failed would pass on its second try.
+  if options.baseline is some(baseline) and io.is_same_file(save.path(), baseline.path()) {
+    fail error.other("--save would overwrite the baseline")
+  }
 }
 
 fn take_sample(options: Measure) -> Sample {
@@ -69,17 +83,28 @@ fn load(file: cli.File) -> Sample {
   sample.decode(saved) catch e { fail error.other("{file} isn't a saved sample: {e}") }
 }
 
-fn print_report(measured: Sample) -> u8 {
+fn load_baseline(file: cli.File?) -> Sample? { load(try file) }
+
+fn print_report(measured: Sample, baseline: Sample?) -> u8 {
   analyses = analysis.analyze(measured.launches)
-  outcome = analysis.outcome(analyses)
-  io.write_stdout(report.describe(measured.machine, analyses) + report.conclusion(outcome))
+  io.write_stdout(report.describe(measured.machine, analyses))
+  previous = baseline else {
+    outcome = analysis.outcome(analyses)
+    io.write_stdout(report.conclusion(outcome))
+    return outcome.exit_code
+  }
+
+  changes = comparison.compare(analysis.analyze(previous.launches), analyses)
+  outcome = comparison.outcome(changes)
+  io.write_stdout(report.describe_changes(previous.machine, measured.machine, changes))
+  io.write_stdout(report.comparison_conclusion(outcome))
   outcome.exit_code
 }
 
 fn run(action: Action) -> u8 {
   match action {
     :measure(options) => measure(options)
-    :report(options) => print_report(load(options.sample))
+    :report(options) => print_report(load(options.sample), load_baseline(options.baseline))
   }
 }
 

@@ -39,6 +39,32 @@ test "each outcome has its exit code" with scenarios {
   })
 }
 
+test "with a baseline, only a loss fails" with scenarios {
+  with_tool(() => {
+    write_sample("healthy", healthy_launches(32))
+    write_sample("fixed", without_pie(healthy_launches(32, 1)))
+    write_sample("still-fixed", without_pie(healthy_launches(32, 2)))
+    write_sample("small", healthy_launches(31))
+    expect ending("report fixed --baseline healthy")
+      == (1, "FAILED: protection was lost since the baseline.")
+    expect ending("report still-fixed --baseline fixed")
+      == (0, "PASSED: no protection was lost. Any faults above were in the baseline too.")
+    expect ending("report healthy --baseline small")
+      == (3, "INCONCLUSIVE: no loss was found, but not everything could be compared.")
+  })
+}
+
+test "a baseline is read before any launch, and is never overwritten" with scenarios {
+  with_tool(() => {
+    write_sample("old", healthy_launches(1))
+    expect ending("measure --baseline old --save ./old server")
+      == (2, "layout-moves: --save would overwrite the baseline")
+    expect ending("measure --baseline lost server")
+      == (2, `layout-moves: "lost": no such file or folder`)
+    expect Exec.calls == []
+  })
+}
+
 test "a sample that's missing or damaged is an error" with scenarios {
   with_tool(() => {
     expect ending("report lost") == (2, `layout-moves: "lost": no such file or folder`)

@@ -2,9 +2,11 @@
 import printf
 import unicode
 import ./analysis { Analysis, Doubt, Fault, Outcome }
+import ./comparison { Change, Gap, Loss }
 import ./groups
 import ./matching { Matched, Unmatched }
 import ./movement { is_seen_to_move, launches_to_judge }
+import ./narrowing { launches_to_compare }
 
 const legend = """
   VARYING BITS were seen as both 0 and 1. Those below the page size never vary, which is no fault.
@@ -136,5 +138,51 @@ fn describe_doubt(doubt: Doubt) -> Text {
     :too_few_launches => "it takes {launches_to_judge} observations to judge whether a region moves"
     :unmatched_code(region) => "{region.title()} has code, and couldn't be matched"
     :may_be_fixed(region) => "{region.title()} has the same address whenever it's there"
+  }
+}
+
+pub fn describe_changes(baseline_machine: Str, machine: Str, changes: [Change]) -> Text {
+  var warnings = List<Text>()
+  if baseline_machine != machine { warnings.push("it was measured on {baseline_machine}") }
+  section("The baseline's kernel differs, which may explain a change", warnings)
+    + changes.map(change => describe_change(change)).join("")
+}
+
+pub fn comparison_conclusion(outcome: Outcome) -> Text {
+  match outcome {
+    :passed => "\nPASSED: no protection was lost. Any faults above were in the baseline too.\n"
+    :failed => "\nFAILED: protection was lost since the baseline.\n"
+    :inconclusive => "\nINCONCLUSIVE: no loss was found, but not everything could be compared.\n"
+  }
+}
+
+fn describe_change(change: Change) -> Text {
+  name = printf.replace_control_chars(change.role.title())
+  var differences = change.added.map(region => "{region.title()} is new")
+    + change.removed.map(region => "{region.title()} has gone")
+  if change.is_new { differences.push("the whole program is new") }
+
+  section("Added to or removed from {name}", differences)
+    + section("Couldn't be compared in {name}", change.gaps.map(gap => describe_gap(gap)))
+    + section("Protection lost in {name}", change.losses.map(loss => describe_loss(loss)))
+}
+
+fn describe_loss(loss: Loss) -> Text {
+  match loss {
+    :new_fault(fault) => describe_fault(fault)
+    :narrowed(region, :lost_bits(bits)) =>
+      "{region.title()} no longer moves in bits {bit_ranges(bits)}"
+    :narrowed(region, :fewer_places(before, after, launches)) =>
+      "{region.title()} had {before} places in {launches} launches, and now has {after}"
+    :tied(first, second) => "{second.title()} now keeps a constant distance from {first.title()}"
+  }
+}
+
+fn describe_gap(gap: Gap) -> Text {
+  match gap {
+    :new_doubt(doubt) => describe_doubt(doubt)
+    :small_sample => "it takes {launches_to_compare} observations of each release to compare bits"
+    :no_longer_matched(region) => "{region.title()} can no longer be matched across launches"
+    :program_gone => "the program is in the baseline, but wasn't running this time"
   }
 }

@@ -1,4 +1,5 @@
 import ./helpers { changed, healthy_launches, mapping, move_mapping, page }
+import ./programs
 import ./sample { Launch }
 
 expect bit_ranges(0) == "none"
@@ -54,4 +55,37 @@ test "a path can't send commands to the terminal" {
   })
 
   expect not describe("\u{1b}", analysis.analyze(launches)).contains("\u{1b}")
+}
+
+test "a whole comparison" {
+  change = Change {
+    role: programs.Role { file_name: "server", copy_number: 1 },
+    losses: [
+      :narrowed(:labeled("[stack]"), :lost_bits(0xf_0000)),
+      :narrowed(:executable, :fewer_places(64, 9, 64)),
+      :tied(:executable, :labeled("[heap]")),
+    ],
+    gaps: [:no_longer_matched(:file("/lib/a.so", 0))],
+    added: [:file("/lib/b.so", 0)],
+    removed: [:file("/lib/c.so", 0)],
+  }
+
+  expect describe_changes("Linux 6", "Linux 7", [change]) == """
+
+    The baseline's kernel differs, which may explain a change:
+      it was measured on Linux 6
+
+    Added to or removed from server:
+      /lib/b.so is new
+      /lib/c.so has gone
+
+    Couldn't be compared in server:
+      /lib/a.so can no longer be matched across launches
+
+    Protection lost in server:
+      [stack] no longer moves in bits 16-19
+      executable had 64 places in 64 launches, and now has 9
+      [heap] now keeps a constant distance from executable
+
+    """
 }

@@ -42,6 +42,11 @@ int main(int count, char **arguments) {
     for (;;) map(NULL, PAGE, PROT_READ, ANONYMOUS, -1), usleep(1000);
   } else if (!strcmp(mode, "fixed")) {
     map((void *)0x200000000, PAGE, PROT_READ | PROT_WRITE, ANONYMOUS | MAP_FIXED, -1);
+  } else if (!strcmp(mode, "file-anywhere") || !strcmp(mode, "file-low")) {
+    // The stack's address has a random page number, of which "file-low" uses only twelve bits.
+    unsigned long low = 0x200000000 + ((unsigned long)&mode & 0xfff000);
+    void *hint = !strcmp(mode, "file-low") ? (void *)low : NULL;
+    map(hint, PAGE, PROT_READ, MAP_PRIVATE, open("keys", O_RDONLY));
   } else if (!strcmp(mode, "writable-in-worker")) {
     if (!fork()) map(NULL, PAGE, PROT_READ | PROT_WRITE | PROT_EXEC, ANONYMOUS, -1);
   } else if (!strcmp(mode, "mapped-twice")) {

@@ -1,0 +1,25 @@
+#!/bin/sh
+# Compares real builds, as a release team would.
+set -eu
+. "$(dirname "$0")/common.sh"
+build server-1.0 -fPIE -pie
+build server-1.1 -fPIE -pie -O2
+build server-1.2 -fno-PIE -no-pie
+echo secret > keys
+
+measure() {
+  expected=$1
+  shift
+  expect_exit "$expected" measure --settle 50ms "$@"
+}
+
+measure 0 --save 1.0.json ./server-1.0 file-anywhere
+measure 0 --baseline 1.0.json ./server-1.1 file-anywhere
+expect_output '^PASSED: no protection was lost'
+
+measure 1 --baseline 1.0.json ./server-1.1 file-low
+expect_output '/keys no longer moves in bits 24-'
+
+measure 1 --baseline 1.0.json ./server-1.2 file-anywhere
+expect_output '^Protection lost in server-1.2:'
+expect_output '^  executable has the same address in every launch'
