@@ -25,11 +25,12 @@ pub fn Identity.title(self) -> Text {
   match self {
     :executable | :labeled(_) | :file(_, 0) => @owner()
     :file(path, offset) => "{path} from offset 0x{offset.hex(1)}"
-    :anonymous(permissions, size) =>
-      "{@owner()}, {permissions}, {Int(size / 1024).with_commas()} KiB"
+    :anonymous(permissions, size) => "{@owner()}, {permissions}, {size_text(size)}"
     :pinned(owner, address) => "{owner} at 0x{address.hex(1)}"
   }
 }
+
+pub fn size_text(bytes: u64) -> Text { "{Int(bytes / 1024).with_commas()} KiB" }
 
 pub data Region { identity: Identity, address: u64, page_bits: PageBits, has_code: Bool }
 

@@ -4,9 +4,11 @@ import unicode
 import ./analysis { Analysis, Doubt, Fault, Outcome }
 import ./comparison { Change, Gap, Loss }
 import ./groups
+import ./maps { Permissions }
 import ./matching { Matched, Unmatched }
 import ./movement { is_seen_to_move, launches_to_judge }
 import ./narrowing { launches_to_compare }
+import ./regions
 
 const legend = """
   VARYING BITS were seen as both 0 and 1. Those below the page size never vary, which is no fault.
@@ -105,10 +107,31 @@ fn bit_ranges(bits: u64) -> Text {
   ranges.map(((low, high)) => if low == high { "{low}" } else { "{low}-{high}" }).join(",")
 }
 
+// An allocator that trims its memory to an alignment leaves new sizes in every launch. Hundreds of
+// those would bury the rest, so they get one line for each set of permissions.
 fn unmatched_lines(program: Analysis) -> List<Text> {
-  program.unmatched.map(region => {
-    "{region.identity.title()}: {why_unmatched(region, program.observation_count)}"
-  })
+  var lines = List<Text>(), passing_sizes = Map<Permissions, List<u64>>()
+  for region in program.unmatched {
+    is_passing = region.seen_in < program.observation_count and region.only_address is none
+    if is_passing and region.identity is :anonymous(permissions, size) {
+      passing_sizes.get_or_insert(permissions, []).push(size)
+    } else {
+      lines.push("{region.identity.title()}: {why_unmatched(region, program.observation_count)}")
+    }
+  }
+
+  for permissions, sizes in passing_sizes {
+    lines.push("anonymous memory, {permissions}, {size_range(sizes.sorted())}: not in every launch")
+  }
+
+  lines
+}
+
+fn size_range(sorted_sizes: [u64]) -> Text {
+  smallest = regions.size_text(sorted_sizes[0])
+  if sorted_sizes.size == 1 { return smallest }
+  largest = regions.size_text(sorted_sizes[sorted_sizes.size - 1])
+  "{sorted_sizes.size} sizes from {smallest} to {largest}"
 }
 
 fn why_unmatched(region: Unmatched, observation_count: Int) -> Text {

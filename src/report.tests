@@ -42,6 +42,19 @@ test "a whole report" {
     """
 }
 
+test "anonymous memory whose size keeps changing is summed up" {
+  launches = changed(healthy_launches(8), (at, edit process) => {
+    start = 0x7fff_ff00_0000 + u64(at) * page
+    process.mappings.push(mapping("", start, "---p", pages: u64(8 - at)))
+    if at == 0 { process.mappings.push(mapping("", 0x7fff_ffff_0000, "rw-p")) }
+  })
+
+  expect unmatched_lines(analysis.analyze(launches)[0]) == [
+    "anonymous memory, ---p, 8 sizes from 4 KiB to 32 KiB: not in every launch",
+    "anonymous memory, rw-p, 4 KiB: not in every launch",
+  ]
+}
+
 test "a small sample never says that anything moves, or moves together" {
   text = describe_program(analysis.analyze(healthy_launches(each(1..8)))[0])
   expect text.count("-      too few") == 5
