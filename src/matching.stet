@@ -47,7 +47,8 @@ pub fn match_regions(observations: [Observation]) -> Matching {
 fn by_identity(found: [Region]) -> Candidates { found.group_by(region => region.identity) }
 
 // A region that never moves mustn't escape notice because its size varies or it has a twin. So one
-// that has no name to itself is known by its address, if that's the same in every observation.
+// that has no name to itself is known by its address, if that's the same in most observations.
+// Unless it's there in all of them it stays unmatched, but is then listed with that address.
 fn pin_stationary_regions(observations: [Observation]) -> List<List<Region>> {
   claim result.size == observations.size
 
@@ -64,7 +65,8 @@ fn pin_stationary_regions(observations: [Observation]) -> List<List<Region>> {
 
   observations.map(observation => observation.regions.map(region => {
     is_nameless = region.identity is :anonymous(_, _) or has_twins.has(region.identity)
-    is_stationary = observations.size > 1 and sightings.get(pinned(region)) == observations.size
+    seen_here = sightings.get(pinned(region)) else panic("every region was counted")
+    is_stationary = seen_here > 1 and 4 * seen_here >= 3 * observations.size
     if is_nameless and is_stationary {
       Region { ..region, identity: pinned(region) }
     } else {

@@ -45,6 +45,17 @@ test "a stationary region is found though it has a twin that moves" {
   expect matching.places() == [(library, [1, 9]), (:pinned("/lib/a.so", 7), [7, 7])]
 }
 
+test "a stationary region with a twin doesn't hide by missing one launch" {
+  matching = match_places([
+    [(buffer, 1), (buffer, 7)],
+    [(buffer, 2), (buffer, 7)],
+    [(buffer, 3), (buffer, 7)],
+    [(buffer, 4)],
+  ])
+
+  expect matching.unmatched.map(region => (region.seen_in, region.only_address)) == [(3, some(7))]
+}
+
 // Few kinds and few addresses, so that they often coincide.
 type Kind = code | small | large
 type Place = u8 where it < 3
@@ -66,7 +77,11 @@ test "every region is matched at its own address, or else listed" (
         region.identity.owner() == identity.owner() and region.addresses[at] == address
       })
 
-      expect is_matched or matching.unmatched.any(region => region.identity == identity)
+      is_listed = matching.unmatched.any(region => {
+        region.identity == identity or region.identity == :pinned(identity.owner(), address)
+      })
+
+      expect is_matched or is_listed
     }
 
     for region in matching.matched {

@@ -8,7 +8,7 @@ pub type Identity =
   | file(path: Text, offset: u64)
   | labeled(Text)  // by the kernel, such as "[heap]"
   | anonymous(permissions: Permissions, size: u64)
-  | pinned(owner: Text, address: u64)  // It's only known by being here in every launch.
+  | pinned(owner: Text, address: u64)  // It's only known by where it keeps appearing.
 
 // What the memory belongs to, which several regions may have in common.
 pub fn Identity.owner(self) -> Text {
