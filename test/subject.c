@@ -40,6 +40,13 @@ int main(int count, char **arguments) {
     fork();
   } else if (!strcmp(mode, "restless")) {
     for (;;) map(NULL, PAGE, PROT_READ, ANONYMOUS, -1), usleep(1000);
+  } else if (!strcmp(mode, "huge-map")) {
+    // Linux allows 65,530 by default. Neighbors differ in protection, so that they aren't merged.
+    for (size_t pages = 1; pages <= 60000; pages++) {
+      map(NULL, pages * PAGE, pages % 2 ? PROT_READ : PROT_NONE, ANONYMOUS | MAP_NORESERVE, -1);
+    }
+  } else if (!strcmp(mode, "many-workers")) {
+    for (int worker = 0; worker < 300 && fork(); worker++) {}
   } else if (!strcmp(mode, "fixed")) {
     map((void *)0x200000000, PAGE, PROT_READ | PROT_WRITE, ANONYMOUS | MAP_FIXED, -1);
   } else if (!strcmp(mode, "file-anywhere") || !strcmp(mode, "file-low")) {
