@@ -12,3 +12,33 @@
 5. The report never claims more randomness than the launches showed, and too few launches never pass.
 6. A release that has lost a protection never passes, and a release that is compared with itself has lost nothing.
 7. No process that the tool started is left running.
+
+## Other rules
+
+### Launching
+- The program's input is a pipe that stays open and empty, and its output is discarded.
+- A launch has settled when its processes and their maps have stayed the same for `--settle`. A process that's busy has to have had a processor for that long too.
+- Each launch is then sent SIGTERM, and whatever is left of it is killed within 2 seconds.
+- A first process that exits with 0 and leaves others running is a daemon, and those are measured. Any other early exit ends the whole run with an error, and nothing is saved.
+- A sample keeps the maps and the kernel's version, but not the program's arguments or environment, which may have secrets.
+- `--save` refuses to overwrite the baseline or the program.
+
+### Matching
+- Each program that a launch executes is judged by itself, under its file's name. If one file is executed several times, the later ones are "#2" and so on, by age.
+- A library or other file is one region, with all of its segments. A stack is measured at its top, and any other region at its start.
+- A file is recognized by its path and offset, and anonymous memory by its permissions and size. A match needs exactly one candidate in every launch.
+- Anonymous memory, or one of several alike, is recognized by its address if that's the same in three quarters of the launches.
+- Unmatched anonymous memory that some launches lack gets one line for each set of permissions.
+- `[vsyscall]` and `[vectors]` are left out, since they're the kernel's and no build can move them.
+
+### Judging
+- Moving together isn't a fault, since Linux loads libraries side by side. Starting to move together is a loss.
+- A region "repeats" if it's at one address in at least 4 launches, and either that's a quarter of them or it has too much room for that to be chance.
+- Code is also writable if the same process has a shared, writable mapping of the same part of its file.
+
+### Comparing
+- Programs and files are paired by their exact names, then without folders, then without digits and punctuation, but only where there's one candidate. The first program of each release is paired with the other's if neither has a partner.
+- A bit is lost if it was each way in a quarter of the baseline's launches, no longer moves except by a carry, and the region has fewer moving bits in all. Having under half as many places in as many launches is a loss too.
+- Anonymous memory is only compared for its faults, since one size in two builds needn't be one allocation. Fixed memory at a new address is a new fault.
+- A library that has come or gone is listed, and isn't a loss. A program that has gone, or a named region that can no longer be matched, makes the comparison inconclusive.
+- A baseline from another kernel is still compared, and the report says that they differ.
