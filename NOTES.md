@@ -1,8 +1,7 @@
 # Notes
 
 ## Open questions about the spec
-- **Is a fault that the previous release already had a reason to stop the rollout?** For now it isn't. With `--baseline` it's still printed, but only what was lost fails the check. Otherwise a program with a JIT could never pass.
-- **Is it "page alignment" when the kernel puts a large library on a 2 MiB boundary, in case it can use huge pages?** For now it isn't. That library still has 4 KiB pages and really has nine bits fewer, so a release in which this starts has lost protection. Memory that is made of huge pages (hugetlb) is excused up to its own page size.
+None.
 
 ## Rules that must always hold
 1. A region that stays at one address is always reported, and so is code that can be written.
@@ -37,6 +36,8 @@
 - Code is also writable if the same process has a shared, writable mapping of the same part of its file.
 
 ### Comparing
+- A fault that the baseline had is still printed, but doesn't fail the comparison.
+- A library with ordinary pages that newly lands on 2 MiB boundaries has lost protection. Only memory that is made of huge pages (hugetlb) is excused, up to its own page size.
 - Programs and files are paired by their exact names, then without folders, then without digits and punctuation, but only where there's one candidate. The first program of each release is paired with the other's if neither has a partner.
 - A bit is lost if it was each way in a quarter of the baseline's launches, no longer moves except by a carry, and the region has fewer moving bits in all. Having under half as many places in as many launches is a loss too.
 - Anonymous memory is only compared for its faults, since one size in two builds needn't be one allocation. Fixed memory at a new address is a new fault.
