@@ -71,3 +71,8 @@ pub fn move_mapping(edit process: Process, index: Int, start: u64) {
   process.mappings[index] = Mapping { ..before, start, end: start + page }
   if index == 0 { process.code_start = start }
 }
+
+// Keeps the map in order of address, as the kernel does.
+pub fn add_mapping(edit process: Process, added: Mapping) {
+  process.mappings.insert(process.mappings.count(each => each.start < added.start), added)
+}

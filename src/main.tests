@@ -1,7 +1,7 @@
 // These run the real main on a simulated machine. The scripts in test/ launch real programs.
 import exec { Script }
 import server/scenarios { CommandResult, run_command, write_file }
-import ./helpers { changed, healthy_launches, move_mapping }
+import ./helpers { add_mapping, changed, healthy_launches, mapping, move_mapping, random_addresses }
 
 fn with_tool(scene: fn()) {
   files: List<(Str, [u8])> = [
@@ -51,6 +51,91 @@ test "with a baseline, only a loss fails" with scenarios {
       == (0, "PASSED: no protection was lost. Any faults above were in the baseline too.")
     expect ending("report healthy --baseline small")
       == (3, "INCONCLUSIVE: no loss was found, but not everything could be compared.")
+  })
+}
+
+const fixed_address: u64 = 0x2_0000_0000
+
+// The first launches each map a file that's named after the process, at the next of `addresses`.
+fn with_session_files(
+  take launches: List<Launch>,
+  addresses: [u64],
+  first_id: Int = 900,
+) -> List<Launch> {
+  changed(launches, (at, edit process) => if addresses.get(at) is some(address) {
+    add_mapping(edit process, mapping("/run/sessions.{first_id + 7 * at}", address, "rw-p"))
+  })
+}
+
+// The lines that are listed under a title.
+fn lines_under(title: Str, result: CommandResult) -> List<Text> {
+  (_, some(rest)) = result.stdout.cut_text("\n{title}:\n") else return []
+  rest.cut_text("\n\n").0.lines().map(line => copy line.trim())
+}
+
+const fixed_session =
+  "memory with a changing name at 0x200000000 has the same address in every launch"
+
+test "a file that never moves fails, though its name changes" with scenarios {
+  with_tool(() => {
+    write_sample("new", with_session_files(healthy_launches(8), [fixed_address; 8]))
+    result = run_command("report new")
+    expect result.exit_code == 1
+    expect lines_under("Faults", result) == [fixed_session]
+    expect result.stdout.contains(
+      "FIXED    1       0 bits  none          memory with a changing name at 0x200000000\n"
+    )
+    expect not result.stdout.contains("sessions")
+  })
+}
+
+test "it's a doubt if a quarter of the launches lack that file" with scenarios {
+  with_tool(() => {
+    write_sample("new", with_session_files(healthy_launches(8), [fixed_address; 6]))
+    result = run_command("report new")
+    expect result.exit_code == 3
+    expect lines_under("Not matched, and so not measured", result) == [
+      "memory with a changing name at 0x200000000: seen in 6 of 8 launches, always at 0x200000000",
+    ]
+
+    expect lines_under("Doubts", result)
+      == ["memory with a changing name at 0x200000000 has the same address whenever it's there"]
+  })
+}
+
+test "files whose names and addresses both change are only listed" with scenarios {
+  with_tool(() => {
+    write_sample(
+      "new",
+      with_session_files(healthy_launches(8), random_addresses(1, 8, base: fixed_address)),
+    )
+    result = run_command("report new")
+    expect result.exit_code == 0
+    expect lines_under("Not matched, and so not measured", result)
+      == List.filled_by(8, at => "/run/sessions.{900 + 7 * at}: seen in 1 of 8 launches")
+  })
+}
+
+test "a fixed file with a changing name is only known at the baseline's address" with scenarios {
+  with_tool(() => {
+    write_sample("new", with_session_files(healthy_launches(32), [fixed_address; 32], 5000))
+    write_sample("absent", healthy_launches(32, 1))
+    write_sample(
+      "moving",
+      with_session_files(healthy_launches(32, 1), random_addresses(1, 32, base: fixed_address)),
+    )
+    write_sample("elsewhere", with_session_files(healthy_launches(32, 1), [2 * fixed_address; 32]))
+    write_sample("same", with_session_files(healthy_launches(32, 1), [fixed_address; 32]))
+    for baseline in ["absent", "moving", "elsewhere"] {
+      result = run_command("report new --baseline {baseline}")
+      expect result.exit_code == 1
+      expect lines_under("Protection lost in server", result) == [fixed_session]
+    }
+
+    result = run_command("report new --baseline same")
+    expect result.exit_code == 0
+    expect lines_under("Faults", result) == [fixed_session]
+    expect not result.stdout.contains("sessions")
   })
 }
 

@@ -24,6 +24,8 @@ expect_output '^  executable has the same address in every launch'
 
 measure 1 ./healthy fixed
 expect_output 'anonymous memory at 0x200000000 has the same address'
+measure 1 ./healthy session-file
+expect_output 'memory with a changing name at 0x200000000 has the same address in every launch'
 measure 1 ./healthy writable-in-worker
 expect_output 'anonymous memory is writable and executable'
 measure 1 ./healthy mapped-twice

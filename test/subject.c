@@ -49,6 +49,9 @@ int main(int count, char **arguments) {
     for (int worker = 0; worker < 300 && fork(); worker++) {}
   } else if (!strcmp(mode, "fixed")) {
     map((void *)0x200000000, PAGE, PROT_READ | PROT_WRITE, ANONYMOUS | MAP_FIXED, -1);
+  } else if (!strcmp(mode, "session-file")) {
+    char name[] = "sessions.XXXXXX";
+    map((void *)0x200000000, PAGE, PROT_READ | PROT_WRITE, MAP_SHARED | MAP_FIXED, mkstemp(name));
   } else if (!strcmp(mode, "file-anywhere") || !strcmp(mode, "file-low")) {
     // The stack's address has a random page number, of which "file-low" uses only twelve bits.
     unsigned long low = 0x200000000 + ((unsigned long)&mode & 0xfff000);
