@@ -1,4 +1,7 @@
-import ./helpers { changed, healthy_launches, mapping, move_mapping, page }
+import ./helpers {
+  add_mapping, changed, healthy_launches, mapping, move_mapping, page, random_addresses,
+}
+import ./maps { Mapping }
 
 test "a well-randomized program passes, though its low bits never vary" {
   expect outcome(analyze(healthy_launches(each(8, 64), each(0..10)))) == :passed
@@ -53,4 +56,29 @@ test "what can't be matched stops a pass if it's a library, or may be fixed" {
 
   expect found[0].unmatched.size == 1
   expect outcome(found) == expected
+}
+
+const slot: u64 = 0x2_0000_0000
+
+test "a file that never moves fails, though a different part of it is mapped each time" {
+  found = analyze(changed(healthy_launches(8), (at, edit process) => {
+    add_mapping(edit process, Mapping {
+      ..mapping("/data/log", slot, "r--p"),
+      offset: u64(at) * page,
+    })
+  }))
+
+  expect found[0].faults() == [:fixed(:pinned("/data/log", slot))]
+}
+
+test "an address that matched files take turns at doesn't pass" {
+  found = analyze(changed(healthy_launches(8), (at, edit process) => {
+    for shard, elsewhere in random_addresses(at, 8, base: 2 * slot) {
+      start = if shard == at { slot } else { elsewhere }
+      add_mapping(edit process, mapping("/data/shard.{shard}", start, "r--p"))
+    }
+  }))
+
+  expect found[0].unmatched == []
+  expect outcome(found) == :inconclusive
 }
