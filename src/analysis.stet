@@ -1,7 +1,7 @@
 // Decides what is wrong with each program, and what the launches leave in doubt.
 import ./matching { Matched, Unmatched }
 import ./movement { launches_to_judge }
-import ./programs { Program, Role }
+import ./programs { Observation, Program, Role }
 import ./regions { Identity }
 import ./sample { Launch }
 import ./writable { WritableCode }
@@ -25,6 +25,19 @@ pub table Outcome | exit_code: u8 {
   passed          | 0
   failed          | 1
   inconclusive    | 3
+}
+
+// Some region is at this address in every observation, whatever it's called.
+spec fn is_always_taken(observations: [Observation], address: u64) -> Bool {
+  every observation in observations {
+    any region in observation.regions { region.address == address }
+  }
+}
+
+pub proof fn no_constant_address_passes(launches: [Launch], address: u64) {
+  claim if outcome(analyze(launches)) == :passed {
+    every program in programs.find(launches) { not is_always_taken(program.observations, address) }
+  }
 }
 
 pub fn analyze(launches: [Launch]) -> List<Analysis> {

@@ -82,3 +82,53 @@ test "an address that matched files take turns at doesn't pass" {
   expect found[0].unmatched == []
   expect outcome(found) == :inconclusive
 }
+
+// What one launch has at `slot`. Two of each, so that names and sizes often recur.
+type Occupant =
+  | nothing
+  | memory(is_large: Bool)
+  | labeled_memory(is_first: Bool)
+  | part_of_log(is_first: Bool)
+  | fresh_file
+
+fn occupying(occupant: Occupant, launch_number: Int) -> Mapping? {
+  match occupant {
+    :nothing => none
+    :memory(is_large) => mapping("", slot, "rw-p", pages: if is_large { 2 } else { 1 })
+    :labeled_memory(is_first) => mapping("[anon:{is_first}]", slot, "rw-p")
+    :part_of_log(is_first) => Mapping {
+      ..mapping("/data/log", slot, "rw-p"),
+      offset: if is_first { 0 } else { page },
+    }
+    :fresh_file => mapping("/tmp/{launch_number}", slot, "rw-p")
+  }
+}
+
+test "whatever is at one address is judged by how often it's there" (
+  occupants: [Occupant; 8],
+  workers: Bool,
+) {
+  alone = changed(healthy_launches(8), (at, edit process) => {
+    if occupying(occupants[at], at) is some(added) { add_mapping(edit process, added) }
+  })
+
+  found = analyze(alone.map(launch => {
+    Launch { processes: List.filled(if workers { 3 } else { 1 }, launch.processes[0]) }
+  }))
+
+  names = List.filled_by(8, at => at).filter_map(at => occupying(occupants[at], at)?.name)
+  has_changing_name = Set.of(names).size > 1
+  changing: Identity = :pinned("memory with a changing name", slot)
+  if names.size == 8 {
+    expect found[0].faults() is [:fixed(region)] and (region == changing) == has_changing_name
+    expect found[0].unmatched == []
+  } else if names.size >= 6 {
+    expect outcome(found) == :inconclusive
+    expect found[0].doubts() is [:may_be_fixed(region)]
+      and (region == changing) == has_changing_name
+    expect found[0].unmatched.map(region => region.seen_in) == [names.size]
+  } else {
+    expect found[0].faults() == []
+    expect found[0].unmatched.all(region => region.identity != changing)
+  }
+}
