@@ -4,8 +4,8 @@
 None.
 
 ## Rules that must always hold
-1. A region that stays at one address is always reported, and so is code that can be written.
-2. Workers that inherit one launch's layout count once, however many there are.
+1. A region that stays at one address is always reported, and so is code that can be written. Without a baseline, one that stays there through 8 or more launches never passes, even if it has a new name in each.
+2. Workers that inherit one launch's layout count once, and their number changes no verdict.
 3. A bit that page alignment fixes is never reported as a fault.
 4. A region that can't be matched with confidence is listed separately. It's never guessed at, and never dropped.
 5. The report never claims more randomness than the launches showed, and too few launches never pass.
@@ -27,6 +27,7 @@ None.
 - A library or other file is one region, with all of its segments. A stack is measured at its top, and any other region at its start.
 - A file is recognized by its path and offset, and anonymous memory by its permissions and size. A match needs exactly one candidate in every launch.
 - Anonymous memory, or one of several alike, is recognized by its address if that's the same in three quarters of the launches.
+- Regions that are still unmatched, start at one address in three quarters of the launches and don't all have the same name are one region, "memory with a changing name at 0x…". Having no name counts as a name. The names that it had there aren't listed, except in faults of writable code. It's judged and compared as anonymous memory at that address is.
 - Unmatched anonymous memory that some launches lack gets one line for each set of permissions.
 - `[vsyscall]` and `[vectors]` are left out, since they're the kernel's and no build can move them.
 

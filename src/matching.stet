@@ -28,7 +28,25 @@ pub fn match_regions(observations: [Observation]) -> Matching {
   // A matched region has one address for each observation, and no more.
   claim every region in result.matched { region.addresses.size == observations.size }
 
-  candidates = pin_stationary_regions(observations).map(found => by_identity(found))
+  found = pin_stationary_regions(observations)
+  first_try = match_by_identity(found)
+  unmatched = Set.of(first_try.unmatched.map(region => region.identity))
+  pins = pins_for_changing_regions(found, unmatched)
+  if pins.is_empty() { return first_try }
+
+  match_by_identity(found.map(regions => regions.map(region => {
+    if unmatched.has(region.identity) and pins.get(region.address) is some(identity) {
+      Region { ..region, identity }
+    } else {
+      region
+    }
+  })))
+}
+
+fn match_by_identity(found: [List<Region>]) -> Matching {
+  claim every region in result.matched { region.addresses.size == found.size }
+
+  candidates = found.map(regions => by_identity(regions))
   var identities = Set<Identity>()
   for by_name in candidates { identities.extend(by_name.keys()) }
 
@@ -66,8 +84,7 @@ fn pin_stationary_regions(observations: [Observation]) -> List<List<Region>> {
   observations.map(observation => observation.regions.map(region => {
     is_nameless = region.identity is :anonymous(_, _) or has_twins.has(region.identity)
     seen_here = sightings.get(pinned(region)) else panic("every region was counted")
-    is_stationary = seen_here > 1 and 4 * seen_here >= 3 * observations.size
-    if is_nameless and is_stationary {
+    if is_nameless and is_stationary(seen_here, observations.size) {
       Region { ..region, identity: pinned(region) }
     } else {
       region
@@ -76,6 +93,42 @@ fn pin_stationary_regions(observations: [Observation]) -> List<List<Region>> {
 }
 
 fn pinned(region: Region) -> Identity { :pinned(region.identity.owner(), region.address) }
+
+fn is_stationary(seen_at_one_address: Int, observation_count: Int) -> Bool {
+  seen_at_one_address > 1 and 4 * seen_at_one_address >= 3 * observation_count
+}
+
+// Nor may a region escape notice because its name changes. This finds each address at which most
+// observations have an unmatched region, under more than one name, and says what to call it.
+fn pins_for_changing_regions(
+  found: [List<Region>],
+  unmatched: Set<Identity>,
+) -> Map<u64, Identity> {
+  var sightings = Map<u64, Int>()
+  for regions in found {
+    left_over = regions.filter(region => unmatched.has(region.identity))
+    for address in Set.of(left_over.map(region => region.address)) { sightings.increment(address) }
+  }
+
+  sightings.retain((_, seen_here) => is_stationary(seen_here, found.size))
+  var occupants = Map<u64, Set<Identity>>()
+  for regions in found {
+    for region in regions {
+      if sightings.has(region.address) and unmatched.has(region.identity) {
+        occupants.get_or_insert(region.address, Set()).add(region.identity)
+      }
+    }
+  }
+
+  Map.of_pairs(occupants.filter_map((address, identities) => {
+    (address, try pin_for(address, identities))
+  }))
+}
+
+fn pin_for(address: u64, identities: Set<Identity>) -> Identity? {
+  owners = Set.of(identities.map(identity => identity.owner()))
+  if owners.size > 1 { :pinned("memory with a changing name", address) } else { none }
+}
 
 // There is a candidate, and all of them are at this address.
 spec fn only_at(candidates: Candidates, identity: Identity, address: u64) -> Bool {

@@ -56,6 +56,33 @@ test "a stationary region with a twin doesn't hide by missing one launch" {
   expect matching.unmatched.map(region => (region.seen_in, region.only_address)) == [(3, some(7))]
 }
 
+const session: Identity = :file("/run/session", 0)
+const changing_name = "memory with a changing name"
+
+test "memory that's stationary in most launches, and a file in the rest, are one region" {
+  matching = match_places([[(buffer, 7)], [(large_buffer, 7)], [(buffer, 7)], [(session, 7)]])
+  expect matching.places() == [(:pinned(changing_name, 7), [7, 7, 7, 7])]
+  expect matching.unmatched == []
+}
+
+test "a name is still listed for the other places that it had" {
+  matching = match_places([[(session, 7)], [(buffer, 7), (session, 1)], [(buffer, 7)]])
+  expect matching.places() == [(:pinned(changing_name, 7), [7, 7, 7])]
+  expect matching.unmatched.map(region => (region.identity, region.seen_in)) == [(session, 1)]
+}
+
+test "a matched region keeps its name, and doesn't count toward a changing one" {
+  matching =
+    match_places([[(library, 7)], [(library, 1), (session, 7)], [(library, 2), (buffer, 7)]])
+  expect matching.places() == [(library, [7, 1, 2])]
+  expect matching.unmatched.map(region => region.identity) == [session, buffer]
+}
+
+test "workers with their own names at one address count as one launch" {
+  matching = match_places([[(session, 7), (library, 7)], [(buffer, 7)], [], []])
+  expect matching.unmatched.map(region => region.identity) == [session, library, buffer]
+}
+
 // Few kinds and few addresses, so that they often coincide.
 type Kind = code | small | large
 type Place = u8 where it < 3
@@ -66,6 +93,19 @@ table identity_of(kind: Kind) -> Identity {
   :large => large_buffer
 }
 
+// A region keeps its owner's name, unless another owner is seen at its address.
+fn may_be_called(
+  name: Identity,
+  identity: Identity,
+  address: u64,
+  launches: [List<(Identity, u64)>],
+) -> Bool {
+  if name != :pinned(changing_name, address) { return name.owner() == identity.owner() }
+  launches.any(
+    places => places.any(((other, at)) => at == address and other.owner() != identity.owner())
+  )
+}
+
 test "every region is matched at its own address, or else listed" (
   drawn: List<List<(Kind, Place)>>,
 ) {
@@ -74,11 +114,14 @@ test "every region is matched at its own address, or else listed" (
   for at, places in launches {
     for (identity, address) in places {
       is_matched = matching.matched.any(region => {
-        region.identity.owner() == identity.owner() and region.addresses[at] == address
+        region.addresses[at] == address
+          and may_be_called(region.identity, identity, address, launches)
       })
 
       is_listed = matching.unmatched.any(region => {
-        region.identity == identity or region.identity == :pinned(identity.owner(), address)
+        is_pinned_here = region.identity is :pinned(_, place) and place == address
+        region.identity == identity
+          or (is_pinned_here and may_be_called(region.identity, identity, address, launches))
       })
 
       expect is_matched or is_listed
@@ -86,7 +129,8 @@ test "every region is matched at its own address, or else listed" (
 
     for region in matching.matched {
       expect places.any(((identity, address)) => {
-        identity.owner() == region.identity.owner() and address == region.addresses[at]
+        address == region.addresses[at]
+          and may_be_called(region.identity, identity, address, launches)
       })
     }
   }
