@@ -28,6 +28,7 @@ None.
 - A file is recognized by its path and offset, and anonymous memory by its permissions and size. A match needs exactly one candidate in every launch.
 - Anonymous memory, or one of several alike, is recognized by its address if that's the same in three quarters of the launches.
 - Regions that are still unmatched, start at one address in three quarters of the launches and don't all have the same name are one region, "memory with a changing name at 0x…". Having no name counts as a name. The names that it had there aren't listed, except in faults of writable code. It's judged and compared as anonymous memory at that address is.
+- If only a file's offset changes there, it's one region too, and keeps its name, as in "/data/log at 0x…".
 - Unmatched anonymous memory that some launches lack gets one line for each set of permissions.
 - `[vsyscall]` and `[vectors]` are left out, since they're the kernel's and no build can move them.
 

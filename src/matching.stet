@@ -98,8 +98,8 @@ fn is_stationary(seen_at_one_address: Int, observation_count: Int) -> Bool {
   seen_at_one_address > 1 and 4 * seen_at_one_address >= 3 * observation_count
 }
 
-// Nor may a region escape notice because its name changes. This finds each address at which most
-// observations have an unmatched region, under more than one name, and says what to call it.
+// Nor may a region escape notice because its name or its offset changes. This finds each address at
+// which most observations have an unmatched region, though not the same one, and gives it a name.
 fn pins_for_changing_regions(
   found: [List<Region>],
   unmatched: Set<Identity>,
@@ -126,8 +126,9 @@ fn pins_for_changing_regions(
 }
 
 fn pin_for(address: u64, identities: Set<Identity>) -> Identity? {
-  owners = Set.of(identities.map(identity => identity.owner()))
-  if owners.size > 1 { :pinned("memory with a changing name", address) } else { none }
+  if identities.size == 1 { return none }
+  owners = Set.of(identities.map(identity => identity.owner())).keys()
+  :pinned(if owners is [owner] { owner } else { "memory with a changing name" }, address)
 }
 
 // There is a candidate, and all of them are at this address.

@@ -65,6 +65,13 @@ test "memory that's stationary in most launches, and a file in the rest, are one
   expect matching.unmatched == []
 }
 
+test "a stationary file keeps its name if only its offset changes" {
+  later_part: Identity = :file("/run/session", 0x1000)
+  matching = match_places([[(session, 7)], [(later_part, 7)], [(session, 7)], []])
+  expect matching.unmatched.map(region => (region.identity, region.seen_in))
+    == [(:pinned("/run/session", 7), 3)]
+}
+
 test "a name is still listed for the other places that it had" {
   matching = match_places([[(session, 7)], [(buffer, 7), (session, 1)], [(buffer, 7)]])
   expect matching.places() == [(:pinned(changing_name, 7), [7, 7, 7])]
