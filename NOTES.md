@@ -1,7 +1,7 @@
 # Notes
 
 ## Open questions about the spec
-None.
+- **Should it be a fault when matched regions take turns at one address, so that it's taken in every launch?** Each of them moves, and only unmatched regions can become "memory with a changing name". But it can't be told from one region with a new name in each launch, which must never pass. For now it's a doubt, unless a region that was there already has a fault or may be fixed.
 
 ## Rules that must always hold
 1. A region that stays at one address is always reported, and so is code that can be written. Without a baseline, one that stays there through 8 or more launches never passes, even if it has a new name in each.

@@ -1,5 +1,5 @@
 // Decides what is wrong with each program, and what the launches leave in doubt.
-import ./matching { Matched, Unmatched }
+import ./matching { Matched, Matching, Unmatched }
 import ./movement { launches_to_judge }
 import ./programs { Observation, Program, Role }
 import ./regions { Identity }
@@ -12,6 +12,7 @@ pub type Analysis {
   pub readonly process_count: Int,  // in all observations together
   pub readonly matched: List<Matched>,
   pub readonly unmatched: List<Unmatched>,
+  pub readonly shared_addresses: List<u64>,  // always taken, though no one region stays there
   pub readonly writable_code: List<WritableCode>,
 }
   claim every region in @matched { region.addresses.size == @observation_count }
@@ -19,7 +20,11 @@ pub type Analysis {
 pub type Fault = fixed(Identity) | repeats(Identity) | writable(WritableCode)
 
 // A reason why finding no fault isn't enough to pass.
-pub type Doubt = too_few_launches | unmatched_code(Identity) | may_be_fixed(Identity)
+pub type Doubt =
+  | too_few_launches
+  | unmatched_code(Identity)
+  | may_be_fixed(Identity)
+  | shared_address(u64)
 
 pub table Outcome | exit_code: u8 {
   passed          | 0
@@ -35,8 +40,14 @@ spec fn is_always_taken(observations: [Observation], address: u64) -> Bool {
 }
 
 pub proof fn no_constant_address_passes(launches: [Launch], address: u64) {
-  claim if outcome(analyze(launches)) == :passed {
-    every program in programs.find(launches) { not is_always_taken(program.observations, address) }
+  claim if analyze(launches) returns analyses {
+    if outcome(analyses) returns verdict {
+      if verdict == :passed {
+        every program in programs.find(launches) {
+          not is_always_taken(program.observations, address)
+        }
+      }
+    }
   }
 }
 
@@ -51,6 +62,11 @@ pub fn analyze(launches: [Launch]) -> List<Analysis> {
 
 fn analyze_program(program: Program) -> Analysis {
   claim result.observation_count == program.observations.size
+  claim every address: u64 {
+    if is_always_taken(program.observations, address) {
+      result.faults().size > 0 or result.doubts().size > 0
+    }
+  }
 
   found = matching.match_regions(program.observations)
   Analysis {
@@ -59,8 +75,41 @@ fn analyze_program(program: Program) -> Analysis {
     process_count: program.observations.sum(observation => observation.process_count),
     matched: found.matched,
     unmatched: found.unmatched,
+    shared_addresses: unexplained(constant_addresses(program.observations), found),
     writable_code: Set.of(program.observations.flat_map(each => each.writable_code)).keys(),
   }
+}
+
+// This ignores names, so that no mistake in matching can hide an address that never changes.
+fn constant_addresses(observations: [Observation]) -> List<u64> {
+  claim every address: u64 {
+    if observations.size > 0 and is_always_taken(observations, address) { result.has(address) }
+  }
+
+  first = observations.first() else return []
+  var constant = Set.of(first.regions.map(region => region.address)).keys()
+  for observation in observations {
+    taken = Set.of(observation.regions.map(region => region.address))
+    constant.retain(address => taken.has(address))
+  }
+
+  constant
+}
+
+// Leaves out the addresses of regions that already have a fault, or may be fixed.
+fn unexplained(addresses: [u64], found: Matching) -> List<u64> {
+  claim if addresses.size > 0 and result.size == 0 {
+    found.unmatched.any(region => region.only_address is not none)
+      or found.matched.any(region => placement_fault(region) is not none)
+  }
+
+  if addresses.is_empty() { return [] }
+  var explained = Set.of(found.unmatched.filter_map(region => region.only_address))
+  for region in found.matched {
+    if placement_fault(region) is not none { explained.extend(region.addresses) }
+  }
+
+  addresses.filter(address => not explained.has(address))
 }
 
 pub fn Analysis.faults(self) -> List<Fault> {
@@ -68,6 +117,7 @@ pub fn Analysis.faults(self) -> List<Fault> {
     if is_seen_to_be_fixed(region.addresses) { result.has(:fixed(region.identity)) }
   }
 
+  claim if @matched.any(region => placement_fault(region) is not none) { result.size > 0 }
   claim every code in @writable_code { result.has(:writable(code)) }
 
   @matched.filter_map(region => placement_fault(region))
@@ -87,8 +137,12 @@ pub fn placement_fault(region: Matched) -> Fault? {
 }
 
 pub fn Analysis.doubts(self) -> List<Doubt> {
+  claim if @observation_count < 8 or @shared_addresses.size > 0 { result.size > 0 }
+  claim if @unmatched.any(region => region.only_address is not none) { result.size > 0 }
+
   if @observation_count < launches_to_judge { return [:too_few_launches] }
   @unmatched.filter_map(region => doubt_about(region))
+    + @shared_addresses.map(address => Doubt.shared_address(address))
 }
 
 // Thread stacks and allocators' arenas can seldom be matched, so they alone don't stop a pass.

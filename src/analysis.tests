@@ -1,5 +1,5 @@
 import ./helpers {
-  add_mapping, changed, healthy_launches, mapping, move_mapping, page, random_addresses,
+  add_mapping, changed, healthy_launches, mapping, move_mapping, page, with_shards_taking_turns,
 }
 import ./maps { Mapping }
 
@@ -72,14 +72,9 @@ test "a file that never moves fails, though a different part of it is mapped eac
 }
 
 test "an address that matched files take turns at doesn't pass" {
-  found = analyze(changed(healthy_launches(8), (at, edit process) => {
-    for shard, elsewhere in random_addresses(at, 8, base: 2 * slot) {
-      start = if shard == at { slot } else { elsewhere }
-      add_mapping(edit process, mapping("/data/shard.{shard}", start, "r--p"))
-    }
-  }))
-
+  found = analyze(with_shards_taking_turns(healthy_launches(8), slot))
   expect found[0].unmatched == []
+  expect found[0].doubts() == [:shared_address(slot)]
   expect outcome(found) == :inconclusive
 }
 
@@ -121,7 +116,7 @@ test "whatever is at one address is judged by how often it's there" (
   changing: Identity = :pinned("memory with a changing name", slot)
   if names.size == 8 {
     expect found[0].faults() is [:fixed(region)] and (region == changing) == has_changing_name
-    expect found[0].unmatched == []
+    expect found[0].unmatched == [] and found[0].doubts() == []
   } else if names.size >= 6 {
     expect outcome(found) == :inconclusive
     expect found[0].doubts() is [:may_be_fixed(region)]

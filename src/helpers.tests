@@ -76,3 +76,14 @@ pub fn move_mapping(edit process: Process, index: Int, start: u64) {
 pub fn add_mapping(edit process: Process, added: Mapping) {
   process.mappings.insert(process.mappings.count(each => each.start < added.start), added)
 }
+
+// Every launch maps the same files, and has a different one of them at `address`.
+pub fn with_shards_taking_turns(take launches: List<Launch>, address: u64) -> List<Launch> {
+  count = launches.size
+  changed(launches, (at, edit process) => {
+    for shard, elsewhere in random_addresses(at, count, base: 2 * address) {
+      start = if shard == at { address } else { elsewhere }
+      add_mapping(edit process, mapping("/data/shard.{shard}", start, "r--p"))
+    }
+  })
+}

@@ -1,7 +1,10 @@
 // These run the real main on a simulated machine. The scripts in test/ launch real programs.
 import exec { Script }
 import server/scenarios { CommandResult, run_command, write_file }
-import ./helpers { add_mapping, changed, healthy_launches, mapping, move_mapping, random_addresses }
+import ./helpers {
+  add_mapping, changed, healthy_launches, mapping, move_mapping, random_addresses,
+  with_shards_taking_turns,
+}
 
 fn with_tool(scene: fn()) {
   files: List<(Str, [u8])> = [
@@ -136,6 +139,18 @@ test "a fixed file with a changing name is only known at the baseline's address"
     expect result.exit_code == 0
     expect lines_under("Faults", result) == [fixed_session]
     expect not result.stdout.contains("sessions")
+  })
+}
+
+test "an address that files take turns at is a doubt, unless the baseline had it" with scenarios {
+  with_tool(() => {
+    write_sample("healthy", healthy_launches(32, 1))
+    write_sample("new", with_shards_taking_turns(healthy_launches(32), fixed_address))
+    result = run_command("report new --baseline healthy")
+    expect result.exit_code == 3
+    expect lines_under("Couldn't be compared in server", result)
+      == ["one region or another is at 0x200000000 in every launch"]
+    expect run_command("report new --baseline new").exit_code == 0
   })
 }
 
