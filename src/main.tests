@@ -154,6 +154,43 @@ test "an address that files take turns at is a doubt, unless the baseline had it
   })
 }
 
+// A JIT of `jit_pages` in every launch, and 64 MiB more writable code in the first `extra_in`.
+fn with_jit(take launches: List<Launch>, jit_pages: u64 = 16, extra_in: Int = 0) -> List<Launch> {
+  changed(launches, (at, edit process) => {
+    libraries = process.mappings[2].start
+    add_mapping(edit process, mapping("", libraries - (1 << 21), "rwxp", pages: jit_pages))
+    if at < extra_in {
+      add_mapping(edit process, mapping("", libraries - (1 << 27), "rwxp", pages: 16_384))
+    }
+  })
+}
+
+test "known writable code doesn't excuse a second mapping in most launches" with scenarios {
+  with_tool(() => {
+    (count, extra_in) = each((32, 32), (32, 17), (1, 1))
+    write_sample("old", with_jit(healthy_launches(count, 1)))
+    write_sample("new", with_jit(healthy_launches(count, 2), extra_in: extra_in))
+    result = run_command("report new --baseline old")
+    expect result.exit_code == 1
+    expect lines_under("Protection lost in server", result)
+      == ["anonymous memory is writable and executable: 2 mappings, up from 1"]
+    expect lines_under("Faults", run_command("report new"))
+      == ["anonymous memory is writable and executable"]
+  })
+}
+
+test "a larger JIT, workers, and a second mapping in half the launches are no loss" with scenarios {
+  with_tool(() => {
+    write_sample("old", with_jit(healthy_launches(32, 1)))
+    write_sample("larger", with_jit(healthy_launches(32, 2), jit_pages: 64)
+      .map(launch => { Launch { processes: List.filled(3, launch.processes[0]) } }))
+
+    write_sample("half", with_jit(healthy_launches(32, 2), extra_in: 16))
+    expect run_command("report larger --baseline old").exit_code == 0
+    expect run_command("report half --baseline old").exit_code == 0
+  })
+}
+
 test "a baseline is read before any launch, and is never overwritten" with scenarios {
   with_tool(() => {
     write_sample("old", healthy_launches(1))

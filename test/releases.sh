@@ -23,3 +23,7 @@ expect_output '/keys no longer moves in bits 24-'
 measure 1 --baseline 1.0.json ./server-1.2 file-anywhere
 expect_output '^Protection lost in server-1.2:'
 expect_output '^  executable has the same address in every launch'
+
+measure 1 -n 8 --save jit.json ./server-1.0 jit
+measure 1 -n 8 --baseline jit.json ./server-1.1 two-jits
+expect_output '^  anonymous memory is writable and executable: 2 mappings, up from 1$'

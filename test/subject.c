@@ -59,6 +59,11 @@ int main(int count, char **arguments) {
     map(hint, PAGE, PROT_READ, MAP_PRIVATE, open("keys", O_RDONLY));
   } else if (!strcmp(mode, "writable-in-worker")) {
     if (!fork()) map(NULL, PAGE, PROT_READ | PROT_WRITE | PROT_EXEC, ANONYMOUS, -1);
+  } else if (!strcmp(mode, "jit") || !strcmp(mode, "two-jits")) {
+    int writable_code = PROT_READ | PROT_WRITE | PROT_EXEC;
+    map(NULL, 64 << 10, writable_code, ANONYMOUS, -1);
+    // This one can't be read, so that the kernel doesn't merge the two.
+    if (!strcmp(mode, "two-jits")) map(NULL, 64 << 20, writable_code & ~PROT_READ, ANONYMOUS, -1);
   } else if (!strcmp(mode, "mapped-twice")) {
     int file = memfd_create("jit", 0);
     if (ftruncate(file, PAGE)) return 91;
