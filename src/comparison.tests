@@ -1,4 +1,8 @@
-import ./helpers { changed, healthy_launches, mapping, move_mapping, page, random_addresses }
+import ./helpers {
+  add_mapping, changed, healthy_launches, mapping, move_mapping, page, random_addresses,
+}
+import ./maps { Mapping }
+import ./report
 import ./sample { Launch, Process }
 
 type Defect =
@@ -94,4 +98,99 @@ test "a small sample on either side doesn't pass" {
   small = analysis.analyze(healthy_launches(each(1, 31)))
   expect outcome(compare(small, release([], 2))) == :inconclusive
   expect outcome(compare(release([], 2), small)) == :inconclusive
+}
+
+// One mapping of writable code. A scratch file has a new name in every process.
+type Code = jit | plugin | scratch_file | mapped_twice
+
+// The writable code of each process, in each launch.
+type Family = List<List<Code>> where 1 <= it.size <= 3
+type Build = List<Family> where 1 <= it.size <= 7
+
+fn code_mappings(code: Code, start: u64, version: Int, process_id: Int) -> List<Mapping> {
+  match code {
+    :jit => [mapping("", start, "rwxp")]
+    :plugin => [mapping("/opt/{version}/plugin.so.{version}", start, "rwxp")]
+    :scratch_file => [mapping("/tmp/scratch.{process_id}", start, "rwxp")]
+    :mapped_twice => [
+      Mapping { ..mapping("/memfd:code", start, "r-xs"), inode: 9 },
+      Mapping { ..mapping("/memfd:code", start + page, "rw-s"), inode: 9 },
+    ]
+  }
+}
+
+fn analyze_build(build: Build, version: Int) -> List<Analysis> {
+  analysis.analyze(List.filled_by(build.size, at => {
+    processes = List.filled_by(build[at].size, worker => {
+      var process = helpers.process_at(helpers.random_bases(at))
+      for place, code in build[at][worker] {
+        start = 0x2_0000_0000 + u64(place) * 4 * page
+        for added in code_mappings(code, start, version, 100 * version + 10 * at + worker) {
+          add_mapping(edit process, added)
+        }
+      }
+
+      process
+    })
+
+    Launch { processes }
+  }))
+}
+
+// The ticket's words: a launch's count is that of the process that has the most.
+fn launch_counts(build: Build, code: Code) -> List<Int> {
+  build.map(family => family.map(codes => codes.count(each => each == code)).max() else 0)
+}
+
+test "writable code is a loss just when it's new, or most launches have more" (
+  before: Build,
+  after: Build,
+) {
+  var has_new_kind = false, increases = List<Text>()
+  for code in Code.all {
+    was = launch_counts(before, code).max() else 0
+    counts = launch_counts(after, code)
+    now = counts.max() else 0
+    if was == 0 and now > 0 { has_new_kind = true }
+    if was > 0 and counts.count(count => count > was) > counts.size / 2 {
+      increases.push("{now} mappings, up from {was}")
+    }
+  }
+
+  changes = compare(analyze_build(before, 1), analyze_build(after, 2))
+  printed =
+    report.describe_changes("", "", changes).lines().filter(line => line.contains("up from"))
+  expect (outcome(changes) == :failed) == (has_new_kind or increases.size > 0)
+  expect printed.filter_map(line => copy line.cut_text(": ").1).sorted() == increases.sorted()
+}
+
+test "no amount of writable code is a loss against itself" (build: Build) {
+  same = analyze_build(build, 1)
+  expect compare(same, same).flat_map(change => change.losses) == []
+}
+
+// The losses when a release has one writable mapping for each path.
+fn lost_between(before: [Str], after: [Str]) -> List<Text> {
+  [earlier, later] = [before, after].map(paths => {
+    analysis.analyze(changed(healthy_launches(1), (_, edit process) => {
+      for at, path in paths {
+        add_mapping(edit process, mapping(path, u64(at + 1) << 32, "rwxp"))
+      }
+    }))
+  }) else panic("there are two releases")
+
+  text = report.describe_changes("", "", compare(earlier, later))
+  text.lines().filter(line => line.contains("writable")).map(line => copy line.trim())
+}
+
+test "writable code in one file doesn't excuse a second file with a like name" {
+  expect lost_between(["/lib/jit1.so"], ["/lib/jit1.so", "/lib/jit2.so"])
+    == ["/lib/jit1.so is writable and executable: 2 mappings, up from 1"]
+}
+
+test "a file that has more writable code is named, whatever one with a like name does" {
+  (folder, others) = (each("/1.0", "/1.1"), each(1, 2))
+  after = List.filled(others, "{folder}/jit1.so") + List.filled(2, "{folder}/jit2.so")
+  expect lost_between(["/1.0/jit1.so", "/1.0/jit1.so", "/1.0/jit2.so"], after.map(path => path[..]))
+    == ["{folder}/jit2.so is writable and executable: 2 mappings, up from 1"]
 }
