@@ -4,7 +4,7 @@ import ./movement { launches_to_judge }
 import ./programs { Observation, Program, Role }
 import ./regions { Identity }
 import ./sample { Launch }
-import ./writable { WritableCode }
+import ./writable { MappingCounts, WritableCode }
 
 pub type Analysis {
   pub readonly role: Role,
@@ -14,6 +14,7 @@ pub type Analysis {
   pub readonly unmatched: List<Unmatched>,
   pub readonly shared_addresses: List<u64>,  // always taken, though no one region stays there
   pub readonly writable_code: List<WritableCode>,
+  pub readonly writable_mappings: List<List<MappingCounts>>,  // by observation, and then process
 }
   claim every region in @matched { region.addresses.size == @observation_count }
 
@@ -76,8 +77,18 @@ fn analyze_program(program: Program) -> Analysis {
     matched: found.matched,
     unmatched: found.unmatched,
     shared_addresses: unexplained(constant_addresses(program.observations), found),
-    writable_code: Set.of(program.observations.flat_map(each => each.writable_code)).keys(),
+    writable_code: distinct_writable_code(program.observations),
+    writable_mappings: program.observations.map(observation => observation.writable_mappings),
   }
+}
+
+fn distinct_writable_code(observations: [Observation]) -> List<WritableCode> {
+  var found = Set<WritableCode>()
+  for observation in observations {
+    for counts in observation.writable_mappings { found.extend(counts.keys()) }
+  }
+
+  found.keys()
 }
 
 // This ignores names, so that no mistake in matching can hide an address that never changes.

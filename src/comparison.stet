@@ -1,15 +1,19 @@
 // Finds the protections that a release has lost since the one before it.
 import ./analysis { Analysis, Doubt, Fault, Outcome }
 import ./groups
+import ./increases { Increase }
 import ./matching { Matched }
 import ./movement
 import ./narrowing { Narrowing, launches_to_compare }
 import ./pairing
 import ./programs { Role }
 import ./regions { Identity }
-import ./writable { WritableCode }
 
-pub type Loss = new_fault(Fault) | narrowed(Identity, Narrowing) | tied(Identity, Identity)
+pub type Loss =
+  | new_fault(Fault)
+  | more_writable(Increase)
+  | narrowed(Identity, Narrowing)
+  | tied(Identity, Identity)
 
 // Something that couldn't be compared, and so might hide a loss.
 pub type Gap = new_doubt(Doubt) | small_sample | no_longer_matched(Identity) | program_gone
@@ -92,6 +96,7 @@ fn compare_program(before: Analysis, after: Analysis) -> Change {
   names = pairing.pair_regions(identities(before), identities(after))
   survivors = Set.of(names.values())
   losses = new_faults(before.faults(), after.faults(), names)
+    + increases.find(before, after).map(increase => Loss.more_writable(increase))
   gaps = new_doubts(before, after, names) + no_longer_matched(before, after, names)
   change = Change {
     role: after.role,
@@ -132,7 +137,7 @@ fn comparable(fault: Fault, names: EarlierNames) -> Fault {
   match fault {
     :fixed(region) => :fixed(earlier_name(region, names))
     :repeats(region) => :repeats(earlier_name(region, names))
-    :writable(code) => :writable(WritableCode { ..code, owner: pairing.unversioned(code.owner) })
+    :writable(code) => :writable(increases.loosest(code))
   }
 }
 

@@ -4,6 +4,7 @@ import ./helpers {
 import ./maps { Mapping }
 import ./report
 import ./sample { Launch, Process }
+import ./writable { WritableCode }
 
 type Defect =
   | no_pie

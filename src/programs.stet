@@ -3,7 +3,7 @@
 // layout are one observation.
 import ./regions { Region }
 import ./sample { Launch, Process }
-import ./writable { WritableCode }
+import ./writable { MappingCounts }
 
 // `copy_number` tells apart the times that one launch executed the same file, in order, from 1.
 pub data Role { file_name: Text, copy_number: Int }
@@ -12,7 +12,7 @@ pub data Role { file_name: Text, copy_number: Int }
 pub data Observation {
   process_count: Int,
   regions: List<Region>,
-  writable_code: List<WritableCode> = [],
+  writable_mappings: List<MappingCounts> = [],  // for each process that has any
 }
 
 pub data Program { role: Role, observations: List<Observation> }
@@ -67,6 +67,8 @@ fn observe_family(family: [Process]) -> Observation {
   Observation {
     process_count: family.size,
     regions: found.keys(),
-    writable_code: Set.of(family.flat_map(process => writable.find(process))).keys(),
+    writable_mappings: family
+      .map(process => writable.count(process))
+      .filter(counts => not counts.is_empty()),
   }
 }

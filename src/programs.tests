@@ -44,6 +44,6 @@ test "writable code in one worker is enough" {
   parent = process_at(random_bases(1))
   var worker = copy parent
   worker.mappings.push(mapping("", 0x7fff_ffff_0000, "rwxp"))
-  expect find([Launch { processes: [parent, parent, worker] }])[0].observations[0].writable_code
-    == [WritableCode { owner: "anonymous memory", route: :direct }]
+  expect find([Launch { processes: [parent, parent, worker] }])[0].observations[0].writable_mappings
+    == [Map.of_pairs([(writable.WritableCode { owner: "anonymous memory", route: :direct }, 1)])]
 }

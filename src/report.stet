@@ -194,6 +194,8 @@ fn describe_change(change: Change) -> Text {
 fn describe_loss(loss: Loss) -> Text {
   match loss {
     :new_fault(fault) => describe_fault(fault)
+    :more_writable(increase) =>
+      "{increase.code.description()}: {increase.after} mappings, up from {increase.before}"
     :narrowed(region, :lost_bits(bits)) =>
       "{region.title()} no longer moves in bits {bit_ranges(bits)}"
     :narrowed(region, :fewer_places(before, after, launches)) =>

@@ -14,6 +14,15 @@ pub data WritableCode { owner: Text, route: Route }
 
 pub fn WritableCode.description(self) -> Text { "{@owner} {@route.description}" }
 
+// How many mappings of each kind of writable code one process has.
+pub type MappingCounts = Map<WritableCode, Int>
+
+pub fn count(process: Process) -> MappingCounts {
+  var counts = Map<WritableCode, Int>()
+  for code in find(process) { counts.increment(code) }
+  counts
+}
+
 // There's one entry for each mapping of writable code.
 pub fn find(process: Process) -> List<WritableCode> {
   claim if process.mappings.any(each => each.permissions.has('w') and each.permissions.has('x')) {
