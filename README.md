@@ -42,9 +42,20 @@ that number in bits. It's all that the sample shows, so 64 launches never show m
 | Exit code | Without a baseline | With one |
 |-|-|-|
 | 0 | Every matched region moves, and no code is writable | Nothing was lost |
-| 1 | A region is fixed or keeps returning to one address, or code is writable | There's a new fault, a region has fewer bits or places, or regions that moved apart now move together |
+| 1 | A region is fixed or keeps returning to one address, or code is writable | There's a new fault, known writable code has more mappings, a region has fewer bits or places, or regions that moved apart now move together |
 | 2 | A bad option or file, or a launch that failed or didn't settle | The same |
-| 3 | Under 8 launches, or an unmatched region that's a library or seems fixed | Under 32 launches on either side, or something that can't be compared |
+| 3 | Under 8 launches, an unmatched region that's a library or seems fixed, or an address that regions take turns at | Under 32 launches on either side, or something that can't be compared |
+
+A region that keeps its address while its name changes, as a file named after a process id may, is
+listed as `memory with a changing name at 0x200000000`.
+
+Writable code that the baseline had too is a loss if more than half of the launches have more
+mappings of it than the baseline ever did:
+
+    anonymous memory is writable and executable: 2 mappings, up from 1
+
+Sizes aren't compared. So a known mapping that grows, or that the kernel merges with a new one, isn't
+seen as a loss.
 
 NOTES.md has the finer rules.
 
@@ -62,7 +73,13 @@ These are about maps that have already been read and divided into regions.
 - Without a baseline, no program passes with under 8 observations, with a matched region that's
   fixed, or with writable code that was found. A process with a writable and executable mapping
   always has such a finding. Gathering the findings of workers and launches is only tested.
+- Without a baseline, no program passes if one address has a region in every observation, whatever
+  its names. Such addresses are looked for on every run, apart from the matching. Whether the answer
+  is a fault or a doubt is only tested.
 - If the baseline had no faults, any fault fails the comparison.
+- Given each launch's count of some writable code, it has increased exactly when more than half of
+  the launches are above every count in the baseline. Counting the mappings, and reporting the
+  increase as a loss, are only tested.
 
 ## What's only tested
 
@@ -70,6 +87,9 @@ These are about maps that have already been read and divided into regions.
 - Dividing a map into regions, and telling workers from programs that were executed afresh.
 - That every region is either matched or listed, and that every pair of regions with a constant
   distance shares a group.
+- Recognizing a region by its address when its name, size or offset changes.
+- That a release compared with itself has lost nothing, and that the number of workers changes no
+  verdict.
 - Finding code that's writable through a second mapping.
 - Pairing programs and libraries across releases, and telling new faults from known ones.
 - The thresholds for repeated addresses, lost bits and new ties. They're statistical, so a loss of
