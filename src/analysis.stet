@@ -9,7 +9,6 @@ import ./writable { MappingCounts, WritableCode }
 pub type Analysis {
   pub readonly role: Role,
   pub readonly observation_count: Int,
-  pub readonly process_count: Int,  // in all observations together
   pub readonly matched: List<Matched>,
   pub readonly unmatched: List<Unmatched>,
   pub readonly shared_addresses: List<u64>,  // always taken, though no one region stays there
@@ -73,7 +72,6 @@ fn analyze_program(program: Program) -> Analysis {
   Analysis {
     role: program.role,
     observation_count: program.observations.size,
-    process_count: program.observations.sum(observation => observation.process_count),
     matched: found.matched,
     unmatched: found.unmatched,
     shared_addresses: unexplained(constant_addresses(program.observations), found),

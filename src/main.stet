@@ -5,6 +5,7 @@ import ./analysis
 import ./comparison
 import ./launcher
 import ./procfs
+import ./programs
 import ./report
 import ./sample { Launch, Sample }
 
@@ -87,7 +88,8 @@ fn load_baseline(file: cli.File?) -> Sample? { load(try file) }
 
 fn print_report(measured: Sample, baseline: Sample?) -> u8 {
   analyses = analysis.analyze(measured.launches)
-  io.write_stdout(report.describe(measured.machine, analyses))
+  workers = programs.count_workers(measured.launches)
+  io.write_stdout(report.describe(measured.machine, analyses, workers))
   previous = baseline else {
     outcome = analysis.outcome(analyses)
     io.write_stdout(report.conclusion(outcome))

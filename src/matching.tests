@@ -4,7 +4,6 @@ const large_buffer: Identity = :anonymous("rw-p", 0x8000)
 
 fn match_places(launches: [List<(Identity, u64)>]) -> Matching {
   match_regions(launches.map(places => Observation {
-    process_count: 1,
     regions: places.map(((identity, address)) => {
       Region { identity, address, page_bits: 12, has_code: identity == library }
     }),

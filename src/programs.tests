@@ -3,15 +3,10 @@ import ./helpers { healthy_launches, mapping, process_at, random_bases }
 test "workers that inherit a layout add nothing to it" (workers: u8) {
   alone = healthy_launches(1)
   parent = alone[0].processes[0]
-  [program] = find([Launch { processes: List.filled(Int(workers) + 1, parent) }])
-    else panic("expected one program")
-
-  expect program.observations == [
-    Observation {
-      process_count: Int(workers) + 1,
-      regions: find(alone)[0].observations[0].regions,
-    },
-  ]
+  launch = Launch { processes: List.filled(Int(workers) + 1, parent) }
+  [program] = find([launch]) else panic("expected one program")
+  expect program.observations == [Observation { regions: find(alone)[0].observations[0].regions }]
+  expect count_workers([launch]) == Map.of_pairs([(program.role, Int(workers))])
 }
 
 test "a library that only the workers load is seen, once" {
@@ -27,13 +22,15 @@ test "each program that a launch executes is observed by itself" {
   shell = process_at(random_bases(1), "/bin/sh")
   server = process_at(random_bases(2))
   executed_again = process_at(random_bases(3))
-  programs = find([
+  launches = [
     Launch { processes: [shell, server, executed_again, server] },
     Launch { processes: [shell, server] },
-  ])
+  ]
 
-  expect programs.map(program => (program.role.title(), program.observations.size))
+  expect find(launches).map(program => (program.role.title(), program.observations.size))
     == [("sh", 2), ("server", 2), ("server #2", 1)]
+  expect count_workers(launches).map((role, workers) => (role.title(), workers))
+    == [("sh", 0), ("server", 1), ("server #2", 0)]
 }
 
 test "separate launches count separately, even with the same layout" {

@@ -8,6 +8,7 @@ import ./maps { Permissions }
 import ./matching { Matched, Unmatched }
 import ./movement { is_seen_to_move, launches_to_judge }
 import ./narrowing { launches_to_compare }
+import ./programs { Role }
 import ./regions
 
 const legend = """
@@ -18,9 +19,9 @@ const legend = """
 
   """
 
-pub fn describe(machine: Str, analyses: [Analysis]) -> Text {
+pub fn describe(machine: Str, analyses: [Analysis], workers: Map<Role, Int>) -> Text {
   "Measured on {printf.replace_control_chars(machine)}.\n\n"
-    + analyses.map(program => describe_program(program)).join("")
+    + analyses.map(program => describe_program(program, workers)).join("")
     + legend
 }
 
@@ -32,8 +33,8 @@ pub fn conclusion(outcome: Outcome) -> Text {
   }
 }
 
-fn describe_program(program: Analysis) -> Text {
-  printf.replace_control_chars(heading(program))
+fn describe_program(program: Analysis, workers: Map<Role, Int>) -> Text {
+  printf.replace_control_chars(heading(program, workers[program.role]))
     + "\n\n"
     + region_table(program.matched)
     + section("Not matched, and so not measured", unmatched_lines(program))
@@ -42,9 +43,8 @@ fn describe_program(program: Analysis) -> Text {
     + "\n"
 }
 
-fn heading(program: Analysis) -> Text {
+fn heading(program: Analysis, workers: Int) -> Text {
   observations = program.observation_count.with_noun("observation", "observations")
-  workers = program.process_count - program.observation_count
   if workers == 0 { return "{program.role.title()}: {observations}" }
   counted = workers.with_noun("worker", "workers")
   "{program.role.title()}: {observations}, not counting {counted} with an inherited layout"

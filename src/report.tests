@@ -6,6 +6,10 @@ expect bit_ranges(0) == "none"
 expect bit_ranges(0x2ff_ffff_f000) == "12-39,41"
 expect bit_ranges(u64.max_value()) == "0-63"
 
+fn described(launches: [Launch]) -> Text {
+  describe_program(analysis.analyze(launches)[0], programs.count_workers(launches))
+}
+
 test "a whole report" {
   alone = changed(healthy_launches(16), (at, edit process) => {
     move_mapping(edit process, 0, 0x40_0000)
@@ -17,7 +21,7 @@ test "a whole report" {
   })
 
   launches = alone.map(launch => Launch { processes: launch.processes + launch.processes })
-  expect describe_program(analysis.analyze(launches)[0]) == """
+  expect described(launches) == """
     server: 16 observations, not counting 16 workers with an inherited layout
 
     GROUP  VERDICT  PLACES  SHOWN   VARYING BITS  REGION
@@ -56,7 +60,7 @@ test "anonymous memory whose size keeps changing is summed up" {
 }
 
 test "a small sample never says that anything moves, or moves together" {
-  text = describe_program(analysis.analyze(healthy_launches(each(1..8)))[0])
+  text = described(healthy_launches(each(1..8)))
   expect text.count("-      too few") == 5
   expect not text.contains("  moves  ")
 }
@@ -67,7 +71,8 @@ test "a path can't send commands to the terminal" {
     process.mappings.push(mapping("/lib/\u{1b}[2J", 0x7fff_ffff_0000, "rwxp"))
   })
 
-  expect not describe("\u{1b}", analysis.analyze(launches)).contains("\u{1b}")
+  text = describe("\u{1b}", analysis.analyze(launches), programs.count_workers(launches))
+  expect not text.contains("\u{1b}")
 }
 
 test "a whole comparison" {
