@@ -51,6 +51,29 @@ pub proof fn no_constant_address_passes(launches: [Launch], address: u64) {
   }
 }
 
+// Another worker with a layout that its launch already has changes nothing in the analysis, which
+// is all that a verdict or a comparison is given.
+pub proof fn another_worker_changes_nothing(launches: [Launch], more: [Launch]) {
+  require more.size == launches.size
+  require every at, launch in launches {
+    more[at] == launch or programs.has_another_worker(more[at].processes, launch.processes)
+  }
+
+  claim if analyze(launches) returns analyses {
+    if analyze(more) returns with_more { identical(with_more, analyses) }
+  }
+
+  prove every at, launch in launches {
+    programs.without_repeats(more[at].processes) == programs.without_repeats(launch.processes)
+  } by {
+    if more[at] != launch {
+      programs.another_worker_is_left_out(more[at].processes, launch.processes)
+    }
+  }
+
+  prove identical(programs.find(more), programs.find(launches))
+}
+
 pub fn analyze(launches: [Launch]) -> List<Analysis> {
   // However many workers there are, a region is measured at most once for each launch.
   claim every program in result {

@@ -16,7 +16,7 @@ type Defect =
   | fixed_helper
 
 // 32 launches of a build that has these defects.
-fn release(defects: [Defect], seed: Int) -> List<Analysis> {
+fn launches_of(defects: [Defect], seed: Int) -> List<Launch> {
   stacks = random_addresses(seed, 32, bits: 10, base: 0x7ffb_0000_0000)
   var launches = changed(healthy_launches(32, seed), (at, edit process) => {
     for defect in Defect.all {
@@ -29,7 +29,11 @@ fn release(defects: [Defect], seed: Int) -> List<Analysis> {
     for edit launch in launches { launch.processes.push(helper) }
   }
 
-  analysis.analyze(launches)
+  launches
+}
+
+fn release(defects: [Defect], seed: Int) -> List<Analysis> {
+  analysis.analyze(launches_of(defects, seed))
 }
 
 fn add_defect(edit process: Process, defect: Defect, launch_number: Int, narrow_stack: u64) {
@@ -51,6 +55,34 @@ fn losses(before: [Defect], after: [Defect]) -> List<Loss> {
 test "a release that's compared with itself has lost nothing" (defects: List<Defect>) {
   same = release(defects, 1)
   expect outcome(compare(same, same)) == :passed
+}
+
+// How many pages a worker's heap and stack have grown by since the fork.
+data Growth { heap: u8, stack: u8 }
+
+fn worker_of(take process: Process, growth: Growth) -> Process {
+  (heap, stack) = (process.mappings[1], process.mappings[4])
+  process.mappings[1] = Mapping { ..heap, end: heap.end + u64(growth.heap) * page }
+  process.mappings[4] = Mapping { ..stack, start: stack.start - u64(growth.stack) * page }
+  process
+}
+
+test "workers that have grown since the fork change no verdict and no count" (
+  defects: List<Defect>,
+  workers: [Growth; 3],
+) {
+  var launches = launches_of(defects, 1)
+  for edit launch in launches {
+    for growth in workers {
+      launch.processes.push(worker_of(launch.processes[0], growth))
+    }
+  }
+
+  (alone, with_workers) = (release(defects, 1), analysis.analyze(launches))
+  expect with_workers.map(program => (program.matched, program.faults(), program.doubts()))
+    == alone.map(program => (program.matched, program.faults(), program.doubts()))
+  expect outcome(compare(alone, with_workers)) == :passed
+  expect outcome(compare(with_workers, alone)) == :passed
 }
 
 test "each defect fails once, and then is known" {

@@ -1,6 +1,7 @@
 // Decides what counts as an observation. A launch may run several programs, as a wrapper script
 // and its server, and each of those may fork workers. A program and the workers that inherited its
 // layout are one observation.
+import ./maps { Mapping }
 import ./regions { Region }
 import ./sample { Launch, Process }
 import ./writable { MappingCounts }
@@ -27,7 +28,45 @@ pub fn find(launches: [Launch]) -> List<Program> {
   // No number of workers gives a program more observations than there were launches.
   claim every program in result { program.observations.size <= launches.size }
 
-  observed = launches.map(launch => observe(launch))
+  programs_in(launches.map(launch => observe(different_layouts(launch.processes))))
+}
+
+// The processes, without any whose layout is just the same as an elder one's.
+pub spec fn without_repeats(processes: [Process]) -> [Process] {
+  claim every process in processes { result.has(process) }
+  claim every process in result { processes.has(process) }
+
+  youngest = processes.last() else return []
+  elders = processes[..processes.size - 1]
+  if elders.has(youngest) { without_repeats(elders) } else { without_repeats(elders) + [youngest] }
+}
+
+fn different_layouts(processes: [Process]) -> List<Process> {
+  claim result == without_repeats(processes)
+
+  var seen = Set<Layout>(), kept = List<Process>()
+  for at, process in processes {
+    invariant kept == without_repeats(processes[..at])
+    invariant every layout: Layout {
+      seen.has(layout) == any elder in processes[..at] { layout_of(elder) == layout }
+    }
+
+    if seen.add(layout_of(process)) { kept.push(process) }
+  }
+
+  kept
+}
+
+// All of a process, but borrowed, since a map may be large.
+type Layout = (u64, u64, [Mapping])
+
+fn layout_of(process: Process) -> Layout {
+  (process.code_start, process.stack_start, process.mappings[..])
+}
+
+fn programs_in(observed: [Map<Role, Observation>]) -> List<Program> {
+  claim every program in result { program.observations.size <= observed.size }
+
   var roles = Set<Role>()
   for by_role in observed { roles.extend(by_role.keys()) }
   roles.keys().map(role => program_in(observed, role))
@@ -54,9 +93,9 @@ pub fn count_workers(launches: [Launch]) -> Map<Role, Int> {
   workers
 }
 
-fn observe(launch: Launch) -> Map<Role, Observation> {
+fn observe(processes: [Process]) -> Map<Role, Observation> {
   var copies = Map<Text, Int>(), observations = Map<Role, Observation>()
-  for origin, family in launch.processes.group_by(process => origin_of(process)) {
+  for origin, family in processes.group_by(process => origin_of(process)) {
     observations[next_role(edit copies, origin.file_name)] = observe_family(family)
   }
 
@@ -96,4 +135,27 @@ fn observe_family(family: [Process]) -> Observation {
       .map(process => writable.count(process))
       .filter(counts => not counts.is_empty()),
   }
+}
+
+// `more` is `processes` and one worker, which has the same layout as a process that's older.
+pub spec fn has_another_worker(more: [Process], processes: [Process]) -> Bool {
+  any at in 0..more.size { more[..at].has(more[at]) and more.without(at) == processes }
+}
+
+pub proof fn another_worker_is_left_out(more: [Process], processes: [Process]) {
+  require has_another_worker(more, processes)
+  claim without_repeats(more) == without_repeats(processes)
+
+  prove every at in 0..more.size {
+    if more[..at].has(more[at]) { without_repeats(more) == without_repeats(more.without(at)) }
+  } by {
+    repeat_is_left_out(more, at)
+  }
+}
+
+proof fn repeat_is_left_out(more: [Process], at: Int) {
+  require 0 <= at < more.size, more[..at].has(more[at])
+  claim without_repeats(more) == without_repeats(more.without(at))
+
+  if at < more.size - 1 { repeat_is_left_out(more[..more.size - 1], at) }
 }
