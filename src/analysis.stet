@@ -51,6 +51,14 @@ pub proof fn no_constant_address_passes(launches: [Launch], address: u64) {
   }
 }
 
+pub spec fn has_writable_code(launches: [Launch]) -> Bool {
+  any launch in launches {
+    any process in launch.processes {
+      any mapping in process.mappings { writable.can_be_written_and_run(mapping, process) }
+    }
+  }
+}
+
 // Another worker with a layout that its launch already has changes nothing in the analysis, which
 // is all that a verdict or a comparison is given.
 pub proof fn another_worker_changes_nothing(launches: [Launch], more: [Launch]) {
@@ -80,11 +88,30 @@ pub fn analyze(launches: [Launch]) -> List<Analysis> {
     every region in program.matched { region.addresses.size <= launches.size }
   }
 
+  // All writable code is found, whichever launch or worker has it.
+  claim every launch in launches {
+    every process in launch.processes {
+      every code: WritableCode {
+        if writable.mappings_of(process, code) > 0 {
+          any program in result { program.writable_code.has(code) }
+        }
+      }
+    }
+  }
+
+  claim if has_writable_code(launches) { result.any(program => program.writable_code.size > 0) }
+
   programs.find(launches).map(program => analyze_program(program))
 }
 
 fn analyze_program(program: Program) -> Analysis {
   claim result.observation_count == program.observations.size
+  claim every observation in program.observations {
+    every counts in observation.writable_mappings {
+      every code, _ in counts { result.writable_code.has(code) }
+    }
+  }
+
   claim every address: u64 {
     if is_always_taken(program.observations, address) {
       result.faults().size > 0 or result.doubts().size > 0
@@ -104,9 +131,15 @@ fn analyze_program(program: Program) -> Analysis {
 }
 
 fn distinct_writable_code(observations: [Observation]) -> List<WritableCode> {
+  claim every observation in observations {
+    every counts in observation.writable_mappings {
+      every code, _ in counts { result.has(code) }
+    }
+  }
+
   var found = Set<WritableCode>()
-  for observation in observations {
-    for counts in observation.writable_mappings { found.extend(counts.keys()) }
+  for counts in observations.flat_map(observation => observation.writable_mappings) {
+    found.extend(counts.keys())
   }
 
   found.keys()
@@ -196,6 +229,8 @@ pub fn outcome(analyses: [Analysis]) -> Outcome {
         and every region in program.matched { not is_seen_to_be_fixed(region.addresses) }
     }
   }
+
+  claim if analyses.any(program => program.writable_code.size > 0) { result == :failed }
 
   if analyses.any(program => not program.faults().is_empty()) { return :failed }
   if analyses.any(program => not program.doubts().is_empty()) { return :inconclusive }

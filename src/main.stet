@@ -87,6 +87,11 @@ fn load(file: cli.File) -> Sample {
 fn load_baseline(file: cli.File?) -> Sample? { load(try file) }
 
 fn print_report(measured: Sample, baseline: Sample?) -> u8 {
+  // With no baseline to excuse it, writable code in any process of any launch fails.
+  claim if succeeds and baseline is none and analysis.has_writable_code(measured.launches) {
+    result == 1
+  }
+
   analyses = analysis.analyze(measured.launches)
   workers = programs.count_workers(measured.launches)
   io.write_stdout(report.describe(measured.machine, analyses, workers))

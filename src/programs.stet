@@ -4,7 +4,7 @@
 import ./maps { Mapping }
 import ./regions { Region }
 import ./sample { Launch, Process }
-import ./writable { MappingCounts }
+import ./writable { MappingCounts, WritableCode }
 
 // `copy_number` tells apart the times that one launch executed the same file, in order, from 1.
 pub data Role { file_name: Text, copy_number: Int }
@@ -20,6 +20,17 @@ pub data Program { role: Role, observations: List<Observation> }
 // What a forked worker has in common with the process that was executed.
 data Origin { file_name: Text, code_start: u64, stack_start: u64 }
 
+pub spec fn Observation.has_counts_of(self, process: Process) -> Bool {
+  every code: WritableCode {
+    mappings = writable.mappings_of(process, code)
+    mappings == 0 or any counts in @writable_mappings { counts.get(code) == mappings }
+  }
+}
+
+spec fn Program.includes(self, observation: Observation) -> Bool {
+  any each in @observations { identical(each, observation) }
+}
+
 pub fn Role.title(self) -> Text {
   if @copy_number == 1 { @file_name } else { "{@file_name} #{@copy_number}" }
 }
@@ -27,8 +38,22 @@ pub fn Role.title(self) -> Text {
 pub fn find(launches: [Launch]) -> List<Program> {
   // No number of workers gives a program more observations than there were launches.
   claim every program in result { program.observations.size <= launches.size }
+  claim every launch in launches {
+    every process in launch.processes {
+      any program in result {
+        any observation in program.observations { observation.has_counts_of(process) }
+      }
+    }
+  }
 
-  programs_in(launches.map(launch => observe(different_layouts(launch.processes))))
+  observed = launches.map(launch => observe(different_layouts(launch.processes)))
+  prove every at, launch in launches {
+    every process in launch.processes {
+      any _, observation in observed[at] { observation.has_counts_of(process) }
+    }
+  }
+
+  programs_in(observed)
 }
 
 // The processes, without any whose layout is just the same as an elder one's.
@@ -66,6 +91,11 @@ fn layout_of(process: Process) -> Layout {
 
 fn programs_in(observed: [Map<Role, Observation>]) -> List<Program> {
   claim every program in result { program.observations.size <= observed.size }
+  claim every by_role in observed {
+    every _, observation in by_role {
+      any program in result { program.includes(observation) }
+    }
+  }
 
   var roles = Set<Role>()
   for by_role in observed { roles.extend(by_role.keys()) }
@@ -74,6 +104,9 @@ fn programs_in(observed: [Map<Role, Observation>]) -> List<Program> {
 
 fn program_in(observed: [Map<Role, Observation>], role: Role) -> Program {
   claim result.observations.size <= observed.size
+  claim every by_role in observed {
+    if by_role.get(role) is some(observation) { result.includes(observation) }
+  }
 
   Program { role, observations: observed.filter_map(by_role => copy by_role.get(role)) }
 }
@@ -94,8 +127,22 @@ pub fn count_workers(launches: [Launch]) -> Map<Role, Int> {
 }
 
 fn observe(processes: [Process]) -> Map<Role, Observation> {
+  claim every process in processes {
+    any _, observation in result { observation.has_counts_of(process) }
+  }
+
   var copies = Map<Text, Int>(), observations = Map<Role, Observation>()
-  for origin, family in processes.group_by(process => origin_of(process)) {
+  families = processes.group_by(process => origin_of(process))
+  for origin, family in families {
+    invariant every role, _ in observations {
+      role.copy_number <= (copies.get(role.file_name) else 0)
+    }
+
+    invariant every process in processes {
+      _rest.has(origin_of(process))
+        or any _, observation in observations { observation.has_counts_of(process) }
+    }
+
     observations[next_role(edit copies, origin.file_name)] = observe_family(family)
   }
 
@@ -124,6 +171,13 @@ fn file_name_of(process: Process) -> Text {
 
 // Workers count for what they add, such as a library that's only loaded after the fork.
 fn observe_family(family: [Process]) -> Observation {
+  claim every process in family { result.has_counts_of(process) }
+  claim every counts in result.writable_mappings {
+    any process in family {
+      every code, mappings in counts { mappings == writable.mappings_of(process, code) }
+    }
+  }
+
   var found = Set<Region>()
   for process in family {
     found.extend(regions.find(process.mappings, process.code_start))
