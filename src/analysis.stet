@@ -16,6 +16,7 @@ pub type Analysis {
   pub readonly writable_mappings: List<List<MappingCounts>>,  // by observation, and then process
 }
   claim every region in @matched { region.addresses.size == @observation_count }
+  claim matching.are_listed_once(@matched, @unmatched)
 
 pub type Fault = fixed(Identity) | repeats(Identity) | writable(WritableCode)
 
@@ -82,11 +83,22 @@ pub proof fn another_worker_changes_nothing(launches: [Launch], more: [Launch]) 
   prove identical(programs.find(more), programs.find(launches))
 }
 
+spec fn Analysis.accounts_for(self, program: Program) -> Bool {
+  @role == program.role and every at, observation in program.observations {
+    every region in observation.regions {
+      matching.is_matched_or_listed(region, at, @matched, @unmatched)
+    }
+  }
+}
+
 pub fn analyze(launches: [Launch]) -> List<Analysis> {
   // However many workers there are, a region is measured at most once for each launch.
   claim every program in result {
     every region in program.matched { region.addresses.size <= launches.size }
   }
+
+  // Every region of every program is matched or listed.
+  claim every program in programs.find(launches) { result.any(each => each.accounts_for(program)) }
 
   // All writable code is found, whichever launch or worker has it.
   claim every launch in launches {
@@ -101,11 +113,23 @@ pub fn analyze(launches: [Launch]) -> List<Analysis> {
 
   claim if has_writable_code(launches) { result.any(program => program.writable_code.size > 0) }
 
-  programs.find(launches).map(program => analyze_program(program))
+  analyses = programs.find(launches).map(program => analyze_program(program))
+  prove every launch in launches {
+    every process in launch.processes {
+      every mapping in process.mappings {
+        if writable.code_in(process, mapping) is some(code) {
+          writable.mappings_of(process, code) > 0
+        }
+      }
+    }
+  }
+
+  analyses
 }
 
 fn analyze_program(program: Program) -> Analysis {
   claim result.observation_count == program.observations.size
+  claim result.accounts_for(program)
   claim every observation in program.observations {
     every counts in observation.writable_mappings {
       every code, _ in counts { result.writable_code.has(code) }

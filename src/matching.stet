@@ -24,9 +24,66 @@ pub data Matching { matched: List<Matched>, unmatched: List<Unmatched> }
 // One observation's regions, by what they might be.
 type Candidates = Map<Identity, List<Region>>
 
+// A region goes by its own name, or by one that gives its address.
+pub spec fn may_be_called(region: Region, name: Identity) -> Bool {
+  name == region.identity or (name is :pinned(_, address) and address == region.address)
+}
+
+// A region of observation `at` is measured at its own address, or else it's listed.
+pub spec fn is_matched_or_listed(
+  region: Region,
+  at: Int,
+  matched: [Matched],
+  unmatched: [Unmatched],
+) -> Bool {
+  matched.any(
+    each => may_be_called(region, each.identity) and each.addresses.get(at) == region.address
+  ) or unmatched.any(each => may_be_called(region, each.identity))
+}
+
+// No two have the same name.
+pub spec fn are_listed_once(matched: [Matched], unmatched: [Unmatched]) -> Bool {
+  matched.all_distinct(region => region.identity)
+    and unmatched.all_distinct(region => region.identity)
+    and every region in matched { unmatched.all(other => other.identity != region.identity) }
+}
+
+spec fn is_own_name(name: Identity) -> Bool { name is :executable | :file(_, _) | :labeled(_) }
+
+spec fn has_just_one(regions: [Region], name: Identity) -> Bool {
+  any region in regions { is_only_at(regions, name, region.address) }
+}
+
 pub fn match_regions(observations: [Observation]) -> Matching {
   // A matched region has one address for each observation, and no more.
   claim every region in result.matched { region.addresses.size == observations.size }
+
+  // No region is dropped.
+  claim every at, observation in observations {
+    every region in observation.regions {
+      is_matched_or_listed(region, at, result.matched, result.unmatched)
+    }
+  }
+
+  // No address is made up, or taken from another launch.
+  claim every each in result.matched {
+    every at, observation in observations {
+      any region in observation.regions {
+        may_be_called(region, each.identity) and each.addresses.get(at) == region.address
+      }
+    }
+  }
+
+  claim are_listed_once(result.matched, result.unmatched)
+
+  // A file or a label that every observation has at just one address is always matched.
+  claim every name: Identity {
+    if is_own_name(name)
+        and observations.size > 0
+        and every observation in observations { has_just_one(observation.regions, name) } {
+      result.matched.any(each => each.identity == name)
+    }
+  }
 
   found = pin_stationary_regions(observations)
   first_try = match_by_identity(found)
@@ -34,24 +91,93 @@ pub fn match_regions(observations: [Observation]) -> Matching {
   pins = pins_for_changing_regions(found, unmatched)
   if pins.is_empty() { return first_try }
 
-  match_by_identity(found.map(regions => regions.map(region => {
+  match_by_identity(pin_changing_regions(found, unmatched, pins))
+}
+
+// `after` has the same regions in the same order, though some may now go by their address.
+spec fn are_renamed(before: [Region], after: [Region]) -> Bool {
+  after.size == before.size and every at, region in before {
+    after[at].address == region.address and may_be_called(region, after[at].identity)
+  }
+}
+
+fn pin_changing_regions(
+  found: [List<Region>],
+  unmatched: Set<Identity>,
+  pins: Map<u64, Identity>,
+) -> List<List<Region>> {
+  proved require every address, pin in pins { pin is :pinned(_, place) and place == address }
+  claim result.size == found.size
+  claim every at, regions in found { are_renamed(regions, result[at]) }
+  claim every name: Identity {
+    if is_own_name(name) and not unmatched.has(name) {
+      every at, regions in found {
+        if has_just_one(regions, name) { has_just_one(result[at], name) }
+      }
+    }
+  }
+
+  found.map(regions => regions.map(region => {
     if unmatched.has(region.identity) and pins.get(region.address) is some(identity) {
       Region { ..region, identity }
     } else {
       region
     }
-  })))
+  }))
 }
 
 fn match_by_identity(found: [List<Region>]) -> Matching {
   claim every region in result.matched { region.addresses.size == found.size }
+  claim every at, regions in found {
+    every region in regions {
+      result.matched.any(
+        each => each.identity == region.identity and each.addresses.get(at) == region.address
+      ) or result.unmatched.any(each => each.identity == region.identity)
+    }
+  }
+
+  claim every each in result.matched {
+    every at, regions in found { is_only_at(regions, each.identity, each.addresses[at]) }
+  }
+
+  claim are_listed_once(result.matched, result.unmatched)
+  claim every name: Identity {
+    if found.size > 0 and every regions in found { has_just_one(regions, name) } {
+      result.matched.any(each => each.identity == name)
+    }
+  }
 
   candidates = found.map(regions => by_identity(regions))
   var identities = Set<Identity>()
-  for by_name in candidates { identities.extend(by_name.keys()) }
+  for at, by_name in candidates {
+    invariant every done in candidates[..at] {
+      every name, _ in done { identities.has(name) }
+    }
+
+    identities.extend(by_name.keys())
+  }
 
   var matched = List<Matched>(), unmatched = List<Unmatched>()
   for identity in identities {
+    invariant every each in matched {
+      each.addresses.size == found.size
+        and every at, by_name in candidates { only_at(by_name, each.identity, each.addresses[at]) }
+    }
+
+    invariant every each in matched { not _rest.has(each.identity) }
+    invariant every each in unmatched { not _rest.has(each.identity) }
+    invariant every name in identities {
+      _rest.has(name)
+        or matched.any(each => each.identity == name)
+        or unmatched.any(each => each.identity == name)
+    }
+
+    invariant every each in unmatched {
+      any regions in found { not has_just_one(regions, each.identity) }
+    }
+
+    invariant are_listed_once(matched, unmatched)
+
     if confident_addresses(candidates, identity) is some(addresses) {
       matched.push(Matched { identity, addresses, page_bits: largest_page(candidates, identity) })
     } else {
@@ -59,24 +185,73 @@ fn match_by_identity(found: [List<Region>]) -> Matching {
     }
   }
 
+  prove every at, regions in found {
+    every region in regions { candidates[at].has(region.identity) }
+  }
+
+  prove every regions in found {
+    every region in regions { identities.has(region.identity) }
+  }
+
+  prove every each in matched {
+    every at, regions in found { is_only_at(regions, each.identity, each.addresses[at]) }
+  } by {
+    prove only_at(candidates[at], each.identity, each.addresses[at])
+    if candidates[at].get(each.identity) is some(alike) { prove regions.has(alike[0]) }
+  }
+
   Matching { matched, unmatched }
 }
 
-fn by_identity(found: [Region]) -> Candidates { found.group_by(region => region.identity) }
+// A region has this identity, and all that do are at this address.
+spec fn is_only_at(regions: [Region], identity: Identity, address: u64) -> Bool {
+  regions.any(region => region.identity == identity) and every region in regions {
+    if region.identity == identity { region.address == address }
+  }
+}
+
+fn by_identity(found: [Region]) -> Candidates {
+  claim every region in found {
+    result.get(region.identity) is some(alike) and alike.has(region)
+  }
+
+  claim every identity, alike in result {
+    every region in alike { found.has(region) and region.identity == identity }
+  }
+
+  claim every _, alike in result { alike.size > 0 }
+
+  found.group_by(region => region.identity)
+}
 
 // A region that never moves mustn't escape notice because its size varies or it has a twin. So one
 // that has no name to itself is known by its address, if that's the same in most observations.
 // Unless it's there in all of them it stays unmatched, but is then listed with that address.
 fn pin_stationary_regions(observations: [Observation]) -> List<List<Region>> {
   claim result.size == observations.size
+  claim every at, observation in observations { are_renamed(observation.regions, result[at]) }
+  claim every name: Identity {
+    if is_own_name(name)
+        and every observation in observations { has_just_one(observation.regions, name) } {
+      every regions in result { has_just_one(regions, name) }
+    }
+  }
 
   var sightings = Map<Identity, Int>(), has_twins = Set<Identity>()
   for observation in observations {
+    invariant every name in has_twins {
+      any each in observations { not has_just_one(each.regions, name) }
+    }
+
     for place in Set.of(observation.regions.map(region => pinned(region))) {
       sightings.increment(place)
     }
 
     for identity, twins in by_identity(observation.regions) {
+      invariant every name in has_twins {
+        any each in observations { not has_just_one(each.regions, name) }
+      }
+
       if sole_address(twins) is none { has_twins.add(identity) }
     }
   }
@@ -104,6 +279,8 @@ fn pins_for_changing_regions(
   found: [List<Region>],
   unmatched: Set<Identity>,
 ) -> Map<u64, Identity> {
+  claim every address, pin in result { pin is :pinned(_, place) and place == address }
+
   var sightings = Map<u64, Int>()
   for regions in found {
     left_over = regions.filter(region => unmatched.has(region.identity))
@@ -143,6 +320,14 @@ fn confident_addresses(candidates: [Candidates], identity: Identity) -> Addresse
       and every at in 0..candidates.size { only_at(candidates[at], identity, addresses[at]) }
   }
 
+  claim if result is none {
+    candidates.size == 0 or any by_name in candidates {
+      not (by_name.get(identity) is some(alike)
+        and alike.size > 0
+        and alike.all(region => region.address == alike[0].address))
+    }
+  }
+
   var addresses = List<u64>()
   for by_name in candidates { addresses.push(try sole_address(try by_name.get(identity))) }
   Addresses.of(addresses)
@@ -163,6 +348,8 @@ fn largest_page(candidates: [Candidates], identity: Identity) -> PageBits {
 }
 
 fn describe_unmatched(candidates: [Candidates], identity: Identity) -> Unmatched {
+  claim result.identity == identity
+
   sightings = all_sightings(candidates, identity)
   all = sightings.flat_map(found => found)
   copies = sightings.map(found => movement.distinct_count(found.map(region => region.address)))

@@ -20,7 +20,18 @@ pub data Program { role: Role, observations: List<Observation> }
 // What a forked worker has in common with the process that was executed.
 data Origin { file_name: Text, code_start: u64, stack_start: u64 }
 
-pub spec fn Observation.has_counts_of(self, process: Process) -> Bool {
+// It has all of the process's regions, and all of its writable code.
+pub spec fn Observation.covers(self, process: Process) -> Bool {
+  @has_regions_of(process) and @has_counts_of(process)
+}
+
+spec fn Observation.has_regions_of(self, process: Process) -> Bool {
+  if regions.find(process.mappings, process.code_start) returns found {
+    every region in found { @regions.has(region) }
+  }
+}
+
+spec fn Observation.has_counts_of(self, process: Process) -> Bool {
   every code: WritableCode {
     mappings = writable.mappings_of(process, code)
     mappings == 0 or any counts in @writable_mappings { counts.get(code) == mappings }
@@ -41,7 +52,7 @@ pub fn find(launches: [Launch]) -> List<Program> {
   claim every launch in launches {
     every process in launch.processes {
       any program in result {
-        any observation in program.observations { observation.has_counts_of(process) }
+        any observation in program.observations { observation.covers(process) }
       }
     }
   }
@@ -49,7 +60,7 @@ pub fn find(launches: [Launch]) -> List<Program> {
   observed = launches.map(launch => observe(different_layouts(launch.processes)))
   prove every at, launch in launches {
     every process in launch.processes {
-      any _, observation in observed[at] { observation.has_counts_of(process) }
+      any _, observation in observed[at] { observation.covers(process) }
     }
   }
 
@@ -128,7 +139,7 @@ pub fn count_workers(launches: [Launch]) -> Map<Role, Int> {
 
 fn observe(processes: [Process]) -> Map<Role, Observation> {
   claim every process in processes {
-    any _, observation in result { observation.has_counts_of(process) }
+    any _, observation in result { observation.covers(process) }
   }
 
   var copies = Map<Text, Int>(), observations = Map<Role, Observation>()
@@ -140,7 +151,7 @@ fn observe(processes: [Process]) -> Map<Role, Observation> {
 
     invariant every process in processes {
       _rest.has(origin_of(process))
-        or any _, observation in observations { observation.has_counts_of(process) }
+        or any _, observation in observations { observation.covers(process) }
     }
 
     observations[next_role(edit copies, origin.file_name)] = observe_family(family)
@@ -171,7 +182,7 @@ fn file_name_of(process: Process) -> Text {
 
 // Workers count for what they add, such as a library that's only loaded after the fork.
 fn observe_family(family: [Process]) -> Observation {
-  claim every process in family { result.has_counts_of(process) }
+  claim every process in family { result.covers(process) }
   claim every counts in result.writable_mappings {
     any process in family {
       every code, mappings in counts { mappings == writable.mappings_of(process, code) }

@@ -1,4 +1,6 @@
-import ./helpers { changed, healthy_launches, mapping, move_mapping, page }
+import ./helpers {
+  add_mapping, changed, healthy_launches, mapping, move_mapping, page, random_addresses,
+}
 import ./programs
 import ./sample { Launch }
 
@@ -57,6 +59,29 @@ test "anonymous memory whose size keeps changing is summed up" {
     "anonymous memory, ---p, 8 sizes from 4 KiB to 32 KiB: not in every launch",
     "anonymous memory, rw-p, 4 KiB: not in every launch",
   ]
+}
+
+// How many times one launch maps each of three files.
+type Copies = u8 where it <= 2
+
+test "every file that's mapped gets one line, as measured or as not matched" (
+  drawn: [[Copies; 3]; 8],
+) {
+  launches = changed(healthy_launches(8), (at, edit process) => {
+    for file, copies in drawn[at] {
+      for start in random_addresses(3 * at + file, copies, base: u64(file + 1) << 40) {
+        add_mapping(edit process, mapping("/data/{file}", start, "r--p"))
+      }
+    }
+  })
+
+  (measured, listed) = described(launches).cut_text("Not matched")
+  for file in 0..3 {
+    is_always_alone = drawn.all(copies => copies[file] == 1)
+    is_mapped = drawn.any(copies => copies[file] > 0)
+    expect measured.count("/data/{file}") == Int(is_always_alone)
+    expect (listed else "").count("/data/{file}") == Int(is_mapped and not is_always_alone)
+  }
 }
 
 test "a small sample never says that anything moves, or moves together" {
