@@ -42,6 +42,7 @@
 - Writable code that both releases have is a loss if more than half of the launches have more mappings of it than any launch of the baseline, however few launches there are. A launch's count is that of the program's process that has the most. Launches that didn't run the program are left out.
 - Those mappings are counted for each exact name, then without folders, then without digits and punctuation. An increase is reported at the closest of those, and if it takes in several files, under the first one's name.
 - A library with ordinary pages that newly lands on 2 MiB boundaries has lost protection. Only memory that is made of huge pages (hugetlb) is excused, up to its own page size.
+- Two regions that now keep a constant distance are no loss if, with each rounded down to its own page size, they already had one distance in a quarter of the baseline's launches. A region's page size is the larger of the two releases'.
 - Programs and files are paired by their exact names, then without folders, then without digits and punctuation, but only where there's one candidate. The first program of each release is paired with the other's if neither has a partner.
 - A bit is lost if it was each way in a quarter of the baseline's launches, no longer moves except by a carry, and the region has fewer moving bits in all. Having under half as many places in as many launches is a loss too.
 - Anonymous memory is only compared for its faults, since one size in two builds needn't be one allocation. Fixed memory at a new address is a new fault.

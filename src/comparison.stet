@@ -2,6 +2,7 @@
 import ./analysis { Analysis, Doubt, Fault, Outcome }
 import ./groups
 import ./increases { Increase }
+import ./maps { PageBits }
 import ./matching { Matched }
 import ./movement
 import ./narrowing { Narrowing, launches_to_compare }
@@ -33,6 +34,8 @@ type EarlierNames = Map<Identity, Identity>
 
 // One region, matched in both releases.
 data Pair { before: Matched, after: Matched }
+
+fn Pair.page_bits(self) -> PageBits { max(@before.page_bits, @after.page_bits) }
 
 pub fn compare(before: [Analysis], after: [Analysis]) -> List<Change> {
   // After a release with no faults, any fault is a loss, however the programs are paired.
@@ -183,20 +186,30 @@ fn narrowings(pairs: [Pair]) -> List<Loss> {
   })
 }
 
-// When two groups merge, one region speaks for each, so that it's reported once.
+// When two groups merge, one region speaks for each, so that it's reported once. It's one with the
+// smallest pages, since those excuse the least.
 fn new_ties(pairs: [Pair]) -> List<Loss> {
   var ties = List<Loss>()
   for group in pairs.group_by(pair => groups.displacements(pair.after.addresses)).values() {
     earlier_groups = group.group_by(pair => groups.displacements(pair.before.addresses)).values()
-    speakers = earlier_groups.map(members => members[0])
+    speakers = earlier_groups.map(
+      members => members.min_by(pair => pair.page_bits()) else panic("a group has a member")
+    )
     for at, pair in speakers {
-      other =
-        speakers[..at].first_where(each => narrowing.were_independent(each.before, pair.before))
-      if other is some(earlier) {
+      if speakers[..at].first_where(each => moved_apart(each, pair)) is some(earlier) {
         ties.push(:tied(earlier.after.identity, pair.after.identity))
       }
     }
   }
 
   ties
+}
+
+// Whether the two were independent in the baseline, and not just in bits that their pages now fix.
+fn moved_apart(first: Pair, second: Pair) -> Bool {
+  narrowing.were_independent(first.before, second.before)
+    and narrowing.were_independent(
+      narrowing.aligned(first.before, first.page_bits()),
+      narrowing.aligned(second.before, second.page_bits()),
+    )
 }

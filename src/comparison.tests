@@ -1,7 +1,7 @@
 import ./helpers {
   add_mapping, changed, healthy_launches, mapping, move_mapping, page, random_addresses,
 }
-import ./maps { Mapping }
+import ./maps { Mapping, PageBits }
 import ./report
 import ./sample { Launch, Process }
 import ./writable { WritableCode }
@@ -115,6 +115,38 @@ test "new names hide no loss, and what's added or removed is listed" {
   expect change.losses == [:narrowed(:file("/opt/1.1/libssl.so.4", 0), :lost_bits(0x1f_f000))]
   expect change.added == [:file("/lib/libmusl.so", 0)]
   expect change.removed == [:file("/lib/libc.so.6", 0)]
+}
+
+// libc is always on a 2 MiB boundary, and libssl is somewhere in the next 2 MiB but one.
+fn with_libssl_near_libc(seed: Int, is_aligned: Bool, page_bits: PageBits) -> List<Analysis> {
+  gaps = random_addresses(seed, 32, bits: if is_aligned { 0 } else { 9 }, base: 2 << 20)
+  analysis.analyze(changed(healthy_launches(32, seed), (at, edit process) => {
+    libc = process.mappings[2].start.round_up(2 << 20)
+    move_mapping(edit process, 2, libc)
+    move_mapping(edit process, 3, libc + gaps[at])
+    process.mappings[3].page_bits = page_bits
+  }))
+}
+
+test "a distance that only larger pages have made constant isn't a new tie" {
+  before = with_libssl_near_libc(1, is_aligned: false, page_bits: 12)
+  huge_pages = with_libssl_near_libc(2, is_aligned: true, page_bits: 21)
+  expect compare(before, huge_pages)[0].losses == []
+
+  (libc, libssl) = (Identity.file("/lib/libc.so.6", 0), Identity.file("/lib/libssl.so.3", 0))
+  ordinary_pages = with_libssl_near_libc(2, is_aligned: true, page_bits: 12)
+  expect compare(before, ordinary_pages)[0].losses
+    == [:narrowed(libssl, :lost_bits(0x1f_f000)), :tied(libc, libssl)]
+}
+
+test "larger pages don't excuse a tie between regions that were far apart" {
+  [change] = after_change((_, edit process) => {
+    move_mapping(edit process, 0, process.code_start.round_up(1 << 16))
+    move_mapping(edit process, 1, process.code_start + (1 << 16))
+    for at in 0..2 { process.mappings[at].page_bits = 16 }
+  }) else panic("expected one program")
+
+  expect change.losses == [:tied(:executable, :labeled("[heap]"))]
 }
 
 test "a region that can no longer be matched doesn't pass" {

@@ -40,6 +40,12 @@ fn page_numbers(addresses: Addresses, page_bits: PageBits) -> Addresses {
   addresses.map(address => address >> page_bits)
 }
 
+// The region as it would have been with pages of this size.
+pub fn aligned(region: Matched, page_bits: PageBits) -> Matched {
+  addresses = region.addresses.map(address => address & ~movement.bits_below(page_bits))
+  Matched { ..region, addresses, page_bits }
+}
+
 // Bits that moved reliably and no longer move, unless as many others have taken their place.
 fn lost_bits(before: Addresses, after: Addresses) -> u64 {
   reliable = reliable_bits(before)
