@@ -186,17 +186,50 @@ fn narrowings(pairs: [Pair]) -> List<Loss> {
   })
 }
 
-// When two groups merge, one region speaks for each, so that it's reported once. It's one with the
-// smallest pages, since those excuse the least.
+// Their distance varied in the baseline, even with each rounded down to the larger of its two
+// releases' page sizes.
+spec fn varied_in_distance(first: Pair, second: Pair) -> Bool {
+  not groups.keep_their_distance(first.before.addresses, second.before.addresses)
+    and not groups.keep_their_distance(
+      narrowing.page_starts(
+        first.before.addresses,
+        max(first.before.page_bits, first.after.page_bits),
+      ),
+      narrowing.page_starts(
+        second.before.addresses,
+        max(second.before.page_bits, second.after.page_bits),
+      ),
+    )
+}
+
+spec fn is_true_tie(loss: Loss, pairs: [Pair]) -> Bool {
+  any first in pairs {
+    any second in pairs {
+      loss == :tied(first.after.identity, second.after.identity)
+        and groups.keep_their_distance(first.after.addresses, second.after.addresses)
+        and varied_in_distance(first, second)
+    }
+  }
+}
+
 fn new_ties(pairs: [Pair]) -> List<Loss> {
+  // A tie is never reported if page alignment alone would have made it.
+  claim every loss in result { is_true_tie(loss, pairs) }
+
   var ties = List<Loss>()
   for group in pairs.group_by(pair => groups.displacements(pair.after.addresses)).values() {
-    earlier_groups = group.group_by(pair => groups.displacements(pair.before.addresses)).values()
-    speakers = earlier_groups.map(
-      members => members.min_by(pair => pair.page_bits()) else panic("a group has a member")
-    )
+    invariant every loss in ties { is_true_tie(loss, pairs) }
+
+    speakers = speakers_for(group)
     for at, pair in speakers {
+      invariant every loss in ties { is_true_tie(loss, pairs) }
+
       if speakers[..at].first_where(each => moved_apart(each, pair)) is some(earlier) {
+        prove group.has(pair) and group.has(earlier)
+        prove pairs.has(pair) and pairs.has(earlier)
+        proof groups.same_displacements_mean_constant_distance(
+          earlier.after.addresses, pair.after.addresses,
+        )
         ties.push(:tied(earlier.after.identity, pair.after.identity))
       }
     }
@@ -205,8 +238,21 @@ fn new_ties(pairs: [Pair]) -> List<Loss> {
   ties
 }
 
+// When the baseline's groups merge, one region speaks for each, so that it's reported once. It's
+// one with the smallest pages, since those excuse the least.
+fn speakers_for(group: [Pair]) -> List<Pair> {
+  claim every pair in result { group.has(pair) }
+
+  earlier_groups = group.group_by(pair => groups.displacements(pair.before.addresses)).values()
+  earlier_groups.map(members => {
+    members.min_by(pair => pair.page_bits()) else panic("a group has a member")
+  })
+}
+
 // Whether the two were independent in the baseline, and not just in bits that their pages now fix.
 fn moved_apart(first: Pair, second: Pair) -> Bool {
+  claim if result { varied_in_distance(first, second) }
+
   narrowing.were_independent(first.before, second.before)
     and narrowing.were_independent(
       narrowing.aligned(first.before, first.page_bits()),

@@ -20,7 +20,7 @@ pub fn displacements(addresses: Addresses) -> List<i128> {
   addresses.map(address => i128(address) - i128(addresses[0]))
 }
 
-spec fn keep_their_distance(first: [u64], second: [u64]) -> Bool {
+pub spec fn keep_their_distance(first: [u64], second: [u64]) -> Bool {
   first.size == second.size
     and every at in 0..first.size { first[at] - second[at] == first[0] - second[0] }
 }

@@ -33,8 +33,15 @@ fn repeats_beyond_chance(addresses: Addresses) -> Bool {
 }
 
 pub fn most_at_one_address(addresses: [u64]) -> Int {
+  claim every address in addresses { addresses.count_of(address) <= result }
+
   var counts = Map<u64, Int>()
-  for address in addresses { counts.increment(address) }
+  for at, address in addresses {
+    invariant every each: u64 { (counts.get(each) else 0) == addresses[..at].count_of(each) }
+
+    counts.increment(address)
+  }
+
   counts.values().max() else 0
 }
 

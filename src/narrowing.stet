@@ -1,5 +1,6 @@
 // Compares how one region moved in two releases, when it still moves in both. Samples differ by
 // chance, so a difference only counts if it's far larger than chance would make.
+import ./groups
 import ./maps { PageBits }
 import ./matching { Matched }
 import ./movement { Addresses, has_bit }
@@ -8,6 +9,30 @@ import ./movement { Addresses, has_bit }
 pub const launches_to_compare = 32
 
 pub type Narrowing = lost_bits(u64) | fewer_places(before: Int, after: Int, launches: Int)
+
+pub spec fn are_on_same_pages(first: [u64], second: [u64], page_bits: PageBits) -> Bool {
+  first.size == second.size
+    and every at, address in first { address >> page_bits == second[at] >> page_bits }
+}
+
+// No loss of bits or of places depends on a bit that's below either release's page size.
+pub proof fn bits_within_a_page_are_ignored(
+  before: Matched,
+  after: Matched,
+  other_before: Matched,
+  other_after: Matched,
+) {
+  spec page_bits = max(before.page_bits, after.page_bits)
+
+  require other_before.page_bits == before.page_bits, other_after.page_bits == after.page_bits
+  require are_on_same_pages(before.addresses, other_before.addresses, page_bits)
+  require are_on_same_pages(after.addresses, other_after.addresses, page_bits)
+
+  claim find(other_before, other_after) == find(before, after)
+
+  prove page_numbers(before.addresses, page_bits) == page_numbers(other_before.addresses, page_bits)
+  prove page_numbers(after.addresses, page_bits) == page_numbers(other_after.addresses, page_bits)
+}
 
 pub fn find(before: Matched, after: Matched) -> Narrowing? {
   // A bit that's below either release's page size is never blamed.
@@ -19,12 +44,22 @@ pub fn find(before: Matched, after: Matched) -> Narrowing? {
 
   claim if before.addresses.size < 32 or after.addresses.size < 32 { result is none }
 
+  // Nothing is lost if the region is on the same pages as before, wherever it was within them.
+  claim if are_on_same_pages(
+    before.addresses,
+    after.addresses,
+    max(before.page_bits, after.page_bits),
+  ) {
+    result is none
+  }
+
   launches = min(before.addresses.size, after.addresses.size)
   if launches < launches_to_compare { return none }
 
   page_bits = max(before.page_bits, after.page_bits)
   earlier = page_numbers(before.addresses, page_bits)
   later = page_numbers(after.addresses, page_bits)
+  prove if are_on_same_pages(before.addresses, after.addresses, page_bits) { earlier == later }
   bits = lost_bits(earlier, later) <<% page_bits
   if bits != 0 { return :lost_bits(bits) }
 
@@ -40,14 +75,22 @@ fn page_numbers(addresses: Addresses, page_bits: PageBits) -> Addresses {
   addresses.map(address => address >> page_bits)
 }
 
+pub spec fn page_starts(addresses: [u64], page_bits: PageBits) -> [u64] {
+  addresses.map(address => (address >> page_bits) <<% page_bits)
+}
+
 // The region as it would have been with pages of this size.
 pub fn aligned(region: Matched, page_bits: PageBits) -> Matched {
+  claim result.addresses == page_starts(region.addresses, page_bits)
+
   addresses = region.addresses.map(address => address & ~movement.bits_below(page_bits))
   Matched { ..region, addresses, page_bits }
 }
 
 // Bits that moved reliably and no longer move, unless as many others have taken their place.
 fn lost_bits(before: Addresses, after: Addresses) -> u64 {
+  claim if before == after { result == 0 }
+
   reliable = reliable_bits(before)
   moving = movement.moving_bits(after)
   if moving.count_ones() < reliable.count_ones() { reliable & ~moving } else { 0 }
@@ -56,12 +99,18 @@ fn lost_bits(before: Addresses, after: Addresses) -> u64 {
 // The bits that would move in any other sample of the same build. That leaves out one that seldom
 // flips, and one so high that it wouldn't flip if the whole range were shifted a little.
 fn reliable_bits(addresses: Addresses) -> u64 {
+  claim (result & ~movement.moving_bits(addresses)) == 0
+
   spread = movement.spread(addresses)
   var reliable: u64 = 0
   for bit in 0..64 {
+    invariant (reliable & ~movement.moving_bits(addresses)) == 0
+
     ones = addresses.count(address => has_bit(address, bit))
     is_balanced = 4 * min(ones, addresses.size - ones) >= addresses.size
     weight = u64(1) << bit
+    prove if is_balanced { has_bit(movement.varying_bits(addresses), bit) }
+    prove if spread >= weight { has_bit(movement.bits_below(spread.bit_width()), bit) }
     if is_balanced and spread >= weight + weight / 2 { reliable |= weight }
   }
 
@@ -72,6 +121,9 @@ fn reliable_bits(addresses: Addresses) -> u64 {
 // in a quarter of the launches.
 pub fn were_independent(first: Matched, second: Matched) -> Bool {
   require first.addresses.size == second.addresses.size
+  claim if result {
+    not groups.keep_their_distance(first.addresses, second.addresses)
+  }
 
   distances =
     List.filled_by(first.addresses.size, at => first.addresses[at] -% second.addresses[at])
