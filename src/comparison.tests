@@ -259,3 +259,17 @@ test "a file that has more writable code is named, whatever one with a like name
   expect lost_between(["/1.0/jit1.so", "/1.0/jit1.so", "/1.0/jit2.so"], after.map(path => path[..]))
     == ["{folder}/jit2.so is writable and executable: 2 mappings, up from 1"]
 }
+
+test "programs whose titles are alike lose nothing against themselves" {
+  names = ["job", "job", "job", "job #2", "job #3"]
+  same = analysis.analyze(List.filled_by(32, at => Launch {
+    processes: List.filled_by(names.size, number => {
+      var process =
+        helpers.process_at(helpers.random_bases(10 * at + number), "/bin/{names[number]}")
+      process.mappings[3].permissions = "rwxp"
+      process
+    }),
+  }))
+
+  expect outcome(compare(same, same)) == :passed
+}
