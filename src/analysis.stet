@@ -97,6 +97,8 @@ pub fn analyze(launches: [Launch]) -> List<Analysis> {
     every region in program.matched { region.addresses.size <= launches.size }
   }
 
+  claim result.all_distinct(program => program.role)
+
   // Every region of every program is matched or listed.
   claim every program in programs.find(launches) { result.any(each => each.accounts_for(program)) }
 

@@ -9,6 +9,7 @@ import ./narrowing { Narrowing, launches_to_compare }
 import ./pairing
 import ./programs { Role }
 import ./regions { Identity }
+import ./sample { Launch }
 
 pub type Loss =
   | new_fault(Fault)
@@ -37,6 +38,20 @@ data Pair { before: Matched, after: Matched }
 
 fn Pair.page_bits(self) -> PageBits { max(@before.page_bits, @after.page_bits) }
 
+// A release that's compared with itself has lost nothing, and passes if its sample is large enough.
+pub proof fn nothing_is_lost_against_itself(launches: [Launch]) {
+  claim if analysis.analyze(launches) returns same {
+    if compare(same, same) returns changes {
+      outcome(changes) != :failed
+        and if same.all(program => program.observation_count >= 32) { outcome(changes) == :passed }
+    }
+  }
+}
+
+spec fn is_unchanged(change: Change, program: Analysis) -> Bool {
+  change.losses == [] and (change.gaps == [] or program.observation_count < 32)
+}
+
 pub fn compare(before: [Analysis], after: [Analysis]) -> List<Change> {
   // After a release with no faults, any fault is a loss, however the programs are paired.
   claim result.size >= after.size
@@ -46,9 +61,18 @@ pub fn compare(before: [Analysis], after: [Analysis]) -> List<Change> {
     }
   }
 
+  claim if identical(before, after) and before.all_distinct(program => program.role) {
+    result.size == after.size and every at, program in after { is_unchanged(result[at], program) }
+  }
+
   pairs = pairing.pair_programs(before.map(each => each.role), after.map(each => each.role))
   var changes = List<Change>()
   for at, program in after {
+    invariant changes.size == at
+    invariant if identical(before, after) and before.all_distinct(each => each.role) {
+      every done in 0..at { is_unchanged(changes[done], after[done]) }
+    }
+
     changes.push(
       if pairs.get(at) is some(earlier) {
         compare_program(before[earlier], program)
@@ -71,6 +95,8 @@ pub fn outcome(changes: [Change]) -> Outcome {
 }
 
 fn gone_programs(before: [Analysis], paired: [Int]) -> List<Change> {
+  claim if every at in 0..before.size { paired.has(at) } { result == [] }
+
   var changes = List<Change>()
   for at, program in before {
     if not paired.has(at) {
@@ -95,8 +121,10 @@ fn new_program(program: Analysis) -> Change {
 fn compare_program(before: Analysis, after: Analysis) -> Change {
   claim if before.faults().size == 0 { result.losses.size >= after.faults().size }
   claim if min(before.observation_count, after.observation_count) < 32 { result.gaps.size > 0 }
+  claim if identical(before, after) { is_unchanged(result, after) }
 
   names = pairing.pair_regions(identities(before), identities(after))
+  prove if identical(before, after) { keeps_names(names) }
   survivors = Set.of(names.values())
   losses = new_faults(before.faults(), after.faults(), names)
     + increases.find(before, after).map(increase => Loss.more_writable(increase))
@@ -117,7 +145,13 @@ fn compare_program(before: Analysis, after: Analysis) -> Change {
   Change { ..change, losses: losses + narrowings(pairs) + new_ties(pairs) }
 }
 
+spec fn keeps_names(names: EarlierNames) -> Bool {
+  every later, earlier in names { later == earlier }
+}
+
 fn identities(program: Analysis) -> List<Identity> {
+  claim pairing.are_distinct(result)
+
   program.matched.map(region => region.identity) + program.unmatched.map(region => region.identity)
 }
 
@@ -128,6 +162,7 @@ fn earlier_name(region: Identity, names: EarlierNames) -> Identity { names.get(r
 
 fn new_faults(before: [Fault], after: [Fault], names: EarlierNames) -> List<Loss> {
   claim if before.size == 0 { result.size == after.size }
+  claim if before == after and keeps_names(names) { result == [] }
 
   known = Set.of(before.map(fault => comparable(fault, Map())))
   after
@@ -150,6 +185,8 @@ fn is_known(fault: Fault, known: Set<Fault>) -> Bool {
 }
 
 fn new_doubts(before: Analysis, after: Analysis, names: EarlierNames) -> List<Gap> {
+  claim if identical(before, after) and keeps_names(names) { result == [] }
+
   known = Set.of(before.doubts())
   doubts = after.doubts().filter(doubt => match doubt {
     :too_few_launches => false  // `small_sample` covers it.
@@ -162,6 +199,8 @@ fn new_doubts(before: Analysis, after: Analysis, names: EarlierNames) -> List<Ga
 }
 
 fn no_longer_matched(before: Analysis, after: Analysis, names: EarlierNames) -> List<Gap> {
+  claim if identical(before, after) and keeps_names(names) { result == [] }
+
   were_matched = Set.of(before.matched.map(region => region.identity))
   after.unmatched
     .map(region => region.identity)
@@ -171,6 +210,10 @@ fn no_longer_matched(before: Analysis, after: Analysis, names: EarlierNames) -> 
 
 // The named regions that move in both releases.
 fn moving_pairs(before: Analysis, after: Analysis, names: EarlierNames) -> List<Pair> {
+  claim if identical(before, after) and keeps_names(names) {
+    every pair in result { pair.before == pair.after }
+  }
+
   earlier = Map.of(before.matched, region => (region.identity, region))
   after.matched.filter_map(region => {
     pair = Pair { before: try earlier.get(try names.get(region.identity)), after: region }
@@ -181,6 +224,8 @@ fn moving_pairs(before: Analysis, after: Analysis, names: EarlierNames) -> List<
 }
 
 fn narrowings(pairs: [Pair]) -> List<Loss> {
+  claim if every pair in pairs { pair.before == pair.after } { result == [] }
+
   pairs.filter_map(pair => {
     Loss.narrowed(pair.after.identity, try narrowing.find(pair.before, pair.after))
   })

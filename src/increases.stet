@@ -11,6 +11,8 @@ pub data Increase { code: WritableCode, before: Int, after: Int }
 // A fault is known if the baseline had one with a like name, so those have to be counted together.
 // Closer names go first, so that a file with fewer mappings can't make up for one with more.
 pub fn find(before: Analysis, after: Analysis) -> List<Increase> {
+  claim if identical(before, after) { result == [] }
+
   var found = List<Increase>()
   add_increases(before, after, edit found, path => copy path)
   add_increases(before, after, edit found, path => file_name(path))
@@ -25,11 +27,15 @@ fn add_increases(
   edit found: List<Increase>,
   loosen: fn(Str) -> Text,
 ) {
+  claim if identical(before, after) { found == old found }
+
   earlier = launch_counts(before, loosen)
   later = launch_counts(after, loosen)
   reported = Set.of(found.map(increase => loosest(increase.code)))
   unreported = after.writable_code.filter(code => not reported.has(loosest(code)))
   for name, alike in unreported.group_by(code => renamed(code, loosen)) {
+    invariant if identical(before, after) { found == old found }
+
     was = earlier.get(name) else continue
     now = later.get(name) else panic("every fault has a mapping")
     if has_increased(was, now, after.observation_count) {

@@ -4,8 +4,28 @@
 import ./programs { Role }
 import ./regions { Identity, file_name }
 
+pub spec fn are_distinct<T: Exact>(items: [T]) -> Bool { items.all_distinct(item => item) }
+
+pub spec fn are_positions(pairs: Map<Int, Int>, before_size: Int, after_size: Int) -> Bool {
+  every later, earlier in pairs { 0 <= later < after_size and 0 <= earlier < before_size }
+}
+
+// Whatever both releases have is paired with itself.
+pub spec fn pairs_equal_items<T: Exact>(pairs: Map<Int, Int>, before: [T], after: [T]) -> Bool {
+  if are_distinct(before) and are_distinct(after) {
+    every later, item in after {
+      every earlier, other in before {
+        if other == item { pairs.get(later) == earlier }
+      }
+    }
+  }
+}
+
 // Maps the position of each program in `after` to its position in `before`, if it has one.
 pub fn pair_programs(before: [Role], after: [Role]) -> Map<Int, Int> {
+  claim are_positions(result, before.size, after.size)
+  claim pairs_equal_items(result, before, after)
+
   var pairs = Map<Int, Int>()
   pair_by(before, after, edit pairs, role => copy role)
   pair_by(before, after, edit pairs, role => Role {
@@ -23,11 +43,20 @@ pub fn pair_programs(before: [Role], after: [Role]) -> Map<Int, Int> {
 
 // Maps each region of `after` to what it was in `before`, if anything.
 pub fn pair_regions(before: [Identity], after: [Identity]) -> Map<Identity, Identity> {
+  claim every later, earlier in result { after.has(later) and before.has(earlier) }
+  claim if are_distinct(before) and are_distinct(after) {
+    every region in after {
+      if before.has(region) { result.get(region) == region }
+    }
+  }
+
   var pairs = Map<Int, Int>()
   pair_by(before, after, edit pairs, region => copy region)
+  prove pairs_equal_items(pairs, before, after)
   pair_by(before, after, edit pairs, region => loose_name(region, path => copy path))
   pair_by(before, after, edit pairs, region => loose_name(region, path => file_name(path)))
   pair_by(before, after, edit pairs, region => loose_name(region, path => unversioned(path)))
+  prove pairs_equal_items(pairs, before, after)
   Map.of_pairs(pairs.map((later, earlier) => (after[later], before[earlier])))
 }
 
@@ -47,8 +76,36 @@ pub fn unversioned(path: Str) -> Text {
 
 // Adds the pairs that `name` settles, among the items that have no partner yet.
 fn pair_by<T: Key + Copy>(before: [T], after: [T], edit pairs: Map<Int, Int>, name: fn(T) -> T) {
+  proved require are_positions(pairs, before.size, after.size)
+  claim are_positions(pairs, before.size, after.size)
+  claim every later, partner in old pairs { pairs.get(later) == partner }
+  claim every later, partner in pairs {
+    (old pairs).get(later) == partner or name(after[later]) == name(before[partner])
+  }
+
+  claim if (old pairs).is_empty() and before.all_distinct(name) and after.all_distinct(name) {
+    every later, item in after {
+      every partner, other in before {
+        if name(other) == name(item) { pairs.get(later) == partner }
+      }
+    }
+  }
+
   earlier = positions_by_name(before, Set.of(pairs.values()), name)
-  for shared_name, positions in positions_by_name(after, Set.of(pairs.keys()), name) {
+  unpaired = positions_by_name(after, Set.of(pairs.keys()), name)
+  for shared_name, positions in unpaired {
+    invariant are_positions(pairs, before.size, after.size)
+    invariant every later, partner in old pairs { pairs.get(later) == partner }
+    invariant every later, partner in pairs {
+      (old pairs).get(later) == partner or name(after[later]) == name(before[partner])
+    }
+
+    invariant every done, group in unpaired {
+      if not _rest.has(done) and group is [only] and earlier.get(done) is some([partner]) {
+        pairs.get(only) == partner
+      }
+    }
+
     if positions is [only] and earlier.get(shared_name) is some([partner]) { pairs[only] = partner }
   }
 }
@@ -58,8 +115,32 @@ fn positions_by_name<T: Key + Copy>(
   paired: Set<Int>,
   name: fn(T) -> T,
 ) -> Map<T, List<Int>> {
+  claim every shared_name, group in result {
+    every at in group {
+      0 <= at < items.size and not paired.has(at) and name(items[at]) == shared_name
+    }
+  }
+
+  claim if items.all_distinct(name) {
+    every at, item in items {
+      paired.has(at) or result.get(name(item)) is some([only]) and only == at
+    }
+  }
+
   var positions = Map<T, List<Int>>()
   for at, item in items {
+    invariant every shared_name, group in positions {
+      group.size > 0 and every done in group {
+        0 <= done < at and not paired.has(done) and name(items[done]) == shared_name
+      }
+    }
+
+    invariant if items.all_distinct(name) {
+      every done in 0..at {
+        paired.has(done) or positions.get(name(items[done])) is some([only]) and only == done
+      }
+    }
+
     if not paired.has(at) { positions.get_or_insert(name(item), []).push(at) }
   }
 

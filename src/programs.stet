@@ -49,6 +49,7 @@ pub fn Role.title(self) -> Text {
 pub fn find(launches: [Launch]) -> List<Program> {
   // No number of workers gives a program more observations than there were launches.
   claim every program in result { program.observations.size <= launches.size }
+  claim result.all_distinct(program => program.role)
   claim every launch in launches {
     every process in launch.processes {
       any program in result {
@@ -102,6 +103,7 @@ fn layout_of(process: Process) -> Layout {
 
 fn programs_in(observed: [Map<Role, Observation>]) -> List<Program> {
   claim every program in result { program.observations.size <= observed.size }
+  claim result.all_distinct(program => program.role)
   claim every by_role in observed {
     every _, observation in by_role {
       any program in result { program.includes(observation) }
@@ -114,7 +116,7 @@ fn programs_in(observed: [Map<Role, Observation>]) -> List<Program> {
 }
 
 fn program_in(observed: [Map<Role, Observation>], role: Role) -> Program {
-  claim result.observations.size <= observed.size
+  claim result.role == role and result.observations.size <= observed.size
   claim every by_role in observed {
     if by_role.get(role) is some(observation) { result.includes(observation) }
   }
