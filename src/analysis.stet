@@ -210,6 +210,15 @@ pub fn Analysis.faults(self) -> List<Fault> {
 
   claim if @matched.any(region => placement_fault(region) is not none) { result.size > 0 }
   claim every code in @writable_code { result.has(:writable(code)) }
+  claim every fault in result {
+    match fault {
+      :fixed(name) =>
+        @matched.any(region => region.identity == name and is_seen_to_be_fixed(region.addresses))
+      :repeats(name) =>
+        @matched.any(region => region.identity == name and placement_fault(region) is not none)
+      :writable(code) => @writable_code.has(code)
+    }
+  }
 
   @matched.filter_map(region => placement_fault(region))
     + @writable_code.map(code => Fault.writable(code))

@@ -52,6 +52,75 @@ spec fn is_unchanged(change: Change, program: Analysis) -> Bool {
   change.losses == [] and (change.gaps == [] or program.observation_count < 32)
 }
 
+// The baseline had this fault, in this region or in the file that it succeeds. Writable code is
+// known by its route and its owner's name, without folders or version.
+spec fn is_excused(fault: Fault, before: Analysis, after: Analysis) -> Bool {
+  match fault {
+    :fixed(region) => before.matched.any(
+      earlier => succeeds_region(region, earlier, before, after)
+        and analysis.is_seen_to_be_fixed(earlier.addresses)
+    )
+    :repeats(region) => before.matched.any(
+      earlier => succeeds_region(region, earlier, before, after)
+        and analysis.placement_fault(earlier) is not none
+    )
+    :writable(code) => before.writable_code.any(
+      earlier => earlier.route == code.route
+        and pairing.unversioned(earlier.owner) == pairing.unversioned(code.owner)
+    )
+  }
+}
+
+spec fn succeeds_region(
+  region: Identity,
+  earlier: Matched,
+  before: Analysis,
+  after: Analysis,
+) -> Bool {
+  pairing.may_succeed(region, earlier.identity, all_names(before), all_names(after))
+}
+
+spec fn all_names(program: Analysis) -> [Identity] {
+  program.matched.map(region => region.identity) + program.unmatched.map(region => region.identity)
+}
+
+spec fn misses_no_fault(change: Change, before: Analysis, after: Analysis) -> Bool {
+  every fault in after.faults() {
+    change.losses.has(:new_fault(fault)) or is_excused(fault, before, after)
+  }
+}
+
+// A program can only succeed itself, or one that has gone as this one has come.
+spec fn may_succeed(
+  program: Analysis,
+  earlier: Analysis,
+  before: [Analysis],
+  after: [Analysis],
+) -> Bool {
+  program.role == earlier.role
+    or (before.all(each => each.role != program.role)
+      and after.all(each => each.role != earlier.role))
+}
+
+spec fn is_judged_in_full(
+  change: Change,
+  program: Analysis,
+  before: [Analysis],
+  after: [Analysis],
+) -> Bool {
+  if change.is_new {
+    every fault in program.faults() { change.losses.has(:new_fault(fault)) }
+  } else {
+    any earlier in before {
+      may_succeed(program, earlier, before, after) and misses_no_fault(change, earlier, program)
+    }
+  }
+}
+
+spec fn have_own_roles(analyses: [Analysis]) -> Bool {
+  analyses.all_distinct(program => program.role)
+}
+
 pub fn compare(before: [Analysis], after: [Analysis]) -> List<Change> {
   // After a release with no faults, any fault is a loss, however the programs are paired.
   claim result.size >= after.size
@@ -61,15 +130,28 @@ pub fn compare(before: [Analysis], after: [Analysis]) -> List<Change> {
     }
   }
 
-  claim if identical(before, after) and before.all_distinct(program => program.role) {
+  // Whatever faults the baseline has, they excuse no others.
+  claim if have_own_roles(before) and have_own_roles(after) {
+    every at, program in after { is_judged_in_full(result[at], program, before, after) }
+  }
+
+  claim if identical(before, after) and have_own_roles(before) {
     result.size == after.size and every at, program in after { is_unchanged(result[at], program) }
   }
 
   pairs = pairing.pair_programs(before.map(each => each.role), after.map(each => each.role))
+  prove if have_own_roles(before) and have_own_roles(after) {
+    every at, earlier in pairs { may_succeed(after[at], before[earlier], before, after) }
+  }
+
   var changes = List<Change>()
   for at, program in after {
     invariant changes.size == at
-    invariant if identical(before, after) and before.all_distinct(each => each.role) {
+    invariant if have_own_roles(before) and have_own_roles(after) {
+      every done in 0..at { is_judged_in_full(changes[done], after[done], before, after) }
+    }
+
+    invariant if identical(before, after) and have_own_roles(before) {
       every done in 0..at { is_unchanged(changes[done], after[done]) }
     }
 
@@ -109,6 +191,7 @@ fn gone_programs(before: [Analysis], paired: [Int]) -> List<Change> {
 
 fn new_program(program: Analysis) -> Change {
   claim result.losses.size == program.faults().size
+  claim result.is_new and every fault in program.faults() { result.losses.has(:new_fault(fault)) }
 
   Change {
     role: program.role,
@@ -122,12 +205,19 @@ fn compare_program(before: Analysis, after: Analysis) -> Change {
   claim if before.faults().size == 0 { result.losses.size >= after.faults().size }
   claim if min(before.observation_count, after.observation_count) < 32 { result.gaps.size > 0 }
   claim if identical(before, after) { is_unchanged(result, after) }
+  claim not result.is_new and misses_no_fault(result, before, after)
 
   names = pairing.pair_regions(identities(before), identities(after))
   prove if identical(before, after) { keeps_names(names) }
   survivors = Set.of(names.values())
   losses = new_faults(before.faults(), after.faults(), names)
     + increases.find(before, after).map(increase => Loss.more_writable(increase))
+  prove every fault in after.faults() {
+    every earlier in before.faults() {
+      if is_same_fault(fault, earlier, names) { is_excused(fault, before, after) }
+    }
+  }
+
   gaps = new_doubts(before, after, names) + no_longer_matched(before, after, names)
   change = Change {
     role: after.role,
@@ -150,7 +240,7 @@ spec fn keeps_names(names: EarlierNames) -> Bool {
 }
 
 fn identities(program: Analysis) -> List<Identity> {
-  claim pairing.are_distinct(result)
+  claim result == all_names(program) and pairing.are_distinct(result)
 
   program.matched.map(region => region.identity) + program.unmatched.map(region => region.identity)
 }
@@ -160,8 +250,23 @@ fn has_name(region: Identity) -> Bool { region is not :anonymous(_, _) }
 
 fn earlier_name(region: Identity, names: EarlierNames) -> Identity { names.get(region) else region }
 
+spec fn is_same_fault(fault: Fault, earlier: Fault, names: EarlierNames) -> Bool {
+  match fault {
+    :fixed(region) => earlier == :fixed(earlier_name(region, names))
+    :repeats(region) => earlier == :fixed(earlier_name(region, names))
+      or earlier == :repeats(earlier_name(region, names))
+    :writable(code) => earlier is :writable(known)
+      and known.route == code.route
+      and pairing.unversioned(known.owner) == pairing.unversioned(code.owner)
+  }
+}
+
 fn new_faults(before: [Fault], after: [Fault], names: EarlierNames) -> List<Loss> {
   claim if before.size == 0 { result.size == after.size }
+  claim every fault in after {
+    result.has(:new_fault(fault)) or any earlier in before { is_same_fault(fault, earlier, names) }
+  }
+
   claim if before == after and keeps_names(names) { result == [] }
 
   known = Set.of(before.map(fault => comparable(fault, Map())))

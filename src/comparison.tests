@@ -92,6 +92,14 @@ test "each defect fails once, and then is known" {
   expect outcome(compare(release([defect], 1), release([], 2))) != :failed
 }
 
+test "one more defect fails, whichever the baseline already has" (
+  known: List<Defect>,
+  added: Defect,
+) {
+  expected: Outcome = if known.has(added) { :passed } else { :failed }
+  expect outcome(compare(release(known, 1), release(known + [added], 2))) == expected
+}
+
 test "each loss is named, and a known fault doesn't hide it" {
   expect losses([:fixed_memory], [:fixed_memory, :no_pie]) == [:new_fault(:fixed(:executable))]
   expect losses([], [:heap_follows_executable]) == [:tied(:executable, :labeled("[heap]"))]

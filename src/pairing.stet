@@ -6,8 +6,13 @@ import ./regions { Identity, file_name }
 
 pub spec fn are_distinct<T: Exact>(items: [T]) -> Bool { items.all_distinct(item => item) }
 
-pub spec fn are_positions(pairs: Map<Int, Int>, before_size: Int, after_size: Int) -> Bool {
-  every later, earlier in pairs { 0 <= later < after_size and 0 <= earlier < before_size }
+// The positions are in range, and none has two partners.
+pub spec fn is_pairing(pairs: Map<Int, Int>, before_size: Int, after_size: Int) -> Bool {
+  every later, earlier in pairs {
+    0 <= later < after_size
+      and 0 <= earlier < before_size
+      and every other, partner in pairs { other == later or partner != earlier }
+  }
 }
 
 // Whatever both releases have is paired with itself.
@@ -23,7 +28,7 @@ pub spec fn pairs_equal_items<T: Exact>(pairs: Map<Int, Int>, before: [T], after
 
 // Maps the position of each program in `after` to its position in `before`, if it has one.
 pub fn pair_programs(before: [Role], after: [Role]) -> Map<Int, Int> {
-  claim are_positions(result, before.size, after.size)
+  claim is_pairing(result, before.size, after.size)
   claim pairs_equal_items(result, before, after)
 
   var pairs = Map<Int, Int>()
@@ -41,9 +46,34 @@ pub fn pair_programs(before: [Role], after: [Role]) -> Map<Int, Int> {
   pairs
 }
 
+// A region can only succeed itself, or a file with a like name that has gone as this one has come.
+pub spec fn may_succeed(
+  region: Identity,
+  earlier: Identity,
+  before: [Identity],
+  after: [Identity],
+) -> Bool {
+  region == earlier
+    or (are_like_files(region, earlier) and not before.has(region) and not after.has(earlier))
+}
+
+spec fn are_like_files(first: Identity, second: Identity) -> Bool {
+  first is :file(path, _) and second is :file(other, _) and unversioned(path) == unversioned(other)
+}
+
+spec fn pairs_like_regions(pairs: Map<Int, Int>, before: [Identity], after: [Identity]) -> Bool {
+  is_pairing(pairs, before.size, after.size) and every later, earlier in pairs {
+    after[later] == before[earlier] or are_like_files(after[later], before[earlier])
+  }
+}
+
 // Maps each region of `after` to what it was in `before`, if anything.
 pub fn pair_regions(before: [Identity], after: [Identity]) -> Map<Identity, Identity> {
   claim every later, earlier in result { after.has(later) and before.has(earlier) }
+  claim if are_distinct(before) and are_distinct(after) {
+    every region, earlier in result { may_succeed(region, earlier, before, after) }
+  }
+
   claim if are_distinct(before) and are_distinct(after) {
     every region in after {
       if before.has(region) { result.get(region) == region }
@@ -53,10 +83,18 @@ pub fn pair_regions(before: [Identity], after: [Identity]) -> Map<Identity, Iden
   var pairs = Map<Int, Int>()
   pair_by(before, after, edit pairs, region => copy region)
   prove pairs_equal_items(pairs, before, after)
+  prove pairs_like_regions(pairs, before, after)
   pair_by(before, after, edit pairs, region => loose_name(region, path => copy path))
+  prove pairs_like_regions(pairs, before, after)
   pair_by(before, after, edit pairs, region => loose_name(region, path => file_name(path)))
+  prove pairs_like_regions(pairs, before, after)
   pair_by(before, after, edit pairs, region => loose_name(region, path => unversioned(path)))
   prove pairs_equal_items(pairs, before, after)
+  prove pairs_like_regions(pairs, before, after)
+  prove if are_distinct(before) and are_distinct(after) {
+    every later, earlier in pairs { may_succeed(after[later], before[earlier], before, after) }
+  }
+
   Map.of_pairs(pairs.map((later, earlier) => (after[later], before[earlier])))
 }
 
@@ -65,9 +103,15 @@ fn loose_name(region: Identity, loosen: fn(Str) -> Text) -> Identity {
 }
 
 // A file's name without its digits and punctuation, so that libssl.so.1.1 and libssl.so.3 agree.
-pub fn unversioned(path: Str) -> Text {
+pub fn unversioned(path: Str) -> Text { without_version(file_name(path)) }
+
+fn without_version(name: Str) -> Text {
+  claim never panics
+
   var letters = ""
-  for character in file_name(path).chars {
+  for character in name.chars {
+    invariant letters.size + _rest.size <= name.size
+
     if character is not ('0'..='9' | '.' | '-' | '_') { letters.push_char(character) }
   }
 
@@ -76,8 +120,8 @@ pub fn unversioned(path: Str) -> Text {
 
 // Adds the pairs that `name` settles, among the items that have no partner yet.
 fn pair_by<T: Key + Copy>(before: [T], after: [T], edit pairs: Map<Int, Int>, name: fn(T) -> T) {
-  proved require are_positions(pairs, before.size, after.size)
-  claim are_positions(pairs, before.size, after.size)
+  proved require is_pairing(pairs, before.size, after.size)
+  claim is_pairing(pairs, before.size, after.size)
   claim every later, partner in old pairs { pairs.get(later) == partner }
   claim every later, partner in pairs {
     (old pairs).get(later) == partner or name(after[later]) == name(before[partner])
@@ -94,10 +138,14 @@ fn pair_by<T: Key + Copy>(before: [T], after: [T], edit pairs: Map<Int, Int>, na
   earlier = positions_by_name(before, Set.of(pairs.values()), name)
   unpaired = positions_by_name(after, Set.of(pairs.keys()), name)
   for shared_name, positions in unpaired {
-    invariant are_positions(pairs, before.size, after.size)
+    invariant is_pairing(pairs, before.size, after.size)
     invariant every later, partner in old pairs { pairs.get(later) == partner }
     invariant every later, partner in pairs {
       (old pairs).get(later) == partner or name(after[later]) == name(before[partner])
+    }
+
+    invariant every later, partner in pairs {
+      (old pairs).get(later) == partner or not _rest.has(name(before[partner]))
     }
 
     invariant every done, group in unpaired {
@@ -106,7 +154,12 @@ fn pair_by<T: Key + Copy>(before: [T], after: [T], edit pairs: Map<Int, Int>, na
       }
     }
 
-    if positions is [only] and earlier.get(shared_name) is some([partner]) { pairs[only] = partner }
+    if positions is [only] and earlier.get(shared_name) is some([partner]) {
+      prove not (old pairs).values().has(partner) and name(before[partner]) == shared_name
+      prove every _, taken in old pairs { taken != partner }
+      prove every _, taken in pairs { taken != partner }
+      pairs[only] = partner
+    }
   }
 }
 
