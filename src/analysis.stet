@@ -132,6 +132,10 @@ pub fn analyze(launches: [Launch]) -> List<Analysis> {
 fn analyze_program(program: Program) -> Analysis {
   claim result.observation_count == program.observations.size
   claim result.accounts_for(program)
+  claim identical(
+    result.writable_mappings,
+    program.observations.map(observation => observation.writable_mappings),
+  )
   claim every observation in program.observations {
     every counts in observation.writable_mappings {
       every code, _ in counts { result.writable_code.has(code) }

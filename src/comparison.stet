@@ -90,6 +90,12 @@ spec fn misses_no_fault(change: Change, before: Analysis, after: Analysis) -> Bo
   }
 }
 
+spec fn misses_no_increase(change: Change, before: Analysis, after: Analysis) -> Bool {
+  if increases.has_more_writable_code(before, after) {
+    change.losses.any(loss => loss is :more_writable(_))
+  }
+}
+
 // A program can only succeed itself, or one that has gone as this one has come.
 spec fn may_succeed(
   program: Analysis,
@@ -112,7 +118,9 @@ spec fn is_judged_in_full(
     every fault in program.faults() { change.losses.has(:new_fault(fault)) }
   } else {
     any earlier in before {
-      may_succeed(program, earlier, before, after) and misses_no_fault(change, earlier, program)
+      may_succeed(program, earlier, before, after)
+        and misses_no_fault(change, earlier, program)
+        and misses_no_increase(change, earlier, program)
     }
   }
 }
@@ -130,7 +138,7 @@ pub fn compare(before: [Analysis], after: [Analysis]) -> List<Change> {
     }
   }
 
-  // Whatever faults the baseline has, they excuse no others.
+  // Whatever faults the baseline has, they excuse no others, and no more mappings of their own.
   claim if have_own_roles(before) and have_own_roles(after) {
     every at, program in after { is_judged_in_full(result[at], program, before, after) }
   }
@@ -206,6 +214,7 @@ fn compare_program(before: Analysis, after: Analysis) -> Change {
   claim if min(before.observation_count, after.observation_count) < 32 { result.gaps.size > 0 }
   claim if identical(before, after) { is_unchanged(result, after) }
   claim not result.is_new and misses_no_fault(result, before, after)
+  claim misses_no_increase(result, before, after)
 
   names = pairing.pair_regions(identities(before), identities(after))
   prove if identical(before, after) { keeps_names(names) }
