@@ -54,9 +54,7 @@ pub proof fn no_constant_address_passes(launches: [Launch], address: u64) {
 
 pub spec fn has_writable_code(launches: [Launch]) -> Bool {
   any launch in launches {
-    any process in launch.processes {
-      any mapping in process.mappings { writable.can_be_written_and_run(mapping, process) }
-    }
+    any process in launch.processes { writable.is_in(process) }
   }
 }
 
@@ -113,7 +111,8 @@ pub fn analyze(launches: [Launch]) -> List<Analysis> {
     }
   }
 
-  claim if has_writable_code(launches) { result.any(program => program.writable_code.size > 0) }
+  // None is reported unless the sample has some.
+  claim has_writable_code(launches) == result.any(program => program.writable_code.size > 0)
 
   analyses = programs.find(launches).map(program => analyze_program(program))
   prove every launch in launches {
@@ -132,6 +131,8 @@ pub fn analyze(launches: [Launch]) -> List<Analysis> {
 fn analyze_program(program: Program) -> Analysis {
   claim result.observation_count == program.observations.size
   claim result.accounts_for(program)
+  claim result.writable_code.size == 0
+    or program.observations.any(observation => observation.writable_mappings.size > 0)
   claim identical(
     result.writable_mappings,
     program.observations.map(observation => observation.writable_mappings),
@@ -161,6 +162,7 @@ fn analyze_program(program: Program) -> Analysis {
 }
 
 fn distinct_writable_code(observations: [Observation]) -> List<WritableCode> {
+  claim result.size == 0 or observations.any(observation => observation.writable_mappings.size > 0)
   claim every observation in observations {
     every counts in observation.writable_mappings {
       every code, _ in counts { result.has(code) }

@@ -143,6 +143,12 @@ pub fn compare(before: [Analysis], after: [Analysis]) -> List<Change> {
     every at, program in after { is_judged_in_full(result[at], program, before, after) }
   }
 
+  claim if before.all(program => program.writable_code.size == 0) {
+    every at, program in after {
+      program.writable_code.size == 0 or result[at].losses.size > 0
+    }
+  }
+
   claim if identical(before, after) and have_own_roles(before) {
     result.size == after.size and every at, program in after { is_unchanged(result[at], program) }
   }
@@ -155,6 +161,12 @@ pub fn compare(before: [Analysis], after: [Analysis]) -> List<Change> {
   var changes = List<Change>()
   for at, program in after {
     invariant changes.size == at
+    invariant if before.all(each => each.writable_code.size == 0) {
+      every done in 0..at {
+        after[done].writable_code.size == 0 or changes[done].losses.size > 0
+      }
+    }
+
     invariant if have_own_roles(before) and have_own_roles(after) {
       every done in 0..at { is_judged_in_full(changes[done], after[done], before, after) }
     }
@@ -199,6 +211,7 @@ fn gone_programs(before: [Analysis], paired: [Int]) -> List<Change> {
 
 fn new_program(program: Analysis) -> Change {
   claim result.losses.size == program.faults().size
+  claim if program.writable_code.size > 0 { result.losses.size > 0 }
   claim result.is_new and every fault in program.faults() { result.losses.has(:new_fault(fault)) }
 
   Change {
@@ -215,6 +228,9 @@ fn compare_program(before: Analysis, after: Analysis) -> Change {
   claim if identical(before, after) { is_unchanged(result, after) }
   claim not result.is_new and misses_no_fault(result, before, after)
   claim misses_no_increase(result, before, after)
+  claim if before.writable_code.size == 0 and after.writable_code.size > 0 {
+    result.losses.size > 0
+  }
 
   names = pairing.pair_regions(identities(before), identities(after))
   prove if identical(before, after) { keeps_names(names) }
@@ -225,6 +241,10 @@ fn compare_program(before: Analysis, after: Analysis) -> Change {
     every earlier in before.faults() {
       if is_same_fault(fault, earlier, names) { is_excused(fault, before, after) }
     }
+  }
+
+  prove if increases.has_more_writable_code(before, after) {
+    losses.any(loss => loss is :more_writable(_))
   }
 
   gaps = new_doubts(before, after, names) + no_longer_matched(before, after, names)

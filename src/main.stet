@@ -87,9 +87,27 @@ fn load(file: cli.File) -> Sample {
 fn load_baseline(file: cli.File?) -> Sample? { load(try file) }
 
 fn print_report(measured: Sample, baseline: Sample?) -> u8 {
-  // With no baseline to excuse it, writable code in any process of any launch fails.
+  // Writable code in any process of any launch fails, unless there's a baseline that has some.
   claim if succeeds and baseline is none and analysis.has_writable_code(measured.launches) {
     result == 1
+  }
+
+  claim if succeeds
+      and baseline is some(previous)
+      and analysis.has_writable_code(measured.launches) {
+    result == 1 or analysis.has_writable_code(previous.launches)
+  }
+
+  // The exit code is the verdict on this sample, against that baseline if there is one.
+  claim if succeeds and analysis.analyze(measured.launches) returns analyses {
+    if baseline is some(previous) {
+      result
+        == comparison.outcome(
+          comparison.compare(analysis.analyze(previous.launches), analyses)
+        ).exit_code
+    } else {
+      result == analysis.outcome(analyses).exit_code
+    }
   }
 
   analyses = analysis.analyze(measured.launches)

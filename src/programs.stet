@@ -25,6 +25,11 @@ pub spec fn Observation.covers(self, process: Process) -> Bool {
   @has_regions_of(process) and @has_counts_of(process)
 }
 
+// It has no writable code unless one of the processes does.
+pub spec fn Observation.could_be_of(self, processes: [Process]) -> Bool {
+  @writable_mappings.size == 0 or any process in processes { writable.is_in(process) }
+}
+
 spec fn Observation.has_regions_of(self, process: Process) -> Bool {
   if regions.find(process.mappings, process.code_start) returns found {
     every region in found { @regions.has(region) }
@@ -50,6 +55,12 @@ pub fn find(launches: [Launch]) -> List<Program> {
   // No number of workers gives a program more observations than there were launches.
   claim every program in result { program.observations.size <= launches.size }
   claim result.all_distinct(program => program.role)
+  claim every program in result {
+    every observation in program.observations {
+      any launch in launches { observation.could_be_of(launch.processes) }
+    }
+  }
+
   claim every launch in launches {
     every process in launch.processes {
       any program in result {
@@ -104,6 +115,14 @@ fn layout_of(process: Process) -> Layout {
 fn programs_in(observed: [Map<Role, Observation>]) -> List<Program> {
   claim every program in result { program.observations.size <= observed.size }
   claim result.all_distinct(program => program.role)
+  claim every program in result {
+    every observation in program.observations {
+      any by_role in observed {
+        by_role.get(program.role) is some(each) and identical(each, observation)
+      }
+    }
+  }
+
   claim every by_role in observed {
     every _, observation in by_role {
       any program in result { program.includes(observation) }
@@ -117,6 +136,12 @@ fn programs_in(observed: [Map<Role, Observation>]) -> List<Program> {
 
 fn program_in(observed: [Map<Role, Observation>], role: Role) -> Program {
   claim result.role == role and result.observations.size <= observed.size
+  claim every observation in result.observations {
+    any by_role in observed {
+      by_role.get(role) is some(each) and identical(each, observation)
+    }
+  }
+
   claim every by_role in observed {
     if by_role.get(role) is some(observation) { result.includes(observation) }
   }
@@ -140,6 +165,7 @@ pub fn count_workers(launches: [Launch]) -> Map<Role, Int> {
 }
 
 fn observe(processes: [Process]) -> Map<Role, Observation> {
+  claim every _, observation in result { observation.could_be_of(processes) }
   claim every process in processes {
     any _, observation in result { observation.covers(process) }
   }
@@ -147,6 +173,7 @@ fn observe(processes: [Process]) -> Map<Role, Observation> {
   var copies = Map<Text, Int>(), observations = Map<Role, Observation>()
   families = processes.group_by(process => origin_of(process))
   for origin, family in families {
+    invariant every _, observation in observations { observation.could_be_of(processes) }
     invariant every role, _ in observations {
       role.copy_number <= (copies.get(role.file_name) else 0)
     }
@@ -185,6 +212,7 @@ fn file_name_of(process: Process) -> Text {
 // Workers count for what they add, such as a library that's only loaded after the fork.
 fn observe_family(family: [Process]) -> Observation {
   claim every process in family { result.covers(process) }
+  claim result.could_be_of(family)
   claim every counts in result.writable_mappings {
     any process in family {
       every code, mappings in counts { mappings == writable.mappings_of(process, code) }

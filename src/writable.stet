@@ -39,8 +39,9 @@ spec fn route_in(mappings: [Mapping], mapping: Mapping) -> Route? {
   none
 }
 
-pub spec fn can_be_written_and_run(mapping: Mapping, process: Process) -> Bool {
-  route_in(process.mappings, mapping) is not none
+// Whether the process has any code that can be written.
+pub spec fn is_in(process: Process) -> Bool {
+  any mapping in process.mappings { route_in(process.mappings, mapping) is not none }
 }
 
 pub spec fn code_in(process: Process, mapping: Mapping) -> WritableCode? {
@@ -57,6 +58,7 @@ pub spec fn mappings_of(process: Process, code: WritableCode) -> Int {
 pub fn count(process: Process) -> MappingCounts {
   claim every code: WritableCode { (result.get(code) else 0) == mappings_of(process, code) }
   claim every _, mappings in result { mappings > 0 }
+  claim result.is_empty() or is_in(process)
 
   var counts = Map<WritableCode, Int>()
   found = find(process)
