@@ -96,6 +96,8 @@ pub fn analyze(launches: [Launch]) -> List<Analysis> {
   }
 
   claim result.all_distinct(program => program.role)
+  claim launches.size == 0 or result.size > 0
+  claim every program in result { program.observation_count <= launches.size }
 
   // Every region of every program is matched or listed.
   claim every program in programs.find(launches) { result.any(each => each.accounts_for(program)) }

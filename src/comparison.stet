@@ -129,6 +129,10 @@ spec fn have_own_roles(analyses: [Analysis]) -> Bool {
   analyses.all_distinct(program => program.role)
 }
 
+spec fn is_small(sample: [Analysis]) -> Bool {
+  sample.all(program => program.observation_count < 32)
+}
+
 pub fn compare(before: [Analysis], after: [Analysis]) -> List<Change> {
   // After a release with no faults, any fault is a loss, however the programs are paired.
   claim result.size >= after.size
@@ -149,6 +153,10 @@ pub fn compare(before: [Analysis], after: [Analysis]) -> List<Change> {
     }
   }
 
+  claim if before.size > 0 and (is_small(before) or is_small(after)) {
+    result.any(change => change.gaps.size > 0)
+  }
+
   claim if identical(before, after) and have_own_roles(before) {
     result.size == after.size and every at, program in after { is_unchanged(result[at], program) }
   }
@@ -161,6 +169,10 @@ pub fn compare(before: [Analysis], after: [Analysis]) -> List<Change> {
   var changes = List<Change>()
   for at, program in after {
     invariant changes.size == at
+    invariant if is_small(before) or is_small(after) {
+      every done in 0..at { not pairs.has(done) or changes[done].gaps.size > 0 }
+    }
+
     invariant if before.all(each => each.writable_code.size == 0) {
       every done in 0..at {
         after[done].writable_code.size == 0 or changes[done].losses.size > 0
@@ -198,6 +210,7 @@ pub fn outcome(changes: [Change]) -> Outcome {
 
 fn gone_programs(before: [Analysis], paired: [Int]) -> List<Change> {
   claim if every at in 0..before.size { paired.has(at) } { result == [] }
+  claim if before.size > 0 and not paired.has(0) { result.any(change => change.gaps.size > 0) }
 
   var changes = List<Change>()
   for at, program in before {

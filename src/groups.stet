@@ -12,6 +12,15 @@ pub fn moving_together(regions: [Matched]) -> List<List<Matched>> {
     }
   }
 
+  // Any two that keep their distance share a group, so none is left out.
+  claim every first in regions {
+    every second in regions {
+      if displacements(first.addresses) == displacements(second.addresses) {
+        any group in result { group.has(first) and group.has(second) }
+      }
+    }
+  }
+
   regions.group_by(region => displacements(region.addresses)).values()
 }
 

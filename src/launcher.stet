@@ -33,6 +33,12 @@ const poll_interval = 10ms
 const time_to_shut_down = 2s
 
 pub fn launch(program: Setting, arguments: [Text], plan: Plan) -> Launch {
+  // However the launch ends, it's told to stop. It only counts if it was seen to.
+  claim after exec.start returned :started(_) { exec.stop called }
+  claim if succeeds {
+    every exec.stop returned ending { ending is not :timed_out }
+  }
+
   options = exec.Start {
     // Nothing is written to the pipe, but a program that stops when its input ends keeps running.
     input: :pipe,

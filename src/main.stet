@@ -98,6 +98,15 @@ fn print_report(measured: Sample, baseline: Sample?) -> u8 {
     result == 1 or analysis.has_writable_code(previous.launches)
   }
 
+  // Too few launches never pass.
+  claim if succeeds and result == 0 {
+    if baseline is some(previous) {
+      min(previous.launches.size, measured.launches.size) >= 32
+    } else {
+      measured.launches.size >= 8
+    }
+  }
+
   // The exit code is the verdict on this sample, against that baseline if there is one.
   claim if succeeds and analysis.analyze(measured.launches) returns analyses {
     if baseline is some(previous) {

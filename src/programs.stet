@@ -55,6 +55,7 @@ pub fn find(launches: [Launch]) -> List<Program> {
   // No number of workers gives a program more observations than there were launches.
   claim every program in result { program.observations.size <= launches.size }
   claim result.all_distinct(program => program.role)
+  claim launches.size == 0 or result.size > 0
   claim every program in result {
     every observation in program.observations {
       any launch in launches { observation.could_be_of(launch.processes) }
@@ -76,6 +77,8 @@ pub fn find(launches: [Launch]) -> List<Program> {
     }
   }
 
+  prove launches.size == 0
+    or any _, observation in observed[0] { observation.covers(launches[0].processes[0]) }
   programs_in(observed)
 }
 
