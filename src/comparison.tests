@@ -1,7 +1,7 @@
 import ./helpers {
   add_mapping, changed, healthy_launches, mapping, move_mapping, page, random_addresses,
 }
-import ./maps { Mapping, PageBits }
+import ./maps { Mapping, PageBits, Permissions }
 import ./report
 import ./sample { Launch, Process }
 import ./writable { WritableCode }
@@ -147,6 +147,29 @@ test "a distance that only larger pages have made constant isn't a new tie" {
     == [:narrowed(libssl, :lost_bits(0x1f_f000)), :tied(libc, libssl)]
 }
 
+// libc and libssl move together, somewhere in the 2 MiB above an executable that's aligned to that.
+fn with_libraries_near_executable(
+  seed: Int,
+  bits: Int,
+  libc_page_bits: PageBits,
+) -> List<Analysis> {
+  gaps = random_addresses(seed, 32, bits, base: 2 << 20)
+  analysis.analyze(changed(healthy_launches(32, seed), (at, edit process) => {
+    move_mapping(edit process, 0, process.code_start.round_up(2 << 20))
+    move_mapping(edit process, 2, process.code_start + gaps[at])
+    move_mapping(edit process, 3, process.code_start + gaps[at] + (2 << 20))
+    process.mappings[2].page_bits = libc_page_bits
+  }))
+}
+
+test "one region's huge pages don't excuse a tie for the rest of its group" {
+  before = with_libraries_near_executable(1, bits: 9, libc_page_bits: 12)
+  after = with_libraries_near_executable(2, bits: 0, libc_page_bits: 21)
+  libssl = Identity.file("/lib/libssl.so.3", 0)
+  expect compare(before, after)[0].losses
+    == [:narrowed(libssl, :lost_bits(0x1f_f000)), :tied(:executable, libssl)]
+}
+
 test "larger pages don't excuse a tie between regions that were far apart" {
   [change] = after_change((_, edit process) => {
     move_mapping(edit process, 0, process.code_start.round_up(1 << 16))
@@ -161,6 +184,48 @@ test "a region that can no longer be matched doesn't pass" {
   changes = after_change((at, edit process) => if at == 0 { _ = process.mappings.remove(1) })
   expect changes[0].gaps == [:no_longer_matched(:labeled("[heap]"))]
   expect outcome(changes) == :inconclusive
+}
+
+// Every launch but the first maps this file, a `step` above where the one before did.
+fn with_occasional_file(path: Str, permissions: Permissions, step: u64) -> List<Analysis> {
+  analysis.analyze(changed(healthy_launches(32), (at, edit process) => if at > 0 {
+    add_mapping(edit process, mapping(path, 0x2_0000_0000 + u64(at) * step, permissions))
+  }))
+}
+
+test "a new doubt doesn't pass, and a known one only excuses itself" {
+  (permissions, step, wording) = each(
+    ("r-xp", page, "has code, and couldn't be matched"),
+    ("r--p", u64(0), "has the same address whenever it's there"),
+  )
+
+  after = with_occasional_file("/1.1/plugin.so.2", permissions, step)
+  renamed = with_occasional_file("/1.0/plugin.so.1", permissions, step)
+  expect outcome(compare(renamed, after)) == :passed
+  for before in [release([], 1), with_occasional_file("/1.0/other.so", permissions, step)] {
+    changes = compare(before, after)
+    expect outcome(changes) == :inconclusive
+    expect report.describe_changes("", "", changes)
+      .ends_with("Couldn't be compared in server:\n  /1.1/plugin.so.2 {wording}\n")
+  }
+}
+
+test "a new program that few launches run doesn't pass" {
+  var launches = healthy_launches(32, 2)
+  launches[0].processes.push(helpers.process_at(helpers.random_bases(1), "/bin/helper"))
+  changes = compare(release([], 1), analysis.analyze(launches))
+  expect changes[1].is_new and changes[1].gaps == [:new_doubt(:too_few_launches)]
+  expect outcome(changes) == :inconclusive
+}
+
+test "a region that only repeated is a loss once it's fixed, but not the other way round" {
+  sticky = release([:sticky_stack], 1)
+  fixed = analysis.analyze(changed(healthy_launches(32, 2), (_, edit process) => {
+    move_mapping(edit process, 4, 0x7ffb_0000_0000)
+  }))
+
+  expect compare(sticky, fixed)[0].losses == [:new_fault(:fixed(:labeled("[stack]")))]
+  expect outcome(compare(fixed, sticky)) == :passed
 }
 
 test "a program that has gone doesn't pass" {
