@@ -256,6 +256,11 @@ fn compare_program(before: Analysis, after: Analysis) -> Change {
     }
   }
 
+  // These two are about `losses` alone, so that the proof needn't look at the rest of the change.
+  prove every fault in after.faults() {
+    losses.has(:new_fault(fault)) or is_excused(fault, before, after)
+  }
+
   prove if increases.has_more_writable_code(before, after) {
     losses.any(loss => loss is :more_writable(_))
   }
@@ -414,8 +419,6 @@ fn new_ties(pairs: [Pair]) -> List<Loss> {
 
     speakers = speakers_for(group)
     for at, pair in speakers {
-      invariant every loss in ties { is_true_tie(loss, pairs) }
-
       if speakers[..at].first_where(each => moved_apart(each, pair)) is some(earlier) {
         prove group.has(pair) and group.has(earlier)
         prove pairs.has(pair) and pairs.has(earlier)

@@ -248,10 +248,6 @@ fn pin_stationary_regions(observations: [Observation]) -> List<List<Region>> {
     }
 
     for identity, twins in by_identity(observation.regions) {
-      invariant every name in has_twins {
-        any each in observations { not has_just_one(each.regions, name) }
-      }
-
       if sole_address(twins) is none { has_twins.add(identity) }
     }
   }

@@ -59,7 +59,6 @@ pub fn find(before: Matched, after: Matched) -> Narrowing? {
   page_bits = max(before.page_bits, after.page_bits)
   earlier = page_numbers(before.addresses, page_bits)
   later = page_numbers(after.addresses, page_bits)
-  prove if are_on_same_pages(before.addresses, after.addresses, page_bits) { earlier == later }
   bits = lost_bits(earlier, later) <<% page_bits
   if bits != 0 { return :lost_bits(bits) }
 

@@ -77,8 +77,6 @@ pub fn find(launches: [Launch]) -> List<Program> {
     }
   }
 
-  prove launches.size == 0
-    or any _, observation in observed[0] { observation.covers(launches[0].processes[0]) }
   programs_in(observed)
 }
 
@@ -243,17 +241,4 @@ pub spec fn has_another_worker(more: [Process], processes: [Process]) -> Bool {
 pub proof fn another_worker_is_left_out(more: [Process], processes: [Process]) {
   require has_another_worker(more, processes)
   claim without_repeats(more) == without_repeats(processes)
-
-  prove every at in 0..more.size {
-    if more[..at].has(more[at]) { without_repeats(more) == without_repeats(more.without(at)) }
-  } by {
-    repeat_is_left_out(more, at)
-  }
-}
-
-proof fn repeat_is_left_out(more: [Process], at: Int) {
-  require 0 <= at < more.size, more[..at].has(more[at])
-  claim without_repeats(more) == without_repeats(more.without(at))
-
-  if at < more.size - 1 { repeat_is_left_out(more[..more.size - 1], at) }
 }

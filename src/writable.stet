@@ -64,7 +64,6 @@ pub fn count(process: Process) -> MappingCounts {
   found = find(process)
   for at, code in found {
     invariant every each: WritableCode { (counts.get(each) else 0) == found[..at].count_of(each) }
-    invariant every _, mappings in counts { 0 < mappings <= at }
 
     counts.increment(code)
   }
