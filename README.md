@@ -61,39 +61,71 @@ NOTES.md has the finer rules.
 
 ## What's proved
 
-These are about maps that have already been read and divided into regions.
+These start from maps that have already been read, and end at the findings or the exit code. They
+cover the runs that finish. What's printed is only tested.
 
+**Workers**
 - However many workers there are, a region is measured at most once for each launch.
+- Another worker with just the same layout as an older process of its launch changes nothing that's
+  judged or compared, so no verdict and no count of writable code. Workers whose maps have changed
+  since the fork are only tested.
+
+**Regions.** Dividing a map into regions, and deciding which program a process belongs to, are only
+tested.
+- Every region of every process is matched or listed, under its own name or one that gives its
+  address. No name is listed twice, and a match only has addresses that the region had in those
+  launches.
+- A file or a labeled region that's at just one address in each observation is always matched.
 - The varying bits are exactly those that differed between launches. SHOWN is never more than the
   number of places supports.
 - A matched region is called fixed exactly when there are 8 or more observations and it has one
   address in all of them. That's always a fault.
-- Regions in one group keep a constant distance in every launch.
-- A bit below either release's page size is never reported as lost.
-- Without a baseline, no program passes with under 8 observations, with a matched region that's
-  fixed, or with writable code that was found. A process with a writable and executable mapping
-  always has such a finding. Gathering the findings of workers and launches is only tested.
-- Without a baseline, no program passes if one address has a region in every observation, whatever
-  its names. Such addresses are looked for on every run, apart from the matching. Whether the answer
-  is a fault or a doubt is only tested.
-- If the baseline had no faults, any fault fails the comparison.
-- Given each launch's count of some writable code, it has increased exactly when more than half of
-  the launches are above every count in the baseline. Counting the mappings, and reporting the
-  increase as a loss, are only tested.
+- Two moving regions share a group exactly when they keep a constant distance in every launch.
+
+**Without a baseline**
+- If any process of any launch has a mapping that's writable and executable, or code that it can
+  write through a second, shared mapping, the exit code is 1. Writable code is never found in a
+  sample that has none.
+- No program passes with under 8 observations, or with a matched region that's fixed.
+- No program passes if one address has a region in every observation, whatever its names. Such
+  addresses are looked for on every run, apart from the matching. Whether the answer is a fault or a
+  doubt is only tested.
+
+**With a baseline**
+- Any loss gives exit code 1, and nothing passes with under 32 launches on either side.
+- A release that's compared with itself has lost nothing, and passes if each of its programs has 32
+  observations.
+- If the baseline had no faults, any fault is a loss. If it had no writable code, any is a loss.
+- Whatever faults the baseline had, each fault is a loss unless the program that it's compared with
+  had it too. That's the program with the same name, or else one that has gone. A fixed region has
+  to have been fixed, and one that repeats to have repeated or been fixed. It has to be the same
+  region, or a file with a like name that has gone. Writable code has to have had a like name, and
+  been writable in the same way.
+- Each process's mappings of writable code are counted exactly. If more than half of a program's
+  launches have a process with more mappings of known code than any in the baseline, that's a loss,
+  whether they're counted by exact or by like names. That nothing less is called an increase is
+  proved for given counts and for a release against itself, and is otherwise only tested.
+- A bit below either release's page size is never reported as lost, and has no effect on whether a
+  region has lost bits or places.
+- Two regions are only said to have a new tie if they keep a constant distance now, and wouldn't
+  have kept one in the baseline, even with the larger of each one's page sizes.
+
+Which names are alike, and what a mapping's owner is called, are only tested.
+
+**Launching**
+- Each launch that starts is told to stop, however it ends, and isn't used if it wasn't seen to end
+  in time. That this leaves no process running is only tested.
 
 ## What's only tested
 
-- Reading /proc, deciding that a launch has settled, and stopping every process afterward.
-- Dividing a map into regions, and telling workers from programs that were executed afresh.
-- That every region is either matched or listed, and that every pair of regions with a constant
-  distance shares a group.
-- Recognizing a region by its address when its name, size or offset changes.
-- That a release compared with itself has lost nothing, and that the number of workers changes no
-  verdict.
-- Finding code that's writable through a second mapping.
-- Pairing programs and libraries across releases, and telling new faults from known ones.
+Besides what's named above:
+
+- Reading /proc, and deciding that a launch has settled.
+- When a region is recognized by its address, because its name, size or offset changes.
+- Following a program or a library to a new name or folder.
+- That lost bits, fewer places and new ties are noticed, and that a new doubt stops a pass.
 - The thresholds for repeated addresses, lost bits and new ties. They're statistical, so a loss of
   one bit may be missed, and a false alarm is possible, though rare.
-- The wording of the report, and saving a sample.
+- Saving a sample, and reading it back.
 
 The scripts in test/ build real programs with known faults, and need a C compiler.
