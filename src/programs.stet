@@ -90,10 +90,10 @@ pub spec fn without_repeats(processes: [Process]) -> [Process] {
   if elders.has(youngest) { without_repeats(elders) } else { without_repeats(elders) + [youngest] }
 }
 
-fn different_layouts(processes: [Process]) -> List<Process> {
+fn different_layouts(processes: [Process]) -> List<read Process> {
   claim result == without_repeats(processes)
 
-  var seen = Set<Layout>(), kept = List<Process>()
+  var seen = Set<Layout>(), kept = List<read Process>()
   for at, process in processes {
     invariant kept == without_repeats(processes[..at])
     invariant every layout: Layout {
@@ -165,7 +165,7 @@ pub fn count_workers(launches: [Launch]) -> Map<Role, Int> {
   workers
 }
 
-fn observe(processes: [Process]) -> Map<Role, Observation> {
+fn observe(processes: [read Process]) -> Map<Role, Observation> {
   claim every _, observation in result { observation.could_be_of(processes) }
   claim every process in processes {
     any _, observation in result { observation.covers(process) }
@@ -211,7 +211,7 @@ fn file_name_of(process: Process) -> Text {
 }
 
 // Workers count for what they add, such as a library that's only loaded after the fork.
-fn observe_family(family: [Process]) -> Observation {
+fn observe_family(family: [read Process]) -> Observation {
   claim every process in family { result.covers(process) }
   claim result.could_be_of(family)
   claim every counts in result.writable_mappings {
