@@ -248,23 +248,7 @@ fn compare_program(before: Analysis, after: Analysis) -> Change {
   names = pairing.pair_regions(identities(before), identities(after))
   prove if identical(before, after) { keeps_names(names) }
   survivors = Set.of(names.values())
-  losses = new_faults(before.faults(), after.faults(), names)
-    + increases.find(before, after).map(increase => Loss.more_writable(increase))
-  prove every fault in after.faults() {
-    every earlier in before.faults() {
-      if is_same_fault(fault, earlier, names) { is_excused(fault, before, after) }
-    }
-  }
-
-  // These two are about `losses` alone, so that the proof needn't look at the rest of the change.
-  prove every fault in after.faults() {
-    losses.has(:new_fault(fault)) or is_excused(fault, before, after)
-  }
-
-  prove if increases.has_more_writable_code(before, after) {
-    losses.any(loss => loss is :more_writable(_))
-  }
-
+  losses = worse_faults(before, after, names)
   gaps = new_doubts(before, after, names) + no_longer_matched(before, after, names)
   change = Change {
     role: after.role,
@@ -280,6 +264,34 @@ fn compare_program(before: Analysis, after: Analysis) -> Change {
 
   pairs = moving_pairs(before, after, names)
   Change { ..change, losses: losses + narrowings(pairs) + new_ties(pairs) }
+}
+
+// The faults that are new, and the known ones that have more mappings.
+fn worse_faults(before: Analysis, after: Analysis, names: EarlierNames) -> List<Loss> {
+  proved require every region, earlier in names {
+    pairing.may_succeed(region, earlier, all_names(before), all_names(after))
+  }
+
+  claim every fault in after.faults() {
+    result.has(:new_fault(fault)) or is_excused(fault, before, after)
+  }
+
+  claim if increases.has_more_writable_code(before, after) {
+    result.any(loss => loss is :more_writable(_))
+  }
+
+  claim if before.faults().size == 0 { result.size >= after.faults().size }
+  claim if before.writable_code.size == 0 and after.writable_code.size > 0 { result.size > 0 }
+  claim if identical(before, after) and keeps_names(names) { result == [] }
+
+  prove every fault in after.faults() {
+    every earlier in before.faults() {
+      if is_same_fault(fault, earlier, names) { is_excused(fault, before, after) }
+    }
+  }
+
+  new_faults(before.faults(), after.faults(), names)
+    + increases.find(before, after).map(increase => Loss.more_writable(increase))
 }
 
 spec fn keeps_names(names: EarlierNames) -> Bool {
