@@ -346,3 +346,52 @@ test "programs whose titles are alike lose nothing against themselves" {
 
   expect outcome(compare(same, same)) == :passed
 }
+
+// One page of a file, whose address has this many random bits.
+data FilePart { path: Text, offset: u64 = 0, bits: Int }
+
+fn release_with(parts: [FilePart], seed: Int) -> List<Analysis> {
+  var launches = healthy_launches(32, seed)
+  for index, part in parts {
+    starts = random_addresses(100 * seed + index, 32, part.bits, base: u64(index + 1) << 41)
+    launches = changed(launches, (at, edit process) => {
+      add_mapping(edit process, Mapping { ..mapping(part.path, starts[at]), offset: part.offset })
+    })
+  }
+
+  analysis.analyze(launches)
+}
+
+fn outcome_between(before: [FilePart], after: [FilePart]) -> Outcome {
+  outcome(compare(release_with(before, 1), release_with(after, 2)))
+}
+
+fn file_in_two_parts(folder: Str, bits: Int) -> List<FilePart> {
+  [0, page].map(offset => FilePart { path: "{folder}/classes.jsa", offset, bits })
+}
+
+test "a file that's mapped in two parts is followed to a new folder" {
+  expect outcome_between(file_in_two_parts("/1.0", 28), file_in_two_parts("/1.1", 12)) == :failed
+  expect outcome_between(file_in_two_parts("/1.0", 0), file_in_two_parts("/1.1", 0)) == :passed
+}
+
+fn namesakes(folder: Str, bits: Int) -> List<FilePart> {
+  ["a", "b"].map(package => FilePart { path: "{folder}/{package}/speedups.so", bits })
+}
+
+test "two libraries with one name are followed to a new folder" {
+  expect outcome_between(namesakes("/1.0", 28), namesakes("/1.1", 12)) == :failed
+}
+
+test "a file that's known by its fixed address is followed to a new folder" {
+  [before, after] = ["/1.0/keys", "/1.1/keys"].map(path => {
+    List.filled_by(2, at => FilePart { path, bits: 28 * at })
+  }) else panic("there are two releases")
+
+  expect outcome_between(before, after) == :passed
+}
+
+test "a library that can't be told from others with like names doesn't pass" {
+  before = [1, 2].map(version => FilePart { path: "/lib/a.so.{version}", bits: 28 })
+  expect outcome_between(before, [FilePart { path: "/lib/a.so.3", bits: 12 }]) == :inconclusive
+}
