@@ -395,3 +395,45 @@ test "a library that can't be told from others with like names doesn't pass" {
   before = [1, 2].map(version => FilePart { path: "/lib/a.so.{version}", bits: 28 })
   expect outcome_between(before, [FilePart { path: "/lib/a.so.3", bits: 12 }]) == :inconclusive
 }
+
+// Few names, which are all alike, so that they often coincide.
+type OneOfTwo = u8 where it <= 1
+data PartName { package: OneOfTwo, version: OneOfTwo, page_number: OneOfTwo }
+
+fn PartName.installed(self, folder: Str, bits: Int) -> FilePart {
+  FilePart { path: "{folder}/{@package}/a.so.{@version}", offset: u64(@page_number) * page, bits }
+}
+
+table Freedom | bits: Int {
+  fixed       | 0
+  narrow      | 12
+  wide        | 28
+}
+
+type Histories = List<(PartName, Freedom, Freedom)> where it.size <= 5
+
+test "installing a release in a new folder changes nothing that's reported" (parts: Histories) {
+  before = release_with(parts.map(((name, was, _)) => name.installed("/1.0", was.bits)), 1)
+  [in_place, moved] = ["/1.0", "/1.1"].map(folder => {
+    after = release_with(parts.map(((name, _, now)) => name.installed(folder, now.bits)), 2)
+    report.describe_changes("", "", compare(before, after)).replace(folder, "/1.0")
+  }) else panic("there are two folders")
+
+  expect moved == in_place
+}
+
+test "a library that has lost bits never passes, whatever like names the libraries take" (
+  renamings: [(PartName, PartName); 4],
+  is_moved: Bool,
+) {
+  var before = List<FilePart>(), after = List<FilePart>()
+  for at, (earlier, later) in renamings {
+    if renamings[..at].any(other => other.0 == earlier or other.1 == later) { continue }
+    before.push(earlier.installed("/1.0", 28))
+    after.push(
+      later.installed(if is_moved { "/1.1" } else { "/1.0" }, if at == 0 { 12 } else { 28 })
+    )
+  }
+
+  expect outcome_between(before, after) != :passed
+}
