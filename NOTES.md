@@ -43,8 +43,9 @@
 - Those mappings are counted for each exact name, then without folders, then without digits and punctuation. An increase is reported at the closest of those, and if it takes in several files, under the first one's name.
 - A library with ordinary pages that newly lands on 2 MiB boundaries has lost protection. Only memory that is made of huge pages (hugetlb) is excused, up to its own page size.
 - Two regions that now keep a constant distance are no loss if, with each rounded down to its own page size, they already had one distance in a quarter of the baseline's launches. A region's page size is the larger of the two releases'.
-- Programs and files are paired by their exact names, then without folders, then without digits and punctuation, but only where there's one candidate. The first program of each release is paired with the other's if neither has a partner.
+- Files are paired by their exact paths, then with ever fewer of their leading folders, then by their names without digits and punctuation, but only where there's one candidate. At each step, parts with the same offset go first. A file that's known by its address has to keep that address.
+- Programs are paired by their exact names, and then without digits and punctuation. The first program of each release is paired with the other's if neither has a partner.
 - A bit is lost if it was each way in a quarter of the baseline's launches, no longer moves except by a carry, and the region has fewer moving bits in all. Having under half as many places in as many launches is a loss too.
 - Anonymous memory is only compared for its faults, since one size in two builds needn't be one allocation. Fixed memory at a new address is a new fault.
-- A library that has come or gone is listed, and isn't a loss. A program that has gone, or a named region that can no longer be matched, makes the comparison inconclusive.
+- A library that has come or gone is listed, and isn't a loss. A program that has gone, or a named region that can no longer be matched, makes the comparison inconclusive. So does a file that moved in the baseline and has no partner, if a new one with a like name has none either.
 - A baseline from another kernel is still compared, and the report says that they differ.

@@ -99,7 +99,7 @@ tested.
 - Whatever faults the baseline had, each fault is a loss unless the program that it's compared with
   had it too. That's the program with the same name, or else one that has gone. A fixed region has
   to have been fixed, and one that repeats to have repeated or been fixed. It has to be the same
-  region, or a file with a like name that has gone. Writable code has to have had a like name, and
+  region, or one with a like name that has gone. Writable code has to have had a like name, and
   been writable in the same way.
 - Each process's mappings of writable code are counted exactly. If more than half of a program's
   launches have a process with more mappings of known code than any in the baseline, that's a loss,
@@ -122,7 +122,8 @@ Besides what's named above:
 
 - Reading /proc, and deciding that a launch has settled.
 - When a region is recognized by its address, because its name, size or offset changes.
-- Following a program or a library to a new name or folder.
+- Following a program or a library to a new name or folder, and that the comparison is inconclusive
+  if like names get in the way.
 - That lost bits, fewer places and new ties are noticed, and that a new doubt stops a pass.
 - The thresholds for repeated addresses, lost bits and new ties. They're statistical, so a loss of
   one bit may be missed, and a false alarm is possible, though rare.

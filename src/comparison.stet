@@ -18,7 +18,12 @@ pub type Loss =
   | tied(Identity, Identity)
 
 // Something that couldn't be compared, and so might hide a loss.
-pub type Gap = new_doubt(Doubt) | small_sample | no_longer_matched(Identity) | program_gone
+pub type Gap =
+  | new_doubt(Doubt)
+  | small_sample
+  | no_longer_matched(Identity)
+  | unclear_successor(Identity)
+  | program_gone
 
 // What has changed in one program. `added` and `removed` have nothing to be compared with.
 pub data Change {
@@ -52,7 +57,7 @@ spec fn is_unchanged(change: Change, program: Analysis) -> Bool {
   change.losses == [] and (change.gaps == [] or program.observation_count < 32)
 }
 
-// The baseline had this fault, in this region or in the file that it succeeds. Writable code is
+// The baseline had this fault, in this region or in the one that it succeeds. Writable code is
 // known by its route and its owner's name, without folders or version.
 spec fn is_excused(fault: Fault, before: Analysis, after: Analysis) -> Bool {
   match fault {
@@ -248,15 +253,13 @@ fn compare_program(before: Analysis, after: Analysis) -> Change {
   names = pairing.pair_regions(identities(before), identities(after))
   prove if identical(before, after) { keeps_names(names) }
   survivors = Set.of(names.values())
+  added = identities(after).filter(region => has_name(region) and not names.has(region))
+  removed = identities(before).filter(region => has_name(region) and not survivors.has(region))
   losses = worse_faults(before, after, names)
-  gaps = new_doubts(before, after, names) + no_longer_matched(before, after, names)
-  change = Change {
-    role: after.role,
-    losses,
-    gaps,
-    added: identities(after).filter(region => has_name(region) and not names.has(region)),
-    removed: identities(before).filter(region => has_name(region) and not survivors.has(region)),
-  }
+  gaps = new_doubts(before, after, names)
+    + no_longer_matched(before, after, names)
+    + unclear_successors(before, removed, added)
+  change = Change { role: after.role, losses, gaps, added, removed }
 
   if min(before.observation_count, after.observation_count) < launches_to_compare {
     return Change { ..change, gaps: gaps + [:small_sample] }
@@ -370,6 +373,17 @@ fn no_longer_matched(before: Analysis, after: Analysis, names: EarlierNames) -> 
     .map(region => region.identity)
     .filter(region => has_name(region) and were_matched.has(earlier_name(region, names)))
     .map(region => Gap.no_longer_matched(region))
+}
+
+// A region that moved and seems to have gone may be any of the new ones that have a like name.
+fn unclear_successors(before: Analysis, removed: [Identity], added: [Identity]) -> List<Gap> {
+  claim if added.size == 0 { result == [] }
+
+  new_names = Set.of(added.map(region => pairing.loosest_name(region)))
+  unclear = Set.of(removed.filter(region => new_names.has(pairing.loosest_name(region))))
+  before.matched
+    .filter(region => unclear.has(region.identity) and movement.is_seen_to_move(region.addresses))
+    .map(region => Gap.unclear_successor(region.identity))
 }
 
 // The named regions that move in both releases.

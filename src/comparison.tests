@@ -394,6 +394,9 @@ test "a file that's known by its fixed address is followed to a new folder" {
 test "a library that can't be told from others with like names doesn't pass" {
   before = [1, 2].map(version => FilePart { path: "/lib/a.so.{version}", bits: 28 })
   expect outcome_between(before, [FilePart { path: "/lib/a.so.3", bits: 12 }]) == :inconclusive
+  expect outcome_between(before, [FilePart { path: "/lib/b.so.3", bits: 12 }]) == :passed
+  expect outcome_between(before, before[..1]) == :passed
+  expect outcome_between(before[..1], before) == :passed
 }
 
 // Few names, which are all alike, so that they often coincide.

@@ -46,7 +46,7 @@ pub fn pair_programs(before: [Role], after: [Role]) -> Map<Int, Int> {
   pairs
 }
 
-// A region can only succeed itself, or a file with a like name that has gone as this one has come.
+// A region can only succeed itself, or one with a like name that has gone as this one has come.
 pub spec fn may_succeed(
   region: Identity,
   earlier: Identity,
@@ -54,16 +54,23 @@ pub spec fn may_succeed(
   after: [Identity],
 ) -> Bool {
   region == earlier
-    or (are_like_files(region, earlier) and not before.has(region) and not after.has(earlier))
+    or (are_alike(region, earlier) and not before.has(region) and not after.has(earlier))
 }
 
-spec fn are_like_files(first: Identity, second: Identity) -> Bool {
-  first is :file(path, _) and second is :file(other, _) and unversioned(path) == unversioned(other)
+// Regions that are known by their address have to have the same one.
+spec fn are_alike(first: Identity, second: Identity) -> Bool {
+  match first {
+    :file(path, _) => second is :file(other, _) and unversioned(path) == unversioned(other)
+    :pinned(owner, address) => second is :pinned(other, place)
+      and place == address
+      and unversioned(owner) == unversioned(other)
+    else => false
+  }
 }
 
 spec fn pairs_like_regions(pairs: Map<Int, Int>, before: [Identity], after: [Identity]) -> Bool {
   is_pairing(pairs, before.size, after.size) and every later, earlier in pairs {
-    after[later] == before[earlier] or are_like_files(after[later], before[earlier])
+    after[later] == before[earlier] or are_alike(after[later], before[earlier])
   }
 }
 
@@ -82,15 +89,17 @@ pub fn pair_regions(before: [Identity], after: [Identity]) -> Map<Identity, Iden
 
   var pairs = Map<Int, Int>()
   pair_by(before, after, edit pairs, region => copy region)
-  prove pairs_equal_items(pairs, before, after)
-  prove pairs_like_regions(pairs, before, after)
-  pair_by(before, after, edit pairs, region => loose_name(region, path => copy path))
-  prove pairs_like_regions(pairs, before, after)
-  pair_by(before, after, edit pairs, region => loose_name(region, path => file_name(path)))
-  prove pairs_like_regions(pairs, before, after)
-  pair_by(before, after, edit pairs, region => loose_name(region, path => unversioned(path)))
-  prove pairs_equal_items(pairs, before, after)
-  prove pairs_like_regions(pairs, before, after)
+
+  // Paths are compared by ever fewer of their last names, and in the end by none.
+  deepest = after.map(region => region.owner().count("/") + 1).max() else 0
+  for depth in reverse 0..=deepest {
+    invariant pairs_equal_items(pairs, before, after)
+    invariant pairs_like_regions(pairs, before, after)
+
+    pair_alike(before, after, edit pairs, region => (path_ending(region, depth), offset_of(region)))
+    pair_alike(before, after, edit pairs, region => path_ending(region, depth))
+  }
+
   prove if are_distinct(before) and are_distinct(after) {
     every later, earlier in pairs { may_succeed(after[later], before[earlier], before, after) }
   }
@@ -98,8 +107,35 @@ pub fn pair_regions(before: [Identity], after: [Identity]) -> Map<Identity, Iden
   Map.of_pairs(pairs.map((later, earlier) => (after[later], before[earlier])))
 }
 
-fn loose_name(region: Identity, loosen: fn(Str) -> Text) -> Identity {
-  if region is :file(path, _) { :file(loosen(path), 0) } else { region }
+// What's left of a region's name without its folders, its version and its offset.
+pub fn loosest_name(region: Identity) -> Identity {
+  match region {
+    :file(path, _) => :file(unversioned(path), 0)
+    :pinned(owner, address) => :pinned(unversioned(owner), address)
+    :executable | :labeled(_) | :anonymous(_, _) => region
+  }
+}
+
+// Adds the pairs that `detail` settles, among the regions with like names.
+fn pair_alike<K: Key + Copy>(
+  before: [Identity],
+  after: [Identity],
+  edit pairs: Map<Int, Int>,
+  detail: fn(Identity) -> K,
+) {
+  proved require pairs_like_regions(pairs, before, after)
+  claim pairs_like_regions(pairs, before, after)
+  claim every later, partner in old pairs { pairs.get(later) == partner }
+
+  pair_by(before, after, edit pairs, region => (loosest_name(region), detail(region)))
+}
+
+fn path_ending(region: Identity, depth: Size) -> Text {
+  region.owner().split('/').list().last_items(depth).join("/")
+}
+
+fn offset_of(region: Identity) -> u64 {
+  if region is :file(_, offset) { offset } else { 0 }
 }
 
 // A file's name without its digits and punctuation, so that libssl.so.1.1 and libssl.so.3 agree.
@@ -119,7 +155,7 @@ fn without_version(name: Str) -> Text {
 }
 
 // Adds the pairs that `name` settles, among the items that have no partner yet.
-fn pair_by<T: Key + Copy>(before: [T], after: [T], edit pairs: Map<Int, Int>, name: fn(T) -> T) {
+fn pair_by<T, K: Key + Copy>(before: [T], after: [T], edit pairs: Map<Int, Int>, name: fn(T) -> K) {
   proved require is_pairing(pairs, before.size, after.size)
   claim is_pairing(pairs, before.size, after.size)
   claim every later, partner in old pairs { pairs.get(later) == partner }
@@ -163,11 +199,11 @@ fn pair_by<T: Key + Copy>(before: [T], after: [T], edit pairs: Map<Int, Int>, na
   }
 }
 
-fn positions_by_name<T: Key + Copy>(
+fn positions_by_name<T, K: Key + Copy>(
   items: [T],
   paired: Set<Int>,
-  name: fn(T) -> T,
-) -> Map<T, List<Int>> {
+  name: fn(T) -> K,
+) -> Map<K, List<Int>> {
   claim every shared_name, group in result {
     every at in group {
       0 <= at < items.size and not paired.has(at) and name(items[at]) == shared_name
@@ -180,7 +216,7 @@ fn positions_by_name<T: Key + Copy>(
     }
   }
 
-  var positions = Map<T, List<Int>>()
+  var positions = Map<K, List<Int>>()
   for at, item in items {
     invariant every shared_name, group in positions {
       group.size > 0 and every done in group {

@@ -209,6 +209,7 @@ fn describe_gap(gap: Gap) -> Text {
     :new_doubt(doubt) => describe_doubt(doubt)
     :small_sample => "it takes {launches_to_compare} observations of each release to compare bits"
     :no_longer_matched(region) => "{region.title()} can no longer be matched across launches"
+    :unclear_successor(region) => "{region.title()} can't be told from others with like names"
     :program_gone => "the program is in the baseline, but wasn't running this time"
   }
 }

@@ -108,7 +108,7 @@ test "a whole comparison" {
       :narrowed(:executable, :fewer_places(64, 9, 64)),
       :tied(:executable, :labeled("[heap]")),
     ],
-    gaps: [:no_longer_matched(:file("/lib/a.so", 0))],
+    gaps: [:no_longer_matched(:file("/lib/a.so", 0)), :unclear_successor(:file("/lib/c.so", 0))],
     added: [:file("/lib/b.so", 0)],
     removed: [:file("/lib/c.so", 0)],
   }
@@ -124,6 +124,7 @@ test "a whole comparison" {
 
     Couldn't be compared in server:
       /lib/a.so can no longer be matched across launches
+      /lib/c.so can't be told from others with like names
 
     Protection lost in server:
       [stack] no longer moves in bits 16-19
