@@ -71,6 +71,30 @@ test "a file that never moves fails, though a different part of it is mapped eac
   expect found[0].faults() == [:fixed(:pinned("/data/log", slot))]
 }
 
+test "a file that's nearly always at one address doesn't pass by missing a launch" {
+  found = analyze(changed(healthy_launches(32), (at, edit process) => if at > 0 {
+    add_mapping(edit process, mapping("/data/keys", if at == 1 { 2 * slot } else { slot }, "r--p"))
+  }))
+
+  expect outcome(found) == :inconclusive
+}
+
+test "a worker's own allocation doesn't hide memory that keeps returning to one address" {
+  elsewhere = helpers.random_addresses(1, 32, base: 2 * slot)
+  var launches = changed(healthy_launches(32), (at, edit process) => {
+    add_mapping(edit process, mapping("", if at < 20 { slot } else { elsewhere[at] }, "rw-p"))
+  })
+
+  expect outcome(analyze(launches)) == :failed
+  for at in 0..32 {
+    var worker = copy launches[at].processes[0]
+    add_mapping(edit worker, mapping("", elsewhere[at] + 16 * page, "rw-p"))
+    launches[at].processes.push(worker)
+  }
+
+  expect outcome(analyze(launches)) == :inconclusive
+}
+
 test "an address that matched files take turns at doesn't pass" {
   found = analyze(with_shards_taking_turns(healthy_launches(8), slot))
   expect found[0].unmatched == []

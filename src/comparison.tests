@@ -440,3 +440,11 @@ test "a library that has lost bits never passes, whatever like names the librari
 
   expect outcome_between(before, after) != :passed
 }
+
+test "a library that's loaded twice doesn't pass once each copy has only two places" {
+  [wide, narrow] = [28, 1].map(bits => List.filled(2, FilePart { path: "/lib/a.so", bits }))
+    else panic("there are two releases")
+
+  expect outcome_between(wide, narrow) == :inconclusive
+  expect outcome_between(narrow, wide) == :passed
+}
