@@ -151,3 +151,33 @@ test "whatever is at one address is judged by how often it's there" (
     expect found[0].unmatched.all(region => region.identity != changing)
   }
 }
+
+// Where one launch has a region. It may have several, or none.
+data Whereabouts { is_at_slot: Bool, is_elsewhere: Bool, is_elsewhere_in_worker: Bool }
+
+test "a region that's at one address in half of 8 launches never passes, wherever else it is" (
+  drawn: [Whereabouts; 8],
+) {
+  name = each("", "[anon:pool]", "/data/keys")
+  elsewhere = helpers.random_addresses(1, 16, base: 2 * slot)
+  var launches = healthy_launches(8)
+  for at, whereabouts in drawn {
+    var parent = copy launches[at].processes[0]
+    if whereabouts.is_at_slot { add_mapping(edit parent, mapping(name, slot, "rw-p")) }
+    if whereabouts.is_elsewhere {
+      add_mapping(edit parent, mapping(name, elsewhere[at], "rw-p"))
+    }
+
+    var worker = copy parent
+    if whereabouts.is_elsewhere_in_worker {
+      add_mapping(edit worker, mapping(name, elsewhere[8 + at], "rw-p"))
+    }
+
+    launches[at] = Launch { processes: [parent, worker] }
+  }
+
+  at_slot = drawn.count(launch => launch.is_at_slot)
+  is_ever_elsewhere = drawn.any(launch => launch.is_elsewhere or launch.is_elsewhere_in_worker)
+  could_be_chance = at_slot < 2 or (at_slot < 4 and is_ever_elsewhere)
+  expect (outcome(analyze(launches)) == :passed) == could_be_chance
+}
