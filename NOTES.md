@@ -35,6 +35,7 @@
 ### Judging
 - Moving together isn't a fault, since Linux loads libraries side by side. Starting to move together is a loss.
 - A region "repeats" if it's at one address in at least 4 launches, and either that's a quarter of them or it has too much room for that to be chance.
+- An unmatched region is a doubt if it's at one address in at least 4 launches, and that's a quarter of them, wherever else it or its twins are.
 - Code is also writable if the same process has a shared, writable mapping of the same part of its file.
 
 ### Comparing

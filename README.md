@@ -44,7 +44,7 @@ that number in bits. It's all that the sample shows, so 64 launches never show m
 | 0 | Every matched region moves, and no code is writable | Nothing was lost |
 | 1 | A region is fixed or keeps returning to one address, or code is writable | There's a new fault, known writable code has more mappings, a region has fewer bits or places, or regions that moved apart now move together |
 | 2 | A bad option or file, or a launch that failed or didn't settle | The same |
-| 3 | Under 8 launches, an unmatched region that's a library or seems fixed, or an address that regions take turns at | Under 32 launches on either side, or something that can't be compared |
+| 3 | Under 8 launches, an unmatched region that's a library or is often at one address, or an address that regions take turns at | Under 32 launches on either side, or something that can't be compared |
 
 A region that keeps its address while its name changes, as a file named after a process id may, is
 listed as `memory with a changing name at 0x200000000`.

@@ -25,6 +25,7 @@ pub type Doubt =
   | too_few_launches
   | unmatched_code(Identity)
   | may_be_fixed(Identity)
+  | may_repeat(Identity)
   | shared_address(u64)
 
 pub table Outcome | exit_code: u8 {
@@ -250,6 +251,7 @@ pub fn Analysis.doubts(self) -> List<Doubt> {
 
   if @observation_count < launches_to_judge { return [:too_few_launches] }
   @unmatched.filter_map(region => doubt_about(region))
+    + @unmatched.filter_map(region => repeat_doubt(region, @observation_count))
     + @shared_addresses.map(address => Doubt.shared_address(address))
 }
 
@@ -261,6 +263,12 @@ fn doubt_about(region: Unmatched) -> Doubt? {
   }
 
   none
+}
+
+// Twins take many addresses in each launch, so a few repeats prove less than a matched region's do.
+fn repeat_doubt(region: Unmatched, observation_count: Int) -> Doubt? {
+  repeats = movement.is_too_often(region.most_at_one_address, observation_count)
+  if repeats and region.only_address is none { :may_repeat(region.identity) } else { none }
 }
 
 pub fn outcome(analyses: [Analysis]) -> Outcome {

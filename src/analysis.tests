@@ -79,6 +79,19 @@ test "a file that's nearly always at one address doesn't pass by missing a launc
   expect outcome(found) == :inconclusive
 }
 
+test "an unmatched region is in doubt once a quarter of the launches have it at one address" {
+  at_slot = each(7, 8)
+  elsewhere = helpers.random_addresses(1, 32, base: 2 * slot)
+  found = analyze(changed(healthy_launches(32), (at, edit process) => {
+    add_mapping(edit process, mapping("/data/keys", elsewhere[at], "r--p"))
+    if at < at_slot {
+      add_mapping(edit process, mapping("/data/keys", slot, "r--p"))
+    }
+  }))
+
+  expect found[0].doubts() == if at_slot == 8 { [:may_repeat(:file("/data/keys", 0))] } else { [] }
+}
+
 test "a worker's own allocation doesn't hide memory that keeps returning to one address" {
   elsewhere = helpers.random_addresses(1, 32, base: 2 * slot)
   var launches = changed(healthy_launches(32), (at, edit process) => {

@@ -359,6 +359,7 @@ fn new_doubts(before: Analysis, after: Analysis, names: EarlierNames) -> List<Ga
     :too_few_launches => false  // `small_sample` covers it.
     :unmatched_code(region) => not known.has(:unmatched_code(earlier_name(region, names)))
     :may_be_fixed(region) => not known.has(:may_be_fixed(earlier_name(region, names)))
+    :may_repeat(region) => not known.has(:may_repeat(earlier_name(region, names)))
     :shared_address(_) => not known.has(doubt)
   })
 

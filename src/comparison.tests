@@ -447,4 +447,9 @@ test "a library that's loaded twice doesn't pass once each copy has only two pla
 
   expect outcome_between(wide, narrow) == :inconclusive
   expect outcome_between(narrow, wide) == :passed
+
+  moved = narrow.map(part => FilePart { ..part, path: "/opt/a.so" })
+  expect outcome_between(narrow, moved) == :passed
+  expect report.describe_changes("", "", compare(release_with(wide, 1), release_with(narrow, 2)))
+    .ends_with("server:\n  /lib/a.so is often at one address, and couldn't be matched\n")
 }

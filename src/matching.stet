@@ -10,11 +10,13 @@ pub data Matched { identity: Identity, addresses: Addresses, page_bits: PageBits
 
 // - `seen_in`: how many observations have it.
 // - `most_copies`: the most addresses that it has in one of those.
+// - `most_at_one_address`: how many of those have it at its commonest address.
 // - `only_address`: its address, if that was the same in several observations and never another.
 pub data Unmatched {
   identity: Identity,
   seen_in: Int,
   most_copies: Int,
+  most_at_one_address: Int,
   has_code: Bool,
   only_address: u64?,
 }
@@ -348,11 +350,12 @@ fn describe_unmatched(candidates: [Candidates], identity: Identity) -> Unmatched
 
   sightings = all_sightings(candidates, identity)
   all = sightings.flat_map(found => found)
-  copies = sightings.map(found => movement.distinct_count(found.map(region => region.address)))
+  places = sightings.map(found => Set.of(found.map(region => region.address)).keys())
   Unmatched {
     identity,
     seen_in: sightings.size,
-    most_copies: copies.max() else panic("an unmatched region was seen"),
+    most_copies: places.map(each => each.size).max() else panic("an unmatched region was seen"),
+    most_at_one_address: movement.most_at_one_address(places.flat_map(each => each)),
     has_code: all.any(region => region.has_code),
     only_address: if sightings.size > 1 { sole_address(all) } else { none },
   }

@@ -24,13 +24,27 @@ test "twins aren't guessed at" {
   matching = match_places([[(buffer, 1), (buffer, 2)], [(buffer, 3)]])
   expect matching.matched == []
   expect matching.unmatched == [
-    Unmatched { identity: buffer, seen_in: 2, most_copies: 2, has_code: false, only_address: none },
+    Unmatched {
+      identity: buffer,
+      seen_in: 2,
+      most_copies: 2,
+      most_at_one_address: 1,
+      has_code: false,
+      only_address: none,
+    },
   ]
 }
 
 test "a region that some launches lack is listed, with its address if that never changes" {
   expect match_places([[(library, 7)], [], [(library, 7)]]).unmatched == [
-    Unmatched { identity: library, seen_in: 2, most_copies: 1, has_code: true, only_address: 7 },
+    Unmatched {
+      identity: library,
+      seen_in: 2,
+      most_copies: 1,
+      most_at_one_address: 2,
+      has_code: true,
+      only_address: 7,
+    },
   ]
 }
 

@@ -25,11 +25,15 @@ pub fn is_seen_to_move(addresses: Addresses) -> Bool { judge(addresses) is :move
 
 fn repeats_beyond_chance(addresses: Addresses) -> Bool {
   repeats = most_at_one_address(addresses)
-  if repeats < suspicious_repeats { return false }
 
   // With 16 n² places for n launches, four meet by chance in less than one sample in a million.
   has_ample_room = moving_bits(addresses).count_ones() >= 2 * u64(addresses.size).bit_width() + 4
-  has_ample_room or repeats * 4 >= addresses.size
+  is_too_often(repeats, addresses.size) or (has_ample_room and repeats >= suspicious_repeats)
+}
+
+// Whether this many launches at one address are too many, however little room the region has.
+pub fn is_too_often(repeats: Int, launches: Int) -> Bool {
+  repeats >= suspicious_repeats and repeats * 4 >= launches
 }
 
 pub fn most_at_one_address(addresses: [u64]) -> Int {

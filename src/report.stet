@@ -161,6 +161,7 @@ fn describe_doubt(doubt: Doubt) -> Text {
     :too_few_launches => "it takes {launches_to_judge} observations to judge whether a region moves"
     :unmatched_code(region) => "{region.title()} has code, and couldn't be matched"
     :may_be_fixed(region) => "{region.title()} has the same address whenever it's there"
+    :may_repeat(region) => "{region.title()} is often at one address, and couldn't be matched"
     :shared_address(address) => "one region or another is at 0x{address.hex(1)} in every launch"
   }
 }
