@@ -232,3 +232,20 @@ test "options that can't work are refused" with scenarios {
     expect run_command("measure --settle 1m server").stderr.contains("below --timeout")
   })
 }
+
+test "a program that's found through PATH isn't overwritten" with scenarios {
+  with_tool(() => {
+    Exec.register("server", Script { code: 3 })
+    write_file("bin/server", "\u{7f}ELF and the rest")
+    expect ending("measure --save bin/server server")
+      == (2, "layout-moves: --save would overwrite a program")
+  })
+}
+
+test "a sample may have the name of a program that's in another folder" with scenarios {
+  with_tool(() => {
+    Exec.register("server", Script { code: 3 })
+    write_sample("server", healthy_launches(1))
+    expect ending("measure --save server server").1.contains("launch 1: the program exited")
+  })
+}

@@ -45,3 +45,10 @@ mv out first
 expect_exit 1 report sample.json
 diff first out
 if grep -q swordfish sample.json; then echo "an argument was saved"; exit 1; fi
+
+# A program that's found through PATH is never overwritten by its own sample.
+mkdir bin
+cp healthy bin/server
+PATH="$PWD/bin:$PATH"
+measure 2 --save bin/server server
+cmp healthy bin/server
