@@ -242,6 +242,24 @@ test "a program that's found through PATH isn't overwritten" with scenarios {
   })
 }
 
+test "--save refuses any program, however it's launched, and no other file" with scenarios {
+  command = each("server", "setarch -R bin/server", "./start")
+  (contents, is_program) = each(
+    ("\u{7f}ELF", true),
+    ("#!/bin/sh\n", true),
+    ("", false),
+    ("# notes", false),
+    (`{"machine":"test","laun`, false),
+  )
+
+  with_tool(() => {
+    Exec.register(command.cut(' ').0, Script { code: 3 })
+    write_file("bin/server", contents)
+    (_, message) = ending("measure --save bin/server {command}")
+    expect message.contains(if is_program { "would overwrite a program" } else { "launch 1:" })
+  })
+}
+
 test "a sample may have the name of a program that's in another folder" with scenarios {
   with_tool(() => {
     Exec.register("server", Script { code: 3 })
