@@ -20,7 +20,7 @@
 - Each launch is then sent SIGTERM, and whatever is left of it is killed within 2 seconds.
 - A first process that exits with 0 and leaves others running is a daemon, and those are measured. Any other early exit ends the whole run with an error, and nothing is saved.
 - A sample keeps the maps and the kernel's version, but not the program's arguments or environment, which may have secrets.
-- `--save` refuses to overwrite the baseline or the program.
+- `--save` refuses to overwrite the baseline, the program, or any other ELF file or `#!` script.
 
 ### Matching
 - Each program that a launch executes is judged by itself, under its file's name. If one file is executed several times, the later ones are "#2" and so on, by age.

@@ -49,14 +49,24 @@ fn measure(options: Measure) -> u8 {
 }
 
 fn refuse_to_overwrite_an_input(save: cli.File, options: Measure) {
-  if io.is_same_file(save.path(), "{options.program.setting()}") {
+  program = options.program.setting()
+  if program.has('/') and io.is_same_file(save.path(), "{program}") {
     fail error.other("--save would overwrite the program")
   }
+
+  // PATH or a wrapper may choose the file that really runs.
+  if is_program(save.path()) { fail error.other("--save would overwrite a program") }
 
   // A release that had failed would pass on its second try.
   if options.baseline is some(baseline) and io.is_same_file(save.path(), baseline.path()) {
     fail error.other("--save would overwrite the baseline")
   }
+}
+
+fn is_program(path: Path) -> Bool {
+  if io.stat(path)?.kind != :file { return false }
+  start = io.open(path).read_exact(0, 4) else return false
+  start.starts_with("\u{7f}ELF") or start.starts_with("#!")
 }
 
 fn take_sample(options: Measure) -> Sample {
