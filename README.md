@@ -83,6 +83,7 @@ tested.
 - Two moving regions share a group exactly when they keep a constant distance in every launch.
 
 **Without a baseline**
+- The exit code is 1 exactly when there's a fault, and 0 exactly when there's no fault and no doubt.
 - If any process of any launch has a mapping that's writable and executable, or code that it can
   write through a second, shared mapping, the exit code is 1. Writable code is never found in a
   sample that has none.

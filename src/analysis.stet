@@ -283,6 +283,11 @@ pub fn outcome(analyses: [Analysis]) -> Outcome {
 
   claim if analyses.any(program => program.writable_code.size > 0) { result == :failed }
 
+  // It fails just for a fault, and nothing but a fault or a doubt stops a pass.
+  claim (result == :failed) == any program in analyses { program.faults().size > 0 }
+  claim (result == :passed)
+    == every program in analyses { program.faults().size == 0 and program.doubts().size == 0 }
+
   if analyses.any(program => not program.faults().is_empty()) { return :failed }
   if analyses.any(program => not program.doubts().is_empty()) { return :inconclusive }
   :passed
