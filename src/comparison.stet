@@ -255,6 +255,7 @@ fn compare_program(before: Analysis, after: Analysis) -> Change {
   survivors = Set.of(names.values())
   added = identities(after).filter(region => has_name(region) and not names.has(region))
   removed = identities(before).filter(region => has_name(region) and not survivors.has(region))
+  prove if identical(before, after) { added == [] }
   losses = worse_faults(before, after, names)
   gaps = new_doubts(before, after, names)
     + no_longer_matched(before, after, names)
