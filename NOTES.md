@@ -1,11 +1,24 @@
 # Notes
 
 ## Open questions about the spec
-- **Should it be a fault when matched regions take turns at one address, so that it's taken in every launch?** Each of them moves, and only unmatched regions can become "memory with a changing name". But it can't be told from one region with a new name in each launch, which must never pass. For now it's a doubt, unless a region that was there already has a fault or may be fixed.
+- **Should it be a fault when matched regions take turns at one address, so that it's taken in every launch?** Each of them moves, and only unmatched regions can become "memory with a changing name". But it can't be told from one region with a new name in each launch, which must never pass. For now it's a doubt, unless a region that was there already has a fault or may be fixed. If even one launch leaves the address empty, it can pass.
+
+These let a weaker build pass:
+- **Should anonymous memory be compared for lost bits?** Anonymous code that fell from 28 random bits to 5 passes against its baseline. It could be paired by permissions and size, at the risk of comparing two different allocations.
+- **Should a library that the baseline couldn't match make every comparison inconclusive?** It's never compared, so one that was loaded twice and now has 6 bits passes. For now the baseline excuses that, since such a service could otherwise never pass.
+- **Is code writable if only another process of the launch can write it?** A parent that writes a memfd which its worker executes passes. It could be a fault, but some JITs are split in that way as a protection.
+- **Should a distance that's nearly constant count as moving together?** Two files whose distance fell from a million values to two pass. Only one exact distance is a tie.
+- **Should a changing name or size need three quarters of the launches at one address?** A temporary file that's there in 23 of 32 passes, though a quarter would stop one that kept its name.
+
+These stop a build that may be no worse:
+- **May workers that load a library after the fork, each at its own address, make a run inconclusive?** One such worker passes, and three give a doubt, so here their number does change the verdict. Measuring only the eldest would keep rule 2, but break rule 4.
+- **Should writable code in a file with a random name be known from the baseline?** A build that maps `/tmp/ffiXXXXXX` fails against an earlier sample of itself. All deleted files in one folder could count as alike, but then one would excuse another.
+- **Should fixed memory be known by its extent, and not by its start?** If a fixed arena commits 8 MiB in place of 4, the rest of it starts at a new address, which is a new fault.
+- **Should a baseline with under 8 launches excuse a region that never moved in it?** It's too small to have that fault, so the same build is said to have lost protection. The alternative is inconclusive.
 
 ## Rules that must always hold
 1. A region that stays at one address is always reported, and so is code that can be written. Without a baseline, one that stays there through 8 or more launches never passes, even if it has a new name in each.
-2. Workers that inherit one launch's layout count once, and their number changes no verdict.
+2. Workers that inherit one launch's layout count once, and their number changes no verdict. (See the question above on what they load afterward.)
 3. A bit that page alignment fixes is never reported as a fault.
 4. A region that can't be matched with confidence is listed separately. It's never guessed at, and never dropped.
 5. The report never claims more randomness than the launches showed, and too few launches never pass.
@@ -39,7 +52,7 @@
 - Code is also writable if the same process has a shared, writable mapping of the same part of its file.
 
 ### Comparing
-- A fault that the baseline had is still printed, but doesn't fail the comparison.
+- A fault that the baseline had is still printed, but doesn't fail the comparison. Nor does a doubt that it had stop a pass.
 - Writable code that both releases have is a loss if more than half of the launches have more mappings of it than any launch of the baseline, however few launches there are. A launch's count is that of the program's process that has the most. Launches that didn't run the program are left out.
 - Those mappings are counted for each exact name, then without folders, then without digits and punctuation. An increase is reported at the closest of those, and if it takes in several files, under the first one's name.
 - A library with ordinary pages that newly lands on 2 MiB boundaries has lost protection. Only memory that is made of huge pages (hugetlb) is excused, up to its own page size.

@@ -17,8 +17,8 @@ service:
 
 Options go before the program. `-n` sets the number of launches (64), `--settle` how long the maps
 have to stay the same (200ms), and `--timeout` how long a launch may take to get there (30s). If the
-program pauses as it starts, make `--settle` longer than the pause. `--show-errors` shows its
-standard error.
+program waits or computes for a while as it starts, make `--settle` longer than that, or what it
+maps afterward is missed. `--show-errors` shows its standard error.
 
 The program really runs, with your rights, one launch at a time, and has to keep running until it's
 stopped. Reading its maps takes root if it changes its user or makes itself undumpable. The kernel
@@ -41,10 +41,10 @@ that number in bits. It's all that the sample shows, so 64 launches never show m
 
 | Exit code | Without a baseline | With one |
 |-|-|-|
-| 0 | Every matched region moves, and no code is writable | Nothing was lost |
+| 0 | Every matched region moves, and no process can write its code | No loss was found |
 | 1 | A region is fixed or keeps returning to one address, or code is writable | There's a new fault, known writable code has more mappings, a region has fewer bits or places, or regions that moved apart now move together |
 | 2 | A bad option or file, or a launch that failed or didn't settle | The same |
-| 3 | Under 8 launches, an unmatched region that's a library or is often at one address, or an address that regions take turns at | Under 32 launches on either side, or something that can't be compared |
+| 3 | Under 8 launches, an unmatched region that's a library or is often at one address, or an address that regions take turns at | Under 32 launches on either side, a new doubt, or a program or file that can't be followed |
 
 A region that keeps its address while its name changes, as a file named after a process id may, is
 listed as `memory with a changing name at 0x200000000`.
@@ -57,7 +57,11 @@ mappings of it than the baseline ever did:
 Sizes aren't compared. So a known mapping that grows, or that the kernel merges with a new one, isn't
 seen as a loss.
 
-NOTES.md has the finer rules.
+Bits, places and distances are only compared for regions that have a name, and are matched in both
+releases. So anonymous memory, or a library that the baseline couldn't match, may lose bits and
+still pass.
+
+NOTES.md has the finer rules, and the open questions.
 
 ## What's proved
 
@@ -94,8 +98,9 @@ tested.
 
 **With a baseline**
 - Any loss gives exit code 1, and nothing passes with under 32 launches on either side.
-- A release that's compared with itself has lost nothing, and passes if each of its programs has 32
-  observations.
+- A sample that's compared with itself has lost nothing, and passes if each of its programs has 32
+  observations. That a second sample of the same build passes is only tested, and it may not if the
+  build's writable code is in a file with a random name.
 - If the baseline had no faults, any fault is a loss. If it had no writable code, any is a loss.
 - Whatever faults the baseline had, each fault is a loss unless the program that it's compared with
   had it too. That's the program with the same name, or else one that has gone. A fixed region has
@@ -123,11 +128,12 @@ Besides what's named above:
 
 - Reading /proc, and deciding that a launch has settled.
 - When a region is recognized by its address, because its name, size or offset changes.
+- That an unmatched region is a doubt if it's a library, or is often at one address.
 - Following a program or a library to a new name or folder, and that the comparison is inconclusive
   if like names get in the way.
 - That lost bits, fewer places and new ties are noticed, and that a new doubt stops a pass.
 - The thresholds for repeated addresses, lost bits and new ties. They're statistical, so a loss of
   one bit may be missed, and a false alarm is possible, though rare.
-- Saving a sample, and reading it back.
+- Saving a sample, reading it back, and refusing to save over a program.
 
 The scripts in test/ build real programs with known faults, and need a C compiler.
