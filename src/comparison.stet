@@ -260,6 +260,7 @@ fn compare_program(before: Analysis, after: Analysis) -> Change {
   gaps = new_doubts(before, after, names)
     + no_longer_matched(before, after, names)
     + unclear_successors(before, removed, added)
+  prove if identical(before, after) { losses == [] and gaps == [] }
   change = Change { role: after.role, losses, gaps, added, removed }
 
   if min(before.observation_count, after.observation_count) < launches_to_compare {
@@ -267,7 +268,9 @@ fn compare_program(before: Analysis, after: Analysis) -> Change {
   }
 
   pairs = moving_pairs(before, after, names)
-  Change { ..change, losses: losses + narrowings(pairs) + new_ties(pairs) }
+  ties = new_ties(pairs)
+  prove if identical(before, after) { ties == [] }
+  Change { ..change, losses: losses + narrowings(pairs) + ties }
 }
 
 // The faults that are new, and the known ones that have more mappings.
