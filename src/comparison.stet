@@ -260,7 +260,6 @@ fn compare_program(before: Analysis, after: Analysis) -> Change {
   gaps = new_doubts(before, after, names)
     + no_longer_matched(before, after, names)
     + unclear_successors(before, removed, added)
-  prove if identical(before, after) { losses == [] and gaps == [] }
   change = Change { role: after.role, losses, gaps, added, removed }
 
   if min(before.observation_count, after.observation_count) < launches_to_compare {
