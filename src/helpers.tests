@@ -77,6 +77,19 @@ pub fn add_mapping(edit process: Process, added: Mapping) {
   process.mappings.insert(process.mappings.count(each => each.start < added.start), added)
 }
 
+// The first launches each get a mapping, at the next of `starts`.
+pub fn with_mapping_at(
+  take launches: List<Launch>,
+  starts: [u64],
+  name: Str,
+  permissions: Permissions = "r-xp",
+  pages: u64 = 1,
+) -> List<Launch> {
+  changed(launches, (at, edit process) => if starts.get(at) is some(start) {
+    add_mapping(edit process, mapping(name, start, permissions, pages))
+  })
+}
+
 // Every launch maps the same files, and has a different one of them at `address`.
 pub fn with_shards_taking_turns(take launches: List<Launch>, address: u64) -> List<Launch> {
   count = launches.size

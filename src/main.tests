@@ -2,7 +2,7 @@
 import exec { Script }
 import server/scenarios { CommandResult, run_command, write_file }
 import ./helpers {
-  add_mapping, changed, healthy_launches, mapping, move_mapping, random_addresses,
+  add_mapping, changed, healthy_launches, mapping, move_mapping, random_addresses, with_mapping_at,
   with_shards_taking_turns,
 }
 
@@ -188,6 +188,64 @@ test "a larger JIT, workers, and a second mapping in half the launches are no lo
     write_sample("half", with_jit(healthy_launches(32, 2), extra_in: 16))
     expect run_command("report larger --baseline old").exit_code == 0
     expect run_command("report half --baseline old").exit_code == 0
+  })
+}
+
+// 32 launches that have a copy of some code for each entry of `bits`, the lowest first.
+fn with_copies(name: Str, bits: [Int], seed: Int, pages: u64 = 1) -> List<Launch> {
+  var launches = healthy_launches(32, seed)
+  for index, random_bits in bits {
+    starts = random_addresses(10 * seed + index, 32, random_bits, base: u64(index + 1) << 41)
+    launches = with_mapping_at(launches, starts, name, pages: pages)
+  }
+
+  launches
+}
+
+test "anonymous code that has lost bits fails, whatever its sizes and twins" with scenarios {
+  with_tool(() => {
+    write_sample("old", with_copies("", [28], 1, pages: 48))
+    write_sample("new", with_copies("", [10, 28], 2, pages: 64))
+    result = run_command("report new --baseline old")
+    expect result.exit_code == 1
+    expect lines_under("Protection lost in server", result)
+      == ["the lowest anonymous code no longer moves in bits 22-39"]
+    expect lines_under("Not matched, and so not measured", result)
+      == ["anonymous memory, r-xp, 256 KiB: up to 2 alike in one launch"]
+  })
+}
+
+test "anonymous data that has lost bits isn't taken for code" with scenarios {
+  with_tool(() => {
+    [wide, narrow] = [28, 10].map(bits => random_addresses(3, 32, bits, base: fixed_address))
+      else panic("there are two releases")
+
+    write_sample("old", with_mapping_at(with_copies("", [28], 1), wide, "", "rw-p"))
+    write_sample("new", with_mapping_at(with_copies("", [28, 28], 2), narrow, "", "rw-p"))
+    expect run_command("report new --baseline old").exit_code == 0
+  })
+}
+
+test "a library that has lost bits fails, though the baseline loaded it twice" with scenarios {
+  with_tool(() => {
+    write_sample("old", with_copies("/opt/plugin.so", [28, 28], 1))
+    write_sample("new", with_copies("/opt/plugin.so", [10], 2))
+    result = run_command("report new --baseline old")
+    expect result.exit_code == 1
+    expect lines_under("Protection lost in server", result)
+      == ["the lowest copy of /opt/plugin.so no longer moves in bits 22-39"]
+  })
+}
+
+test "code that's in under 32 launches doesn't pass, even against itself" with scenarios {
+  (name, title) = each(("/opt/plugin.so", "/opt/plugin.so"), ("", "anonymous code"))
+  with_tool(() => {
+    starts = random_addresses(1, 31, base: fixed_address)
+    write_sample("new", with_mapping_at(healthy_launches(32), starts, name))
+    result = run_command("report new --baseline new")
+    expect result.exit_code == 3
+    expect lines_under("Couldn't be compared in server", result)
+      == ["{title} is in too few launches to compare"]
   })
 }
 
