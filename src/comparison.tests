@@ -428,11 +428,12 @@ test "installing a release in a new folder changes nothing that's reported" (par
 test "a library that has lost bits never passes, whatever like names the libraries take" (
   renamings: [(PartName, PartName); 4],
   is_moved: Bool,
+  had_twins: Bool,
 ) {
   var before = List<FilePart>(), after = List<FilePart>()
   for at, (earlier, later) in renamings {
     if renamings[..at].any(other => other.0 == earlier or other.1 == later) { continue }
-    before.push(earlier.installed("/1.0", 28))
+    before.grow_by(if had_twins { 2 } else { 1 }, earlier.installed("/1.0", 28))
     after.push(
       later.installed(if is_moved { "/1.1" } else { "/1.0" }, if at == 0 { 12 } else { 28 })
     )
@@ -452,4 +453,59 @@ test "a library that's loaded twice doesn't pass once each copy has only two pla
   expect outcome_between(narrow, moved) == :passed
   expect report.describe_changes("", "", compare(release_with(wide, 1), release_with(narrow, 2)))
     .ends_with("server:\n  /lib/a.so is often at one address, and couldn't be matched\n")
+}
+
+type UpToThree = u8 where it <= 3
+
+// How a release loads some code, in 34 launches. Any twin is higher up, and has all of its bits.
+data Loading {
+  is_narrow: Bool,
+  has_twin: Bool,
+  has_twin_in_worker: Bool,
+  changes_size: Bool,
+  launches_without: UpToThree,
+}
+
+fn Loading.is_matched(self) -> Bool {
+  not @has_twin and not @has_twin_in_worker and @launches_without == 0
+}
+
+fn release_loading(name: Str, loading: Loading, seed: Int) -> List<Analysis> {
+  lowest = random_addresses(seed, 34, if loading.is_narrow { 12 } else { 28 }, base: 1 << 41)
+  twins = random_addresses(seed + 10, 34, base: 2 << 41)
+  var launches = healthy_launches(34, seed)
+  for at in Int(loading.launches_without)..34 {
+    pages: u64 = if loading.changes_size { u64(at + 1) } else { 1 }
+    var parent = copy launches[at].processes[0]
+    add_mapping(edit parent, mapping(name, lowest[at], pages: pages))
+    if loading.has_twin { add_mapping(edit parent, mapping(name, twins[at])) }
+    var worker = copy parent
+    if loading.has_twin_in_worker {
+      add_mapping(edit worker, mapping(name, twins[at] + (1 << 41)))
+    }
+
+    launches[at] = Launch { processes: [parent, worker] }
+  }
+
+  analysis.analyze(launches)
+}
+
+test "code is judged by its lowest address, however each release loads it" (
+  before: Loading,
+  after: Loading,
+  is_library: Bool,
+) {
+  (old_name, new_name) = if is_library { ("/1.0/a.so.1", "/1.1/a.so.2") } else { ("", "") }
+  is_too_rare = max(before.launches_without, after.launches_without) > 2
+  is_no_longer_matched = is_library and before.is_matched() and not after.is_matched()
+  expected: Outcome = if is_too_rare or is_no_longer_matched {
+    :inconclusive
+  } else if after.is_narrow and not before.is_narrow {
+    :failed
+  } else {
+    :passed
+  }
+
+  changes = compare(release_loading(old_name, before, 1), release_loading(new_name, after, 2))
+  expect outcome(changes) == expected
 }
