@@ -4,8 +4,6 @@
 - **Should it be a fault when matched regions take turns at one address, so that it's taken in every launch?** Each of them moves, and only unmatched regions can become "memory with a changing name". But it can't be told from one region with a new name in each launch, which must never pass. For now it's a doubt, unless a region that was there already has a fault or may be fixed. If even one launch leaves the address empty, it can pass.
 
 These let a weaker build pass:
-- **Should anonymous memory be compared for lost bits?** Anonymous code that fell from 28 random bits to 5 passes against its baseline. It could be paired by permissions and size, at the risk of comparing two different allocations.
-- **Should a library that the baseline couldn't match make every comparison inconclusive?** It's never compared, so one that was loaded twice and now has 6 bits passes. For now the baseline excuses that, since such a service could otherwise never pass.
 - **Is code writable if only another process of the launch can write it?** A parent that writes a memfd which its worker executes passes. It could be a fault, but some JITs are split in that way as a protection.
 - **Should a distance that's nearly constant count as moving together?** Two files whose distance fell from a million values to two pass. Only one exact distance is a tie.
 - **Should a changing name or size need three quarters of the launches at one address?** A temporary file that's there in 23 of 32 passes, though a quarter would stop one that kept its name.
@@ -24,6 +22,8 @@ These stop a build that may be no worse:
 5. The report never claims more randomness than the launches showed, and too few launches never pass.
 6. A release that has lost a protection never passes, and a release that is compared with itself has lost nothing.
 7. No process that the tool started is left running.
+8. A release never passes if the lowest address of its anonymous code, or of a library, has lost bits.
+9. No comparison that's too small to judge passes.
 
 ## Other rules
 
@@ -60,6 +60,7 @@ These stop a build that may be no worse:
 - Files are paired by their exact paths, then with ever fewer of their leading folders, then by their names without digits and punctuation, but only where there's one candidate. At each step, parts with the same offset go first. A file that's known by its address has to keep that address.
 - Programs are paired by their exact names, and then without digits and punctuation. The first program of each release is paired with the other's if neither has a partner.
 - A bit is lost if it was each way in a quarter of the baseline's launches, no longer moves except by a carry, and the region has fewer moving bits in all. Having under half as many places in as many launches is a loss too.
-- Anonymous memory is only compared for its faults, since one size in two builds needn't be one allocation. Fixed memory at a new address is a new fault.
-- A library that has come or gone is listed, and isn't a loss. A program that has gone, or a named region that can no longer be matched, makes the comparison inconclusive. So does a file that moved in the baseline and has no partner, if a new one with a like name has none either.
+- A launch's lowest copy is the lowest in any of the program's processes. Only regions with code count, so a library that's also mapped as data isn't measured there. Its page size is the largest that a lowest copy had. Each offset that a library is mapped from is compared by itself.
+- Anonymous data is only compared for its faults, since one size in two builds needn't be one allocation. Fixed memory at a new address is a new fault.
+- A library that has come or gone is listed, and isn't a loss. A program that has gone, or a named region that can no longer be matched, makes the comparison inconclusive. So does a file that moved in the baseline and has no partner, if a new one with a like name has none either. A library that the baseline couldn't match moved if its lowest copy did.
 - A baseline from another kernel is still compared, and the report says that they differ.

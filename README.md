@@ -44,7 +44,7 @@ that number in bits. It's all that the sample shows, so 64 launches never show m
 | 0 | Every matched region moves, and no process can write its code | No loss was found |
 | 1 | A region is fixed or keeps returning to one address, or code is writable | There's a new fault, known writable code has more mappings, a region has fewer bits or places, or regions that moved apart now move together |
 | 2 | A bad option or file, or a launch that failed or didn't settle | The same |
-| 3 | Under 8 launches, an unmatched region that's a library or is often at one address, or an address that regions take turns at | Under 32 launches on either side, a new doubt, or a program or file that can't be followed |
+| 3 | Under 8 launches, an unmatched region that's a library or is often at one address, or an address that regions take turns at | Under 32 launches on either side, code that's in too few of them, a new doubt, or a program or file that can't be followed |
 
 A region that keeps its address while its name changes, as a file named after a process id may, is
 listed as `memory with a changing name at 0x200000000`.
@@ -57,9 +57,17 @@ mappings of it than the baseline ever did:
 Sizes aren't compared. So a known mapping that grows, or that the kernel merges with a new one, isn't
 seen as a loss.
 
-Bits, places and distances are only compared for regions that have a name, and are matched in both
-releases. So anonymous memory, or a library that the baseline couldn't match, may lose bits and
-still pass.
+Bits, places and distances are compared for regions that have a name, and are matched in both
+releases. Maps can't tell copies apart, so other code is compared by its lowest start address in each
+launch that has it, for bits and places but not for distances. That's done for all of a program's
+anonymous code together, and for each library that the baseline couldn't match:
+
+    the lowest anonymous code no longer moves in bits 22-39
+    the lowest copy of /opt/plugin.so no longer moves in bits 22-39
+
+Other copies, and anonymous data, may still lose bits unseen. Regions that are known by their address
+are left out, and code that only one release has isn't compared. If both have it, but under 32
+launches of either do, the comparison is inconclusive, even against itself. More launches may help.
 
 NOTES.md has the finer rules, and the open questions.
 
@@ -99,7 +107,7 @@ tested.
 **With a baseline**
 - Any loss gives exit code 1, and nothing passes with under 32 launches on either side.
 - A sample that's compared with itself has lost nothing, and passes if each of its programs has 32
-  observations. That a second sample of the same build passes is only tested, and it may not if the
+  observations, and 32 of each library and of any anonymous code. That a second sample of the same build passes is only tested, and it may not if the
   build's writable code is in a file with a random name.
 - If the baseline had no faults, any fault is a loss. If it had no writable code, any is a loss.
 - Whatever faults the baseline had, each fault is a loss unless the program that it's compared with

@@ -1,6 +1,7 @@
 // Decides what is wrong with each program, and what the launches leave in doubt.
+import ./lowest { CodeName }
 import ./matching { Matched, Matching, Unmatched }
-import ./movement { launches_to_judge }
+import ./movement { Placement, launches_to_judge }
 import ./programs { Observation, Program, Role }
 import ./regions { Identity }
 import ./sample { Launch }
@@ -11,6 +12,7 @@ pub type Analysis {
   pub readonly observation_count: Int,
   pub readonly matched: List<Matched>,
   pub readonly unmatched: List<Unmatched>,
+  pub readonly lowest_code: Map<CodeName, Placement>,
   pub readonly shared_addresses: List<u64>,  // always taken, though no one region stays there
   pub readonly writable_code: List<WritableCode>,
   pub readonly writable_mappings: List<List<MappingCounts>>,  // by observation, and then process
@@ -158,6 +160,7 @@ fn analyze_program(program: Program) -> Analysis {
     observation_count: program.observations.size,
     matched: found.matched,
     unmatched: found.unmatched,
+    lowest_code: lowest.find(found.regions),
     shared_addresses: unexplained(constant_addresses(program.observations), found),
     writable_code: distinct_writable_code(program.observations),
     writable_mappings: program.observations.map(observation => observation.writable_mappings),

@@ -2,9 +2,10 @@
 import ./analysis { Analysis, Doubt, Fault, Outcome }
 import ./groups
 import ./increases { Increase }
+import ./lowest { CodeName }
 import ./maps { PageBits }
 import ./matching { Matched }
-import ./movement
+import ./movement { Placement }
 import ./narrowing { Narrowing, launches_to_compare }
 import ./pairing
 import ./programs { Role }
@@ -15,12 +16,14 @@ pub type Loss =
   | new_fault(Fault)
   | more_writable(Increase)
   | narrowed(Identity, Narrowing)
+  | lowest_narrowed(CodeName, Narrowing)
   | tied(Identity, Identity)
 
 // Something that couldn't be compared, and so might hide a loss.
 pub type Gap =
   | new_doubt(Doubt)
   | small_sample
+  | too_rare(CodeName)
   | no_longer_matched(Identity)
   | unclear_successor(Identity)
   | program_gone
@@ -43,18 +46,27 @@ data Pair { before: Matched, after: Matched }
 
 fn Pair.page_bits(self) -> PageBits { max(@before.page_bits, @after.page_bits) }
 
+// The lowest copies of some code that both releases have.
+data CodePair { code: CodeName, before: Placement, after: Placement }
+
 // A release that's compared with itself has lost nothing, and passes if its sample is large enough.
 pub proof fn nothing_is_lost_against_itself(launches: [Launch]) {
   claim if analysis.analyze(launches) returns same {
     if compare(same, same) returns changes {
       outcome(changes) != :failed
-        and if same.all(program => program.observation_count >= 32) { outcome(changes) == :passed }
+        and if same.all(program => is_seen_enough(program)) { outcome(changes) == :passed }
     }
   }
 }
 
+// The program is in 32 launches, and so is each of its libraries, and any anonymous code.
+spec fn is_seen_enough(program: Analysis) -> Bool {
+  program.observation_count >= 32
+    and every _, placement in program.lowest_code { placement.addresses.size >= 32 }
+}
+
 spec fn is_unchanged(change: Change, program: Analysis) -> Bool {
-  change.losses == [] and (change.gaps == [] or program.observation_count < 32)
+  change.losses == [] and (change.gaps == [] or not is_seen_enough(program))
 }
 
 // The baseline had this fault, in this region or in the one that it succeeds. Writable code is
@@ -269,7 +281,12 @@ fn compare_program(before: Analysis, after: Analysis) -> Change {
   pairs = moving_pairs(before, after, names)
   ties = new_ties(pairs)
   prove if identical(before, after) { ties == [] }
-  Change { ..change, losses: losses + narrowings(pairs) + ties }
+  code = code_pairs(before, after, names)
+  Change {
+    ..change,
+    losses: losses + narrowings(pairs) + lowest_narrowings(code) + ties,
+    gaps: gaps + too_rare(code),
+  }
 }
 
 // The faults that are new, and the known ones that have more mappings.
@@ -385,9 +402,18 @@ fn unclear_successors(before: Analysis, removed: [Identity], added: [Identity]) 
 
   new_names = Set.of(added.map(region => pairing.loosest_name(region)))
   unclear = Set.of(removed.filter(region => new_names.has(pairing.loosest_name(region))))
-  before.matched
+  matched = before.matched
     .filter(region => unclear.has(region.identity) and movement.is_seen_to_move(region.addresses))
-    .map(region => Gap.unclear_successor(region.identity))
+    .map(region => region.identity)
+  unmatched = before.unmatched
+    .map(region => region.identity)
+    .filter(region => unclear.has(region) and lowest_copy_moves(before, region))
+  (matched + unmatched).map(region => Gap.unclear_successor(region))
+}
+
+fn lowest_copy_moves(program: Analysis, library: Identity) -> Bool {
+  placement = program.lowest_code.get(:library(library)) else return false
+  movement.is_seen_to_move(placement.addresses)
 }
 
 // The named regions that move in both releases.
@@ -409,8 +435,45 @@ fn narrowings(pairs: [Pair]) -> List<Loss> {
   claim if every pair in pairs { pair.before == pair.after } { result == [] }
 
   pairs.filter_map(pair => {
-    Loss.narrowed(pair.after.identity, try narrowing.find(pair.before, pair.after))
+    found = try narrowing.find(pair.before.placement(), pair.after.placement())
+    Loss.narrowed(pair.after.identity, found)
   })
+}
+
+// Anonymous code, and the libraries that the baseline couldn't match.
+fn code_pairs(before: Analysis, after: Analysis, names: EarlierNames) -> List<CodePair> {
+  claim if identical(before, after) and keeps_names(names) {
+    every pair in result {
+      pair.before == pair.after and after.lowest_code.get(pair.code) == pair.after
+    }
+  }
+
+  were_unmatched = Set.of(before.unmatched.map(region => region.identity))
+  after.lowest_code.filter_map((code, placement) => {
+    earlier: CodeName = match code {
+      :anonymous => :anonymous
+      :library(region) => :library(try names.get(region))
+    }
+
+    if earlier is :library(region) and not were_unmatched.has(region) { return none }
+    CodePair { code, before: try before.lowest_code.get(earlier), after: placement }
+  })
+}
+
+fn lowest_narrowings(pairs: [CodePair]) -> List<Loss> {
+  claim if every pair in pairs { pair.before == pair.after } { result == [] }
+
+  pairs.filter_map(
+    pair => Loss.lowest_narrowed(pair.code, try narrowing.find(pair.before, pair.after))
+  )
+}
+
+fn too_rare(pairs: [CodePair]) -> List<Gap> {
+  pairs
+    .filter(
+      pair => min(pair.before.addresses.size, pair.after.addresses.size) < launches_to_compare
+    )
+    .map(pair => Gap.too_rare(pair.code))
 }
 
 // Their distance varied in the baseline, even with each rounded down to the larger of its two

@@ -188,7 +188,7 @@ test "a region that can no longer be matched doesn't pass" {
 
 // Every launch but the first maps this file, a `step` above where the one before did.
 fn with_occasional_file(path: Str, permissions: Permissions, step: u64) -> List<Analysis> {
-  analysis.analyze(changed(healthy_launches(32), (at, edit process) => if at > 0 {
+  analysis.analyze(changed(healthy_launches(33), (at, edit process) => if at > 0 {
     add_mapping(edit process, mapping(path, 0x2_0000_0000 + u64(at) * step, permissions))
   }))
 }
@@ -442,17 +442,25 @@ test "a library that has lost bits never passes, whatever like names the librari
   expect outcome_between(before, after) != :passed
 }
 
-test "a library that's loaded twice doesn't pass once each copy has only two places" {
+test "a library that's loaded twice fails once each copy has only two places" {
   [wide, narrow] = [28, 1].map(bits => List.filled(2, FilePart { path: "/lib/a.so", bits }))
     else panic("there are two releases")
 
-  expect outcome_between(wide, narrow) == :inconclusive
+  expect outcome_between(wide, narrow) == :failed
   expect outcome_between(narrow, wide) == :passed
 
   moved = narrow.map(part => FilePart { ..part, path: "/opt/a.so" })
   expect outcome_between(narrow, moved) == :passed
   expect report.describe_changes("", "", compare(release_with(wide, 1), release_with(narrow, 2)))
-    .ends_with("server:\n  /lib/a.so is often at one address, and couldn't be matched\n")
+    == """
+
+      Couldn't be compared in server:
+        /lib/a.so is often at one address, and couldn't be matched
+
+      Protection lost in server:
+        the lowest copy of /lib/a.so no longer moves in bits 13-39
+
+      """
 }
 
 type UpToThree = u8 where it <= 3

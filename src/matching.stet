@@ -1,12 +1,16 @@
 // Finds the regions that correspond across the observations of one program. A match is confident
 // only if each observation has exactly one candidate, so nothing is ever picked from several.
 import ./maps { PageBits }
-import ./movement { Addresses }
+import ./movement { Addresses, Placement }
 import ./programs { Observation }
 import ./regions { Identity, Region }
 
 // `addresses` has one address from each observation, in order.
 pub data Matched { identity: Identity, addresses: Addresses, page_bits: PageBits }
+
+pub fn Matched.placement(self) -> Placement {
+  Placement { addresses: @addresses, page_bits: @page_bits }
+}
 
 // - `seen_in`: how many observations have it.
 // - `most_copies`: the most addresses that it has in one of those.
@@ -21,7 +25,12 @@ pub data Unmatched {
   only_address: u64?,
 }
 
-pub data Matching { matched: List<Matched>, unmatched: List<Unmatched> }
+// `regions` has each observation's regions, under the names that they're matched or listed by.
+pub data Matching {
+  matched: List<Matched>,
+  unmatched: List<Unmatched>,
+  regions: List<List<Region>>,
+}
 
 // One observation's regions, by what they might be.
 type Candidates = Map<Identity, List<Region>>
@@ -87,13 +96,12 @@ pub fn match_regions(observations: [Observation]) -> Matching {
     }
   }
 
-  found = pin_stationary_regions(observations)
-  first_try = match_by_identity(found)
+  first_try = match_by_identity(pin_stationary_regions(observations))
   unmatched = Set.of(first_try.unmatched.map(region => region.identity))
-  pins = pins_for_changing_regions(found, unmatched)
+  pins = pins_for_changing_regions(first_try.regions, unmatched)
   if pins.is_empty() { return first_try }
 
-  match_by_identity(pin_changing_regions(found, unmatched, pins))
+  match_by_identity(pin_changing_regions(first_try.regions, unmatched, pins))
 }
 
 // `after` has the same regions in the same order, though some may now go by their address.
@@ -128,7 +136,8 @@ fn pin_changing_regions(
   }))
 }
 
-fn match_by_identity(found: [List<Region>]) -> Matching {
+fn match_by_identity(take found: List<List<Region>>) -> Matching {
+  claim result.regions == found
   claim every region in result.matched { region.addresses.size == found.size }
   claim every at, regions in found {
     every region in regions {
@@ -202,7 +211,7 @@ fn match_by_identity(found: [List<Region>]) -> Matching {
     if candidates[at].get(each.identity) is some(alike) { prove regions.has(alike[0]) }
   }
 
-  Matching { matched, unmatched }
+  Matching { matched, unmatched, regions: found }
 }
 
 // A region has this identity, and all that do are at this address.

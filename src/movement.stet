@@ -1,4 +1,5 @@
 // What one region's addresses, one from each launch, say about how it moves.
+import ./maps { PageBits }
 
 // With fewer launches than this, chance explains too much for any verdict.
 pub const launches_to_judge = 8
@@ -7,6 +8,9 @@ pub const launches_to_judge = 8
 const suspicious_repeats = 4
 
 pub type Addresses = List<u64> where it.size > 0
+
+// Where something was in each launch that had it, and the largest pages that it had.
+pub data Placement { addresses: Addresses, page_bits: PageBits }
 
 // A region that `repeats` does move, but returns to one address more often than chance explains.
 pub type Verdict = too_few | fixed | repeats | moves

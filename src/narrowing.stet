@@ -1,9 +1,9 @@
-// Compares how one region moved in two releases, when it still moves in both. Samples differ by
-// chance, so a difference only counts if it's far larger than chance would make.
+// Compares how one region, or the lowest copy of some code, moved in two releases. Samples differ
+// by chance, so a difference only counts if it's far larger than chance would make.
 import ./groups
 import ./maps { PageBits }
 import ./matching { Matched }
-import ./movement { Addresses, has_bit }
+import ./movement { Addresses, Placement, has_bit }
 
 // A fair bit stays the same through this many launches once in two billion samples.
 pub const launches_to_compare = 32
@@ -17,10 +17,10 @@ pub spec fn are_on_same_pages(first: [u64], second: [u64], page_bits: PageBits) 
 
 // No loss of bits or of places depends on a bit that's below either release's page size.
 pub proof fn bits_within_a_page_are_ignored(
-  before: Matched,
-  after: Matched,
-  other_before: Matched,
-  other_after: Matched,
+  before: Placement,
+  after: Placement,
+  other_before: Placement,
+  other_after: Placement,
 ) {
   spec page_bits = max(before.page_bits, after.page_bits)
 
@@ -34,7 +34,7 @@ pub proof fn bits_within_a_page_are_ignored(
   prove page_numbers(after.addresses, page_bits) == page_numbers(other_after.addresses, page_bits)
 }
 
-pub fn find(before: Matched, after: Matched) -> Narrowing? {
+pub fn find(before: Placement, after: Placement) -> Narrowing? {
   // A bit that's below either release's page size is never blamed.
   claim if result is some(:lost_bits(bits)) {
     bits != 0 and every bit in 0..64 {

@@ -1,7 +1,11 @@
 import ./helpers { page, random_addresses }
 
-fn region(take addresses: Addresses, page_bits: PageBits = 12) -> Matched {
-  Matched { identity: :executable, addresses, page_bits }
+fn region(take addresses: Addresses, page_bits: PageBits = 12) -> Placement {
+  Placement { addresses, page_bits }
+}
+
+fn matched(take addresses: Addresses) -> Matched {
+  Matched { identity: :executable, addresses, page_bits: 12 }
 }
 
 test "two samples of one build never differ, wherever its range lies" {
@@ -46,6 +50,6 @@ test "regions that nearly always keep their distance weren't independent" {
   first = random_addresses(1, 64)
   var second = first.map(address => address + page)
   second[5] += page
-  expect not were_independent(region(first), region(second))
-  expect were_independent(region(first), region(random_addresses(2, 64)))
+  expect not were_independent(matched(first), matched(second))
+  expect were_independent(matched(first), matched(random_addresses(2, 64)))
 }

@@ -7,7 +7,7 @@ import ./groups
 import ./maps { Permissions }
 import ./matching { Matched, Unmatched }
 import ./movement { is_seen_to_move, launches_to_judge }
-import ./narrowing { launches_to_compare }
+import ./narrowing { Narrowing, launches_to_compare }
 import ./programs { Role }
 import ./regions
 
@@ -197,11 +197,19 @@ fn describe_loss(loss: Loss) -> Text {
     :new_fault(fault) => describe_fault(fault)
     :more_writable(increase) =>
       "{increase.code.description()}: {increase.after} mappings, up from {increase.before}"
-    :narrowed(region, :lost_bits(bits)) =>
-      "{region.title()} no longer moves in bits {bit_ranges(bits)}"
-    :narrowed(region, :fewer_places(before, after, launches)) =>
-      "{region.title()} had {before} places in {launches} launches, and now has {after}"
+    :narrowed(region, how) => "{region.title()} {describe_narrowing(how)}"
+    :lowest_narrowed(:anonymous, how) => "the lowest anonymous code {describe_narrowing(how)}"
+    :lowest_narrowed(:library(region), how) =>
+      "the lowest copy of {region.title()} {describe_narrowing(how)}"
     :tied(first, second) => "{second.title()} now keeps a constant distance from {first.title()}"
+  }
+}
+
+fn describe_narrowing(how: Narrowing) -> Text {
+  match how {
+    :lost_bits(bits) => "no longer moves in bits {bit_ranges(bits)}"
+    :fewer_places(before, after, launches) =>
+      "had {before} places in {launches} launches, and now has {after}"
   }
 }
 
@@ -209,6 +217,8 @@ fn describe_gap(gap: Gap) -> Text {
   match gap {
     :new_doubt(doubt) => describe_doubt(doubt)
     :small_sample => "it takes {launches_to_compare} observations of each release to compare bits"
+    :too_rare(:anonymous) => "anonymous code is in too few launches to compare"
+    :too_rare(:library(region)) => "{region.title()} is in too few launches to compare"
     :no_longer_matched(region) => "{region.title()} can no longer be matched across launches"
     :unclear_successor(region) => "{region.title()} can't be told from others with like names"
     :program_gone => "the program is in the baseline, but wasn't running this time"

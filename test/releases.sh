@@ -24,6 +24,10 @@ measure 1 --baseline 1.0.json ./server-1.2 file-anywhere
 expect_output '^Protection lost in server-1.2:'
 expect_output '^  executable has the same address in every launch'
 
+measure 0 -n 32 --save code.json ./server-1.0 code-anywhere
+measure 1 -n 32 --baseline code.json ./server-1.1 code-low
+expect_output '^  the lowest anonymous code no longer moves in bits '
+
 measure 1 -n 8 --save jit.json ./server-1.0 jit
 measure 1 -n 8 --baseline jit.json ./server-1.1 two-jits
 expect_output '^  anonymous memory is writable and executable: 2 mappings, up from 1$'

@@ -57,6 +57,9 @@ int main(int count, char **arguments) {
     unsigned long low = 0x200000000 + ((unsigned long)&mode & 0xfff000);
     void *hint = !strcmp(mode, "file-low") ? (void *)low : NULL;
     map(hint, PAGE, PROT_READ, MAP_PRIVATE, open("keys", O_RDONLY));
+  } else if (!strcmp(mode, "code-anywhere") || !strcmp(mode, "code-low")) {
+    unsigned long low = 0x200000000 + ((unsigned long)&mode & 0xfff000);
+    map(!strcmp(mode, "code-low") ? (void *)low : NULL, PAGE, PROT_READ | PROT_EXEC, ANONYMOUS, -1);
   } else if (!strcmp(mode, "writable-in-worker")) {
     if (!fork()) map(NULL, PAGE, PROT_READ | PROT_WRITE | PROT_EXEC, ANONYMOUS, -1);
   } else if (!strcmp(mode, "jit") || !strcmp(mode, "two-jits")) {
