@@ -119,6 +119,48 @@ test "files whose names and addresses both change are only listed" with scenario
   })
 }
 
+const often_taken = "one region or another is often at 0x200000000"
+
+test "it's a doubt if a file with a changing name is at one address half the time" with scenarios {
+  with_tool(() => {
+    starts = [fixed_address; 4] + random_addresses(1, 4, base: 2 * fixed_address)
+    write_sample("new", with_session_files(healthy_launches(8), starts))
+    result = run_command("report new")
+    expect result.exit_code == 3
+    expect lines_under("Doubts", result) == [often_taken]
+    expect lines_under("Not matched, and so not measured", result).size == 8
+  })
+}
+
+test "so is memory whose size changes, from a quarter of the launches" with scenarios {
+  with_tool(() => {
+    write_sample("new", changed(healthy_launches(16), (at, edit process) => if at % 4 == 1 {
+      add_mapping(edit process, mapping("", fixed_address, "rw-p", pages: u64(10 + at)))
+    }))
+
+    result = run_command("report new")
+    expect result.exit_code == 3
+    expect lines_under("Doubts", result) == [often_taken]
+  })
+}
+
+test "an address that's often taken is only excused by the same doubt there" with scenarios {
+  with_tool(() => {
+    write_sample("new", with_session_files(healthy_launches(32), [fixed_address; 16], 5000))
+    write_sample("absent", healthy_launches(32, 1))
+    write_sample("elsewhere", with_session_files(healthy_launches(32, 1), [2 * fixed_address; 16]))
+    write_sample("fixed", with_session_files(healthy_launches(32, 1), [fixed_address; 32]))
+    write_sample("same", with_session_files(healthy_launches(32, 1), [fixed_address; 8]))
+    for baseline in ["absent", "elsewhere", "fixed"] {
+      result = run_command("report new --baseline {baseline}")
+      expect result.exit_code == 3
+      expect lines_under("Couldn't be compared in server", result) == [often_taken]
+    }
+
+    expect run_command("report new --baseline same").exit_code == 0
+  })
+}
+
 test "a fixed file with a changing name is only known at the baseline's address" with scenarios {
   with_tool(() => {
     write_sample("new", with_session_files(healthy_launches(32), [fixed_address; 32], 5000))
