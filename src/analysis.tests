@@ -2,6 +2,8 @@ import ./helpers {
   add_mapping, changed, healthy_launches, mapping, move_mapping, page, with_shards_taking_turns,
 }
 import ./maps { Mapping }
+import ./programs
+import ./report
 
 test "a well-randomized program passes, though its low bits never vary" {
   expect outcome(analyze(healthy_launches(each(8, 64), each(0..10)))) == :passed
@@ -161,7 +163,38 @@ test "whatever is at one address is judged by how often it's there" (
     expect found[0].unmatched.map(region => region.seen_in) == [names.size]
   } else {
     expect found[0].faults() == []
+    expect names.size < 4 or outcome(found) == :inconclusive
     expect found[0].unmatched.all(region => region.identity != changing)
+  }
+}
+
+test "an address that's often taken gets a doubt of its own, unless an occupant's doubt covers it" (
+  drawn: [[Occupant; 8]; 2],
+) {
+  // Four launches have nothing there, so no occupant is matched, or known by its address.
+  launches = changed(
+    healthy_launches(12),
+    (at, edit process) => for index, occupants in drawn {
+      if occupants.get(at) is some(occupant) and occupying(occupant, at) is some(added) {
+        shift = u64(index) * slot
+        add_mapping(edit process, Mapping { ..added, start: slot + shift, end: added.end + shift })
+      }
+    },
+  )
+
+  text = report.describe("", analyze(launches), programs.count_workers(launches))
+  for index, occupants in drawn {
+    is_often_taken = occupants.count(occupant => occupant != :nothing) >= 4
+    is_covered = occupants.any(occupant => {
+      times = occupants.count(other => other == occupant)
+      occupant is not (:nothing | :fresh_file)
+        and (times >= 4 or (times >= 2 and not drawn[1 - index].has(occupant)))
+    })
+
+    address = u64(index + 1) * slot
+    expect text.count("one region or another is often at 0x{address.hex(1)}\n")
+      == Int(is_often_taken and not is_covered)
+    expect not is_often_taken or outcome(analyze(launches)) == :inconclusive
   }
 }
 
