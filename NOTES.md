@@ -6,7 +6,6 @@
 These let a weaker build pass:
 - **Is code writable if only another process of the launch can write it?** A parent that writes a memfd which its worker executes passes. It could be a fault, but some JITs are split in that way as a protection.
 - **Should a distance that's nearly constant count as moving together?** Two files whose distance fell from a million values to two pass. Only one exact distance is a tie.
-- **Should a changing name or size need three quarters of the launches at one address?** A temporary file that's there in 23 of 32 passes, though a quarter would stop one that kept its name.
 
 These stop a build that may be no worse:
 - **May workers that load a library after the fork, each at its own address, make a run inconclusive?** One such worker passes, and three give a doubt, so here their number does change the verdict. Measuring only the eldest would keep rule 2, but break rule 4.
@@ -49,6 +48,7 @@ These stop a build that may be no worse:
 - Moving together isn't a fault, since Linux loads libraries side by side. Starting to move together is a loss.
 - A region "repeats" if it's at one address in at least 4 launches, and either that's a quarter of them or it has too much room for that to be chance.
 - An unmatched region is a doubt if it's at one address in at least 4 launches, and that's a quarter of them, wherever else it or its twins are.
+- So is an address at which unmatched regions start that often, whatever their names and sizes, unless another fault or doubt covers it. A region's fault or doubt covers just the addresses that it's fixed at or keeps returning to. A baseline only excuses this doubt by the same one at the same address.
 - Code is also writable if the same process has a shared, writable mapping of the same part of its file.
 
 ### Comparing

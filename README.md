@@ -44,10 +44,12 @@ that number in bits. It's all that the sample shows, so 64 launches never show m
 | 0 | Every matched region moves, and no process can write its code | No loss was found |
 | 1 | A region is fixed or keeps returning to one address, or code is writable | There's a new fault, known writable code has more mappings, a region has fewer bits or places, or regions that moved apart now move together |
 | 2 | A bad option or file, or a launch that failed or didn't settle | The same |
-| 3 | Under 8 launches, an unmatched region that's a library or is often at one address, or an address that regions take turns at | Under 32 launches on either side, code that's in too few of them, a new doubt, or a program or file that can't be followed |
+| 3 | Under 8 launches, an unmatched library, an address that unmatched regions are often at, or one that regions take turns at | Under 32 launches on either side, code that's in too few of them, a new doubt, or a program or file that can't be followed |
 
 A region that keeps its address while its name changes, as a file named after a process id may, is
-listed as `memory with a changing name at 0x200000000`.
+listed as `memory with a changing name at 0x200000000`. If it's there in under three quarters of the
+launches, but in at least 4 and a quarter of them, the doubt is
+`one region or another is often at 0x200000000`.
 
 Writable code that the baseline had too is a loss if more than half of the launches have more
 mappings of it than the baseline ever did:
@@ -136,7 +138,7 @@ Besides what's named above:
 
 - Reading /proc, and deciding that a launch has settled.
 - When a region is recognized by its address, because its name, size or offset changes.
-- That an unmatched region is a doubt if it's a library, or is often at one address.
+- That an unmatched library is a doubt, and so is an address that unmatched regions are often at.
 - Following a program or a library to a new name or folder, and that the comparison is inconclusive
   if like names get in the way.
 - That lost bits, fewer places and new ties are noticed, and that a new doubt stops a pass.

@@ -13,7 +13,8 @@ pub type Analysis {
   pub readonly matched: List<Matched>,
   pub readonly unmatched: List<Unmatched>,
   pub readonly lowest_code: Map<CodeName, Placement>,
-  pub readonly shared_addresses: List<u64>,  // always taken, though no one region stays there
+  pub readonly shared_addresses: List<u64>,    // always taken, though no one region stays there
+  pub readonly frequent_addresses: List<u64>,  // often taken, with no other fault or doubt about it
   pub readonly writable_code: List<WritableCode>,
   pub readonly writable_mappings: List<List<MappingCounts>>,  // by observation, and then process
 }
@@ -29,6 +30,7 @@ pub type Doubt =
   | may_be_fixed(Identity)
   | may_repeat(Identity)
   | shared_address(u64)
+  | frequent_address(u64)
 
 pub table Outcome | exit_code: u8 {
   passed          | 0
@@ -155,13 +157,15 @@ fn analyze_program(program: Program) -> Analysis {
   }
 
   found = matching.match_regions(program.observations)
+  shared_addresses = unexplained(constant_addresses(program.observations), found)
   Analysis {
     role: program.role,
     observation_count: program.observations.size,
     matched: found.matched,
     unmatched: found.unmatched,
     lowest_code: lowest.find(found.regions),
-    shared_addresses: unexplained(constant_addresses(program.observations), found),
+    shared_addresses,
+    frequent_addresses: uncovered(often_taken(found), found, shared_addresses),
     writable_code: distinct_writable_code(program.observations),
     writable_mappings: program.observations.map(observation => observation.writable_mappings),
   }
@@ -215,6 +219,23 @@ fn unexplained(addresses: [u64], found: Matching) -> List<u64> {
   addresses.filter(address => not explained.has(address))
 }
 
+// The addresses that too many observations have an unmatched region at, whatever it's called.
+fn often_taken(found: Matching) -> List<u64> {
+  unmatched = Set.of(found.unmatched.map(region => region.identity))
+  movement.frequent_addresses(matching.places_of(unmatched, found.regions), found.regions.size)
+}
+
+// Leaves out the addresses that another fault or doubt is about. It's not enough that a region with
+// one has been there, or a baseline that excused that region would excuse the address too.
+fn uncovered(addresses: [u64], found: Matching, shared_addresses: [u64]) -> List<u64> {
+  if addresses.is_empty() { return [] }
+  var covered = Set.of(shared_addresses)
+  covered.extend(found.matched.flat_map(region => movement.repeated_addresses(region.addresses)))
+  covered.extend(found.unmatched.filter_map(region => region.only_address))
+  covered.extend(found.unmatched.flat_map(region => region.frequent_addresses))
+  addresses.filter(address => not covered.has(address))
+}
+
 pub fn Analysis.faults(self) -> List<Fault> {
   claim every region in @matched {
     if is_seen_to_be_fixed(region.addresses) { result.has(:fixed(region.identity)) }
@@ -254,8 +275,9 @@ pub fn Analysis.doubts(self) -> List<Doubt> {
 
   if @observation_count < launches_to_judge { return [:too_few_launches] }
   @unmatched.filter_map(region => doubt_about(region))
-    + @unmatched.filter_map(region => repeat_doubt(region, @observation_count))
+    + @unmatched.filter_map(region => repeat_doubt(region))
     + @shared_addresses.map(address => Doubt.shared_address(address))
+    + @frequent_addresses.map(address => Doubt.frequent_address(address))
 }
 
 // Thread stacks and allocators' arenas can seldom be matched, so they alone don't stop a pass.
@@ -269,8 +291,8 @@ fn doubt_about(region: Unmatched) -> Doubt? {
 }
 
 // Twins take many addresses in each launch, so a few repeats prove less than a matched region's do.
-fn repeat_doubt(region: Unmatched, observation_count: Int) -> Doubt? {
-  repeats = movement.is_too_often(region.most_at_one_address, observation_count)
+fn repeat_doubt(region: Unmatched) -> Doubt? {
+  repeats = not region.frequent_addresses.is_empty()
   if repeats and region.only_address is none { :may_repeat(region.identity) } else { none }
 }
 

@@ -198,6 +198,48 @@ test "an address that's often taken gets a doubt of its own, unless an occupant'
   }
 }
 
+// A new file is at `slot` in each of these launches.
+fn with_new_files(take launches: List<Launch>, from: Int, to: Int) -> List<Launch> {
+  changed(launches, (at, edit process) => if from <= at < to {
+    add_mapping(edit process, mapping("/tmp/{at}", slot, "rw-p"))
+  })
+}
+
+test "an address is often taken from 4 launches and a quarter of them, however many workers" {
+  (count, taken, expected) = each(
+    (7, 5, [Doubt.too_few_launches][..]),
+    (8, 3, []),
+    (8, 4, [:frequent_address(slot)]),
+    (33, 8, []),
+    (33, 9, [:frequent_address(slot)]),
+  )
+
+  var launches = with_new_files(healthy_launches(count), 0, taken)
+  for at in 0..taken {
+    var worker = copy launches[at].processes[0]
+    worker.mappings[0].name = "/tmp/{at}.worker"
+    launches[at].processes.push(worker)
+  }
+
+  expect analyze(launches)[0].doubts() == expected
+}
+
+test "a region's fault only covers the address that it keeps returning to" {
+  (usual, once) = each((slot, 2 * slot), (2 * slot, slot))
+  starts = List.filled(8, usual) + [once] + helpers.random_addresses(1, 23, base: 4 * slot)
+  launches = helpers.with_mapping_at(healthy_launches(32), starts, "/data/keys", "r--p")
+  found = analyze(with_new_files(launches, 16, 32))
+  expect found[0].faults() == [:repeats(:file("/data/keys", 0))]
+  expect found[0].doubts() == if usual == slot { [] } else { [:frequent_address(slot)] }
+}
+
+test "an address that's always taken isn't also said to be often taken" {
+  starts = helpers.random_addresses(1, 8, base: 2 * slot)
+  var launches = with_new_files(healthy_launches(8), 0, 5)
+  launches = helpers.with_mapping_at(launches, starts[..5] + [slot; 3], "/data/keys", "r--p")
+  expect analyze(launches)[0].doubts() == [:shared_address(slot)]
+}
+
 // Where one launch has a region. It may have several, or none.
 data Whereabouts { is_at_slot: Bool, is_elsewhere: Bool, is_elsewhere_in_worker: Bool }
 

@@ -380,7 +380,7 @@ fn new_doubts(before: Analysis, after: Analysis, names: EarlierNames) -> List<Ga
     :unmatched_code(region) => not known.has(:unmatched_code(earlier_name(region, names)))
     :may_be_fixed(region) => not known.has(:may_be_fixed(earlier_name(region, names)))
     :may_repeat(region) => not known.has(:may_repeat(earlier_name(region, names)))
-    :shared_address(_) => not known.has(doubt)
+    :shared_address(_) | :frequent_address(_) => not known.has(doubt)
   })
 
   doubts.map(doubt => Gap.new_doubt(doubt))

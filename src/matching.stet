@@ -14,13 +14,13 @@ pub fn Matched.placement(self) -> Placement {
 
 // - `seen_in`: how many observations have it.
 // - `most_copies`: the most addresses that it has in one of those.
-// - `most_at_one_address`: how many of those have it at its commonest address.
+// - `frequent_addresses`: where it is in too many of the observations.
 // - `only_address`: its address, if that was the same in several observations and never another.
 pub data Unmatched {
   identity: Identity,
   seen_in: Int,
   most_copies: Int,
-  most_at_one_address: Int,
+  frequent_addresses: List<u64>,
   has_code: Bool,
   only_address: u64?,
 }
@@ -289,11 +289,7 @@ fn pins_for_changing_regions(
   claim every address, pin in result { pin is :pinned(_, place) and place == address }
 
   var sightings = Map<u64, Int>()
-  for regions in found {
-    left_over = regions.filter(region => unmatched.has(region.identity))
-    for address in Set.of(left_over.map(region => region.address)) { sightings.increment(address) }
-  }
-
+  for address in places_of(unmatched, found) { sightings.increment(address) }
   sightings.retain((_, seen_here) => is_stationary(seen_here, found.size))
   var occupants = Map<u64, Set<Identity>>()
   for regions in found {
@@ -307,6 +303,14 @@ fn pins_for_changing_regions(
   Map.of_pairs(occupants.filter_map((address, identities) => {
     (address, try pin_for(address, identities))
   }))
+}
+
+// Each observation's addresses that have a region with one of these names, once each.
+pub fn places_of(names: Set<Identity>, found: [List<Region>]) -> List<u64> {
+  found.flat_map(regions => {
+    Set.of(regions.filter(region => names.has(region.identity)).map(region => region.address))
+      .keys()
+  })
 }
 
 fn pin_for(address: u64, identities: Set<Identity>) -> Identity? {
@@ -364,7 +368,7 @@ fn describe_unmatched(candidates: [Candidates], identity: Identity) -> Unmatched
     identity,
     seen_in: sightings.size,
     most_copies: places.map(each => each.size).max() else panic("an unmatched region was seen"),
-    most_at_one_address: movement.most_at_one_address(places.flat_map(each => each)),
+    frequent_addresses: movement.frequent_addresses(places.flat_map(each => each), candidates.size),
     has_code: all.any(region => region.has_code),
     only_address: if sightings.size > 1 { sole_address(all) } else { none },
   }

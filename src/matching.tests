@@ -28,7 +28,7 @@ test "twins aren't guessed at" {
       identity: buffer,
       seen_in: 2,
       most_copies: 2,
-      most_at_one_address: 1,
+      frequent_addresses: [],
       has_code: false,
       only_address: none,
     },
@@ -41,11 +41,17 @@ test "a region that some launches lack is listed, with its address if that never
       identity: library,
       seen_in: 2,
       most_copies: 1,
-      most_at_one_address: 2,
+      frequent_addresses: [],
       has_code: true,
       only_address: 7,
     },
   ]
+}
+
+test "an unmatched region has each address that it's often at" {
+  matching =
+    match_places(List.filled_by(12, at => [(buffer, u64(at % 3)), (buffer, u64(4 + at % 4))]))
+  expect matching.unmatched.map(region => region.frequent_addresses) == [[0, 1, 2]]
 }
 
 test "a stationary region is found though its size changes" {

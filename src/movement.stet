@@ -22,26 +22,43 @@ pub fn judge(addresses: Addresses) -> Verdict {
 
   if addresses.size < launches_to_judge { return :too_few }
   if addresses.all(address => address == addresses[0]) { return :fixed }
-  if repeats_beyond_chance(addresses) { :repeats } else { :moves }
+  if repeated_addresses(addresses).is_empty() { :moves } else { :repeats }
 }
 
 pub fn is_seen_to_move(addresses: Addresses) -> Bool { judge(addresses) is :moves | :repeats }
 
-fn repeats_beyond_chance(addresses: Addresses) -> Bool {
-  repeats = most_at_one_address(addresses)
-
+// The addresses that a matched region returns to more often than chance explains.
+pub fn repeated_addresses(addresses: Addresses) -> List<u64> {
   // With 16 n² places for n launches, four meet by chance in less than one sample in a million.
   has_ample_room = moving_bits(addresses).count_ones() >= 2 * u64(addresses.size).bit_width() + 4
-  is_too_often(repeats, addresses.size) or (has_ample_room and repeats >= suspicious_repeats)
+  var counts = count_each(addresses)
+  counts.retain((_, repeats) => {
+    is_too_often(repeats, addresses.size) or (has_ample_room and repeats >= suspicious_repeats)
+  })
+
+  counts.keys()
+}
+
+// The addresses that too many launches have. `sightings` lists each launch's addresses once.
+pub fn frequent_addresses(sightings: [u64], launches: Int) -> List<u64> {
+  var counts = count_each(sightings)
+  counts.retain((_, repeats) => is_too_often(repeats, launches))
+  counts.keys()
 }
 
 // Whether this many launches at one address are too many, however little room the region has.
-pub fn is_too_often(repeats: Int, launches: Int) -> Bool {
+fn is_too_often(repeats: Int, launches: Int) -> Bool {
   repeats >= suspicious_repeats and repeats * 4 >= launches
 }
 
 pub fn most_at_one_address(addresses: [u64]) -> Int {
   claim every address in addresses { addresses.count_of(address) <= result }
+
+  count_each(addresses).values().max() else 0
+}
+
+fn count_each(addresses: [u64]) -> Map<u64, Int> {
+  claim every address: u64 { (result.get(address) else 0) == addresses.count_of(address) }
 
   var counts = Map<u64, Int>()
   for at, address in addresses {
@@ -50,7 +67,7 @@ pub fn most_at_one_address(addresses: [u64]) -> Int {
     counts.increment(address)
   }
 
-  counts.values().max() else 0
+  counts
 }
 
 pub fn distinct_count(addresses: [u64]) -> Int { Set.of(addresses).size }

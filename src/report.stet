@@ -163,6 +163,7 @@ fn describe_doubt(doubt: Doubt) -> Text {
     :may_be_fixed(region) => "{region.title()} has the same address whenever it's there"
     :may_repeat(region) => "{region.title()} is often at one address, and couldn't be matched"
     :shared_address(address) => "one region or another is at 0x{address.hex(1)} in every launch"
+    :frequent_address(address) => "one region or another is often at 0x{address.hex(1)}"
   }
 }
 
