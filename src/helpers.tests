@@ -90,6 +90,19 @@ pub fn with_mapping_at(
   })
 }
 
+// A different word for each number. It has no digits, so no two are alike as versions are.
+pub fn word_for(number: Int) -> Text {
+  "{number}".bytes.map(digit => "{Char(digit - '0' + 'a')}").join("")
+}
+
+// Code that can be written through a second mapping of its file.
+pub fn mapped_twice(path: Str, start: u64, inode: u64) -> List<Mapping> {
+  [
+    Mapping { ..mapping(path, start, "r-xs"), inode },
+    Mapping { ..mapping(path, start + page, "rw-s"), inode },
+  ]
+}
+
 // Every launch maps the same files, and has a different one of them at `address`.
 pub fn with_shards_taking_turns(take launches: List<Launch>, address: u64) -> List<Launch> {
   count = launches.size

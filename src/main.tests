@@ -233,6 +233,47 @@ test "a larger JIT, workers, and a second mapping in half the launches are no lo
   })
 }
 
+// Each launch maps code twice from each of its `files` temporary files, as libffi does.
+fn with_temporary_code(count: Int, seed: Int, files: Int = 1) -> List<Launch> {
+  changed(
+    healthy_launches(count, seed),
+    (at, edit process) => for file in 1..=files {
+      path = "/tmp/ffi{helpers.word_for(1000 * seed + 10 * at + file)} (deleted)"
+      start = process.mappings[2].start - (1 << 28) + (u64(file) << 24)
+      for added in helpers.mapped_twice(path, start, u64(file)) { add_mapping(edit process, added) }
+    },
+  )
+}
+
+test "writable code in temporary files is no loss against another sample" with scenarios {
+  count = each(8, 32)
+  with_tool(() => {
+    write_sample("old", with_temporary_code(count, 1))
+    write_sample("new", with_temporary_code(count, 2))
+    result = run_command("report new --baseline old")
+    expect result.exit_code == 3
+    paths = List.filled_by(count, at => "/tmp/ffi{helpers.word_for(2001 + 10 * at)} (deleted)")
+    expect lines_under("Faults", result)
+      == paths.map(path => "{path} is executable, and writable through a second mapping")
+    doubts = paths.map(path => "{path} has code, and couldn't be matched")
+    expect lines_under("Doubts", result) == doubts
+    expect lines_under("Couldn't be compared in server", result)[..count] == doubts
+  })
+}
+
+test "a second temporary file in each launch is one loss" with scenarios {
+  with_tool(() => {
+    write_sample("old", with_temporary_code(8, 1))
+    write_sample("new", with_temporary_code(8, 2, files: 2))
+    result = run_command("report new --baseline old")
+    expect result.exit_code == 1
+    expect lines_under("Protection lost in server", result) == [
+      "/tmp/fficaab (deleted) is executable, and writable through a second mapping: "
+        + "2 mappings, up from 1",
+    ]
+  })
+}
+
 // 32 launches that have a copy of some code for each entry of `bits`, the lowest first.
 fn with_copies(name: Str, bits: [Int], seed: Int, pages: u64 = 1) -> List<Launch> {
   var launches = healthy_launches(32, seed)

@@ -31,3 +31,7 @@ expect_output '^  the lowest anonymous code no longer moves in bits '
 measure 1 -n 8 --save jit.json ./server-1.0 jit
 measure 1 -n 8 --baseline jit.json ./server-1.1 two-jits
 expect_output '^  anonymous memory is writable and executable: 2 mappings, up from 1$'
+
+measure 1 -n 8 --save temporary.json ./server-1.0 temporary-code
+measure 3 -n 8 --baseline temporary.json ./server-1.0 temporary-code
+expect_output '/ffi.* \(deleted\) is executable, and writable through a second mapping$'

@@ -67,8 +67,11 @@ int main(int count, char **arguments) {
     map(NULL, 64 << 10, writable_code, ANONYMOUS, -1);
     // This one can't be read, so that the kernel doesn't merge the two.
     if (!strcmp(mode, "two-jits")) map(NULL, 64 << 20, writable_code & ~PROT_READ, ANONYMOUS, -1);
-  } else if (!strcmp(mode, "mapped-twice")) {
-    int file = memfd_create("jit", 0);
+  } else if (!strcmp(mode, "mapped-twice") || !strcmp(mode, "temporary-code")) {
+    char name[] = "ffiXXXXXX";
+    int is_temporary = !strcmp(mode, "temporary-code");
+    int file = is_temporary ? mkstemp(name) : memfd_create("jit", 0);
+    if (is_temporary) unlink(name);
     if (ftruncate(file, PAGE)) return 91;
     map(NULL, PAGE, PROT_READ | PROT_WRITE, MAP_SHARED, file);
     map(NULL, PAGE, PROT_READ | PROT_EXEC, MAP_SHARED, file);
