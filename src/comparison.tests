@@ -238,22 +238,32 @@ test "a small sample on either side doesn't pass" {
   expect outcome(compare(release([], 2), small)) == :inconclusive
 }
 
-// One mapping of writable code. A scratch file has a new name in every process.
-type Code = jit | plugin | scratch_file | mapped_twice
+// One mapping of writable code. Scratch files and deleted ones have a new name in every process.
+type Code =
+  | jit
+  | plugin
+  | scratch_file
+  | mapped_twice
+  | deleted_file
+  | deleted_file_mapped_twice
+  | deleted_file_in_subfolder
+  | deleted_file_with_number
 
 // The writable code of each process, in each launch.
 type Family = List<List<Code>> where 1 <= it.size <= 3
 type Build = List<Family> where 1 <= it.size <= 7
 
 fn code_mappings(code: Code, start: u64, version: Int, process_id: Int) -> List<Mapping> {
+  word = helpers.word_for(process_id)
   match code {
     :jit => [mapping("", start, "rwxp")]
     :plugin => [mapping("/opt/{version}/plugin.so.{version}", start, "rwxp")]
     :scratch_file => [mapping("/tmp/scratch.{process_id}", start, "rwxp")]
-    :mapped_twice => [
-      Mapping { ..mapping("/memfd:code", start, "r-xs"), inode: 9 },
-      Mapping { ..mapping("/memfd:code", start + page, "rw-s"), inode: 9 },
-    ]
+    :mapped_twice => helpers.mapped_twice("/memfd:code", start, inode: 9)
+    :deleted_file => [mapping("/tmp/{word} (deleted)", start, "rwxp")]
+    :deleted_file_mapped_twice => helpers.mapped_twice("/tmp/ffi{word} (deleted)", start, inode: 10)
+    :deleted_file_in_subfolder => [mapping("/tmp/jit/x{word} (deleted)", start, "rwxp")]
+    :deleted_file_with_number => [mapping("/run/code.{process_id} (deleted)", start, "rwxp")]
   }
 }
 
@@ -331,6 +341,32 @@ test "a file that has more writable code is named, whatever one with a like name
   after = List.filled(others, "{folder}/jit1.so") + List.filled(2, "{folder}/jit2.so")
   expect lost_between(["/1.0/jit1.so", "/1.0/jit1.so", "/1.0/jit2.so"], after.map(path => path[..]))
     == ["{folder}/jit2.so is writable and executable: 2 mappings, up from 1"]
+}
+
+// How a file with writable code differs from a temporary one, if it does.
+type Permanence = temporary | not_deleted | in_two_launches | also_data | also_in_another_program
+
+fn release_with_file(path: Str, permanence: Permanence) -> List<Analysis> {
+  name = if permanence == :not_deleted { copy path } else { "{path} (deleted)" }
+  (code, as_data) = (mapping(name, 1 << 32, "rwxp"), mapping(name, 2 << 32, "r--p"))
+  var launches = healthy_launches(2)
+  add_mapping(edit launches[0].processes[0], code)
+  var helper = helpers.process_at(helpers.random_bases(9), "/bin/helper")
+  match permanence {
+    :temporary | :not_deleted => {}
+    :in_two_launches => add_mapping(edit launches[1].processes[0], code)
+    :also_data => add_mapping(edit launches[1].processes[0], as_data)
+    :also_in_another_program => add_mapping(edit helper, as_data)
+  }
+
+  launches[1].processes.push(helper)
+  analysis.analyze(launches)
+}
+
+test "files with unlike names only excuse each other if both are deleted, and in one launch" {
+  (was, now) = (each(Permanence.all), each(Permanence.all))
+  changes = compare(release_with_file("/tmp/one", was), release_with_file("/tmp/other", now))
+  expect (outcome(changes) == :failed) == (was != :temporary or now != :temporary)
 }
 
 test "programs whose titles are alike lose nothing against themselves" {
