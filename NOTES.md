@@ -9,7 +9,6 @@ These let a weaker build pass:
 
 These stop a build that may be no worse:
 - **May workers that load a library after the fork, each at its own address, make a run inconclusive?** One such worker passes, and three give a doubt, so here their number does change the verdict. Measuring only the eldest would keep rule 2, but break rule 4.
-- **Should writable code in a file with a random name be known from the baseline?** A build that maps `/tmp/ffiXXXXXX` fails against an earlier sample of itself. All deleted files in one folder could count as alike, but then one would excuse another.
 - **Should fixed memory be known by its extent, and not by its start?** If a fixed arena commits 8 MiB in place of 4, the rest of it starts at a new address, which is a new fault.
 - **Should a baseline with under 8 launches excuse a region that never moved in it?** It's too small to have that fault, so the same build is said to have lost protection. The alternative is inconclusive.
 
@@ -54,7 +53,8 @@ These stop a build that may be no worse:
 ### Comparing
 - A fault that the baseline had is still printed, but doesn't fail the comparison. Nor does a doubt that it had stop a pass.
 - Writable code that both releases have is a loss if more than half of the launches have more mappings of it than any launch of the baseline, however few launches there are. A launch's count is that of the program's process that has the most. Launches that didn't run the program are left out.
-- Those mappings are counted for each exact name, then without folders, then without digits and punctuation. An increase is reported at the closest of those, and if it takes in several files, under the first one's name.
+- Those mappings are counted for each exact name, then without folders, then without digits and punctuation, and last for the temporary files of each folder. An increase is reported at the closest of those, and if it takes in several files, under the first one's name.
+- A file is temporary if it's deleted, and only one launch of its sample maps that name, in any program and with any permissions. The baseline's temporary files excuse a program's new ones in the same folder that are writable the same way. A memfd counts as a deleted file in `/`.
 - A library with ordinary pages that newly lands on 2 MiB boundaries has lost protection. Only memory that is made of huge pages (hugetlb) is excused, up to its own page size.
 - Two regions that now keep a constant distance are no loss if, with each rounded down to its own page size, they already had one distance in a quarter of the baseline's launches. A region's page size is the larger of the two releases'.
 - Files are paired by their exact paths, then with ever fewer of their leading folders, then by their names without digits and punctuation, but only where there's one candidate. At each step, parts with the same offset go first. A file that's known by its address has to keep that address.

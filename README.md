@@ -59,6 +59,10 @@ mappings of it than the baseline ever did:
 Sizes aren't compared. So a known mapping that grows, or that the kernel merges with a new one, isn't
 seen as a loss.
 
+Deleted files in one folder, such as `/tmp/ffiXXXXXX`, count as the same writable code if each name is
+in only one launch of its sample. They can't be matched, so such a build is inconclusive against
+itself, unless they keep one address.
+
 Bits, places and distances are compared for regions that have a name, and are matched in both
 releases. Maps can't tell copies apart, so other code is compared by its lowest start address in each
 launch that has it, for bits and places but not for distances. That's done for all of a program's
@@ -110,23 +114,23 @@ tested.
 - Any loss gives exit code 1, and nothing passes with under 32 launches on either side.
 - A sample that's compared with itself has lost nothing, and passes if each of its programs has 32
   observations, and 32 of each library and of any anonymous code. That a second sample of the same build passes is only tested, and it may not if the
-  build's writable code is in a file with a random name.
+  build has code in a file with a random name.
 - If the baseline had no faults, any fault is a loss. If it had no writable code, any is a loss.
 - Whatever faults the baseline had, each fault is a loss unless the program that it's compared with
   had it too. That's the program with the same name, or else one that has gone. A fixed region has
   to have been fixed, and one that repeats to have repeated or been fixed. It has to be the same
-  region, or one with a like name that has gone. Writable code has to have had a like name, and
-  been writable in the same way.
+  region, or one with a like name that has gone. Writable code has to have been writable in the
+  same way, under a like name or, for a temporary file, in another one in the same folder.
 - Each process's mappings of writable code are counted exactly. If more than half of a program's
   launches have a process with more mappings of known code than any in the baseline, that's a loss,
-  whether they're counted by exact or by like names. That nothing less is called an increase is
+  whether they're counted by exact names, by like names or by temporary files' folders. That nothing less is called an increase is
   proved for given counts and for a release against itself, and is otherwise only tested.
 - A bit below either release's page size is never reported as lost, and has no effect on whether a
   region has lost bits or places.
 - Two regions are only said to have a new tie if they keep a constant distance now, and wouldn't
   have kept one in the baseline, even with the larger of each one's page sizes.
 
-Which names are alike, and what a mapping's owner is called, are only tested.
+Which names are alike, which files are temporary, and what a mapping's owner is called, are only tested.
 
 **Launching**
 - Each launch that starts is told to stop, however it ends, and isn't used if it wasn't seen to end

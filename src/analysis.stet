@@ -2,7 +2,7 @@
 import ./lowest { CodeName }
 import ./matching { Matched, Matching, Unmatched }
 import ./movement { Placement, launches_to_judge }
-import ./programs { Observation, Program, Role }
+import ./programs { Observation, Program, Role, TemporaryFiles }
 import ./regions { Identity }
 import ./sample { Launch }
 import ./writable { MappingCounts, WritableCode }
@@ -17,6 +17,7 @@ pub type Analysis {
   pub readonly frequent_addresses: List<u64>,  // often taken, with no other fault or doubt about it
   pub readonly writable_code: List<WritableCode>,
   pub readonly writable_mappings: List<List<MappingCounts>>,  // by observation, and then process
+  pub readonly temporary_files: TemporaryFiles,
 }
   claim every region in @matched { region.addresses.size == @observation_count }
   claim matching.are_listed_once(@matched, @unmatched)
@@ -168,6 +169,7 @@ fn analyze_program(program: Program) -> Analysis {
     frequent_addresses: uncovered(often_taken(found), found, shared_addresses),
     writable_code: distinct_writable_code(program.observations),
     writable_mappings: program.observations.map(observation => observation.writable_mappings),
+    temporary_files: program.temporary_files,
   }
 }
 

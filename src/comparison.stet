@@ -70,7 +70,8 @@ spec fn is_unchanged(change: Change, program: Analysis) -> Bool {
 }
 
 // The baseline had this fault, in this region or in the one that it succeeds. Writable code is
-// known by its route and its owner's name, without folders or version.
+// known by its route and its owner's name, without folders or version, or by a temporary file's
+// folder.
 spec fn is_excused(fault: Fault, before: Analysis, after: Analysis) -> Bool {
   match fault {
     :fixed(region) => before.matched.any(
@@ -83,7 +84,10 @@ spec fn is_excused(fault: Fault, before: Analysis, after: Analysis) -> Bool {
     )
     :writable(code) => before.writable_code.any(
       earlier => earlier.route == code.route
-        and pairing.unversioned(earlier.owner) == pairing.unversioned(code.owner)
+        and (pairing.unversioned(earlier.owner) == pairing.unversioned(code.owner)
+          or (before.temporary_files.has(earlier.owner)
+            and after.temporary_files.has(code.owner)
+            and regions.folder_of(earlier.owner) == regions.folder_of(code.owner)))
     )
   }
 }
@@ -313,8 +317,23 @@ fn worse_faults(before: Analysis, after: Analysis, names: EarlierNames) -> List<
     }
   }
 
-  new_faults(before.faults(), after.faults(), names)
+  new_faults(before.faults(), without_known_temporary_code(before, after), names)
     + increases.find(before, after).map(increase => Loss.more_writable(increase))
+}
+
+// The faults, except in temporary files that are writable as the baseline's in that folder were.
+fn without_known_temporary_code(before: Analysis, after: Analysis) -> List<Fault> {
+  claim every fault in after.faults() { result.has(fault) or is_excused(fault, before, after) }
+  claim every fault in result { after.faults().has(fault) }
+
+  known = Set.of(
+    before.writable_code.filter_map(code => increases.by_folder(code, before.temporary_files))
+  )
+  after.faults().filter(fault => {
+    :writable(code) = fault else return true
+    folder = increases.by_folder(code, after.temporary_files) else return true
+    not known.has(folder)
+  })
 }
 
 spec fn keeps_names(names: EarlierNames) -> Bool {
@@ -349,7 +368,7 @@ fn new_faults(before: [Fault], after: [Fault], names: EarlierNames) -> List<Loss
     result.has(:new_fault(fault)) or any earlier in before { is_same_fault(fault, earlier, names) }
   }
 
-  claim if before == after and keeps_names(names) { result == [] }
+  claim if after.all(fault => before.has(fault)) and keeps_names(names) { result == [] }
 
   known = Set.of(before.map(fault => comparable(fault, Map())))
   after

@@ -2,19 +2,25 @@
 // can't say which allocation is which, so the mappings are only counted.
 import ./analysis { Analysis }
 import ./pairing
-import ./regions { file_name }
+import ./programs { TemporaryFiles }
+import ./regions { file_name, folder_of }
 import ./writable { MappingCounts, WritableCode }
 
 // `before` and `after` are each release's highest count.
 pub data Increase { code: WritableCode, before: Int, after: Int }
 
 // How closely two owners' names have to agree for their mappings to be counted together.
-type Likeness = exact | without_folders | without_version
+type Likeness = exact | without_folders | without_version | same_temporary_folder
 
 // One process's mappings of all the code that goes by this name.
-spec fn total_in(process: MappingCounts, name: WritableCode, likeness: Likeness) -> Int {
+spec fn total_in(
+  process: MappingCounts,
+  name: WritableCode,
+  likeness: Likeness,
+  temporary: TemporaryFiles,
+) -> Int {
   process.entry_list()
-    .sum(entry => if renamed(entry.key, likeness) == name { entry.value } else { 0 })
+    .sum(entry => if renamed(entry.key, likeness, temporary) == name { entry.value } else { 0 })
 }
 
 // In how many launches some process has more than `limit` of those.
@@ -25,7 +31,9 @@ spec fn launches_above(
   likeness: Likeness,
 ) -> Int {
   program.writable_mappings.count(
-    processes => processes.any(process => total_in(process, name, likeness) > limit)
+    processes => processes.any(
+      process => total_in(process, name, likeness, program.temporary_files) > limit
+    )
   )
 }
 
@@ -45,7 +53,7 @@ spec fn has_outgrown(
 spec fn has_more_by(before: Analysis, after: Analysis, likeness: Likeness) -> Bool {
   any code in after.writable_code {
     any limit: Size {
-      has_outgrown(limit, before, after, renamed(code, likeness), likeness)
+      has_outgrown(limit, before, after, renamed(code, likeness, after.temporary_files), likeness)
     }
   }
 }
@@ -64,6 +72,7 @@ pub fn find(before: Analysis, after: Analysis) -> List<Increase> {
   add_increases(before, after, edit found, :exact)
   add_increases(before, after, edit found, :without_folders)
   add_increases(before, after, edit found, :without_version)
+  add_increases(before, after, edit found, :same_temporary_folder)
   found
 }
 
@@ -79,10 +88,11 @@ fn add_increases(
 
   earlier = launch_counts(before, likeness)
   later = launch_counts(after, likeness)
-  reported = Set.of(found.map(increase => loosest(increase.code)))
-  unreported = after.writable_code.filter(code => not reported.has(loosest(code)))
-  by_name = unreported.group_by(code => renamed(code, likeness))
-  prove found.size > 0 or every code in after.writable_code { by_name.has(renamed(code, likeness)) }
+  by_name = unreported(after, found, likeness)
+  prove found.size > 0 or every code in after.writable_code {
+    by_name.has(renamed(code, likeness, after.temporary_files))
+  }
+
   for name, alike in by_name {
     invariant found.size >= (old found).size
     invariant found.size > 0 or every done, _ in by_name {
@@ -111,16 +121,38 @@ fn add_increases(
   }
 }
 
-fn renamed(code: WritableCode, likeness: Likeness) -> WritableCode {
+// The program's writable code by name, without the names that take in an increase that was found.
+fn unreported(
+  program: Analysis,
+  found: [Increase],
+  likeness: Likeness,
+) -> Map<WritableCode, List<WritableCode>> {
+  reported = Set.of(found.map(increase => loosest(increase.code)))
+  var by_name =
+    program.writable_code.group_by(code => renamed(code, likeness, program.temporary_files))
+  by_name.retain((_, alike) => not alike.any(code => reported.has(loosest(code))))
+  by_name
+}
+
+fn renamed(code: WritableCode, likeness: Likeness, temporary: TemporaryFiles) -> WritableCode {
   match likeness {
     :exact => code
     :without_folders => WritableCode { ..code, owner: file_name(code.owner) }
-    :without_version => WritableCode { ..code, owner: pairing.unversioned(code.owner) }
+    :without_version => loosest(code)
+    :same_temporary_folder => by_folder(code, temporary) else code
   }
 }
 
 // The form in which a fault is known from one release to the next.
-pub fn loosest(code: WritableCode) -> WritableCode { renamed(code, :without_version) }
+pub fn loosest(code: WritableCode) -> WritableCode {
+  WritableCode { ..code, owner: pairing.unversioned(code.owner) }
+}
+
+// A temporary file's name may be random, so its code is also known by its folder.
+pub fn by_folder(code: WritableCode, temporary: TemporaryFiles) -> WritableCode? {
+  if not temporary.has(code.owner) { return none }
+  WritableCode { ..code, owner: "{folder_of(code.owner)}/" }
+}
 
 spec fn count_above(
   limit: Size,
@@ -144,12 +176,14 @@ fn launch_counts(program: Analysis, likeness: Likeness) -> Map<WritableCode, Lis
     invariant every name: WritableCode {
       every limit: Size {
         count_above(limit, by_fault, name) == program.writable_mappings[..at].count(
-          each => each.any(process => total_in(process, name, likeness) > limit)
+          each => each.any(
+            process => total_in(process, name, likeness, program.temporary_files) > limit
+          )
         )
       }
     }
 
-    most = most_in_one_process(processes, likeness)
+    most = most_in_one_process(processes, likeness, program.temporary_files)
     spec so_far = by_fault
     for code, count in most {
       invariant every name: WritableCode {
@@ -168,11 +202,15 @@ fn launch_counts(program: Analysis, likeness: Likeness) -> Map<WritableCode, Lis
 }
 
 // Workers inherit their mappings, so they mustn't add up.
-fn most_in_one_process(processes: [MappingCounts], likeness: Likeness) -> MappingCounts {
+fn most_in_one_process(
+  processes: [MappingCounts],
+  likeness: Likeness,
+  temporary: TemporaryFiles,
+) -> MappingCounts {
   claim every name: WritableCode {
     every limit: Size {
       ((result.get(name) else 0) > limit)
-        == processes.any(process => total_in(process, name, likeness) > limit)
+        == processes.any(process => total_in(process, name, likeness, temporary) > limit)
     }
   }
 
@@ -181,11 +219,11 @@ fn most_in_one_process(processes: [MappingCounts], likeness: Likeness) -> Mappin
     invariant every name: WritableCode {
       every limit: Size {
         ((most.get(name) else 0) > limit)
-          == processes[..at].any(each => total_in(each, name, likeness) > limit)
+          == processes[..at].any(each => total_in(each, name, likeness, temporary) > limit)
       }
     }
 
-    totals = totals_in(process, likeness)
+    totals = totals_in(process, likeness, temporary)
     spec earlier = most
     for code, total in totals {
       invariant every name: WritableCode {
@@ -205,13 +243,20 @@ fn most_in_one_process(processes: [MappingCounts], likeness: Likeness) -> Mappin
   most
 }
 
-fn totals_in(process: MappingCounts, likeness: Likeness) -> MappingCounts {
+fn totals_in(
+  process: MappingCounts,
+  likeness: Likeness,
+  temporary: TemporaryFiles,
+) -> MappingCounts {
   claim every name: WritableCode {
-    (result.get(name) else 0) == total_in(process, name, likeness)
+    (result.get(name) else 0) == total_in(process, name, likeness, temporary)
   }
 
   var totals = Map<WritableCode, Int>()
-  for code, count in process { totals.get_or_insert(renamed(code, likeness), 0) += count }
+  for code, count in process {
+    totals.get_or_insert(renamed(code, likeness, temporary), 0) += count
+  }
+
   totals
 }
 

@@ -239,7 +239,7 @@ fn with_temporary_code(count: Int, seed: Int, files: Int = 1) -> List<Launch> {
     healthy_launches(count, seed),
     (at, edit process) => for file in 1..=files {
       path = "/tmp/ffi{helpers.word_for(1000 * seed + 10 * at + file)} (deleted)"
-      start = process.mappings[2].start - (1 << 28) + (u64(file) << 24)
+      start = process.code_start + (u64(file) << 32)
       for added in helpers.mapped_twice(path, start, u64(file)) { add_mapping(edit process, added) }
     },
   )

@@ -15,7 +15,10 @@ pub data Observation {
   writable_mappings: List<MappingCounts> = [],  // for each process that has any
 }
 
-pub data Program { role: Role, observations: List<Observation> }
+// The paths of a sample's deleted files that are each in only one of its launches.
+pub type TemporaryFiles = Frozen<Set<Text>>
+
+pub data Program { role: Role, observations: List<Observation>, temporary_files: TemporaryFiles }
 
 // What a forked worker has in common with the process that was executed.
 data Origin { file_name: Text, code_start: u64, stack_start: u64 }
@@ -132,10 +135,32 @@ fn programs_in(observed: [Map<Role, Observation>]) -> List<Program> {
 
   var roles = Set<Role>()
   for by_role in observed { roles.extend(by_role.keys()) }
-  roles.keys().map(role => program_in(observed, role))
+  temporary_files = temporary_files_in(observed)
+  roles.keys().map(role => program_in(observed, role, temporary_files))
 }
 
-fn program_in(observed: [Map<Role, Observation>], role: Role) -> Program {
+fn temporary_files_in(observed: [Map<Role, Observation>]) -> TemporaryFiles {
+  var launches_with = Map<Text, Int>()
+  for by_role in observed {
+    var deleted = Set<Text>()
+    for _, observation in by_role {
+      for region in observation.regions {
+        if region.identity is :file(path, _) and path.ends_with(" (deleted)") { deleted.add(path) }
+      }
+    }
+
+    for path in deleted { launches_with.increment(path) }
+  }
+
+  launches_with.retain((_, launches) => launches == 1)
+  Frozen.of(Set.of(launches_with.keys()))
+}
+
+fn program_in(
+  observed: [Map<Role, Observation>],
+  role: Role,
+  temporary_files: TemporaryFiles,
+) -> Program {
   claim result.role == role and result.observations.size <= observed.size
   claim every observation in result.observations {
     any by_role in observed {
@@ -147,7 +172,8 @@ fn program_in(observed: [Map<Role, Observation>], role: Role) -> Program {
     if by_role.get(role) is some(observation) { result.includes(observation) }
   }
 
-  Program { role, observations: observed.filter_map(by_role => copy by_role.get(role)) }
+  observations = observed.filter_map(by_role => copy by_role.get(role))
+  Program { role, observations, temporary_files }
 }
 
 // Each program's workers, in all launches together. This is only for the report to mention. It's

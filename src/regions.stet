@@ -59,6 +59,8 @@ pub fn file_name(path: Str) -> Text {
   name else folder
 }
 
+pub fn folder_of(path: Str) -> Text { path.cut_last('/').0 }
+
 // These are at the same address in every process of a machine, and no build can change that.
 fn is_kernel_page(mapping: Mapping) -> Bool { mapping.name is "[vsyscall]" | "[vectors]" }
 
