@@ -57,6 +57,18 @@ test "with a baseline, only a loss fails" with scenarios {
   })
 }
 
+test "a fixed executable is no loss against 4 launches of the same build" with scenarios {
+  with_tool(() => {
+    write_sample("old", without_pie(healthy_launches(4, 1)))
+    write_sample("new", without_pie(healthy_launches(32, 2)))
+    result = run_command("report new --baseline old")
+    expect result.exit_code == 3
+    expect lines_under("Faults", result) == ["executable has the same address in every launch"]
+    expect lines_under("Couldn't be compared in server", result)
+      == ["it takes 32 observations of each release to compare bits"]
+  })
+}
+
 const fixed_address: u64 = 0x2_0000_0000
 
 // The first launches each map a file that's named after the process, at the next of `addresses`.
