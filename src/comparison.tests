@@ -238,6 +238,41 @@ test "a small sample on either side doesn't pass" {
   expect outcome(compare(release([], 2), small)) == :inconclusive
 }
 
+// A baseline's size, on either side of the 8 observations that it takes to judge a region.
+type FewLaunches = Int where 1 <= it <= 9
+
+test "a small baseline only shows a fault to be new if it could have had that fault" (
+  known: List<Defect>,
+  defects: List<Defect>,
+  count: FewLaunches,
+) {
+  before = analysis.analyze(launches_of(known, 1)[..count])
+  is_loss = defects.any(
+    defect => not known.has(defect) and match defect {
+      :writable_library | :fixed_helper => true
+      :no_pie | :sticky_stack | :fixed_memory => count >= 8
+      :heap_follows_executable | :narrow_stack => false
+    }
+  ) or (count >= 8 and is_heap_fixed(defects) and not is_heap_fixed(known))
+
+  expect outcome(compare(before, release(defects, 2)))
+    == if is_loss { :failed } else { :inconclusive }
+}
+
+fn is_heap_fixed(defects: [Defect]) -> Bool {
+  defects.has(:no_pie) and defects.has(:heap_follows_executable)
+}
+
+test "it's the baseline's observations of that program that count, and not its launches" {
+  (count, expected) = each((7, Outcome.inconclusive), (8, Outcome.failed))
+  var launches = healthy_launches(32, 1)
+  for at in 0..count {
+    launches[at].processes.push(helpers.process_at(helpers.random_bases(at), "/bin/helper"))
+  }
+
+  expect outcome(compare(analysis.analyze(launches), release([:fixed_helper], 2))) == expected
+}
+
 // One mapping of writable code. Scratch files and deleted ones have a new name in every process.
 type Code =
   | jit
