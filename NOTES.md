@@ -10,7 +10,6 @@ These let a weaker build pass:
 These stop a build that may be no worse:
 - **May workers that load a library after the fork, each at its own address, make a run inconclusive?** One such worker passes, and three give a doubt, so here their number does change the verdict. Measuring only the eldest would keep rule 2, but break rule 4.
 - **Should fixed memory be known by its extent, and not by its start?** If a fixed arena commits 8 MiB in place of 4, the rest of it starts at a new address, which is a new fault.
-- **Should a baseline with under 8 launches excuse a region that never moved in it?** It's too small to have that fault, so the same build is said to have lost protection. The alternative is inconclusive.
 
 ## Rules that must always hold
 1. A region that stays at one address is always reported, and so is code that can be written. Without a baseline, one that stays there through 8 or more launches never passes, even if it has a new name in each.
@@ -52,6 +51,7 @@ These stop a build that may be no worse:
 
 ### Comparing
 - A fault that the baseline had is still printed, but doesn't fail the comparison. Nor does a doubt that it had stop a pass.
+- If the baseline has 1 to 7 observations of a program, a fixed or repeating region of that program is a fault but no loss, so the comparison is inconclusive. New writable code is still a loss, and so is any fault of a program that the baseline never ran.
 - Writable code that both releases have is a loss if more than half of the launches have more mappings of it than any launch of the baseline, however few launches there are. A launch's count is that of the program's process that has the most. Launches that didn't run the program are left out.
 - Those mappings are counted for each exact name, then without folders, then without digits and punctuation, and last for the temporary files of each folder. An increase is reported at the closest of those, and if it takes in several files, under the first one's name.
 - A file is temporary if it's deleted, and only one launch of its sample maps that name, in any program and with any permissions. The baseline's temporary files excuse a program's new ones in the same folder that are writable the same way. A memfd counts as a deleted file in `/`.

@@ -51,6 +51,9 @@ listed as `memory with a changing name at 0x200000000`. If it's there in under t
 launches, but in at least 4 and a quarter of them, the doubt is
 `one region or another is often at 0x200000000`.
 
+A baseline with under 8 observations of a program can't show that a region used to move. So a fixed
+or repeating region there is a fault but no loss, and the comparison is inconclusive.
+
 Writable code that the baseline had too is a loss if more than half of the launches have more
 mappings of it than the baseline ever did:
 
@@ -115,11 +118,11 @@ tested.
 - A sample that's compared with itself has lost nothing, and passes if each of its programs has 32
   observations, and 32 of each library and of any anonymous code. That a second sample of the same build passes is only tested, and it may not if the
   build has code in a file with a random name.
-- If the baseline had no faults, any fault is a loss. If it had no writable code, any is a loss.
+- If the baseline had 8 observations of each program and no faults, any fault is a loss. If it had no writable code, any is a loss.
 - Whatever faults the baseline had, each fault is a loss unless the program that it's compared with
-  had it too. That's the program with the same name, or else one that has gone. A fixed region has
-  to have been fixed, and one that repeats to have repeated or been fixed. It has to be the same
-  region, or one with a like name that has gone. Writable code has to have been writable in the
+  had it too. That's the program with the same name, or else one that has gone. If it had 8
+  observations, a fixed region has to have been fixed, and one that repeats to have repeated or been
+  fixed. It has to be the same region, or one with a like name that has gone. Writable code has to have been writable in the
   same way, under a like name or, for a temporary file, in another one in the same folder.
 - Each process's mappings of writable code are counted exactly. If more than half of a program's
   launches have a process with more mappings of known code than any in the baseline, that's a loss,

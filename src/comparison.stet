@@ -5,7 +5,7 @@ import ./increases { Increase }
 import ./lowest { CodeName }
 import ./maps { PageBits }
 import ./matching { Matched }
-import ./movement { Placement }
+import ./movement { Placement, launches_to_judge }
 import ./narrowing { Narrowing, launches_to_compare }
 import ./pairing
 import ./programs { Role }
@@ -71,17 +71,20 @@ spec fn is_unchanged(change: Change, program: Analysis) -> Bool {
 
 // The baseline had this fault, in this region or in the one that it succeeds. Writable code is
 // known by its route and its owner's name, without folders or version, or by a temporary file's
-// folder.
+// folder. Under 8
+// observations, the baseline can't show whether a region was fixed or repeated.
 spec fn is_excused(fault: Fault, before: Analysis, after: Analysis) -> Bool {
   match fault {
-    :fixed(region) => before.matched.any(
-      earlier => succeeds_region(region, earlier, before, after)
-        and analysis.is_seen_to_be_fixed(earlier.addresses)
-    )
-    :repeats(region) => before.matched.any(
-      earlier => succeeds_region(region, earlier, before, after)
-        and analysis.placement_fault(earlier) is not none
-    )
+    :fixed(region) => before.observation_count < 8
+      or before.matched.any(
+        earlier => succeeds_region(region, earlier, before, after)
+          and analysis.is_seen_to_be_fixed(earlier.addresses)
+      )
+    :repeats(region) => before.observation_count < 8
+      or before.matched.any(
+        earlier => succeeds_region(region, earlier, before, after)
+          and analysis.placement_fault(earlier) is not none
+      )
     :writable(code) => before.writable_code.any(
       earlier => earlier.route == code.route
         and (pairing.unversioned(earlier.owner) == pairing.unversioned(code.owner)
@@ -150,14 +153,19 @@ spec fn have_own_roles(analyses: [Analysis]) -> Bool {
   analyses.all_distinct(program => program.role)
 }
 
+spec fn is_seen_to_be_faultless(program: Analysis) -> Bool {
+  program.observation_count >= 8 and program.faults().size == 0
+}
+
 spec fn is_small(sample: [Analysis]) -> Bool {
   sample.all(program => program.observation_count < 32)
 }
 
 pub fn compare(before: [Analysis], after: [Analysis]) -> List<Change> {
-  // After a release with no faults, any fault is a loss, however the programs are paired.
+  // After a release that was seen to have no faults, any fault is a loss, however the programs are
+  // paired.
   claim result.size >= after.size
-  claim if before.all(program => program.faults().size == 0) {
+  claim if before.all(program => is_seen_to_be_faultless(program)) {
     every at in 0..after.size {
       if after[at].faults().size > 0 { result[at].losses.size > 0 }
     }
@@ -257,7 +265,7 @@ fn new_program(program: Analysis) -> Change {
 }
 
 fn compare_program(before: Analysis, after: Analysis) -> Change {
-  claim if before.faults().size == 0 { result.losses.size >= after.faults().size }
+  claim if is_seen_to_be_faultless(before) { result.losses.size >= after.faults().size }
   claim if min(before.observation_count, after.observation_count) < 32 { result.gaps.size > 0 }
   claim if identical(before, after) { is_unchanged(result, after) }
   claim not result.is_new and misses_no_fault(result, before, after)
@@ -307,7 +315,7 @@ fn worse_faults(before: Analysis, after: Analysis, names: EarlierNames) -> List<
     result.any(loss => loss is :more_writable(_))
   }
 
-  claim if before.faults().size == 0 { result.size >= after.faults().size }
+  claim if is_seen_to_be_faultless(before) { result.size >= after.faults().size }
   claim if before.writable_code.size == 0 and after.writable_code.size > 0 { result.size > 0 }
   claim if identical(before, after) and keeps_names(names) { result == [] }
 
@@ -317,22 +325,23 @@ fn worse_faults(before: Analysis, after: Analysis, names: EarlierNames) -> List<
     }
   }
 
-  new_faults(before.faults(), without_known_temporary_code(before, after), names)
+  new_faults(before.faults(), possibly_new_faults(before, after), names)
     + increases.find(before, after).map(increase => Loss.more_writable(increase))
 }
 
-// The faults, except in temporary files that are writable as the baseline's in that folder were.
-fn without_known_temporary_code(before: Analysis, after: Analysis) -> List<Fault> {
+// Leaves out the faults that aren't losses, whatever the baseline's were called.
+fn possibly_new_faults(before: Analysis, after: Analysis) -> List<Fault> {
   claim every fault in after.faults() { result.has(fault) or is_excused(fault, before, after) }
   claim every fault in result { after.faults().has(fault) }
 
-  known = Set.of(
+  known_folders = Set.of(
     before.writable_code.filter_map(code => increases.by_folder(code, before.temporary_files))
   )
-  after.faults().filter(fault => {
-    :writable(code) = fault else return true
-    folder = increases.by_folder(code, after.temporary_files) else return true
-    not known.has(folder)
+  after.faults().filter(fault => match fault {
+    // A smaller baseline has no such faults, even if it's of the same build.
+    :fixed(_) | :repeats(_) => before.observation_count >= launches_to_judge
+    :writable(code) => not (increases.by_folder(code, after.temporary_files) is some(folder)
+      and known_folders.has(folder))
   })
 }
 
