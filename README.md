@@ -114,7 +114,14 @@ tested.
   doubt is only tested.
 
 **With a baseline**
-- Any loss gives exit code 1, and nothing passes with under 32 launches on either side.
+- Any loss gives exit code 1, and nothing passes with under 32 launches on either side. Nor does
+  anything pass if a program of the baseline has under 32 observations on either side, or a new one
+  has under 8.
+- The address that's taken for anonymous code, or for a library, is exactly its lowest start in each
+  launch that has it, among the regions that matching left under their own names.
+- No release passes if those addresses have lost bits or places, or if either release has under 32 of
+  them. That's proved for anonymous code, and for a library that kept its path and that the baseline
+  couldn't match. Other libraries are only tested, as is the test for lost bits and places itself.
 - A sample that's compared with itself has lost nothing, and passes if each of its programs has 32
   observations, and 32 of each library and of any anonymous code. That a second sample of the same build passes is only tested, and it may not if the
   build has code in a file with a random name.

@@ -120,6 +120,35 @@ spec fn misses_no_increase(change: Change, before: Analysis, after: Analysis) ->
   }
 }
 
+// The lowest copies can't be compared, or they have lost bits or places.
+spec fn may_have_narrowed(before: Placement, after: Placement) -> Bool {
+  min(before.addresses.size, after.addresses.size) < 32 or narrowing.find(before, after) is not none
+}
+
+// Anonymous code, or a library that kept its name and that the baseline couldn't match.
+spec fn goes_by_lowest_copy(code: CodeName, before: Analysis, after: Analysis) -> Bool {
+  match code {
+    :anonymous => true
+    :library(file) =>
+      before.unmatched.any(region => region.identity == file) and all_names(after).has(file)
+  }
+}
+
+spec fn has_doubtful_code(before: Analysis, after: Analysis) -> Bool {
+  any code, placement in after.lowest_code {
+    goes_by_lowest_copy(code, before, after)
+      and before.lowest_code.get(code) is some(earlier)
+      and may_have_narrowed(earlier, placement)
+  }
+}
+
+spec fn passes_nothing_doubtful(change: Change, before: Analysis, after: Analysis) -> Bool {
+  if min(before.observation_count, after.observation_count) < 32
+      or has_doubtful_code(before, after) {
+    change.losses.size > 0 or change.gaps.size > 0
+  }
+}
+
 // A program can only succeed itself, or one that has gone as this one has come.
 spec fn may_succeed(
   program: Analysis,
@@ -145,6 +174,7 @@ spec fn is_judged_in_full(
       may_succeed(program, earlier, before, after)
         and misses_no_fault(change, earlier, program)
         and misses_no_increase(change, earlier, program)
+        and passes_nothing_doubtful(change, earlier, program)
     }
   }
 }
@@ -186,6 +216,13 @@ pub fn compare(before: [Analysis], after: [Analysis]) -> List<Change> {
     result.any(change => change.gaps.size > 0)
   }
 
+  // A program with too few observations to judge or compare stops a pass, whatever the others have.
+  claim if before.any(program => program.observation_count < 32) {
+    result.any(change => change.gaps.size > 0)
+  }
+
+  claim every at, program in after { program.observation_count >= 8 or result[at].gaps.size > 0 }
+
   claim if identical(before, after) and have_own_roles(before) {
     result.size == after.size and every at, program in after { is_unchanged(result[at], program) }
   }
@@ -200,6 +237,12 @@ pub fn compare(before: [Analysis], after: [Analysis]) -> List<Change> {
     invariant changes.size == at
     invariant if is_small(before) or is_small(after) {
       every done in 0..at { not pairs.has(done) or changes[done].gaps.size > 0 }
+    }
+
+    invariant every done in 0..at {
+      is_too_small = after[done].observation_count < 8
+        or (pairs.get(done) is some(earlier) and before[earlier].observation_count < 32)
+      not is_too_small or changes[done].gaps.size > 0
     }
 
     invariant if before.all(each => each.writable_code.size == 0) {
@@ -239,7 +282,7 @@ pub fn outcome(changes: [Change]) -> Outcome {
 
 fn gone_programs(before: [Analysis], paired: [Int]) -> List<Change> {
   claim if every at in 0..before.size { paired.has(at) } { result == [] }
-  claim if before.size > 0 and not paired.has(0) { result.any(change => change.gaps.size > 0) }
+  claim every at in 0..before.size { paired.has(at) or result.any(change => change.gaps.size > 0) }
 
   var changes = List<Change>()
   for at, program in before {
@@ -270,6 +313,7 @@ fn compare_program(before: Analysis, after: Analysis) -> Change {
   claim if identical(before, after) { is_unchanged(result, after) }
   claim not result.is_new and misses_no_fault(result, before, after)
   claim misses_no_increase(result, before, after)
+  claim passes_nothing_doubtful(result, before, after)
   claim if before.writable_code.size == 0 and after.writable_code.size > 0 {
     result.losses.size > 0
   }
@@ -294,6 +338,16 @@ fn compare_program(before: Analysis, after: Analysis) -> Change {
   ties = new_ties(pairs)
   prove if identical(before, after) { ties == [] }
   code = code_pairs(before, after, names)
+  prove if has_doubtful_code(before, after) {
+    code.any(pair => may_have_narrowed(pair.before, pair.after))
+  }
+
+  prove if identical(before, after) and is_seen_enough(after) {
+    every pair in code {
+      pair.before.addresses.size >= 32 and pair.after.addresses.size >= 32
+    }
+  }
+
   Change {
     ..change,
     losses: losses + narrowings(pairs) + lowest_narrowings(code) + ties,
@@ -325,8 +379,13 @@ fn worse_faults(before: Analysis, after: Analysis, names: EarlierNames) -> List<
     }
   }
 
-  new_faults(before.faults(), possibly_new_faults(before, after), names)
-    + increases.find(before, after).map(increase => Loss.more_writable(increase))
+  faults = new_faults(before.faults(), possibly_new_faults(before, after), names)
+  grown = increases.find(before, after).map(increase => Loss.more_writable(increase))
+  prove if increases.has_more_writable_code(before, after) {
+    grown.size > 0 and (faults + grown)[faults.size] is :more_writable(_)
+  }
+
+  faults + grown
 }
 
 // Leaves out the faults that aren't losses, whatever the baseline's were called.
@@ -473,6 +532,14 @@ fn code_pairs(before: Analysis, after: Analysis, names: EarlierNames) -> List<Co
   claim if identical(before, after) and keeps_names(names) {
     every pair in result {
       pair.before == pair.after and after.lowest_code.get(pair.code) == pair.after
+    }
+  }
+
+  claim every code, placement in after.lowest_code {
+    if goes_by_lowest_copy(code, before, after)
+        and before.lowest_code.get(code) is some(earlier)
+        and (if code is :library(file) { names.get(file) == file }) {
+      result.has(CodePair { code, before: earlier, after: placement })
     }
   }
 

@@ -16,11 +16,46 @@ fn code_in(region: Region) -> CodeName? {
   }
 }
 
+spec fn is_copy_of(region: Region, code: CodeName) -> Bool {
+  region.has_code and match code {
+    :anonymous => region.identity is :anonymous(_, _)
+    :library(file) => file is :file(_, _) and region.identity == file
+  }
+}
+
+spec fn lowest_start(regions: [Region], code: CodeName) -> u64? {
+  regions.filter(region => is_copy_of(region, code)).map(region => region.address).min()
+}
+
+spec fn addresses_in(found: Map<CodeName, Placement>, code: CodeName) -> [u64] {
+  placement = found.get(code) else return []
+  placement.addresses
+}
+
 // Where each code's lowest copy is, in each of the observations that have it.
 pub fn find(observations: [List<Region>]) -> Map<CodeName, Placement> {
+  claim every code: CodeName {
+    addresses_in(result, code) == observations.filter_map(regions => lowest_start(regions, code))
+  }
+
   var found = Map<CodeName, Placement>()
-  for regions in observations {
-    for code, region in lowest_copies(regions) {
+  for at, regions in observations {
+    invariant every code: CodeName {
+      addresses_in(found, code) == observations[..at].filter_map(each => lowest_start(each, code))
+    }
+
+    copies = lowest_copies(regions)
+    spec so_far = found
+    for code, region in copies {
+      invariant every each: CodeName {
+        addresses_in(found, each)
+          == if _rest.has(each) or not copies.has(each) {
+            addresses_in(so_far, each)
+          } else {
+            addresses_in(so_far, each) + [copies[each].address]
+          }
+      }
+
       if edit found.get(code) is some(placement) {
         placement.addresses.push(region.address)
         placement.page_bits = max(placement.page_bits, region.page_bits)
@@ -34,8 +69,14 @@ pub fn find(observations: [List<Region>]) -> Map<CodeName, Placement> {
 }
 
 fn lowest_copies(regions: [Region]) -> Map<CodeName, Region> {
+  claim every code: CodeName { result.get(code)?.address == lowest_start(regions, code) }
+
   var lowest = Map<CodeName, Region>()
-  for region in regions {
+  for at, region in regions {
+    invariant every code: CodeName {
+      lowest.get(code)?.address == lowest_start(regions[..at], code)
+    }
+
     code = code_in(region) else continue
     if lowest.get(code) is some(other) and other.address <= region.address { continue }
     lowest[code] = region
