@@ -1,19 +1,12 @@
 # Notes
 
 ## Open questions about the spec
-- **Should it be a fault when matched regions take turns at one address, so that it's taken in every launch?** Each of them moves, and only unmatched regions can become "memory with a changing name". But it can't be told from one region with a new name in each launch, which must never pass. For now it's a doubt, unless a region that was there already has a fault or may be fixed. If even one launch leaves the address empty, it can pass.
-
-These let a weaker build pass:
-- **Is code writable if only another process of the launch can write it?** A parent that writes a memfd which its worker executes passes. It could be a fault, but some JITs are split in that way as a protection.
-- **Should a distance that's nearly constant count as moving together?** Two files whose distance fell from a million values to two pass. Only one exact distance is a tie.
-
-These stop a build that may be no worse:
-- **May workers that load a library after the fork, each at its own address, make a run inconclusive?** One such worker passes, and three give a doubt, so here their number does change the verdict. Measuring only the eldest would keep rule 2, but break rule 4.
-- **Should fixed memory be known by its extent, and not by its start?** If a fixed arena commits 8 MiB in place of 4, the rest of it starts at a new address, which is a new fault.
+- **Should labeled code, such as `[anon:jit]`, be compared by its lowest address too?** It's neither a file nor nameless, so if the baseline couldn't match it, it may lose bits and pass.
+- **Should a temporary file be able to excuse two others?** It can excuse one by a like name and another by its folder, and those are counted apart, so no increase is seen. The new temporary file is still a doubt, unless it keeps one address.
 
 ## Rules that must always hold
 1. A region that stays at one address is always reported, and so is code that can be written. Without a baseline, one that stays there through 8 or more launches never passes, even if it has a new name in each.
-2. Workers that inherit one launch's layout count once, and their number changes no verdict. (See the question above on what they load afterward.)
+2. Workers that inherit one launch's layout count once, and their number changes no verdict. This covers only the layout that they inherit.
 3. A bit that page alignment fixes is never reported as a fault.
 4. A region that can't be matched with confidence is listed separately. It's never guessed at, and never dropped.
 5. The report never claims more randomness than the launches showed, and too few launches never pass.
@@ -43,11 +36,13 @@ These stop a build that may be no worse:
 - `[vsyscall]` and `[vectors]` are left out, since they're the kernel's and no build can move them.
 
 ### Judging
-- Moving together isn't a fault, since Linux loads libraries side by side. Starting to move together is a loss.
+- Moving together isn't a fault, since Linux loads libraries side by side. Starting to move together is a loss. Only one exact distance is a tie.
 - A region "repeats" if it's at one address in at least 4 launches, and either that's a quarter of them or it has too much room for that to be chance.
 - An unmatched region is a doubt if it's at one address in at least 4 launches, and that's a quarter of them, wherever else it or its twins are.
 - So is an address at which unmatched regions start that often, whatever their names and sizes, unless another fault or doubt covers it. A region's fault or doubt covers just the addresses that it's fixed at or keeps returning to. A baseline only excuses this doubt by the same one at the same address.
-- Code is also writable if the same process has a shared, writable mapping of the same part of its file.
+- An address that matched regions take turns at, so that it's taken in every launch, is a doubt, unless a region that was there already has a fault or may be fixed.
+- What workers map after the fork is judged as any other region is.
+- Code is also writable if the same process has a shared, writable mapping of the same part of its file. Code that only another process can write isn't a fault.
 
 ### Comparing
 - A fault that the baseline had is still printed, but doesn't fail the comparison. Nor does a doubt that it had stop a pass.
@@ -61,6 +56,6 @@ These stop a build that may be no worse:
 - Programs are paired by their exact names, and then without digits and punctuation. The first program of each release is paired with the other's if neither has a partner.
 - A bit is lost if it was each way in a quarter of the baseline's launches, no longer moves except by a carry, and the region has fewer moving bits in all. Having under half as many places in as many launches is a loss too.
 - A launch's lowest copy is the lowest in any of the program's processes. Only regions with code count, so a library that's also mapped as data isn't measured there. Its page size is the largest that a lowest copy had. Each offset that a library is mapped from is compared by itself.
-- Anonymous data is only compared for its faults, since one size in two builds needn't be one allocation. Fixed memory at a new address is a new fault.
+- Anonymous data is only compared for its faults, since one size in two builds needn't be one allocation. Fixed memory is known by its start, so at a new one it's a new fault.
 - A library that has come or gone is listed, and isn't a loss. A program that has gone, or a named region that can no longer be matched, makes the comparison inconclusive. So does a file that moved in the baseline and has no partner, if a new one with a like name has none either. A library that the baseline couldn't match moved if its lowest copy did.
 - A baseline from another kernel is still compared, and the report says that they differ.

@@ -78,6 +78,19 @@ Other copies, and anonymous data, may still lose bits unseen. Regions that are k
 are left out, and code that only one release has isn't compared. If both have it, but under 32
 launches of either do, the comparison is inconclusive, even against itself. More launches may help.
 
+The rules have these limits too:
+- An address that matched regions take turns at is a doubt, and not a fault. If even one launch
+  leaves it empty, it can pass.
+- Code that only another process can write isn't a fault, so a parent may write what its worker
+  executes.
+- Only one exact distance is a tie. Two regions whose distance falls from a million values to two
+  pass.
+- Workers only count once for the layout that they inherit. What they map after the fork is judged
+  as any other region is, so a library that three of them load at their own addresses is a doubt,
+  where with one it passes.
+- Fixed memory is known by its start. If a fixed arena commits more of itself, the rest of it starts
+  at a new address, which is a new fault.
+
 NOTES.md has the finer rules, and the open questions.
 
 ## What's proved

@@ -269,3 +269,32 @@ test "a region that's at one address in half of 8 launches never passes, whereve
   could_be_chance = at_slot < 2 or (at_slot < 4 and is_ever_elsewhere)
   expect (outcome(analyze(launches)) == :passed) == could_be_chance
 }
+
+test "code that only another process can write isn't a fault" {
+  var launches = healthy_launches(8)
+  for edit launch in launches {
+    var worker = copy launch.processes[0]
+    [code, writer] = helpers.mapped_twice("/memfd:jit", worker.code_start + (1 << 32), inode: 9)
+      else panic("there are two mappings")
+
+    add_mapping(edit worker, code)
+    add_mapping(edit launch.processes[0], Mapping { ..writer, start: code.start, end: code.end })
+    launch.processes.push(worker)
+  }
+
+  expect outcome(analyze(launches)) == :passed
+}
+
+test "a library that workers load after the fork is judged as any other region is" {
+  (workers, expected) = each((1, Outcome.passed), (3, Outcome.inconclusive))
+  var launches = healthy_launches(8)
+  for at in 0..8 {
+    for start in helpers.random_addresses(at, workers, base: slot) {
+      var worker = copy launches[at].processes[0]
+      add_mapping(edit worker, mapping("/lib/plugin.so", start))
+      launches[at].processes.push(worker)
+    }
+  }
+
+  expect outcome(analyze(launches)) == expected
+}

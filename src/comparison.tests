@@ -588,3 +588,24 @@ test "code is judged by its lowest address, however each release loads it" (
   changes = compare(release_loading(old_name, before, 1), release_loading(new_name, after, 2))
   expect outcome(changes) == expected
 }
+
+test "a distance that has two values isn't a tie" {
+  changes = after_change((at, edit process) => {
+    move_mapping(edit process, 1, process.code_start + u64(1 + at % 2) * page)
+  })
+
+  expect outcome(changes) == :passed
+}
+
+// A fixed arena of 64 pages, of which the first are committed.
+fn with_arena(committed: u64, seed: Int) -> List<Analysis> {
+  analysis.analyze(changed(healthy_launches(32, seed), (_, edit process) => {
+    add_mapping(edit process, mapping("", 1 << 32, "rw-p", committed))
+    add_mapping(edit process, mapping("", (1 << 32) + committed * page, "---p", 64 - committed))
+  }))
+}
+
+test "fixed memory is known by its start, and not by its extent" {
+  expect compare(with_arena(4, 1), with_arena(8, 2))[0].losses
+    == [:new_fault(:fixed(:pinned("anonymous memory", (1 << 32) + 8 * page)))]
+}
