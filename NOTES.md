@@ -1,7 +1,7 @@
 # Notes
 
 ## Open questions about the spec
-- **Should labeled code, such as `[anon:jit]`, be compared by its lowest address too?** It's neither a file nor nameless, so if the baseline couldn't match it, it may lose bits and pass.
+- **Should labeled code, such as `[anon:jit]`, be compared by its lowest address too?** It's neither a library nor nameless, so if the baseline couldn't match it, it may lose bits and pass. So may the executable itself, in the rare case that it's unmatched.
 - **Should a temporary file be able to excuse two others?** It can excuse one by a like name and another by its folder, and those are counted apart, so no increase is seen. The new temporary file is still a doubt, unless it keeps one address.
 
 ## Rules that must always hold

@@ -59,24 +59,25 @@ mappings of it than the baseline ever did:
 
     anonymous memory is writable and executable: 2 mappings, up from 1
 
-Sizes aren't compared. So a known mapping that grows, or that the kernel merges with a new one, isn't
-seen as a loss.
+Sizes aren't compared. So a known mapping that grows, or that the kernel merges with a new one,
+isn't seen as a loss.
 
-Deleted files in one folder, such as `/tmp/ffiXXXXXX`, count as the same writable code if each name is
-in only one launch of its sample. They can't be matched, so such a build is inconclusive against
+Deleted files in one folder, such as `/tmp/ffiXXXXXX`, count as the same writable code if each name
+is in only one launch of its sample. They can't be matched, so such a build is inconclusive against
 itself, unless they keep one address.
 
 Bits, places and distances are compared for regions that have a name, and are matched in both
-releases. Maps can't tell copies apart, so other code is compared by its lowest start address in each
-launch that has it, for bits and places but not for distances. That's done for all of a program's
-anonymous code together, and for each library that the baseline couldn't match:
+releases. Maps can't tell copies apart, so other code is compared by its lowest start address in
+each launch that has it, for bits and places but not for distances. That's done for all of a
+program's anonymous code together, and for each library that the baseline couldn't match:
 
     the lowest anonymous code no longer moves in bits 22-39
     the lowest copy of /opt/plugin.so no longer moves in bits 22-39
 
-Other copies, and anonymous data, may still lose bits unseen. Regions that are known by their address
-are left out, and code that only one release has isn't compared. If both have it, but under 32
-launches of either do, the comparison is inconclusive, even against itself. More launches may help.
+Other copies, and anonymous data, may still lose bits unseen. Regions that are known by their
+address are left out, and code that only one release has isn't compared. If both have it, but under
+32 launches of either do, the comparison is inconclusive, even against itself. More launches may
+help.
 
 The rules have these limits too:
 - An address that matched regions take turns at is a doubt, and not a fault. If even one launch
@@ -128,32 +129,38 @@ tested.
 
 **With a baseline**
 - Any loss gives exit code 1, and nothing passes with under 32 launches on either side. Nor does
-  anything pass if a program of the baseline has under 32 observations on either side, or a new one
-  has under 8.
-- The address that's taken for anonymous code, or for a library, is exactly its lowest start in each
-  launch that has it, among the regions that matching left under their own names.
-- No release passes if those addresses have lost bits or places, or if either release has under 32 of
-  them. That's proved for anonymous code, and for a library that kept its path and that the baseline
-  couldn't match. Other libraries are only tested, as is the test for lost bits and places itself.
+  anything pass if one program has under 32 observations in the baseline, or under 8 in the release,
+  or under 32 there and is compared with one in the baseline.
+- Given each launch's regions, the address that's taken for anonymous code, or for a library, is
+  exactly its lowest start in each launch that has it. Which regions are left out as known by their
+  address, and which page size is taken, are only tested.
+- A program that's compared with the baseline's never passes if those addresses fail the test for
+  lost bits and places, or if either has under 32 of them. That's proved for anonymous code, and for
+  a library that kept its path and offset, and that the baseline couldn't match. Other libraries are
+  only tested, as is that test itself, and whether the exit code is then 1 or 3.
 - A sample that's compared with itself has lost nothing, and passes if each of its programs has 32
-  observations, and 32 of each library and of any anonymous code. That a second sample of the same build passes is only tested, and it may not if the
-  build has code in a file with a random name.
-- If the baseline had 8 observations of each program and no faults, any fault is a loss. If it had no writable code, any is a loss.
+  observations, and 32 of each library and of any anonymous code. That a second sample of the same
+  build passes is only tested, and it may not if the build has code in a file with a random name.
+- If the baseline had 8 observations of each program and no faults, any fault is a loss. If it had
+  no writable code, any is a loss.
 - Whatever faults the baseline had, each fault is a loss unless the program that it's compared with
   had it too. That's the program with the same name, or else one that has gone. If it had 8
   observations, a fixed region has to have been fixed, and one that repeats to have repeated or been
-  fixed. It has to be the same region, or one with a like name that has gone. Writable code has to have been writable in the
-  same way, under a like name or, for a temporary file, in another one in the same folder.
+  fixed. It has to be the same region, or one with a like name that has gone. Writable code has to
+  have been writable in the same way, under a like name or, for a temporary file, in another one in
+  the same folder.
 - Each process's mappings of writable code are counted exactly. If more than half of a program's
   launches have a process with more mappings of known code than any in the baseline, that's a loss,
-  whether they're counted by exact names, by like names or by temporary files' folders. That nothing less is called an increase is
-  proved for given counts and for a release against itself, and is otherwise only tested.
+  whether they're counted by exact names, by like names or by temporary files' folders. That nothing
+  less is called an increase is proved for given counts and for a release against itself, and is
+  otherwise only tested.
 - A bit below either release's page size is never reported as lost, and has no effect on whether a
   region has lost bits or places.
 - Two regions are only said to have a new tie if they keep a constant distance now, and wouldn't
   have kept one in the baseline, even with the larger of each one's page sizes.
 
-Which names are alike, which files are temporary, and what a mapping's owner is called, are only tested.
+Which names are alike, which files are temporary, and what a mapping's owner is called, are only
+tested.
 
 **Launching**
 - Each launch that starts is told to stop, however it ends, and isn't used if it wasn't seen to end
