@@ -133,6 +133,22 @@ pub fn analyze(launches: [Launch]) -> List<Analysis> {
     }
   }
 
+  prove every launch in launches {
+    every process in launch.processes {
+      every code: WritableCode {
+        if writable.mappings_of(process, code) > 0 {
+          any program in analyses { program.writable_code.has(code) }
+        }
+      }
+    }
+  }
+
+  prove every launch in launches {
+    every process in launch.processes {
+      if writable.is_in(process) { analyses.any(program => program.writable_code.size > 0) }
+    }
+  }
+
   analyses
 }
 
@@ -158,28 +174,13 @@ fn analyze_program(program: Program) -> Analysis {
   }
 
   found = matching.match_regions(program.observations)
-  summarize(program, found, lowest.find(found.regions))
-}
-
-// This is apart from the searches above, which would swamp the proof of Analysis's own claims.
-fn summarize(
-  program: Program,
-  take found: Matching,
-  take lowest_code: Map<CodeName, Placement>,
-) -> Analysis {
-  proved require every region in found.matched {
-    region.addresses.size == program.observations.size
-  }
-
-  proved require matching.are_listed_once(found.matched, found.unmatched)
-
   shared_addresses = unexplained(constant_addresses(program.observations), found)
   Analysis {
     role: program.role,
-    observation_count: program.observations.size,
+    observation_count: found.regions.size,
     matched: found.matched,
     unmatched: found.unmatched,
-    lowest_code,
+    lowest_code: lowest.find(found.regions),
     shared_addresses,
     frequent_addresses: uncovered(often_taken(found), found, shared_addresses),
     writable_code: distinct_writable_code(program.observations),

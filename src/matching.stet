@@ -26,11 +26,12 @@ pub data Unmatched {
 }
 
 // `regions` has each observation's regions, under the names that they're matched or listed by.
-pub data Matching {
-  matched: List<Matched>,
-  unmatched: List<Unmatched>,
-  regions: List<List<Region>>,
+pub type Matching {
+  pub readonly matched: List<Matched>,
+  pub readonly unmatched: List<Unmatched>,
+  pub readonly regions: List<List<Region>>,
 }
+  claim every region in @matched { region.addresses.size == @regions.size }
 
 // One observation's regions, by what they might be.
 type Candidates = Map<Identity, List<Region>>
@@ -68,6 +69,7 @@ spec fn has_just_one(regions: [Region], name: Identity) -> Bool {
 pub fn match_regions(observations: [Observation]) -> Matching {
   // A matched region has one address for each observation, and no more.
   claim every region in result.matched { region.addresses.size == observations.size }
+  claim result.regions.size == observations.size
 
   // No region is dropped.
   claim every at, observation in observations {
