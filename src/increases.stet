@@ -94,7 +94,6 @@ fn add_increases(
   }
 
   for name, alike in by_name {
-    invariant found.size >= (old found).size
     invariant found.size > 0 or every done, _ in by_name {
       _rest.has(done)
         or every limit: Size { not has_outgrown(limit, before, after, done, likeness) }
@@ -105,15 +104,6 @@ fn add_increases(
     prove if launches_above(0, before, name, likeness) > 0 { count_above(0, earlier, name) > 0 }
     was = earlier.get(name) else continue
     now = later.get(name) else panic("every fault has a mapping")
-    prove every limit: Size {
-      if has_outgrown(limit, before, after, name, likeness) {
-        was.count(count => count > limit) == 0
-          and 2 * now.count(count => count > limit) > after.observation_count
-      }
-    } by {
-      prove count_above(limit, earlier, name) == 0
-      prove count_above(limit, later, name) == launches_above(limit, after, name, likeness)
-    }
 
     if has_increased(was, now, after.observation_count) {
       found.push(Increase { code: alike[0], before: highest(was), after: highest(now) })

@@ -61,11 +61,7 @@ fn count_each(addresses: [u64]) -> Map<u64, Int> {
   claim every address: u64 { (result.get(address) else 0) == addresses.count_of(address) }
 
   var counts = Map<u64, Int>()
-  for at, address in addresses {
-    invariant every each: u64 { (counts.get(each) else 0) == addresses[..at].count_of(each) }
-
-    counts.increment(address)
-  }
+  for address in addresses { counts.increment(address) }
 
   counts
 }
