@@ -1,10 +1,11 @@
 # Notes
 
 ## Open questions about the spec
-- **Should labeled code, such as `[anon:jit]`, be compared by its lowest address too?** It's neither a library nor nameless, so if the baseline couldn't match it, it may lose bits and pass. So may the executable itself, in the rare case that it's unmatched.
-- **Should a temporary file be able to excuse two others?** It can excuse one by a like name and another by its folder, and those are counted apart, so no increase is seen. The new temporary file is still a doubt, unless it keeps one address.
+- **Should accepting a finding bring out the others that it covers, as it does for lost bits?** The ticket asks that only for lost bits, so the others stay unreported. An accepted increase in one file's writable mappings also covers new files with like names. An accepted fault or doubt of a region also covers the doubt about an address that it shares with others.
 
 ## Rules that must always hold
+A finding that an `accept` rule matches is the only exception to the rules on what never passes.
+
 1. A region that stays at one address is always reported, and so is code that can be written. Without a baseline, one that stays there through 8 or more launches never passes, even if it has a new name in each.
 2. Workers that inherit one launch's layout count once, and their number changes no verdict. This covers only the layout that they inherit.
 3. A bit that page alignment fixes is never reported as a fault.
@@ -12,8 +13,11 @@
 5. The report never claims more randomness than the launches showed, and too few launches never pass.
 6. A release that has lost a protection never passes, and a release that is compared with itself has lost nothing.
 7. No process that the tool started is left running.
-8. A release never passes if the lowest address of its anonymous code, or of a library, has lost bits.
+8. A release never passes if the lowest address of its anonymous code, or of a library, labeled code or its executable, has lost bits.
 9. No comparison that's too small to judge passes.
+10. An `accept` excuses only the findings that it matches. Any other fails, or stops a pass, as it would without that rule.
+11. Accepting hides nothing: every finding is still printed, and every measurement is the same.
+12. No rules make a program with too few observations pass.
 
 ## Other rules
 
@@ -23,7 +27,7 @@
 - Each launch is then sent SIGTERM, and whatever is left of it is killed within 2 seconds.
 - A first process that exits with 0 and leaves others running is a daemon, and those are measured. Any other early exit ends the whole run with an error, and nothing is saved.
 - A sample keeps the maps and the kernel's version, but not the program's arguments or environment, which may have secrets.
-- `--save` refuses to overwrite the baseline, the program, or any other ELF file or `#!` script.
+- `--save` refuses to overwrite the baseline, the rules file, the program, or any other ELF file or `#!` script.
 
 ### Matching
 - Each program that a launch executes is judged by itself, under its file's name. If one file is executed several times, the later ones are "#2" and so on, by age.
@@ -59,3 +63,15 @@
 - Anonymous data is only compared for its faults, since one size in two builds needn't be one allocation. Fixed memory is known by its start, so at a new one it's a new fault.
 - A library that has come or gone is listed, and isn't a loss. A program that has gone, or a named region that can no longer be matched, makes the comparison inconclusive. So does a file that moved in the baseline and has no partner, if a new one with a like name has none either. A library that the baseline couldn't match moved if its lowest copy did.
 - A baseline from another kernel is still compared, and the report says that they differ.
+
+### A team's rules
+- A rules file has to be UTF-8. Only the whole line is trimmed, so a second space after `accept` or `: ` is part of the pattern. A part that's only space counts as empty.
+- Only the space character stops a `*`, and nothing escapes one.
+- `accept` sees a program's name and a finding as they're printed, with U+FFFD for each control character. `same` sees the real path.
+- With a baseline, a line under Faults or Doubts is marked as accepted, and its rule is used, though such lines don't decide the exit code.
+- Of the lines on small samples, only those that begin `it takes` can't be accepted. Code that's "in too few launches to compare" can be, and so can a program that has gone, however few observations it had.
+- A loss of places is only looked at by `accept` once the lost bits before it are accepted. That goes for the lowest copy of some code too.
+- A `same` rule is used if it's the first to match a path in either sample, even a path that's spelled as the pattern is.
+- No mapping of a process's own executable is renamed, but that file is renamed in another program that maps it.
+- A program's workers are part of its observation, so `same` refuses a path in one worker and a different path in another. Two programs of one launch may each have their own.
+- `measure` only finds that `same` would join two paths after the launches, even if they're in the baseline.
