@@ -69,10 +69,12 @@ itself, unless they keep one address.
 Bits, places and distances are compared for regions that have a name, and are matched in both
 releases. Maps can't tell copies apart, so other code is compared by its lowest start address in
 each launch that has it, for bits and places but not for distances. That's done for all of a
-program's anonymous code together, and for each library that the baseline couldn't match:
+program's anonymous code together, and for each library, piece of labeled code or executable that
+the baseline couldn't match:
 
     the lowest anonymous code no longer moves in bits 22-39
     the lowest copy of /opt/plugin.so no longer moves in bits 22-39
+    the lowest copy of [anon:jit] no longer moves in bits 22-39
 
 Other copies, and anonymous data, may still lose bits unseen. Regions that are known by their
 address are left out, and code that only one release has isn't compared. If both have it, but under
@@ -131,16 +133,16 @@ tested.
 - Any loss gives exit code 1, and nothing passes with under 32 launches on either side. Nor does
   anything pass if one program has under 32 observations in the baseline, or under 8 in the release,
   or under 32 there and is compared with one in the baseline.
-- Given each launch's regions, the address that's taken for anonymous code, or for a library, is
-  exactly its lowest start in each launch that has it. Which regions are left out as known by their
-  address, and which page size is taken, are only tested.
+- Given each launch's regions, the address that's taken for anonymous code, a library, labeled code
+  or the executable is exactly its lowest start in each launch that has it. Which regions are left
+  out as known by their address, and which page size is taken, are only tested.
 - A program that's compared with the baseline's never passes if those addresses fail the test for
   lost bits and places, or if either has under 32 of them. That's proved for anonymous code, and for
-  a library that kept its path and offset, and that the baseline couldn't match. Other libraries are
-  only tested, as is that test itself, and whether the exit code is then 1 or 3.
+  other code that kept its name and offset, and that the baseline couldn't match. Renamed libraries
+  are only tested, as is that test itself, and whether the exit code is then 1 or 3.
 - A sample that's compared with itself has lost nothing, and passes if each of its programs has 32
-  observations, and 32 of each library and of any anonymous code. That a second sample of the same
-  build passes is only tested, and it may not if the build has code in a file with a random name.
+  observations, and 32 of all its code, named or anonymous. That a second sample of the same build
+  passes is only tested, and it may not if the build has code in a file with a random name.
 - If the baseline had 8 observations of each program and no faults, any fault is a loss. If it had
   no writable code, any is a loss.
 - Whatever faults the baseline had, each fault is a loss unless the program that it's compared with

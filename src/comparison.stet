@@ -59,7 +59,7 @@ pub proof fn nothing_is_lost_against_itself(launches: [Launch]) {
   }
 }
 
-// The program is in 32 launches, and so is each of its libraries, and any anonymous code.
+// The program is in 32 launches, and so is each piece of its named code, and any anonymous code.
 spec fn is_seen_enough(program: Analysis) -> Bool {
   program.observation_count >= 32
     and every _, placement in program.lowest_code { placement.addresses.size >= 32 }
@@ -125,12 +125,12 @@ spec fn may_have_narrowed(before: Placement, after: Placement) -> Bool {
   min(before.addresses.size, after.addresses.size) < 32 or narrowing.find(before, after) is not none
 }
 
-// Anonymous code, or a library that kept its name and that the baseline couldn't match.
+// Anonymous code, or named code that kept its name and that the baseline couldn't match.
 spec fn goes_by_lowest_copy(code: CodeName, before: Analysis, after: Analysis) -> Bool {
   match code {
     :anonymous => true
-    :library(file) =>
-      before.unmatched.any(region => region.identity == file) and all_names(after).has(file)
+    :named(name) =>
+      before.unmatched.any(region => region.identity == name) and all_names(after).has(name)
   }
 }
 
@@ -499,7 +499,7 @@ fn unclear_successors(before: Analysis, removed: [Identity], added: [Identity]) 
 }
 
 fn lowest_copy_moves(program: Analysis, library: Identity) -> Bool {
-  placement = program.lowest_code.get(:library(library)) else return false
+  placement = program.lowest_code.get(:named(library)) else return false
   movement.is_seen_to_move(placement.addresses)
 }
 
@@ -527,7 +527,7 @@ fn narrowings(pairs: [Pair]) -> List<Loss> {
   })
 }
 
-// Anonymous code, and the libraries that the baseline couldn't match.
+// Anonymous code, and the named code that the baseline couldn't match.
 fn code_pairs(before: Analysis, after: Analysis, names: EarlierNames) -> List<CodePair> {
   claim if identical(before, after) and keeps_names(names) {
     every pair in result {
@@ -538,7 +538,7 @@ fn code_pairs(before: Analysis, after: Analysis, names: EarlierNames) -> List<Co
   claim every code, placement in after.lowest_code {
     if goes_by_lowest_copy(code, before, after)
         and before.lowest_code.get(code) is some(earlier)
-        and (if code is :library(file) { names.get(file) == file }) {
+        and (if code is :named(name) { names.get(name) == name }) {
       result.has(CodePair { code, before: earlier, after: placement })
     }
   }
@@ -547,10 +547,10 @@ fn code_pairs(before: Analysis, after: Analysis, names: EarlierNames) -> List<Co
   after.lowest_code.filter_map((code, placement) => {
     earlier: CodeName = match code {
       :anonymous => :anonymous
-      :library(region) => :library(try names.get(region))
+      :named(region) => :named(try names.get(region))
     }
 
-    if earlier is :library(region) and not were_unmatched.has(region) { return none }
+    if earlier is :named(region) and not were_unmatched.has(region) { return none }
     CodePair { code, before: try before.lowest_code.get(earlier), after: placement }
   })
 }

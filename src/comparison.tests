@@ -569,14 +569,19 @@ fn release_loading(name: Str, loading: Loading, seed: Int) -> List<Analysis> {
   analysis.analyze(launches)
 }
 
+table CodeKind | old_name: Str | new_name: Str {
+  anonymous    | ""            | ""
+  library      | "/1.0/a.so.1" | "/1.1/a.so.2"
+  labeled      | "[anon:jit]"  | "[anon:jit]"
+}
+
 test "code is judged by its lowest address, however each release loads it" (
   before: Loading,
   after: Loading,
-  is_library: Bool,
+  kind: CodeKind,
 ) {
-  (old_name, new_name) = if is_library { ("/1.0/a.so.1", "/1.1/a.so.2") } else { ("", "") }
   is_too_rare = max(before.launches_without, after.launches_without) > 2
-  is_no_longer_matched = is_library and before.is_matched() and not after.is_matched()
+  is_no_longer_matched = kind != :anonymous and before.is_matched() and not after.is_matched()
   expected: Outcome = if is_too_rare or is_no_longer_matched {
     :inconclusive
   } else if after.is_narrow and not before.is_narrow {
@@ -585,7 +590,8 @@ test "code is judged by its lowest address, however each release loads it" (
     :passed
   }
 
-  changes = compare(release_loading(old_name, before, 1), release_loading(new_name, after, 2))
+  changes =
+    compare(release_loading(kind.old_name, before, 1), release_loading(kind.new_name, after, 2))
   expect outcome(changes) == expected
 }
 

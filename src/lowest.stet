@@ -3,23 +3,24 @@
 import ./movement { Placement }
 import ./regions { Identity, Region }
 
-// All of a program's anonymous code is taken together, whatever its sizes.
-pub type CodeName = anonymous | library(Identity)
+// All of a program's anonymous code is taken together, whatever its sizes. Named code is a library,
+// labeled memory or the executable.
+pub type CodeName = anonymous | named(Identity)
 
 // A region that's known by its address is left out, since it's judged by its faults and doubts.
 fn code_in(region: Region) -> CodeName? {
   if not region.has_code { return none }
   match region.identity {
     :anonymous(_, _) => :anonymous
-    :file(_, _) => :library(region.identity)
-    :executable | :labeled(_) | :pinned(_, _) => none
+    :executable | :file(_, _) | :labeled(_) => :named(region.identity)
+    :pinned(_, _) => none
   }
 }
 
 spec fn is_copy_of(region: Region, code: CodeName) -> Bool {
   region.has_code and match code {
     :anonymous => region.identity is :anonymous(_, _)
-    :library(file) => file is :file(_, _) and region.identity == file
+    :named(name) => (name is :executable | :file(_, _) | :labeled(_)) and region.identity == name
   }
 }
 

@@ -11,11 +11,11 @@ test "anonymous code is taken together, and each library by itself" {
   other_jit: Identity = :anonymous("rwxp", 0x8000)
   found = find([[region(jit, 5), region(library, 1), region(other_jit, 3)], [], [region(jit, 7)]])
   expect found.map((code, placement) => (code, copy placement.addresses[..]))
-    == [(:anonymous, [3, 7]), (:library(library), [1])]
+    == [(:anonymous, [3, 7]), (:named(library), [1])]
 }
 
 test "data, and code that's known by its address, are left out" {
-  identity = each(jit, library)
+  identity = each(jit, library, :labeled("[anon:jit]"), :executable)
   as_data = Region { ..region(identity, 1), has_code: false }
   found = find([[as_data, region(:pinned(identity.owner(), 2), 2), region(identity, 3)], [as_data]])
   expect found.values() == [Placement { addresses: [3], page_bits: 12 }]

@@ -321,19 +321,50 @@ test "anonymous data that has lost bits isn't taken for code" with scenarios {
   })
 }
 
-test "a library that has lost bits fails, though the baseline loaded it twice" with scenarios {
+test "named code that has lost bits fails, though the baseline had it twice" with scenarios {
+  name = each("/opt/plugin.so", "[anon:jit]")
   with_tool(() => {
-    write_sample("old", with_copies("/opt/plugin.so", [28, 28], 1))
-    write_sample("new", with_copies("/opt/plugin.so", [10], 2))
+    write_sample("old", with_copies(name, [28, 28], 1))
+    write_sample("new", with_copies(name, [10], 2))
     result = run_command("report new --baseline old")
     expect result.exit_code == 1
     expect lines_under("Protection lost in server", result)
-      == ["the lowest copy of /opt/plugin.so no longer moves in bits 22-39"]
+      == ["the lowest copy of {name} no longer moves in bits 22-39"]
+  })
+}
+
+// 32 launches whose executable has this many random bits.
+fn with_executable_bits(bits: Int, seed: Int) -> List<Launch> {
+  starts = random_addresses(seed, 32, bits, base: 1 << 41)
+  changed(
+    healthy_launches(32, seed),
+    (at, edit process) => move_mapping(edit process, 0, starts[at]),
+  )
+}
+
+test "so does an executable that the baseline couldn't match" with scenarios {
+  with_tool(() => {
+    // A worker has unmapped the executable's first page, so it has another start there.
+    write_sample("old", with_executable_bits(28, 1).map(launch => {
+      var parent = copy launch.processes[0]
+      parent.code_start += helpers.page
+      var worker = copy parent
+      move_mapping(edit worker, 0, parent.code_start)
+      Launch { processes: [parent, worker] }
+    }))
+
+    write_sample("new", with_executable_bits(10, 2))
+    result = run_command("report new --baseline old")
+    expect result.exit_code == 1
+    expect lines_under("Protection lost in server", result)
+      == ["the lowest copy of executable no longer moves in bits 22-39"]
+    expect run_command("report old --baseline old").exit_code == 0
   })
 }
 
 test "code that's in under 32 launches doesn't pass, even against itself" with scenarios {
-  (name, title) = each(("/opt/plugin.so", "/opt/plugin.so"), ("", "anonymous code"))
+  (name, title) =
+    each(("/opt/plugin.so", "/opt/plugin.so"), ("[anon:jit]", "[anon:jit]"), ("", "anonymous code"))
   with_tool(() => {
     starts = random_addresses(1, 31, base: fixed_address)
     write_sample("new", with_mapping_at(healthy_launches(32), starts, name))

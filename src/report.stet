@@ -200,7 +200,7 @@ fn describe_loss(loss: Loss) -> Text {
       "{increase.code.description()}: {increase.after} mappings, up from {increase.before}"
     :narrowed(region, how) => "{region.title()} {describe_narrowing(how)}"
     :lowest_narrowed(:anonymous, how) => "the lowest anonymous code {describe_narrowing(how)}"
-    :lowest_narrowed(:library(region), how) =>
+    :lowest_narrowed(:named(region), how) =>
       "the lowest copy of {region.title()} {describe_narrowing(how)}"
     :tied(first, second) => "{second.title()} now keeps a constant distance from {first.title()}"
   }
@@ -219,7 +219,7 @@ fn describe_gap(gap: Gap) -> Text {
     :new_doubt(doubt) => describe_doubt(doubt)
     :small_sample => "it takes {launches_to_compare} observations of each release to compare bits"
     :too_rare(:anonymous) => "anonymous code is in too few launches to compare"
-    :too_rare(:library(region)) => "{region.title()} is in too few launches to compare"
+    :too_rare(:named(region)) => "{region.title()} is in too few launches to compare"
     :no_longer_matched(region) => "{region.title()} can no longer be matched across launches"
     :unclear_successor(region) => "{region.title()} can't be told from others with like names"
     :program_gone => "the program is in the baseline, but wasn't running this time"
