@@ -93,6 +93,8 @@ The rules have these limits too:
   where with one it passes.
 - Fixed memory is known by its start. If a fixed arena commits more of itself, the rest of it starts
   at a new address, which is a new fault.
+- One temporary file in the baseline may excuse two others, one by a like name and one by its folder.
+  Those are counted apart, so no increase is seen.
 
 NOTES.md has the finer rules, and the open questions.
 

@@ -404,6 +404,13 @@ test "files with unlike names only excuse each other if both are deleted, and in
   expect (outcome(changes) == :failed) == (was != :temporary or now != :temporary)
 }
 
+test "one temporary file can excuse two others, by a like name and by its folder" {
+  (known, alike, beside) = ("/tmp/jit1 (deleted)", "/run/jit2 (deleted)", "/tmp/other (deleted)")
+  expect lost_between([known], [alike, beside]) == []
+  expect lost_between([known], [alike, beside, "/tmp/third (deleted)"])
+    == ["{beside} is writable and executable: 2 mappings, up from 1"]
+}
+
 test "programs whose titles are alike lose nothing against themselves" {
   names = ["job", "job", "job", "job #2", "job #3"]
   same = analysis.analyze(List.filled_by(32, at => Launch {
