@@ -1,15 +1,15 @@
-// Words the findings. A path comes from the measured program, so it's made safe for a terminal.
+// Lays out the report. A path comes from the measured program, so it's made safe for a terminal.
 import printf
 import unicode
-import ./analysis { Analysis, Doubt, Fault, Outcome }
-import ./comparison { Change, Gap, Loss }
+import ./analysis { Analysis, Outcome }
+import ./comparison { Change }
 import ./groups
 import ./maps { Permissions }
 import ./matching { Matched, Unmatched }
-import ./movement { is_seen_to_move, launches_to_judge }
-import ./narrowing { Narrowing, launches_to_compare }
+import ./movement { is_seen_to_move }
 import ./programs { Role }
 import ./regions
+import ./wording
 
 const legend = """
   VARYING BITS were seen as both 0 and 1. Those below the page size never vary, which is no fault.
@@ -38,8 +38,8 @@ fn describe_program(program: Analysis, workers: Map<Role, Int>) -> Text {
     + "\n\n"
     + region_table(program.matched)
     + section("Not matched, and so not measured", unmatched_lines(program))
-    + section("Faults", program.faults().map(fault => describe_fault(fault)))
-    + section("Doubts", program.doubts().map(doubt => describe_doubt(doubt)))
+    + section("Faults", program.faults().map(fault => wording.describe_fault(fault)))
+    + section("Doubts", program.doubts().map(doubt => wording.describe_doubt(doubt)))
     + "\n"
 }
 
@@ -86,25 +86,9 @@ fn row(group: Str, region: Matched) -> List<Text> {
     verdict,
     "{movement.distinct_count(region.addresses)}",
     movement.shown_bits(region.addresses).with_noun("bit", "bits"),
-    bit_ranges(movement.varying_bits(region.addresses)),
+    wording.bit_ranges(movement.varying_bits(region.addresses)),
     region.identity.title(),
   ]
-}
-
-// Lists the bits that are set, as in "12-39,41".
-fn bit_ranges(bits: u64) -> Text {
-  var ranges = List<(Int, Int)>()
-  for bit in 0..64 {
-    if not movement.has_bit(bits, bit) { continue }
-    if edit ranges.last() is some(range) and range.1 == bit - 1 {
-      range.1 = bit
-    } else {
-      ranges.push((bit, bit))
-    }
-  }
-
-  if ranges.is_empty() { return "none" }
-  ranges.map(((low, high)) => if low == high { "{low}" } else { "{low}-{high}" }).join(",")
 }
 
 // An allocator that trims its memory to an alignment leaves new sizes in every launch. Hundreds of
@@ -148,25 +132,6 @@ fn why_unmatched(region: Unmatched, observation_count: Int) -> Text {
   reasons.join(", ")
 }
 
-fn describe_fault(fault: Fault) -> Text {
-  match fault {
-    :fixed(region) => "{region.title()} has the same address in every launch"
-    :repeats(region) => "{region.title()} keeps returning to one address"
-    :writable(code) => code.description()
-  }
-}
-
-fn describe_doubt(doubt: Doubt) -> Text {
-  match doubt {
-    :too_few_launches => "it takes {launches_to_judge} observations to judge whether a region moves"
-    :unmatched_code(region) => "{region.title()} has code, and couldn't be matched"
-    :may_be_fixed(region) => "{region.title()} has the same address whenever it's there"
-    :may_repeat(region) => "{region.title()} is often at one address, and couldn't be matched"
-    :shared_address(address) => "one region or another is at 0x{address.hex(1)} in every launch"
-    :frequent_address(address) => "one region or another is often at 0x{address.hex(1)}"
-  }
-}
-
 pub fn describe_changes(baseline_machine: Str, machine: Str, changes: [Change]) -> Text {
   var warnings = List<Text>()
   if baseline_machine != machine { warnings.push("it was measured on {baseline_machine}") }
@@ -189,39 +154,6 @@ fn describe_change(change: Change) -> Text {
   if change.is_new { differences.push("the whole program is new") }
 
   section("Added to or removed from {name}", differences)
-    + section("Couldn't be compared in {name}", change.gaps.map(gap => describe_gap(gap)))
-    + section("Protection lost in {name}", change.losses.map(loss => describe_loss(loss)))
-}
-
-fn describe_loss(loss: Loss) -> Text {
-  match loss {
-    :new_fault(fault) => describe_fault(fault)
-    :more_writable(increase) =>
-      "{increase.code.description()}: {increase.after} mappings, up from {increase.before}"
-    :narrowed(region, how) => "{region.title()} {describe_narrowing(how)}"
-    :lowest_narrowed(:anonymous, how) => "the lowest anonymous code {describe_narrowing(how)}"
-    :lowest_narrowed(:named(region), how) =>
-      "the lowest copy of {region.title()} {describe_narrowing(how)}"
-    :tied(first, second) => "{second.title()} now keeps a constant distance from {first.title()}"
-  }
-}
-
-fn describe_narrowing(how: Narrowing) -> Text {
-  match how {
-    :lost_bits(bits) => "no longer moves in bits {bit_ranges(bits)}"
-    :fewer_places(before, after, launches) =>
-      "had {before} places in {launches} launches, and now has {after}"
-  }
-}
-
-fn describe_gap(gap: Gap) -> Text {
-  match gap {
-    :new_doubt(doubt) => describe_doubt(doubt)
-    :small_sample => "it takes {launches_to_compare} observations of each release to compare bits"
-    :too_rare(:anonymous) => "anonymous code is in too few launches to compare"
-    :too_rare(:named(region)) => "{region.title()} is in too few launches to compare"
-    :no_longer_matched(region) => "{region.title()} can no longer be matched across launches"
-    :unclear_successor(region) => "{region.title()} can't be told from others with like names"
-    :program_gone => "the program is in the baseline, but wasn't running this time"
-  }
+    + section("Couldn't be compared in {name}", change.gaps.map(gap => wording.describe_gap(gap)))
+    + section("Protection lost in {name}", change.losses.map(loss => wording.describe_loss(loss)))
 }

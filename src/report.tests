@@ -4,10 +4,6 @@ import ./helpers {
 import ./programs
 import ./sample { Launch }
 
-expect bit_ranges(0) == "none"
-expect bit_ranges(0x2ff_ffff_f000) == "12-39,41"
-expect bit_ranges(u64.max_value()) == "0-63"
-
 fn described(launches: [Launch]) -> Text {
   describe_program(analysis.analyze(launches)[0], programs.count_workers(launches))
 }
