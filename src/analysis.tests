@@ -2,8 +2,6 @@ import ./helpers {
   add_mapping, changed, healthy_launches, mapping, move_mapping, page, with_shards_taking_turns,
 }
 import ./maps { Mapping }
-import ./programs
-import ./report
 
 test "a well-randomized program passes, though its low bits never vary" {
   expect outcome(analyze(healthy_launches(each(8, 64), each(0..10)))) == :passed
@@ -182,7 +180,7 @@ test "an address that's often taken gets a doubt of its own, unless an occupant'
     },
   )
 
-  text = report.describe("", analyze(launches), programs.count_workers(launches))
+  text = helpers.report_on(launches)
   for index, occupants in drawn {
     is_often_taken = occupants.count(occupant => occupant != :nothing) >= 4
     is_covered = occupants.any(occupant => {

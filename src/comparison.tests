@@ -1,8 +1,10 @@
+import ./findings
 import ./helpers {
   add_mapping, changed, healthy_launches, mapping, move_mapping, page, random_addresses,
 }
 import ./maps { Mapping, PageBits, Permissions }
 import ./report
+import ./rules { Rules }
 import ./sample { Launch, Process }
 import ./writable { WritableCode }
 
@@ -50,6 +52,16 @@ fn add_defect(edit process: Process, defect: Defect, launch_number: Int, narrow_
 
 fn losses(before: [Defect], after: [Defect]) -> List<Loss> {
   compare(release(before, 1), release(after, 2)).flat_map(change => change.losses)
+}
+
+fn described(changes: [Change]) -> Text {
+  no_rules = Rules {}
+  report.describe_changes(
+    "",
+    "",
+    changes,
+    changes.map(change => findings.in_change(change, no_rules)),
+  )
 }
 
 test "a release that's compared with itself has lost nothing" (defects: List<Defect>) {
@@ -205,7 +217,7 @@ test "a new doubt doesn't pass, and a known one only excuses itself" {
   for before in [release([], 1), with_occasional_file("/1.0/other.so", permissions, step)] {
     changes = compare(before, after)
     expect outcome(changes) == :inconclusive
-    expect report.describe_changes("", "", changes)
+    expect described(changes)
       .ends_with("Couldn't be compared in server:\n  /1.1/plugin.so.2 {wording}\n")
   }
 }
@@ -341,8 +353,7 @@ test "writable code is a loss just when it's new, or most launches have more" (
   }
 
   changes = compare(analyze_build(before, 1), analyze_build(after, 2))
-  printed =
-    report.describe_changes("", "", changes).lines().filter(line => line.contains("up from"))
+  printed = described(changes).lines().filter(line => line.contains("up from"))
   expect (outcome(changes) == :failed) == (has_new_kind or increases.size > 0)
   expect printed.filter_map(line => copy line.cut_text(": ").1).sorted() == increases.sorted()
 }
@@ -362,7 +373,7 @@ fn lost_between(before: [Str], after: [Str]) -> List<Text> {
     }))
   }) else panic("there are two releases")
 
-  text = report.describe_changes("", "", compare(earlier, later))
+  text = described(compare(earlier, later))
   text.lines().filter(line => line.contains("writable")).map(line => copy line.trim())
 }
 
@@ -497,7 +508,7 @@ test "installing a release in a new folder changes nothing that's reported" (par
   before = release_with(parts.map(((name, was, _)) => name.installed("/1.0", was.bits)), 1)
   [in_place, moved] = ["/1.0", "/1.1"].map(folder => {
     after = release_with(parts.map(((name, _, now)) => name.installed(folder, now.bits)), 2)
-    report.describe_changes("", "", compare(before, after)).replace(folder, "/1.0")
+    described(compare(before, after)).replace(folder, "/1.0")
   }) else panic("there are two folders")
 
   expect moved == in_place
@@ -529,16 +540,15 @@ test "a library that's loaded twice fails once each copy has only two places" {
 
   moved = narrow.map(part => FilePart { ..part, path: "/opt/a.so" })
   expect outcome_between(narrow, moved) == :passed
-  expect report.describe_changes("", "", compare(release_with(wide, 1), release_with(narrow, 2)))
-    == """
+  expect described(compare(release_with(wide, 1), release_with(narrow, 2))) == """
 
-      Couldn't be compared in server:
-        /lib/a.so is often at one address, and couldn't be matched
+    Couldn't be compared in server:
+      /lib/a.so is often at one address, and couldn't be matched
 
-      Protection lost in server:
-        the lowest copy of /lib/a.so no longer moves in bits 13-39
+    Protection lost in server:
+      the lowest copy of /lib/a.so no longer moves in bits 13-39
 
-      """
+    """
 }
 
 type UpToThree = u8 where it <= 3

@@ -1,6 +1,11 @@
 // Made-up launches, for the tests of several modules.
 import random
+import ./analysis
+import ./findings
 import ./maps { Mapping, Permissions }
+import ./programs
+import ./report
+import ./rules { Rules }
 import ./sample { Launch, Process }
 
 pub const page: u64 = 0x1000
@@ -112,4 +117,11 @@ pub fn with_shards_taking_turns(take launches: List<Launch>, address: u64) -> Li
       add_mapping(edit process, mapping("/data/shard.{shard}", start, "r--p"))
     }
   })
+}
+
+// The report on these launches, with no rules.
+pub fn report_on(launches: [Launch], machine: Str = "") -> Text {
+  (analyses, no_rules) = (analysis.analyze(launches), Rules {})
+  found = analyses.map(program => findings.in_program(program, no_rules))
+  report.describe(machine, analyses, found, programs.count_workers(launches))
 }

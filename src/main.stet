@@ -3,10 +3,12 @@ import error
 import io
 import ./analysis
 import ./comparison
+import ./findings
 import ./launcher
 import ./procfs
 import ./programs
 import ./report
+import ./rules { Rules }
 import ./sample { Launch, Sample }
 
 // Checks that a program's memory layout really moves from one launch to the next.
@@ -21,6 +23,7 @@ data Measure {
   show_errors: Bool,           // let the program write to standard error
   save: cli.File?,             // keep the sample in this file
   baseline: cli.File?,         // report what was lost since this saved sample
+  rules: cli.File?,            // apply the team's rules in this file
   program: cli.Setting,
   arguments: cli.Rest,
 } where 0s < settle < timeout, "--settle must be above 0, and below --timeout"
@@ -29,6 +32,7 @@ type LaunchCount = Int where it >= 1
 
 data Report {
   baseline: cli.File?,  // report what was lost since this saved sample
+  rules: cli.File?,     // apply the team's rules in this file
   sample: cli.File,
 }
 
@@ -42,10 +46,11 @@ Report is cli.Cli { sample as "SAMPLE" }
 
 fn measure(options: Measure) -> u8 {
   if options.save is some(file) { refuse_to_overwrite_an_input(file, options) }
+  team_rules = load_rules(options.rules)
   baseline = load_baseline(options.baseline)
   measured = take_sample(options)
   if options.save is some(file) { io.save(file.path(), measured.encode()) }
-  print_report(measured, baseline)
+  print_report(measured, baseline, team_rules)
 }
 
 fn refuse_to_overwrite_an_input(save: cli.File, options: Measure) {
@@ -60,6 +65,10 @@ fn refuse_to_overwrite_an_input(save: cli.File, options: Measure) {
   // A release that had failed would pass on its second try.
   if options.baseline is some(baseline) and io.is_same_file(save.path(), baseline.path()) {
     fail error.other("--save would overwrite the baseline")
+  }
+
+  if options.rules is some(file) and io.is_same_file(save.path(), file.path()) {
+    fail error.other("--save would overwrite the rules file")
   }
 }
 
@@ -96,19 +105,31 @@ fn load(file: cli.File) -> Sample {
 
 fn load_baseline(file: cli.File?) -> Sample? { load(try file) }
 
-fn print_report(measured: Sample, baseline: Sample?) -> u8 {
+fn load_rules(file: cli.File?) -> Rules {
+  named = file else return Rules {}
+  text = io.read_text(named.path())
+  rules.parse(text) catch e { fail error.other("{named}: {e}") }
+}
+
+fn print_report(measured: Sample, baseline: Sample?, team_rules: Rules) -> u8 {
+  spec accepts_nothing = team_rules.accepts.size == 0
+
   // Writable code in any process of any launch fails, unless there's a baseline that has some.
-  claim if succeeds and baseline is none and analysis.has_writable_code(measured.launches) {
+  claim if succeeds
+      and accepts_nothing
+      and baseline is none
+      and analysis.has_writable_code(measured.launches) {
     result == 1
   }
 
   claim if succeeds
+      and accepts_nothing
       and baseline is some(previous)
       and analysis.has_writable_code(measured.launches) {
     result == 1 or analysis.has_writable_code(previous.launches)
   }
 
-  // Too few launches never pass.
+  // Too few launches never pass, whatever the rules.
   claim if succeeds and result == 0 {
     if baseline is some(previous) {
       min(previous.launches.size, measured.launches.size) >= 32
@@ -118,7 +139,7 @@ fn print_report(measured: Sample, baseline: Sample?) -> u8 {
   }
 
   // The exit code is the verdict on this sample, against that baseline if there is one.
-  claim if succeeds and analysis.analyze(measured.launches) returns analyses {
+  claim if succeeds and accepts_nothing and analysis.analyze(measured.launches) returns analyses {
     if baseline is some(previous) {
       result
         == comparison.outcome(
@@ -131,24 +152,29 @@ fn print_report(measured: Sample, baseline: Sample?) -> u8 {
 
   analyses = analysis.analyze(measured.launches)
   workers = programs.count_workers(measured.launches)
-  io.write_stdout(report.describe(measured.machine, analyses, workers))
+  in_programs = analyses.map(program => findings.in_program(program, team_rules))
+  io.write_stdout(report.describe(measured.machine, analyses, in_programs, workers))
   previous = baseline else {
-    outcome = analysis.outcome(analyses)
-    io.write_stdout(report.conclusion(outcome))
+    outcome = findings.outcome(in_programs)
+    io.write_stdout(report.conclusion(outcome, analysis.outcome(analyses)))
     return outcome.exit_code
   }
 
   changes = comparison.compare(analysis.analyze(previous.launches), analyses)
-  outcome = comparison.outcome(changes)
-  io.write_stdout(report.describe_changes(previous.machine, measured.machine, changes))
-  io.write_stdout(report.comparison_conclusion(outcome))
+  in_changes = changes.map(change => findings.in_change(change, team_rules))
+  outcome = findings.outcome(in_changes)
+  io.write_stdout(report.describe_changes(previous.machine, measured.machine, changes, in_changes))
+  io.write_stdout(report.comparison_conclusion(outcome, comparison.outcome(changes)))
   outcome.exit_code
 }
 
 fn run(action: Action) -> u8 {
   match action {
     :measure(options) => measure(options)
-    :report(options) => print_report(load(options.sample), load_baseline(options.baseline))
+    :report(options) => {
+      team_rules = load_rules(options.rules)
+      print_report(load(options.sample), load_baseline(options.baseline), team_rules)
+    }
   }
 }
 

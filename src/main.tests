@@ -451,3 +451,142 @@ test "a sample may have the name of a program that's in another folder" with sce
     expect ending("measure --save server server").1.contains("launch 1: the program exited")
   })
 }
+
+const fixed_heap = "anonymous memory at 0x* has the same address in every launch"
+const writable_jit = "anonymous memory is writable and executable"
+
+// A runtime's heap, which starts lower when it's larger.
+fn with_heap_at(take launches: List<Launch>, start: u64) -> List<Launch> {
+  starts = List.filled(launches.size, start)
+  with_mapping_at(launches, starts, "", "rw-p", pages: 256)
+}
+
+fn last_line(result: CommandResult) -> Text { result.stdout.lines().last() else "" }
+
+const passed_by_accepting = "PASSED: but only with the accepted findings above."
+
+test "accepted faults stay where they are, with the first matching rule's reason" with scenarios {
+  with_tool(() => {
+    write_sample("new", with_heap_at(with_jit(healthy_launches(8)), 0xf000_0000))
+    write_file(
+      "rules",
+      """
+        # Reviewed for 2.0
+
+          accept server: {fixed_heap} because SEC-12: the runtime's heap
+        accept s*: {writable_jit} because it compiles, because it must
+        accept server: {writable_jit} because second
+        """,
+    )
+
+    result = run_command("report new --rules rules")
+    expect (result.exit_code, last_line(result)) == (0, passed_by_accepting)
+    expect lines_under("Faults", result) == [
+      "anonymous memory at 0xf0000000 has the same address in every launch "
+        + "(accepted: SEC-12: the runtime's heap)",
+      "{writable_jit} (accepted: it compiles, because it must)",
+    ]
+  })
+}
+
+test "accepting a fault doesn't make up for too few launches" with scenarios {
+  with_tool(() => {
+    too_few = "it takes 8 observations to judge whether a region moves"
+    write_sample("new", with_jit(healthy_launches(4)))
+    write_file(
+      "rules",
+      """
+        accept server: {writable_jit} because SEC-13
+        accept server: {too_few} because we're in a hurry
+        """,
+    )
+
+    result = run_command("report new --rules rules")
+    expect (result.exit_code, last_line(result))
+      == (3, "INCONCLUSIVE: the accepted findings don't cover everything above.")
+    expect lines_under("Faults", result) == ["{writable_jit} (accepted: SEC-13)"]
+    expect lines_under("Doubts", result) == [too_few]
+  })
+}
+
+// Each launch also runs a helper, whose only process is that of the next of `helper_launches`.
+fn with_helper(take launches: List<Launch>, helper_launches: [Launch]) -> List<Launch> {
+  for at, launch in helper_launches {
+    var helper = copy launch.processes[0]
+    helper.mappings[0].name = "/opt/helper"
+    launches[at].processes.push(helper)
+  }
+
+  launches
+}
+
+test "an accepted fault excuses neither more of it, nor another program's" with scenarios {
+  with_tool(() => {
+    write_sample("old", with_helper(with_jit(healthy_launches(32, 1)), healthy_launches(32, 2)))
+    write_sample(
+      "new",
+      with_helper(
+        with_jit(healthy_launches(32, 3), extra_in: 32),
+        with_jit(healthy_launches(32, 4)),
+      ),
+    )
+    write_file(
+      "rules",
+      """
+        accept server: {writable_jit} because SEC-13
+        accept *: * because one star is one word
+        accept server: {writable_jit}* because it stops at a space
+        """,
+    )
+
+    result = run_command("report new --baseline old --rules rules")
+    expect (result.exit_code, last_line(result))
+      == (1, "FAILED: protection was lost since the baseline.")
+    expect lines_under("Faults", result) == ["{writable_jit} (accepted: SEC-13)"]
+    expect lines_under("Protection lost in server", result)
+      == ["{writable_jit}: 2 mappings, up from 1"]
+    expect lines_under("Protection lost in helper", result) == [writable_jit]
+  })
+}
+
+test "the last line only mentions accepting if that changed the exit code" with scenarios {
+  with_tool(() => {
+    write_sample("old", with_heap_at(healthy_launches(32, 1), 0xf000_0000))
+    write_sample("new", with_heap_at(healthy_launches(32, 2), 0xe000_0000))
+    write_sample("small", healthy_launches(31))
+    write_file("rules", "accept server: {fixed_heap} because SEC-12")
+    expect ending("report new --baseline old --rules rules") == (0, passed_by_accepting)
+    expect ending("report new --baseline small --rules rules")
+      == (3, "INCONCLUSIVE: the accepted findings don't cover everything above.")
+    expect ending("report new --baseline new --rules rules")
+      == (0, "PASSED: no protection was lost. Any faults above were in the baseline too.")
+  })
+}
+
+test "a reason can't send commands to the terminal" with scenarios {
+  with_tool(() => {
+    write_sample("new", with_jit(healthy_launches(8)))
+    write_file("rules", "accept server: {writable_jit} because \u{1b}[2J")
+    expect lines_under("Faults", run_command("report new --rules rules"))
+      == ["{writable_jit} (accepted: \u{fffd}[2J)"]
+  })
+}
+
+test "rules are read before any launch, and are never overwritten" with scenarios {
+  with_tool(() => {
+    write_file("rules", "# Reviewed\n\naccept server: {writable_jit}\n")
+    write_file("latin", [0xe9])
+    expect run_command("measure --rules rules server") == CommandResult {
+      exit_code: 2,
+      stderr: "layout-moves: rules: line 3: "
+        + "expected accept PROGRAM: FINDING because REASON, with no part empty\n",
+    }
+
+    expect ending("measure --rules lost server")
+      == (2, `layout-moves: "lost": no such file or folder`)
+    expect run_command("measure --rules latin server").exit_code == 2
+    expect ending("measure --rules rules --save ./rules server")
+      == (2, "layout-moves: --save would overwrite the rules file")
+    expect Exec.calls == []
+  })
+}

@@ -3,6 +3,7 @@ import printf
 import unicode
 import ./analysis { Analysis, Outcome }
 import ./comparison { Change }
+import ./findings { Finding, Findings }
 import ./groups
 import ./maps { Permissions }
 import ./matching { Matched, Unmatched }
@@ -19,13 +20,24 @@ const legend = """
 
   """
 
-pub fn describe(machine: Str, analyses: [Analysis], workers: Map<Role, Int>) -> Text {
+// `found` has each program's findings.
+pub fn describe(
+  machine: Str,
+  analyses: [Analysis],
+  found: [Findings],
+  workers: Map<Role, Int>,
+) -> Text {
+  require found.size == analyses.size
+
   "Measured on {printf.replace_control_chars(machine)}.\n\n"
-    + analyses.map(program => describe_program(program, workers)).join("")
+    + List
+      .filled_by(analyses.size, at => describe_program(analyses[at], found[at], workers))
+      .join("")
     + legend
 }
 
-pub fn conclusion(outcome: Outcome) -> Text {
+pub fn conclusion(outcome: Outcome, before_accepting: Outcome) -> Text {
+  if outcome != before_accepting { return conclusion_by_accepting(outcome) }
   match outcome {
     :passed => "\nPASSED: every matched region moves, and no code is writable.\n"
     :failed => "\nFAILED: see the faults above.\n"
@@ -33,13 +45,21 @@ pub fn conclusion(outcome: Outcome) -> Text {
   }
 }
 
-fn describe_program(program: Analysis, workers: Map<Role, Int>) -> Text {
+fn conclusion_by_accepting(outcome: Outcome) -> Text {
+  match outcome {
+    :passed => "\nPASSED: but only with the accepted findings above.\n"
+    :inconclusive => "\nINCONCLUSIVE: the accepted findings don't cover everything above.\n"
+    :failed => panic("accepting never makes a failure")
+  }
+}
+
+fn describe_program(program: Analysis, found: Findings, workers: Map<Role, Int>) -> Text {
   printf.replace_control_chars(heading(program, workers[program.role]))
     + "\n\n"
     + region_table(program.matched)
     + section("Not matched, and so not measured", unmatched_lines(program))
-    + section("Faults", program.faults().map(fault => wording.describe_fault(fault)))
-    + section("Doubts", program.doubts().map(doubt => wording.describe_doubt(doubt)))
+    + section("Faults", finding_lines(found.failing))
+    + section("Doubts", finding_lines(found.doubtful))
     + "\n"
 }
 
@@ -54,6 +74,13 @@ fn heading(program: Analysis, workers: Int) -> Text {
 fn section(title: Str, lines: [Text]) -> Text {
   if lines.is_empty() { return "" }
   "\n{title}:\n" + lines.map(line => "  {printf.replace_control_chars(line)}\n").join("")
+}
+
+fn finding_lines(found: [Finding]) -> List<Text> {
+  found.map(finding => match finding.accepted_by {
+    some(rule) => "{finding.text} (accepted: {rule.reason})"
+    none => copy finding.text
+  })
 }
 
 fn region_table(matched: [Matched]) -> Text {
@@ -132,14 +159,23 @@ fn why_unmatched(region: Unmatched, observation_count: Int) -> Text {
   reasons.join(", ")
 }
 
-pub fn describe_changes(baseline_machine: Str, machine: Str, changes: [Change]) -> Text {
+// `found` has each change's findings.
+pub fn describe_changes(
+  baseline_machine: Str,
+  machine: Str,
+  changes: [Change],
+  found: [Findings],
+) -> Text {
+  require found.size == changes.size
+
   var warnings = List<Text>()
   if baseline_machine != machine { warnings.push("it was measured on {baseline_machine}") }
   section("The baseline's kernel differs, which may explain a change", warnings)
-    + changes.map(change => describe_change(change)).join("")
+    + List.filled_by(changes.size, at => describe_change(changes[at], found[at])).join("")
 }
 
-pub fn comparison_conclusion(outcome: Outcome) -> Text {
+pub fn comparison_conclusion(outcome: Outcome, before_accepting: Outcome) -> Text {
+  if outcome != before_accepting { return conclusion_by_accepting(outcome) }
   match outcome {
     :passed => "\nPASSED: no protection was lost. Any faults above were in the baseline too.\n"
     :failed => "\nFAILED: protection was lost since the baseline.\n"
@@ -147,13 +183,13 @@ pub fn comparison_conclusion(outcome: Outcome) -> Text {
   }
 }
 
-fn describe_change(change: Change) -> Text {
+fn describe_change(change: Change, found: Findings) -> Text {
   name = printf.replace_control_chars(change.role.title())
   var differences = change.added.map(region => "{region.title()} is new")
     + change.removed.map(region => "{region.title()} has gone")
   if change.is_new { differences.push("the whole program is new") }
 
   section("Added to or removed from {name}", differences)
-    + section("Couldn't be compared in {name}", change.gaps.map(gap => wording.describe_gap(gap)))
-    + section("Protection lost in {name}", change.losses.map(loss => wording.describe_loss(loss)))
+    + section("Couldn't be compared in {name}", finding_lines(found.doubtful))
+    + section("Protection lost in {name}", finding_lines(found.failing))
 }

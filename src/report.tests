@@ -2,10 +2,18 @@ import ./helpers {
   add_mapping, changed, healthy_launches, mapping, move_mapping, page, random_addresses,
 }
 import ./programs
+import ./rules { Rules }
 import ./sample { Launch }
 
+const no_rules = Rules {}
+
 fn described(launches: [Launch]) -> Text {
-  describe_program(analysis.analyze(launches)[0], programs.count_workers(launches))
+  program = analysis.analyze(launches)[0]
+  describe_program(
+    program,
+    findings.in_program(program, no_rules),
+    programs.count_workers(launches),
+  )
 }
 
 test "a whole report" {
@@ -92,7 +100,7 @@ test "a path can't send commands to the terminal" {
     process.mappings.push(mapping("/lib/\u{1b}[2J", 0x7fff_ffff_0000, "rwxp"))
   })
 
-  text = describe("\u{1b}", analysis.analyze(launches), programs.count_workers(launches))
+  text = helpers.report_on(launches, machine: "\u{1b}")
   expect not text.contains("\u{1b}")
 }
 
@@ -109,23 +117,24 @@ test "a whole comparison" {
     removed: [:file("/lib/c.so", 0)],
   }
 
-  expect describe_changes("Linux 6", "Linux 7", [change]) == """
+  expect describe_changes("Linux 6", "Linux 7", [change], [findings.in_change(change, no_rules)])
+    == """
 
-    The baseline's kernel differs, which may explain a change:
-      it was measured on Linux 6
+      The baseline's kernel differs, which may explain a change:
+        it was measured on Linux 6
 
-    Added to or removed from server:
-      /lib/b.so is new
-      /lib/c.so has gone
+      Added to or removed from server:
+        /lib/b.so is new
+        /lib/c.so has gone
 
-    Couldn't be compared in server:
-      /lib/a.so can no longer be matched across launches
-      /lib/c.so can't be told from others with like names
+      Couldn't be compared in server:
+        /lib/a.so can no longer be matched across launches
+        /lib/c.so can't be told from others with like names
 
-    Protection lost in server:
-      [stack] no longer moves in bits 16-19
-      executable had 64 places in 64 launches, and now has 9
-      [heap] now keeps a constant distance from executable
+      Protection lost in server:
+        [stack] no longer moves in bits 16-19
+        executable had 64 places in 64 launches, and now has 9
+        [heap] now keeps a constant distance from executable
 
-    """
+      """
 }
