@@ -60,3 +60,14 @@ pub fn outcome(programs: [Findings]) -> Outcome {
   if programs.any(found => not are_accepted(found.doubtful)) { return :inconclusive }
   :passed
 }
+
+// The line numbers of the rules that accepted something.
+pub fn rules_used(programs: [Findings]) -> Set<Int> {
+  var lines = Set<Int>()
+  for found in programs {
+    lines.extend(found.failing.filter_map(each => each.accepted_by?.line))
+    lines.extend(found.doubtful.filter_map(each => each.accepted_by?.line))
+  }
+
+  lines
+}

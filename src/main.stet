@@ -154,8 +154,10 @@ fn print_report(measured: Sample, baseline: Sample?, team_rules: Rules) -> u8 {
   workers = programs.count_workers(measured.launches)
   in_programs = analyses.map(program => findings.in_program(program, team_rules))
   io.write_stdout(report.describe(measured.machine, analyses, in_programs, workers))
+  used = findings.rules_used(in_programs)
   previous = baseline else {
     outcome = findings.outcome(in_programs)
+    io.write_stdout(report.unused_rules(team_rules, used))
     io.write_stdout(report.conclusion(outcome, analysis.outcome(analyses)))
     return outcome.exit_code
   }
@@ -164,6 +166,7 @@ fn print_report(measured: Sample, baseline: Sample?, team_rules: Rules) -> u8 {
   in_changes = changes.map(change => findings.in_change(change, team_rules))
   outcome = findings.outcome(in_changes)
   io.write_stdout(report.describe_changes(previous.machine, measured.machine, changes, in_changes))
+  io.write_stdout(report.unused_rules(team_rules, used.union(findings.rules_used(in_changes))))
   io.write_stdout(report.comparison_conclusion(outcome, comparison.outcome(changes)))
   outcome.exit_code
 }

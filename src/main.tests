@@ -486,6 +486,9 @@ test "accepted faults stay where they are, with the first matching rule's reason
         + "(accepted: SEC-12: the runtime's heap)",
       "{writable_jit} (accepted: it compiles, because it must)",
     ]
+
+    expect lines_under("Unused rules", result)
+      == ["line 5: accept server: {writable_jit} because second"]
   })
 }
 
@@ -506,6 +509,8 @@ test "accepting a fault doesn't make up for too few launches" with scenarios {
       == (3, "INCONCLUSIVE: the accepted findings don't cover everything above.")
     expect lines_under("Faults", result) == ["{writable_jit} (accepted: SEC-13)"]
     expect lines_under("Doubts", result) == [too_few]
+    expect lines_under("Unused rules", result)
+      == ["line 2: accept server: {too_few} because we're in a hurry"]
   })
 }
 
@@ -545,7 +550,18 @@ test "an accepted fault excuses neither more of it, nor another program's" with 
     expect lines_under("Faults", result) == ["{writable_jit} (accepted: SEC-13)"]
     expect lines_under("Protection lost in server", result)
       == ["{writable_jit}: 2 mappings, up from 1"]
-    expect lines_under("Protection lost in helper", result) == [writable_jit]
+    expect result.stdout.ends_with("""
+
+      Protection lost in helper:
+        {writable_jit}
+
+      Unused rules:
+        line 2: accept *: * because one star is one word
+        line 3: accept server: {writable_jit}* because it stops at a space
+
+      FAILED: protection was lost since the baseline.
+
+      """)
   })
 }
 
@@ -560,6 +576,21 @@ test "the last line only mentions accepting if that changed the exit code" with 
       == (3, "INCONCLUSIVE: the accepted findings don't cover everything above.")
     expect ending("report new --baseline new --rules rules")
       == (0, "PASSED: no protection was lost. Any faults above were in the baseline too.")
+  })
+}
+
+test "unused rules change nothing else, and an empty file changes nothing" with scenarios {
+  arguments = each("report new", "report new --baseline new")
+  with_tool(() => {
+    write_sample("new", with_jit(healthy_launches(32)))
+    write_file("empty", "")
+    write_file("rules", "\t accept helper: {writable_jit} because \u{1b}[2J \r\n")
+    plain = run_command(arguments)
+    expect run_command("{arguments} --rules empty") == plain
+    unused = "\nUnused rules:\n  line 1: accept helper: {writable_jit} because \u{fffd}[2J\n"
+    verdict = "\n{last_line(plain)}\n"
+    expect run_command("{arguments} --rules rules")
+      == CommandResult { ..plain, stdout: plain.stdout.replace(verdict, unused + verdict) }
   })
 }
 

@@ -10,6 +10,7 @@ import ./matching { Matched, Unmatched }
 import ./movement { is_seen_to_move }
 import ./programs { Role }
 import ./regions
+import ./rules { Rules }
 import ./wording
 
 const legend = """
@@ -34,6 +35,15 @@ pub fn describe(
       .filled_by(analyses.size, at => describe_program(analyses[at], found[at], workers))
       .join("")
     + legend
+}
+
+// `used` has the line numbers of the others.
+pub fn unused_rules(rules: Rules, used: Set<Int>) -> Text {
+  section("Unused rules", rules.written.filter_map((line, rule) => if used.has(line) {
+    none
+  } else {
+    "line {line}: {rule}"
+  }))
 }
 
 pub fn conclusion(outcome: Outcome, before_accepting: Outcome) -> Text {

@@ -2,7 +2,6 @@ import ./helpers {
   add_mapping, changed, healthy_launches, mapping, move_mapping, page, random_addresses,
 }
 import ./programs
-import ./rules { Rules }
 import ./sample { Launch }
 
 const no_rules = Rules {}
