@@ -19,6 +19,16 @@ pub type Loss =
   | lowest_narrowed(CodeName, Narrowing)
   | tied(Identity, Identity)
 
+// The loss of places that goes unreported while this one counts.
+pub fn Loss.hidden(self) -> Loss? {
+  match self {
+    :narrowed(region, :lost_bits(_, places)) => :narrowed(region, :fewer_places(try places))
+    :lowest_narrowed(code, :lost_bits(_, places)) =>
+      :lowest_narrowed(code, :fewer_places(try places))
+    else => none
+  }
+}
+
 // Something that couldn't be compared, and so might hide a loss.
 pub type Gap =
   | new_doubt(Doubt)

@@ -115,7 +115,8 @@ test "one more defect fails, whichever the baseline already has" (
 test "each loss is named, and a known fault doesn't hide it" {
   expect losses([:fixed_memory], [:fixed_memory, :no_pie]) == [:new_fault(:fixed(:executable))]
   expect losses([], [:heap_follows_executable]) == [:tied(:executable, :labeled("[heap]"))]
-  expect losses([], [:narrow_stack]) == [:narrowed(:labeled("[stack]"), :lost_bits(0x3_ffc0_0000))]
+  expect losses([], [:narrow_stack])
+    == [:narrowed(:labeled("[stack]"), :lost_bits(0x3_ffc0_0000, none))]
   expect losses([:no_pie], [:no_pie, :writable_library])
     == [:new_fault(:writable(WritableCode { owner: "/lib/libssl.so.3", route: :direct }))]
 }
@@ -132,7 +133,7 @@ test "new names hide no loss, and what's added or removed is listed" {
     move_mapping(edit process, 3, process.mappings[3].start.round_up(2 << 20))
   }) else panic("expected one program")
 
-  expect change.losses == [:narrowed(:file("/opt/1.1/libssl.so.4", 0), :lost_bits(0x1f_f000))]
+  expect change.losses == [:narrowed(:file("/opt/1.1/libssl.so.4", 0), :lost_bits(0x1f_f000, none))]
   expect change.added == [:file("/lib/libmusl.so", 0)]
   expect change.removed == [:file("/lib/libc.so.6", 0)]
 }
@@ -156,7 +157,7 @@ test "a distance that only larger pages have made constant isn't a new tie" {
   (libc, libssl) = (Identity.file("/lib/libc.so.6", 0), Identity.file("/lib/libssl.so.3", 0))
   ordinary_pages = with_libssl_near_libc(2, is_aligned: true, page_bits: 12)
   expect compare(before, ordinary_pages)[0].losses
-    == [:narrowed(libssl, :lost_bits(0x1f_f000)), :tied(libc, libssl)]
+    == [:narrowed(libssl, :lost_bits(0x1f_f000, none)), :tied(libc, libssl)]
 }
 
 // libc and libssl move together, somewhere in the 2 MiB above an executable that's aligned to that.
@@ -179,7 +180,7 @@ test "one region's huge pages don't excuse a tie for the rest of its group" {
   after = with_libraries_near_executable(2, bits: 0, libc_page_bits: 21)
   libssl = Identity.file("/lib/libssl.so.3", 0)
   expect compare(before, after)[0].losses
-    == [:narrowed(libssl, :lost_bits(0x1f_f000)), :tied(:executable, libssl)]
+    == [:narrowed(libssl, :lost_bits(0x1f_f000, none)), :tied(:executable, libssl)]
 }
 
 test "larger pages don't excuse a tie between regions that were far apart" {

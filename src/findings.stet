@@ -2,7 +2,7 @@
 // same findings that are judged here.
 import printf
 import ./analysis { Analysis, Outcome }
-import ./comparison { Change, Gap }
+import ./comparison { Change, Gap, Loss }
 import ./programs { Role }
 import ./rules { Accept, Rules }
 import ./wording
@@ -31,12 +31,24 @@ pub fn in_change(change: Change, rules: Rules) -> Findings {
 
   name = printed_name(change.role)
   Findings {
-    failing: change.losses.map(loss => finding(wording.describe_loss(loss), name, rules)),
+    failing: change.losses.flat_map(loss => in_loss(loss, name, rules)),
     doubtful: change.gaps.map(gap => {
       text = wording.describe_gap(gap)
       if is_lack_of_observations(gap) { never_accepted(text) } else { finding(text, name, rules) }
     }),
   }
+}
+
+// Accepting lost bits mustn't excuse the loss of places that they hide.
+fn in_loss(loss: Loss, program: Str, rules: Rules) -> List<Finding> {
+  from rules
+
+  found = finding(wording.describe_loss(loss), program, rules)
+  if found.accepted_by is not none and loss.hidden() is some(hidden) {
+    return [found, finding(wording.describe_loss(hidden), program, rules)]
+  }
+
+  [found]
 }
 
 fn is_lack_of_observations(gap: Gap) -> Bool {

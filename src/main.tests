@@ -565,6 +565,42 @@ test "an accepted fault excuses neither more of it, nor another program's" with 
   })
 }
 
+// 32 launches with code at this many 2 MiB boundaries. Every other launch adds `step` to that.
+fn with_aligned_code(name: Str, places: Int, step: u64 = 0) -> List<Launch> {
+  pool = random_addresses(7, places, bits: 19, base: 1 << 41, step: 2 << 20)
+  starts = List.filled_by(32, at => pool[at % places] + u64(at % 2) * step)
+  with_mapping_at(healthy_launches(32, places), starts, name)
+}
+
+test "accepted lost bits bring out the loss of places that they hid" with scenarios {
+  (name, title) = each(("/opt/libbig.so", "/opt/libbig.so"), ("", "the lowest anonymous code"))
+  (accepts_bits, accepts_places, places) = (each(false, true), each(false, true), each(12, 16))
+  with_tool(() => {
+    write_sample("old", with_aligned_code(name, 32, step: 0x1f_f000))
+    write_sample("new", with_aligned_code(name, places))
+    lost_bits = "{title} no longer moves in bits 12-20"
+    lost_places = "{title} had 32 places in 32 launches, and now has {places}"
+    write_file(
+      "rules",
+      """
+        {if accepts_places { "accept" } else { "#" }} server: {lost_places} because it has a pool
+        {if accepts_bits { "accept" } else { "#" }} server: {lost_bits} because it grew past 2 MiB
+        """,
+    )
+
+    var expected: List<Text> = [lost_bits]
+    if accepts_bits { expected[0] += " (accepted: it grew past 2 MiB)" }
+    shows_places = accepts_bits and places < 16
+    if shows_places { expected.push(lost_places) }
+    if shows_places and accepts_places { expected[1] += " (accepted: it has a pool)" }
+
+    result = run_command("report new --baseline old --rules rules")
+    expect lines_under("Protection lost in server", result) == expected
+    expect result.exit_code == if expected.all(line => line.contains("accepted")) { 0 } else { 1 }
+    expect lines_under("Unused rules", result).size == Int(accepts_places and not shows_places)
+  })
+}
+
 test "the last line only mentions accepting if that changed the exit code" with scenarios {
   with_tool(() => {
     write_sample("old", with_heap_at(healthy_launches(32, 1), 0xf000_0000))

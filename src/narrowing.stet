@@ -8,7 +8,10 @@ import ./movement { Addresses, Placement, has_bit }
 // A fair bit stays the same through this many launches once in two billion samples.
 pub const launches_to_compare = 32
 
-pub type Narrowing = lost_bits(u64) | fewer_places(before: Int, after: Int, launches: Int)
+pub data Places { before: Int, after: Int, launches: Int }
+
+// Lost bits may come with fewer places, which are only reported once the bits are accepted.
+pub type Narrowing = lost_bits(bits: u64, hidden: Places?) | fewer_places(Places)
 
 pub spec fn are_on_same_pages(first: [u64], second: [u64], page_bits: PageBits) -> Bool {
   first.size == second.size
@@ -36,7 +39,7 @@ pub proof fn bits_within_a_page_are_ignored(
 
 pub fn find(before: Placement, after: Placement) -> Narrowing? {
   // A bit that's below either release's page size is never blamed.
-  claim if result is some(:lost_bits(bits)) {
+  claim if result is some(:lost_bits(bits, _)) {
     bits != 0 and every bit in 0..64 {
       if bit < before.page_bits or bit < after.page_bits { not has_bit(bits, bit) }
     }
@@ -53,21 +56,23 @@ pub fn find(before: Placement, after: Placement) -> Narrowing? {
     result is none
   }
 
-  launches = min(before.addresses.size, after.addresses.size)
-  if launches < launches_to_compare { return none }
+  if min(before.addresses.size, after.addresses.size) < launches_to_compare { return none }
 
   page_bits = max(before.page_bits, after.page_bits)
   earlier = page_numbers(before.addresses, page_bits)
   later = page_numbers(after.addresses, page_bits)
   bits = lost_bits(earlier, later) <<% page_bits
-  if bits != 0 { return :lost_bits(bits) }
+  places = lost_places(earlier, later)
+  if bits != 0 { :lost_bits(bits, places) } else { :fewer_places(try places) }
+}
 
-  // A few places that are far apart vary every bit. More launches see more places, so the two
-  // samples are cut to one size.
-  places_before = movement.distinct_count(earlier[..launches])
-  places_after = movement.distinct_count(later[..launches])
-  if places_after * 2 >= places_before { return none }
-  :fewer_places(places_before, places_after, launches)
+// A few places that are far apart vary every bit. More launches see more places, so the two
+// samples are cut to one size.
+fn lost_places(earlier: [u64], later: [u64]) -> Places? {
+  launches = min(earlier.size, later.size)
+  before = movement.distinct_count(earlier[..launches])
+  after = movement.distinct_count(later[..launches])
+  if after * 2 < before { Places { before, after, launches } } else { none }
 }
 
 fn page_numbers(addresses: Addresses, page_bits: PageBits) -> Addresses {

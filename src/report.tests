@@ -1,6 +1,7 @@
 import ./helpers {
   add_mapping, changed, healthy_launches, mapping, move_mapping, page, random_addresses,
 }
+import ./narrowing
 import ./programs
 import ./sample { Launch }
 
@@ -107,8 +108,12 @@ test "a whole comparison" {
   change = Change {
     role: programs.Role { file_name: "server", copy_number: 1 },
     losses: [
-      :narrowed(:labeled("[stack]"), :lost_bits(0xf_0000)),
-      :narrowed(:executable, :fewer_places(64, 9, 64)),
+      :narrowed(:labeled("[stack]"), :lost_bits(0xf_0000, none)),
+      :narrowed(:executable, :fewer_places(narrowing.Places {
+        before: 64,
+        after: 9,
+        launches: 64,
+      })),
       :tied(:executable, :labeled("[heap]")),
     ],
     gaps: [:no_longer_matched(:file("/lib/a.so", 0)), :unclear_successor(:file("/lib/c.so", 0))],

@@ -2,7 +2,7 @@
 import ./analysis { Doubt, Fault }
 import ./comparison { Gap, Loss }
 import ./movement { launches_to_judge }
-import ./narrowing { Narrowing, launches_to_compare }
+import ./narrowing { Narrowing, Places, launches_to_compare }
 
 // Lists the bits that are set, as in "12-39,41".
 pub fn bit_ranges(bits: u64) -> Text {
@@ -54,8 +54,8 @@ pub fn describe_loss(loss: Loss) -> Text {
 
 fn describe_narrowing(how: Narrowing) -> Text {
   match how {
-    :lost_bits(bits) => "no longer moves in bits {bit_ranges(bits)}"
-    :fewer_places(before, after, launches) =>
+    :lost_bits(bits, _) => "no longer moves in bits {bit_ranges(bits)}"
+    :fewer_places(Places { before, after, launches }) =>
       "had {before} places in {launches} launches, and now has {after}"
   }
 }
