@@ -7,6 +7,7 @@ import ./findings
 import ./launcher
 import ./procfs
 import ./programs
+import ./renaming
 import ./report
 import ./rules { Rules }
 import ./sample { Launch, Sample }
@@ -50,7 +51,7 @@ fn measure(options: Measure) -> u8 {
   baseline = load_baseline(options.baseline)
   measured = take_sample(options)
   if options.save is some(file) { io.save(file.path(), measured.encode()) }
-  print_report(measured, baseline, team_rules)
+  rename_and_report(measured, baseline, team_rules)
 }
 
 fn refuse_to_overwrite_an_input(save: cli.File, options: Measure) {
@@ -111,7 +112,22 @@ fn load_rules(file: cli.File?) -> Rules {
   rules.parse(text) catch e { fail error.other("{named}: {e}") }
 }
 
-fn print_report(measured: Sample, baseline: Sample?, team_rules: Rules) -> u8 {
+fn rename_and_report(take measured: Sample, take baseline: Sample?, team_rules: Rules) -> u8 {
+  var renamed_by = renaming.apply(edit measured.launches, team_rules)
+  if edit baseline is some(previous) {
+    renamed_by.add_all(renaming.apply(edit previous.launches, team_rules))
+  }
+
+  print_report(measured, baseline, team_rules, renamed_by)
+}
+
+// `renamed_by` has the line numbers of the `same` rules that were used.
+fn print_report(
+  measured: Sample,
+  baseline: Sample?,
+  team_rules: Rules,
+  renamed_by: Set<Int>,
+) -> u8 {
   spec accepts_nothing = team_rules.accepts.size == 0
 
   // Writable code in any process of any launch fails, unless there's a baseline that has some.
@@ -154,7 +170,7 @@ fn print_report(measured: Sample, baseline: Sample?, team_rules: Rules) -> u8 {
   workers = programs.count_workers(measured.launches)
   in_programs = analyses.map(program => findings.in_program(program, team_rules))
   io.write_stdout(report.describe(measured.machine, analyses, in_programs, workers))
-  used = findings.rules_used(in_programs)
+  used = renamed_by.union(findings.rules_used(in_programs))
   previous = baseline else {
     outcome = findings.outcome(in_programs)
     io.write_stdout(report.unused_rules(team_rules, used))
@@ -176,7 +192,7 @@ fn run(action: Action) -> u8 {
     :measure(options) => measure(options)
     :report(options) => {
       team_rules = load_rules(options.rules)
-      print_report(load(options.sample), load_baseline(options.baseline), team_rules)
+      rename_and_report(load(options.sample), load_baseline(options.baseline), team_rules)
     }
   }
 }

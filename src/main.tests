@@ -476,6 +476,7 @@ test "accepted faults stay where they are, with the first matching rule's reason
           accept server: {fixed_heap} because SEC-12: the runtime's heap
         accept s*: {writable_jit} because it compiles, because it must
         accept server: {writable_jit} because second
+        same /opt/*
         """,
     )
 
@@ -488,7 +489,7 @@ test "accepted faults stay where they are, with the first matching rule's reason
     ]
 
     expect lines_under("Unused rules", result)
-      == ["line 5: accept server: {writable_jit} because second"]
+      == ["line 5: accept server: {writable_jit} because second", "line 6: same /opt/*"]
   })
 }
 
@@ -636,6 +637,78 @@ test "a reason can't send commands to the terminal" with scenarios {
     write_file("rules", "accept server: {writable_jit} because \u{1b}[2J")
     expect lines_under("Faults", run_command("report new --rules rules"))
       == ["{writable_jit} (accepted: \u{fffd}[2J)"]
+  })
+}
+
+test "a file with a changing name is measured, compared and accepted by its pattern"
+    with scenarios {
+  with_tool(() => {
+    write_sample("old", with_heap_at(with_temporary_code(32, 1), 0xf000_0000))
+    write_sample("new", with_heap_at(with_temporary_code(32, 2), 0xe000_0000))
+    mapped_twice = "/tmp/ffi* (deleted) is executable, and writable through a second mapping"
+    write_file(
+      "rules",
+      """
+        same /tmp/ffi* (deleted)
+        accept server: {fixed_heap} because SEC-12
+        accept server: {mapped_twice} because SEC-14
+        """,
+    )
+
+    result = run_command("report new --baseline old --rules rules")
+    expect (result.exit_code, last_line(result)) == (0, passed_by_accepting)
+    expect result.stdout.lines()
+      .any(line => line.contains("moves    32") and line.ends_with("/tmp/ffi* (deleted)"))
+    heap = "anonymous memory at 0xe0000000 has the same address in every launch (accepted: SEC-12)"
+    expect lines_under("Faults", result) == [heap, "{mapped_twice} (accepted: SEC-14)"]
+    expect lines_under("Protection lost in server", result) == [heap]
+    expect lines_under("Unused rules", result) == []
+  })
+}
+
+// 32 launches, each with code at `bits` random bits in a file that `path` names.
+fn with_named_code(bits: Int, seed: Int, path: fn(Text) -> Text) -> List<Launch> {
+  starts = random_addresses(seed, 32, bits, base: 1 << 41)
+  changed(healthy_launches(32, seed), (at, edit process) => {
+    add_mapping(edit process, mapping(path(helpers.word_for(100 * seed + at)), starts[at]))
+  })
+}
+
+test "a renamed file gets just the report that one with that path would" with scenarios {
+  (bits, expected) = each((28, 0), (10, 1), (0, 1))
+  with_tool(() => {
+    write_sample("old", with_named_code(28, 1, word => "/tmp/{word}.so"))
+    write_sample("new", with_named_code(bits, 2, word => "/tmp/{word}.so"))
+    write_sample("plain-old", with_named_code(28, 1, _ => "/tmp/*.so"))
+    write_sample("plain-new", with_named_code(bits, 2, _ => "/tmp/*.so"))
+    write_file("rules", "same /tmp/*.so")
+    result = run_command("report new --baseline old --rules rules")
+    expect result.exit_code == expected
+    expect result == run_command("report plain-new --baseline plain-old")
+  })
+}
+
+test "a rule that only renames something in the baseline is used" with scenarios {
+  with_tool(() => {
+    write_sample("old", with_named_code(28, 1, word => "/tmp/{word}.so"))
+    write_sample("new", healthy_launches(32))
+    write_file("rules", "same /tmp/*.so")
+    result = run_command("report new --baseline old --rules rules")
+    expect lines_under("Added to or removed from server", result) == ["/tmp/*.so has gone"]
+    expect lines_under("Unused rules", result) == []
+  })
+}
+
+test "two paths for one rule in either sample are an error, with no report" with scenarios {
+  arguments = each("report both", "report both --baseline one", "report one --baseline both")
+  with_tool(() => {
+    one = with_copies("/opt/lib/a.so", [28], 1)
+    write_sample("both", with_mapping_at(one, [fixed_address], "/opt/lib/b.so"))
+    write_sample("one", one)
+    write_file("rules", "# One plugin at a time\nsame /opt/lib/*\n")
+    result = run_command("{arguments} --rules rules")
+    expect (result.exit_code, result.stdout) == (2, "")
+    expect ["line 2 ", "/opt/lib/a.so", "/opt/lib/b.so"].all(part => result.stderr.contains(part))
   })
 }
 

@@ -2,13 +2,19 @@
 import ./patterns { Pattern }
 
 pub data Accept { line: Int, program: Pattern, finding: Pattern, reason: Text }
+pub data Same { line: Int, path: Pattern }
 
 // `written` has every rule's text by its line number, in the file's order.
-pub data Rules { accepts: List<Accept> = [], written: Map<Int, Text> = Map() }
+pub data Rules {
+  accepts: List<Accept> = [],
+  sames: List<Same> = [],
+  written: Map<Int, Text> = Map(),
+}
 
 pub table Problem | message: LogLine {
-  unknown_rule    | "a rule begins with accept"
+  unknown_rule    | "a rule begins with accept or same"
   bad_accept      | "expected accept PROGRAM: FINDING because REASON, with no part empty"
+  bad_same        | "expected same PATTERN, where the pattern begins with /"
 }
 
 pub data BadRule { line: Int, problem: Problem }
@@ -26,6 +32,8 @@ pub fn parse(file: Str) -> Rules {
     match keyword {
       "accept" => rules.accepts.push(parse_accept(line, rest)
         else fail BadRule { line, problem: :bad_accept })
+      "same" =>
+        rules.sames.push(parse_same(line, rest) else fail BadRule { line, problem: :bad_same })
       else => fail BadRule { line, problem: :unknown_rule }
     }
 
@@ -42,10 +50,19 @@ fn parse_accept(line: Int, parts: Str?) -> Accept? {
   Accept { line, program: Pattern(program), finding: Pattern(finding), reason }
 }
 
+fn parse_same(line: Int, path: Str?) -> Same? {
+  pattern = try path
+  if pattern.starts_with("/") { Same { line, path: Pattern(pattern) } } else { none }
+}
+
 pub fn Accept.matches(self, program: Str, finding: Str) -> Bool {
   @program.matches(program) and @finding.matches(finding)
 }
 
 pub fn Rules.accepting(self, program: Str, finding: Str) -> read Accept? {
   @accepts.first_where(rule => rule.matches(program, finding))
+}
+
+pub fn Rules.renaming(self, path: Str) -> read Same? {
+  @sames.first_where(rule => rule.path.matches(path))
 }
