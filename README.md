@@ -43,7 +43,7 @@ that number in bits. It's all that the sample shows, so 64 launches never show m
 |-|-|-|
 | 0 | Every matched region moves, and no process can write its code | No loss was found |
 | 1 | A region is fixed or keeps returning to one address, or code is writable | There's a new fault, known writable code has more mappings, a region has fewer bits or places, or regions that moved apart now move together |
-| 2 | A bad option or file, or a launch that failed or didn't settle | The same |
+| 2 | A bad option, file or rule, or a launch that failed or didn't settle | The same |
 | 3 | Under 8 launches, an unmatched library, an address that unmatched regions are often at, or one that regions take turns at | Under 32 launches on either side, code that's in too few of them, a new doubt, or a program or file that can't be followed |
 
 A region that keeps its address while its name changes, as a file named after a process id may, is
@@ -64,7 +64,7 @@ isn't seen as a loss.
 
 Deleted files in one folder, such as `/tmp/ffiXXXXXX`, count as the same writable code if each name
 is in only one launch of its sample. They can't be matched, so such a build is inconclusive against
-itself, unless they keep one address.
+itself, unless they keep one address, or a `same` rule names them.
 
 Bits, places and distances are compared for regions that have a name, and are matched in both
 releases. Maps can't tell copies apart, so other code is compared by its lowest start address in
@@ -97,6 +97,48 @@ The rules have these limits too:
   Those are counted apart, so no increase is seen.
 
 NOTES.md has the finer rules, and the open questions.
+
+## Your team's rules
+
+`measure` and `report` take `--rules FILE`, which has one rule on each line. Space around a line is
+ignored, as are blank lines and those that begin with `#`. This is a working file:
+
+    # The runtime's heap is fixed, and starts lower when it's larger.
+    accept server: anonymous memory at 0x* has the same address in every launch because SEC-12
+
+    # libffi keeps its code in a file with a random name.
+    same /tmp/ffi* (deleted)
+    accept server: /tmp/ffi* (deleted) is writable and executable because SEC-14
+
+A pattern matches a whole text. `*` stands for any run of characters without a space, or none, and
+other characters stand for themselves. Where several rules match, the first applies.
+
+**Careful: a `*` also accepts future findings.** The first rule above accepts any anonymous memory
+that a later release fixes at any address, and not just the heap that you reviewed. Write out as
+much of a finding as you can.
+
+**`accept PROGRAM: FINDING because REASON`** splits at its first `: ` and the next ` because `.
+PROGRAM is a pattern for the program's name in the report, and FINDING for one line under Faults,
+Doubts, Couldn't be compared or Protection lost.
+- The line is still printed, ends with ` (accepted: REASON)`, and no longer counts toward the exit
+  code. That's the only exception to the table of exit codes. If it changes the code, the report's
+  last line says so.
+- The lines that begin `it takes`, on too few observations, can't be accepted.
+- Once lost bits are accepted, any loss of places there is printed on the next line, and needs a
+  rule of its own.
+- Other findings that stand for several still do. If you accept that `jit1.so` has more writable
+  mappings, a new `jit2.so` with writable code is listed as a fault, but isn't a loss.
+
+**`same PATTERN`** says that the paths it matches are one file. The pattern begins with `/`.
+- In the sample and the baseline, such a file takes the pattern as its path. It's then treated as
+  any file with that path would be, so `accept` sees the new name.
+- A program's own executable is never renamed.
+- If one rule would rename two different paths in one observation, they aren't one file. The exit
+  code is 2 and there's no report, but `--save` still saves.
+
+Rules that accepted or renamed nothing are listed under `Unused rules:`, and change no exit code. A
+rules file that can't be read, or has a bad rule, exits with 2 before anything is launched. Saved
+samples keep the real paths and no rules, and `--save` refuses to overwrite the rules file.
 
 ## What's proved
 

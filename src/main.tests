@@ -602,6 +602,33 @@ test "accepted lost bits bring out the loss of places that they hid" with scenar
   })
 }
 
+test "an accepted increase still stands for new files with like names" with scenarios {
+  with_tool(() => {
+    with_file = with_mapping_at(
+      healthy_launches(32),
+      random_addresses(1, 32, base: 1 << 41),
+      "/lib/jit1.so",
+      "rwxp",
+    )
+    twice = changed(with_file, (_, edit process) => {
+      add_mapping(edit process, mapping("/lib/jit1.so", process.mappings[0].end, "rwxp"))
+    })
+
+    write_sample("old", with_file)
+    write_sample(
+      "new",
+      with_mapping_at(twice, random_addresses(2, 32, base: 2 << 41), "/lib/jit2.so", "rwxp"),
+    )
+    write_file(
+      "rules",
+      "accept server: /lib/jit1.so is writable and executable: 2 mappings, up from 1 because SEC-15",
+    )
+    result = run_command("report new --baseline old --rules rules")
+    expect result.exit_code == 0
+    expect lines_under("Faults", result).has("/lib/jit2.so is writable and executable")
+  })
+}
+
 test "the last line only mentions accepting if that changed the exit code" with scenarios {
   with_tool(() => {
     write_sample("old", with_heap_at(healthy_launches(32, 1), 0xf000_0000))

@@ -9,5 +9,11 @@ expect_exit 0 measure -n 8 --save large.json ./subject huge-map
 expect_exit 3 report large.json --baseline large.json
 expect_output 'it takes 32 observations'
 
+# A rule with a great many stars, for every path and every finding.
+stars=$(yes '*l' | head -n 100000 | tr -d '\n')
+printf 'same /%s\naccept *: %s because no\n' "$stars" "$stars" > rules
+expect_exit 3 report large.json --baseline large.json --rules rules
+expect_output '^  line 2: accept'
+
 expect_exit 0 measure -n 8 ./subject many-workers
 expect_output '^subject: 8 observations, not counting 2,400 workers'

@@ -75,6 +75,10 @@ int main(int count, char **arguments) {
     if (ftruncate(file, PAGE)) return 91;
     map(NULL, PAGE, PROT_READ | PROT_WRITE, MAP_SHARED, file);
     map(NULL, PAGE, PROT_READ | PROT_EXEC, MAP_SHARED, file);
+  } else if (!strcmp(mode, "temporary-library")) {
+    char name[] = "ffiXXXXXX";
+    map(NULL, PAGE, PROT_READ | PROT_EXEC, MAP_PRIVATE, mkstemp(name));
+    unlink(name);
   }
 
   sleep_forever(NULL);
