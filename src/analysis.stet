@@ -288,7 +288,8 @@ pub fn placement_fault(region: Matched) -> Fault? {
 }
 
 pub fn Analysis.doubts(self) -> List<Doubt> {
-  claim if @observation_count < 8 or @shared_addresses.size > 0 { result.size > 0 }
+  claim if @observation_count < 8 { result.has(:too_few_launches) }
+  claim if @shared_addresses.size > 0 { result.size > 0 }
   claim if @unmatched.any(region => region.only_address is not none) { result.size > 0 }
 
   if @observation_count < launches_to_judge { return [:too_few_launches] }

@@ -153,10 +153,9 @@ spec fn has_doubtful_code(before: Analysis, after: Analysis) -> Bool {
 }
 
 spec fn passes_nothing_doubtful(change: Change, before: Analysis, after: Analysis) -> Bool {
-  if min(before.observation_count, after.observation_count) < 32
-      or has_doubtful_code(before, after) {
-    change.losses.size > 0 or change.gaps.size > 0
-  }
+  (if min(before.observation_count, after.observation_count) < 32 {
+    change.gaps.has(:small_sample)
+  }) and if has_doubtful_code(before, after) { change.losses.size > 0 or change.gaps.size > 0 }
 }
 
 // A program can only succeed itself, or one that has gone as this one has come.
@@ -201,6 +200,10 @@ spec fn is_small(sample: [Analysis]) -> Bool {
   sample.all(program => program.observation_count < 32)
 }
 
+pub spec fn lacks_observations(change: Change) -> Bool {
+  change.gaps.has(:small_sample) or change.gaps.has(:new_doubt(:too_few_launches))
+}
+
 pub fn compare(before: [Analysis], after: [Analysis]) -> List<Change> {
   // After a release that was seen to have no faults, any fault is a loss, however the programs are
   // paired.
@@ -231,7 +234,14 @@ pub fn compare(before: [Analysis], after: [Analysis]) -> List<Change> {
     result.any(change => change.gaps.size > 0)
   }
 
-  claim every at, program in after { program.observation_count >= 8 or result[at].gaps.size > 0 }
+  // These are the gaps that no rule can accept.
+  claim every at, program in after {
+    program.observation_count >= 8 or lacks_observations(result[at])
+  }
+
+  claim if before.size > 0 and after.size > 0 and (is_small(before) or is_small(after)) {
+    result.any(change => lacks_observations(change))
+  }
 
   claim if identical(before, after) and have_own_roles(before) {
     result.size == after.size and every at, program in after { is_unchanged(result[at], program) }
@@ -246,13 +256,13 @@ pub fn compare(before: [Analysis], after: [Analysis]) -> List<Change> {
   for at, program in after {
     invariant changes.size == at
     invariant if is_small(before) or is_small(after) {
-      every done in 0..at { not pairs.has(done) or changes[done].gaps.size > 0 }
+      every done in 0..at { not pairs.has(done) or lacks_observations(changes[done]) }
     }
 
     invariant every done in 0..at {
       is_too_small = after[done].observation_count < 8
         or (pairs.get(done) is some(earlier) and before[earlier].observation_count < 32)
-      not is_too_small or changes[done].gaps.size > 0
+      not is_too_small or lacks_observations(changes[done])
     }
 
     invariant if before.all(each => each.writable_code.size == 0) {
@@ -306,6 +316,7 @@ fn gone_programs(before: [Analysis], paired: [Int]) -> List<Change> {
 
 fn new_program(program: Analysis) -> Change {
   claim result.losses.size == program.faults().size
+  claim program.observation_count >= 8 or lacks_observations(result)
   claim if program.writable_code.size > 0 { result.losses.size > 0 }
   claim result.is_new and every fault in program.faults() { result.losses.has(:new_fault(fault)) }
 
@@ -319,7 +330,10 @@ fn new_program(program: Analysis) -> Change {
 
 fn compare_program(before: Analysis, after: Analysis) -> Change {
   claim if is_seen_to_be_faultless(before) { result.losses.size >= after.faults().size }
-  claim if min(before.observation_count, after.observation_count) < 32 { result.gaps.size > 0 }
+  claim if min(before.observation_count, after.observation_count) < 32 {
+    lacks_observations(result)
+  }
+
   claim if identical(before, after) { is_unchanged(result, after) }
   claim not result.is_new and misses_no_fault(result, before, after)
   claim misses_no_increase(result, before, after)

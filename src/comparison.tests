@@ -56,12 +56,7 @@ fn losses(before: [Defect], after: [Defect]) -> List<Loss> {
 
 fn described(changes: [Change]) -> Text {
   no_rules = Rules {}
-  report.describe_changes(
-    "",
-    "",
-    changes,
-    changes.map(change => findings.in_change(change, no_rules)),
-  )
+  report.describe_changes("", "", changes, findings.in_changes(changes, no_rules))
 }
 
 test "a release that's compared with itself has lost nothing" (defects: List<Defect>) {

@@ -3,7 +3,7 @@ import ./regions { Identity }
 import ./sample { Launch }
 
 fn in_launches(launches: [Launch], team_rules: Rules) -> List<Findings> {
-  analysis.analyze(launches).map(program => in_program(program, team_rules))
+  in_programs(analysis.analyze(launches), team_rules)
 }
 
 // Two faults and a doubt.

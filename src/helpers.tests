@@ -122,6 +122,6 @@ pub fn with_shards_taking_turns(take launches: List<Launch>, address: u64) -> Li
 // The report on these launches, with no rules.
 pub fn report_on(launches: [Launch], machine: Str = "") -> Text {
   (analyses, no_rules) = (analysis.analyze(launches), Rules {})
-  found = analyses.map(program => findings.in_program(program, no_rules))
+  found = findings.in_programs(analyses, no_rules)
   report.describe(machine, analyses, found, programs.count_workers(launches))
 }

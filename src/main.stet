@@ -166,9 +166,27 @@ fn print_report(
     }
   }
 
+  // Whatever the rules, each finding that none of them matches still counts, and nothing else does.
+  claim if succeeds and analysis.analyze(measured.launches) returns analyses {
+    if baseline is some(previous) {
+      result
+        == findings.verdict_on_changes(
+          comparison.compare(analysis.analyze(previous.launches), analyses),
+          team_rules,
+        ).exit_code
+    } else {
+      result == findings.verdict_on_programs(analyses, team_rules).exit_code
+    }
+  }
+
+  // No rules make a program with too few observations pass.
+  claim if succeeds and result == 0 and analysis.analyze(measured.launches) returns analyses {
+    every program in analyses { program.observation_count >= 8 }
+  }
+
   analyses = analysis.analyze(measured.launches)
   workers = programs.count_workers(measured.launches)
-  in_programs = analyses.map(program => findings.in_program(program, team_rules))
+  in_programs = findings.in_programs(analyses, team_rules)
   io.write_stdout(report.describe(measured.machine, analyses, in_programs, workers))
   used = renamed_by.union(findings.rules_used(in_programs))
   previous = baseline else {
@@ -179,7 +197,7 @@ fn print_report(
   }
 
   changes = comparison.compare(analysis.analyze(previous.launches), analyses)
-  in_changes = changes.map(change => findings.in_change(change, team_rules))
+  in_changes = findings.in_changes(changes, team_rules)
   outcome = findings.outcome(in_changes)
   io.write_stdout(report.describe_changes(previous.machine, measured.machine, changes, in_changes))
   io.write_stdout(report.unused_rules(team_rules, used.union(findings.rules_used(in_changes))))

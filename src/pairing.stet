@@ -30,6 +30,9 @@ pub spec fn pairs_equal_items<T: Exact>(pairs: Map<Int, Int>, before: [T], after
 pub fn pair_programs(before: [Role], after: [Role]) -> Map<Int, Int> {
   claim is_pairing(result, before.size, after.size)
   claim pairs_equal_items(result, before, after)
+  claim if before.size > 0 and after.size > 0 {
+    any later in 0..after.size { result.has(later) }
+  }
 
   var pairs = Map<Int, Int>()
   pair_by(before, after, edit pairs, role => copy role)

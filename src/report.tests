@@ -11,7 +11,7 @@ fn described(launches: [Launch]) -> Text {
   program = analysis.analyze(launches)[0]
   describe_program(
     program,
-    findings.in_program(program, no_rules),
+    findings.in_programs([program], no_rules)[0],
     programs.count_workers(launches),
   )
 }
@@ -121,7 +121,7 @@ test "a whole comparison" {
     removed: [:file("/lib/c.so", 0)],
   }
 
-  expect describe_changes("Linux 6", "Linux 7", [change], [findings.in_change(change, no_rules)])
+  expect describe_changes("Linux 6", "Linux 7", [change], findings.in_changes([change], no_rules))
     == """
 
       The baseline's kernel differs, which may explain a change:
