@@ -143,7 +143,9 @@ samples keep the real paths and no rules, and `--save` refuses to overwrite the 
 ## What's proved
 
 These start from maps that have already been read, and end at the findings or the exit code. They
-cover the runs that finish. What's printed is only tested.
+cover the runs that finish. What's printed is only tested. Outside "With rules", what's said of
+passing, failing and exit codes is for a run with no `accept` rule, and a file that a `same` rule
+matches goes by its new path.
 
 **Workers**
 - However many workers there are, a region is measured at most once for each launch.
@@ -208,6 +210,21 @@ tested.
 Which names are alike, which files are temporary, and what a mapping's owner is called, are only
 tested.
 
+**With rules.** Reading the rules, whether a pattern matches a text, and how a finding is worded are
+only tested.
+- The exit code is 1 exactly when there's a fault, or with a baseline a loss, that no `accept`
+  matches in both its program and its line. Otherwise it's 3 exactly when there's such a doubt, or
+  with a baseline such a thing that couldn't be compared, or an `it takes` line. Places that lost
+  bits hide count as a loss, but that they're noticed is only tested.
+- Every finding is handed to the report, accepted or not. That it's printed there with the right
+  reason, and that the measurements are the same, is only tested.
+- No rules pass a program with under 8 observations, a comparison with under 32 launches on either
+  side, or a program that's compared with the baseline's when either has under 32 observations.
+- `same` changes only paths, each to the pattern of the first rule that matches it, and never the
+  path of a process's own executable. It hides no writable code.
+- Renaming only succeeds if each rule renames at most one path in each observation. That it's
+  refused for nothing else is only tested, and so is the list of unused rules.
+
 **Launching**
 - Each launch that starts is told to stop, however it ends, and isn't used if it wasn't seen to end
   in time. That this leaves no process running is only tested.
@@ -224,6 +241,6 @@ Besides what's named above:
 - That lost bits, fewer places and new ties are noticed, and that a new doubt stops a pass.
 - The thresholds for repeated addresses, lost bits and new ties. They're statistical, so a loss of
   one bit may be missed, and a false alarm is possible, though rare.
-- Saving a sample, reading it back, and refusing to save over a program.
+- Saving a sample, reading it back, and refusing to save over a program or the rules file.
 
 The scripts in test/ build real programs with known faults, and need a C compiler.

@@ -113,6 +113,22 @@ fn load_rules(file: cli.File?) -> Rules {
 }
 
 fn rename_and_report(take measured: Sample, take baseline: Sample?, team_rules: Rules) -> u8 {
+  // What print_report claims of the renamed samples holds of the real ones too.
+  claim if succeeds
+      and team_rules.accepts.size == 0
+      and analysis.has_writable_code(old measured.launches) {
+    result == 1
+      or (old baseline is some(previous) and analysis.has_writable_code(previous.launches))
+  }
+
+  claim if succeeds and result == 0 {
+    if old baseline is some(previous) {
+      min(previous.launches.size, old measured.launches.size) >= 32
+    } else {
+      old measured.launches.size >= 8
+    }
+  }
+
   var renamed_by = renaming.apply(edit measured.launches, team_rules)
   if edit baseline is some(previous) {
     renamed_by.add_all(renaming.apply(edit previous.launches, team_rules))
