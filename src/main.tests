@@ -629,6 +629,47 @@ test "an accepted increase still stands for new files with like names" with scen
   })
 }
 
+// All but the last line.
+fn body_of(result: CommandResult) -> List<Text> {
+  lines = result.stdout.lines()
+  lines[..lines.size - 1].map(line => copy line)
+}
+
+test "accepting marks just the lines that match, and the others still count" (
+  is_accepted: [Bool; 4],
+  has_baseline: Bool,
+) with scenarios {
+  lines: List<Text> = [
+    "executable has the same address in every launch",
+    writable_jit,
+    "/opt/plugin.so has code, and couldn't be matched",
+    often_taken,
+  ]
+
+  accepted = List.filled_by(4, at => at).filter(at => is_accepted[at]).map(at => copy lines[at])
+  with_tool(() => {
+    launches = with_session_files(without_pie(with_jit(healthy_launches(32))), [fixed_address; 16])
+    write_sample("new", with_mapping_at(launches, [2 * fixed_address], "/opt/plugin.so"))
+    write_sample("old", healthy_launches(32, 1))
+    write_file("rules", accepted.map(line => "accept server: {line} because why\n").join(""))
+    arguments = if has_baseline { "report new --baseline old" } else { "report new" }
+    result = run_command("{arguments} --rules rules")
+    expect body_of(result) == body_of(run_command(arguments)).map(line => {
+      if accepted.any(finding => line == "  {finding}") {
+        "{line} (accepted: why)"
+      } else {
+        copy line
+      }
+    })
+
+    expect result.exit_code == match is_accepted {
+      [true, true, true, true] => 0
+      [true, true, _, _] => 3
+      else => 1
+    }
+  })
+}
+
 test "the last line only mentions accepting if that changed the exit code" with scenarios {
   with_tool(() => {
     write_sample("old", with_heap_at(healthy_launches(32, 1), 0xf000_0000))
