@@ -3,16 +3,21 @@
 import glob
 
 // No star takes in a space, so each word of a pattern has to match one word of the text.
-pub type Pattern { pub readonly text: Text, wildcards: List<Text> }
+pub type Pattern { pub readonly text: Text, literal_size: Int, wildcards: List<Text> }
 
 pub fn Pattern.new(text: Str) -> Pattern {
   claim result.text == text
 
-  Pattern { text, wildcards: text.split(' ').map(word => wildcard_for(word)) }
+  Pattern {
+    text,
+    literal_size: text.size - text.count("*"),
+    wildcards: text.split(' ').map(word => wildcard_for(word)),
+  }
 }
 
-// This takes linear time, however many stars there are.
+// This takes time in proportion to the text, however long the pattern is.
 pub fn Pattern.matches(self, text: Str) -> Bool {
+  if text.size < @literal_size { return false }
   var words = text.split(' ')
   for wildcard in @wildcards {
     word = words.next() else return false

@@ -51,3 +51,10 @@ test "many stars aren't slow" {
   expect not matches("*a".repeat(50_000) + "*b*", text)
   expect matches("*a".repeat(50_000) + "*".repeat(50_000), text)
 }
+
+test "nor are they on each of many short texts" {
+  (long, only_stars) = (Pattern("*a".repeat(500_000)), Pattern("*".repeat(1_000_000)))
+  for number in 0..20_000 {
+    expect not long.matches("a{number}") and only_stars.matches("a{number}")
+  }
+}
