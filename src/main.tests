@@ -780,6 +780,19 @@ test "two paths for one rule in either sample are an error, with no report" with
   })
 }
 
+test "both paths are given in full, and can't send commands to the terminal" with scenarios {
+  with_tool(() => {
+    folder = "/opt" + "/deep".repeat(800)
+    one = with_mapping_at(healthy_launches(1), [fixed_address], "{folder}/a (deleted)")
+    write_sample("both", with_mapping_at(one, [2 * fixed_address], "{folder}/\u{1b}[2J (deleted)"))
+    write_file("rules", "same /opt/* (deleted)")
+    message = run_command("report both --rules rules").stderr
+    expect message.contains("{folder}/a (deleted) and {folder}/")
+      and message.ends_with("[2J (deleted)\n")
+    expect not message.contains("\u{1b}")
+  })
+}
+
 test "rules are read before any launch, and are never overwritten" with scenarios {
   with_tool(() => {
     write_file("rules", "# Reviewed\n\naccept server: {writable_jit}\n")

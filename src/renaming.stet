@@ -1,5 +1,6 @@
 // Applies the `same` rules to a sample. It's done before anything is judged, so that a renamed file
 // is treated as any file with that path would be.
+import system
 import ./analysis
 import ./maps { Mapping }
 import ./programs { Origin }
@@ -12,7 +13,9 @@ pub data Clash { line: Int, first: Text, second: Text }
 
 pub Clash is Shown {
   fn text(self) -> LogLine {
-    "line {@line} of the rules would give two files of one program the same name: {@first} and {@second}"
+    // A log would cut quoted paths short, and they may only differ at their ends.
+    paths = system.unquoted_line("{@first} and {@second}")
+    "line {@line} of the rules would join two files of one program: {paths}"
   }
 }
 
