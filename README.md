@@ -93,8 +93,8 @@ The rules have these limits too:
   where with one it passes.
 - Fixed memory is known by its start. If a fixed arena commits more of itself, the rest of it starts
   at a new address, which is a new fault.
-- One temporary file in the baseline may excuse two others, one by a like name and one by its folder.
-  Those are counted apart, so no increase is seen.
+- One temporary file in the baseline may excuse two others, one by a like name and one by its
+  folder. Those are counted apart, so no increase is seen.
 
 NOTES.md has the finer rules, and the open questions.
 
@@ -106,7 +106,7 @@ ignored, as are blank lines and those that begin with `#`. This is a working fil
     # The runtime's heap is fixed, and starts lower when it's larger.
     accept server: anonymous memory at 0x* has the same address in every launch because SEC-12
 
-    # libffi keeps its code in a file with a random name.
+    # The JIT keeps its code in a file with a random name.
     same /tmp/ffi* (deleted)
     accept server: /tmp/ffi* (deleted) is writable and executable because SEC-14
 
@@ -221,9 +221,9 @@ only tested.
 - No rules pass a program with under 8 observations, a comparison with under 32 launches on either
   side, or a program that's compared with the baseline's when either has under 32 observations.
 - `same` changes only paths, each to the pattern of the first rule that matches it, and never the
-  path of a process's own executable. It hides no writable code.
-- Renaming only succeeds if each rule renames at most one path in each observation. That it's
-  refused for nothing else is only tested, and so is the list of unused rules.
+  path of a process's own executable. A sample that had writable code still has some.
+- The check for two paths of one rule in an observation misses none. That it refuses nothing else,
+  and that both samples are checked and renamed, is only tested. So is the list of unused rules.
 
 **Launching**
 - Each launch that starts is told to stop, however it ends, and isn't used if it wasn't seen to end
