@@ -1,7 +1,8 @@
 # Notes
 
 ## Open questions about the spec
-- **Should accepting a finding bring out the others that it covers, as it does for lost bits?** The ticket asks that only for lost bits, so the others stay unreported. An accepted increase in one file's writable mappings also covers new files with like names. An accepted fault or doubt of a region also covers the doubt about an address that it shares with others.
+- **May raising `--min-bits` pass a report, if a rule spells out the higher minimum?** The ticket says that raising it never does, but also that the fault can be accepted, and the fault's line ends with the minimum. So a rule that ends `under the minimum of 16` accepts it at 16 and not at 12, where the report fails. Rule 10 is kept: a rule excuses just the line that it matches. One that ends `under the minimum of *` has no such effect.
+- **Should a region on huge pages be held to a lower minimum?** It has less room to move, and rule 3 forbids blaming a bit that alignment fixes. The ticket gives one minimum for all regions, and its fault blames no particular bit, so none gets an allowance. A team can accept that fault.
 
 ## Rules that must always hold
 A finding that an `accept` rule matches is the only exception to the rules on what never passes.
@@ -18,6 +19,8 @@ A finding that an `accept` rule matches is the only exception to the rules on wh
 10. An `accept` excuses only the findings that it matches. Any other fails, or stops a pass, as it would without that rule.
 11. Accepting hides nothing: every finding is still printed, and every measurement is the same.
 12. No rules make a program with too few observations pass.
+13. Adding `--min-bits`, or raising it, never turns a failed or inconclusive report without a baseline into a pass.
+14. With `--min-bits`, no program with under 32 observations passes, whatever the rules.
 
 ## Other rules
 
@@ -44,7 +47,7 @@ A finding that an `accept` rule matches is the only exception to the rules on wh
 - A region "repeats" if it's at one address in at least 4 launches, and either that's a quarter of them or it has too much room for that to be chance.
 - An unmatched region is a doubt if it's at one address in at least 4 launches, and that's a quarter of them, wherever else it or its twins are.
 - So is an address at which unmatched regions start that often, whatever their names and sizes, unless another fault or doubt covers it. A region's fault or doubt covers just the addresses that it's fixed at or keeps returning to. A baseline only excuses this doubt by the same one at the same address.
-- An address that matched regions take turns at, so that it's taken in every launch, is a doubt, unless a region that was there already has a fault or may be fixed.
+- An address that matched regions take turns at, so that it's taken in every launch, is a doubt, unless a region that was there is fixed, repeats or may be fixed.
 - What workers map after the fork is judged as any other region is.
 - Code is also writable if the same process has a shared, writable mapping of the same part of its file. Code that only another process can write isn't a fault.
 
@@ -64,12 +67,22 @@ A finding that an `accept` rule matches is the only exception to the rules on wh
 - A library that has come or gone is listed, and isn't a loss. A program that has gone, or a named region that can no longer be matched, makes the comparison inconclusive. So does a file that moved in the baseline and has no partner, if a new one with a like name has none either. A library that the baseline couldn't match moved if its lowest copy did.
 - A baseline from another kernel is still compared, and the report says that they differ.
 
+### A minimum of moving bits
+- `--min-bits N` takes a whole number from 1 to 64, and isn't saved with a sample.
+- A matched region whose verdict is `moves` has a fault if fewer than N of its bits vary, without those that only a carry flips. It's listed where a fixed region's fault would be, and covers no doubt. Fixed, repeating and unmatched regions aren't counted.
+- With 8 to 31 observations of a program, nothing in it is counted, and its last doubt is `it takes 32 observations to count bits`. Under 8, it only has the doubt that it takes 8.
+- That doubt is repeated under "Couldn't be compared" only for a program that's new. For any other, the line that it takes 32 observations of each release covers it.
+- A baseline is judged with the same N. The fault is a loss, unless that region had it there too, with any count, or was fixed or repeating there, or the baseline has 1 to 31 observations of that program.
+- So it's a loss in a region that the baseline couldn't match. It's also one in anonymous memory that has a new size, or that the baseline knew by its address, since nothing shows that it's the same region.
+- In a baseline, it excuses no other kind of fault, and no lost bits or places.
+
 ### A team's rules
 - A rules file has to be UTF-8. Only the whole line is trimmed, so a second space after `accept` or `: ` is part of the pattern. A part that's only space counts as empty.
 - Only the space character stops a `*`, and nothing escapes one.
 - `accept` sees a program's name and a finding as they're printed, with U+FFFD for each control character. `same` sees the real path.
 - With a baseline, a line under Faults or Doubts is marked as accepted, and its rule is used, though such lines don't decide the exit code.
 - Of the lines on small samples, only those that begin `it takes` can't be accepted. Code that's "in too few launches to compare" can be, and so can a program that has gone, however few observations it had.
+- Only accepted lost bits bring out another finding. An accepted increase in one file's writable mappings still covers new files with like names, and an accepted fault or doubt of a region still covers the doubt about an address that it shares.
 - A loss of places is only looked at by `accept` once the lost bits before it are accepted. That goes for the lowest copy of some code too.
 - A `same` rule is used if it's the first to match a path in either sample, even a path that's spelled as the pattern is.
 - No mapping of a process's own executable is renamed, but that file is renamed in another program that maps it.
