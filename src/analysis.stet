@@ -1,11 +1,14 @@
 // Decides what is wrong with each program, and what the launches leave in doubt.
 import ./lowest { CodeName }
 import ./matching { Matched, Matching, Unmatched }
-import ./movement { Placement, launches_to_judge }
+import ./movement { Placement, launches_to_count, launches_to_judge }
 import ./programs { Observation, Program, Role, TemporaryFiles }
 import ./regions { Identity }
 import ./sample { Launch }
 import ./writable { MappingCounts, WritableCode }
+
+// How many bits a team requires each region to move in.
+pub type MinBits = Int where 1 <= it <= 64
 
 pub type Analysis {
   pub readonly role: Role,
@@ -18,11 +21,16 @@ pub type Analysis {
   pub readonly writable_code: List<WritableCode>,
   pub readonly writable_mappings: List<List<MappingCounts>>,  // by observation, and then process
   pub readonly temporary_files: TemporaryFiles,
+  pub readonly min_bits: MinBits?,
 }
   claim every region in @matched { region.addresses.size == @observation_count }
   claim matching.are_listed_once(@matched, @unmatched)
 
-pub type Fault = fixed(Identity) | repeats(Identity) | writable(WritableCode)
+pub type Fault =
+  | fixed(Identity)
+  | repeats(Identity)
+  | few_bits(region: Identity, bits: Int, minimum: MinBits)
+  | writable(WritableCode)
 
 // A reason why finding no fault isn't enough to pass.
 pub type Doubt =
@@ -95,7 +103,7 @@ spec fn Analysis.accounts_for(self, program: Program) -> Bool {
   }
 }
 
-pub fn analyze(launches: [Launch]) -> List<Analysis> {
+pub fn analyze(launches: [Launch], min_bits: MinBits? = none) -> List<Analysis> {
   // However many workers there are, a region is measured at most once for each launch.
   claim every program in result {
     every region in program.matched { region.addresses.size <= launches.size }
@@ -122,7 +130,7 @@ pub fn analyze(launches: [Launch]) -> List<Analysis> {
   // None is reported unless the sample has some.
   claim has_writable_code(launches) == result.any(program => program.writable_code.size > 0)
 
-  analyses = programs.find(launches).map(program => analyze_program(program))
+  analyses = programs.find(launches).map(program => analyze_program(program, min_bits))
   prove every launch in launches {
     every process in launch.processes {
       every mapping in process.mappings {
@@ -152,7 +160,7 @@ pub fn analyze(launches: [Launch]) -> List<Analysis> {
   analyses
 }
 
-fn analyze_program(program: Program) -> Analysis {
+fn analyze_program(program: Program, min_bits: MinBits?) -> Analysis {
   claim result.observation_count == program.observations.size
   claim result.accounts_for(program)
   claim result.writable_code.size == 0
@@ -186,6 +194,7 @@ fn analyze_program(program: Program) -> Analysis {
     writable_code: distinct_writable_code(program.observations),
     writable_mappings: program.observations.map(observation => observation.writable_mappings),
     temporary_files: program.temporary_files,
+    min_bits,
   }
 }
 
@@ -267,11 +276,12 @@ pub fn Analysis.faults(self) -> List<Fault> {
         @matched.any(region => region.identity == name and is_seen_to_be_fixed(region.addresses))
       :repeats(name) =>
         @matched.any(region => region.identity == name and placement_fault(region) is not none)
+      :few_bits(name, _, _) => @matched.any(region => region.identity == name)
       :writable(code) => @writable_code.has(code)
     }
   }
 
-  @matched.filter_map(region => placement_fault(region))
+  @matched.filter_map(region => placement_fault(region) else bits_fault(region, @min_bits))
     + @writable_code.map(code => Fault.writable(code))
 }
 
@@ -285,6 +295,15 @@ pub fn placement_fault(region: Matched) -> Fault? {
     :repeats => :repeats(region.identity)
     :moves | :too_few => none
   }
+}
+
+// Unlike a placement fault, this explains no shared address. If it did, a team that accepted it
+// would pass with a minimum where it had a doubt without one.
+fn bits_fault(region: Matched, min_bits: MinBits?) -> Fault? {
+  minimum = try min_bits
+  if region.addresses.size < launches_to_count { return none }
+  bits = movement.moving_bits(region.addresses).count_ones()
+  if bits < minimum { :few_bits(region.identity, bits, minimum) } else { none }
 }
 
 pub fn Analysis.doubts(self) -> List<Doubt> {

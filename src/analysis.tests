@@ -1,5 +1,6 @@
 import ./helpers {
-  add_mapping, changed, healthy_launches, mapping, move_mapping, page, with_shards_taking_turns,
+  add_mapping, addresses_in_bits, changed, healthy_launches, mapping, move_mapping, page,
+  with_mapping_at, with_shards_taking_turns,
 }
 import ./maps { Mapping }
 
@@ -295,4 +296,56 @@ test "a library that workers load after the fork is judged as any other region i
   }
 
   expect outcome(analyze(launches)) == expected
+}
+
+const plugin = Identity.file("/opt/plugin.so", 0)
+
+fn with_plugin_at(starts: [u64]) -> List<Launch> {
+  with_mapping_at(healthy_launches(starts.size), starts, "/opt/plugin.so")
+}
+
+test "a region has a fault if it moves in fewer bits than the minimum, whatever a carry flips" {
+  (bits, minimum) = (each(3, 6, 10, 16), each(1, 6, 10, 11, 16))
+  starts = addresses_in_bits(bits, base: each(slot, slot - 3 * page))
+  expect analyze(with_plugin_at(starts), minimum)[0].faults()
+    == if bits < minimum { [:few_bits(plugin, bits, minimum)] } else { [] }
+  expect analyze(with_plugin_at(starts))[0].faults() == []
+}
+
+test "bits that are fixed between those that move aren't counted" {
+  starts = List.filled_by(32, at => slot + u64(at % 4) * page + u64(at / 4) * (1 << 28))
+  expect analyze(with_plugin_at(starts), 16)[0].faults() == [:few_bits(plugin, 5, 16)]
+}
+
+test "each region has one fault at most, in the map's order, before writable code" {
+  launches = changed(with_plugin_at(addresses_in_bits(6)), (at, edit process) => {
+    move_mapping(edit process, 5, 0x7fff_0000_0000 + u64(at % 2) * page)
+    add_mapping(edit process, mapping("/opt/jit.so", page, "rwxp"))
+  })
+
+  expect analyze(launches, 16)[0].faults() is [
+    :fixed(:file("/opt/jit.so", 0)),
+    :few_bits(:file("/opt/plugin.so", 0), 6, 16),
+    :repeats(:labeled("[stack]")),
+    :writable(_),
+  ]
+}
+
+test "an unmatched region's bits aren't counted" {
+  launches = with_mapping_at(healthy_launches(64), addresses_in_bits(6, 63), "", "r-xp")
+  expect outcome(analyze(launches, 16)) == :passed
+}
+
+test "too few bits don't explain an address that regions take turns at" {
+  launches = changed(
+    healthy_launches(32),
+    (at, edit process) => for shard in 0..32 {
+      start = slot + u64((at + shard) % 32) * page
+      add_mapping(edit process, mapping("/data/shard.{shard}", start, "r--p"))
+    },
+  )
+
+  found = analyze(launches, 16)[0]
+  expect found.faults().size == 32 and found.doubts().size == 32
+  expect found.doubts() == analyze(launches)[0].doubts()
 }

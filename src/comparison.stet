@@ -95,6 +95,8 @@ spec fn is_excused(fault: Fault, before: Analysis, after: Analysis) -> Bool {
         earlier => succeeds_region(region, earlier, before, after)
           and analysis.placement_fault(earlier) is not none
       )
+    :few_bits(region, _, _) =>
+      before.matched.any(earlier => succeeds_region(region, earlier, before, after))
     :writable(code) => before.writable_code.any(
       earlier => earlier.route == code.route
         and (pairing.unversioned(earlier.owner) == pairing.unversioned(code.owner)
@@ -423,6 +425,7 @@ fn possibly_new_faults(before: Analysis, after: Analysis) -> List<Fault> {
   after.faults().filter(fault => match fault {
     // A smaller baseline has no such faults, even if it's of the same build.
     :fixed(_) | :repeats(_) => before.observation_count >= launches_to_judge
+    :few_bits(_, _, _) => true
     :writable(code) => not (increases.by_folder(code, after.temporary_files) is some(folder)
       and known_folders.has(folder))
   })
@@ -448,6 +451,8 @@ spec fn is_same_fault(fault: Fault, earlier: Fault, names: EarlierNames) -> Bool
     :fixed(region) => earlier == :fixed(earlier_name(region, names))
     :repeats(region) => earlier == :fixed(earlier_name(region, names))
       or earlier == :repeats(earlier_name(region, names))
+    :few_bits(region, bits, minimum) =>
+      earlier == :few_bits(earlier_name(region, names), bits, minimum)
     :writable(code) => earlier is :writable(known)
       and known.route == code.route
       and pairing.unversioned(known.owner) == pairing.unversioned(code.owner)
@@ -473,6 +478,7 @@ fn comparable(fault: Fault, names: EarlierNames) -> Fault {
   match fault {
     :fixed(region) => :fixed(earlier_name(region, names))
     :repeats(region) => :repeats(earlier_name(region, names))
+    :few_bits(region, bits, minimum) => :few_bits(earlier_name(region, names), bits, minimum)
     :writable(code) => :writable(increases.loosest(code))
   }
 }

@@ -22,6 +22,12 @@ pub fn random_addresses(
   List.filled_by(count, _ => base + u64(rng.below(1 << bits)) * step)
 }
 
+// Addresses that move in just this many bits, and that repeat as little as those allow.
+pub fn addresses_in_bits(bits: Int, count: Int = 32, base: u64 = 0x2_0000_0000) -> List<u64> {
+  odd_stride = 0x9e37_79b1
+  List.filled_by(count, at => base + u64(at * odd_stride % (1 << bits)) * page)
+}
+
 pub fn mapping(
   name: Str,
   start: u64,

@@ -4,6 +4,9 @@ import ./maps { PageBits }
 // With fewer launches than this, chance explains too much for any verdict.
 pub const launches_to_judge = 8
 
+// With fewer launches than this, a bit that moves may stay the same by chance.
+pub const launches_to_count = 32
+
 // Fewer launches than this at one address are always taken for coincidence.
 const suspicious_repeats = 4
 

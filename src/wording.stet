@@ -24,6 +24,8 @@ pub fn describe_fault(fault: Fault) -> Text {
   match fault {
     :fixed(region) => "{region.title()} has the same address in every launch"
     :repeats(region) => "{region.title()} keeps returning to one address"
+    :few_bits(region, bits, minimum) =>
+      "{region.title()} moves in only {bits} bits, under the minimum of {minimum}"
     :writable(code) => code.description()
   }
 }
