@@ -35,11 +35,15 @@ pub type Fault =
 // A reason why finding no fault isn't enough to pass.
 pub type Doubt =
   | too_few_launches
+  | too_few_to_count
   | unmatched_code(Identity)
   | may_be_fixed(Identity)
   | may_repeat(Identity)
   | shared_address(u64)
   | frequent_address(u64)
+
+// No rule can accept such a doubt.
+pub fn Doubt.is_lack_of_observations(self) -> Bool { self is :too_few_launches | :too_few_to_count }
 
 pub table Outcome | exit_code: u8 {
   passed          | 0
@@ -312,10 +316,15 @@ pub fn Analysis.doubts(self) -> List<Doubt> {
   claim if @unmatched.any(region => region.only_address is not none) { result.size > 0 }
 
   if @observation_count < launches_to_judge { return [:too_few_launches] }
-  @unmatched.filter_map(region => doubt_about(region))
+  var doubts = @unmatched.filter_map(region => doubt_about(region))
     + @unmatched.filter_map(region => repeat_doubt(region))
     + @shared_addresses.map(address => Doubt.shared_address(address))
     + @frequent_addresses.map(address => Doubt.frequent_address(address))
+  if @min_bits is not none and @observation_count < launches_to_count {
+    doubts.push(:too_few_to_count)
+  }
+
+  doubts
 }
 
 // Thread stacks and allocators' arenas can seldom be matched, so they alone don't stop a pass.

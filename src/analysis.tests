@@ -349,3 +349,16 @@ test "too few bits don't explain an address that regions take turns at" {
   expect found.faults().size == 32 and found.doubts().size == 32
   expect found.doubts() == analyze(launches)[0].doubts()
 }
+
+test "with 8 to 31 observations nothing is counted, and the last doubt says so" {
+  count = each(7, 8, 31, 32)
+  launches = with_mapping_at(with_plugin_at(addresses_in_bits(6, count)), [page], "/opt/rare.so")
+  rare = Doubt.unmatched_code(:file("/opt/rare.so", 0))
+  found = analyze(launches, 16)[0]
+  expect found.faults() == if count == 32 { [:few_bits(plugin, 6, 16)] } else { [] }
+  expect found.doubts() == match count {
+    7 => [Doubt.too_few_launches][..]
+    32 => [rare]
+    else => [rare, :too_few_to_count]
+  }
+}

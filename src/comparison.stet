@@ -203,7 +203,9 @@ spec fn is_small(sample: [Analysis]) -> Bool {
 }
 
 pub spec fn lacks_observations(change: Change) -> Bool {
-  change.gaps.has(:small_sample) or change.gaps.has(:new_doubt(:too_few_launches))
+  change.gaps.has(:small_sample)
+    or change.gaps.has(:new_doubt(:too_few_launches))
+    or change.gaps.has(:new_doubt(:too_few_to_count))
 }
 
 pub fn compare(before: [Analysis], after: [Analysis]) -> List<Change> {
@@ -493,7 +495,7 @@ fn new_doubts(before: Analysis, after: Analysis, names: EarlierNames) -> List<Ga
 
   known = Set.of(before.doubts())
   doubts = after.doubts().filter(doubt => match doubt {
-    :too_few_launches => false  // `small_sample` covers it.
+    :too_few_launches | :too_few_to_count => false  // `small_sample` covers them.
     :unmatched_code(region) => not known.has(:unmatched_code(earlier_name(region, names)))
     :may_be_fixed(region) => not known.has(:may_be_fixed(earlier_name(region, names)))
     :may_repeat(region) => not known.has(:may_repeat(earlier_name(region, names)))

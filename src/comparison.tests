@@ -628,3 +628,16 @@ test "fixed memory is known by its start, and not by its extent" {
   expect compare(with_arena(4, 1), with_arena(8, 2))[0].losses
     == [:new_fault(:fixed(:pinned("anonymous memory", (1 << 32) + 8 * page)))]
 }
+
+test "that it takes 32 observations to count bits is only a gap of its own in a new program" {
+  launches = healthy_launches(32, 2)
+  var with_helper = copy launches
+  for at in 0..31 {
+    with_helper[at].processes.push(helpers.process_at(helpers.random_bases(at), "/bin/helper"))
+  }
+
+  before = analysis.analyze(healthy_launches(32, 1), 16)
+  expect compare(before, analysis.analyze(with_helper, 16)).map(change => change.gaps)
+    == [[], [:new_doubt(:too_few_to_count)]]
+  expect compare(before, analysis.analyze(launches[..31], 16))[0].gaps == [:small_sample]
+}

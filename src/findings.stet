@@ -28,7 +28,8 @@ spec fn has_unaccepted_fault(program: Analysis, rules: Rules) -> Bool {
 
 spec fn has_unaccepted_doubt(program: Analysis, rules: Rules) -> Bool {
   any doubt in program.doubts() {
-    doubt == :too_few_launches or not is_matched(wording.describe_doubt(doubt), program.role, rules)
+    (doubt is :too_few_launches | :too_few_to_count)
+      or not is_matched(wording.describe_doubt(doubt), program.role, rules)
   }
 }
 
@@ -100,7 +101,11 @@ fn in_program(program: Analysis, rules: Rules) -> Findings {
     failing: program.faults().map(fault => finding(wording.describe_fault(fault), name, rules)),
     doubtful: program.doubts().map(doubt => {
       text = wording.describe_doubt(doubt)
-      if doubt == :too_few_launches { never_accepted(text) } else { finding(text, name, rules) }
+      if doubt.is_lack_of_observations() {
+        never_accepted(text)
+      } else {
+        finding(text, name, rules)
+      }
     }),
   }
 }
@@ -140,7 +145,7 @@ fn in_loss(loss: Loss, role: Role, rules: Rules) -> List<Finding> {
 }
 
 fn is_lack_of_observations(gap: Gap) -> Bool {
-  gap is :small_sample | :new_doubt(:too_few_launches)
+  gap is :small_sample or (gap is :new_doubt(doubt) and doubt.is_lack_of_observations())
 }
 
 fn printed_name(role: Role) -> Text { printf.replace_control_chars(role.title()) }

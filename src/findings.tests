@@ -49,11 +49,18 @@ test "no rules make a program with too few observations pass" {
     == if count < 8 { :inconclusive } else { :passed }
 }
 
+test "with a minimum, no rules make a program with under 32 observations pass" {
+  (count, team_rules) = (each(7, 8, 31, 32), accepting_everything())
+  found = in_programs(analysis.analyze(flawed_launches(count), each(1, 64)), team_rules)
+  expect outcome(found) == if count < 32 { :inconclusive } else { :passed }
+}
+
 test "every gap can be accepted, but for those that begin with `it takes`" {
   library = Identity.file("/lib/a.so", 0)
   gap = each(
     Gap.small_sample,
     :new_doubt(:too_few_launches),
+    :new_doubt(:too_few_to_count),
     :new_doubt(:shared_address(0x1000)),
     :too_rare(:anonymous),
     :no_longer_matched(library),

@@ -1,7 +1,7 @@
 // Words each finding as one line.
 import ./analysis { Doubt, Fault }
 import ./comparison { Gap, Loss }
-import ./movement { launches_to_judge }
+import ./movement { launches_to_count, launches_to_judge }
 import ./narrowing { Narrowing, Places, launches_to_compare }
 
 // Lists the bits that are set, as in "12-39,41".
@@ -33,6 +33,7 @@ pub fn describe_fault(fault: Fault) -> Text {
 pub fn describe_doubt(doubt: Doubt) -> Text {
   match doubt {
     :too_few_launches => "it takes {launches_to_judge} observations to judge whether a region moves"
+    :too_few_to_count => "it takes {launches_to_count} observations to count bits"
     :unmatched_code(region) => "{region.title()} has code, and couldn't be matched"
     :may_be_fixed(region) => "{region.title()} has the same address whenever it's there"
     :may_repeat(region) => "{region.title()} is often at one address, and couldn't be matched"
