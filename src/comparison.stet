@@ -5,7 +5,7 @@ import ./increases { Increase }
 import ./lowest { CodeName }
 import ./maps { PageBits }
 import ./matching { Matched }
-import ./movement { Placement, launches_to_judge }
+import ./movement { Placement, launches_to_count, launches_to_judge }
 import ./narrowing { Narrowing, launches_to_compare }
 import ./pairing
 import ./programs { Role }
@@ -81,8 +81,8 @@ spec fn is_unchanged(change: Change, program: Analysis) -> Bool {
 
 // The baseline had this fault, in this region or in the one that it succeeds. Writable code is
 // known by its route and its owner's name, without folders or version, or by a temporary file's
-// folder. Under 8
-// observations, the baseline can't show whether a region was fixed or repeated.
+// folder. Under 8 observations, the baseline can't show whether a region was fixed or repeated, and
+// under 32, how many bits it moved in.
 spec fn is_excused(fault: Fault, before: Analysis, after: Analysis) -> Bool {
   match fault {
     :fixed(region) => before.observation_count < 8
@@ -95,8 +95,12 @@ spec fn is_excused(fault: Fault, before: Analysis, after: Analysis) -> Bool {
         earlier => succeeds_region(region, earlier, before, after)
           and analysis.placement_fault(earlier) is not none
       )
-    :few_bits(region, _, _) =>
-      before.matched.any(earlier => succeeds_region(region, earlier, before, after))
+    :few_bits(region, _, minimum) => before.observation_count < 32
+      or before.matched.any(
+        earlier => succeeds_region(region, earlier, before, after)
+          and (analysis.placement_fault(earlier) is not none
+            or movement.moving_bits(earlier.addresses).count_ones() < minimum)
+      )
     :writable(code) => before.writable_code.any(
       earlier => earlier.route == code.route
         and (pairing.unversioned(earlier.owner) == pairing.unversioned(code.owner)
@@ -427,7 +431,7 @@ fn possibly_new_faults(before: Analysis, after: Analysis) -> List<Fault> {
   after.faults().filter(fault => match fault {
     // A smaller baseline has no such faults, even if it's of the same build.
     :fixed(_) | :repeats(_) => before.observation_count >= launches_to_judge
-    :few_bits(_, _, _) => true
+    :few_bits(_, _, _) => before.observation_count >= launches_to_count
     :writable(code) => not (increases.by_folder(code, after.temporary_files) is some(folder)
       and known_folders.has(folder))
   })
@@ -453,8 +457,11 @@ spec fn is_same_fault(fault: Fault, earlier: Fault, names: EarlierNames) -> Bool
     :fixed(region) => earlier == :fixed(earlier_name(region, names))
     :repeats(region) => earlier == :fixed(earlier_name(region, names))
       or earlier == :repeats(earlier_name(region, names))
-    :few_bits(region, bits, minimum) =>
-      earlier == :few_bits(earlier_name(region, names), bits, minimum)
+    :few_bits(region, _, minimum) => earlier == :fixed(earlier_name(region, names))
+      or earlier == :repeats(earlier_name(region, names))
+      or (earlier is :few_bits(known, _, known_minimum)
+        and known == earlier_name(region, names)
+        and known_minimum == minimum)
     :writable(code) => earlier is :writable(known)
       and known.route == code.route
       and pairing.unversioned(known.owner) == pairing.unversioned(code.owner)
@@ -475,19 +482,24 @@ fn new_faults(before: [Fault], after: [Fault], names: EarlierNames) -> List<Loss
     .map(fault => Loss.new_fault(fault))
 }
 
-// A fault in the form that it would have had in the previous release.
+// A fault in the form that it would have had in the previous release, without its count of bits.
 fn comparable(fault: Fault, names: EarlierNames) -> Fault {
   match fault {
     :fixed(region) => :fixed(earlier_name(region, names))
     :repeats(region) => :repeats(earlier_name(region, names))
-    :few_bits(region, bits, minimum) => :few_bits(earlier_name(region, names), bits, minimum)
+    :few_bits(region, _, minimum) => :few_bits(earlier_name(region, names), 0, minimum)
     :writable(code) => :writable(increases.loosest(code))
   }
 }
 
-// A region that was fixed and now only repeats has got better.
+// A region that was fixed and now only repeats has got better. So has one that did either, and now
+// moves in too few bits.
 fn is_known(fault: Fault, known: Set<Fault>) -> Bool {
-  known.has(fault) or (fault is :repeats(region) and known.has(:fixed(region)))
+  known.has(fault) or match fault {
+    :repeats(region) => known.has(:fixed(region))
+    :few_bits(region, _, _) => known.has(:fixed(region)) or known.has(:repeats(region))
+    :fixed(_) | :writable(_) => false
+  }
 }
 
 fn new_doubts(before: Analysis, after: Analysis, names: EarlierNames) -> List<Gap> {
