@@ -1,7 +1,7 @@
 import cli
 import error
 import io
-import ./analysis
+import ./analysis { MinBits }
 import ./comparison
 import ./findings
 import ./launcher
@@ -25,6 +25,7 @@ data Measure {
   save: cli.File?,             // keep the sample in this file
   baseline: cli.File?,         // report what was lost since this saved sample
   rules: cli.File?,            // apply the team's rules in this file
+  min_bits: MinBits?,          // require each region to move in this many bits
   program: cli.Setting,
   arguments: cli.Rest,
 } where 0s < settle < timeout, "--settle must be above 0, and below --timeout"
@@ -34,6 +35,7 @@ type LaunchCount = Int where it >= 1
 data Report {
   baseline: cli.File?,  // report what was lost since this saved sample
   rules: cli.File?,     // apply the team's rules in this file
+  min_bits: MinBits?,   // require each region to move in this many bits
   sample: cli.File,
 }
 
@@ -51,7 +53,7 @@ fn measure(options: Measure) -> u8 {
   baseline = load_baseline(options.baseline)
   measured = take_sample(options)
   if options.save is some(file) { io.save(file.path(), measured.encode()) }
-  rename_and_report(measured, baseline, team_rules)
+  rename_and_report(measured, baseline, team_rules, options.min_bits)
 }
 
 fn refuse_to_overwrite_an_input(save: cli.File, options: Measure) {
@@ -112,7 +114,12 @@ fn load_rules(file: cli.File?) -> Rules {
   rules.parse(text) catch e { fail error.other("{named}: {e}") }
 }
 
-fn rename_and_report(take measured: Sample, take baseline: Sample?, team_rules: Rules) -> u8 {
+fn rename_and_report(
+  take measured: Sample,
+  take baseline: Sample?,
+  team_rules: Rules,
+  min_bits: MinBits?,
+) -> u8 {
   // What print_report claims of the renamed samples holds of the real ones too.
   claim if succeeds
       and team_rules.accepts.size == 0
@@ -134,7 +141,7 @@ fn rename_and_report(take measured: Sample, take baseline: Sample?, team_rules: 
     renamed_by.add_all(renaming.apply(edit previous.launches, team_rules))
   }
 
-  print_report(measured, baseline, team_rules, renamed_by)
+  print_report(measured, baseline, team_rules, renamed_by, min_bits)
 }
 
 // `renamed_by` has the line numbers of the `same` rules that were used.
@@ -143,6 +150,7 @@ fn print_report(
   baseline: Sample?,
   team_rules: Rules,
   renamed_by: Set<Int>,
+  min_bits: MinBits?,
 ) -> u8 {
   spec accepts_nothing = team_rules.accepts.size == 0
 
@@ -171,11 +179,13 @@ fn print_report(
   }
 
   // The exit code is the verdict on this sample, against that baseline if there is one.
-  claim if succeeds and accepts_nothing and analysis.analyze(measured.launches) returns analyses {
+  claim if succeeds
+      and accepts_nothing
+      and analysis.analyze(measured.launches, min_bits) returns analyses {
     if baseline is some(previous) {
       result
         == comparison.outcome(
-          comparison.compare(analysis.analyze(previous.launches), analyses)
+          comparison.compare(analysis.analyze(previous.launches, min_bits), analyses)
         ).exit_code
     } else {
       result == analysis.outcome(analyses).exit_code
@@ -183,11 +193,11 @@ fn print_report(
   }
 
   // Whatever the rules, each finding that none of them matches still counts, and nothing else does.
-  claim if succeeds and analysis.analyze(measured.launches) returns analyses {
+  claim if succeeds and analysis.analyze(measured.launches, min_bits) returns analyses {
     if baseline is some(previous) {
       result
         == findings.verdict_on_changes(
-          comparison.compare(analysis.analyze(previous.launches), analyses),
+          comparison.compare(analysis.analyze(previous.launches, min_bits), analyses),
           team_rules,
         ).exit_code
     } else {
@@ -196,11 +206,13 @@ fn print_report(
   }
 
   // No rules make a program with too few observations pass.
-  claim if succeeds and result == 0 and analysis.analyze(measured.launches) returns analyses {
+  claim if succeeds
+      and result == 0
+      and analysis.analyze(measured.launches, min_bits) returns analyses {
     every program in analyses { program.observation_count >= 8 }
   }
 
-  analyses = analysis.analyze(measured.launches)
+  analyses = analysis.analyze(measured.launches, min_bits)
   workers = programs.count_workers(measured.launches)
   in_programs = findings.in_programs(analyses, team_rules)
   io.write_stdout(report.describe(measured.machine, analyses, in_programs, workers))
@@ -212,7 +224,7 @@ fn print_report(
     return outcome.exit_code
   }
 
-  changes = comparison.compare(analysis.analyze(previous.launches), analyses)
+  changes = comparison.compare(analysis.analyze(previous.launches, min_bits), analyses)
   in_changes = findings.in_changes(changes, team_rules)
   outcome = findings.outcome(in_changes)
   io.write_stdout(report.describe_changes(previous.machine, measured.machine, changes, in_changes))
@@ -226,7 +238,12 @@ fn run(action: Action) -> u8 {
     :measure(options) => measure(options)
     :report(options) => {
       team_rules = load_rules(options.rules)
-      rename_and_report(load(options.sample), load_baseline(options.baseline), team_rules)
+      rename_and_report(
+        load(options.sample),
+        load_baseline(options.baseline),
+        team_rules,
+        options.min_bits,
+      )
     }
   }
 }

@@ -2,8 +2,8 @@
 import exec { Script }
 import server/scenarios { CommandResult, run_command, write_file }
 import ./helpers {
-  add_mapping, changed, healthy_launches, mapping, move_mapping, random_addresses, with_mapping_at,
-  with_shards_taking_turns,
+  add_mapping, addresses_in_bits, changed, healthy_launches, mapping, move_mapping,
+  random_addresses, with_mapping_at, with_shards_taking_turns,
 }
 
 fn with_tool(scene: fn()) {
@@ -808,6 +808,117 @@ test "rules are read before any launch, and are never overwritten" with scenario
     expect run_command("measure --rules latin server").exit_code == 2
     expect ending("measure --rules rules --save ./rules server")
       == (2, "layout-moves: --save would overwrite the rules file")
+    expect Exec.calls == []
+  })
+}
+
+// The plugin's range is placed so that a carry flips twelve more bits.
+fn with_narrow_plugin(count: Int = 32, seed: Int = 0) -> List<Launch> {
+  starts = addresses_in_bits(10, count, base: fixed_address - 0x20_0000)
+  with_mapping_at(healthy_launches(count, seed), starts, "/opt/plugin.so")
+}
+
+const few_bits = "/opt/plugin.so moves in only 10 bits, under the minimum of"
+
+test "a minimum adds its fault to the report, and changes nothing else" with scenarios {
+  with_tool(() => {
+    write_sample("new", with_narrow_plugin())
+    plain = run_command("report new")
+    expect plain.exit_code == 0 and plain.stdout.contains("12-33         /opt/plugin.so\n")
+    expect run_command("report new --min-bits 10") == plain
+    stdout = plain.stdout
+      .replace("\nVARYING BITS were", "\nFaults:\n  {few_bits} 11\n\nVARYING BITS were")
+      .replace(last_line(plain), "FAILED: see the faults above.")
+    expect run_command("report new --min-bits 11") == CommandResult { exit_code: 1, stdout }
+  })
+}
+
+test "a fixed region gets no second fault from a minimum" with scenarios {
+  with_tool(() => {
+    write_sample("new", without_pie(healthy_launches(32)))
+    result = run_command("report new --min-bits 16")
+    expect result.exit_code == 1 and result == run_command("report new")
+  })
+}
+
+test "too few observations to count bits can't be accepted" with scenarios {
+  with_tool(() => {
+    write_sample("new", with_narrow_plugin(31))
+    rule = "accept server: it takes 32 observations to count bits because slow"
+    write_file("rules", rule)
+    result = run_command("report new --min-bits 16 --rules rules")
+    expect (result.exit_code, last_line(result))
+      == (3, "INCONCLUSIVE: no fault was found, but see the doubts above.")
+    expect lines_under("Faults", result) == []
+    expect lines_under("Doubts", result) == ["it takes 32 observations to count bits"]
+    expect lines_under("Unused rules", result) == ["line 1: {rule}"]
+  })
+}
+
+test "under 8 observations, a minimum changes nothing" with scenarios {
+  with_tool(() => {
+    write_sample("new", with_narrow_plugin(7))
+    expect run_command("report new --min-bits 16") == run_command("report new")
+  })
+}
+
+test "a baseline is judged with the same minimum" with scenarios {
+  with_tool(() => {
+    write_sample("new", with_narrow_plugin())
+    write_sample("healthy", healthy_launches(32, 1))
+    write_sample("narrow", with_narrow_plugin(seed: 1))
+    result = run_command("report new --min-bits 16 --baseline healthy")
+    expect result.exit_code == 1 and result.stdout.ends_with("""
+
+      Added to or removed from server:
+        /opt/plugin.so is new
+
+      Protection lost in server:
+        {few_bits} 16
+
+      FAILED: protection was lost since the baseline.
+
+      """)
+
+    known = run_command("report new --min-bits 16 --baseline narrow")
+    expect (known.exit_code, last_line(known))
+      == (0, "PASSED: no protection was lost. Any faults above were in the baseline too.")
+    expect lines_under("Faults", known) == ["{few_bits} 16"]
+  })
+}
+
+test "too few bits can be accepted" with scenarios {
+  with_tool(() => {
+    write_sample("new", with_narrow_plugin())
+    write_file("rules", "accept server: {few_bits} * because SEC-20\n")
+    result = run_command("report new --min-bits 16 --rules rules")
+    expect (result.exit_code, last_line(result)) == (0, passed_by_accepting)
+    expect lines_under("Faults", result) == ["{few_bits} 16 (accepted: SEC-20)"]
+  })
+}
+
+test "a rule that spells out a minimum only accepts the fault at that minimum" with scenarios {
+  (minimum, expected) = each((12, 1), (16, 0), (17, 1))
+  with_tool(() => {
+    write_sample("new", with_narrow_plugin())
+    write_file("rules", "accept server: {few_bits} 16 because SEC-20\n")
+    expect run_command("report new --min-bits {minimum} --rules rules").exit_code == expected
+  })
+}
+
+test "a minimum has to be from 1 to 64, and is checked before any launch" with scenarios {
+  with_tool(() => {
+    write_sample("new", healthy_launches(32))
+    expect run_command("report new --min-bits 1").exit_code == 0
+    expect run_command("report new --min-bits 64").exit_code == 1
+    for bad in ["0", "65", "-1", "1.5", "0x10", "many", "18446744073709551632"] {
+      for arguments in ["report new --min-bits {bad}", "measure --min-bits {bad} server"] {
+        result = run_command(arguments)
+        expect (result.exit_code, result.stdout) == (2, "")
+        expect result.stderr.contains("--min-bits")
+      }
+    }
+
     expect Exec.calls == []
   })
 }
