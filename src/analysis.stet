@@ -1,7 +1,7 @@
 // Decides what is wrong with each program, and what the launches leave in doubt.
 import ./lowest { CodeName }
 import ./matching { Matched, Matching, Unmatched }
-import ./movement { Placement, launches_to_count, launches_to_judge }
+import ./movement { Addresses, Placement, launches_to_count, launches_to_judge }
 import ./programs { Observation, Program, Role, TemporaryFiles }
 import ./regions { Identity }
 import ./sample { Launch }
@@ -58,8 +58,8 @@ spec fn is_always_taken(observations: [Observation], address: u64) -> Bool {
   }
 }
 
-pub proof fn no_constant_address_passes(launches: [Launch], address: u64) {
-  claim if analyze(launches) returns analyses {
+pub proof fn no_constant_address_passes(launches: [Launch], min_bits: MinBits?, address: u64) {
+  claim if analyze(launches, min_bits) returns analyses {
     if outcome(analyses) returns verdict {
       if verdict == :passed {
         every program in programs.find(launches) {
@@ -78,14 +78,18 @@ pub spec fn has_writable_code(launches: [Launch]) -> Bool {
 
 // Another worker with a layout that its launch already has changes nothing in the analysis, which
 // is all that a verdict or a comparison is given.
-pub proof fn another_worker_changes_nothing(launches: [Launch], more: [Launch]) {
+pub proof fn another_worker_changes_nothing(
+  launches: [Launch],
+  more: [Launch],
+  min_bits: MinBits?,
+) {
   require more.size == launches.size
   require every at, launch in launches {
     more[at] == launch or programs.has_another_worker(more[at].processes, launch.processes)
   }
 
-  claim if analyze(launches) returns analyses {
-    if analyze(more) returns with_more { identical(with_more, analyses) }
+  claim if analyze(launches, min_bits) returns analyses {
+    if analyze(more, min_bits) returns with_more { identical(with_more, analyses) }
   }
 
   prove every at, launch in launches {
@@ -97,6 +101,46 @@ pub proof fn another_worker_changes_nothing(launches: [Launch], more: [Launch]) 
   }
 
   prove identical(programs.find(more), programs.find(launches))
+}
+
+pub spec fn are_same_but_for_minimum(first: Analysis, second: Analysis) -> Bool {
+  identical(first, Analysis { ..second, min_bits: first.min_bits })
+}
+
+// A minimum changes nothing that's matched or measured.
+pub proof fn a_minimum_changes_no_measurement(
+  launches: [Launch],
+  first: MinBits?,
+  second: MinBits?,
+) {
+  claim if analyze(launches, first) returns these and analyze(launches, second) returns those {
+    these.size == those.size
+      and every at, program in these { are_same_but_for_minimum(program, those[at]) }
+  }
+}
+
+// Adding or raising a minimum takes away no fault or doubt.
+pub proof fn a_higher_minimum_finds_no_less(lax: Analysis, strict: Analysis, higher: MinBits) {
+  require are_same_but_for_minimum(lax, strict), strict.min_bits == higher
+  require if lax.min_bits is some(lower) { lower <= higher }
+
+  claim if lax.faults() returns fewer and strict.faults() returns more {
+    every fault in fewer {
+      if fault is :few_bits(region, bits, lower) {
+        lax.min_bits == lower and more.has(:few_bits(region, bits, higher))
+      } else {
+        more.has(fault)
+      }
+    }
+  }
+
+  claim if lax.doubts() returns fewer and strict.doubts() returns more {
+    every doubt in fewer { more.has(doubt) }
+  }
+
+  prove if lax.layout_doubts() returns these and strict.layout_doubts() returns those {
+    these == those
+  }
 }
 
 spec fn Analysis.accounts_for(self, program: Program) -> Bool {
@@ -116,6 +160,7 @@ pub fn analyze(launches: [Launch], min_bits: MinBits? = none) -> List<Analysis> 
   claim result.all_distinct(program => program.role)
   claim launches.size == 0 or result.size > 0
   claim every program in result { program.observation_count <= launches.size }
+  claim every program in result { program.min_bits == min_bits }
 
   // Every region of every program is matched or listed.
   claim every program in programs.find(launches) { result.any(each => each.accounts_for(program)) }
@@ -166,6 +211,7 @@ pub fn analyze(launches: [Launch], min_bits: MinBits? = none) -> List<Analysis> 
 
 fn analyze_program(program: Program, min_bits: MinBits?) -> Analysis {
   claim result.observation_count == program.observations.size
+  claim result.min_bits == min_bits
   claim result.accounts_for(program)
   claim result.writable_code.size == 0
     or program.observations.any(observation => observation.writable_mappings.size > 0)
@@ -267,9 +313,32 @@ fn uncovered(addresses: [u64], found: Matching, shared_addresses: [u64]) -> List
   addresses.filter(address => not covered.has(address))
 }
 
+// Fewer observations than this never pass.
+pub spec fn observations_needed(min_bits: MinBits?) -> Int {
+  if min_bits is none { 8 } else { 32 }
+}
+
+pub spec fn Analysis.has_enough_observations(self) -> Bool {
+  @observation_count >= observations_needed(@min_bits)
+}
+
 pub fn Analysis.faults(self) -> List<Fault> {
   claim every region in @matched {
     if is_seen_to_be_fixed(region.addresses) { result.has(:fixed(region.identity)) }
+  }
+
+  claim every region in @matched {
+    if @min_bits is some(minimum) and is_seen_to_move_too_little(region.addresses, minimum) {
+      result.has(:few_bits(region.identity, bits_moved(region.addresses), minimum))
+    }
+  }
+
+  claim if result.size == 0 and @min_bits is some(minimum) and @observation_count >= 32 {
+    every region in @matched { bits_moved(region.addresses) >= minimum }
+  }
+
+  claim every region in @matched {
+    if placement_fault(region) is some(fault) { result.has(fault) }
   }
 
   claim if @matched.any(region => placement_fault(region) is not none) { result.size > 0 }
@@ -279,8 +348,13 @@ pub fn Analysis.faults(self) -> List<Fault> {
       :fixed(name) =>
         @matched.any(region => region.identity == name and is_seen_to_be_fixed(region.addresses))
       :repeats(name) =>
-        @matched.any(region => region.identity == name and placement_fault(region) is not none)
-      :few_bits(name, _, _) => @matched.any(region => region.identity == name)
+        @matched.any(region => region.identity == name and placement_fault(region) == fault)
+      :few_bits(name, bits, minimum) => @min_bits == minimum
+        and @matched.any(
+          region => region.identity == name
+            and is_seen_to_move_too_little(region.addresses, minimum)
+            and bits == bits_moved(region.addresses)
+        )
       :writable(code) => @writable_code.has(code)
     }
   }
@@ -291,6 +365,12 @@ pub fn Analysis.faults(self) -> List<Fault> {
 
 pub spec fn is_seen_to_be_fixed(addresses: [u64]) -> Bool {
   addresses.size >= 8 and every address in addresses { address == addresses[0] }
+}
+
+pub spec fn bits_moved(addresses: Addresses) -> Int { movement.moving_bits(addresses).count_ones() }
+
+spec fn is_seen_to_move_too_little(addresses: Addresses, minimum: MinBits) -> Bool {
+  addresses.size >= 32 and movement.judge(addresses) == :moves and bits_moved(addresses) < minimum
 }
 
 pub fn placement_fault(region: Matched) -> Fault? {
@@ -312,19 +392,24 @@ fn bits_fault(region: Matched, min_bits: MinBits?) -> Fault? {
 
 pub fn Analysis.doubts(self) -> List<Doubt> {
   claim if @observation_count < 8 { result.has(:too_few_launches) }
+  claim result.has(:too_few_to_count) == (@min_bits is not none and 8 <= @observation_count < 32)
   claim if @shared_addresses.size > 0 { result.size > 0 }
   claim if @unmatched.any(region => region.only_address is not none) { result.size > 0 }
 
   if @observation_count < launches_to_judge { return [:too_few_launches] }
-  var doubts = @unmatched.filter_map(region => doubt_about(region))
-    + @unmatched.filter_map(region => repeat_doubt(region))
-    + @shared_addresses.map(address => Doubt.shared_address(address))
-    + @frequent_addresses.map(address => Doubt.frequent_address(address))
+  var doubts = @layout_doubts()
   if @min_bits is not none and @observation_count < launches_to_count {
     doubts.push(:too_few_to_count)
   }
 
   doubts
+}
+
+fn Analysis.layout_doubts(self) -> List<Doubt> {
+  @unmatched.filter_map(region => doubt_about(region))
+    + @unmatched.filter_map(region => repeat_doubt(region))
+    + @shared_addresses.map(address => Doubt.shared_address(address))
+    + @frequent_addresses.map(address => Doubt.frequent_address(address))
 }
 
 // Thread stacks and allocators' arenas can seldom be matched, so they alone don't stop a pass.
@@ -350,6 +435,14 @@ pub fn outcome(analyses: [Analysis]) -> Outcome {
       program.observation_count >= 8
         and program.writable_code.size == 0
         and every region in program.matched { not is_seen_to_be_fixed(region.addresses) }
+    }
+  }
+
+  // With a minimum, nothing passes unless each matched region was seen to move in that many bits.
+  claim every program in analyses {
+    if result == :passed and program.min_bits is some(minimum) {
+      program.observation_count >= 32
+        and every region in program.matched { bits_moved(region.addresses) >= minimum }
     }
   }
 

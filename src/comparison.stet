@@ -1,5 +1,5 @@
 // Finds the protections that a release has lost since the one before it.
-import ./analysis { Analysis, Doubt, Fault, Outcome }
+import ./analysis { Analysis, Doubt, Fault, MinBits, Outcome }
 import ./groups
 import ./increases { Increase }
 import ./lowest { CodeName }
@@ -60,8 +60,8 @@ fn Pair.page_bits(self) -> PageBits { max(@before.page_bits, @after.page_bits) }
 data CodePair { code: CodeName, before: Placement, after: Placement }
 
 // A release that's compared with itself has lost nothing, and passes if its sample is large enough.
-pub proof fn nothing_is_lost_against_itself(launches: [Launch]) {
-  claim if analysis.analyze(launches) returns same {
+pub proof fn nothing_is_lost_against_itself(launches: [Launch], min_bits: MinBits?) {
+  claim if analysis.analyze(launches, min_bits) returns same {
     if compare(same, same) returns changes {
       outcome(changes) != :failed
         and if same.all(program => is_seen_enough(program)) { outcome(changes) == :passed }
@@ -99,7 +99,7 @@ spec fn is_excused(fault: Fault, before: Analysis, after: Analysis) -> Bool {
       or before.matched.any(
         earlier => succeeds_region(region, earlier, before, after)
           and (analysis.placement_fault(earlier) is not none
-            or movement.moving_bits(earlier.addresses).count_ones() < minimum)
+            or analysis.bits_moved(earlier.addresses) < minimum)
       )
     :writable(code) => before.writable_code.any(
       earlier => earlier.route == code.route
@@ -198,8 +198,8 @@ spec fn have_own_roles(analyses: [Analysis]) -> Bool {
   analyses.all_distinct(program => program.role)
 }
 
-spec fn is_seen_to_be_faultless(program: Analysis) -> Bool {
-  program.observation_count >= 8 and program.faults().size == 0
+spec fn is_seen_to_be_faultless(program: Analysis, min_bits: MinBits?) -> Bool {
+  program.observation_count >= analysis.observations_needed(min_bits) and program.faults().size == 0
 }
 
 spec fn is_small(sample: [Analysis]) -> Bool {
@@ -216,8 +216,8 @@ pub fn compare(before: [Analysis], after: [Analysis]) -> List<Change> {
   // After a release that was seen to have no faults, any fault is a loss, however the programs are
   // paired.
   claim result.size >= after.size
-  claim if before.all(program => is_seen_to_be_faultless(program)) {
-    every at in 0..after.size {
+  claim every at in 0..after.size {
+    if before.all(program => is_seen_to_be_faultless(program, after[at].min_bits)) {
       if after[at].faults().size > 0 { result[at].losses.size > 0 }
     }
   }
@@ -244,7 +244,7 @@ pub fn compare(before: [Analysis], after: [Analysis]) -> List<Change> {
 
   // These are the gaps that no rule can accept.
   claim every at, program in after {
-    program.observation_count >= 8 or lacks_observations(result[at])
+    program.has_enough_observations() or lacks_observations(result[at])
   }
 
   claim if before.size > 0 and after.size > 0 and (is_small(before) or is_small(after)) {
@@ -268,7 +268,7 @@ pub fn compare(before: [Analysis], after: [Analysis]) -> List<Change> {
     }
 
     invariant every done in 0..at {
-      is_too_small = after[done].observation_count < 8
+      is_too_small = not after[done].has_enough_observations()
         or (pairs.get(done) is some(earlier) and before[earlier].observation_count < 32)
       not is_too_small or lacks_observations(changes[done])
     }
@@ -324,7 +324,7 @@ fn gone_programs(before: [Analysis], paired: [Int]) -> List<Change> {
 
 fn new_program(program: Analysis) -> Change {
   claim result.losses.size == program.faults().size
-  claim program.observation_count >= 8 or lacks_observations(result)
+  claim program.has_enough_observations() or lacks_observations(result)
   claim if program.writable_code.size > 0 { result.losses.size > 0 }
   claim result.is_new and every fault in program.faults() { result.losses.has(:new_fault(fault)) }
 
@@ -337,7 +337,10 @@ fn new_program(program: Analysis) -> Change {
 }
 
 fn compare_program(before: Analysis, after: Analysis) -> Change {
-  claim if is_seen_to_be_faultless(before) { result.losses.size >= after.faults().size }
+  claim if is_seen_to_be_faultless(before, after.min_bits) {
+    result.losses.size >= after.faults().size
+  }
+
   claim if min(before.observation_count, after.observation_count) < 32 {
     lacks_observations(result)
   }
@@ -401,7 +404,7 @@ fn worse_faults(before: Analysis, after: Analysis, names: EarlierNames) -> List<
     result.any(loss => loss is :more_writable(_))
   }
 
-  claim if is_seen_to_be_faultless(before) { result.size >= after.faults().size }
+  claim if is_seen_to_be_faultless(before, after.min_bits) { result.size >= after.faults().size }
   claim if before.writable_code.size == 0 and after.writable_code.size > 0 { result.size > 0 }
   claim if identical(before, after) and keeps_names(names) { result == [] }
 

@@ -1,10 +1,12 @@
 // Decides which findings a team's rules accept, and the verdict on the rest. The report prints the
 // same findings that are judged here.
 import printf
-import ./analysis { Analysis, Outcome }
+import ./analysis { Analysis, MinBits, Outcome }
 import ./comparison { Change, Gap, Loss }
 import ./programs { Role }
+import ./regions { Identity }
 import ./rules { Accept, Rules }
+import ./sample { Launch }
 import ./wording
 
 // `text` is the line as it's printed, before any reason is added.
@@ -69,9 +71,19 @@ pub spec fn verdict_on_changes(changes: [Change], rules: Rules) -> Outcome {
 
 pub fn in_programs(programs: [Analysis], rules: Rules) -> List<Findings> {
   from rules
+  claim every program in programs { in_program(program, rules) returns _ }
   claim outcome(result) == verdict_on_programs(programs, rules)
   claim if rules.accepts.size == 0 { outcome(result) == analysis.outcome(programs) }
-  claim if programs.any(program => program.observation_count < 8) { outcome(result) != :passed }
+  claim if programs.any(program => not program.has_enough_observations()) {
+    outcome(result) != :passed
+  }
+
+  prove if rules.accepts.size == 0 {
+    every program in programs {
+      has_unaccepted_fault(program, rules) == (program.faults().size > 0)
+        and has_unaccepted_doubt(program, rules) == (program.doubts().size > 0)
+    }
+  }
 
   programs.map(program => in_program(program, rules))
 }
@@ -181,4 +193,98 @@ pub fn rules_used(programs: [Findings]) -> Set<Int> {
   }
 
   lines
+}
+
+// The rules accept some fault at the higher minimum, and not at the lower one.
+spec fn tell_apart(rules: Rules, lower: MinBits, higher: MinBits) -> Bool {
+  any role: Role {
+    any region: Identity {
+      any bits: Int {
+        is_matched(wording.describe_fault(:few_bits(region, bits, higher)), role, rules)
+          and not is_matched(wording.describe_fault(:few_bits(region, bits, lower)), role, rules)
+      }
+    }
+  }
+}
+
+// `higher` adds a minimum, or raises one that the rules don't tell from it.
+spec fn is_stricter(higher: MinBits, before: MinBits?, rules: Rules) -> Bool {
+  lower = before else return true
+  lower <= higher and (rules.accepts.size == 0 or not tell_apart(rules, lower, higher))
+}
+
+// Adding or raising a minimum never turns a report without a baseline into a pass.
+pub proof fn a_minimum_makes_no_pass(
+  launches: [Launch],
+  before: MinBits?,
+  higher: MinBits,
+  rules: Rules,
+) {
+  require is_stricter(higher, before, rules)
+
+  claim if analysis.analyze(launches, before) returns lax
+      and analysis.analyze(launches, higher) returns strict {
+    if in_programs(lax, rules) returns found_before and in_programs(strict, rules) returns found {
+      outcome(found) != :passed or outcome(found_before) == :passed
+    }
+  }
+
+  analysis.a_minimum_changes_no_measurement(launches, before, higher)
+  if analysis.analyze(launches, before) returns lax
+      and analysis.analyze(launches, higher) returns strict {
+    a_stricter_pass_is_a_pass(lax, strict, higher, rules)
+  }
+}
+
+proof fn a_stricter_pass_is_a_pass(
+  lax: [Analysis],
+  strict: [Analysis],
+  higher: MinBits,
+  rules: Rules,
+) {
+  require lax.size == strict.size
+  require every at, program in lax {
+    analysis.are_same_but_for_minimum(program, strict[at])
+      and strict[at].min_bits == higher
+      and is_stricter(higher, program.min_bits, rules)
+  }
+
+  claim if in_programs(lax, rules) returns found_before
+      and in_programs(strict, rules) returns found {
+    outcome(found) != :passed or outcome(found_before) == :passed
+  }
+
+  if in_programs(lax, rules) returns _ and in_programs(strict, rules) returns _ {
+    prove every at, program in lax { is_no_better(strict[at], program, rules) } by {
+      a_stricter_program_is_no_better(program, strict[at], higher, rules)
+    }
+  }
+}
+
+spec fn is_no_better(strict: Analysis, lax: Analysis, rules: Rules) -> Bool {
+  (if has_unaccepted_fault(lax, rules) { has_unaccepted_fault(strict, rules) })
+    and if has_unaccepted_doubt(lax, rules) { has_unaccepted_doubt(strict, rules) }
+}
+
+proof fn a_stricter_program_is_no_better(
+  lax: Analysis,
+  strict: Analysis,
+  higher: MinBits,
+  rules: Rules,
+) {
+  require analysis.are_same_but_for_minimum(lax, strict), strict.min_bits == higher
+  require is_stricter(higher, lax.min_bits, rules)
+  require in_program(lax, rules) returns _, in_program(strict, rules) returns _
+
+  claim is_no_better(strict, lax, rules)
+
+  analysis.a_higher_minimum_finds_no_less(lax, strict, higher)
+  prove lax.faults() returns _ and strict.faults() returns _
+  prove lax.doubts() returns _ and strict.doubts() returns _
+  prove every fault in lax.faults() {
+    if fault is :few_bits(region, bits, _)
+        and is_matched(wording.describe_fault(:few_bits(region, bits, higher)), lax.role, rules) {
+      is_matched(wording.describe_fault(fault), lax.role, rules)
+    }
+  }
 }

@@ -209,7 +209,9 @@ fn print_report(
   claim if succeeds
       and result == 0
       and analysis.analyze(measured.launches, min_bits) returns analyses {
-    every program in analyses { program.observation_count >= 8 }
+    every program in analyses {
+      program.observation_count >= if min_bits is none { 8 } else { 32 }
+    }
   }
 
   analyses = analysis.analyze(measured.launches, min_bits)

@@ -91,6 +91,14 @@ pub fn varying_bits(addresses: Addresses) -> u64 {
 
 // The distance from the lowest address to the highest.
 pub fn spread(addresses: Addresses) -> u64 {
+  claim every high in addresses {
+    every low in addresses { high - low <= result }
+  }
+
+  claim any high in addresses {
+    any low in addresses { high - low == result }
+  }
+
   highest = addresses.max() else panic("there is an address")
   lowest = addresses.min() else panic("there is an address")
   highest - lowest
@@ -99,6 +107,11 @@ pub fn spread(addresses: Addresses) -> u64 {
 // The varying bits, without those that only a carry flips. Between 0x7fff and 0x8000 sixteen bits
 // vary, though the region has moved by one byte.
 pub fn moving_bits(addresses: Addresses) -> u64 {
+  claim every bit in 0..64 {
+    has_bit(result, bit)
+      == (has_bit(varying_bits(addresses), bit) and u64(1) << bit <= spread(addresses))
+  }
+
   varying_bits(addresses) & bits_below(spread(addresses).bit_width())
 }
 
