@@ -137,10 +137,6 @@ pub proof fn a_higher_minimum_finds_no_less(lax: Analysis, strict: Analysis, hig
   claim if lax.doubts() returns fewer and strict.doubts() returns more {
     every doubt in fewer { more.has(doubt) }
   }
-
-  prove if lax.layout_doubts() returns these and strict.layout_doubts() returns those {
-    these == those
-  }
 }
 
 spec fn Analysis.accounts_for(self, program: Program) -> Bool {

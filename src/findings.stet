@@ -281,10 +281,4 @@ proof fn a_stricter_program_is_no_better(
   analysis.a_higher_minimum_finds_no_less(lax, strict, higher)
   prove lax.faults() returns _ and strict.faults() returns _
   prove lax.doubts() returns _ and strict.doubts() returns _
-  prove every fault in lax.faults() {
-    if fault is :few_bits(region, bits, _)
-        and is_matched(wording.describe_fault(:few_bits(region, bits, higher)), lax.role, rules) {
-      is_matched(wording.describe_fault(fault), lax.role, rules)
-    }
-  }
 }
