@@ -922,3 +922,15 @@ test "a minimum has to be from 1 to 64, and is checked before any launch" with s
     expect Exec.calls == []
   })
 }
+
+test "an accepted fault still covers the doubt about an address that it shares" with scenarios {
+  with_tool(() => {
+    starts = random_addresses(1, 4, base: 2 * fixed_address) + [fixed_address; 4]
+    sessions = with_session_files(healthy_launches(8), [fixed_address; 4])
+    write_sample("alone", sessions)
+    write_sample("shared", with_mapping_at(sessions, starts, "/data/keys", "r--p"))
+    write_file("rules", "accept server: /data/keys keeps returning to one address because SEC-16")
+    expect lines_under("Doubts", run_command("report alone --rules rules")) == [often_taken]
+    expect ending("report shared --rules rules") == (0, passed_by_accepting)
+  })
+}
