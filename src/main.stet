@@ -221,6 +221,9 @@ fn print_report(
   used = renamed_by.union(findings.rules_used(in_programs))
   previous = baseline else {
     outcome = findings.outcome(in_programs)
+
+    // This shortens the search.
+    prove outcome == findings.verdict_on_programs(analyses, team_rules)
     io.write_stdout(report.unused_rules(team_rules, used))
     io.write_stdout(report.conclusion(outcome, analysis.outcome(analyses)))
     return outcome.exit_code
