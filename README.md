@@ -13,6 +13,7 @@ service:
     out/layout-moves measure --save 1.0.json sleep 600
     out/layout-moves measure --baseline 1.0.json --save 1.1.json sleep 600
     out/layout-moves report 1.1.json --baseline 1.0.json
+    out/layout-moves report 1.1.json --min-bits 16
     out/layout-moves measure --baseline 1.0.json setarch -R sleep 600    # fails: nothing moves
 
 Options go before the program. `-n` sets the number of launches (64), `--settle` how long the maps
@@ -42,9 +43,9 @@ that number in bits. It's all that the sample shows, so 64 launches never show m
 | Exit code | Without a baseline | With one |
 |-|-|-|
 | 0 | Every matched region moves, and no process can write its code | No loss was found |
-| 1 | A region is fixed or keeps returning to one address, or code is writable | There's a new fault, known writable code has more mappings, a region has fewer bits or places, or regions that moved apart now move together |
+| 1 | A region is fixed, keeps returning to one address or moves in under `--min-bits`, or code is writable | There's a new fault, known writable code has more mappings, a region has fewer bits or places, or regions that moved apart now move together |
 | 2 | A bad option, file or rule, or a launch that failed or didn't settle | The same |
-| 3 | Under 8 launches, an unmatched library, an address that unmatched regions are often at, or one that regions take turns at | Under 32 launches on either side, code that's in too few of them, a new doubt, or a program or file that can't be followed |
+| 3 | Under 8 launches (32 with `--min-bits`), an unmatched library, an address that unmatched regions are often at, or one that regions take turns at | Under 32 launches on either side, code that's in too few of them, a new doubt, or a program or file that can't be followed |
 
 A region that keeps its address while its name changes, as a file named after a process id may, is
 listed as `memory with a changing name at 0x200000000`. If it's there in under three quarters of the
@@ -98,6 +99,30 @@ The rules have these limits too:
 
 NOTES.md has the finer rules, and the open questions.
 
+## Requiring a minimum of moving bits
+
+Code that lands in one of only 64 neighboring places still `moves`, and passes unless a baseline had
+more. With `--min-bits N`, from 1 to 64, `measure` and `report` give a fault to each matched region
+that `moves` in fewer than N bits:
+
+    /opt/plugin.so moves in only 10 bits, under the minimum of 16
+
+The count is of the table's VARYING BITS, without those that only a carry flips, so it may be lower
+than the table suggests. A fixed or repeating region gets no second fault. Counting takes 32
+observations of a program, and with fewer it never passes. Saved samples don't keep N.
+
+A baseline is judged with the same N. The fault is a loss, unless that region had it there too, with
+any count, or was fixed or repeating there, or the baseline has 1 to 31 observations of that
+program. A region that had it may still lose bits or places, or get another fault.
+
+The minimum has these limits:
+- **Unmatched regions aren't counted,** nor is the lowest copy of their code. So anonymous code that
+  has a twin, or whose size changes, can pass in however few bits it moves.
+- Bits aren't places. A region with a few places that are far apart varies in many bits, and may
+  meet the minimum. PLACES shows that.
+- All matched regions have the same minimum, including the stack, the heap and huge pages, which
+  have less room to move.
+
 ## Your team's rules
 
 `measure` and `report` take `--rules FILE`, which has one rule on each line. Space around a line is
@@ -126,8 +151,11 @@ Doubts, Couldn't be compared or Protection lost.
 - The lines that begin `it takes`, on too few observations, can't be accepted.
 - Once lost bits are accepted, any loss of places there is printed on the next line, and needs a
   rule of its own.
-- Other findings that stand for several still do. If you accept that `jit1.so` has more writable
-  mappings, a new `jit2.so` with writable code is listed as a fault, but isn't a loss.
+- Nothing else is brought out, so other findings that stand for several still do. If you accept that
+  `jit1.so` has more writable mappings, a new `jit2.so` with writable code is listed as a fault, but
+  isn't a loss. An accepted fault or doubt also still covers an address that other regions share.
+- A rule that ends `under the minimum of 16` only accepts that fault with `--min-bits 16`, so a
+  lower minimum fails where that one passes. Write `under the minimum of *` to accept it at any.
 
 **`same PATTERN`** says that the paths it matches are one file. The pattern begins with `/`.
 - In the sample and the baseline, such a file takes the pattern as its path. It's then treated as
@@ -189,14 +217,15 @@ tested.
 - A sample that's compared with itself has lost nothing, and passes if each of its programs has 32
   observations, and 32 of all its code, named or anonymous. That a second sample of the same build
   passes is only tested, and it may not if the build has code in a file with a random name.
-- If the baseline had 8 observations of each program and no faults, any fault is a loss. If it had
-  no writable code, any is a loss.
+- If the baseline had 8 observations of each program (32 with `--min-bits`) and no faults, any fault
+  is a loss. If it had no writable code, any is a loss.
 - Whatever faults the baseline had, each fault is a loss unless the program that it's compared with
   had it too. That's the program with the same name, or else one that has gone. If it had 8
   observations, a fixed region has to have been fixed, and one that repeats to have repeated or been
-  fixed. It has to be the same region, or one with a like name that has gone. Writable code has to
-  have been writable in the same way, under a like name or, for a temporary file, in another one in
-  the same folder.
+  fixed. If it had 32, one with too few bits has to have had too few, repeated or been fixed. It has
+  to be the same region, or one with a like name that has gone. Writable code has to have been
+  writable in the same way, under a like name or, for a temporary file, in another one in the same
+  folder.
 - Each process's mappings of writable code are counted exactly. If more than half of a program's
   launches have a process with more mappings of known code than any in the baseline, that's a loss,
   whether they're counted by exact names, by like names or by temporary files' folders. That nothing
@@ -209,6 +238,18 @@ tested.
 
 Which names are alike, which files are temporary, and what a mapping's owner is called, are only
 tested.
+
+**With `--min-bits`.** Reading the option, the order of the lines, and that the baseline's faults
+excuse all that they should are only tested.
+- A bit is counted exactly when it varied, and is worth no more than the distance from the region's
+  lowest address to its highest.
+- A matched region has the fault exactly when it `moves`, has 32 observations and counts fewer than
+  N bits. The fault has that count. Without a baseline, no program passes with a matched region that
+  counts fewer.
+- Nothing that's matched or measured changes, and no other fault or doubt goes away.
+- No program in the release passes with under 32 observations, with any baseline and any rules.
+- Without a baseline, adding the option never makes a pass, whatever the rules. Nor does raising it,
+  unless the rules would accept some region's fault at the higher minimum and not at the lower.
 
 **With rules.** Reading the rules, whether a pattern matches a text, and how a finding is worded are
 only tested.

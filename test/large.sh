@@ -8,6 +8,8 @@ expect_exit 0 measure -n 8 --save large.json ./subject huge-map
 [ "$(grep -c '  moves  ' out)" -gt 50000 ]
 expect_exit 3 report large.json --baseline large.json
 expect_output 'it takes 32 observations'
+expect_exit 3 report large.json --min-bits 64
+expect_output 'it takes 32 observations to count bits'
 
 # A rule with a great many stars, for every path and every finding.
 stars=$(yes '*l' | head -n 100000 | tr -d '\n')

@@ -20,6 +20,13 @@ expect_output '^PASSED: no protection was lost'
 measure 1 --baseline 1.0.json ./server-1.1 file-low
 expect_output '/keys no longer moves in bits 24-'
 
+# Twelve bits pass, unless there's a minimum. It isn't saved, and a baseline is held to it too.
+measure 1 -n 32 --min-bits 13 --save low.json ./server-1.1 file-low
+expect_output '/keys moves in only 12 bits, under the minimum of 13$'
+expect_exit 0 report low.json
+expect_exit 0 report low.json --min-bits 12
+expect_exit 0 report low.json --min-bits 13 --baseline low.json
+
 measure 1 --baseline 1.0.json ./server-1.2 file-anywhere
 expect_output '^Protection lost in server-1.2:'
 expect_output '^  executable has the same address in every launch'
