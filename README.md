@@ -170,10 +170,16 @@ samples keep the real paths and no rules, and `--save` refuses to overwrite the 
 
 ## What's proved
 
-These start from maps that have already been read, and end at the findings or the exit code. They
-cover the runs that finish. What's printed is only tested. Outside "With rules", what's said of
-passing, failing and exit codes is for a run with no `accept` rule, and a file that a `same` rule
-matches goes by its new path.
+The proofs start from maps that have already been read, and end at the findings or the exit code of
+a run that finishes. These steps are only tested, and everything below relies on them:
+- Passing on the options and files that you give, and printing the report.
+- Deciding which program a process belongs to. Programs with one file name are told apart by the
+  order in which they start, so they're mixed up if that varies, and a bad one may pass.
+- Dividing a map into regions. A library with gaps between its segments may be taken for several.
+
+REVIEWS.md has examples of the last two. Below, a region's address is its start, or a stack's top,
+and a file that a `same` rule matches goes by its new path. Passing, failing and exit codes are for
+a run with no `accept` rule, except where a line speaks of a team's rules.
 
 **Workers**
 - However many workers there are, a region is measured at most once for each launch.
@@ -181,8 +187,7 @@ matches goes by its new path.
   judged or compared, so no verdict and no count of writable code. Workers whose maps have changed
   since the fork are only tested.
 
-**Regions.** Dividing a map into regions, and deciding which program a process belongs to, are only
-tested.
+**Regions**
 - Every region of every process is matched or listed, under its own name or one that gives its
   address. No name is listed twice, and a match only has addresses that the region had in those
   launches.
@@ -199,33 +204,37 @@ tested.
   write through a second, shared mapping, the exit code is 1. Writable code is never found in a
   sample that has none.
 - No program passes with under 8 observations, or with a matched region that's fixed.
-- No program passes if one address has a region in every observation, whatever its names. Such
-  addresses are looked for on every run, apart from the matching. Whether the answer is a fault or a
-  doubt is only tested.
+- No program passes if every observation has a region that starts at one address, whatever it's
+  called. Whether that's a fault or a doubt is only tested. Memory that always covers an address,
+  but starts at different ones, may pass.
 
 **With a baseline**
-- Any loss gives exit code 1, and nothing passes with under 32 launches on either side. Nor does
-  anything pass if one program has under 32 observations in the baseline, or under 8 in the release,
-  or under 32 there and is compared with one in the baseline.
-- Given each launch's regions, the address that's taken for anonymous code, a library, labeled code
-  or the executable is exactly its lowest start in each launch that has it. Which regions are left
-  out as known by their address, and which page size is taken, are only tested.
-- A program that's compared with the baseline's never passes if those addresses fail the test for
-  lost bits and places, or if either has under 32 of them. That's proved for anonymous code, and for
-  other code that kept its name and offset, and that the baseline couldn't match. Renamed libraries
-  are only tested, as is that test itself, and whether the exit code is then 1 or 3.
+- Any loss gives exit code 1.
+- A pass takes 32 launches on each side, and 32 observations of every program. A program that's new
+  in the release only needs 8.
+- The "lowest copy" of some code is exactly its lowest start in each launch that has it, leaving out
+  regions that are known by their address. Which those are, and which page size is taken, are only
+  tested.
+- If a program has that code in both releases, it never passes when the lowest copy is found to have
+  lost bits or places, or is in under 32 launches of either. That's proved for anonymous code, and
+  for code that the baseline couldn't match and that kept its name and offset. Renamed libraries are
+  only tested, as is finding the loss, and whether the exit code is then 1 or 3.
 - A sample that's compared with itself has lost nothing, and passes if each of its programs has 32
   observations, and 32 of all its code, named or anonymous. That a second sample of the same build
   passes is only tested, and it may not if the build has code in a file with a random name.
 - If the baseline had 8 observations of each program (32 with `--min-bits`) and no faults, any fault
   is a loss. If it had no writable code, any is a loss.
-- Whatever faults the baseline had, each fault is a loss unless the program that it's compared with
-  had it too. That's the program with the same name, or else one that has gone. If it had 8
-  observations, a fixed region has to have been fixed, and one that repeats to have repeated or been
-  fixed. If it had 32, one with too few bits has to have had too few, repeated or been fixed. It has
-  to be the same region, or one with a like name that has gone. Writable code has to have been
-  writable in the same way, under a like name or, for a temporary file, in another one in the same
-  folder.
+- A program is only compared with the baseline's of the same name, or with one that has gone. Each
+  of its faults is a loss, unless that program excuses it:
+  - A fixed region was fixed there, or a repeating one was fixed or repeating, or the program had
+    under 8 observations.
+  - A region with too few bits had too few there, or was fixed or repeating, or the program had
+    under 32 observations.
+  - Writable code was writable in the same way there, under a like name, or both are temporary files
+    in one folder.
+- The region that excuses a fault has the same name, or has a like name and has gone. Fixed
+  anonymous memory is named by its address alone. **So code that stops moving can pass, if the
+  baseline had fixed data at its new address.**
 - Each process's mappings of writable code are counted exactly. If more than half of a program's
   launches have a process with more mappings of known code than any in the baseline, that's a loss,
   whether they're counted by exact names, by like names or by temporary files' folders. That nothing
@@ -239,10 +248,9 @@ tested.
 Which names are alike, which files are temporary, and what a mapping's owner is called, are only
 tested.
 
-**With `--min-bits`.** Reading the option, the order of the lines, and that the baseline's faults
-excuse all that they should are only tested.
-- A bit is counted exactly when it varied, and is worth no more than the distance from the region's
-  lowest address to its highest.
+**With `--min-bits`.** That the baseline's faults excuse all that they should is only tested.
+- The count is exactly of the varying bits whose value is no more than the distance from the
+  region's lowest address to its highest. So a few stray launches can raise it a lot.
 - A matched region has the fault exactly when it `moves`, has 32 observations and counts fewer than
   N bits. The fault has that count. Without a baseline, no program passes with a matched region that
   counts fewer.
@@ -253,14 +261,16 @@ excuse all that they should are only tested.
 
 **With rules.** Reading the rules, whether a pattern matches a text, and how a finding is worded are
 only tested.
-- The exit code is 1 exactly when there's a fault, or with a baseline a loss, that no `accept`
-  matches in both its program and its line. Otherwise it's 3 exactly when there's such a doubt, or
-  with a baseline such a thing that couldn't be compared, or an `it takes` line. Places that lost
-  bits hide count as a loss, but that they're noticed is only tested.
+- A finding counts unless an `accept` matches both its program and its line. An `it takes` line
+  always counts.
+- Without a baseline, the exit code is 1 exactly when a fault counts, and otherwise 3 exactly when a
+  doubt does. With one, the same goes for losses, and for what couldn't be compared. A loss of
+  places counts even if lost bits hide it, but that it's noticed is only tested.
 - Every finding is handed to the report, accepted or not. That it's printed there with the right
   reason, and that the measurements are the same, is only tested.
-- No rules pass a program with under 8 observations, a comparison with under 32 launches on either
-  side, or a program that's compared with the baseline's when either has under 32 observations.
+- No rules pass a program in the release with under 8 observations, a comparison with under 32
+  launches on either side, or a program that's compared with the baseline's when either has under 32
+  observations.
 - `same` changes only paths, each to the pattern of the first rule that matches it, and never the
   path of a process's own executable. A sample that had writable code still has some.
 - The check for two paths of one rule in an observation misses none. That it refuses nothing else,
