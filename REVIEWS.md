@@ -112,3 +112,93 @@ These stop a build that's no worse:
   the ticket excuses a region that was fixed in the baseline.
 - A fixed arena that commits more of itself is a loss.
 - A library that three workers each load for themselves is a doubt.
+
+## 2027-01-09, a second review, at b2896bf
+
+The code hasn't changed, so bugs 1 to 4 are still open. Four more were found, each with real
+programs, and "64 KiB of code" and the 64 launches are as above.
+
+**Tried, with nothing wrong:** Java and threaded Rust, with four samples of each against one another,
+with and without `--min-bits`; a 32-bit program; `setarch -L`, an unlimited stack, and a start through
+`ld.so`; mappings of 2 MiB and 1 GiB pages, never touched; 3,000 threads; 1,000 workers; a wrapper
+that ends with `kill 0`; the program's arguments, limits and signal masks; empty paths for options;
+saving and reading a 4.5 GB sample.
+**Not tried:** programs that change their user, and labeled memory, which couldn't be made here.
+
+### Bug 5: a new start script is compared in the server's place, so a bad or dead server passes
+**Input.** The baseline is `measure --save old.json ./authd`, which maps 64 KiB of code anywhere. The
+release adds a `#!/bin/sh` script. Run `measure --baseline old.json ./start.sh` with either:
+- `while :; do ./authd; sleep 5; done`, where `authd` now exits with 1 as it starts.
+- `./identityd; echo stopped`, where that's the same server renamed, and its code is now at
+  0x200000000 plus a random 0 to 63 pages.
+
+**Right answer.** Exit 3 for the first, since a program that has gone makes the comparison
+inconclusive. Exit 1 or 3 for the second, by rules 6 and 8. NOTES.md does pair the first programs,
+but the rules make no exception for that.
+
+**What it did.** Both exit 0, with `PASSED: no protection was lost`, and the first does even with
+`--min-bits 16`. `dash` is compared with `authd`, and the report never mentions `authd`. The first
+exits 3 if the baseline had the script too. The second exits 1 with just the script or just the new
+name, as `the lowest anonymous code no longer moves in bits 18-39`.
+
+### Bug 6: code that's at one address in a sixth of the launches passes, and more launches hide it
+**Input.** 64 KiB of code goes at 0x200000000 plus a random number of pages below P. In one launch
+out of six it falls back to 0x200000000 itself. Run `measure --min-bits 16`, with P = 65,536. Or take
+P = 524,288, which is as much room as a library on 2 MiB boundaries has, and add `-n 512`.
+
+**Right answer.** Exit 1, with `keeps returning to one address`. NOTES.md says that a region repeats
+if it's at one address in at least 4 launches and "has too much room for that to be chance". Chance
+can't put 13 of 64 launches on one of 65,536 places.
+
+**What it did.** It says `moves` and exits 0, with 13 of 64 launches at that address, and with 93 of
+512. Both also pass against a baseline that has no fallback. Cut those 512 launches into eight
+samples of 64, and all eight fail. `-n 128` passed too, with 20 launches there.
+
+### Bug 7: fixed code passes if another part of its file is mapped a little below it
+**Input.** A program maps a file's first page `r--p`, at a random 1 to 256 pages below 0x200000000.
+It maps the next 64 KiB `r-xp`, always at 0x200000000. Run `measure`. One launch's map is:
+
+    1fff21000-1fff22000 r--p 00000000 img
+    200000000-200010000 r-xp 00001000 img
+
+**Right answer.** Exit 1, by rule 1. The code has the same start and end in every launch, and the two
+parts keep no constant distance, so they aren't one library's segments.
+
+**What it did.** Exit 0, with one row, `img`, that `moves` in bits 12-19. The code isn't listed. If
+the first page goes anywhere, it exits 1, with `img from offset 0x1000` as fixed.
+
+A good build suffers too. With each part at its own random page of a 128 MiB window that moves, 8
+runs of 12 exit 3. The code is said to be `seen in 63 of 64 launches`, or fewer, though all have it.
+
+### Bug 8: an unchanged build often fails against its own baseline, if a region has few places
+**Input.** 64 KiB of code goes at one of 64 equally likely addresses, scattered over 1 TiB. Save 12
+samples, and `report` each with each of the others as its baseline.
+
+**Right answer.** No loss, since it's one build. README.md calls a false alarm rare.
+
+**What it did.** 35 of the 132 comparisons exit 1, with `Protection lost` and `keeps returning to one
+address`. With 6 neighboring pages as the places, 27 do. It errs on the safe side, so this is minor.
+
+### For the owner to decide
+Each was tried. All but the last two follow from rules or limits in README.md or NOTES.md.
+
+These exit 0 against a baseline:
+- **Anonymous code may fall from 28 bits to 6 if it also becomes shared, or goes on huge pages.** The
+  report only says that `/dev/zero (deleted)` or `/anon_hugepage (deleted)` is new.
+- **A new helper that runs the server's own file takes the server's place,** if it starts first. The
+  server is then "#2" and new, so its fall from 28 bits to 6 isn't compared. Programs that share an
+  interpreter are open to this. If two such runs start in either order, one with 10 bits also passes
+  `--min-bits 16` with no baseline. That's as in bug 1, but no path tells them apart.
+- **Code may fall from 2^28 places to 256 scattered ones,** even with `--min-bits 16`. The table
+  shows 59 places in place of 64.
+- Writable code that only a worker had may now be in its parent too.
+- Accepting the two lines on a library that `can no longer be matched` also lets its lowest copy fall
+  from 28 bits to 6, with no line about that.
+
+These cost time or memory:
+- **Many lightly busy workers are slow to settle,** though their maps stay the same. 300 Perl workers
+  that wake every 10 ms took 25 s a launch on 4 cores, against 0.5 s if they wake every 50 ms. 300
+  C workers that wake every 1 ms ended the run with `didn't settle in time`.
+- Every worker's map is kept. 200 workers with 1,000 mappings take 5 GB of memory and a 1.7 GB
+  sample, and 520 take 13.5 GB and 4.5 GB.
+- `--save` into a missing folder only fails after all of the launches, and then prints no report.
