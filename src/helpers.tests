@@ -70,6 +70,15 @@ pub fn healthy_launches(count: Int, seed: Int = 0) -> List<Launch> {
   List.filled_by(count, at => Launch { processes: [process_at(random_bases(seed * 10_000 + at))] })
 }
 
+// Launches that each run these well-randomized programs, in this order.
+pub fn launches_running(paths: [Str], count: Int, seed: Int) -> List<Launch> {
+  List.filled_by(count, at => Launch {
+    processes: List.filled_by(paths.size, number => {
+      process_at(random_bases(seed * 10_000 + at * paths.size + number), paths[number])
+    }),
+  })
+}
+
 // The same launches, after `change` has had each one's number and process.
 pub fn changed(take launches: List<Launch>, change: fn(Int, edit Process)) -> List<Launch> {
   for at in 0..launches.size { change(at, edit launches[at].processes[0]) }

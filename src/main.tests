@@ -2,8 +2,8 @@
 import exec { Script }
 import server/scenarios { CommandResult, run_command, write_file }
 import ./helpers {
-  add_mapping, addresses_in_bits, changed, healthy_launches, mapping, move_mapping,
-  random_addresses, with_mapping_at, with_shards_taking_turns,
+  add_mapping, addresses_in_bits, changed, healthy_launches, launches_running, mapping,
+  move_mapping, random_addresses, with_mapping_at, with_shards_taking_turns,
 }
 
 fn with_tool(scene: fn()) {
@@ -932,5 +932,45 @@ test "an accepted fault still covers the doubt about an address that it shares" 
     write_file("rules", "accept server: /data/keys keeps returning to one address because SEC-16")
     expect lines_under("Doubts", run_command("report alone --rules rules")) == [often_taken]
     expect ending("report shared --rules rules") == (0, passed_by_accepting)
+  })
+}
+
+const not_authd = "it's compared with the baseline's authd, which has another name"
+
+test "a start script doesn't pass in the place of a server that has died" with scenarios {
+  with_tool(() => {
+    write_sample("old", launches_running(["/opt/authd"], 32, 1))
+    write_sample("new", launches_running(["/usr/bin/dash", "/usr/bin/sleep"], 32, 2))
+    result = run_command("report new --baseline old")
+    expect result.exit_code == 3 and result.stdout.ends_with("""
+
+      Couldn't be compared in dash:
+        {not_authd}
+
+      Added to or removed from sleep:
+        the whole program is new
+
+      INCONCLUSIVE: no loss was found, but not everything could be compared.
+
+      """)
+  })
+}
+
+test "a new name can be accepted, and the two programs are still compared" with scenarios {
+  with_tool(() => {
+    write_sample("old", launches_running(["/opt/authd"], 32, 1))
+    write_sample("new", launches_running(["/opt/identityd"], 32, 2))
+    write_sample("fixed", without_pie(launches_running(["/opt/identityd"], 32, 2)))
+    write_sample("small", launches_running(["/opt/identityd"], 31, 2))
+    write_file("rules", "accept identityd: {not_authd} because renamed in 2.0\n")
+    accepted = "{not_authd} (accepted: renamed in 2.0)"
+    title = "Couldn't be compared in identityd"
+
+    result = run_command("report new --baseline old --rules rules")
+    expect (result.exit_code, last_line(result)) == (0, passed_by_accepting)
+    expect lines_under(title, result) == [accepted]
+    expect run_command("report fixed --baseline old --rules rules").exit_code == 1
+    expect lines_under(title, run_command("report small --baseline old --rules rules"))
+      == [accepted, "it takes 32 observations of each release to compare bits"]
   })
 }
