@@ -194,6 +194,16 @@ spec fn is_judged_in_full(
   }
 }
 
+// The baseline's program at this position is paired with one that has a like name.
+spec fn has_like_partner(at: Int, before: [Analysis], after: [Analysis]) -> Bool {
+  any later, earlier in program_pairs(before, after) {
+    earlier == at
+      and before.get(earlier) is some(program)
+      and after.get(later) is some(partner)
+      and pairing.have_like_names(program.role, partner.role)
+  }
+}
+
 spec fn have_own_roles(analyses: [Analysis]) -> Bool {
   analyses.all_distinct(program => program.role)
 }
@@ -233,6 +243,11 @@ pub fn compare(before: [Analysis], after: [Analysis]) -> List<Change> {
     }
   }
 
+  // No program of the baseline goes missing unnoticed.
+  claim every at in 0..before.size {
+    has_like_partner(at, before, after) or result.any(change => change.gaps.size > 0)
+  }
+
   claim if before.size > 0 and (is_small(before) or is_small(after)) {
     result.any(change => change.gaps.size > 0)
   }
@@ -255,7 +270,7 @@ pub fn compare(before: [Analysis], after: [Analysis]) -> List<Change> {
     result.size == after.size and every at, program in after { is_unchanged(result[at], program) }
   }
 
-  pairs = pairing.pair_programs(before.map(each => each.role), after.map(each => each.role))
+  pairs = program_pairs(before, after)
   prove if have_own_roles(before) and have_own_roles(after) {
     every at, earlier in pairs { may_succeed(after[at], before[earlier], before, after) }
   }
@@ -306,6 +321,10 @@ pub fn outcome(changes: [Change]) -> Outcome {
   if changes.any(change => not change.losses.is_empty()) { return :failed }
   if changes.any(change => not change.gaps.is_empty()) { return :inconclusive }
   :passed
+}
+
+fn program_pairs(before: [Analysis], after: [Analysis]) -> Map<Int, Int> {
+  pairing.pair_programs(before.map(each => each.role), after.map(each => each.role))
 }
 
 fn gone_programs(before: [Analysis], paired: [Int]) -> List<Change> {

@@ -717,3 +717,28 @@ test "few bits in the baseline excuse no other fault, and no lost bits or places
     with_mapping_at(healthy_launches(32), List.filled_by(32, at => pool[at % 15]), "/opt/plugin.so")
   expect compare(before, analysis.analyze(pooled, 16))[0].losses is [:narrowed(_, :fewer_places(_))]
 }
+
+// A program's name. Those of one family differ only in digits and punctuation.
+type NameFamily = authd | dash | sleep
+data ProgramName { family: NameFamily, version: OneOfTwo }
+type Lineup = List<ProgramName> where 1 <= it.size <= 3
+
+fn release_running(lineup: Lineup, seed: Int) -> List<Analysis> {
+  paths = lineup.map(name => "/opt/{name.family}{["", "-2.0"][name.version]}")
+  analysis.analyze(helpers.launches_running(paths.map(path => path[..]), 32, seed))
+}
+
+test "a release only passes if it has a program with a like name for each of the baseline's" (
+  before: Lineup,
+  after: Lineup,
+) {
+  is_one_missing = NameFamily.all.any(family => {
+    before.count(name => name.family == family) > after.count(name => name.family == family)
+  })
+
+  verdict = outcome(compare(release_running(before, 1), release_running(after, 2)))
+  if is_one_missing { expect verdict == :inconclusive }
+  if [before, after].all(lineup => Set.of(lineup.map(name => name.family)).size == lineup.size) {
+    expect (verdict == :passed) == not is_one_missing
+  }
+}

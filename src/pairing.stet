@@ -26,6 +26,11 @@ pub spec fn pairs_equal_items<T: Exact>(pairs: Map<Int, Int>, before: [T], after
   }
 }
 
+// The names differ in digits and punctuation at most.
+pub fn have_like_names(first: Role, second: Role) -> Bool {
+  without_version(first.file_name) == without_version(second.file_name)
+}
+
 // Maps the position of each program in `after` to its position in `before`, if it has one.
 pub fn pair_programs(before: [Role], after: [Role]) -> Map<Int, Int> {
   claim is_pairing(result, before.size, after.size)
