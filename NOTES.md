@@ -21,6 +21,7 @@ A finding that an `accept` rule matches is the only exception to the rules on wh
 12. No rules make a program with too few observations pass.
 13. Adding `--min-bits`, or raising it, never turns a failed or inconclusive report without a baseline into a pass.
 14. With `--min-bits`, no program with under 32 observations passes, whatever the rules.
+15. A comparison never passes if a program of the baseline has no partner with a like name.
 
 ## Other rules
 
@@ -60,7 +61,7 @@ A finding that an `accept` rule matches is the only exception to the rules on wh
 - A library with ordinary pages that newly lands on 2 MiB boundaries has lost protection. Only memory that is made of huge pages (hugetlb) is excused, up to its own page size.
 - Two regions that now keep a constant distance are no loss if, with each rounded down to its own page size, they already had one distance in a quarter of the baseline's launches. A region's page size is the larger of the two releases'.
 - Files are paired by their exact paths, then with ever fewer of their leading folders, then by their names without digits and punctuation, but only where there's one candidate. At each step, parts with the same offset go first. A file that's known by its address has to keep that address.
-- Programs are paired by their exact names, and then without digits and punctuation. The first program of each release is paired with the other's if neither has a partner.
+- Programs are paired by their exact names, and then without digits and punctuation. The first program of each release is paired with the other's if neither has a partner. If their names differ in more than digits and punctuation, the first line under its "Couldn't be compared" says so. Here and below, punctuation is `.`, `-` and `_`.
 - A bit is lost if it was each way in a quarter of the baseline's launches, no longer moves except by a carry, and the region has fewer moving bits in all. Having under half as many places in as many launches is a loss too.
 - A launch's lowest copy is the lowest in any of the program's processes. Only regions with code count, so a library that's also mapped as data isn't measured there. Its page size is the largest that a lowest copy had. Each offset that a library is mapped from is compared by itself.
 - Anonymous data is only compared for its faults, since one size in two builds needn't be one allocation. Fixed memory is known by its start, so at a new one it's a new fault.

@@ -45,12 +45,21 @@ that number in bits. It's all that the sample shows, so 64 launches never show m
 | 0 | Every matched region moves, and no process can write its code | No loss was found |
 | 1 | A region is fixed, keeps returning to one address or moves in under `--min-bits`, or code is writable | There's a new fault, known writable code has more mappings, a region has fewer bits or places, or regions that moved apart now move together |
 | 2 | A bad option, file or rule, or a launch that failed or didn't settle | The same |
-| 3 | Under 8 launches (32 with `--min-bits`), an unmatched library, an address that unmatched regions are often at, or one that regions take turns at | Under 32 launches on either side, code that's in too few of them, a new doubt, or a program or file that can't be followed |
+| 3 | Under 8 launches (32 with `--min-bits`), an unmatched library, an address that unmatched regions are often at, or one that regions take turns at | Under 32 launches on either side, code that's in too few of them, a new doubt, a program with another name, or a program or file that can't be followed |
 
 A region that keeps its address while its name changes, as a file named after a process id may, is
 listed as `memory with a changing name at 0x200000000`. If it's there in under three quarters of the
 launches, but in at least 4 and a quarter of them, the doubt is
 `one region or another is often at 0x200000000`.
+
+Programs are compared with the baseline's by name, apart from digits and punctuation. If that leaves
+the first program of each release without a partner, the two are compared, but the result is
+inconclusive at best:
+
+    it's compared with the baseline's authd, which has another name
+
+**Careful: by accepting that line, you vouch that they're one program.** Maps can't tell a renamed
+server from a start script whose server has died.
 
 A baseline with under 8 observations of a program can't show that a region used to move. So a fixed
 or repeating region there is a fault but no loss, and the comparison is inconclusive.
@@ -224,6 +233,8 @@ a run with no `accept` rule, except where a line speaks of a team's rules.
   passes is only tested, and it may not if the build has code in a file with a random name.
 - If the baseline had 8 observations of each program (32 with `--min-bits`) and no faults, any fault
   is a loss. If it had no writable code, any is a loss.
+- Each program of the baseline has a partner of its own with a like name, or else a finding says
+  that it has gone or was compared under another name, which stops a pass.
 - A program is only compared with the baseline's of the same name, or with one that has gone. Each
   of its faults is a loss, unless that program excuses it:
   - A fixed region was fixed there, or a repeating one was fixed or repeating, or the program had

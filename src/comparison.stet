@@ -31,6 +31,7 @@ pub fn Loss.hidden(self) -> Loss? {
 
 // Something that couldn't be compared, and so might hide a loss.
 pub type Gap =
+  | other_name(earlier: Role)
   | new_doubt(Doubt)
   | small_sample
   | too_rare(CodeName)
@@ -204,6 +205,12 @@ spec fn has_like_partner(at: Int, before: [Analysis], after: [Analysis]) -> Bool
   }
 }
 
+// It says that this program of the baseline has gone, or was compared with one of another name.
+spec fn misses(change: Change, earlier: Role) -> Bool {
+  change.gaps.has(:other_name(earlier))
+    or (change.role == earlier and change.gaps.has(:program_gone))
+}
+
 spec fn have_own_roles(analyses: [Analysis]) -> Bool {
   analyses.all_distinct(program => program.role)
 }
@@ -244,8 +251,8 @@ pub fn compare(before: [Analysis], after: [Analysis]) -> List<Change> {
   }
 
   // No program of the baseline goes missing unnoticed.
-  claim every at in 0..before.size {
-    has_like_partner(at, before, after) or result.any(change => change.gaps.size > 0)
+  claim every at, program in before {
+    has_like_partner(at, before, after) or result.any(change => misses(change, program.role))
   }
 
   claim if before.size > 0 and (is_small(before) or is_small(after)) {
@@ -286,6 +293,13 @@ pub fn compare(before: [Analysis], after: [Analysis]) -> List<Change> {
       is_too_small = not after[done].has_enough_observations()
         or (pairs.get(done) is some(earlier) and before[earlier].observation_count < 32)
       not is_too_small or lacks_observations(changes[done])
+    }
+
+    invariant every done in 0..at {
+      if pairs.get(done) is some(earlier) {
+        pairing.have_like_names(before[earlier].role, after[done].role)
+          or misses(changes[done], before[earlier].role)
+      }
     }
 
     invariant if before.all(each => each.writable_code.size == 0) {
@@ -329,7 +343,9 @@ fn program_pairs(before: [Analysis], after: [Analysis]) -> Map<Int, Int> {
 
 fn gone_programs(before: [Analysis], paired: [Int]) -> List<Change> {
   claim if every at in 0..before.size { paired.has(at) } { result == [] }
-  claim every at in 0..before.size { paired.has(at) or result.any(change => change.gaps.size > 0) }
+  claim every at, program in before {
+    paired.has(at) or result.any(change => misses(change, program.role))
+  }
 
   var changes = List<Change>()
   for at, program in before {
@@ -366,6 +382,7 @@ fn compare_program(before: Analysis, after: Analysis) -> Change {
 
   claim if identical(before, after) { is_unchanged(result, after) }
   claim not result.is_new and misses_no_fault(result, before, after)
+  claim pairing.have_like_names(before.role, after.role) or misses(result, before.role)
   claim misses_no_increase(result, before, after)
   claim passes_nothing_doubtful(result, before, after)
   claim if before.writable_code.size == 0 and after.writable_code.size > 0 {
@@ -379,7 +396,8 @@ fn compare_program(before: Analysis, after: Analysis) -> Change {
   removed = identities(before).filter(region => has_name(region) and not survivors.has(region))
   prove if identical(before, after) { added == [] }
   losses = worse_faults(before, after, names)
-  gaps = new_doubts(before, after, names)
+  gaps = other_name(before.role, after.role)
+    + new_doubts(before, after, names)
     + no_longer_matched(before, after, names)
     + unclear_successors(before, removed, added)
   change = Change { role: after.role, losses, gaps, added, removed }
@@ -407,6 +425,11 @@ fn compare_program(before: Analysis, after: Analysis) -> Change {
     losses: losses + narrowings(pairs) + lowest_narrowings(code) + ties,
     gaps: gaps + too_rare(code),
   }
+}
+
+// Maps can't tell a program that was renamed from another that has taken its place.
+fn other_name(before: Role, after: Role) -> List<Gap> {
+  if pairing.have_like_names(before, after) { [] } else { [:other_name(before)] }
 }
 
 // The faults that are new, and the known ones that have more mappings.

@@ -742,3 +742,10 @@ test "a release only passes if it has a program with a like name for each of the
     expect (verdict == :passed) == not is_one_missing
   }
 }
+
+test "first programs with like names need no rule, even if only their order pairs them" {
+  before = helpers.launches_running(["/opt/job-1.0", "/opt/job-2.0"], 32, 1)
+  after = helpers.launches_running(["/opt/job_3"], 32, 2)
+  expect compare(analysis.analyze(before), analysis.analyze(after)).map(change => change.gaps)
+    == [[], [:program_gone]]
+}

@@ -66,6 +66,7 @@ test "every gap can be accepted, but for those that begin with `it takes`" {
     :no_longer_matched(library),
     :unclear_successor(library),
     :program_gone,
+    :other_name(Role { file_name: "authd", copy_number: 1 }),
   )
 
   team_rules = accepting_everything()

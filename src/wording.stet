@@ -65,6 +65,8 @@ fn describe_narrowing(how: Narrowing) -> Text {
 
 pub fn describe_gap(gap: Gap) -> Text {
   match gap {
+    :other_name(earlier) =>
+      "it's compared with the baseline's {earlier.title()}, which has another name"
     :new_doubt(doubt) => describe_doubt(doubt)
     :small_sample => "it takes {launches_to_compare} observations of each release to compare bits"
     :too_rare(:anonymous) => "anonymous code is in too few launches to compare"
