@@ -974,3 +974,39 @@ test "a new name can be accepted, and the two programs are still compared" with 
       == [accepted, "it takes 32 observations of each release to compare bits"]
   })
 }
+
+// Each launch starts two files called "server", in either order. Auth's code has this many bits.
+fn with_two_servers(auth_bits: Int, seed: Int) -> List<Launch> {
+  var launches = launches_running(["/opt/auth/server", "/opt/proxy/server"], 32, seed)
+  auth_code = random_addresses(seed, 32, auth_bits, base: 1 << 41)
+  proxy_code = random_addresses(seed + 10, 32, base: 1 << 41)
+  for at in 0..32 {
+    add_mapping(edit launches[at].processes[0], mapping("", auth_code[at], pages: 16))
+    add_mapping(edit launches[at].processes[1], mapping("", proxy_code[at], pages: 16))
+    if at % 2 == 1 { launches[at].processes.reverse() }
+  }
+
+  launches
+}
+
+test "two programs with one file name are judged apart, whichever starts first" with scenarios {
+  with_tool(() => {
+    write_sample("old", with_two_servers(28, 1))
+    write_sample("new", with_two_servers(10, 2))
+    narrow = "anonymous memory, r-xp, 64 KiB moves in only 10 bits, under the minimum of 16"
+    alone = run_command("report new --min-bits 16")
+    expect alone.exit_code == 1 and lines_under("Faults", alone) == [narrow]
+    expect alone.stdout.lines().filter(line => line.ends_with(": 32 observations"))
+      == ["auth/server: 32 observations", "proxy/server: 32 observations"]
+
+    compared = run_command("report new --baseline old")
+    expect compared.exit_code == 1
+    expect lines_under("Protection lost in auth/server", compared)
+      == ["the lowest anonymous code no longer moves in bits 22-39"]
+
+    for (name, code) in [("auth/server", 0), ("proxy/server", 1), ("server", 1)] {
+      write_file("rules", "accept {name}: {narrow} because SEC-21")
+      expect run_command("report new --min-bits 16 --rules rules").exit_code == code
+    }
+  })
+}
