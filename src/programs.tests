@@ -44,3 +44,43 @@ test "writable code in one worker is enough" {
   expect find([Launch { processes: [parent, parent, worker] }])[0].observations[0].writable_mappings
     == [Map.of_pairs([(writable.WritableCode { owner: "anonymous memory", route: :direct }, 1)])]
 }
+
+// These have one name, but for the last, and some have more of their paths in common than others.
+table File    | path: Str {
+  auth        | "/opt/auth/server"
+  proxy       | "/opt/proxy/server"
+  other_auth  | "/srv/auth/server"
+  nested_auth | "/jail/opt/auth/server"
+  topmost     | "/server"
+  shell       | "/bin/sh"
+}
+
+// A file that a launch executes, and when it would start if the launch were raced again.
+data Start { file: File, has_worker: Bool, other_time: u8 }
+type Starts = List<Start> where 1 <= it.size <= 6
+
+fn launch_of(starts: [Start]) -> Launch {
+  var runs = Map<File, Int>(), processes = List<Process>()
+  for start in starts {
+    runs.increment(start.file)
+    process = process_at(random_bases(10 * Int(start.file) + runs[start.file]), start.file.path)
+    processes.grow_by(if start.has_worker { 2 } else { 1 }, process)
+  }
+
+  Launch { processes }
+}
+
+test "the order in which different files start changes no program's name or observation" (
+  starts: Starts,
+) {
+  // Runs of one file keep their order among themselves.
+  var waiting = starts.reversed().group_by(start => start.file)
+  raced = starts.sorted_by(start => start.other_time).filter_map(start => waiting[start.file].pop())
+
+  (first, second) = ([launch_of(starts)], [launch_of(raced)])
+  expect Map.of(find(first), program => (program.role, copy program.observations))
+    == Map.of(find(second), program => (program.role, copy program.observations))
+  expect count_workers(first) == count_workers(second)
+  expect count_workers(first).keys() == find(first).map(program => copy program.role)
+  expect find(first).size == starts.size
+}
