@@ -1,6 +1,7 @@
 # Notes
 
 ## Open questions about the spec
+- **What is `auth/server` called in a launch that doesn't run `proxy/server`?** The ticket gives folders to files that one launch runs, so each launch names its own, and there it's `server`. That's a third program, which stops a pass if it has too few observations.
 - **May raising `--min-bits` pass a report, if a rule spells out the higher minimum?** The ticket says that raising it never does, but also that the fault can be accepted, and the fault's line ends with the minimum. So a rule that ends `under the minimum of 16` accepts it at 16 and not at 12, where the report fails. Rule 10 is kept: a rule excuses just the line that it matches. One that ends `under the minimum of *` has no such effect.
 - **Should a region on huge pages be held to a lower minimum?** It has less room to move, and rule 3 forbids blaming a bit that alignment fixes. The ticket gives one minimum for all regions, and its fault blames no particular bit, so none gets an allowance. A team can accept that fault.
 
@@ -22,6 +23,7 @@ A finding that an `accept` rule matches is the only exception to the rules on wh
 13. Adding `--min-bits`, or raising it, never turns a failed or inconclusive report without a baseline into a pass.
 14. With `--min-bits`, no program with under 32 observations passes, whatever the rules.
 15. A comparison never passes if a program of the baseline has no partner with a like name.
+16. Without a baseline, the order in which different files start changes no exit code.
 
 ## Other rules
 
@@ -35,6 +37,7 @@ A finding that an `accept` rule matches is the only exception to the rules on wh
 
 ### Matching
 - Each program that a launch executes is judged by itself, under its file's name. If one file is executed several times, the later ones are "#2" and so on, by age.
+- Different files with one name in a launch are all called by the same number of last parts of their paths, the fewest that tell them apart. A path that's too short is given whole. Files are told apart by their paths alone.
 - A library or other file is one region, with all of its segments. A stack is measured at its top, and any other region at its start.
 - A file is recognized by its path and offset, and anonymous memory by its permissions and size. A match needs exactly one candidate in every launch.
 - Anonymous memory, or one of several alike, is recognized by its address if that's the same in three quarters of the launches.
@@ -61,7 +64,7 @@ A finding that an `accept` rule matches is the only exception to the rules on wh
 - A library with ordinary pages that newly lands on 2 MiB boundaries has lost protection. Only memory that is made of huge pages (hugetlb) is excused, up to its own page size.
 - Two regions that now keep a constant distance are no loss if, with each rounded down to its own page size, they already had one distance in a quarter of the baseline's launches. A region's page size is the larger of the two releases'.
 - Files are paired by their exact paths, then with ever fewer of their leading folders, then by their names without digits and punctuation, but only where there's one candidate. At each step, parts with the same offset go first. A file that's known by its address has to keep that address.
-- Programs are paired by their exact names, and then without digits and punctuation. The first program of each release is paired with the other's if neither has a partner. If their names differ in more than digits and punctuation, the first line under its "Couldn't be compared" says so. Here and below, punctuation is `.`, `-` and `_`.
+- Programs are paired by their exact names, and then without digits and punctuation, with any folders both times. The first program of each release is paired with the other's if neither has a partner. If their names differ in more than digits and punctuation, the first line under its "Couldn't be compared" says so. Here and below, punctuation is `.`, `-` and `_`.
 - A bit is lost if it was each way in a quarter of the baseline's launches, no longer moves except by a carry, and the region has fewer moving bits in all. Having under half as many places in as many launches is a loss too.
 - A launch's lowest copy is the lowest in any of the program's processes. Only regions with code count, so a library that's also mapped as data isn't measured there. Its page size is the largest that a lowest copy had. Each offset that a library is mapped from is compared by itself.
 - Anonymous data is only compared for its faults, since one size in two builds needn't be one allocation. Fixed memory is known by its start, so at a new one it's a new fault.

@@ -37,6 +37,11 @@ couldn't be matched, and then the faults:
     2      moves    64      6 bits  12-39         [vdso]
     3      moves    64      6 bits  12-33         [stack]
 
+A program is called by its file's name, and further runs of that file are `server #2` and so on, by
+age. If a launch runs different files with one name, each is called by the fewest last parts of its
+path that tell them all apart, as `auth/server` and `proxy/server`. `accept` and a baseline go by
+those names too.
+
 Regions in one group keep a constant distance. PLACES counts the different addresses, and SHOWN is
 that number in bits. It's all that the sample shows, so 64 launches never show more than six.
 
@@ -182,11 +187,10 @@ samples keep the real paths and no rules, and `--save` refuses to overwrite the 
 The proofs start from maps that have already been read, and end at the findings or the exit code of
 a run that finishes. These steps are only tested, and everything below relies on them:
 - Passing on the options and files that you give, and printing the report.
-- Deciding which program a process belongs to. Programs with one file name are told apart by the
-  order in which they start, so they're mixed up if that varies, and a bad one may pass.
+- Deciding which program a process belongs to and what it's called, whichever file starts first.
 - Dividing a map into regions. A library with gaps between its segments may be taken for several.
 
-REVIEWS.md has examples of the last two. Below, a region's address is its start, or a stack's top,
+Below, a region's address is its start, or a stack's top,
 and a file that a `same` rule matches goes by its new path. Passing, failing and exit codes are for
 a run with no `accept` rule, except where a line speaks of a team's rules.
 

@@ -66,18 +66,18 @@ test "every gap can be accepted, but for those that begin with `it takes`" {
     :no_longer_matched(library),
     :unclear_successor(library),
     :program_gone,
-    :other_name(Role { file_name: "authd", copy_number: 1 }),
+    :other_name(Role { name: "authd", copy_number: 1 }),
   )
 
   team_rules = accepting_everything()
-  change = Change { role: Role { file_name: "server", copy_number: 1 }, gaps: [gap] }
+  change = Change { role: Role { name: "server", copy_number: 1 }, gaps: [gap] }
   found = in_change(change, team_rules)
   expect (outcome([found]) == :inconclusive) == found.doubtful[0].text.starts_with("it takes")
 }
 
 test "a rule sees a name and a finding as they're printed" {
   change = Change {
-    role: Role { file_name: "a\u{1b}b", copy_number: 2 },
+    role: Role { name: "a\u{1b}b", copy_number: 2 },
     losses: [:new_fault(:repeats(:file("/c\td", 0)))],
   }
 

@@ -2,7 +2,7 @@
 // Folders and version numbers change between releases, so names are compared ever more loosely, but
 // a name only pairs two things if nothing else that's left has it.
 import ./programs { Role }
-import ./regions { Identity, file_name }
+import ./regions { Identity, file_name, last_parts }
 
 pub spec fn are_distinct<T: Exact>(items: [T]) -> Bool { items.all_distinct(item => item) }
 
@@ -28,7 +28,7 @@ pub spec fn pairs_equal_items<T: Exact>(pairs: Map<Int, Int>, before: [T], after
 
 // The names differ in digits and punctuation at most.
 pub fn have_like_names(first: Role, second: Role) -> Bool {
-  without_version(first.file_name) == without_version(second.file_name)
+  without_version(first.name) == without_version(second.name)
 }
 
 // Maps the position of each program in `after` to its position in `before`, if it has one.
@@ -41,10 +41,7 @@ pub fn pair_programs(before: [Role], after: [Role]) -> Map<Int, Int> {
 
   var pairs = Map<Int, Int>()
   pair_by(before, after, edit pairs, role => copy role)
-  pair_by(before, after, edit pairs, role => Role {
-    ..role,
-    file_name: unversioned(role.file_name),
-  })
+  pair_by(before, after, edit pairs, role => Role { ..role, name: without_version(role.name) })
 
   // The first is the program that the user launched, whatever it's now called.
   if before.size > 0 and after.size > 0 and not pairs.has(0) and not pairs.values().has(0) {
@@ -138,9 +135,7 @@ fn pair_alike<K: Key + Copy>(
   pair_by(before, after, edit pairs, region => (loosest_name(region), detail(region)))
 }
 
-fn path_ending(region: Identity, depth: Size) -> Text {
-  region.owner().split('/').list().last_items(depth).join("/")
-}
+fn path_ending(region: Identity, depth: Size) -> Text { last_parts(region.owner(), depth) }
 
 fn offset_of(region: Identity) -> u64 {
   if region is :file(_, offset) { offset } else { 0 }

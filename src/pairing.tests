@@ -30,8 +30,8 @@ test "fixed memory at another address is another region" {
 
 fn earlier_positions(before: [Str], after: [Str]) -> List<Int?> {
   pairs = pair_programs(
-    before.map(name => Role { file_name: name, copy_number: 1 }),
-    after.map(name => Role { file_name: name, copy_number: 1 }),
+    before.map(name => Role { name, copy_number: 1 }),
+    after.map(name => Role { name, copy_number: 1 }),
   )
 
   List.filled_by(after.size, at => copy pairs.get(at))
@@ -42,4 +42,12 @@ expect earlier_positions(["sh", "server-1.0"], ["bash", "server-1.1", "helper"])
 
 test "a wrapper that's been added isn't taken for the program" {
   expect earlier_positions(["server"], ["sh", "server"]) == [none, 0]
+}
+
+test "folders in a program's name are part of it, but for their digits and punctuation" {
+  expect earlier_positions(["sh", "auth-1/job", "proxy-1/job"], ["sh", "proxy-2/job", "auth-2/job"])
+    == [0, 2, 1]
+  expect earlier_positions(["sh", "auth/job", "proxy/job"], ["sh", "auth/job", "cache/job"])
+    == [0, 1, none]
+  expect earlier_positions(["sh", "job"], ["sh", "auth/job", "proxy/job"]) == [0, none, none]
 }

@@ -6,8 +6,9 @@ import ./regions { Region }
 import ./sample { Launch, Process }
 import ./writable { MappingCounts, WritableCode }
 
-// `copy_number` tells apart the times that one launch executed the same file, in order, from 1.
-pub data Role { file_name: Text, copy_number: Int }
+// `name` is the file's, with folders if its launch ran another file of that name. `copy_number`
+// tells apart the times that one launch executed the same file, in order, from 1.
+pub data Role { name: Text, copy_number: Int }
 
 // One program in one launch. A region that several of its processes share is listed once.
 pub data Observation {
@@ -21,7 +22,7 @@ pub type TemporaryFiles = Frozen<Set<Text>>
 pub data Program { role: Role, observations: List<Observation>, temporary_files: TemporaryFiles }
 
 // What a forked worker has in common with the process that was executed.
-pub data Origin { file_name: Text, code_start: u64, stack_start: u64 }
+pub data Origin { path: Text, code_start: u64, stack_start: u64 }
 
 // It has all of the process's regions, and all of its writable code.
 pub spec fn Observation.covers(self, process: Process) -> Bool {
@@ -51,7 +52,7 @@ spec fn Program.includes(self, observation: Observation) -> Bool {
 }
 
 pub fn Role.title(self) -> Text {
-  if @copy_number == 1 { @file_name } else { "{@file_name} #{@copy_number}" }
+  if @copy_number == 1 { @name } else { "{@name} #{@copy_number}" }
 }
 
 pub fn find(launches: [Launch]) -> List<Program> {
@@ -181,10 +182,11 @@ fn program_in(
 pub fn count_workers(launches: [Launch]) -> Map<Role, Int> {
   var workers = Map<Role, Int>()
   for launch in launches {
-    origins = launch.processes.map(process => origin_of(process))
+    families = launch.processes.map(process => origin_of(process)).group_by(each => each)
+    names = names_by_path(families.keys())
     var copies = Map<Text, Int>()
-    for origin, family in origins.group_by(each => each) {
-      workers.get_or_insert(next_role(edit copies, origin.file_name), 0) += family.size - 1
+    for origin, family in families {
+      workers.get_or_insert(next_role(edit copies, names[origin.path]), 0) += family.size - 1
     }
   }
 
@@ -199,41 +201,54 @@ fn observe(processes: [read Process]) -> Map<Role, Observation> {
 
   var copies = Map<Text, Int>(), observations = Map<Role, Observation>()
   families = processes.group_by(process => origin_of(process))
+  names = names_by_path(families.keys())
   for origin, family in families {
     invariant every _, observation in observations { observation.could_be_of(processes) }
-    invariant every role, _ in observations {
-      role.copy_number <= (copies.get(role.file_name) else 0)
-    }
+    invariant every role, _ in observations { role.copy_number <= (copies.get(role.name) else 0) }
 
     invariant every process in processes {
       _rest.has(origin_of(process))
         or any _, observation in observations { observation.covers(process) }
     }
 
-    observations[next_role(edit copies, origin.file_name)] = observe_family(family)
+    observations[next_role(edit copies, names[origin.path])] = observe_family(family)
   }
 
   observations
 }
 
+// What to call each file that one launch executed.
+fn names_by_path(origins: [Origin]) -> Map<Text, Text> {
+  paths = Set.of(origins.map(origin => origin.path)).keys()
+  var names = Map<Text, Text>()
+  for _, namesakes in paths.group_by(path => regions.file_name(path)) {
+    depth = parts_to_tell_apart(namesakes)
+    for path in namesakes { names[path] = regions.last_parts(path, depth) }
+  }
+
+  names
+}
+
+// The fewest last parts in which these paths all differ. No two of them are the same.
+fn parts_to_tell_apart(paths: [Text]) -> Size {
+  var depth: Size = 1
+  while Set.of(paths.map(path => regions.last_parts(path, depth))).size < paths.size { depth += 1 }
+  depth
+}
+
 // `copies` has the number of times that the launch has executed each file so far.
-fn next_role(edit copies: Map<Text, Int>, file_name: Str) -> Role {
-  edit copy_number = copies.get_or_insert(file_name, 0)
+fn next_role(edit copies: Map<Text, Int>, name: Str) -> Role {
+  edit copy_number = copies.get_or_insert(name, 0)
   copy_number += 1
-  Role { file_name, copy_number }
+  Role { name, copy_number }
 }
 
 pub fn origin_of(process: Process) -> Origin {
   Origin {
-    file_name: file_name_of(process),
+    path: regions.executable_path(process.mappings, process.code_start) else "(no file)",
     code_start: process.code_start,
     stack_start: process.stack_start,
   }
-}
-
-fn file_name_of(process: Process) -> Text {
-  path = regions.executable_path(process.mappings, process.code_start) else return "(no file)"
-  regions.file_name(path)
 }
 
 // Workers count for what they add, such as a library that's only loaded after the fork.

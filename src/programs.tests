@@ -84,3 +84,32 @@ test "the order in which different files start changes no program's name or obse
   expect count_workers(first).keys() == find(first).map(program => copy program.role)
   expect find(first).size == starts.size
 }
+
+// What the programs of one launch are called.
+fn titles(paths: [Str]) -> List<Text> {
+  find(helpers.launches_running(paths, 1, 0)).map(program => program.role.title())
+}
+
+test "files with one name are called by the fewest last parts that tell them all apart" {
+  expect titles(["/bin/sh", "/opt/auth/job", "/opt/proxy/job", "/opt/auth/job"])
+    == ["sh", "auth/job", "proxy/job", "auth/job #2"]
+  expect titles(["/a/bin/job", "/b/bin/job", "/opt/sbin/job", "/a/sh", "/b/sh"])
+    == ["a/bin/job", "b/bin/job", "opt/sbin/job", "a/sh", "b/sh"]
+  expect titles(["/job", "/bin/job", "/usr/bin/job"]) == ["/job", "/bin/job", "usr/bin/job"]
+}
+
+test "each launch names its own files" {
+  both = [1, 2].flat_map(seed => {
+    helpers.launches_running(["/tmp/{seed}/auth/job", "/tmp/{seed}/proxy/job"], 1, seed)
+  })
+
+  found = find(both + helpers.launches_running(["/tmp/3/auth/job"], 1, 3))
+  expect found.map(program => (program.role.title(), program.observations.size))
+    == [("auth/job", 2), ("proxy/job", 2), ("job", 1)]
+}
+
+test "files with one name aren't taken for workers, even if neither is randomized" {
+  processes = ["/auth/job", "/proxy/job"].map(path => process_at(random_bases(1), path))
+  expect find([Launch { processes }]).map(program => program.role.title())
+    == ["auth/job", "proxy/job"]
+}

@@ -59,6 +59,10 @@ pub fn file_name(path: Str) -> Text {
   name else folder
 }
 
+pub fn last_parts(path: Str, count: Size) -> Text {
+  path.split('/').list().last_items(count).join("/")
+}
+
 pub fn folder_of(path: Str) -> Text { path.cut_last('/').0 }
 
 // These are at the same address in every process of a machine, and no build can change that.

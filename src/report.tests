@@ -106,7 +106,7 @@ test "a path can't send commands to the terminal" {
 
 test "a whole comparison" {
   change = Change {
-    role: programs.Role { file_name: "server", copy_number: 1 },
+    role: programs.Role { name: "server", copy_number: 1 },
     losses: [
       :narrowed(:labeled("[stack]"), :lost_bits(0xf_0000, none)),
       :narrowed(:executable, :fewer_places(narrowing.Places {
