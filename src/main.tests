@@ -1010,3 +1010,20 @@ test "two programs with one file name are judged apart, whichever starts first" 
     }
   })
 }
+
+test "code that falls back to one address in a sixth of the launches fails" with scenarios {
+  (bits, count, fallbacks) = each((16, 64, 13), (19, 512, 93))
+  with_tool(() => {
+    starts = List.filled(fallbacks, fixed_address)
+      + random_addresses(1, count - fallbacks, bits, base: fixed_address)
+    launches = with_mapping_at(healthy_launches(count), starts, "", pages: 16)
+
+    // This has so little room that chance explains its repeats.
+    table_starts = random_addresses(2, count, bits: 6, base: 2 * fixed_address)
+    write_sample("new", with_mapping_at(launches, table_starts, "/opt/table", "r--p"))
+    result = run_command("report new")
+    expect result.exit_code == 1 and result.stdout.count("REPEATS") == 1
+    expect lines_under("Faults", result)
+      == ["anonymous memory, r-xp, 64 KiB keeps returning to one address"]
+  })
+}
