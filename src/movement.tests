@@ -40,3 +40,48 @@ test "the commonest address is counted as a plain search would" (addresses: List
   counts = addresses.map(address => addresses.count(other => other == address))
   expect most_at_one_address(addresses) == (counts.max() else 0)
 }
+
+// How many of the places chance would put this many launches at, or more, on average.
+fn expected_crowds(launches: Int, places: Int, crowd: Int) -> F64 {
+  // The chance that one place has had each number of the launches so far, or at last `crowd`.
+  var chances = List.filled_by(crowd + 1, count => if count == 0 { 1.0 } else { 0.0 })
+  for _ in 0..launches {
+    for count in reverse 0..crowd {
+      arrivals = chances[count] / F64(places)
+      chances[count] -= arrivals
+      chances[count + 1] += arrivals
+    }
+  }
+
+  F64(places) * chances[crowd]
+}
+
+type Doublings = Int where 0 <= it <= 4
+type RoomBits = Int where 3 <= it <= 20
+
+// A region has evenly spaced places, and some launches fall back to the first.
+data Scatter { doublings: Doublings, bits: RoomBits, has_extra_place: Bool, seed: u8 }
+
+test "a region repeats just when chance can't explain it, however many launches there are" (
+  scatter: Scatter,
+) {
+  step = each(page, 3 * page, 512 * page)
+  launches = 32 << scatter.doublings
+  places = (1 << scatter.bits) + Int(scatter.has_extra_place)
+  base: u64 = 0x2_0000_0000
+  elsewhere = [base + step, base + u64(places - 1) * step]
+    + random_addresses(scatter.seed, launches, scatter.bits, base, step)
+  for fallbacks in List.filled_by(15, at => at + 1) + [launches / 8, launches / 6, launches / 4] {
+    addresses = List.filled(fallbacks, base) + elsewhere[..launches - fallbacks]
+    crowd = most_at_one_address(addresses)
+    chance = expected_crowds(launches, places, crowd)
+    if crowd * 4 >= launches {
+      expect judge(addresses) == :repeats
+    } else if crowd < 4 or chance >= 1e-6 {
+      expect judge(addresses) == :moves
+    } else if chance * (2.0 * F64(launches) / F64(places)).exp() < 1e-6 {
+      // An estimate may be too cautious, but only as far as the places are crowded anyway.
+      expect judge(addresses) == :repeats
+    }
+  }
+}
