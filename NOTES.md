@@ -48,7 +48,10 @@ A finding that an `accept` rule matches is the only exception to the rules on wh
 
 ### Judging
 - Moving together isn't a fault, since Linux loads libraries side by side. Starting to move together is a loss. Only one exact distance is a tie.
-- A region "repeats" if it's at one address in at least 4 launches, and either that's a quarter of them or it has too much room for that to be chance.
+- A matched region "repeats" if it's at one address in k of n launches, where k is at least 4, and one of these holds:
+  - k is at least a quarter of n.
+  - It has at least 2w + 4 moving bits, where w is the number of binary digits in n.
+  - C(n, k) / R^(k − 1) is under one in a million. That's never below the chance that k launches share one of R equally likely places. R is the room that it shows: 2 to the power of its moving bits, or if that's fewer, the places from its lowest address to its highest, in the largest step that reaches all of its addresses.
 - An unmatched region is a doubt if it's at one address in at least 4 launches, and that's a quarter of them, wherever else it or its twins are.
 - So is an address at which unmatched regions start that often, whatever their names and sizes, unless another fault or doubt covers it. A region's fault or doubt covers just the addresses that it's fixed at or keeps returning to. A baseline only excuses this doubt by the same one at the same address.
 - An address that matched regions take turns at, so that it's taken in every launch, is a doubt, unless a region that was there is fixed, repeats or may be fixed.

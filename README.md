@@ -52,6 +52,10 @@ that number in bits. It's all that the sample shows, so 64 launches never show m
 | 2 | A bad option, file or rule, or a launch that failed or didn't settle | The same |
 | 3 | Under 8 launches (32 with `--min-bits`), an unmatched library, an address that unmatched regions are often at, or one that regions take turns at | Under 32 launches on either side, code that's in too few of them, a new doubt, a program with another name, or a program or file that can't be followed |
 
+A region `REPEATS` if it's at one address in at least 4 launches, and either that's a quarter of
+them, or chance would do that in under one sample in a million, given the room that it shows.
+NOTES.md has the estimate.
+
 A region that keeps its address while its name changes, as a file named after a process id may, is
 listed as `memory with a changing name at 0x200000000`. If it's there in under three quarters of the
 launches, but in at least 4 and a quarter of them, the doubt is

@@ -10,6 +10,9 @@ pub const launches_to_count = 32
 // Fewer launches than this at one address are always taken for coincidence.
 const suspicious_repeats = 4
 
+// Chance doesn't explain what it would do in a smaller share of samples than this.
+const negligible_chance = 1e-6
+
 pub type Addresses = List<u64> where it.size > 0
 
 // Where something was in each launch that had it, and the largest pages that it had.
@@ -34,12 +37,38 @@ pub fn is_seen_to_move(addresses: Addresses) -> Bool { judge(addresses) is :move
 pub fn repeated_addresses(addresses: Addresses) -> List<u64> {
   // With 16 n² places for n launches, four meet by chance in less than one sample in a million.
   has_ample_room = moving_bits(addresses).count_ones() >= 2 * u64(addresses.size).bit_width() + 4
+  places = room(addresses)
   var counts = count_each(addresses)
   counts.retain((_, repeats) => {
-    is_too_often(repeats, addresses.size) or (has_ample_room and repeats >= suspicious_repeats)
+    is_too_often(repeats, addresses.size)
+      or (repeats >= suspicious_repeats
+        and (has_ample_room or is_beyond_chance(repeats, addresses.size, places)))
   })
 
   counts.keys()
+}
+
+// How many places the addresses show room for. Their moving bits have to allow that many, and so
+// does the widest grid that they all lie on, from the lowest to the highest.
+fn room(addresses: Addresses) -> F64 {
+  var step: u64 = 0
+  for address in addresses {
+    step = step.gcd(max(address, addresses[0]) - min(address, addresses[0]))
+  }
+
+  if step == 0 { return 1.0 }
+  min(F64(2).powi(moving_bits(addresses).count_ones()), F64(spread(addresses) / step) + 1.0)
+}
+
+// There are C(n, k) ways to choose k of n launches, and each choice shares one of R places with a
+// chance of 1 / R^(k - 1). So their product is never below the chance that some k launches do.
+fn is_beyond_chance(repeats: Int, launches: Int, places: F64) -> Bool {
+  var log_chance = places.ln()
+  for chosen in 0..repeats {
+    log_chance += (F64(launches - chosen) / F64(chosen + 1) / places).ln()
+  }
+
+  log_chance < negligible_chance.ln()
 }
 
 // The addresses that too many launches have. `sightings` lists each launch's addresses once.

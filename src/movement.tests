@@ -85,3 +85,30 @@ test "a region repeats just when chance can't explain it, however many launches 
     }
   }
 }
+
+// `crowd` launches are at the first of these places, and the others take turns at the rest.
+fn crowded(crowd: Int, launches: Int, places: [u64]) -> Addresses {
+  List.filled(crowd, places[0])
+    + List.filled_by(launches - crowd, at => places[places.size - 1 - at % (places.size - 1)])
+}
+
+test "room is what both the moving bits and the spacing allow" {
+  // With 64 launches and 64 places, the estimate is 8.4e-6 for 10 and 6.4e-7 for 11.
+  neighbors = List.filled_by(64, at => u64(at) * page)
+  every_third = neighbors.map(address => 3 * address)
+  two_clusters = List.filled_by(64, at => u64(at % 32) * page + (u64(at / 32) << 40))
+  places = each(neighbors, every_third, two_clusters)
+  expect judge(crowded(10, 64, places)) == :moves
+  expect judge(crowded(11, 64, places)) == :repeats
+}
+
+test "four repeats among many moving bits still count, however few places those make" {
+  places = List.filled_by(64, at => u64(at) * 0x12_3457 * page)
+  expect judge(crowded(4, 64, places)) == :repeats
+}
+
+test "a very large sample hides no fallback" {
+  places = List.filled_by(64, at => u64(at) * page)
+  expect judge(crowded(20_000, 100_000, places)) == :repeats
+  expect judge(crowded(1_600, 100_000, places)) == :moves
+}
