@@ -1027,3 +1027,17 @@ test "code that falls back to one address in a sixth of the launches fails" with
       == ["anonymous memory, r-xp, 64 KiB keeps returning to one address"]
   })
 }
+
+test "fixed data doesn't excuse fixed code at its address, but code excuses data" with scenarios {
+  with_tool(() => {
+    (fixed, moving) = ([fixed_address; 32], with_copies("", [28], 1, pages: 16))
+    write_sample("with-data", with_mapping_at(moving, fixed, "", "rw-p", pages: 16))
+    write_sample("with-code", with_mapping_at(healthy_launches(32, 2), fixed, "", pages: 16))
+    result = run_command("report with-code --baseline with-data")
+    expect result.exit_code == 1
+    expect lines_under("Protection lost in server", result)
+      == ["anonymous memory at 0x200000000 has the same address in every launch"]
+    expect ending("report with-data --baseline with-code")
+      == (0, "PASSED: no protection was lost. Any faults above were in the baseline too.")
+  })
+}
