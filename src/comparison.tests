@@ -749,3 +749,111 @@ test "first programs with like names need no rule, even if only their order pair
   expect compare(analysis.analyze(before), analysis.analyze(after)).map(change => change.gaps)
     == [[], [:program_gone]]
 }
+
+// The ways in which something can fail to move. Each gets a fault or a doubt of its own kind.
+type Stillness =
+  | fixed_memory
+  | fixed_file
+  | fixed_with_changing_name
+  | repeating_file
+  | narrow_file
+  | fixed_when_present
+  | repeating_twin
+  | changing_size
+  | taking_turns
+
+const slot: u64 = 0x2_0000_0000
+
+// What one of 32 launches maps.
+fn still_mappings(stillness: Stillness, at: Int, permissions: Permissions) -> List<Mapping> {
+  elsewhere = random_addresses(at, 32, base: 2 * slot)
+  often = if at % 2 == 0 { slot } else { elsewhere[0] }
+  match stillness {
+    :fixed_memory => [mapping("", slot, permissions)]
+    :fixed_file => [mapping("/opt/image", slot, permissions)]
+    :fixed_with_changing_name => [mapping("/tmp/{at}", slot, permissions)]
+    :repeating_file => [mapping("/opt/image", often, permissions)]
+    :narrow_file => [mapping("/opt/image", addresses_in_bits(10)[at], permissions)]
+    :fixed_when_present => if at == 1 { [] } else { [mapping("", slot, permissions)] }
+    :repeating_twin => [often, elsewhere[1]].map(start => mapping("", start, permissions))
+    :changing_size => [mapping("", often, permissions, pages: u64(at + 1))]
+    :taking_turns => List.filled_by(32, shard => {
+      mapping("/opt/shard.{shard}", if shard == at { slot } else { elsewhere[shard] }, permissions)
+    })
+  }
+}
+
+// In how many launches it has code. Anonymous memory that moves is known by its permissions, so
+// that has to have the same ones in all.
+type CodeIn = no_launch | one_launch | every_launch
+
+fn still_release(stillness: Stillness, code_in: CodeIn, count: Int = 32) -> List<Analysis> {
+  launches = changed(healthy_launches(count), (at, edit process) => {
+    has_code = code_in == :every_launch
+      or (code_in == :one_launch and (at == 2 or stillness == :repeating_twin))
+    for added in still_mappings(stillness, at, if has_code { "r-xp" } else { "r--p" }) {
+      add_mapping(edit process, added)
+    }
+  })
+
+  analysis.analyze(launches, 16)
+}
+
+test "data in a baseline never excuses code that doesn't move, however each stays put" (
+  was: Stillness,
+  now: Stillness,
+  is_in_one_launch: Bool,
+) {
+  after = still_release(now, if is_in_one_launch { :one_launch } else { :every_launch })
+  for stillness in [was, now] {
+    changes = compare(still_release(stillness, :no_launch), after)
+    expect changes[0].losses.filter(loss => loss is :new_fault(_))
+      == after[0].faults().map(fault => Loss.new_fault(fault))
+    expect changes[0].gaps.filter(gap => gap is :new_doubt(_))
+      == after[0].doubts().map(doubt => Gap.new_doubt(doubt))
+    expect outcome(changes) != :passed
+  }
+}
+
+test "what stays put is still excused, unless it has code where the baseline had none" {
+  stillness = each(Stillness.all)
+  (was, now) = (each(CodeIn.all), each(CodeIn.all))
+  before = still_release(stillness, was)
+  after = still_release(stillness, now)
+  [change] = compare(before, after) else panic("expected one program")
+  is_excused = change.losses == [] and not change.gaps.any(gap => gap is :new_doubt(_))
+
+  // Anonymous twins with other permissions are another region.
+  is_another = stillness == :repeating_twin and (was == :no_launch) != (now == :no_launch)
+  expect is_excused == ((was != :no_launch or now == :no_launch) and not is_another)
+}
+
+test "a baseline that's too small to have a fault still makes it no loss in code" {
+  (stillness, enough) = each((Stillness.fixed_memory, 8), (:repeating_file, 8), (:narrow_file, 32))
+  count = each(7, 8, 31, 32)
+  changes =
+    compare(still_release(stillness, :no_launch, count), still_release(stillness, :every_launch))
+  expect outcome(changes) == if count < enough { :inconclusive } else { :failed }
+}
+
+// Data is at `slot` in a quarter of the launches, and code of some new size may be in another
+// quarter.
+fn with_code_between_data(data_name: Str, is_code_at_slot: Bool, seed: Int) -> List<Analysis> {
+  elsewhere = random_addresses(seed, 64, base: 2 * slot)
+  analysis.analyze(changed(healthy_launches(64, seed), (at, edit process) => {
+    add_mapping(
+      edit process,
+      mapping(data_name, if at % 4 == 0 { slot } else { elsewhere[at] }, "r--p"),
+    )
+    start = if is_code_at_slot and at % 4 == 1 { slot } else { elsewhere[at] + 16 * page }
+    add_mapping(edit process, mapping("", start, pages: u64(at + 1)))
+  }))
+}
+
+test "nor does data's known fault stand for code that's often at the same address" {
+  name = each("", "/data/keys")
+  (moving, stuck) = (with_code_between_data(name, false, 1), with_code_between_data(name, true, 2))
+  expect stuck[0].faults() == moving[0].faults() and stuck[0].doubts() == []
+  expect compare(moving, stuck)[0].gaps == [:new_doubt(:frequent_address(slot))]
+  expect outcome(compare(with_code_between_data(name, true, 3), stuck)) == :passed
+}
