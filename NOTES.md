@@ -24,6 +24,7 @@ A finding that an `accept` rule matches is the only exception to the rules on wh
 14. With `--min-bits`, no program with under 32 observations passes, whatever the rules.
 15. A comparison never passes if a program of the baseline has no partner with a like name.
 16. Without a baseline, the order in which different files start changes no exit code.
+17. Data in a baseline with enough launches never excuses code that doesn't move. That takes 8 observations, or 32 for too few bits.
 
 ## Other rules
 
@@ -60,6 +61,9 @@ A finding that an `accept` rule matches is the only exception to the rules on wh
 
 ### Comparing
 - A fault that the baseline had is still printed, but doesn't fail the comparison. Nor does a doubt that it had stop a pass.
+- But one about a region without code excuses none about a region with code. A region has code if it does in any launch, and code still excuses data.
+- A doubt about an address is about code if a region with code was there. For an address that's often taken, only unmatched regions count.
+- If unmatched code is often at an address that only data's fault or doubt covers, and that data stayed put in the baseline too, the address is a doubt under "Couldn't be compared", though not under Doubts. A baseline whose unmatched code was often there excuses it.
 - If the baseline has 1 to 7 observations of a program, a fixed or repeating region of that program is a fault but no loss, so the comparison is inconclusive. New writable code is still a loss, and so is any fault of a program that the baseline never ran.
 - Writable code that both releases have is a loss if more than half of the launches have more mappings of it than any launch of the baseline, however few launches there are. A launch's count is that of the program's process that has the most. Launches that didn't run the program are left out.
 - Those mappings are counted for each exact name, then without folders, then without digits and punctuation, and last for the temporary files of each folder. An increase is reported at the closest of those, and if it takes in several files, under the first one's name.

@@ -70,6 +70,10 @@ inconclusive at best:
 **Careful: by accepting that line, you vouch that they're one program.** Maps can't tell a renamed
 server from a start script whose server has died.
 
+A fault or doubt that the baseline had is excused, unless it was about a region without code and is
+now about one with code, in any launch. So fixed code excuses fixed data at its address, and not the
+other way round.
+
 A baseline with under 8 observations of a program can't show that a region used to move. So a fixed
 or repeating region there is a fault but no loss, and the comparison is inconclusive.
 
@@ -252,8 +256,8 @@ a run with no `accept` rule, except where a line speaks of a team's rules.
   - Writable code was writable in the same way there, under a like name, or both are temporary files
     in one folder.
 - The region that excuses a fault has the same name, or has a like name and has gone. Fixed
-  anonymous memory is named by its address alone. **So code that stops moving can pass, if the
-  baseline had fixed data at its new address.**
+  anonymous memory is named by its address alone. A region with code is only excused by one that had
+  code. Finding which regions have code is only tested, and so is the same rule for doubts.
 - Each process's mappings of writable code are counted exactly. If more than half of a program's
   launches have a process with more mappings of known code than any in the baseline, that's a loss,
   whether they're counted by exact names, by like names or by temporary files' folders. That nothing

@@ -3,7 +3,7 @@ import ./lowest { CodeName }
 import ./matching { Matched, Matching, Unmatched }
 import ./movement { Addresses, Placement, launches_to_count, launches_to_judge }
 import ./programs { Observation, Program, Role, TemporaryFiles }
-import ./regions { Identity }
+import ./regions { Identity, Region }
 import ./sample { Launch }
 import ./writable { MappingCounts, WritableCode }
 
@@ -18,6 +18,7 @@ pub type Analysis {
   pub readonly lowest_code: Map<CodeName, Placement>,
   pub readonly shared_addresses: List<u64>,    // always taken, though no one region stays there
   pub readonly frequent_addresses: List<u64>,  // often taken, with no other fault or doubt about it
+  pub readonly code_addresses: CodeAddresses,
   pub readonly writable_code: List<WritableCode>,
   pub readonly writable_mappings: List<List<MappingCounts>>,  // by observation, and then process
   pub readonly temporary_files: TemporaryFiles,
@@ -31,6 +32,14 @@ pub type Fault =
   | repeats(Identity)
   | few_bits(region: Identity, bits: Int, minimum: MinBits)
   | writable(WritableCode)
+
+// The matched region that it's about. Writable code is found without matching.
+pub fn Fault.region(self) -> Identity? {
+  match self {
+    :fixed(region) | :repeats(region) | :few_bits(region, _, _) => region
+    :writable(_) => none
+  }
+}
 
 // A reason why finding no fault isn't enough to pass.
 pub type Doubt =
@@ -229,6 +238,7 @@ fn analyze_program(program: Program, min_bits: MinBits?) -> Analysis {
 
   found = matching.match_regions(program.observations)
   shared_addresses = unexplained(constant_addresses(program.observations), found)
+  frequent_addresses = often_taken(found.matched, found.unmatched, found.regions, shared_addresses)
   Analysis {
     role: program.role,
     observation_count: found.regions.size,
@@ -236,7 +246,8 @@ fn analyze_program(program: Program, min_bits: MinBits?) -> Analysis {
     unmatched: found.unmatched,
     lowest_code: lowest.find(found.regions),
     shared_addresses,
-    frequent_addresses: uncovered(often_taken(found), found, shared_addresses),
+    frequent_addresses,
+    code_addresses: code_addresses(found, shared_addresses, frequent_addresses),
     writable_code: distinct_writable_code(program.observations),
     writable_mappings: program.observations.map(observation => observation.writable_mappings),
     temporary_files: program.temporary_files,
@@ -292,21 +303,67 @@ fn unexplained(addresses: [u64], found: Matching) -> List<u64> {
   addresses.filter(address => not explained.has(address))
 }
 
-// The addresses that too many observations have an unmatched region at, whatever it's called.
-fn often_taken(found: Matching) -> List<u64> {
-  unmatched = Set.of(found.unmatched.map(region => region.identity))
-  movement.frequent_addresses(matching.places_of(unmatched, found.regions), found.regions.size)
+// The addresses that too many observations have one of these regions at, whatever it's called, and
+// that no other fault or doubt is about. `regions` has each observation's.
+fn often_taken(
+  matched: [Matched],
+  unmatched: [Unmatched],
+  regions: [List<Region>],
+  doubted: [u64],
+) -> List<u64> {
+  addresses = movement.frequent_addresses(places_of(unmatched, regions), regions.size)
+  if addresses.is_empty() { return [] }
+  covered = Set.of(doubted + covers(matched, unmatched).map(cover => cover.address))
+  addresses.filter(address => not covered.has(address))
 }
 
-// Leaves out the addresses that another fault or doubt is about. It's not enough that a region with
-// one has been there, or a baseline that excused that region would excuse the address too.
-fn uncovered(addresses: [u64], found: Matching, shared_addresses: [u64]) -> List<u64> {
-  if addresses.is_empty() { return [] }
-  var covered = Set.of(shared_addresses)
-  covered.extend(found.matched.flat_map(region => movement.repeated_addresses(region.addresses)))
-  covered.extend(found.unmatched.filter_map(region => region.only_address))
-  covered.extend(found.unmatched.flat_map(region => region.frequent_addresses))
-  addresses.filter(address => not covered.has(address))
+fn places_of(unmatched: [Unmatched], regions: [List<Region>]) -> List<u64> {
+  matching.places_of(Set.of(unmatched.map(region => region.identity)), regions)
+}
+
+// An address that a region's own fault or doubt is about. It's not enough that the region has been
+// there, or a baseline that excused it would excuse the address too.
+pub data Cover { region: Identity, address: u64 }
+
+fn covers(matched: [Matched], unmatched: [Unmatched]) -> List<Cover> {
+  var found = List<Cover>()
+  for region in matched {
+    for address in movement.repeated_addresses(region.addresses) {
+      found.push(Cover { region: region.identity, address })
+    }
+  }
+
+  for region in unmatched {
+    if region.only_address is some(address) {
+      found.push(Cover { region: region.identity, address })
+    }
+
+    for address in region.frequent_addresses {
+      found.push(Cover { region: region.identity, address })
+    }
+  }
+
+  found
+}
+
+pub fn Analysis.covers(self) -> List<Cover> {
+  if @observation_count < launches_to_judge { [] } else { covers(@matched, @unmatched) }
+}
+
+// Which of the shared and the frequent addresses a region with code is at, and where code would
+// have a frequent address if no fault or doubt about data covered it.
+pub data CodeAddresses { shared: List<u64>, frequent: List<u64>, behind_data: List<u64> }
+
+fn code_addresses(found: Matching, shared: [u64], frequent: [u64]) -> CodeAddresses {
+  matched = found.matched.filter(region => region.has_code)
+  unmatched = found.unmatched.filter(region => region.has_code)
+  of_matched = Set.of(matched.flat_map(region => region.addresses))
+  of_unmatched = Set.of(places_of(unmatched, found.regions))
+  CodeAddresses {
+    shared: shared.filter(address => of_matched.has(address) or of_unmatched.has(address)),
+    frequent: frequent.filter(address => of_unmatched.has(address)),
+    behind_data: often_taken(matched, unmatched, found.regions, shared + frequent),
+  }
 }
 
 // Fewer observations than this never pass.
@@ -406,6 +463,16 @@ fn Analysis.layout_doubts(self) -> List<Doubt> {
     + @unmatched.filter_map(region => repeat_doubt(region))
     + @shared_addresses.map(address => Doubt.shared_address(address))
     + @frequent_addresses.map(address => Doubt.frequent_address(address))
+}
+
+// Those of its doubts that are about a region with code.
+pub fn Analysis.code_doubts(self) -> List<Doubt> {
+  if @observation_count < launches_to_judge { return [] }
+  code = @unmatched.filter(region => region.has_code)
+  code.filter_map(region => doubt_about(region))
+    + code.filter_map(region => repeat_doubt(region))
+    + @code_addresses.shared.map(address => Doubt.shared_address(address))
+    + @code_addresses.frequent.map(address => Doubt.frequent_address(address))
 }
 
 // Thread stacks and allocators' arenas can seldom be matched, so they alone don't stop a pass.

@@ -80,10 +80,10 @@ spec fn is_unchanged(change: Change, program: Analysis) -> Bool {
   change.losses == [] and (change.gaps == [] or not is_seen_enough(program))
 }
 
-// The baseline had this fault, in this region or in the one that it succeeds. Writable code is
-// known by its route and its owner's name, without folders or version, or by a temporary file's
-// folder. Under 8 observations, the baseline can't show whether a region was fixed or repeated, and
-// under 32, how many bits it moved in.
+// The baseline had this fault, in this region or in the one that it succeeds, and not in data if
+// this is code. Writable code is known by its route and its owner's name, without folders or
+// version, or by a temporary file's folder. Under 8 observations, the baseline can't show whether a
+// region was fixed or repeated, and under 32, how many bits it moved in.
 spec fn is_excused(fault: Fault, before: Analysis, after: Analysis) -> Bool {
   match fault {
     :fixed(region) => before.observation_count < 8
@@ -119,6 +119,11 @@ spec fn succeeds_region(
   after: Analysis,
 ) -> Bool {
   pairing.may_succeed(region, earlier.identity, all_names(before), all_names(after))
+    and (earlier.has_code or not has_code(region, after))
+}
+
+spec fn has_code(name: Identity, program: Analysis) -> Bool {
+  any region in program.matched { region.identity == name and region.has_code }
 }
 
 spec fn all_names(program: Analysis) -> [Identity] {
@@ -398,6 +403,7 @@ fn compare_program(before: Analysis, after: Analysis) -> Change {
   losses = worse_faults(before, after, names)
   gaps = other_name(before.role, after.role)
     + new_doubts(before, after, names)
+    + code_behind_known_data(before, after, names)
     + no_longer_matched(before, after, names)
     + unclear_successors(before, removed, added)
   change = Change { role: after.role, losses, gaps, added, removed }
@@ -450,19 +456,36 @@ fn worse_faults(before: Analysis, after: Analysis, names: EarlierNames) -> List<
   claim if before.writable_code.size == 0 and after.writable_code.size > 0 { result.size > 0 }
   claim if identical(before, after) and keeps_names(names) { result == [] }
 
+  new_code = with_new_code(before, after, names)
   prove every fault in after.faults() {
     every earlier in before.faults() {
-      if is_same_fault(fault, earlier, names) { is_excused(fault, before, after) }
+      if is_same_fault(fault, earlier, names) and not is_in(fault, new_code) {
+        is_excused(fault, before, after)
+      }
     }
   }
 
-  faults = new_faults(before.faults(), possibly_new_faults(before, after), names)
+  faults = new_faults(before.faults(), possibly_new_faults(before, after), names, new_code)
   grown = increases.find(before, after).map(increase => Loss.more_writable(increase))
   prove if increases.has_more_writable_code(before, after) {
     grown.size > 0 and (faults + grown)[faults.size] is :more_writable(_)
   }
 
   faults + grown
+}
+
+// The matched regions that have code, and weren't matched with code in the baseline.
+fn with_new_code(before: Analysis, after: Analysis, names: EarlierNames) -> Set<Identity> {
+  had_code = Set.of(matched_code(before))
+  Set.of(matched_code(after).filter(region => not had_code.has(earlier_name(region, names))))
+}
+
+fn matched_code(program: Analysis) -> List<Identity> {
+  program.matched.filter(region => region.has_code).map(region => region.identity)
+}
+
+fn is_in(fault: Fault, regions: Set<Identity>) -> Bool {
+  fault.region() is some(region) and regions.has(region)
 }
 
 // Leaves out the faults that aren't losses, whatever the baseline's were called.
@@ -513,17 +536,28 @@ spec fn is_same_fault(fault: Fault, earlier: Fault, names: EarlierNames) -> Bool
   }
 }
 
-fn new_faults(before: [Fault], after: [Fault], names: EarlierNames) -> List<Loss> {
+// Nothing excuses a fault in `new_code`.
+fn new_faults(
+  before: [Fault],
+  after: [Fault],
+  names: EarlierNames,
+  new_code: Set<Identity>,
+) -> List<Loss> {
   claim if before.size == 0 { result.size == after.size }
   claim every fault in after {
-    result.has(:new_fault(fault)) or any earlier in before { is_same_fault(fault, earlier, names) }
+    result.has(:new_fault(fault))
+      or (not is_in(fault, new_code)
+        and any earlier in before { is_same_fault(fault, earlier, names) })
   }
 
-  claim if after.all(fault => before.has(fault)) and keeps_names(names) { result == [] }
+  claim if after.all(fault => before.has(fault) and not is_in(fault, new_code))
+      and keeps_names(names) {
+    result == []
+  }
 
   known = Set.of(before.map(fault => comparable(fault, Map())))
   after
-    .filter(fault => not is_known(comparable(fault, names), known))
+    .filter(fault => is_in(fault, new_code) or not is_known(comparable(fault, names), known))
     .map(fault => Loss.new_fault(fault))
 }
 
@@ -550,16 +584,45 @@ fn is_known(fault: Fault, known: Set<Fault>) -> Bool {
 fn new_doubts(before: Analysis, after: Analysis, names: EarlierNames) -> List<Gap> {
   claim if identical(before, after) and keeps_names(names) { result == [] }
 
-  known = Set.of(before.doubts())
-  doubts = after.doubts().filter(doubt => match doubt {
-    :too_few_launches | :too_few_to_count => false  // `small_sample` covers them.
-    :unmatched_code(region) => not known.has(:unmatched_code(earlier_name(region, names)))
-    :may_be_fixed(region) => not known.has(:may_be_fixed(earlier_name(region, names)))
-    :may_repeat(region) => not known.has(:may_repeat(earlier_name(region, names)))
-    :shared_address(_) | :frequent_address(_) => not known.has(doubt)
-  })
+  (known, known_of_code) = (Set.of(before.doubts()), Set.of(before.code_doubts()))
+  of_code = Set.of(after.code_doubts())
+  after.doubts()
+    .filter(doubt => not doubt.is_lack_of_observations())  // `small_sample` covers those.
+    .filter(doubt => {
+      earlier = earlier_doubt(doubt, names)
+      if of_code.has(doubt) { not known_of_code.has(earlier) } else { not known.has(earlier) }
+    })
+    .map(doubt => Gap.new_doubt(doubt))
+}
 
-  doubts.map(doubt => Gap.new_doubt(doubt))
+// A doubt in the form that it would have had in the previous release.
+fn earlier_doubt(doubt: Doubt, names: EarlierNames) -> Doubt {
+  match doubt {
+    :unmatched_code(region) => :unmatched_code(earlier_name(region, names))
+    :may_be_fixed(region) => :may_be_fixed(earlier_name(region, names))
+    :may_repeat(region) => :may_repeat(earlier_name(region, names))
+    :too_few_launches | :too_few_to_count | :shared_address(_) | :frequent_address(_) => doubt
+  }
+}
+
+// A fault or doubt about data covers its address, even if code is often there too. If the baseline
+// excused that one and nothing more was said, data would excuse code.
+fn code_behind_known_data(before: Analysis, after: Analysis, names: EarlierNames) -> List<Gap> {
+  claim if identical(before, after) { result == [] }
+
+  known = Set.of(before.code_addresses.frequent + before.code_addresses.behind_data)
+  addresses = after.code_addresses.behind_data.filter(address => not known.has(address))
+  if addresses.is_empty() { return [] }
+  stayed_put = Set.of(before.covers().map(cover => cover.region))
+  excused = Set.of(
+    after.covers()
+      .filter(cover => stayed_put.has(earlier_name(cover.region, names)))
+      .map(cover => cover.address)
+  )
+
+  addresses
+    .filter(address => excused.has(address))
+    .map(address => Gap.new_doubt(:frequent_address(address)))
 }
 
 fn no_longer_matched(before: Analysis, after: Analysis, names: EarlierNames) -> List<Gap> {

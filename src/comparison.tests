@@ -857,3 +857,9 @@ test "nor does data's known fault stand for code that's often at the same addres
   expect compare(moving, stuck)[0].gaps == [:new_doubt(:frequent_address(slot))]
   expect outcome(compare(with_code_between_data(name, true, 3), stuck)) == :passed
 }
+
+test "data's new fault still covers that address" {
+  stuck = with_code_between_data("/data/keys", true, 2)
+  [change] = compare(release([], 1), stuck) else panic("expected one program")
+  expect (change.losses, change.gaps) == ([:new_fault(:repeats(:file("/data/keys", 0)))], [])
+}

@@ -5,8 +5,8 @@ import ./movement { Addresses, Placement }
 import ./programs { Observation }
 import ./regions { Identity, Region }
 
-// `addresses` has one address from each observation, in order.
-pub data Matched { identity: Identity, addresses: Addresses, page_bits: PageBits }
+// `addresses` has one address from each observation, in order. It has code if it does in any.
+pub data Matched { identity: Identity, addresses: Addresses, page_bits: PageBits, has_code: Bool }
 
 pub fn Matched.placement(self) -> Placement {
   Placement { addresses: @addresses, page_bits: @page_bits }
@@ -192,7 +192,7 @@ fn match_by_identity(take found: List<List<Region>>) -> Matching {
     invariant are_listed_once(matched, unmatched)
 
     if confident_addresses(candidates, identity) is some(addresses) {
-      matched.push(Matched { identity, addresses, page_bits: largest_page(candidates, identity) })
+      matched.push(describe_matched(candidates, identity, addresses))
     } else {
       unmatched.push(describe_unmatched(candidates, identity))
     }
@@ -355,9 +355,18 @@ fn all_sightings(candidates: [Candidates], identity: Identity) -> List<List<Regi
   candidates.filter_map(by_name => copy by_name.get(identity))
 }
 
-fn largest_page(candidates: [Candidates], identity: Identity) -> PageBits {
-  sizes = all_sightings(candidates, identity).flat_map(found => found.map(each => each.page_bits))
-  sizes.max() else panic("a matched region was seen")
+fn describe_matched(
+  candidates: [Candidates],
+  identity: Identity,
+  take addresses: Addresses,
+) -> Matched {
+  all = all_sightings(candidates, identity).flat_map(found => found)
+  Matched {
+    identity,
+    addresses,
+    page_bits: all.map(region => region.page_bits).max() else panic("a matched region was seen"),
+    has_code: all.any(region => region.has_code),
+  }
 }
 
 fn describe_unmatched(candidates: [Candidates], identity: Identity) -> Unmatched {

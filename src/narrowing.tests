@@ -5,7 +5,7 @@ fn region(take addresses: Addresses, page_bits: PageBits = 12) -> Placement {
 }
 
 fn matched(take addresses: Addresses) -> Matched {
-  Matched { identity: :executable, addresses, page_bits: 12 }
+  Matched { identity: :executable, addresses, page_bits: 12, has_code: false }
 }
 
 test "two samples of one build never differ, wherever its range lies" {
