@@ -2,7 +2,7 @@
 import random
 import ./analysis
 import ./findings
-import ./maps { Mapping, Permissions }
+import ./maps { Mapping, PageBits, Permissions }
 import ./programs
 import ./report
 import ./rules { Rules }
@@ -107,6 +107,19 @@ pub fn with_mapping_at(
 ) -> List<Launch> {
   changed(launches, (at, edit process) => if starts.get(at) is some(start) {
     add_mapping(edit process, mapping(name, start, permissions, pages))
+  })
+}
+
+// The first launches each get one page of this size, at the next of `starts`.
+pub fn with_page_at(
+  take launches: List<Launch>,
+  starts: [u64],
+  name: Str,
+  page_bits: PageBits,
+) -> List<Launch> {
+  changed(launches, (at, edit process) => if starts.get(at) is some(start) {
+    end = start + (u64(1) << page_bits)
+    add_mapping(edit process, Mapping { start, end, permissions: "rw-s", name, page_bits })
   })
 }
 

@@ -1041,3 +1041,36 @@ test "fixed data doesn't excuse fixed code at its address, but code excuses data
       == (0, "PASSED: no protection was lost. Any faults above were in the baseline too.")
   })
 }
+
+// 32 addresses on 2 MiB boundaries, which move in this many bits.
+fn huge_steps(bits: Int, base: u64) -> List<u64> {
+  random_addresses(bits, 32, bits, base, step: 2 << 20)
+}
+
+test "huge pages aren't blamed for their alignment, but ordinary ones are" with scenarios {
+  with_tool(() => {
+    var launches = healthy_launches(32)
+    launches = helpers.with_page_at(launches, huge_steps(19, 1 << 41), "/huge/heap", 21)
+    launches = helpers.with_page_at(launches, huge_steps(11, 2 << 41), "/huge/cache", 21)
+    launches = helpers.with_page_at(launches, huge_steps(10, 3 << 41), "/huge/keys", 21)
+    write_sample("new", with_mapping_at(launches, huge_steps(19, 4 << 41), "/opt/plugin.so"))
+    result = run_command("report new --min-bits 20")
+    expect result.exit_code == 1 and result.stdout.contains("21-39         /huge/heap\n")
+    expect lines_under("Faults", result) == [
+      "/huge/keys moves in only 10 bits, under the minimum of 20",
+      "/opt/plugin.so moves in only 19 bits, under the minimum of 20",
+    ]
+  })
+}
+
+test "a baseline's huge pages get the same credit, so they excuse no few bits" with scenarios {
+  with_tool(() => {
+    starts = huge_steps(19, 1 << 41)
+    write_sample("old", helpers.with_page_at(healthy_launches(32, 1), starts, "/opt/cache", 21))
+    write_sample("new", helpers.with_page_at(healthy_launches(32, 2), starts, "/opt/cache", 12))
+    result = run_command("report new --min-bits 20 --baseline old")
+    expect result.exit_code == 1
+    expect lines_under("Protection lost in server", result)
+      == ["/opt/cache moves in only 19 bits, under the minimum of 20"]
+  })
+}
