@@ -362,3 +362,38 @@ test "with 8 to 31 observations nothing is counted, and the last doubt says so" 
     else => [rare, :too_few_to_count]
   }
 }
+
+type TopBit = Int where 16 <= it <= 39
+type PageSize = Int where 12 <= it <= 30
+
+// Addresses that move in each bit from `low` to `high`, and never repeat.
+fn moving_from(low: Int, high: Int) -> List<u64> {
+  addresses_in_bits(high - low + 1, base: 0).map(address => (1 << 41) + (address << (low - 12)))
+}
+
+test "a region meets a minimum on huge pages just when it would on small ones, in the same range" (
+  top: TopBit,
+  size: PageSize,
+  is_huge_in_one_launch: Bool,
+) {
+  page_bits = min(size, top - 4)
+  on_small_pages = helpers.with_page_at(healthy_launches(32), moving_from(12, top), "/cache", 12)
+  var on_huge_pages =
+    helpers.with_page_at(healthy_launches(32), moving_from(page_bits, top), "/cache", page_bits)
+  var really_moved = top - page_bits + 1
+
+  // The other launches then show that the low bits move, and they mustn't count twice.
+  if is_huge_in_one_launch {
+    on_huge_pages = on_huge_pages[..1] + on_small_pages[1..]
+    really_moved = top - 11
+  }
+
+  cache = Identity.file("/cache", 0)
+  for minimum in 1..=32 {
+    [small, huge] = [on_small_pages, on_huge_pages].map(launches => {
+      analyze(launches, minimum)[0].faults().filter(fault => fault.region() == cache)
+    }) else panic("there are two samples")
+
+    expect huge == if small.is_empty() { [] } else { [:few_bits(cache, really_moved, minimum)] }
+  }
+}
