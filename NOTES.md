@@ -3,7 +3,6 @@
 ## Open questions about the spec
 - **What is `auth/server` called in a launch that doesn't run `proxy/server`?** The ticket gives folders to files that one launch runs, so each launch names its own, and there it's `server`. That's a third program, which stops a pass if it has too few observations.
 - **May raising `--min-bits` pass a report, if a rule spells out the higher minimum?** The ticket says that raising it never does, but also that the fault can be accepted, and the fault's line ends with the minimum. So a rule that ends `under the minimum of 16` accepts it at 16 and not at 12, where the report fails. Rule 10 is kept: a rule excuses just the line that it matches. One that ends `under the minimum of *` has no such effect.
-- **Should a region on huge pages be held to a lower minimum?** It has less room to move, and rule 3 forbids blaming a bit that alignment fixes. The ticket gives one minimum for all regions, and its fault blames no particular bit, so none gets an allowance. A team can accept that fault.
 
 ## Rules that must always hold
 A finding that an `accept` rule matches is the only exception to the rules on what never passes.
@@ -80,7 +79,8 @@ A finding that an `accept` rule matches is the only exception to the rules on wh
 
 ### A minimum of moving bits
 - `--min-bits N` takes a whole number from 1 to 64, and isn't saved with a sample.
-- A matched region whose verdict is `moves` has a fault if fewer than N of its bits vary, without those that only a carry flips. It's listed where a fixed region's fault would be, and covers no doubt. Fixed, repeating and unmatched regions aren't counted.
+- A matched region whose verdict is `moves` has a fault if fewer than N of its bits vary, without those that only a carry flips. The bits from 12 up to its page size count too, each once, though the fault's line leaves them out unless they moved. Its page size is the largest that it had in any launch.
+- That fault is listed where a fixed region's fault would be, and covers no doubt. Fixed, repeating and unmatched regions aren't counted.
 - With 8 to 31 observations of a program, nothing in it is counted, and its last doubt is `it takes 32 observations to count bits`. Under 8, it only has the doubt that it takes 8.
 - That doubt is repeated under "Couldn't be compared" only for a program that's new. For any other, the line that it takes 32 observations of each release covers it.
 - A baseline is judged with the same N. The fault is a loss, unless that region had it there too, with any count, or was fixed or repeating there, or the baseline has 1 to 31 observations of that program.

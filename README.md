@@ -130,8 +130,12 @@ that `moves` in fewer than N bits:
     /opt/plugin.so moves in only 10 bits, under the minimum of 16
 
 The count is of the table's VARYING BITS, without those that only a carry flips, so it may be lower
-than the table suggests. A fixed or repeating region gets no second fault. Counting takes 32
-observations of a program, and with fewer it never passes. Saved samples don't keep N.
+than the table suggests. Huge pages aren't blamed for their alignment: the bits from 12 up to a
+region's page size also count toward the minimum, each once, though the fault's line only gives
+those that moved. Ordinary pages on 2 MiB boundaries get no such credit.
+
+A fixed or repeating region gets no second fault. Counting takes 32 observations of a program, and
+with fewer it never passes. Saved samples don't keep N.
 
 A baseline is judged with the same N. The fault is a loss, unless that region had it there too, with
 any count, or was fixed or repeating there, or the baseline has 1 to 31 observations of that
@@ -142,8 +146,9 @@ The minimum has these limits:
   has a twin, or whose size changes, can pass in however few bits it moves.
 - Bits aren't places. A region with a few places that are far apart varies in many bits, and may
   meet the minimum. PLACES shows that.
-- All matched regions have the same minimum, including the stack, the heap and huge pages, which
-  have less room to move.
+- All matched regions have the same minimum, including the stack and the heap, which have less room
+  to move.
+- A region's page size is the largest that it had, so one launch on huge pages earns the credit.
 
 ## Your team's rules
 
@@ -272,11 +277,13 @@ Which names are alike, which files are temporary, and what a mapping's owner is 
 tested.
 
 **With `--min-bits`.** That the baseline's faults excuse all that they should is only tested.
-- The count is exactly of the varying bits whose value is no more than the distance from the
-  region's lowest address to its highest. So a few stray launches can raise it a lot.
+- The bits that moved are exactly the varying bits whose value is no more than the distance from the
+  region's lowest address to its highest. So a few stray launches can add many.
+- The bits that count are exactly those, and the bits from 12 up to the region's page size. Finding
+  that size is only tested.
 - A matched region has the fault exactly when it `moves`, has 32 observations and counts fewer than
-  N bits. The fault has that count. Without a baseline, no program passes with a matched region that
-  counts fewer.
+  N bits. The fault gives the number that moved. Without a baseline, no program passes with a
+  matched region that counts fewer.
 - Nothing that's matched or measured changes, and no other fault or doubt goes away.
 - No program in the release passes with under 32 observations, with any baseline and any rules.
 - Without a baseline, adding the option never makes a pass, whatever the rules. Nor does raising it,

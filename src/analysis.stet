@@ -381,13 +381,13 @@ pub fn Analysis.faults(self) -> List<Fault> {
   }
 
   claim every region in @matched {
-    if @min_bits is some(minimum) and is_seen_to_move_too_little(region.addresses, minimum) {
+    if @min_bits is some(minimum) and is_seen_to_move_too_little(region, minimum) {
       result.has(:few_bits(region.identity, bits_moved(region.addresses), minimum))
     }
   }
 
   claim if result.size == 0 and @min_bits is some(minimum) and @observation_count >= 32 {
-    every region in @matched { bits_moved(region.addresses) >= minimum }
+    every region in @matched { bits_counted(region) >= minimum }
   }
 
   claim every region in @matched {
@@ -405,7 +405,7 @@ pub fn Analysis.faults(self) -> List<Fault> {
       :few_bits(name, bits, minimum) => @min_bits == minimum
         and @matched.any(
           region => region.identity == name
-            and is_seen_to_move_too_little(region.addresses, minimum)
+            and is_seen_to_move_too_little(region, minimum)
             and bits == bits_moved(region.addresses)
         )
       :writable(code) => @writable_code.has(code)
@@ -420,10 +420,16 @@ pub spec fn is_seen_to_be_fixed(addresses: [u64]) -> Bool {
   addresses.size >= 8 and every address in addresses { address == addresses[0] }
 }
 
-pub spec fn bits_moved(addresses: Addresses) -> Int { movement.moving_bits(addresses).count_ones() }
+spec fn bits_moved(addresses: Addresses) -> Int { movement.moving_bits(addresses).count_ones() }
 
-spec fn is_seen_to_move_too_little(addresses: Addresses, minimum: MinBits) -> Bool {
-  addresses.size >= 32 and movement.judge(addresses) == :moves and bits_moved(addresses) < minimum
+pub spec fn bits_counted(region: Matched) -> Int {
+  movement.counted_bits(region.addresses, region.page_bits).count_ones()
+}
+
+spec fn is_seen_to_move_too_little(region: Matched, minimum: MinBits) -> Bool {
+  region.addresses.size >= 32
+    and movement.judge(region.addresses) == :moves
+    and bits_counted(region) < minimum
 }
 
 pub fn placement_fault(region: Matched) -> Fault? {
@@ -439,8 +445,11 @@ pub fn placement_fault(region: Matched) -> Fault? {
 fn bits_fault(region: Matched, min_bits: MinBits?) -> Fault? {
   minimum = try min_bits
   if region.addresses.size < launches_to_count { return none }
-  bits = movement.moving_bits(region.addresses).count_ones()
-  if bits < minimum { :few_bits(region.identity, bits, minimum) } else { none }
+  if movement.counted_bits(region.addresses, region.page_bits).count_ones() >= minimum {
+    return none
+  }
+
+  :few_bits(region.identity, movement.moving_bits(region.addresses).count_ones(), minimum)
 }
 
 pub fn Analysis.doubts(self) -> List<Doubt> {
@@ -501,11 +510,11 @@ pub fn outcome(analyses: [Analysis]) -> Outcome {
     }
   }
 
-  // With a minimum, nothing passes unless each matched region was seen to move in that many bits.
+  // With a minimum, nothing passes unless each matched region has that many bits that count.
   claim every program in analyses {
     if result == :passed and program.min_bits is some(minimum) {
       program.observation_count >= 32
-        and every region in program.matched { bits_moved(region.addresses) >= minimum }
+        and every region in program.matched { bits_counted(region) >= minimum }
     }
   }
 

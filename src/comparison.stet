@@ -100,7 +100,7 @@ spec fn is_excused(fault: Fault, before: Analysis, after: Analysis) -> Bool {
       or before.matched.any(
         earlier => succeeds_region(region, earlier, before, after)
           and (analysis.placement_fault(earlier) is not none
-            or analysis.bits_moved(earlier.addresses) < minimum)
+            or analysis.bits_counted(earlier) < minimum)
       )
     :writable(code) => before.writable_code.any(
       earlier => earlier.route == code.route

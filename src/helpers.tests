@@ -119,7 +119,14 @@ pub fn with_page_at(
 ) -> List<Launch> {
   changed(launches, (at, edit process) => if starts.get(at) is some(start) {
     end = start + (u64(1) << page_bits)
-    add_mapping(edit process, Mapping { start, end, permissions: "rw-s", name, page_bits })
+    add_mapping(edit process, Mapping {
+      start,
+      end,
+      permissions: "rw-s",
+      inode: 7,
+      name,
+      page_bits,
+    })
   })
 }
 

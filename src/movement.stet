@@ -1,5 +1,5 @@
 // What one region's addresses, one from each launch, say about how it moves.
-import ./maps { PageBits }
+import ./maps { PageBits, smallest_page_bits }
 
 // With fewer launches than this, chance explains too much for any verdict.
 pub const launches_to_judge = 8
@@ -142,6 +142,15 @@ pub fn moving_bits(addresses: Addresses) -> u64 {
   }
 
   varying_bits(addresses) & bits_below(spread(addresses).bit_width())
+}
+
+// The bits that count toward a minimum: those that move, and those that only huge pages fix.
+pub fn counted_bits(addresses: Addresses, page_bits: PageBits) -> u64 {
+  claim every bit in 0..64 {
+    has_bit(result, bit) == (has_bit(moving_bits(addresses), bit) or 12 <= bit < page_bits)
+  }
+
+  moving_bits(addresses) | (bits_below(page_bits) & ~bits_below(smallest_page_bits))
 }
 
 pub fn bits_below(bit: Int) -> u64 {
