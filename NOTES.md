@@ -2,7 +2,6 @@
 
 ## Open questions about the spec
 - **What is `auth/server` called in a launch that doesn't run `proxy/server`?** The ticket gives folders to files that one launch runs, so each launch names its own, and there it's `server`. That's a third program, which stops a pass if it has too few observations.
-- **May raising `--min-bits` pass a report, if a rule spells out the higher minimum?** The ticket says that raising it never does, but also that the fault can be accepted, and the fault's line ends with the minimum. So a rule that ends `under the minimum of 16` accepts it at 16 and not at 12, where the report fails. Rule 10 is kept: a rule excuses just the line that it matches. One that ends `under the minimum of *` has no such effect.
 
 ## Rules that must always hold
 A finding that an `accept` rule matches is the only exception to the rules on what never passes.
@@ -19,7 +18,7 @@ A finding that an `accept` rule matches is the only exception to the rules on wh
 10. An `accept` excuses only the findings that it matches. Any other fails, or stops a pass, as it would without that rule.
 11. Accepting hides nothing: every finding is still printed, and every measurement is the same.
 12. No rules make a program with too few observations pass.
-13. Adding `--min-bits`, or raising it, never turns a failed or inconclusive report without a baseline into a pass.
+13. Adding `--min-bits`, or raising it, never turns a failed or inconclusive report without a baseline into a pass, unless a rule accepts a fault at the higher minimum and not at the lower. A rule excuses just the line that it matches, so one that ends `under the minimum of 16` does nothing at 12.
 14. With `--min-bits`, no program with under 32 observations passes, whatever the rules.
 15. A comparison never passes if a program of the baseline has no partner with a like name.
 16. Without a baseline, the order in which different files start changes no exit code.
