@@ -330,6 +330,10 @@ pub fn compare(before: [Analysis], after: [Analysis]) -> List<Change> {
     )
   }
 
+  prove every later, earlier in pairs {
+    has_like_partner(earlier, before, after) or misses(changes[later], before[earlier].role)
+  }
+
   changes + gone_programs(before, pairs.values())
 }
 
@@ -474,14 +478,27 @@ fn worse_faults(before: Analysis, after: Analysis, names: EarlierNames) -> List<
   faults + grown
 }
 
-// The matched regions that have code, and weren't matched with code in the baseline.
+// The matched regions that have code, and were matched without any in the baseline.
 fn with_new_code(before: Analysis, after: Analysis, names: EarlierNames) -> Set<Identity> {
-  had_code = Set.of(matched_code(before))
-  Set.of(matched_code(after).filter(region => not had_code.has(earlier_name(region, names))))
-}
+  claim every earlier in before.matched {
+    every name: Identity {
+      if has_code(name, after) and earlier_name(name, names) == earlier.identity {
+        earlier.has_code or result.has(name)
+      }
+    }
+  }
 
-fn matched_code(program: Analysis) -> List<Identity> {
-  program.matched.filter(region => region.has_code).map(region => region.identity)
+  claim if identical(before, after) and keeps_names(names) {
+    every name: Identity { not result.has(name) }
+  }
+
+  were_data =
+    Set.of(before.matched.filter(region => not region.has_code).map(region => region.identity))
+  Set.of(
+    after.matched
+      .filter(region => region.has_code and were_data.has(earlier_name(region.identity, names)))
+      .map(region => region.identity)
+  )
 }
 
 fn is_in(fault: Fault, regions: Set<Identity>) -> Bool {
@@ -752,6 +769,7 @@ spec fn is_true_tie(loss: Loss, pairs: [Pair]) -> Bool {
 fn new_ties(pairs: [Pair]) -> List<Loss> {
   // A tie is never reported if page alignment alone would have made it.
   claim every loss in result { is_true_tie(loss, pairs) }
+  claim if every pair in pairs { pair.before == pair.after } { result == [] }
 
   var ties = List<Loss>()
   for group in pairs.group_by(pair => groups.displacements(pair.after.addresses)).values() {
