@@ -60,6 +60,14 @@ int main(int count, char **arguments) {
   } else if (!strcmp(mode, "code-anywhere") || !strcmp(mode, "code-low")) {
     unsigned long low = 0x200000000 + ((unsigned long)&mode & 0xfff000);
     map(!strcmp(mode, "code-low") ? (void *)low : NULL, PAGE, PROT_READ | PROT_EXEC, ANONYMOUS, -1);
+  } else if (!strcmp(mode, "code-fixed")) {
+    map((void *)0x200000000, PAGE, PROT_READ | PROT_EXEC, ANONYMOUS | MAP_FIXED, -1);
+  } else if (!strcmp(mode, "code-falls-back")) {
+    // The file has a byte for each launch, and every sixth launch has no random offset.
+    int launches = open("launches", O_WRONLY | O_CREAT | O_APPEND, 0644);
+    if (write(launches, ".", 1) != 1) return 92;
+    unsigned long offset = lseek(launches, 0, SEEK_CUR) % 6 ? (unsigned long)&mode & 0xfff000 : 0;
+    map((void *)(0x200000000 + offset), PAGE, PROT_READ | PROT_EXEC, ANONYMOUS | MAP_FIXED, -1);
   } else if (!strcmp(mode, "writable-in-worker")) {
     if (!fork()) map(NULL, PAGE, PROT_READ | PROT_WRITE | PROT_EXEC, ANONYMOUS, -1);
   } else if (!strcmp(mode, "jit") || !strcmp(mode, "two-jits")) {
