@@ -35,14 +35,17 @@ pub fn is_seen_to_move(addresses: Addresses) -> Bool { judge(addresses) is :move
 
 // The addresses that a matched region returns to more often than chance explains.
 pub fn repeated_addresses(addresses: Addresses) -> List<u64> {
-  // With 16 n² places for n launches, four meet by chance in less than one sample in a million.
+  var counts = count_each(addresses)
+  counts.retain((_, repeats) => repeats >= suspicious_repeats)
+  if counts.is_empty() { return [] }
+
+  // Many moving bits count as ample room, even if the places are too far apart to fill them.
   has_ample_room = moving_bits(addresses).count_ones() >= 2 * u64(addresses.size).bit_width() + 4
   places = room(addresses)
-  var counts = count_each(addresses)
   counts.retain((_, repeats) => {
     is_too_often(repeats, addresses.size)
-      or (repeats >= suspicious_repeats
-        and (has_ample_room or is_beyond_chance(repeats, addresses.size, places)))
+      or has_ample_room
+      or is_beyond_chance(repeats, addresses.size, places)
   })
 
   counts.keys()
