@@ -231,8 +231,14 @@ fn names_by_path(origins: [Origin]) -> Map<Text, Text> {
 
 // The fewest last parts in which these paths all differ. No two of them are the same.
 fn parts_to_tell_apart(paths: [Text]) -> Size {
+  // In this order, the paths that end most alike are neighbors.
+  endings = paths.map(path => path.split('/').list().reversed()).sorted()
   var depth: Size = 1
-  while Set.of(paths.map(path => regions.last_parts(path, depth))).size < paths.size { depth += 1 }
+  for at in 1..endings.size {
+    (first, second) = (endings[at - 1], endings[at])
+    while first.first_items(depth) == second.first_items(depth) { depth += 1 }
+  }
+
   depth
 }
 

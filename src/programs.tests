@@ -113,3 +113,15 @@ test "files with one name aren't taken for workers, even if neither is randomize
   expect find([Launch { processes }]).map(program => program.role.title())
     == ["auth/job", "proxy/job"]
 }
+
+test "paths are told apart by as many parts as a plain search needs" (drawn: List<List<Bool>>) {
+  paths = Set.of(drawn.map(folders => folders.map(folder => "/{folder}").join("") + "/job")).keys()
+  var depth: Size = 1
+  while Set.of(paths.map(path => regions.last_parts(path, depth))).size < paths.size { depth += 1 }
+  expect parts_to_tell_apart(paths) == depth
+}
+
+test "many deep paths that only differ at the top don't take long" {
+  paths = List.filled_by(100, at => "/{at}{"/x".repeat(2000)}/job")
+  expect parts_to_tell_apart(paths) == 2002
+}
