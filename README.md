@@ -195,17 +195,50 @@ Rules that accepted or renamed nothing are listed under `Unused rules:`, and cha
 rules file that can't be read, or has a bad rule, exits with 2 before anything is launched. Saved
 samples keep the real paths and no rules, and `--save` refuses to overwrite the rules file.
 
+## Other known limits
+
+REVIEWS.md has examples of most of these.
+
+**A bad build may pass:**
+- Fixed code isn't seen if another part of its file is mapped at a random place up to 2 MiB below
+  it. They're taken for one region.
+- Only a region's start is measured, so code of a random size may always end at one address.
+- Runs of one file, such as an interpreter, are only told apart by age. They're mixed up if their
+  order varies, and a new helper that starts first is compared in the server's place. Different
+  files with just the same path count as one.
+- A build that's replaced during the run isn't noticed, and the sample is a mixture.
+- A few stray launches hide lost bits, and so do a few hundred places that are far apart.
+- A library with a hash in its name is only listed as gone and new. So is anonymous code that
+  becomes shared or goes on huge pages. Either may lose its bits unseen.
+- Known writable code may move to another file with a like name, or spread from a worker to its
+  parent.
+- If you accept that a library `can no longer be matched`, its lowest copy isn't compared.
+
+**A good build may not pass:**
+- A library with gaps between its segments may be taken for several regions, which can't be matched
+  or followed, and then escape `--min-bits`. Two parts of a file that land near each other by chance
+  may be taken for one, so that the second seems to be missing from that launch.
+- A region with few places, such as 6 neighboring or 64 scattered ones, repeats in some samples and
+  not in others. So an unchanged build may often fail against its own baseline.
+- With `--min-bits`, fixed anonymous code that starts to move in too few bits is a loss.
+
+**Time and memory:**
+- Tens of thousands of double mappings of one file take minutes.
+- Hundreds of lightly busy workers are slow to settle, and may time out.
+- Every worker's map is kept. 200 workers with 1,000 mappings each take 5 GB, and a 1.7 GB sample.
+- `--save` into a missing folder only fails after all of the launches, and then prints no report.
+
 ## What's proved
 
 The proofs start from maps that have already been read, and end at the findings or the exit code of
 a run that finishes. These steps are only tested, and everything below relies on them:
 - Passing on the options and files that you give, and printing the report.
 - Deciding which program a process belongs to and what it's called, whichever file starts first.
-- Dividing a map into regions. A library with gaps between its segments may be taken for several.
+- Dividing a map into regions, which has the limits above.
 
-Below, a region's address is its start, or a stack's top,
-and a file that a `same` rule matches goes by its new path. Passing, failing and exit codes are for
-a run with no `accept` rule, except where a line speaks of a team's rules.
+Below, a region's address is its start, or a stack's top, and a file that a `same` rule matches goes
+by its new path. Passing, failing and exit codes are for a run with no `accept` rule, except where a
+line speaks of a team's rules.
 
 **Workers**
 - However many workers there are, a region is measured at most once for each launch.
@@ -273,8 +306,8 @@ a run with no `accept` rule, except where a line speaks of a team's rules.
 - Two regions are only said to have a new tie if they keep a constant distance now, and wouldn't
   have kept one in the baseline, even with the larger of each one's page sizes.
 
-Which names are alike, which files are temporary, and what a mapping's owner is called, are only
-tested.
+Which names of programs or files are alike, which files are temporary, and what a mapping's owner is
+called, are only tested.
 
 **With `--min-bits`.** That the baseline's faults excuse all that they should is only tested.
 - The bits that moved are exactly the varying bits whose value is no more than the distance from the
@@ -321,7 +354,7 @@ Besides what's named above:
   if like names get in the way.
 - That lost bits, fewer places and new ties are noticed, and that a new doubt stops a pass.
 - The thresholds for repeated addresses, lost bits and new ties. They're statistical, so a loss of
-  one bit may be missed, and a false alarm is possible, though rare.
+  one bit may be missed, and a false alarm is possible. It's rare unless a region has few places.
 - Saving a sample, reading it back, and refusing to save over a program or the rules file.
 
 The scripts in test/ build real programs with known faults, and need a C compiler.
