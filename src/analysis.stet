@@ -1,10 +1,11 @@
 // Decides what is wrong with each program, and what the launches leave in doubt.
 import ./lowest { CodeName }
-import ./matching { Matched, Matching, Unmatched }
+import ./matching { Matched, Unmatched }
 import ./movement { Addresses, Placement, launches_to_count, launches_to_judge }
 import ./programs { Observation, Program, Role, TemporaryFiles }
-import ./regions { Identity, Region }
+import ./regions { Identity }
 import ./sample { Launch }
+import ./taken { Cover, Taken }
 import ./writable { MappingCounts, WritableCode }
 
 // How many bits a team requires each region to move in.
@@ -16,9 +17,7 @@ pub type Analysis {
   pub readonly matched: List<Matched>,
   pub readonly unmatched: List<Unmatched>,
   pub readonly lowest_code: Map<CodeName, Placement>,
-  pub readonly shared_addresses: List<u64>,    // always taken, though no one region stays there
-  pub readonly frequent_addresses: List<u64>,  // often taken, with no other fault or doubt about it
-  pub readonly code_addresses: CodeAddresses,
+  pub readonly taken: Taken,
   pub readonly writable_code: List<WritableCode>,
   pub readonly writable_mappings: List<List<MappingCounts>>,  // by observation, and then process
   pub readonly temporary_files: TemporaryFiles,
@@ -48,8 +47,8 @@ pub type Doubt =
   | unmatched_code(Identity)
   | may_be_fixed(Identity)
   | may_repeat(Identity)
-  | shared_address(u64)
-  | frequent_address(u64)
+  | always_taken(u64)
+  | often_taken(u64)
 
 // No rule can accept such a doubt.
 pub fn Doubt.is_lack_of_observations(self) -> Bool { self is :too_few_launches | :too_few_to_count }
@@ -60,19 +59,12 @@ pub table Outcome | exit_code: u8 {
   inconclusive    | 3
 }
 
-// Some region is at this address in every observation, whatever it's called.
-spec fn is_always_taken(observations: [Observation], address: u64) -> Bool {
-  every observation in observations {
-    any region in observation.regions { region.address == address }
-  }
-}
-
-pub proof fn no_constant_address_passes(launches: [Launch], min_bits: MinBits?, address: u64) {
+pub proof fn no_always_taken_address_passes(launches: [Launch], min_bits: MinBits?, address: u64) {
   claim if analyze(launches, min_bits) returns analyses {
     if outcome(analyses) returns verdict {
       if verdict == :passed {
         every program in programs.find(launches) {
-          not is_always_taken(program.observations, address)
+          not taken.is_always_taken(program.observations, address)
         }
       }
     }
@@ -231,23 +223,19 @@ fn analyze_program(program: Program, min_bits: MinBits?) -> Analysis {
   }
 
   claim every address: u64 {
-    if is_always_taken(program.observations, address) {
+    if taken.is_always_taken(program.observations, address) {
       result.faults().size > 0 or result.doubts().size > 0
     }
   }
 
   found = matching.match_regions(program.observations)
-  shared_addresses = unexplained(constant_addresses(program.observations), found)
-  frequent_addresses = often_taken(found.matched, found.unmatched, found.regions, shared_addresses)
   Analysis {
     role: program.role,
     observation_count: found.regions.size,
     matched: found.matched,
     unmatched: found.unmatched,
     lowest_code: lowest.find(found.regions),
-    shared_addresses,
-    frequent_addresses,
-    code_addresses: code_addresses(found, shared_addresses, frequent_addresses),
+    taken: taken.find(program.observations, found),
     writable_code: distinct_writable_code(program.observations),
     writable_mappings: program.observations.map(observation => observation.writable_mappings),
     temporary_files: program.temporary_files,
@@ -271,99 +259,8 @@ fn distinct_writable_code(observations: [Observation]) -> List<WritableCode> {
   found.keys()
 }
 
-// This ignores names, so that no mistake in matching can hide an address that never changes.
-fn constant_addresses(observations: [Observation]) -> List<u64> {
-  claim every address: u64 {
-    if observations.size > 0 and is_always_taken(observations, address) { result.has(address) }
-  }
-
-  first = observations.first() else return []
-  var constant = Set.of(first.regions.map(region => region.address)).keys()
-  for observation in observations {
-    taken = Set.of(observation.regions.map(region => region.address))
-    constant.retain(address => taken.has(address))
-  }
-
-  constant
-}
-
-// Leaves out the addresses of regions that already have a fault, or may be fixed.
-fn unexplained(addresses: [u64], found: Matching) -> List<u64> {
-  claim if addresses.size > 0 and result.size == 0 {
-    found.unmatched.any(region => region.only_address is not none)
-      or found.matched.any(region => placement_fault(region) is not none)
-  }
-
-  if addresses.is_empty() { return [] }
-  var explained = Set.of(found.unmatched.filter_map(region => region.only_address))
-  for region in found.matched {
-    if placement_fault(region) is not none { explained.extend(region.addresses) }
-  }
-
-  addresses.filter(address => not explained.has(address))
-}
-
-// The addresses that too many observations have one of these regions at, whatever it's called, and
-// that no other fault or doubt is about. `regions` has each observation's.
-fn often_taken(
-  matched: [Matched],
-  unmatched: [Unmatched],
-  regions: [List<Region>],
-  doubted: [u64],
-) -> List<u64> {
-  addresses = movement.frequent_addresses(places_of(unmatched, regions), regions.size)
-  if addresses.is_empty() { return [] }
-  covered = Set.of(doubted + covers(matched, unmatched).map(cover => cover.address))
-  addresses.filter(address => not covered.has(address))
-}
-
-fn places_of(unmatched: [Unmatched], regions: [List<Region>]) -> List<u64> {
-  matching.places_of(Set.of(unmatched.map(region => region.identity)), regions)
-}
-
-// An address that a region's own fault or doubt is about. It's not enough that the region has been
-// there, or a baseline that excused it would excuse the address too.
-pub data Cover { region: Identity, address: u64 }
-
-fn covers(matched: [Matched], unmatched: [Unmatched]) -> List<Cover> {
-  var found = List<Cover>()
-  for region in matched {
-    for address in movement.repeated_addresses(region.addresses) {
-      found.push(Cover { region: region.identity, address })
-    }
-  }
-
-  for region in unmatched {
-    if region.only_address is some(address) {
-      found.push(Cover { region: region.identity, address })
-    }
-
-    for address in region.frequent_addresses {
-      found.push(Cover { region: region.identity, address })
-    }
-  }
-
-  found
-}
-
 pub fn Analysis.covers(self) -> List<Cover> {
-  if @observation_count < launches_to_judge { [] } else { covers(@matched, @unmatched) }
-}
-
-// Which of the shared and the frequent addresses a region with code is at, and where code would
-// have a frequent address if no fault or doubt about data covered it.
-pub data CodeAddresses { shared: List<u64>, frequent: List<u64>, behind_data: List<u64> }
-
-fn code_addresses(found: Matching, shared: [u64], frequent: [u64]) -> CodeAddresses {
-  matched = found.matched.filter(region => region.has_code)
-  unmatched = found.unmatched.filter(region => region.has_code)
-  of_matched = Set.of(matched.flat_map(region => region.addresses))
-  of_unmatched = Set.of(places_of(unmatched, found.regions))
-  CodeAddresses {
-    shared: shared.filter(address => of_matched.has(address) or of_unmatched.has(address)),
-    frequent: frequent.filter(address => of_unmatched.has(address)),
-    behind_data: often_taken(matched, unmatched, found.regions, shared + frequent),
-  }
+  if @observation_count < launches_to_judge { [] } else { taken.covers(@matched, @unmatched) }
 }
 
 // Fewer observations than this never pass.
@@ -440,8 +337,8 @@ pub fn placement_fault(region: Matched) -> Fault? {
   }
 }
 
-// Unlike a placement fault, this explains no shared address. If it did, a team that accepted it
-// would pass with a minimum where it had a doubt without one.
+// Unlike a placement fault, this explains no address that's always taken. If it did, a team that
+// accepted it would pass with a minimum where it had a doubt without one.
 fn bits_fault(region: Matched, min_bits: MinBits?) -> Fault? {
   minimum = try min_bits
   if region.addresses.size < launches_to_count { return none }
@@ -455,7 +352,7 @@ fn bits_fault(region: Matched, min_bits: MinBits?) -> Fault? {
 pub fn Analysis.doubts(self) -> List<Doubt> {
   claim if @observation_count < 8 { result.has(:too_few_launches) }
   claim result.has(:too_few_to_count) == (@min_bits is not none and 8 <= @observation_count < 32)
-  claim if @shared_addresses.size > 0 { result.size > 0 }
+  claim if @taken.always.size > 0 { result.size > 0 }
   claim if @unmatched.any(region => region.only_address is not none) { result.size > 0 }
 
   if @observation_count < launches_to_judge { return [:too_few_launches] }
@@ -470,8 +367,8 @@ pub fn Analysis.doubts(self) -> List<Doubt> {
 fn Analysis.layout_doubts(self) -> List<Doubt> {
   @unmatched.filter_map(region => doubt_about(region))
     + @unmatched.filter_map(region => repeat_doubt(region))
-    + @shared_addresses.map(address => Doubt.shared_address(address))
-    + @frequent_addresses.map(address => Doubt.frequent_address(address))
+    + @taken.always.map(address => Doubt.always_taken(address))
+    + @taken.often.map(address => Doubt.often_taken(address))
 }
 
 // Those of its doubts that are about a region with code.
@@ -480,8 +377,8 @@ pub fn Analysis.code_doubts(self) -> List<Doubt> {
   code = @unmatched.filter(region => region.has_code)
   code.filter_map(region => doubt_about(region))
     + code.filter_map(region => repeat_doubt(region))
-    + @code_addresses.shared.map(address => Doubt.shared_address(address))
-    + @code_addresses.frequent.map(address => Doubt.frequent_address(address))
+    + @taken.code_addresses.always.map(address => Doubt.always_taken(address))
+    + @taken.code_addresses.often.map(address => Doubt.often_taken(address))
 }
 
 // Thread stacks and allocators' arenas can seldom be matched, so they alone don't stop a pass.

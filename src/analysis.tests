@@ -112,7 +112,7 @@ test "a worker's own allocation doesn't hide memory that keeps returning to one 
 test "an address that matched files take turns at doesn't pass" {
   found = analyze(with_shards_taking_turns(healthy_launches(8), slot))
   expect found[0].unmatched == []
-  expect found[0].doubts() == [:shared_address(slot)]
+  expect found[0].doubts() == [:always_taken(slot)]
   expect outcome(found) == :inconclusive
 }
 
@@ -208,9 +208,9 @@ test "an address is often taken from 4 launches and a quarter of them, however m
   (count, taken, expected) = each(
     (7, 5, [Doubt.too_few_launches][..]),
     (8, 3, []),
-    (8, 4, [:frequent_address(slot)]),
+    (8, 4, [:often_taken(slot)]),
     (33, 8, []),
-    (33, 9, [:frequent_address(slot)]),
+    (33, 9, [:often_taken(slot)]),
   )
 
   var launches = with_new_files(healthy_launches(count), 0, taken)
@@ -229,14 +229,14 @@ test "a region's fault only covers the address that it keeps returning to" {
   launches = helpers.with_mapping_at(healthy_launches(32), starts, "/data/keys", "r--p")
   found = analyze(with_new_files(launches, 16, 32))
   expect found[0].faults() == [:repeats(:file("/data/keys", 0))]
-  expect found[0].doubts() == if usual == slot { [] } else { [:frequent_address(slot)] }
+  expect found[0].doubts() == if usual == slot { [] } else { [:often_taken(slot)] }
 }
 
 test "an address that's always taken isn't also said to be often taken" {
   starts = helpers.random_addresses(1, 8, base: 2 * slot)
   var launches = with_new_files(healthy_launches(8), 0, 5)
   launches = helpers.with_mapping_at(launches, starts[..5] + [slot; 3], "/data/keys", "r--p")
-  expect analyze(launches)[0].doubts() == [:shared_address(slot)]
+  expect analyze(launches)[0].doubts() == [:always_taken(slot)]
 }
 
 // Where one launch has a region. It may have several, or none.

@@ -618,7 +618,7 @@ fn earlier_doubt(doubt: Doubt, names: EarlierNames) -> Doubt {
     :unmatched_code(region) => :unmatched_code(earlier_name(region, names))
     :may_be_fixed(region) => :may_be_fixed(earlier_name(region, names))
     :may_repeat(region) => :may_repeat(earlier_name(region, names))
-    :too_few_launches | :too_few_to_count | :shared_address(_) | :frequent_address(_) => doubt
+    :too_few_launches | :too_few_to_count | :always_taken(_) | :often_taken(_) => doubt
   }
 }
 
@@ -627,8 +627,8 @@ fn earlier_doubt(doubt: Doubt, names: EarlierNames) -> Doubt {
 fn code_behind_known_data(before: Analysis, after: Analysis, names: EarlierNames) -> List<Gap> {
   claim if identical(before, after) { result == [] }
 
-  known = Set.of(before.code_addresses.frequent + before.code_addresses.behind_data)
-  addresses = after.code_addresses.behind_data.filter(address => not known.has(address))
+  known = Set.of(before.taken.code_addresses.often + before.taken.code_addresses.behind_data)
+  addresses = after.taken.code_addresses.behind_data.filter(address => not known.has(address))
   if addresses.is_empty() { return [] }
   stayed_put = Set.of(before.covers().map(cover => cover.region))
   excused = Set.of(
@@ -639,7 +639,7 @@ fn code_behind_known_data(before: Analysis, after: Analysis, names: EarlierNames
 
   addresses
     .filter(address => excused.has(address))
-    .map(address => Gap.new_doubt(:frequent_address(address)))
+    .map(address => Gap.new_doubt(:often_taken(address)))
 }
 
 fn no_longer_matched(before: Analysis, after: Analysis, names: EarlierNames) -> List<Gap> {

@@ -854,7 +854,7 @@ test "nor does data's known fault stand for code that's often at the same addres
   name = each("", "/data/keys")
   (moving, stuck) = (with_code_between_data(name, false, 1), with_code_between_data(name, true, 2))
   expect stuck[0].faults() == moving[0].faults() and stuck[0].doubts() == []
-  expect compare(moving, stuck)[0].gaps == [:new_doubt(:frequent_address(slot))]
+  expect compare(moving, stuck)[0].gaps == [:new_doubt(:often_taken(slot))]
   expect outcome(compare(with_code_between_data(name, true, 3), stuck)) == :passed
 }
 

@@ -61,7 +61,7 @@ test "every gap can be accepted, but for those that begin with `it takes`" {
     Gap.small_sample,
     :new_doubt(:too_few_launches),
     :new_doubt(:too_few_to_count),
-    :new_doubt(:shared_address(0x1000)),
+    :new_doubt(:always_taken(0x1000)),
     :too_rare(:anonymous),
     :no_longer_matched(library),
     :unclear_successor(library),

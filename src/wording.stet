@@ -37,8 +37,8 @@ pub fn describe_doubt(doubt: Doubt) -> Text {
     :unmatched_code(region) => "{region.title()} has code, and couldn't be matched"
     :may_be_fixed(region) => "{region.title()} has the same address whenever it's there"
     :may_repeat(region) => "{region.title()} is often at one address, and couldn't be matched"
-    :shared_address(address) => "one region or another is at 0x{address.hex(1)} in every launch"
-    :frequent_address(address) => "one region or another is often at 0x{address.hex(1)}"
+    :always_taken(address) => "one region or another is at 0x{address.hex(1)} in every launch"
+    :often_taken(address) => "one region or another is often at 0x{address.hex(1)}"
   }
 }
 
