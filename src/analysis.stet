@@ -23,7 +23,7 @@ pub type Analysis {
   pub readonly temporary_files: TemporaryFiles,
   pub readonly min_bits: MinBits?,
 }
-  claim every region in @matched { region.addresses.size == @observation_count }
+  claim every region in @matched { region.placement.addresses.size == @observation_count }
   claim matching.are_listed_once(@matched, @unmatched)
 
 pub type Fault =
@@ -151,7 +151,7 @@ spec fn Analysis.accounts_for(self, program: Program) -> Bool {
 pub fn analyze(launches: [Launch], min_bits: MinBits? = none) -> List<Analysis> {
   // However many workers there are, a region is measured at most once for each launch.
   claim every program in result {
-    every region in program.matched { region.addresses.size <= launches.size }
+    every region in program.matched { region.placement.addresses.size <= launches.size }
   }
 
   claim result.all_distinct(program => program.role)
@@ -274,12 +274,12 @@ pub spec fn Analysis.has_enough_observations(self) -> Bool {
 
 pub fn Analysis.faults(self) -> List<Fault> {
   claim every region in @matched {
-    if is_seen_to_be_fixed(region.addresses) { result.has(:fixed(region.identity)) }
+    if is_seen_to_be_fixed(region.placement.addresses) { result.has(:fixed(region.identity)) }
   }
 
   claim every region in @matched {
     if @min_bits is some(minimum) and is_seen_to_move_too_little(region, minimum) {
-      result.has(:few_bits(region.identity, bits_moved(region.addresses), minimum))
+      result.has(:few_bits(region.identity, bits_moved(region.placement.addresses), minimum))
     }
   }
 
@@ -295,15 +295,16 @@ pub fn Analysis.faults(self) -> List<Fault> {
   claim every code in @writable_code { result.has(:writable(code)) }
   claim every fault in result {
     match fault {
-      :fixed(name) =>
-        @matched.any(region => region.identity == name and is_seen_to_be_fixed(region.addresses))
+      :fixed(name) => @matched.any(
+        region => region.identity == name and is_seen_to_be_fixed(region.placement.addresses)
+      )
       :repeats(name) =>
         @matched.any(region => region.identity == name and placement_fault(region) == fault)
       :few_bits(name, bits, minimum) => @min_bits == minimum
         and @matched.any(
           region => region.identity == name
             and is_seen_to_move_too_little(region, minimum)
-            and bits == bits_moved(region.addresses)
+            and bits == bits_moved(region.placement.addresses)
         )
       :writable(code) => @writable_code.has(code)
     }
@@ -320,17 +321,17 @@ pub spec fn is_seen_to_be_fixed(addresses: [u64]) -> Bool {
 spec fn bits_moved(addresses: Addresses) -> Int { movement.moving_bits(addresses).count_ones() }
 
 pub spec fn bits_counted(region: Matched) -> Int {
-  movement.counted_bits(region.addresses, region.page_bits).count_ones()
+  movement.counted_bits(region.placement).count_ones()
 }
 
 spec fn is_seen_to_move_too_little(region: Matched, minimum: MinBits) -> Bool {
-  region.addresses.size >= 32
-    and movement.judge(region.addresses) == :moves
+  region.placement.addresses.size >= 32
+    and movement.judge(region.placement.addresses) == :moves
     and bits_counted(region) < minimum
 }
 
 pub fn placement_fault(region: Matched) -> Fault? {
-  match movement.judge(region.addresses) {
+  match movement.judge(region.placement.addresses) {
     :fixed => :fixed(region.identity)
     :repeats => :repeats(region.identity)
     :moves | :too_few => none
@@ -341,12 +342,10 @@ pub fn placement_fault(region: Matched) -> Fault? {
 // accepted it would pass with a minimum where it had a doubt without one.
 fn bits_fault(region: Matched, min_bits: MinBits?) -> Fault? {
   minimum = try min_bits
-  if region.addresses.size < launches_to_count { return none }
-  if movement.counted_bits(region.addresses, region.page_bits).count_ones() >= minimum {
-    return none
-  }
+  if region.placement.addresses.size < launches_to_count { return none }
+  if movement.counted_bits(region.placement).count_ones() >= minimum { return none }
 
-  :few_bits(region.identity, movement.moving_bits(region.addresses).count_ones(), minimum)
+  :few_bits(region.identity, movement.moving_bits(region.placement.addresses).count_ones(), minimum)
 }
 
 pub fn Analysis.doubts(self) -> List<Doubt> {
@@ -403,7 +402,7 @@ pub fn outcome(analyses: [Analysis]) -> Outcome {
     every program in analyses {
       program.observation_count >= 8
         and program.writable_code.size == 0
-        and every region in program.matched { not is_seen_to_be_fixed(region.addresses) }
+        and every region in program.matched { not is_seen_to_be_fixed(region.placement.addresses) }
     }
   }
 

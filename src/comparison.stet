@@ -52,8 +52,8 @@ pub data Change {
 // What each region was called in the previous release.
 type EarlierNames = Map<Identity, Identity>
 
-// One region, matched in both releases.
-data Pair { before: Matched, after: Matched }
+// One region that's matched in both releases, under the name that it has now.
+data Pair { region: Identity, before: Placement, after: Placement }
 
 fn Pair.page_bits(self) -> PageBits { max(@before.page_bits, @after.page_bits) }
 
@@ -89,7 +89,7 @@ spec fn is_excused(fault: Fault, before: Analysis, after: Analysis) -> Bool {
     :fixed(region) => before.observation_count < 8
       or before.matched.any(
         earlier => succeeds_region(region, earlier, before, after)
-          and analysis.is_seen_to_be_fixed(earlier.addresses)
+          and analysis.is_seen_to_be_fixed(earlier.placement.addresses)
       )
     :repeats(region) => before.observation_count < 8
       or before.matched.any(
@@ -659,7 +659,10 @@ fn unclear_successors(before: Analysis, removed: [Identity], added: [Identity]) 
   new_names = Set.of(added.map(region => pairing.loosest_name(region)))
   unclear = Set.of(removed.filter(region => new_names.has(pairing.loosest_name(region))))
   matched = before.matched
-    .filter(region => unclear.has(region.identity) and movement.is_seen_to_move(region.addresses))
+    .filter(
+      region => unclear.has(region.identity)
+        and movement.is_seen_to_move(region.placement.addresses)
+    )
     .map(region => region.identity)
   unmatched = before.unmatched
     .map(region => region.identity)
@@ -678,9 +681,14 @@ fn moving_pairs(before: Analysis, after: Analysis, names: EarlierNames) -> List<
     every pair in result { pair.before == pair.after }
   }
 
-  earlier = Map.of(before.matched, region => (region.identity, region))
+  earlier = Map.of(before.matched, region => (region.identity, region.placement))
   after.matched.filter_map(region => {
-    pair = Pair { before: try earlier.get(try names.get(region.identity)), after: region }
+    pair = Pair {
+      region: region.identity,
+      before: try earlier.get(try names.get(region.identity)),
+      after: region.placement,
+    }
+
     moves = movement.is_seen_to_move(pair.before.addresses)
       and movement.is_seen_to_move(pair.after.addresses)
     if moves and has_name(region.identity) { pair } else { none }
@@ -690,10 +698,7 @@ fn moving_pairs(before: Analysis, after: Analysis, names: EarlierNames) -> List<
 fn narrowings(pairs: [Pair]) -> List<Loss> {
   claim if every pair in pairs { pair.before == pair.after } { result == [] }
 
-  pairs.filter_map(pair => {
-    found = try narrowing.find(pair.before.placement(), pair.after.placement())
-    Loss.narrowed(pair.after.identity, found)
-  })
+  pairs.filter_map(pair => Loss.narrowed(pair.region, try narrowing.find(pair.before, pair.after)))
 }
 
 // Anonymous code, and the named code that the baseline couldn't match.
@@ -759,7 +764,7 @@ spec fn varied_in_distance(first: Pair, second: Pair) -> Bool {
 spec fn is_true_tie(loss: Loss, pairs: [Pair]) -> Bool {
   any first in pairs {
     any second in pairs {
-      loss == :tied(first.after.identity, second.after.identity)
+      loss == :tied(first.region, second.region)
         and groups.keep_their_distance(first.after.addresses, second.after.addresses)
         and varied_in_distance(first, second)
     }
@@ -783,7 +788,7 @@ fn new_ties(pairs: [Pair]) -> List<Loss> {
         proof groups.same_displacements_mean_constant_distance(
           earlier.after.addresses, pair.after.addresses,
         )
-        ties.push(:tied(earlier.after.identity, pair.after.identity))
+        ties.push(:tied(earlier.region, pair.region))
       }
     }
   }

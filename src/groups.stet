@@ -7,7 +7,7 @@ pub fn moving_together(regions: [Matched]) -> List<List<Matched>> {
   claim every group in result {
     every first in group {
       every second in group {
-        displacements(first.addresses) == displacements(second.addresses)
+        displacements(first.placement.addresses) == displacements(second.placement.addresses)
       }
     }
   }
@@ -15,13 +15,13 @@ pub fn moving_together(regions: [Matched]) -> List<List<Matched>> {
   // Any two that keep their distance share a group, so none is left out.
   claim every first in regions {
     every second in regions {
-      if displacements(first.addresses) == displacements(second.addresses) {
+      if displacements(first.placement.addresses) == displacements(second.placement.addresses) {
         any group in result { group.has(first) and group.has(second) }
       }
     }
   }
 
-  regions.group_by(region => displacements(region.addresses)).values()
+  regions.group_by(region => displacements(region.placement.addresses)).values()
 }
 
 // How far each address is from the first. Comparing these spares us from trying every pair.

@@ -1,6 +1,7 @@
 fn grouped(columns: [Addresses]) -> List<List<Text>> {
   regions = List.filled_by(columns.size, at => {
-    Matched { identity: :labeled("{at}"), addresses: columns[at], page_bits: 12, has_code: false }
+    placement = movement.Placement { addresses: columns[at], page_bits: 12 }
+    Matched { identity: :labeled("{at}"), placement, has_code: false }
   })
 
   moving_together(regions).map(group => group.map(region => region.identity.owner()))

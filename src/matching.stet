@@ -1,16 +1,11 @@
 // Finds the regions that correspond across the observations of one program. A match is confident
 // only if each observation has exactly one candidate, so nothing is ever picked from several.
-import ./maps { PageBits }
 import ./movement { Addresses, Placement }
 import ./programs { Observation }
 import ./regions { Identity, Region }
 
-// `addresses` has one address from each observation, in order. It has code if it does in any.
-pub data Matched { identity: Identity, addresses: Addresses, page_bits: PageBits, has_code: Bool }
-
-pub fn Matched.placement(self) -> Placement {
-  Placement { addresses: @addresses, page_bits: @page_bits }
-}
+// `placement` has one address from each observation, in order. It has code if it does in any.
+pub data Matched { identity: Identity, placement: Placement, has_code: Bool }
 
 // - `seen_in`: how many observations have it.
 // - `most_copies`: the most addresses that it has in one of those.
@@ -31,7 +26,7 @@ pub type Matching {
   pub readonly unmatched: List<Unmatched>,
   pub readonly regions: List<List<Region>>,
 }
-  claim every region in @matched { region.addresses.size == @regions.size }
+  claim every region in @matched { region.placement.addresses.size == @regions.size }
 
 // One observation's regions, by what they might be.
 type Candidates = Map<Identity, List<Region>>
@@ -49,7 +44,8 @@ pub spec fn is_matched_or_listed(
   unmatched: [Unmatched],
 ) -> Bool {
   matched.any(
-    each => may_be_called(region, each.identity) and each.addresses.get(at) == region.address
+    each => may_be_called(region, each.identity)
+      and each.placement.addresses.get(at) == region.address
   ) or unmatched.any(each => may_be_called(region, each.identity))
 }
 
@@ -68,7 +64,7 @@ spec fn has_just_one(regions: [Region], name: Identity) -> Bool {
 
 pub fn match_regions(observations: [Observation]) -> Matching {
   // A matched region has one address for each observation, and no more.
-  claim every region in result.matched { region.addresses.size == observations.size }
+  claim every region in result.matched { region.placement.addresses.size == observations.size }
   claim result.regions.size == observations.size
 
   // No region is dropped.
@@ -82,7 +78,7 @@ pub fn match_regions(observations: [Observation]) -> Matching {
   claim every each in result.matched {
     every at, observation in observations {
       any region in observation.regions {
-        may_be_called(region, each.identity) and each.addresses.get(at) == region.address
+        may_be_called(region, each.identity) and each.placement.addresses.get(at) == region.address
       }
     }
   }
@@ -140,17 +136,20 @@ fn pin_changing_regions(
 
 fn match_by_identity(take found: List<List<Region>>) -> Matching {
   claim result.regions == found
-  claim every region in result.matched { region.addresses.size == found.size }
+  claim every region in result.matched { region.placement.addresses.size == found.size }
   claim every at, regions in found {
     every region in regions {
       result.matched.any(
-        each => each.identity == region.identity and each.addresses.get(at) == region.address
+        each => each.identity == region.identity
+          and each.placement.addresses.get(at) == region.address
       ) or result.unmatched.any(each => each.identity == region.identity)
     }
   }
 
   claim every each in result.matched {
-    every at, regions in found { is_only_at(regions, each.identity, each.addresses[at]) }
+    every at, regions in found {
+      is_only_at(regions, each.identity, each.placement.addresses[at])
+    }
   }
 
   claim are_listed_once(result.matched, result.unmatched)
@@ -173,8 +172,9 @@ fn match_by_identity(take found: List<List<Region>>) -> Matching {
   var matched = List<Matched>(), unmatched = List<Unmatched>()
   for identity in identities {
     invariant every each in matched {
-      each.addresses.size == found.size
-        and every at, by_name in candidates { only_at(by_name, each.identity, each.addresses[at]) }
+      each.placement.addresses.size == found.size and every at, by_name in candidates {
+        only_at(by_name, each.identity, each.placement.addresses[at])
+      }
     }
 
     invariant every each in matched { not _rest.has(each.identity) }
@@ -207,9 +207,11 @@ fn match_by_identity(take found: List<List<Region>>) -> Matching {
   }
 
   prove every each in matched {
-    every at, regions in found { is_only_at(regions, each.identity, each.addresses[at]) }
+    every at, regions in found {
+      is_only_at(regions, each.identity, each.placement.addresses[at])
+    }
   } by {
-    prove only_at(candidates[at], each.identity, each.addresses[at])
+    prove only_at(candidates[at], each.identity, each.placement.addresses[at])
     if candidates[at].get(each.identity) is some(alike) { prove regions.has(alike[0]) }
   }
 
@@ -361,10 +363,10 @@ fn describe_matched(
   take addresses: Addresses,
 ) -> Matched {
   all = all_sightings(candidates, identity).flat_map(found => found)
+  page_bits = all.map(region => region.page_bits).max() else panic("a matched region was seen")
   Matched {
     identity,
-    addresses,
-    page_bits: all.map(region => region.page_bits).max() else panic("a matched region was seen"),
+    placement: Placement { addresses, page_bits },
     has_code: all.any(region => region.has_code),
   }
 }

@@ -11,7 +11,7 @@ fn match_places(launches: [List<(Identity, u64)>]) -> Matching {
 }
 
 fn Matching.places(self) -> List<(Identity, List<u64>)> {
-  @matched.map(region => (region.identity, copy region.addresses[..]))
+  @matched.map(region => (region.identity, copy region.placement.addresses[..]))
 }
 
 test "regions are matched by what they are, and not by their order" {
@@ -140,7 +140,7 @@ test "every region is matched at its own address, or else listed" (
   for at, places in launches {
     for (identity, address) in places {
       is_matched = matching.matched.any(region => {
-        region.addresses[at] == address
+        region.placement.addresses[at] == address
           and may_be_called(region.identity, identity, address, launches)
       })
 
@@ -155,7 +155,7 @@ test "every region is matched at its own address, or else listed" (
 
     for region in matching.matched {
       expect places.any(((identity, address)) => {
-        address == region.addresses[at]
+        address == region.placement.addresses[at]
           and may_be_called(region.identity, identity, address, launches)
       })
     }

@@ -148,12 +148,14 @@ pub fn moving_bits(addresses: Addresses) -> u64 {
 }
 
 // The bits that count toward a minimum: those that move, and those that only huge pages fix.
-pub fn counted_bits(addresses: Addresses, page_bits: PageBits) -> u64 {
+pub fn counted_bits(placement: Placement) -> u64 {
   claim every bit in 0..64 {
-    has_bit(result, bit) == (has_bit(moving_bits(addresses), bit) or 12 <= bit < page_bits)
+    has_bit(result, bit)
+      == (has_bit(moving_bits(placement.addresses), bit) or 12 <= bit < placement.page_bits)
   }
 
-  moving_bits(addresses) | (bits_below(page_bits) & ~bits_below(smallest_page_bits))
+  moving_bits(placement.addresses)
+    | (bits_below(placement.page_bits) & ~bits_below(smallest_page_bits))
 }
 
 pub fn bits_below(bit: Int) -> u64 {

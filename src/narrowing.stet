@@ -2,7 +2,6 @@
 // by chance, so a difference only counts if it's far larger than chance would make.
 import ./groups
 import ./maps { PageBits }
-import ./matching { Matched }
 import ./movement { Addresses, Placement, has_bit }
 
 // A fair bit stays the same through this many launches once in two billion samples.
@@ -84,11 +83,11 @@ pub spec fn page_starts(addresses: [u64], page_bits: PageBits) -> [u64] {
 }
 
 // The region as it would have been with pages of this size.
-pub fn aligned(region: Matched, page_bits: PageBits) -> Matched {
+pub fn aligned(region: Placement, page_bits: PageBits) -> Placement {
   claim result.addresses == page_starts(region.addresses, page_bits)
 
   addresses = region.addresses.map(address => address & ~movement.bits_below(page_bits))
-  Matched { ..region, addresses, page_bits }
+  Placement { addresses, page_bits }
 }
 
 // Bits that moved reliably and no longer move, unless as many others have taken their place.
@@ -123,7 +122,7 @@ fn reliable_bits(addresses: Addresses) -> u64 {
 
 // Whether one region's address said little about the other's: no one distance between them was seen
 // in a quarter of the launches.
-pub fn were_independent(first: Matched, second: Matched) -> Bool {
+pub fn were_independent(first: Placement, second: Placement) -> Bool {
   require first.addresses.size == second.addresses.size
   claim if result {
     not groups.keep_their_distance(first.addresses, second.addresses)

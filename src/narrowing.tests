@@ -4,10 +4,6 @@ fn region(take addresses: Addresses, page_bits: PageBits = 12) -> Placement {
   Placement { addresses, page_bits }
 }
 
-fn matched(take addresses: Addresses) -> Matched {
-  Matched { identity: :executable, addresses, page_bits: 12, has_code: false }
-}
-
 test "two samples of one build never differ, wherever its range lies" {
   bits = each(4, 8, 22, 28)
   (count_before, count_after) = each((32, 32), (64, 64), (500, 32))
@@ -51,6 +47,6 @@ test "regions that nearly always keep their distance weren't independent" {
   first = random_addresses(1, 64)
   var second = first.map(address => address + page)
   second[5] += page
-  expect not were_independent(matched(first), matched(second))
-  expect were_independent(matched(first), matched(random_addresses(2, 64)))
+  expect not were_independent(region(first), region(second))
+  expect were_independent(region(first), region(random_addresses(2, 64)))
 }

@@ -97,12 +97,12 @@ fn region_table(matched: [Matched]) -> Text {
   var rows: List<List<Text>> = [["GROUP", "VERDICT", "PLACES", "SHOWN", "VARYING BITS", "REGION"]]
 
   // Regions that stay put keep their distance too, and in a small sample any might.
-  for region in matched.filter(region => not is_seen_to_move(region.addresses)) {
+  for region in matched.filter(region => not is_seen_to_move(region.placement.addresses)) {
     rows.push(row("-", region))
   }
 
   for at, group in groups.moving_together(
-    matched.filter(region => is_seen_to_move(region.addresses))
+    matched.filter(region => is_seen_to_move(region.placement.addresses))
   ) {
     for region in group { rows.push(row("{at + 1}", region)) }
   }
@@ -111,7 +111,7 @@ fn region_table(matched: [Matched]) -> Text {
 }
 
 fn row(group: Str, region: Matched) -> List<Text> {
-  verdict = match movement.judge(region.addresses) {
+  verdict = match movement.judge(region.placement.addresses) {
     :too_few => "too few"
     :fixed => "FIXED"
     :repeats => "REPEATS"
@@ -121,9 +121,9 @@ fn row(group: Str, region: Matched) -> List<Text> {
   [
     group,
     verdict,
-    "{movement.distinct_count(region.addresses)}",
-    movement.shown_bits(region.addresses).with_noun("bit", "bits"),
-    wording.bit_ranges(movement.varying_bits(region.addresses)),
+    "{movement.distinct_count(region.placement.addresses)}",
+    movement.shown_bits(region.placement.addresses).with_noun("bit", "bits"),
+    wording.bit_ranges(movement.varying_bits(region.placement.addresses)),
     region.identity.title(),
   ]
 }

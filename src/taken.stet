@@ -48,13 +48,15 @@ fn unexplained(addresses: [u64], found: Matching) -> List<u64> {
   if addresses.is_empty() { return [] }
   var explained = Set.of(found.unmatched.filter_map(region => region.only_address))
   for region in found.matched {
-    if stays_put(region) { explained.extend(region.addresses) }
+    if stays_put(region) { explained.extend(region.placement.addresses) }
   }
 
   addresses.filter(address => not explained.has(address))
 }
 
-fn stays_put(region: Matched) -> Bool { movement.judge(region.addresses) is :fixed | :repeats }
+fn stays_put(region: Matched) -> Bool {
+  movement.judge(region.placement.addresses) is :fixed | :repeats
+}
 
 // The addresses that too many observations have one of these regions at, whatever it's called, and
 // that no other fault or doubt is about. `regions` has each observation's.
@@ -81,7 +83,7 @@ pub data Cover { region: Identity, address: u64 }
 pub fn covers(matched: [Matched], unmatched: [Unmatched]) -> List<Cover> {
   var found = List<Cover>()
   for region in matched {
-    for address in movement.repeated_addresses(region.addresses) {
+    for address in movement.repeated_addresses(region.placement.addresses) {
       found.push(Cover { region: region.identity, address })
     }
   }
@@ -106,7 +108,7 @@ pub data CodeAddresses { always: List<u64>, often: List<u64>, behind_data: List<
 fn code_addresses(found: Matching, always: [u64], often: [u64]) -> CodeAddresses {
   matched = found.matched.filter(region => region.has_code)
   unmatched = found.unmatched.filter(region => region.has_code)
-  of_matched = Set.of(matched.flat_map(region => region.addresses))
+  of_matched = Set.of(matched.flat_map(region => region.placement.addresses))
   of_unmatched = Set.of(places_of(unmatched, found.regions))
   CodeAddresses {
     always: always.filter(address => of_matched.has(address) or of_unmatched.has(address)),
