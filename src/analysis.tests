@@ -1,6 +1,6 @@
 import ./helpers {
-  add_mapping, addresses_in_bits, changed, healthy_launches, mapping, move_mapping, page,
-  with_mapping_at, with_shards_taking_turns,
+  add_mapping, addresses_in_bits, changed, fixed_address, healthy_launches, mapping, move_mapping,
+  page, with_mapping_at, with_session_files, with_shards_taking_turns, without_pie,
 }
 import ./maps { Mapping }
 
@@ -18,10 +18,7 @@ test "seven launches are too few, with any number of workers" {
 }
 
 test "a fixed executable fails" {
-  found = analyze(changed(healthy_launches(8), (_, edit process) => {
-    move_mapping(edit process, 0, 0x40_0000)
-  }))
-
+  found = analyze(without_pie(healthy_launches(8)))
   expect found[0].faults() == [:fixed(:executable)]
   expect outcome(found) == :failed
 }
@@ -59,44 +56,49 @@ test "what can't be matched stops a pass if it's a library, or may be fixed" {
   expect outcome(found) == expected
 }
 
-const slot: u64 = 0x2_0000_0000
-
 test "a file that never moves fails, though a different part of it is mapped each time" {
   found = analyze(changed(healthy_launches(8), (at, edit process) => {
     add_mapping(edit process, Mapping {
-      ..mapping("/data/log", slot, "r--p"),
+      ..mapping("/data/log", fixed_address, "r--p"),
       offset: u64(at) * page,
     })
   }))
 
-  expect found[0].faults() == [:fixed(:pinned("/data/log", slot))]
+  expect found[0].faults() == [:fixed(:pinned("/data/log", fixed_address))]
 }
 
 test "a file that's nearly always at one address doesn't pass by missing a launch" {
   found = analyze(changed(healthy_launches(32), (at, edit process) => if at > 0 {
-    add_mapping(edit process, mapping("/data/keys", if at == 1 { 2 * slot } else { slot }, "r--p"))
+    add_mapping(
+      edit process,
+      mapping("/data/keys", if at == 1 { 2 * fixed_address } else { fixed_address }, "r--p"),
+    )
   }))
 
   expect outcome(found) == :inconclusive
 }
 
 test "an unmatched region is in doubt once a quarter of the launches have it at one address" {
-  at_slot = each(7, 8)
-  elsewhere = helpers.random_addresses(1, 32, base: 2 * slot)
+  at_address = each(7, 8)
+  elsewhere = helpers.random_addresses(1, 32, base: 2 * fixed_address)
   found = analyze(changed(healthy_launches(32), (at, edit process) => {
     add_mapping(edit process, mapping("/data/keys", elsewhere[at], "r--p"))
-    if at < at_slot {
-      add_mapping(edit process, mapping("/data/keys", slot, "r--p"))
+    if at < at_address {
+      add_mapping(edit process, mapping("/data/keys", fixed_address, "r--p"))
     }
   }))
 
-  expect found[0].doubts() == if at_slot == 8 { [:may_repeat(:file("/data/keys", 0))] } else { [] }
+  expect found[0].doubts()
+    == if at_address == 8 { [:may_repeat(:file("/data/keys", 0))] } else { [] }
 }
 
 test "a worker's own allocation doesn't hide memory that keeps returning to one address" {
-  elsewhere = helpers.random_addresses(1, 32, base: 2 * slot)
+  elsewhere = helpers.random_addresses(1, 32, base: 2 * fixed_address)
   var launches = changed(healthy_launches(32), (at, edit process) => {
-    add_mapping(edit process, mapping("", if at < 20 { slot } else { elsewhere[at] }, "rw-p"))
+    add_mapping(
+      edit process,
+      mapping("", if at < 20 { fixed_address } else { elsewhere[at] }, "rw-p"),
+    )
   })
 
   expect outcome(analyze(launches)) == :failed
@@ -110,13 +112,13 @@ test "a worker's own allocation doesn't hide memory that keeps returning to one 
 }
 
 test "an address that matched files take turns at doesn't pass" {
-  found = analyze(with_shards_taking_turns(healthy_launches(8), slot))
+  found = analyze(with_shards_taking_turns(healthy_launches(8), fixed_address))
   expect found[0].unmatched == []
-  expect found[0].doubts() == [:always_taken(slot)]
+  expect found[0].doubts() == [:always_taken(fixed_address)]
   expect outcome(found) == :inconclusive
 }
 
-// What one launch has at `slot`. Two of each, so that names and sizes often recur.
+// What one launch has at `fixed_address`. Two of each, so that names and sizes often recur.
 type Occupant =
   | nothing
   | memory(is_large: Bool)
@@ -127,13 +129,13 @@ type Occupant =
 fn occupying(occupant: Occupant, launch_number: Int) -> Mapping? {
   match occupant {
     :nothing => none
-    :memory(is_large) => mapping("", slot, "rw-p", pages: if is_large { 2 } else { 1 })
-    :labeled_memory(is_first) => mapping("[anon:{is_first}]", slot, "rw-p")
+    :memory(is_large) => mapping("", fixed_address, "rw-p", pages: if is_large { 2 } else { 1 })
+    :labeled_memory(is_first) => mapping("[anon:{is_first}]", fixed_address, "rw-p")
     :part_of_log(is_first) => Mapping {
-      ..mapping("/data/log", slot, "rw-p"),
+      ..mapping("/data/log", fixed_address, "rw-p"),
       offset: if is_first { 0 } else { page },
     }
-    :fresh_file => mapping("/tmp/{launch_number}", slot, "rw-p")
+    :fresh_file => mapping("/tmp/{launch_number}", fixed_address, "rw-p")
   }
 }
 
@@ -151,7 +153,7 @@ test "whatever is at one address is judged by how often it's there" (
 
   names = List.filled_by(8, at => at).filter_map(at => occupying(occupants[at], at)?.name)
   has_changing_name = Set.of(names).size > 1
-  changing: Identity = :pinned("memory with a changing name", slot)
+  changing: Identity = :pinned("memory with a changing name", fixed_address)
   if names.size == 8 {
     expect found[0].faults() is [:fixed(region)] and (region == changing) == has_changing_name
     expect found[0].unmatched == [] and found[0].doubts() == []
@@ -175,8 +177,12 @@ test "an address that's often taken gets a doubt of its own, unless an occupant'
     healthy_launches(12),
     (at, edit process) => for index, occupants in drawn {
       if occupants.get(at) is some(occupant) and occupying(occupant, at) is some(added) {
-        shift = u64(index) * slot
-        add_mapping(edit process, Mapping { ..added, start: slot + shift, end: added.end + shift })
+        shift = u64(index) * fixed_address
+        add_mapping(edit process, Mapping {
+          ..added,
+          start: fixed_address + shift,
+          end: added.end + shift,
+        })
       }
     },
   )
@@ -190,30 +196,23 @@ test "an address that's often taken gets a doubt of its own, unless an occupant'
         and (times >= 4 or (times >= 2 and not drawn[1 - index].has(occupant)))
     })
 
-    address = u64(index + 1) * slot
+    address = u64(index + 1) * fixed_address
     expect text.count("one region or another is often at 0x{address.hex(1)}\n")
       == Int(is_often_taken and not is_covered)
     expect not is_often_taken or outcome(analyze(launches)) == :inconclusive
   }
 }
 
-// A new file is at `slot` in each of these launches.
-fn with_new_files(take launches: List<Launch>, from: Int, to: Int) -> List<Launch> {
-  changed(launches, (at, edit process) => if from <= at < to {
-    add_mapping(edit process, mapping("/tmp/{at}", slot, "rw-p"))
-  })
-}
-
 test "an address is often taken from 4 launches and a quarter of them, however many workers" {
   (count, taken, expected) = each(
     (7, 5, [Doubt.too_few_launches][..]),
     (8, 3, []),
-    (8, 4, [:often_taken(slot)]),
+    (8, 4, [:often_taken(fixed_address)]),
     (33, 8, []),
-    (33, 9, [:often_taken(slot)]),
+    (33, 9, [:often_taken(fixed_address)]),
   )
 
-  var launches = with_new_files(healthy_launches(count), 0, taken)
+  var launches = with_session_files(healthy_launches(count), List.filled(taken, fixed_address))
   for at in 0..taken {
     var worker = copy launches[at].processes[0]
     worker.mappings[0].name = "/tmp/{at}.worker"
@@ -224,33 +223,38 @@ test "an address is often taken from 4 launches and a quarter of them, however m
 }
 
 test "a region's fault only covers the address that it keeps returning to" {
-  (usual, once) = each((slot, 2 * slot), (2 * slot, slot))
-  starts = List.filled(8, usual) + [once] + helpers.random_addresses(1, 23, base: 4 * slot)
+  (usual, once) = each((fixed_address, 2 * fixed_address), (2 * fixed_address, fixed_address))
+  starts = helpers.random_addresses(1, 23, base: 4 * fixed_address) + [once] + List.filled(8, usual)
   launches = helpers.with_mapping_at(healthy_launches(32), starts, "/data/keys", "r--p")
-  found = analyze(with_new_files(launches, 16, 32))
+  found = analyze(with_session_files(launches, [fixed_address; 16]))
   expect found[0].faults() == [:repeats(:file("/data/keys", 0))]
-  expect found[0].doubts() == if usual == slot { [] } else { [:often_taken(slot)] }
+  expect found[0].doubts()
+    == if usual == fixed_address { [] } else { [:often_taken(fixed_address)] }
 }
 
 test "an address that's always taken isn't also said to be often taken" {
-  starts = helpers.random_addresses(1, 8, base: 2 * slot)
-  var launches = with_new_files(healthy_launches(8), 0, 5)
-  launches = helpers.with_mapping_at(launches, starts[..5] + [slot; 3], "/data/keys", "r--p")
-  expect analyze(launches)[0].doubts() == [:always_taken(slot)]
+  starts = helpers.random_addresses(1, 8, base: 2 * fixed_address)
+  var launches = with_session_files(healthy_launches(8), [fixed_address; 5])
+  launches =
+    helpers.with_mapping_at(launches, starts[..5] + [fixed_address; 3], "/data/keys", "r--p")
+  expect analyze(launches)[0].doubts() == [:always_taken(fixed_address)]
 }
 
 // Where one launch has a region. It may have several, or none.
-data Whereabouts { is_at_slot: Bool, is_elsewhere: Bool, is_elsewhere_in_worker: Bool }
+data Whereabouts { is_at_address: Bool, is_elsewhere: Bool, is_elsewhere_in_worker: Bool }
 
 test "a region that's at one address in half of 8 launches never passes, wherever else it is" (
   drawn: [Whereabouts; 8],
 ) {
   name = each("", "[anon:pool]", "/data/keys")
-  elsewhere = helpers.random_addresses(1, 16, base: 2 * slot)
+  elsewhere = helpers.random_addresses(1, 16, base: 2 * fixed_address)
   var launches = healthy_launches(8)
   for at, whereabouts in drawn {
     var parent = copy launches[at].processes[0]
-    if whereabouts.is_at_slot { add_mapping(edit parent, mapping(name, slot, "rw-p")) }
+    if whereabouts.is_at_address {
+      add_mapping(edit parent, mapping(name, fixed_address, "rw-p"))
+    }
+
     if whereabouts.is_elsewhere {
       add_mapping(edit parent, mapping(name, elsewhere[at], "rw-p"))
     }
@@ -263,9 +267,9 @@ test "a region that's at one address in half of 8 launches never passes, whereve
     launches[at] = Launch { processes: [parent, worker] }
   }
 
-  at_slot = drawn.count(launch => launch.is_at_slot)
+  at_address = drawn.count(launch => launch.is_at_address)
   is_ever_elsewhere = drawn.any(launch => launch.is_elsewhere or launch.is_elsewhere_in_worker)
-  could_be_chance = at_slot < 2 or (at_slot < 4 and is_ever_elsewhere)
+  could_be_chance = at_address < 2 or (at_address < 4 and is_ever_elsewhere)
   expect (outcome(analyze(launches)) == :passed) == could_be_chance
 }
 
@@ -288,7 +292,7 @@ test "a library that workers load after the fork is judged as any other region i
   (workers, expected) = each((1, Outcome.passed), (3, Outcome.inconclusive))
   var launches = healthy_launches(8)
   for at in 0..8 {
-    for start in helpers.random_addresses(at, workers, base: slot) {
+    for start in helpers.random_addresses(at, workers, base: fixed_address) {
       var worker = copy launches[at].processes[0]
       add_mapping(edit worker, mapping("/lib/plugin.so", start))
       launches[at].processes.push(worker)
@@ -306,14 +310,14 @@ fn with_plugin_at(starts: [u64]) -> List<Launch> {
 
 test "a region has a fault if it moves in fewer bits than the minimum, whatever a carry flips" {
   (bits, minimum) = (each(3, 6, 10, 16), each(1, 6, 10, 11, 16))
-  starts = addresses_in_bits(bits, base: each(slot, slot - 3 * page))
+  starts = addresses_in_bits(bits, base: each(fixed_address, fixed_address - 3 * page))
   expect analyze(with_plugin_at(starts), minimum)[0].faults()
     == if bits < minimum { [:few_bits(plugin, bits, minimum)] } else { [] }
   expect analyze(with_plugin_at(starts))[0].faults() == []
 }
 
 test "bits that are fixed between those that move aren't counted" {
-  starts = List.filled_by(32, at => slot + u64(at % 4) * page + u64(at / 4) * (1 << 28))
+  starts = List.filled_by(32, at => fixed_address + u64(at % 4) * page + u64(at / 4) * (1 << 28))
   expect analyze(with_plugin_at(starts), 16)[0].faults() == [:few_bits(plugin, 5, 16)]
 }
 
@@ -340,7 +344,7 @@ test "too few bits don't explain an address that regions take turns at" {
   launches = changed(
     healthy_launches(32),
     (at, edit process) => for shard in 0..32 {
-      start = slot + u64((at + shard) % 32) * page
+      start = fixed_address + u64((at + shard) % 32) * page
       add_mapping(edit process, mapping("/data/shard.{shard}", start, "r--p"))
     },
   )

@@ -1,7 +1,7 @@
 import ./findings
 import ./helpers {
-  add_mapping, addresses_in_bits, changed, healthy_launches, mapping, move_mapping, page,
-  random_addresses, with_mapping_at,
+  add_mapping, addresses_in_bits, changed, fixed_address, healthy_launches, mapping, move_mapping,
+  page, random_addresses, with_helper, with_mapping_at, without_pie,
 }
 import ./maps { Mapping, PageBits, Permissions }
 import ./report
@@ -21,15 +21,9 @@ type Defect =
 // 32 launches of a build that has these defects.
 fn launches_of(defects: [Defect], seed: Int) -> List<Launch> {
   stacks = random_addresses(seed, 32, bits: 10, base: 0x7ffb_0000_0000)
-  var launches = changed(healthy_launches(32, seed), (at, edit process) => {
-    for defect in Defect.all {
-      if defects.has(defect) { add_defect(edit process, defect, at, stacks[at]) }
-    }
-  })
-
-  if defects.has(:fixed_helper) {
-    helper = helpers.process_at(helpers.random_bases(1), "/bin/helper")
-    for edit launch in launches { launch.processes.push(helper) }
+  var launches = healthy_launches(32, seed)
+  for defect in Defect.all {
+    if defects.has(defect) { launches = with_defect(launches, defect, stacks) }
   }
 
   launches
@@ -39,15 +33,23 @@ fn release(defects: [Defect], seed: Int) -> List<Analysis> {
   analysis.analyze(launches_of(defects, seed))
 }
 
-fn add_defect(edit process: Process, defect: Defect, launch_number: Int, narrow_stack: u64) {
+fn with_defect(take launches: List<Launch>, defect: Defect, narrow_stacks: [u64]) -> List<Launch> {
   match defect {
-    :no_pie => move_mapping(edit process, 0, 0x40_0000)
-    :heap_follows_executable => move_mapping(edit process, 1, process.code_start + page)
-    :narrow_stack => move_mapping(edit process, 4, narrow_stack)
-    :sticky_stack => if launch_number % 2 == 0 { move_mapping(edit process, 4, 0x7ffb_0000_0000) }
-    :fixed_memory => process.mappings.push(mapping("", 0x2_0000_0000, "rw-p"))
-    :writable_library => process.mappings[3].permissions = "rwxp"
-    :fixed_helper => {}
+    :no_pie => without_pie(launches)
+    :heap_follows_executable => changed(launches, (_, edit process) => {
+      move_mapping(edit process, 1, process.code_start + page)
+    })
+    :narrow_stack =>
+      changed(launches, (at, edit process) => { move_mapping(edit process, 4, narrow_stacks[at]) })
+    :sticky_stack => changed(launches, (at, edit process) => {
+      if at % 2 == 0 { move_mapping(edit process, 4, 0x7ffb_0000_0000) }
+    })
+    :fixed_memory => changed(launches, (_, edit process) => {
+      process.mappings.push(mapping("", fixed_address, "rw-p"))
+    })
+    :writable_library =>
+      changed(launches, (_, edit process) => { process.mappings[3].permissions = "rwxp" })
+    :fixed_helper => with_helper(launches, List.filled(32, healthy_launches(1, 3)[0]))
   }
 }
 
@@ -198,7 +200,7 @@ test "a region that can no longer be matched doesn't pass" {
 // Every launch but the first maps this file, a `step` above where the one before did.
 fn with_occasional_file(path: Str, permissions: Permissions, step: u64) -> List<Analysis> {
   analysis.analyze(changed(healthy_launches(33), (at, edit process) => if at > 0 {
-    add_mapping(edit process, mapping(path, 0x2_0000_0000 + u64(at) * step, permissions))
+    add_mapping(edit process, mapping(path, fixed_address + u64(at) * step, permissions))
   }))
 }
 
@@ -220,8 +222,7 @@ test "a new doubt doesn't pass, and a known one only excuses itself" {
 }
 
 test "a new program that few launches run doesn't pass" {
-  var launches = healthy_launches(32, 2)
-  launches[0].processes.push(helpers.process_at(helpers.random_bases(1), "/bin/helper"))
+  launches = with_helper(healthy_launches(32, 2), healthy_launches(1))
   changes = compare(release([], 1), analysis.analyze(launches))
   expect changes[1].is_new and changes[1].gaps == [:new_doubt(:too_few_launches)]
   expect outcome(changes) == :inconclusive
@@ -274,11 +275,7 @@ fn is_heap_fixed(defects: [Defect]) -> Bool {
 
 test "it's the baseline's observations of that program that count, and not its launches" {
   (count, expected) = each((7, Outcome.inconclusive), (8, Outcome.failed))
-  var launches = healthy_launches(32, 1)
-  for at in 0..count {
-    launches[at].processes.push(helpers.process_at(helpers.random_bases(at), "/bin/helper"))
-  }
-
+  launches = with_helper(healthy_launches(32, 1), healthy_launches(count))
   expect outcome(compare(analysis.analyze(launches), release([:fixed_helper], 2))) == expected
 }
 
@@ -316,7 +313,7 @@ fn analyze_build(build: Build, version: Int) -> List<Analysis> {
     processes = List.filled_by(build[at].size, worker => {
       var process = helpers.process_at(helpers.random_bases(at))
       for place, code in build[at][worker] {
-        start = 0x2_0000_0000 + u64(place) * 4 * page
+        start = fixed_address + u64(place) * 4 * page
         for added in code_mappings(code, start, version, 100 * version + 10 * at + worker) {
           add_mapping(edit process, added)
         }
@@ -392,17 +389,15 @@ type Permanence = temporary | not_deleted | in_two_launches | also_data | also_i
 fn release_with_file(path: Str, permanence: Permanence) -> List<Analysis> {
   name = if permanence == :not_deleted { copy path } else { "{path} (deleted)" }
   (code, as_data) = (mapping(name, 1 << 32, "rwxp"), mapping(name, 2 << 32, "r--p"))
-  var launches = healthy_launches(2)
-  add_mapping(edit launches[0].processes[0], code)
-  var helper = helpers.process_at(helpers.random_bases(9), "/bin/helper")
+  var launches = with_helper(healthy_launches(2), healthy_launches(1, 9))
+  add_mapping(edit launches[1].processes[0], code)
   match permanence {
     :temporary | :not_deleted => {}
-    :in_two_launches => add_mapping(edit launches[1].processes[0], code)
-    :also_data => add_mapping(edit launches[1].processes[0], as_data)
-    :also_in_another_program => add_mapping(edit helper, as_data)
+    :in_two_launches => add_mapping(edit launches[0].processes[0], code)
+    :also_data => add_mapping(edit launches[0].processes[0], as_data)
+    :also_in_another_program => add_mapping(edit launches[0].processes[1], as_data)
   }
 
-  launches[1].processes.push(helper)
   analysis.analyze(launches)
 }
 
@@ -632,13 +627,9 @@ test "fixed memory is known by its start, and not by its extent" {
 
 test "that it takes 32 observations to count bits is only a gap of its own in a new program" {
   launches = healthy_launches(32, 2)
-  var with_helper = copy launches
-  for at in 0..31 {
-    with_helper[at].processes.push(helpers.process_at(helpers.random_bases(at), "/bin/helper"))
-  }
-
+  helped = with_helper(launches, healthy_launches(31))
   before = analysis.analyze(healthy_launches(32, 1), 16)
-  expect compare(before, analysis.analyze(with_helper, 16)).map(change => change.gaps)
+  expect compare(before, analysis.analyze(helped, 16)).map(change => change.gaps)
     == [[], [:new_doubt(:too_few_to_count)]]
   expect compare(before, analysis.analyze(launches[..31], 16))[0].gaps == [:small_sample]
 }
@@ -691,14 +682,7 @@ test "a baseline with under 32 observations can't show that few bits are new" {
 }
 
 test "few bits are a loss in a program that the baseline never ran, however small it is" {
-  launches = healthy_launches(32, 2).map(launch => {
-    helper = helpers.process_at(
-      helpers.random_bases(Int(launch.processes[0].code_start >> 12)),
-      "/bin/helper",
-    )
-    Launch { processes: [launch.processes[0], helper] }
-  })
-
+  launches = with_helper(healthy_launches(32, 2), healthy_launches(32, 3))
   changes = compare(analysis.analyze(healthy_launches(8), 23), analysis.analyze(launches, 23))
   expect changes.map(change => change.losses)
     == [[], [:new_fault(:few_bits(:labeled("[stack]"), 22, 23))]]
@@ -762,23 +746,25 @@ type Stillness =
   | changing_size
   | taking_turns
 
-const slot: u64 = 0x2_0000_0000
-
 // What one of 32 launches maps.
 fn still_mappings(stillness: Stillness, at: Int, permissions: Permissions) -> List<Mapping> {
-  elsewhere = random_addresses(at, 32, base: 2 * slot)
-  often = if at % 2 == 0 { slot } else { elsewhere[0] }
+  elsewhere = random_addresses(at, 32, base: 2 * fixed_address)
+  often = if at % 2 == 0 { fixed_address } else { elsewhere[0] }
   match stillness {
-    :fixed_memory => [mapping("", slot, permissions)]
-    :fixed_file => [mapping("/opt/image", slot, permissions)]
-    :fixed_with_changing_name => [mapping("/tmp/{at}", slot, permissions)]
+    :fixed_memory => [mapping("", fixed_address, permissions)]
+    :fixed_file => [mapping("/opt/image", fixed_address, permissions)]
+    :fixed_with_changing_name => [mapping("/tmp/{at}", fixed_address, permissions)]
     :repeating_file => [mapping("/opt/image", often, permissions)]
     :narrow_file => [mapping("/opt/image", addresses_in_bits(10)[at], permissions)]
-    :fixed_when_present => if at == 1 { [] } else { [mapping("", slot, permissions)] }
+    :fixed_when_present => if at == 1 { [] } else { [mapping("", fixed_address, permissions)] }
     :repeating_twin => [often, elsewhere[1]].map(start => mapping("", start, permissions))
     :changing_size => [mapping("", often, permissions, pages: u64(at + 1))]
     :taking_turns => List.filled_by(32, shard => {
-      mapping("/opt/shard.{shard}", if shard == at { slot } else { elsewhere[shard] }, permissions)
+      mapping(
+        "/opt/shard.{shard}",
+        if shard == at { fixed_address } else { elsewhere[shard] },
+        permissions,
+      )
     })
   }
 }
@@ -836,16 +822,21 @@ test "a baseline that's too small to have a fault still makes it no loss in code
   expect outcome(changes) == if count < enough { :inconclusive } else { :failed }
 }
 
-// Data is at `slot` in a quarter of the launches, and code of some new size may be in another
-// quarter.
-fn with_code_between_data(data_name: Str, is_code_at_slot: Bool, seed: Int) -> List<Analysis> {
-  elsewhere = random_addresses(seed, 64, base: 2 * slot)
+// Data is at `fixed_address` in a quarter of the launches, and code of some new size may be in
+// another quarter.
+fn with_code_between_data(data_name: Str, is_code_at_address: Bool, seed: Int) -> List<Analysis> {
+  elsewhere = random_addresses(seed, 64, base: 2 * fixed_address)
   analysis.analyze(changed(healthy_launches(64, seed), (at, edit process) => {
     add_mapping(
       edit process,
-      mapping(data_name, if at % 4 == 0 { slot } else { elsewhere[at] }, "r--p"),
+      mapping(data_name, if at % 4 == 0 { fixed_address } else { elsewhere[at] }, "r--p"),
     )
-    start = if is_code_at_slot and at % 4 == 1 { slot } else { elsewhere[at] + 16 * page }
+    start = if is_code_at_address and at % 4 == 1 {
+      fixed_address
+    } else {
+      elsewhere[at] + 16 * page
+    }
+
     add_mapping(edit process, mapping("", start, pages: u64(at + 1)))
   }))
 }
@@ -854,7 +845,7 @@ test "nor does data's known fault stand for code that's often at the same addres
   name = each("", "/data/keys")
   (moving, stuck) = (with_code_between_data(name, false, 1), with_code_between_data(name, true, 2))
   expect stuck[0].faults() == moving[0].faults() and stuck[0].doubts() == []
-  expect compare(moving, stuck)[0].gaps == [:new_doubt(:often_taken(slot))]
+  expect compare(moving, stuck)[0].gaps == [:new_doubt(:often_taken(fixed_address))]
   expect outcome(compare(with_code_between_data(name, true, 3), stuck)) == :passed
 }
 

@@ -1,4 +1,4 @@
-import ./helpers { add_mapping, changed, healthy_launches, mapping, move_mapping }
+import ./helpers { add_mapping, changed, healthy_launches, mapping, without_pie }
 import ./regions { Identity }
 import ./sample { Launch }
 
@@ -8,8 +8,7 @@ fn in_launches(launches: [Launch], team_rules: Rules) -> List<Findings> {
 
 // Two faults and a doubt.
 fn flawed_launches(count: Int) -> List<Launch> {
-  changed(healthy_launches(count), (at, edit process) => {
-    move_mapping(edit process, 0, 0x40_0000)
+  changed(without_pie(healthy_launches(count)), (at, edit process) => {
     process.mappings[3].permissions = "rwxp"
     if at == 0 {
       add_mapping(edit process, mapping("/lib/plugin.so", 1 << 32))

@@ -10,6 +10,9 @@ import ./sample { Launch, Process }
 
 pub const page: u64 = 0x1000
 
+// Where the tests put something that doesn't move. A healthy launch has nothing near it.
+pub const fixed_address: u64 = 0x2_0000_0000
+
 // Addresses as Linux chooses them: `bits` random bits, in steps of `step`, above `base`.
 pub fn random_addresses(
   seed: Int,
@@ -23,7 +26,7 @@ pub fn random_addresses(
 }
 
 // Addresses that move in just this many bits, and that repeat as little as those allow.
-pub fn addresses_in_bits(bits: Int, count: Int = 32, base: u64 = 0x2_0000_0000) -> List<u64> {
+pub fn addresses_in_bits(bits: Int, count: Int = 32, base: u64 = fixed_address) -> List<u64> {
   odd_stride = 0x9e37_79b1
   List.filled_by(count, at => base + u64(at * odd_stride % (1 << bits)) * page)
 }
@@ -97,6 +100,22 @@ pub fn add_mapping(edit process: Process, added: Mapping) {
   process.mappings.insert(process.mappings.count(each => each.start < added.start), added)
 }
 
+// The executable is at one address, as it is if it wasn't built to be position-independent.
+pub fn without_pie(take launches: List<Launch>) -> List<Launch> {
+  changed(launches, (_, edit process) => move_mapping(edit process, 0, 0x40_0000))
+}
+
+// The first launches each also run a helper, with the layout of the next of `helper_launches`.
+pub fn with_helper(take launches: List<Launch>, helper_launches: [Launch]) -> List<Launch> {
+  for at, launch in helper_launches {
+    var helper = copy launch.processes[0]
+    helper.mappings[0].name = "/bin/helper"
+    launches[at].processes.push(helper)
+  }
+
+  launches
+}
+
 // The first launches each get a mapping, at the next of `starts`.
 pub fn with_mapping_at(
   take launches: List<Launch>,
@@ -107,6 +126,17 @@ pub fn with_mapping_at(
 ) -> List<Launch> {
   changed(launches, (at, edit process) => if starts.get(at) is some(start) {
     add_mapping(edit process, mapping(name, start, permissions, pages))
+  })
+}
+
+// The first launches each map a file that's named after the process, at the next of `starts`.
+pub fn with_session_files(
+  take launches: List<Launch>,
+  starts: [u64],
+  first_id: Int = 900,
+) -> List<Launch> {
+  changed(launches, (at, edit process) => if starts.get(at) is some(start) {
+    add_mapping(edit process, mapping("/run/sessions.{first_id + 7 * at}", start, "rw-p"))
   })
 }
 

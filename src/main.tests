@@ -2,8 +2,9 @@
 import exec { Script }
 import server/scenarios { CommandResult, run_command, write_file }
 import ./helpers {
-  add_mapping, addresses_in_bits, changed, healthy_launches, launches_running, mapping,
-  move_mapping, random_addresses, with_mapping_at, with_shards_taking_turns,
+  add_mapping, addresses_in_bits, changed, fixed_address, healthy_launches, launches_running,
+  mapping, move_mapping, random_addresses, with_helper, with_mapping_at, with_session_files,
+  with_shards_taking_turns, without_pie,
 }
 
 fn with_tool(scene: fn()) {
@@ -17,10 +18,6 @@ fn with_tool(scene: fn()) {
 
 fn write_sample(path: Str, take launches: List<Launch>) {
   write_file(path, Sample { machine: "test", launches }.encode())
-}
-
-fn without_pie(take launches: List<Launch>) -> List<Launch> {
-  changed(launches, (_, edit process) => move_mapping(edit process, 0, 0x40_0000))
 }
 
 // The exit code, and the last line of the output.
@@ -66,19 +63,6 @@ test "a fixed executable is no loss against 4 launches of the same build" with s
     expect lines_under("Faults", result) == ["executable has the same address in every launch"]
     expect lines_under("Couldn't be compared in server", result)
       == ["it takes 32 observations of each release to compare bits"]
-  })
-}
-
-const fixed_address: u64 = 0x2_0000_0000
-
-// The first launches each map a file that's named after the process, at the next of `addresses`.
-fn with_session_files(
-  take launches: List<Launch>,
-  addresses: [u64],
-  first_id: Int = 900,
-) -> List<Launch> {
-  changed(launches, (at, edit process) => if addresses.get(at) is some(address) {
-    add_mapping(edit process, mapping("/run/sessions.{first_id + 7 * at}", address, "rw-p"))
   })
 }
 
@@ -513,17 +497,6 @@ test "accepting a fault doesn't make up for too few launches" with scenarios {
     expect lines_under("Unused rules", result)
       == ["line 2: accept server: {too_few} because we're in a hurry"]
   })
-}
-
-// Each launch also runs a helper, whose only process is that of the next of `helper_launches`.
-fn with_helper(take launches: List<Launch>, helper_launches: [Launch]) -> List<Launch> {
-  for at, launch in helper_launches {
-    var helper = copy launch.processes[0]
-    helper.mappings[0].name = "/opt/helper"
-    launches[at].processes.push(helper)
-  }
-
-  launches
 }
 
 test "an accepted fault excuses neither more of it, nor another program's" with scenarios {

@@ -1,5 +1,6 @@
 import ./helpers {
-  add_mapping, changed, healthy_launches, mapping, move_mapping, page, random_addresses,
+  add_mapping, changed, fixed_address, healthy_launches, mapping, page, random_addresses,
+  without_pie,
 }
 import ./narrowing
 import ./programs
@@ -17,12 +18,11 @@ fn described(launches: [Launch]) -> Text {
 }
 
 test "a whole report" {
-  alone = changed(healthy_launches(16), (at, edit process) => {
-    move_mapping(edit process, 0, 0x40_0000)
+  alone = changed(without_pie(healthy_launches(16)), (at, edit process) => {
     process.mappings.push(mapping("", 0x7fff_ffff_0000 + u64(at) * page, "rwxp"))
     process.mappings.push(mapping("", 0x7fff_fff0_0000 + u64(at) * page, "rwxp"))
     if at < 3 {
-      process.mappings.push(mapping("/data/cache", 0x2_0000_0000, "r--p"))
+      process.mappings.push(mapping("/data/cache", fixed_address, "r--p"))
     }
   })
 

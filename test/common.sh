@@ -24,6 +24,14 @@ expect_exit() {
   fi
 }
 
+# measure CODE ARGUMENT...
+# It makes as many launches as the script has set in $launches, or else the tool's default.
+measure() {
+  expected=$1
+  shift
+  expect_exit "$expected" measure ${launches:+-n "$launches"} --settle 50ms "$@"
+}
+
 expect_output() {
   grep -qE -- "$1" out || { echo "expected '$1', but got: $(cat out)"; exit 1; }
 }

@@ -2,16 +2,11 @@
 # Measures bad releases that look much like good ones.
 set -eu
 . "$(dirname "$0")/common.sh"
+launches=32
 mkdir auth proxy
 build authd -fPIE -pie
 cp authd auth/server
 cp authd proxy/server
-
-measure() {
-  expected=$1
-  shift
-  expect_exit "$expected" measure -n 32 --settle 50ms "$@"
-}
 
 # The server exits at once, and its start script carries on.
 measure 1 --save data.json ./authd fixed

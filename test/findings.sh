@@ -2,15 +2,10 @@
 # Measures real builds whose faults are known.
 set -eu
 . "$(dirname "$0")/common.sh"
+launches=8
 build healthy -fPIE -pie
 build no-pie -fno-PIE -no-pie
 build stack-code -fPIE -pie -Wl,-z,execstack
-
-measure() {
-  expected=$1
-  shift
-  expect_exit "$expected" measure -n 8 --settle 50ms "$@"
-}
 
 measure 0 ./healthy workers
 expect_output '^healthy: 8 observations, not counting 32 workers'

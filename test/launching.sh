@@ -2,13 +2,14 @@
 # Launches real programs that are awkward to wait for or to stop.
 set -eu
 . "$(dirname "$0")/common.sh"
+launches=8
 build subject -fPIE -pie
 
 for mode in plain workers daemon first-thread-exits; do
-  expect_exit 0 measure -n 8 --settle 50ms ./subject $mode
+  measure 0 ./subject $mode
 done
 
-expect_exit 0 measure -n 8 --settle 50ms cat
+measure 0 cat
 expect_exit 3 measure -n 1 ./subject ignores-term
 
 expect_exit 2 measure ./missing

@@ -7,12 +7,6 @@ build server-1.1 -fPIE -pie -O2
 build server-1.2 -fno-PIE -no-pie
 echo secret > keys
 
-measure() {
-  expected=$1
-  shift
-  expect_exit "$expected" measure --settle 50ms "$@"
-}
-
 measure 0 --save 1.0.json ./server-1.0 file-anywhere
 measure 0 --baseline 1.0.json ./server-1.1 file-anywhere
 expect_output '^PASSED: no protection was lost'

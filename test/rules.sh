@@ -2,13 +2,8 @@
 # Applies a team's rules to real builds.
 set -eu
 . "$(dirname "$0")/common.sh"
+launches=8
 build server -fPIE -pie
-
-measure() {
-  expected=$1
-  shift
-  expect_exit "$expected" measure -n 8 --settle 50ms "$@"
-}
 
 cat > rules <<'END'
 accept server: anonymous memory at 0x* has the same address in every launch because SEC-12
