@@ -1,61 +1,17 @@
 // Finds the protections that a release has lost since the one before it.
 import ./analysis { Analysis, Doubt, Fault, MinBits, Outcome }
+import ./changes { Change, Gap, Loss, lacks_observations }
 import ./groups
-import ./increases { Increase }
+import ./increases
 import ./lowest { CodeName }
-import ./maps { PageBits }
 import ./matching { Matched }
 import ./movement { Placement, launches_to_count, launches_to_judge }
-import ./narrowing { Narrowing, launches_to_compare }
+import ./narrowing { launches_to_compare }
 import ./pairing
 import ./programs { Role }
 import ./regions { Identity }
 import ./sample { Launch }
-
-pub type Loss =
-  | new_fault(Fault)
-  | more_writable(Increase)
-  | narrowed(Identity, Narrowing)
-  | lowest_narrowed(CodeName, Narrowing)
-  | tied(Identity, Identity)
-
-// The loss of places that goes unreported while this one counts.
-pub fn Loss.hidden(self) -> Loss? {
-  match self {
-    :narrowed(region, :lost_bits(_, places)) => :narrowed(region, :fewer_places(try places))
-    :lowest_narrowed(code, :lost_bits(_, places)) =>
-      :lowest_narrowed(code, :fewer_places(try places))
-    else => none
-  }
-}
-
-// Something that couldn't be compared, and so might hide a loss.
-pub type Gap =
-  | other_name(earlier: Role)
-  | new_doubt(Doubt)
-  | small_sample
-  | too_rare(CodeName)
-  | no_longer_matched(Identity)
-  | unclear_successor(Identity)
-  | program_gone
-
-// What has changed in one program. `added` and `removed` have nothing to be compared with.
-pub data Change {
-  role: Role,
-  is_new: Bool = false,
-  losses: List<Loss> = [],
-  gaps: List<Gap> = [],
-  added: List<Identity> = [],
-  removed: List<Identity> = [],
-}
-
-// What each region was called in the previous release.
-type EarlierNames = Map<Identity, Identity>
-
-// One region that's matched in both releases, under the name that it has now.
-data Pair { region: Identity, before: Placement, after: Placement }
-
-fn Pair.page_bits(self) -> PageBits { max(@before.page_bits, @after.page_bits) }
+import ./succession { EarlierNames, Pair, all_names, earlier_name, keeps_names }
 
 // The lowest copies of some code that both releases have.
 data CodePair { code: CodeName, before: Placement, after: Placement }
@@ -124,10 +80,6 @@ spec fn succeeds_region(
 
 spec fn has_code(name: Identity, program: Analysis) -> Bool {
   any region in program.matched { region.identity == name and region.has_code }
-}
-
-spec fn all_names(program: Analysis) -> [Identity] {
-  program.matched.map(region => region.identity) + program.unmatched.map(region => region.identity)
 }
 
 spec fn misses_no_fault(change: Change, before: Analysis, after: Analysis) -> Bool {
@@ -226,12 +178,6 @@ spec fn is_seen_to_be_faultless(program: Analysis, min_bits: MinBits?) -> Bool {
 
 spec fn is_small(sample: [Analysis]) -> Bool {
   sample.all(program => program.observation_count < 32)
-}
-
-pub spec fn lacks_observations(change: Change) -> Bool {
-  change.gaps.has(:small_sample)
-    or change.gaps.has(:new_doubt(:too_few_launches))
-    or change.gaps.has(:new_doubt(:too_few_to_count))
 }
 
 pub fn compare(before: [Analysis], after: [Analysis]) -> List<Change> {
@@ -398,25 +344,22 @@ fn compare_program(before: Analysis, after: Analysis) -> Change {
     result.losses.size > 0
   }
 
-  names = pairing.pair_regions(identities(before), identities(after))
-  prove if identical(before, after) { keeps_names(names) }
-  survivors = Set.of(names.values())
-  added = identities(after).filter(region => has_name(region) and not names.has(region))
-  removed = identities(before).filter(region => has_name(region) and not survivors.has(region))
+  names = succession.earlier_names(before, after)
+  (added, removed) = (succession.added(after, names), succession.removed(before, names))
   prove if identical(before, after) { added == [] }
   losses = worse_faults(before, after, names)
   gaps = other_name(before.role, after.role)
     + new_doubts(before, after, names)
     + code_behind_known_data(before, after, names)
-    + no_longer_matched(before, after, names)
-    + unclear_successors(before, removed, added)
+    + succession.no_longer_matched(before, after, names)
+    + succession.unclear_successors(before, removed, added)
   change = Change { role: after.role, losses, gaps, added, removed }
 
   if min(before.observation_count, after.observation_count) < launches_to_compare {
     return Change { ..change, gaps: gaps + [:small_sample] }
   }
 
-  pairs = moving_pairs(before, after, names)
+  pairs = succession.moving_pairs(before, after, names)
   ties = new_ties(pairs)
   prove if identical(before, after) { ties == [] }
   code = code_pairs(before, after, names)
@@ -522,21 +465,6 @@ fn possibly_new_faults(before: Analysis, after: Analysis) -> List<Fault> {
   })
 }
 
-spec fn keeps_names(names: EarlierNames) -> Bool {
-  every later, earlier in names { later == earlier }
-}
-
-fn identities(program: Analysis) -> List<Identity> {
-  claim result == all_names(program) and pairing.are_distinct(result)
-
-  program.matched.map(region => region.identity) + program.unmatched.map(region => region.identity)
-}
-
-// Anonymous memory of one size in two different builds needn't be the same allocation.
-fn has_name(region: Identity) -> Bool { region is not :anonymous(_, _) }
-
-fn earlier_name(region: Identity, names: EarlierNames) -> Identity { names.get(region) else region }
-
 spec fn is_same_fault(fault: Fault, earlier: Fault, names: EarlierNames) -> Bool {
   match fault {
     :fixed(region) => earlier == :fixed(earlier_name(region, names))
@@ -640,59 +568,6 @@ fn code_behind_known_data(before: Analysis, after: Analysis, names: EarlierNames
   addresses
     .filter(address => excused.has(address))
     .map(address => Gap.new_doubt(:often_taken(address)))
-}
-
-fn no_longer_matched(before: Analysis, after: Analysis, names: EarlierNames) -> List<Gap> {
-  claim if identical(before, after) and keeps_names(names) { result == [] }
-
-  were_matched = Set.of(before.matched.map(region => region.identity))
-  after.unmatched
-    .map(region => region.identity)
-    .filter(region => has_name(region) and were_matched.has(earlier_name(region, names)))
-    .map(region => Gap.no_longer_matched(region))
-}
-
-// A region that moved and seems to have gone may be any of the new ones that have a like name.
-fn unclear_successors(before: Analysis, removed: [Identity], added: [Identity]) -> List<Gap> {
-  claim if added.size == 0 { result == [] }
-
-  new_names = Set.of(added.map(region => pairing.loosest_name(region)))
-  unclear = Set.of(removed.filter(region => new_names.has(pairing.loosest_name(region))))
-  matched = before.matched
-    .filter(
-      region => unclear.has(region.identity)
-        and movement.is_seen_to_move(region.placement.addresses)
-    )
-    .map(region => region.identity)
-  unmatched = before.unmatched
-    .map(region => region.identity)
-    .filter(region => unclear.has(region) and lowest_copy_moves(before, region))
-  (matched + unmatched).map(region => Gap.unclear_successor(region))
-}
-
-fn lowest_copy_moves(program: Analysis, library: Identity) -> Bool {
-  placement = program.lowest_code.get(:named(library)) else return false
-  movement.is_seen_to_move(placement.addresses)
-}
-
-// The named regions that move in both releases.
-fn moving_pairs(before: Analysis, after: Analysis, names: EarlierNames) -> List<Pair> {
-  claim if identical(before, after) and keeps_names(names) {
-    every pair in result { pair.before == pair.after }
-  }
-
-  earlier = Map.of(before.matched, region => (region.identity, region.placement))
-  after.matched.filter_map(region => {
-    pair = Pair {
-      region: region.identity,
-      before: try earlier.get(try names.get(region.identity)),
-      after: region.placement,
-    }
-
-    moves = movement.is_seen_to_move(pair.before.addresses)
-      and movement.is_seen_to_move(pair.after.addresses)
-    if moves and has_name(region.identity) { pair } else { none }
-  })
 }
 
 fn narrowings(pairs: [Pair]) -> List<Loss> {

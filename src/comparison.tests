@@ -1,65 +1,16 @@
-import ./findings
 import ./helpers {
   add_mapping, addresses_in_bits, changed, fixed_address, healthy_launches, mapping, move_mapping,
-  page, random_addresses, with_helper, with_mapping_at, without_pie,
+  page, random_addresses, with_helper, with_mapping_at,
 }
 import ./maps { Mapping, PageBits, Permissions }
-import ./report
-import ./rules { Rules }
+import ./releases {
+  Defect, FilePart, after_change, described, launches_of, outcome_between, release, release_with,
+}
 import ./sample { Launch, Process }
 import ./writable { WritableCode }
 
-type Defect =
-  | no_pie
-  | heap_follows_executable
-  | narrow_stack
-  | sticky_stack
-  | fixed_memory
-  | writable_library
-  | fixed_helper
-
-// 32 launches of a build that has these defects.
-fn launches_of(defects: [Defect], seed: Int) -> List<Launch> {
-  stacks = random_addresses(seed, 32, bits: 10, base: 0x7ffb_0000_0000)
-  var launches = healthy_launches(32, seed)
-  for defect in Defect.all {
-    if defects.has(defect) { launches = with_defect(launches, defect, stacks) }
-  }
-
-  launches
-}
-
-fn release(defects: [Defect], seed: Int) -> List<Analysis> {
-  analysis.analyze(launches_of(defects, seed))
-}
-
-fn with_defect(take launches: List<Launch>, defect: Defect, narrow_stacks: [u64]) -> List<Launch> {
-  match defect {
-    :no_pie => without_pie(launches)
-    :heap_follows_executable => changed(launches, (_, edit process) => {
-      move_mapping(edit process, 1, process.code_start + page)
-    })
-    :narrow_stack =>
-      changed(launches, (at, edit process) => { move_mapping(edit process, 4, narrow_stacks[at]) })
-    :sticky_stack => changed(launches, (at, edit process) => {
-      if at % 2 == 0 { move_mapping(edit process, 4, 0x7ffb_0000_0000) }
-    })
-    :fixed_memory => changed(launches, (_, edit process) => {
-      process.mappings.push(mapping("", fixed_address, "rw-p"))
-    })
-    :writable_library =>
-      changed(launches, (_, edit process) => { process.mappings[3].permissions = "rwxp" })
-    :fixed_helper => with_helper(launches, List.filled(32, healthy_launches(1, 3)[0]))
-  }
-}
-
 fn losses(before: [Defect], after: [Defect]) -> List<Loss> {
   compare(release(before, 1), release(after, 2)).flat_map(change => change.losses)
-}
-
-fn described(changes: [Change]) -> Text {
-  no_rules = Rules {}
-  report.describe_changes("", "", changes, findings.in_changes(changes, no_rules))
 }
 
 test "a release that's compared with itself has lost nothing" (defects: List<Defect>) {
@@ -119,23 +70,6 @@ test "each loss is named, and a known fault doesn't hide it" {
     == [:new_fault(:writable(WritableCode { owner: "/lib/libssl.so.3", route: :direct }))]
 }
 
-fn after_change(change: fn(Int, edit Process)) -> List<Change> {
-  compare(release([], 1), analysis.analyze(changed(healthy_launches(32, 2), change)))
-}
-
-test "new names hide no loss, and what's added or removed is listed" {
-  [change] = after_change((_, edit process) => {
-    process.mappings[0].name = "/opt/1.1/server-1.1"
-    process.mappings[2].name = "/lib/libmusl.so"
-    process.mappings[3].name = "/opt/1.1/libssl.so.4"
-    move_mapping(edit process, 3, process.mappings[3].start.round_up(2 << 20))
-  }) else panic("expected one program")
-
-  expect change.losses == [:narrowed(:file("/opt/1.1/libssl.so.4", 0), :lost_bits(0x1f_f000, none))]
-  expect change.added == [:file("/lib/libmusl.so", 0)]
-  expect change.removed == [:file("/lib/libc.so.6", 0)]
-}
-
 // libc is always on a 2 MiB boundary, and libssl is somewhere in the next 2 MiB but one.
 fn with_libssl_near_libc(seed: Int, is_aligned: Bool, page_bits: PageBits) -> List<Analysis> {
   gaps = random_addresses(seed, 32, bits: if is_aligned { 0 } else { 9 }, base: 2 << 20)
@@ -189,12 +123,6 @@ test "larger pages don't excuse a tie between regions that were far apart" {
   }) else panic("expected one program")
 
   expect change.losses == [:tied(:executable, :labeled("[heap]"))]
-}
-
-test "a region that can no longer be matched doesn't pass" {
-  changes = after_change((at, edit process) => if at == 0 { _ = process.mappings.remove(1) })
-  expect changes[0].gaps == [:no_longer_matched(:labeled("[heap]"))]
-  expect outcome(changes) == :inconclusive
 }
 
 // Every launch but the first maps this file, a `step` above where the one before did.
@@ -428,101 +356,6 @@ test "programs whose titles are alike lose nothing against themselves" {
   expect outcome(compare(same, same)) == :passed
 }
 
-// One page of a file, whose address has this many random bits.
-data FilePart { path: Text, offset: u64 = 0, bits: Int }
-
-fn release_with(parts: [FilePart], seed: Int) -> List<Analysis> {
-  var launches = healthy_launches(32, seed)
-  for index, part in parts {
-    starts = random_addresses(100 * seed + index, 32, part.bits, base: u64(index + 1) << 41)
-    launches = changed(launches, (at, edit process) => {
-      add_mapping(edit process, Mapping { ..mapping(part.path, starts[at]), offset: part.offset })
-    })
-  }
-
-  analysis.analyze(launches)
-}
-
-fn outcome_between(before: [FilePart], after: [FilePart]) -> Outcome {
-  outcome(compare(release_with(before, 1), release_with(after, 2)))
-}
-
-fn file_in_two_parts(folder: Str, bits: Int) -> List<FilePart> {
-  [0, page].map(offset => FilePart { path: "{folder}/classes.jsa", offset, bits })
-}
-
-test "a file that's mapped in two parts is followed to a new folder" {
-  expect outcome_between(file_in_two_parts("/1.0", 28), file_in_two_parts("/1.1", 12)) == :failed
-  expect outcome_between(file_in_two_parts("/1.0", 0), file_in_two_parts("/1.1", 0)) == :passed
-}
-
-fn namesakes(folder: Str, bits: Int) -> List<FilePart> {
-  ["a", "b"].map(package => FilePart { path: "{folder}/{package}/speedups.so", bits })
-}
-
-test "two libraries with one name are followed to a new folder" {
-  expect outcome_between(namesakes("/1.0", 28), namesakes("/1.1", 12)) == :failed
-}
-
-test "a file that's known by its fixed address is followed to a new folder" {
-  [before, after] = ["/1.0/keys", "/1.1/keys"].map(path => {
-    List.filled_by(2, at => FilePart { path, bits: 28 * at })
-  }) else panic("there are two releases")
-
-  expect outcome_between(before, after) == :passed
-}
-
-test "a library that can't be told from others with like names doesn't pass" {
-  before = [1, 2].map(version => FilePart { path: "/lib/a.so.{version}", bits: 28 })
-  expect outcome_between(before, [FilePart { path: "/lib/a.so.3", bits: 12 }]) == :inconclusive
-  expect outcome_between(before, [FilePart { path: "/lib/b.so.3", bits: 12 }]) == :passed
-  expect outcome_between(before, before[..1]) == :passed
-  expect outcome_between(before[..1], before) == :passed
-}
-
-// Few names, which are all alike, so that they often coincide.
-type OneOfTwo = u8 where it <= 1
-data PartName { package: OneOfTwo, version: OneOfTwo, page_number: OneOfTwo }
-
-fn PartName.installed(self, folder: Str, bits: Int) -> FilePart {
-  FilePart { path: "{folder}/{@package}/a.so.{@version}", offset: u64(@page_number) * page, bits }
-}
-
-table Freedom | bits: Int {
-  fixed       | 0
-  narrow      | 12
-  wide        | 28
-}
-
-type Histories = List<(PartName, Freedom, Freedom)> where it.size <= 5
-
-test "installing a release in a new folder changes nothing that's reported" (parts: Histories) {
-  before = release_with(parts.map(((name, was, _)) => name.installed("/1.0", was.bits)), 1)
-  [in_place, moved] = ["/1.0", "/1.1"].map(folder => {
-    after = release_with(parts.map(((name, _, now)) => name.installed(folder, now.bits)), 2)
-    described(compare(before, after)).replace(folder, "/1.0")
-  }) else panic("there are two folders")
-
-  expect moved == in_place
-}
-
-test "a library that has lost bits never passes, whatever like names the libraries take" (
-  renamings: [(PartName, PartName); 4],
-  is_moved: Bool,
-  had_twins: Bool,
-) {
-  var before = List<FilePart>(), after = List<FilePart>()
-  for at, (earlier, later) in renamings {
-    if renamings[..at].any(other => other.0 == earlier or other.1 == later) { continue }
-    before.grow_by(if had_twins { 2 } else { 1 }, earlier.installed("/1.0", 28))
-    after.push(
-      later.installed(if is_moved { "/1.1" } else { "/1.0" }, if at == 0 { 12 } else { 28 })
-    )
-  }
-
-  expect outcome_between(before, after) != :passed
-}
-
 test "a library that's loaded twice fails once each copy has only two places" {
   [wide, narrow] = [28, 1].map(bits => List.filled(2, FilePart { path: "/lib/a.so", bits }))
     else panic("there are two releases")
@@ -704,11 +537,11 @@ test "few bits in the baseline excuse no other fault, and no lost bits or places
 
 // A program's name. Those of one family differ only in digits and punctuation.
 type NameFamily = authd | dash | sleep
-data ProgramName { family: NameFamily, version: OneOfTwo }
+data ProgramName { family: NameFamily, has_version: Bool }
 type Lineup = List<ProgramName> where 1 <= it.size <= 3
 
 fn release_running(lineup: Lineup, seed: Int) -> List<Analysis> {
-  paths = lineup.map(name => "/opt/{name.family}{["", "-2.0"][name.version]}")
+  paths = lineup.map(name => "/opt/{name.family}{if name.has_version { "-2.0" } else { "" }}")
   analysis.analyze(helpers.launches_running(paths.map(path => path[..]), 32, seed))
 }
 

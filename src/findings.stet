@@ -2,7 +2,8 @@
 // same findings that are judged here.
 import printf
 import ./analysis { Analysis, MinBits, Outcome }
-import ./comparison { Change, Gap, Loss }
+import ./changes { Change, Gap, Loss, lacks_observations }
+import ./comparison
 import ./programs { Role }
 import ./regions { Identity }
 import ./rules { Accept, Rules }
@@ -46,7 +47,7 @@ spec fn has_unaccepted_loss(change: Change, rules: Rules) -> Bool {
 }
 
 spec fn has_unaccepted_gap(change: Change, rules: Rules) -> Bool {
-  comparison.lacks_observations(change) or any gap in change.gaps {
+  lacks_observations(change) or any gap in change.gaps {
     not is_matched(wording.describe_gap(gap), change.role, rules)
   }
 }
@@ -92,9 +93,7 @@ pub fn in_changes(changes: [Change], rules: Rules) -> List<Findings> {
   from rules
   claim outcome(result) == verdict_on_changes(changes, rules)
   claim if rules.accepts.size == 0 { outcome(result) == comparison.outcome(changes) }
-  claim if changes.any(change => comparison.lacks_observations(change)) {
-    outcome(result) != :passed
-  }
+  claim if changes.any(change => lacks_observations(change)) { outcome(result) != :passed }
 
   changes.map(change => in_change(change, rules))
 }

@@ -2,7 +2,7 @@
 import printf
 import unicode
 import ./analysis { Analysis, Outcome }
-import ./comparison { Change }
+import ./changes { Change }
 import ./findings { Finding, Findings }
 import ./groups
 import ./maps { Permissions }

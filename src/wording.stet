@@ -1,6 +1,6 @@
 // Words each finding as one line.
 import ./analysis { Doubt, Fault }
-import ./comparison { Gap, Loss }
+import ./changes { Gap, Loss }
 import ./movement { launches_to_count, launches_to_judge }
 import ./narrowing { Narrowing, Places, launches_to_compare }
 
