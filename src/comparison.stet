@@ -1,7 +1,6 @@
 // Finds the protections that a release has lost since the one before it.
 import ./analysis { Analysis, Doubt, Fault, MinBits, Outcome }
 import ./changes { Change, Gap, Loss, lacks_observations }
-import ./groups
 import ./increases
 import ./lowest { CodeName }
 import ./matching { Matched }
@@ -12,6 +11,7 @@ import ./programs { Role }
 import ./regions { Identity }
 import ./sample { Launch }
 import ./succession { EarlierNames, Pair, all_names, earlier_name, keeps_names }
+import ./ties
 
 // The lowest copies of some code that both releases have.
 data CodePair { code: CodeName, before: Placement, after: Placement }
@@ -360,8 +360,8 @@ fn compare_program(before: Analysis, after: Analysis) -> Change {
   }
 
   pairs = succession.moving_pairs(before, after, names)
-  ties = new_ties(pairs)
-  prove if identical(before, after) { ties == [] }
+  new_ties = ties.find(pairs)
+  prove if identical(before, after) { new_ties == [] }
   code = code_pairs(before, after, names)
   prove if has_doubtful_code(before, after) {
     code.any(pair => may_have_narrowed(pair.before, pair.after))
@@ -375,7 +375,7 @@ fn compare_program(before: Analysis, after: Analysis) -> Change {
 
   Change {
     ..change,
-    losses: losses + narrowings(pairs) + lowest_narrowings(code) + ties,
+    losses: losses + narrowings(pairs) + lowest_narrowings(code) + new_ties,
     gaps: gaps + too_rare(code),
   }
 }
@@ -618,77 +618,4 @@ fn too_rare(pairs: [CodePair]) -> List<Gap> {
       pair => min(pair.before.addresses.size, pair.after.addresses.size) < launches_to_compare
     )
     .map(pair => Gap.too_rare(pair.code))
-}
-
-// Their distance varied in the baseline, even with each rounded down to the larger of its two
-// releases' page sizes.
-spec fn varied_in_distance(first: Pair, second: Pair) -> Bool {
-  not groups.keep_their_distance(first.before.addresses, second.before.addresses)
-    and not groups.keep_their_distance(
-      narrowing.page_starts(
-        first.before.addresses,
-        max(first.before.page_bits, first.after.page_bits),
-      ),
-      narrowing.page_starts(
-        second.before.addresses,
-        max(second.before.page_bits, second.after.page_bits),
-      ),
-    )
-}
-
-spec fn is_true_tie(loss: Loss, pairs: [Pair]) -> Bool {
-  any first in pairs {
-    any second in pairs {
-      loss == :tied(first.region, second.region)
-        and groups.keep_their_distance(first.after.addresses, second.after.addresses)
-        and varied_in_distance(first, second)
-    }
-  }
-}
-
-fn new_ties(pairs: [Pair]) -> List<Loss> {
-  // A tie is never reported if page alignment alone would have made it.
-  claim every loss in result { is_true_tie(loss, pairs) }
-  claim if every pair in pairs { pair.before == pair.after } { result == [] }
-
-  var ties = List<Loss>()
-  for group in pairs.group_by(pair => groups.displacements(pair.after.addresses)).values() {
-    invariant every loss in ties { is_true_tie(loss, pairs) }
-
-    speakers = speakers_for(group)
-    for at, pair in speakers {
-      if speakers[..at].first_where(each => moved_apart(each, pair)) is some(earlier) {
-        prove group.has(pair) and group.has(earlier)
-        prove pairs.has(pair) and pairs.has(earlier)
-        proof groups.same_displacements_mean_constant_distance(
-          earlier.after.addresses, pair.after.addresses,
-        )
-        ties.push(:tied(earlier.region, pair.region))
-      }
-    }
-  }
-
-  ties
-}
-
-// When the baseline's groups merge, one region speaks for each, so that it's reported once. It's
-// one with the smallest pages, since those excuse the least.
-fn speakers_for(group: [Pair]) -> List<Pair> {
-  claim every pair in result { group.has(pair) }
-
-  earlier_groups = group.group_by(pair => groups.displacements(pair.before.addresses)).values()
-  earlier_groups.map(members => {
-    members.min_by(pair => pair.page_bits()) else panic("a group has a member")
-  })
-}
-
-// Whether the two were independent in the baseline, and not just in bits that their pages now fix.
-fn moved_apart(first: Pair, second: Pair) -> Bool {
-  claim if result { varied_in_distance(first, second) }
-
-  narrowing.were_independent(first.before, second.before)
-    and narrowing.were_independent(
-      narrowing.aligned(first.before, first.page_bits()),
-      narrowing.aligned(second.before, second.page_bits()),
-    )
 }

@@ -2,9 +2,9 @@ import ./helpers {
   add_mapping, addresses_in_bits, changed, fixed_address, healthy_launches, mapping, move_mapping,
   page, random_addresses, with_helper, with_mapping_at,
 }
-import ./maps { Mapping, PageBits, Permissions }
+import ./maps { Mapping, Permissions }
 import ./releases {
-  Defect, FilePart, after_change, described, launches_of, outcome_between, release, release_with,
+  Defect, FilePart, described, launches_of, outcome_between, release, release_with,
 }
 import ./sample { Launch, Process }
 import ./writable { WritableCode }
@@ -68,61 +68,6 @@ test "each loss is named, and a known fault doesn't hide it" {
     == [:narrowed(:labeled("[stack]"), :lost_bits(0x3_ffc0_0000, none))]
   expect losses([:no_pie], [:no_pie, :writable_library])
     == [:new_fault(:writable(WritableCode { owner: "/lib/libssl.so.3", route: :direct }))]
-}
-
-// libc is always on a 2 MiB boundary, and libssl is somewhere in the next 2 MiB but one.
-fn with_libssl_near_libc(seed: Int, is_aligned: Bool, page_bits: PageBits) -> List<Analysis> {
-  gaps = random_addresses(seed, 32, bits: if is_aligned { 0 } else { 9 }, base: 2 << 20)
-  analysis.analyze(changed(healthy_launches(32, seed), (at, edit process) => {
-    libc = process.mappings[2].start.round_up(2 << 20)
-    move_mapping(edit process, 2, libc)
-    move_mapping(edit process, 3, libc + gaps[at])
-    process.mappings[3].page_bits = page_bits
-  }))
-}
-
-test "a distance that only larger pages have made constant isn't a new tie" {
-  before = with_libssl_near_libc(1, is_aligned: false, page_bits: 12)
-  huge_pages = with_libssl_near_libc(2, is_aligned: true, page_bits: 21)
-  expect compare(before, huge_pages)[0].losses == []
-
-  (libc, libssl) = (Identity.file("/lib/libc.so.6", 0), Identity.file("/lib/libssl.so.3", 0))
-  ordinary_pages = with_libssl_near_libc(2, is_aligned: true, page_bits: 12)
-  expect compare(before, ordinary_pages)[0].losses
-    == [:narrowed(libssl, :lost_bits(0x1f_f000, none)), :tied(libc, libssl)]
-}
-
-// libc and libssl move together, somewhere in the 2 MiB above an executable that's aligned to that.
-fn with_libraries_near_executable(
-  seed: Int,
-  bits: Int,
-  libc_page_bits: PageBits,
-) -> List<Analysis> {
-  gaps = random_addresses(seed, 32, bits, base: 2 << 20)
-  analysis.analyze(changed(healthy_launches(32, seed), (at, edit process) => {
-    move_mapping(edit process, 0, process.code_start.round_up(2 << 20))
-    move_mapping(edit process, 2, process.code_start + gaps[at])
-    move_mapping(edit process, 3, process.code_start + gaps[at] + (2 << 20))
-    process.mappings[2].page_bits = libc_page_bits
-  }))
-}
-
-test "one region's huge pages don't excuse a tie for the rest of its group" {
-  before = with_libraries_near_executable(1, bits: 9, libc_page_bits: 12)
-  after = with_libraries_near_executable(2, bits: 0, libc_page_bits: 21)
-  libssl = Identity.file("/lib/libssl.so.3", 0)
-  expect compare(before, after)[0].losses
-    == [:narrowed(libssl, :lost_bits(0x1f_f000, none)), :tied(:executable, libssl)]
-}
-
-test "larger pages don't excuse a tie between regions that were far apart" {
-  [change] = after_change((_, edit process) => {
-    move_mapping(edit process, 0, process.code_start.round_up(1 << 16))
-    move_mapping(edit process, 1, process.code_start + (1 << 16))
-    for at in 0..2 { process.mappings[at].page_bits = 16 }
-  }) else panic("expected one program")
-
-  expect change.losses == [:tied(:executable, :labeled("[heap]"))]
 }
 
 // Every launch but the first maps this file, a `step` above where the one before did.
@@ -435,14 +380,6 @@ test "code is judged by its lowest address, however each release loads it" (
   changes =
     compare(release_loading(kind.old_name, before, 1), release_loading(kind.new_name, after, 2))
   expect outcome(changes) == expected
-}
-
-test "a distance that has two values isn't a tie" {
-  changes = after_change((at, edit process) => {
-    move_mapping(edit process, 1, process.code_start + u64(1 + at % 2) * page)
-  })
-
-  expect outcome(changes) == :passed
 }
 
 // A fixed arena of 64 pages, of which the first are committed.

@@ -1,6 +1,5 @@
 // Compares how one region, or the lowest copy of some code, moved in two releases. Samples differ
 // by chance, so a difference only counts if it's far larger than chance would make.
-import ./groups
 import ./maps { PageBits }
 import ./movement { Addresses, Placement, has_bit }
 
@@ -78,18 +77,6 @@ fn page_numbers(addresses: Addresses, page_bits: PageBits) -> Addresses {
   addresses.map(address => address >> page_bits)
 }
 
-pub spec fn page_starts(addresses: [u64], page_bits: PageBits) -> [u64] {
-  addresses.map(address => (address >> page_bits) <<% page_bits)
-}
-
-// The region as it would have been with pages of this size.
-pub fn aligned(region: Placement, page_bits: PageBits) -> Placement {
-  claim result.addresses == page_starts(region.addresses, page_bits)
-
-  addresses = region.addresses.map(address => address & ~movement.bits_below(page_bits))
-  Placement { addresses, page_bits }
-}
-
 // Bits that moved reliably and no longer move, unless as many others have taken their place.
 fn lost_bits(before: Addresses, after: Addresses) -> u64 {
   claim if before == after { result == 0 }
@@ -118,17 +105,4 @@ fn reliable_bits(addresses: Addresses) -> u64 {
   }
 
   reliable
-}
-
-// Whether one region's address said little about the other's: no one distance between them was seen
-// in a quarter of the launches.
-pub fn were_independent(first: Placement, second: Placement) -> Bool {
-  require first.addresses.size == second.addresses.size
-  claim if result {
-    not groups.keep_their_distance(first.addresses, second.addresses)
-  }
-
-  distances =
-    List.filled_by(first.addresses.size, at => first.addresses[at] -% second.addresses[at])
-  4 * movement.most_at_one_address(distances) < distances.size
 }

@@ -42,11 +42,3 @@ test "a few scattered places are a loss, though every bit varies" {
 test "gaining bits isn't a loss" {
   expect find(region(random_addresses(1, 64, bits: 8)), region(random_addresses(2, 64))) is none
 }
-
-test "regions that nearly always keep their distance weren't independent" {
-  first = random_addresses(1, 64)
-  var second = first.map(address => address + page)
-  second[5] += page
-  expect not were_independent(region(first), region(second))
-  expect were_independent(region(first), region(random_addresses(2, 64)))
-}
