@@ -2,38 +2,29 @@
 import ./analysis { Analysis, Doubt, Fault, MinBits, Outcome }
 import ./changes { Change, Gap, Loss, lacks_observations }
 import ./increases
-import ./lowest { CodeName }
 import ./matching { Matched }
-import ./movement { Placement, launches_to_count, launches_to_judge }
-import ./narrowing { launches_to_compare }
+import ./movement { launches_to_count, launches_to_judge }
 import ./pairing
+import ./placements
 import ./programs { Role }
 import ./regions { Identity }
 import ./sample { Launch }
-import ./succession { EarlierNames, Pair, all_names, earlier_name, keeps_names }
-import ./ties
-
-// The lowest copies of some code that both releases have.
-data CodePair { code: CodeName, before: Placement, after: Placement }
+import ./succession { EarlierNames, all_names, earlier_name, keeps_names }
 
 // A release that's compared with itself has lost nothing, and passes if its sample is large enough.
 pub proof fn nothing_is_lost_against_itself(launches: [Launch], min_bits: MinBits?) {
   claim if analysis.analyze(launches, min_bits) returns same {
     if compare(same, same) returns changes {
       outcome(changes) != :failed
-        and if same.all(program => is_seen_enough(program)) { outcome(changes) == :passed }
+        and if same.all(program => placements.is_seen_enough(program)) {
+          outcome(changes) == :passed
+        }
     }
   }
 }
 
-// The program is in 32 launches, and so is each piece of its named code, and any anonymous code.
-spec fn is_seen_enough(program: Analysis) -> Bool {
-  program.observation_count >= 32
-    and every _, placement in program.lowest_code { placement.addresses.size >= 32 }
-}
-
 spec fn is_unchanged(change: Change, program: Analysis) -> Bool {
-  change.losses == [] and (change.gaps == [] or not is_seen_enough(program))
+  change.losses == [] and (change.gaps == [] or not placements.is_seen_enough(program))
 }
 
 // The baseline had this fault, in this region or in the one that it succeeds, and not in data if
@@ -94,32 +85,13 @@ spec fn misses_no_increase(change: Change, before: Analysis, after: Analysis) ->
   }
 }
 
-// The lowest copies can't be compared, or they have lost bits or places.
-spec fn may_have_narrowed(before: Placement, after: Placement) -> Bool {
-  min(before.addresses.size, after.addresses.size) < 32 or narrowing.find(before, after) is not none
-}
-
-// Anonymous code, or named code that kept its name and that the baseline couldn't match.
-spec fn goes_by_lowest_copy(code: CodeName, before: Analysis, after: Analysis) -> Bool {
-  match code {
-    :anonymous => true
-    :named(name) =>
-      before.unmatched.any(region => region.identity == name) and all_names(after).has(name)
-  }
-}
-
-spec fn has_doubtful_code(before: Analysis, after: Analysis) -> Bool {
-  any code, placement in after.lowest_code {
-    goes_by_lowest_copy(code, before, after)
-      and before.lowest_code.get(code) is some(earlier)
-      and may_have_narrowed(earlier, placement)
-  }
-}
-
 spec fn passes_nothing_doubtful(change: Change, before: Analysis, after: Analysis) -> Bool {
   (if min(before.observation_count, after.observation_count) < 32 {
     change.gaps.has(:small_sample)
-  }) and if has_doubtful_code(before, after) { change.losses.size > 0 or change.gaps.size > 0 }
+  })
+    and if placements.has_doubtful_code(before, after) {
+      change.losses.size > 0 or change.gaps.size > 0
+    }
 }
 
 // A program can only succeed itself, or one that has gone as this one has come.
@@ -347,36 +319,18 @@ fn compare_program(before: Analysis, after: Analysis) -> Change {
   names = succession.earlier_names(before, after)
   (added, removed) = (succession.added(after, names), succession.removed(before, names))
   prove if identical(before, after) { added == [] }
-  losses = worse_faults(before, after, names)
-  gaps = other_name(before.role, after.role)
-    + new_doubts(before, after, names)
-    + code_behind_known_data(before, after, names)
-    + succession.no_longer_matched(before, after, names)
-    + succession.unclear_successors(before, removed, added)
-  change = Change { role: after.role, losses, gaps, added, removed }
-
-  if min(before.observation_count, after.observation_count) < launches_to_compare {
-    return Change { ..change, gaps: gaps + [:small_sample] }
-  }
-
-  pairs = succession.moving_pairs(before, after, names)
-  new_ties = ties.find(pairs)
-  prove if identical(before, after) { new_ties == [] }
-  code = code_pairs(before, after, names)
-  prove if has_doubtful_code(before, after) {
-    code.any(pair => may_have_narrowed(pair.before, pair.after))
-  }
-
-  prove if identical(before, after) and is_seen_enough(after) {
-    every pair in code {
-      pair.before.addresses.size >= 32 and pair.after.addresses.size >= 32
-    }
-  }
-
+  placed = placements.compare(before, after, names)
   Change {
-    ..change,
-    losses: losses + narrowings(pairs) + lowest_narrowings(code) + new_ties,
-    gaps: gaps + too_rare(code),
+    role: after.role,
+    losses: worse_faults(before, after, names) + placed.losses,
+    gaps: other_name(before.role, after.role)
+      + new_doubts(before, after, names)
+      + code_behind_known_data(before, after, names)
+      + succession.no_longer_matched(before, after, names)
+      + succession.unclear_successors(before, removed, added)
+      + placed.gaps,
+    added,
+    removed,
   }
 }
 
@@ -568,54 +522,4 @@ fn code_behind_known_data(before: Analysis, after: Analysis, names: EarlierNames
   addresses
     .filter(address => excused.has(address))
     .map(address => Gap.new_doubt(:often_taken(address)))
-}
-
-fn narrowings(pairs: [Pair]) -> List<Loss> {
-  claim if every pair in pairs { pair.before == pair.after } { result == [] }
-
-  pairs.filter_map(pair => Loss.narrowed(pair.region, try narrowing.find(pair.before, pair.after)))
-}
-
-// Anonymous code, and the named code that the baseline couldn't match.
-fn code_pairs(before: Analysis, after: Analysis, names: EarlierNames) -> List<CodePair> {
-  claim if identical(before, after) and keeps_names(names) {
-    every pair in result {
-      pair.before == pair.after and after.lowest_code.get(pair.code) == pair.after
-    }
-  }
-
-  claim every code, placement in after.lowest_code {
-    if goes_by_lowest_copy(code, before, after)
-        and before.lowest_code.get(code) is some(earlier)
-        and (if code is :named(name) { names.get(name) == name }) {
-      result.has(CodePair { code, before: earlier, after: placement })
-    }
-  }
-
-  were_unmatched = Set.of(before.unmatched.map(region => region.identity))
-  after.lowest_code.filter_map((code, placement) => {
-    earlier: CodeName = match code {
-      :anonymous => :anonymous
-      :named(region) => :named(try names.get(region))
-    }
-
-    if earlier is :named(region) and not were_unmatched.has(region) { return none }
-    CodePair { code, before: try before.lowest_code.get(earlier), after: placement }
-  })
-}
-
-fn lowest_narrowings(pairs: [CodePair]) -> List<Loss> {
-  claim if every pair in pairs { pair.before == pair.after } { result == [] }
-
-  pairs.filter_map(
-    pair => Loss.lowest_narrowed(pair.code, try narrowing.find(pair.before, pair.after))
-  )
-}
-
-fn too_rare(pairs: [CodePair]) -> List<Gap> {
-  pairs
-    .filter(
-      pair => min(pair.before.addresses.size, pair.after.addresses.size) < launches_to_compare
-    )
-    .map(pair => Gap.too_rare(pair.code))
 }

@@ -3,9 +3,7 @@ import ./helpers {
   page, random_addresses, with_helper, with_mapping_at,
 }
 import ./maps { Mapping, Permissions }
-import ./releases {
-  Defect, FilePart, described, launches_of, outcome_between, release, release_with,
-}
+import ./releases { Defect, described, launches_of, release }
 import ./sample { Launch, Process }
 import ./writable { WritableCode }
 
@@ -299,87 +297,6 @@ test "programs whose titles are alike lose nothing against themselves" {
   }))
 
   expect outcome(compare(same, same)) == :passed
-}
-
-test "a library that's loaded twice fails once each copy has only two places" {
-  [wide, narrow] = [28, 1].map(bits => List.filled(2, FilePart { path: "/lib/a.so", bits }))
-    else panic("there are two releases")
-
-  expect outcome_between(wide, narrow) == :failed
-  expect outcome_between(narrow, wide) == :passed
-
-  moved = narrow.map(part => FilePart { ..part, path: "/opt/a.so" })
-  expect outcome_between(narrow, moved) == :passed
-  expect described(compare(release_with(wide, 1), release_with(narrow, 2))) == """
-
-    Couldn't be compared in server:
-      /lib/a.so is often at one address, and couldn't be matched
-
-    Protection lost in server:
-      the lowest copy of /lib/a.so no longer moves in bits 13-39
-
-    """
-}
-
-type UpToThree = u8 where it <= 3
-
-// How a release loads some code, in 34 launches. Any twin is higher up, and has all of its bits.
-data Loading {
-  is_narrow: Bool,
-  has_twin: Bool,
-  has_twin_in_worker: Bool,
-  changes_size: Bool,
-  launches_without: UpToThree,
-}
-
-fn Loading.is_matched(self) -> Bool {
-  not @has_twin and not @has_twin_in_worker and @launches_without == 0
-}
-
-fn release_loading(name: Str, loading: Loading, seed: Int) -> List<Analysis> {
-  lowest = random_addresses(seed, 34, if loading.is_narrow { 12 } else { 28 }, base: 1 << 41)
-  twins = random_addresses(seed + 10, 34, base: 2 << 41)
-  var launches = healthy_launches(34, seed)
-  for at in Int(loading.launches_without)..34 {
-    pages: u64 = if loading.changes_size { u64(at + 1) } else { 1 }
-    var parent = copy launches[at].processes[0]
-    add_mapping(edit parent, mapping(name, lowest[at], pages: pages))
-    if loading.has_twin { add_mapping(edit parent, mapping(name, twins[at])) }
-    var worker = copy parent
-    if loading.has_twin_in_worker {
-      add_mapping(edit worker, mapping(name, twins[at] + (1 << 41)))
-    }
-
-    launches[at] = Launch { processes: [parent, worker] }
-  }
-
-  analysis.analyze(launches)
-}
-
-table CodeKind | old_name: Str | new_name: Str {
-  anonymous    | ""            | ""
-  library      | "/1.0/a.so.1" | "/1.1/a.so.2"
-  labeled      | "[anon:jit]"  | "[anon:jit]"
-}
-
-test "code is judged by its lowest address, however each release loads it" (
-  before: Loading,
-  after: Loading,
-  kind: CodeKind,
-) {
-  is_too_rare = max(before.launches_without, after.launches_without) > 2
-  is_no_longer_matched = kind != :anonymous and before.is_matched() and not after.is_matched()
-  expected: Outcome = if is_too_rare or is_no_longer_matched {
-    :inconclusive
-  } else if after.is_narrow and not before.is_narrow {
-    :failed
-  } else {
-    :passed
-  }
-
-  changes =
-    compare(release_loading(kind.old_name, before, 1), release_loading(kind.new_name, after, 2))
-  expect outcome(changes) == expected
 }
 
 // A fixed arena of 64 pages, of which the first are committed.

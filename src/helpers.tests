@@ -140,6 +140,17 @@ pub fn with_session_files(
   })
 }
 
+// 32 launches that have a copy of some code for each entry of `bits`, the lowest first.
+pub fn with_copies(name: Str, bits: [Int], seed: Int, pages: u64 = 1) -> List<Launch> {
+  var launches = healthy_launches(32, seed)
+  for index, random_bits in bits {
+    starts = random_addresses(10 * seed + index, 32, random_bits, base: u64(index + 1) << 41)
+    launches = with_mapping_at(launches, starts, name, pages: pages)
+  }
+
+  launches
+}
+
 // The first launches each get one page of this size, at the next of `starts`.
 pub fn with_page_at(
   take launches: List<Launch>,

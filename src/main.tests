@@ -3,11 +3,11 @@ import exec { Script }
 import server/scenarios { CommandResult, run_command, write_file }
 import ./helpers {
   add_mapping, addresses_in_bits, changed, fixed_address, healthy_launches, launches_running,
-  mapping, move_mapping, random_addresses, with_helper, with_mapping_at, with_session_files,
+  mapping, random_addresses, with_copies, with_helper, with_mapping_at, with_session_files,
   with_shards_taking_turns, without_pie,
 }
 
-fn with_tool(scene: fn()) {
+pub fn with_tool(scene: fn()) {
   files: List<(Str, [u8])> = [
     ("/proc/sys/kernel/osrelease", "6.1\n".bytes),
     ("/proc/sys/kernel/randomize_va_space", "2\n".bytes),
@@ -16,12 +16,12 @@ fn with_tool(scene: fn()) {
   scenarios.run(main, autostart: false, files: files, scene)
 }
 
-fn write_sample(path: Str, take launches: List<Launch>) {
+pub fn write_sample(path: Str, take launches: List<Launch>) {
   write_file(path, Sample { machine: "test", launches }.encode())
 }
 
 // The exit code, and the last line of the output.
-fn ending(arguments: Str) -> (Int, Text) {
+pub fn ending(arguments: Str) -> (Int, Text) {
   result = run_command(arguments)
   (result.exit_code, (result.stdout + result.stderr).lines().last() else "")
 }
@@ -67,7 +67,7 @@ test "a fixed executable is no loss against 4 launches of the same build" with s
 }
 
 // The lines that are listed under a title.
-fn lines_under(title: Str, result: CommandResult) -> List<Text> {
+pub fn lines_under(title: Str, result: CommandResult) -> List<Text> {
   (_, some(rest)) = result.stdout.cut_text("\n{title}:\n") else return []
   rest.cut_text("\n\n").0.lines().map(line => copy line.trim())
 }
@@ -270,95 +270,6 @@ test "a second temporary file in each launch is one loss" with scenarios {
   })
 }
 
-// 32 launches that have a copy of some code for each entry of `bits`, the lowest first.
-fn with_copies(name: Str, bits: [Int], seed: Int, pages: u64 = 1) -> List<Launch> {
-  var launches = healthy_launches(32, seed)
-  for index, random_bits in bits {
-    starts = random_addresses(10 * seed + index, 32, random_bits, base: u64(index + 1) << 41)
-    launches = with_mapping_at(launches, starts, name, pages: pages)
-  }
-
-  launches
-}
-
-test "anonymous code that has lost bits fails, whatever its sizes and twins" with scenarios {
-  with_tool(() => {
-    write_sample("old", with_copies("", [28], 1, pages: 48))
-    write_sample("new", with_copies("", [10, 28], 2, pages: 64))
-    result = run_command("report new --baseline old")
-    expect result.exit_code == 1
-    expect lines_under("Protection lost in server", result)
-      == ["the lowest anonymous code no longer moves in bits 22-39"]
-    expect lines_under("Not matched, and so not measured", result)
-      == ["anonymous memory, r-xp, 256 KiB: up to 2 alike in one launch"]
-  })
-}
-
-test "anonymous data that has lost bits isn't taken for code" with scenarios {
-  with_tool(() => {
-    [wide, narrow] = [28, 10].map(bits => random_addresses(3, 32, bits, base: fixed_address))
-      else panic("there are two releases")
-
-    write_sample("old", with_mapping_at(with_copies("", [28], 1), wide, "", "rw-p"))
-    write_sample("new", with_mapping_at(with_copies("", [28, 28], 2), narrow, "", "rw-p"))
-    expect run_command("report new --baseline old").exit_code == 0
-  })
-}
-
-test "named code that has lost bits fails, though the baseline had it twice" with scenarios {
-  name = each("/opt/plugin.so", "[anon:jit]")
-  with_tool(() => {
-    write_sample("old", with_copies(name, [28, 28], 1))
-    write_sample("new", with_copies(name, [10], 2))
-    result = run_command("report new --baseline old")
-    expect result.exit_code == 1
-    expect lines_under("Protection lost in server", result)
-      == ["the lowest copy of {name} no longer moves in bits 22-39"]
-  })
-}
-
-// 32 launches whose executable has this many random bits.
-fn with_executable_bits(bits: Int, seed: Int) -> List<Launch> {
-  starts = random_addresses(seed, 32, bits, base: 1 << 41)
-  changed(
-    healthy_launches(32, seed),
-    (at, edit process) => move_mapping(edit process, 0, starts[at]),
-  )
-}
-
-test "so does an executable that the baseline couldn't match" with scenarios {
-  with_tool(() => {
-    // A worker has unmapped the executable's first page, so it has another start there.
-    write_sample("old", with_executable_bits(28, 1).map(launch => {
-      var parent = copy launch.processes[0]
-      parent.code_start += helpers.page
-      var worker = copy parent
-      move_mapping(edit worker, 0, parent.code_start)
-      Launch { processes: [parent, worker] }
-    }))
-
-    write_sample("new", with_executable_bits(10, 2))
-    result = run_command("report new --baseline old")
-    expect result.exit_code == 1
-    expect lines_under("Protection lost in server", result)
-      == ["the lowest copy of executable no longer moves in bits 22-39"]
-    expect run_command("report old --baseline old").exit_code == 0
-  })
-}
-
-test "code that's in under 32 launches doesn't pass, even against itself" with scenarios {
-  (name, title) =
-    each(("/opt/plugin.so", "/opt/plugin.so"), ("[anon:jit]", "[anon:jit]"), ("", "anonymous code"))
-  with_tool(() => {
-    starts = random_addresses(1, 31, base: fixed_address)
-    write_sample("new", with_mapping_at(healthy_launches(32), starts, name))
-    result = run_command("report new --baseline new")
-    expect result.exit_code == 3
-    expect lines_under("Couldn't be compared in server", result)
-      == ["{title} is in too few launches to compare"]
-  })
-}
-
 test "a baseline is read before any launch, and is never overwritten" with scenarios {
   with_tool(() => {
     write_sample("old", healthy_launches(1))
@@ -445,7 +356,7 @@ fn with_heap_at(take launches: List<Launch>, start: u64) -> List<Launch> {
   with_mapping_at(launches, starts, "", "rw-p", pages: 256)
 }
 
-fn last_line(result: CommandResult) -> Text { result.stdout.lines().last() else "" }
+pub fn last_line(result: CommandResult) -> Text { result.stdout.lines().last() else "" }
 
 const passed_by_accepting = "PASSED: but only with the accepted findings above."
 
