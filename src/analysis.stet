@@ -5,7 +5,7 @@ import ./movement { Addresses, Placement, launches_to_count, launches_to_judge }
 import ./programs { Observation, Program, Role, TemporaryFiles }
 import ./regions { Identity }
 import ./sample { Launch }
-import ./taken { Cover, Taken }
+import ./taken { Taken }
 import ./writable { MappingCounts, WritableCode }
 
 // How many bits a team requires each region to move in.
@@ -259,10 +259,6 @@ fn distinct_writable_code(observations: [Observation]) -> List<WritableCode> {
   found.keys()
 }
 
-pub fn Analysis.covers(self) -> List<Cover> {
-  if @observation_count < launches_to_judge { [] } else { taken.covers(@matched, @unmatched) }
-}
-
 // Fewer observations than this never pass.
 pub spec fn observations_needed(min_bits: MinBits?) -> Int {
   if min_bits is none { 8 } else { 32 }
@@ -366,18 +362,8 @@ pub fn Analysis.doubts(self) -> List<Doubt> {
 fn Analysis.layout_doubts(self) -> List<Doubt> {
   @unmatched.filter_map(region => doubt_about(region))
     + @unmatched.filter_map(region => repeat_doubt(region))
-    + @taken.always.map(address => Doubt.always_taken(address))
-    + @taken.often.map(address => Doubt.often_taken(address))
-}
-
-// Those of its doubts that are about a region with code.
-pub fn Analysis.code_doubts(self) -> List<Doubt> {
-  if @observation_count < launches_to_judge { return [] }
-  code = @unmatched.filter(region => region.has_code)
-  code.filter_map(region => doubt_about(region))
-    + code.filter_map(region => repeat_doubt(region))
-    + @taken.code_addresses.always.map(address => Doubt.always_taken(address))
-    + @taken.code_addresses.often.map(address => Doubt.often_taken(address))
+    + @taken.always.map(each => Doubt.always_taken(each.address))
+    + @taken.often.map(each => Doubt.often_taken(each.address))
 }
 
 // Thread stacks and allocators' arenas can seldom be matched, so they alone don't stop a pass.

@@ -1,15 +1,13 @@
 // Finds the protections that a release has lost since the one before it.
-import ./analysis { Analysis, Doubt, Fault, MinBits, Outcome }
+import ./analysis { Analysis, MinBits, Outcome }
 import ./changes { Change, Gap, Loss, lacks_observations }
+import ./excuses
 import ./increases
-import ./matching { Matched }
-import ./movement { launches_to_count, launches_to_judge }
 import ./pairing
 import ./placements
 import ./programs { Role }
-import ./regions { Identity }
 import ./sample { Launch }
-import ./succession { EarlierNames, all_names, earlier_name, keeps_names }
+import ./succession
 
 // A release that's compared with itself has lost nothing, and passes if its sample is large enough.
 pub proof fn nothing_is_lost_against_itself(launches: [Launch], min_bits: MinBits?) {
@@ -27,55 +25,9 @@ spec fn is_unchanged(change: Change, program: Analysis) -> Bool {
   change.losses == [] and (change.gaps == [] or not placements.is_seen_enough(program))
 }
 
-// The baseline had this fault, in this region or in the one that it succeeds, and not in data if
-// this is code. Writable code is known by its route and its owner's name, without folders or
-// version, or by a temporary file's folder. Under 8 observations, the baseline can't show whether a
-// region was fixed or repeated, and under 32, how many bits it moved in.
-spec fn is_excused(fault: Fault, before: Analysis, after: Analysis) -> Bool {
-  match fault {
-    :fixed(region) => before.observation_count < 8
-      or before.matched.any(
-        earlier => succeeds_region(region, earlier, before, after)
-          and analysis.is_seen_to_be_fixed(earlier.placement.addresses)
-      )
-    :repeats(region) => before.observation_count < 8
-      or before.matched.any(
-        earlier => succeeds_region(region, earlier, before, after)
-          and analysis.placement_fault(earlier) is not none
-      )
-    :few_bits(region, _, minimum) => before.observation_count < 32
-      or before.matched.any(
-        earlier => succeeds_region(region, earlier, before, after)
-          and (analysis.placement_fault(earlier) is not none
-            or analysis.bits_counted(earlier) < minimum)
-      )
-    :writable(code) => before.writable_code.any(
-      earlier => earlier.route == code.route
-        and (pairing.unversioned(earlier.owner) == pairing.unversioned(code.owner)
-          or (before.temporary_files.has(earlier.owner)
-            and after.temporary_files.has(code.owner)
-            and regions.folder_of(earlier.owner) == regions.folder_of(code.owner)))
-    )
-  }
-}
-
-spec fn succeeds_region(
-  region: Identity,
-  earlier: Matched,
-  before: Analysis,
-  after: Analysis,
-) -> Bool {
-  pairing.may_succeed(region, earlier.identity, all_names(before), all_names(after))
-    and (earlier.has_code or not has_code(region, after))
-}
-
-spec fn has_code(name: Identity, program: Analysis) -> Bool {
-  any region in program.matched { region.identity == name and region.has_code }
-}
-
 spec fn misses_no_fault(change: Change, before: Analysis, after: Analysis) -> Bool {
   every fault in after.faults() {
-    change.losses.has(:new_fault(fault)) or is_excused(fault, before, after)
+    change.losses.has(:new_fault(fault)) or excuses.is_excused(fault, before, after)
   }
 }
 
@@ -144,10 +96,6 @@ spec fn have_own_roles(analyses: [Analysis]) -> Bool {
   analyses.all_distinct(program => program.role)
 }
 
-spec fn is_seen_to_be_faultless(program: Analysis, min_bits: MinBits?) -> Bool {
-  program.observation_count >= analysis.observations_needed(min_bits) and program.faults().size == 0
-}
-
 spec fn is_small(sample: [Analysis]) -> Bool {
   sample.all(program => program.observation_count < 32)
 }
@@ -157,7 +105,7 @@ pub fn compare(before: [Analysis], after: [Analysis]) -> List<Change> {
   // paired.
   claim result.size >= after.size
   claim every at in 0..after.size {
-    if before.all(program => is_seen_to_be_faultless(program, after[at].min_bits)) {
+    if before.all(program => excuses.is_seen_to_be_faultless(program, after[at].min_bits)) {
       if after[at].faults().size > 0 { result[at].losses.size > 0 }
     }
   }
@@ -299,7 +247,7 @@ fn new_program(program: Analysis) -> Change {
 }
 
 fn compare_program(before: Analysis, after: Analysis) -> Change {
-  claim if is_seen_to_be_faultless(before, after.min_bits) {
+  claim if excuses.is_seen_to_be_faultless(before, after.min_bits) {
     result.losses.size >= after.faults().size
   }
 
@@ -319,13 +267,16 @@ fn compare_program(before: Analysis, after: Analysis) -> Change {
   names = succession.earlier_names(before, after)
   (added, removed) = (succession.added(after, names), succession.removed(before, names))
   prove if identical(before, after) { added == [] }
+  new = excuses.find_new(before, after, names)
+  grown = increases.find(before, after)
   placed = placements.compare(before, after, names)
   Change {
     role: after.role,
-    losses: worse_faults(before, after, names) + placed.losses,
+    losses: new.faults.map(fault => Loss.new_fault(fault))
+      + grown.map(increase => Loss.more_writable(increase))
+      + placed.losses,
     gaps: other_name(before.role, after.role)
-      + new_doubts(before, after, names)
-      + code_behind_known_data(before, after, names)
+      + new.doubts.map(doubt => Gap.new_doubt(doubt))
       + succession.no_longer_matched(before, after, names)
       + succession.unclear_successors(before, removed, added)
       + placed.gaps,
@@ -337,189 +288,4 @@ fn compare_program(before: Analysis, after: Analysis) -> Change {
 // Maps can't tell a program that was renamed from another that has taken its place.
 fn other_name(before: Role, after: Role) -> List<Gap> {
   if pairing.have_like_names(before, after) { [] } else { [:other_name(before)] }
-}
-
-// The faults that are new, and the known ones that have more mappings.
-fn worse_faults(before: Analysis, after: Analysis, names: EarlierNames) -> List<Loss> {
-  proved require every region, earlier in names {
-    pairing.may_succeed(region, earlier, all_names(before), all_names(after))
-  }
-
-  claim every fault in after.faults() {
-    result.has(:new_fault(fault)) or is_excused(fault, before, after)
-  }
-
-  claim if increases.has_more_writable_code(before, after) {
-    result.any(loss => loss is :more_writable(_))
-  }
-
-  claim if is_seen_to_be_faultless(before, after.min_bits) { result.size >= after.faults().size }
-  claim if before.writable_code.size == 0 and after.writable_code.size > 0 { result.size > 0 }
-  claim if identical(before, after) and keeps_names(names) { result == [] }
-
-  new_code = with_new_code(before, after, names)
-  prove every fault in after.faults() {
-    every earlier in before.faults() {
-      if is_same_fault(fault, earlier, names) and not is_in(fault, new_code) {
-        is_excused(fault, before, after)
-      }
-    }
-  }
-
-  faults = new_faults(before.faults(), possibly_new_faults(before, after), names, new_code)
-  grown = increases.find(before, after).map(increase => Loss.more_writable(increase))
-  prove if increases.has_more_writable_code(before, after) {
-    grown.size > 0 and (faults + grown)[faults.size] is :more_writable(_)
-  }
-
-  faults + grown
-}
-
-// The matched regions that have code, and were matched without any in the baseline.
-fn with_new_code(before: Analysis, after: Analysis, names: EarlierNames) -> Set<Identity> {
-  claim every earlier in before.matched {
-    every name: Identity {
-      if has_code(name, after) and earlier_name(name, names) == earlier.identity {
-        earlier.has_code or result.has(name)
-      }
-    }
-  }
-
-  claim if identical(before, after) and keeps_names(names) {
-    every name: Identity { not result.has(name) }
-  }
-
-  were_data =
-    Set.of(before.matched.filter(region => not region.has_code).map(region => region.identity))
-  Set.of(
-    after.matched
-      .filter(region => region.has_code and were_data.has(earlier_name(region.identity, names)))
-      .map(region => region.identity)
-  )
-}
-
-fn is_in(fault: Fault, regions: Set<Identity>) -> Bool {
-  fault.region() is some(region) and regions.has(region)
-}
-
-// Leaves out the faults that aren't losses, whatever the baseline's were called.
-fn possibly_new_faults(before: Analysis, after: Analysis) -> List<Fault> {
-  claim every fault in after.faults() { result.has(fault) or is_excused(fault, before, after) }
-  claim every fault in result { after.faults().has(fault) }
-
-  known_folders = Set.of(
-    before.writable_code.filter_map(code => increases.by_folder(code, before.temporary_files))
-  )
-  after.faults().filter(fault => match fault {
-    // A smaller baseline has no such faults, even if it's of the same build.
-    :fixed(_) | :repeats(_) => before.observation_count >= launches_to_judge
-    :few_bits(_, _, _) => before.observation_count >= launches_to_count
-    :writable(code) => not (increases.by_folder(code, after.temporary_files) is some(folder)
-      and known_folders.has(folder))
-  })
-}
-
-spec fn is_same_fault(fault: Fault, earlier: Fault, names: EarlierNames) -> Bool {
-  match fault {
-    :fixed(region) => earlier == :fixed(earlier_name(region, names))
-    :repeats(region) => earlier == :fixed(earlier_name(region, names))
-      or earlier == :repeats(earlier_name(region, names))
-    :few_bits(region, _, minimum) => earlier == :fixed(earlier_name(region, names))
-      or earlier == :repeats(earlier_name(region, names))
-      or (earlier is :few_bits(known, _, known_minimum)
-        and known == earlier_name(region, names)
-        and known_minimum == minimum)
-    :writable(code) => earlier is :writable(known)
-      and known.route == code.route
-      and pairing.unversioned(known.owner) == pairing.unversioned(code.owner)
-  }
-}
-
-// Nothing excuses a fault in `new_code`.
-fn new_faults(
-  before: [Fault],
-  after: [Fault],
-  names: EarlierNames,
-  new_code: Set<Identity>,
-) -> List<Loss> {
-  claim if before.size == 0 { result.size == after.size }
-  claim every fault in after {
-    result.has(:new_fault(fault))
-      or (not is_in(fault, new_code)
-        and any earlier in before { is_same_fault(fault, earlier, names) })
-  }
-
-  claim if after.all(fault => before.has(fault) and not is_in(fault, new_code))
-      and keeps_names(names) {
-    result == []
-  }
-
-  known = Set.of(before.map(fault => comparable(fault, Map())))
-  after
-    .filter(fault => is_in(fault, new_code) or not is_known(comparable(fault, names), known))
-    .map(fault => Loss.new_fault(fault))
-}
-
-// A fault in the form that it would have had in the previous release, without its count of bits.
-fn comparable(fault: Fault, names: EarlierNames) -> Fault {
-  match fault {
-    :fixed(region) => :fixed(earlier_name(region, names))
-    :repeats(region) => :repeats(earlier_name(region, names))
-    :few_bits(region, _, minimum) => :few_bits(earlier_name(region, names), 0, minimum)
-    :writable(code) => :writable(increases.loosest(code))
-  }
-}
-
-// A region that was fixed and now only repeats has got better. So has one that did either, and now
-// moves in too few bits.
-fn is_known(fault: Fault, known: Set<Fault>) -> Bool {
-  known.has(fault) or match fault {
-    :repeats(region) => known.has(:fixed(region))
-    :few_bits(region, _, _) => known.has(:fixed(region)) or known.has(:repeats(region))
-    :fixed(_) | :writable(_) => false
-  }
-}
-
-fn new_doubts(before: Analysis, after: Analysis, names: EarlierNames) -> List<Gap> {
-  claim if identical(before, after) and keeps_names(names) { result == [] }
-
-  (known, known_of_code) = (Set.of(before.doubts()), Set.of(before.code_doubts()))
-  of_code = Set.of(after.code_doubts())
-  after.doubts()
-    .filter(doubt => not doubt.is_lack_of_observations())  // `small_sample` covers those.
-    .filter(doubt => {
-      earlier = earlier_doubt(doubt, names)
-      if of_code.has(doubt) { not known_of_code.has(earlier) } else { not known.has(earlier) }
-    })
-    .map(doubt => Gap.new_doubt(doubt))
-}
-
-// A doubt in the form that it would have had in the previous release.
-fn earlier_doubt(doubt: Doubt, names: EarlierNames) -> Doubt {
-  match doubt {
-    :unmatched_code(region) => :unmatched_code(earlier_name(region, names))
-    :may_be_fixed(region) => :may_be_fixed(earlier_name(region, names))
-    :may_repeat(region) => :may_repeat(earlier_name(region, names))
-    :too_few_launches | :too_few_to_count | :always_taken(_) | :often_taken(_) => doubt
-  }
-}
-
-// A fault or doubt about data covers its address, even if code is often there too. If the baseline
-// excused that one and nothing more was said, data would excuse code.
-fn code_behind_known_data(before: Analysis, after: Analysis, names: EarlierNames) -> List<Gap> {
-  claim if identical(before, after) { result == [] }
-
-  known = Set.of(before.taken.code_addresses.often + before.taken.code_addresses.behind_data)
-  addresses = after.taken.code_addresses.behind_data.filter(address => not known.has(address))
-  if addresses.is_empty() { return [] }
-  stayed_put = Set.of(before.covers().map(cover => cover.region))
-  excused = Set.of(
-    after.covers()
-      .filter(cover => stayed_put.has(earlier_name(cover.region, names)))
-      .map(cover => cover.address)
-  )
-
-  addresses
-    .filter(address => excused.has(address))
-    .map(address => Gap.new_doubt(:often_taken(address)))
 }

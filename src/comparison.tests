@@ -6,6 +6,7 @@ import ./maps { Mapping, Permissions }
 import ./releases { Defect, described, launches_of, release }
 import ./sample { Launch, Process }
 import ./writable { WritableCode }
+import ./regions
 
 fn losses(before: [Defect], after: [Defect]) -> List<Loss> {
   compare(release(before, 1), release(after, 2)).flat_map(change => change.losses)
@@ -376,7 +377,7 @@ test "few bits are a loss in a program that the baseline never ran, however smal
 }
 
 test "few bits in the baseline excuse no other fault, and no lost bits or places" {
-  plugin = Identity.file("/opt/plugin.so", 0)
+  plugin = regions.Identity.file("/opt/plugin.so", 0)
   before = with_plugin(:in_bits(10))
   expect compare(before, with_plugin(:fixed))[0].losses == [:new_fault(:fixed(plugin))]
   expect compare(before, with_plugin(:repeats))[0].losses.has(:new_fault(:repeats(plugin)))
