@@ -182,11 +182,8 @@ fn program_in(
 pub fn count_workers(launches: [Launch]) -> Map<Role, Int> {
   var workers = Map<Role, Int>()
   for launch in launches {
-    families = launch.processes.map(process => origin_of(process)).group_by(each => each)
-    names = names_by_path(families.keys())
-    var copies = Map<Text, Int>()
-    for origin, family in families {
-      workers.get_or_insert(next_role(edit copies, names[origin.path]), 0) += family.size - 1
+    for role, family in families_in(launch.processes.map(process => process)) {
+      workers.get_or_insert(role, 0) += family.size - 1
     }
   }
 
@@ -199,22 +196,39 @@ fn observe(processes: [read Process]) -> Map<Role, Observation> {
     any _, observation in result { observation.covers(process) }
   }
 
-  var copies = Map<Text, Int>(), observations = Map<Role, Observation>()
-  families = processes.group_by(process => origin_of(process))
-  names = names_by_path(families.keys())
-  for origin, family in families {
-    invariant every _, observation in observations { observation.could_be_of(processes) }
-    invariant every role, _ in observations { role.copy_number <= (copies.get(role.name) else 0) }
+  var observations = Map<Role, Observation>()
+  for role, family in families_in(processes) { observations[role] = observe_family(family) }
+  observations
+}
 
-    invariant every process in processes {
-      _rest.has(origin_of(process))
-        or any _, observation in observations { observation.covers(process) }
-    }
-
-    observations[next_role(edit copies, names[origin.path])] = observe_family(family)
+// Each program of one launch, with the process that was executed and its workers. A worker that
+// repeats an elder's layout changes no role, so it may be left out.
+fn families_in(processes: [read Process]) -> Map<Role, List<read Process>> {
+  claim every _, family in result {
+    every process in family { processes.has(process) }
   }
 
-  observations
+  claim every process in processes {
+    any _, family in result { family.has(process) }
+  }
+
+  by_origin = processes.group_by(process => origin_of(process))
+  names = names_by_path(by_origin.keys())
+  var copies = Map<Text, Int>(), families = Map<Role, List<read Process>>()
+  for origin, family in by_origin {
+    invariant every _, each in families {
+      every process in each { processes.has(process) }
+    }
+
+    invariant every role, _ in families { role.copy_number <= (copies.get(role.name) else 0) }
+    invariant every process in processes {
+      _rest.has(origin_of(process)) or any _, each in families { each.has(process) }
+    }
+
+    families[next_role(edit copies, names[origin.path])] = family
+  }
+
+  families
 }
 
 // What to call each file that one launch executed.
