@@ -40,7 +40,7 @@ pub fn repeated_addresses(addresses: Addresses) -> List<u64> {
   if counts.is_empty() { return [] }
 
   // Many moving bits count as ample room, even if the places are too far apart to fill them.
-  has_ample_room = moving_bits(addresses).count_ones() >= 2 * u64(addresses.size).bit_width() + 4
+  has_ample_room = moving_bits(addresses).count_ones() >= ample_bits(addresses.size)
   places = room(addresses)
   counts.retain((_, repeats) => {
     is_too_often(repeats, addresses.size)
@@ -50,6 +50,11 @@ pub fn repeated_addresses(addresses: Addresses) -> List<u64> {
 
   counts.keys()
 }
+
+// With n launches, this many bits make over 16 n² places: 2^w is above n if n has w binary digits,
+// and 2^4 is 16. The chance that some four launches then share a place is below
+// C(n, 4) / (16 n²)³, or 1 / (98,304 n²), which is negligible for any n that has four launches.
+fn ample_bits(launches: Size) -> Int { 2 * u64(launches).bit_width() + 4 }
 
 // How many places the addresses show room for. Their moving bits have to allow that many, and so
 // does the widest grid that they all lie on, from the lowest to the highest.

@@ -28,7 +28,7 @@ spec fn rule_of(mapping: Mapping, process: Process, rules: Rules) -> Same? {
   rules.sames.first_where(rule => rule.path.matches(mapping.name))
 }
 
-spec fn is_renamed(after: Process, before: Process, rules: Rules) -> Bool {
+spec fn is_renamed(before: Process, after: Process, rules: Rules) -> Bool {
   after.code_start == before.code_start
     and after.stack_start == before.stack_start
     and after.mappings.size == before.mappings.size
@@ -38,9 +38,9 @@ spec fn is_renamed(after: Process, before: Process, rules: Rules) -> Bool {
     }
 }
 
-spec fn are_renamed(after: [Process], before: [Process], rules: Rules) -> Bool {
+spec fn are_renamed(before: [Process], after: [Process], rules: Rules) -> Bool {
   after.size == before.size
-    and every at, process in before { is_renamed(after[at], process, rules) }
+    and every at, process in before { is_renamed(process, after[at], rules) }
 }
 
 spec fn has_rules_for(by_path: RulesByPath, process: Process, rules: Rules) -> Bool {
@@ -55,7 +55,7 @@ pub fn apply(edit launches: List<Launch>, rules: Rules) -> Set<Int> {
   claim launches.size == (old launches).size
   claim if succeeds {
     every at, launch in old launches {
-      are_renamed(launches[at].processes, launch.processes, rules)
+      are_renamed(launch.processes, launches[at].processes, rules)
     }
   }
 
@@ -149,7 +149,7 @@ fn paths_by_rule(launch: Launch, by_path: RulesByPath) -> PathsByRule {
 fn rename_launch(edit launch: Launch, by_path: RulesByPath) {
   claim every rules: Rules {
     if every process in old launch.processes { has_rules_for(by_path, process, rules) } {
-      are_renamed(launch.processes, old launch.processes, rules)
+      are_renamed(old launch.processes, launch.processes, rules)
     }
   }
 
@@ -158,7 +158,7 @@ fn rename_launch(edit launch: Launch, by_path: RulesByPath) {
 
 fn rename(edit process: Process, by_path: RulesByPath) {
   claim every rules: Rules {
-    if has_rules_for(by_path, old process, rules) { is_renamed(process, old process, rules) }
+    if has_rules_for(by_path, old process, rules) { is_renamed(old process, process, rules) }
   }
 
   executable = regions.executable_path(process.mappings, process.code_start)

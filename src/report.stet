@@ -131,17 +131,17 @@ fn row(group: Str, region: Matched) -> List<Text> {
 // An allocator that trims its memory to an alignment leaves new sizes in every launch. Hundreds of
 // those would bury the rest, so they get one line for each set of permissions.
 fn unmatched_lines(program: Analysis) -> List<Text> {
-  var lines = List<Text>(), passing_sizes = Map<Permissions, List<u64>>()
+  var lines = List<Text>(), occasional_sizes = Map<Permissions, List<u64>>()
   for region in program.unmatched {
-    is_passing = region.seen_in < program.observation_count and region.only_address is none
-    if is_passing and region.identity is :anonymous(permissions, size) {
-      passing_sizes.get_or_insert(permissions, []).push(size)
+    is_occasional = region.seen_in < program.observation_count and region.only_address is none
+    if is_occasional and region.identity is :anonymous(permissions, size) {
+      occasional_sizes.get_or_insert(permissions, []).push(size)
     } else {
       lines.push("{region.identity.title()}: {why_unmatched(region, program.observation_count)}")
     }
   }
 
-  for permissions, sizes in passing_sizes {
+  for permissions, sizes in occasional_sizes {
     lines.push("anonymous memory, {permissions}, {size_range(sizes.sorted())}: not in every launch")
   }
 
