@@ -8,7 +8,7 @@ import ./sample { Launch, Process }
 import ./writable { WritableCode }
 import ./regions
 
-fn losses(before: [Defect], after: [Defect]) -> List<Loss> {
+fn losses(before: [Defect], after: [Defect]) -> List<changes.Loss> {
   compare(release(before, 1), release(after, 2)).flat_map(change => change.losses)
 }
 
@@ -482,9 +482,9 @@ test "data in a baseline never excuses code that doesn't move, however each stay
   for stillness in [was, now] {
     changes = compare(still_release(stillness, :no_launch), after)
     expect changes[0].losses.filter(loss => loss is :new_fault(_))
-      == after[0].faults().map(fault => Loss.new_fault(fault))
+      == after[0].faults().map(fault => changes.Loss.new_fault(fault))
     expect changes[0].gaps.filter(gap => gap is :new_doubt(_))
-      == after[0].doubts().map(doubt => Gap.new_doubt(doubt))
+      == after[0].doubts().map(doubt => changes.Gap.new_doubt(doubt))
     expect outcome(changes) != :passed
   }
 }
