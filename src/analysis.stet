@@ -176,7 +176,8 @@ pub fn analyze(launches: [Launch], min_bits: MinBits? = none) -> List<Analysis> 
   // None is reported unless the sample has some.
   claim has_writable_code(launches) == result.any(program => program.writable_code.size > 0)
 
-  analyses = programs.find(launches).map(program => analyze_program(program, min_bits))
+  found = programs.find(launches)
+  analyses = List.filled_by(found.size, at => analyze_program(found[at], min_bits))
   prove every launch in launches {
     every process in launch.processes {
       every mapping in process.mappings {

@@ -159,6 +159,10 @@ pub fn compare(before: [Analysis], after: [Analysis]) -> List<Change> {
     has_like_partner(earlier, before, after) or misses(changes[later], before[earlier].role)
   }
 
+  prove if identical(before, after) and have_own_roles(before) {
+    every at in 0..before.size { pairs.get(at) == at and pairs.values().has(at) }
+  }
+
   changes + gone_programs(before, pairs.values())
 }
 

@@ -5,7 +5,7 @@ import ./matching { Matched }
 import ./movement { launches_to_count, launches_to_judge }
 import ./pairing
 import ./regions { Identity }
-import ./succession { EarlierNames, all_names, earlier_name, keeps_names }
+import ./succession { EarlierNames, all_names, are_plausible, earlier_name, keeps_names }
 import ./taken { CoveredCode }
 import ./writable { WritableCode }
 
@@ -70,15 +70,14 @@ spec fn has_code(name: Identity, program: Analysis) -> Bool {
   any region in program.matched { region.identity == name and region.has_code }
 }
 
+spec fn is_faultless(program: Analysis) -> Bool { program.faults().size == 0 }
+
 pub spec fn is_seen_to_be_faultless(program: Analysis, min_bits: MinBits?) -> Bool {
-  program.observation_count >= analysis.observations_needed(min_bits) and program.faults().size == 0
+  program.observation_count >= analysis.observations_needed(min_bits) and is_faultless(program)
 }
 
 pub fn find_new(before: Analysis, after: Analysis, names: EarlierNames) -> Unexcused {
-  proved require every region, earlier in names {
-    pairing.may_succeed(region, earlier, all_names(before), all_names(after))
-  }
-
+  proved require are_plausible(names, before, after)
   claim every fault in after.faults() {
     result.faults.has(fault) or is_excused(fault, before, after)
   }
@@ -98,22 +97,95 @@ pub fn find_new(before: Analysis, after: Analysis, names: EarlierNames) -> Unexc
   excuses = valid_excuses(before, after, names)
   Unexcused {
     faults: after.faults().filter(fault => not has_excuse(fault, before, after, names, excuses)),
-    doubts: new_doubts(after, names, excuses) + uncovered_code(after, names, excuses),
+    doubts: new_doubts(after.doubts(), names, excuses)
+      + uncovered_code(after.taken.covered_code, names, excuses),
   }
+}
+
+// The baseline had this fault. Nothing is claimed of its doubts.
+spec fn is_true_of(excuse: Excuse, before: Analysis) -> Bool {
+  match excuse {
+    :fixed(name) => before.matched.any(
+      region => region.identity == name and analysis.is_seen_to_be_fixed(region.placement.addresses)
+    )
+    :repeats(name) => before.matched.any(
+      region => region.identity == name and analysis.placement_fault(region) is not none
+    )
+    :few_bits(name, minimum) => before.matched.any(
+      region => region.identity == name and analysis.bits_counted(region) < minimum
+    )
+    :writable(loosest) => before.writable_code.any(code => increases.loosest(code) == loosest)
+    :temporary_code(folder) =>
+      before.writable_code.any(code => increases.by_folder(code, before.temporary_files) == folder)
+    :doubt(_) | :covered_code(_) => true
+  }
+}
+
+// Each is true of the baseline, and none is about a matched region that has since gained code.
+spec fn are_valid(
+  excuses: Set<Excuse>,
+  before: Analysis,
+  after: Analysis,
+  names: EarlierNames,
+) -> Bool {
+  every excuse in excuses {
+    is_true_of(excuse, before) and every earlier in before.matched {
+      every name: Identity {
+        if excuse.subject() == :region(earlier.identity)
+            and earlier_name(name, names) == earlier.identity {
+          earlier.has_code or not has_code(name, after)
+        }
+      }
+    }
+  }
+}
+
+spec fn has_only_doubts(excuses: [Excuse]) -> Bool {
+  every excuse in excuses { excuse is :doubt(_) | :covered_code(_) }
 }
 
 // Data never excuses code. So whatever was wrong with a region or an address is no excuse if it has
 // code now, and had none in the baseline.
 fn valid_excuses(before: Analysis, after: Analysis, names: EarlierNames) -> Set<Excuse> {
-  code_then = Set.of(subjects_with_code(before))
-  code_now = Set.of(subjects_with_code(after).map(subject => earlier_subject(subject, names)))
+  claim are_valid(result, before, after, names)
+  claim if is_faultless(before) { has_only_doubts(result.keys()) }
+  claim if identical(before, after) and keeps_names(names) {
+    (every fault in after.faults() { result.has(excuse_from(fault)) })
+      and (every doubt in after.doubts() { result.has(:doubt(doubt)) })
+      and every code in after.taken.covered_code { result.has(:covered_code(code.address)) }
+  }
+
+  gained = gained_code(before, after, names)
   Set.of(all_excuses(before).filter(excuse => {
-    subject = excuse.subject() else return true
-    code_then.has(subject) or not code_now.has(subject)
+    not (excuse.subject() is some(subject) and gained.has(subject))
   }))
 }
 
+// What has code now and had none in the baseline, under the name that it had there.
+fn gained_code(before: Analysis, after: Analysis, names: EarlierNames) -> Set<Subject> {
+  claim every earlier in before.matched {
+    every name: Identity {
+      if has_code(name, after) and earlier_name(name, names) == earlier.identity {
+        earlier.has_code or result.has(:region(earlier.identity))
+      }
+    }
+  }
+
+  claim if identical(before, after) and keeps_names(names) {
+    every subject: Subject { not result.has(subject) }
+  }
+
+  with_code = Set.of(subjects_with_code(after).map(subject => earlier_subject(subject, names)))
+  with_code.difference(Set.of(subjects_with_code(before)))
+}
+
 fn all_excuses(before: Analysis) -> List<Excuse> {
+  claim every excuse in result { is_true_of(excuse, before) }
+  claim if is_faultless(before) { has_only_doubts(result) }
+  claim every fault in before.faults() { result.has(excuse_from(fault)) }
+  claim every doubt in before.doubts() { result.has(:doubt(doubt)) }
+  claim every code in before.taken.covered_code { result.has(:covered_code(code.address)) }
+
   before.faults().map(fault => excuse_from(fault))
     + before.writable_code.filter_map(
       code => Excuse.temporary_code(try increases.by_folder(code, before.temporary_files))
@@ -142,6 +214,8 @@ fn Excuse.subject(self) -> Subject? {
 }
 
 fn subjects_with_code(program: Analysis) -> List<Subject> {
+  claim every region in program.matched { result.has(:region(region.identity)) == region.has_code }
+
   addresses = program.taken.always + program.taken.often
   program.matched.filter(each => each.has_code).map(each => Subject.region(each.identity))
     + program.unmatched.filter(each => each.has_code).map(each => Subject.region(each.identity))
@@ -166,6 +240,15 @@ fn has_excuse(
   names: EarlierNames,
   excuses: Set<Excuse>,
 ) -> Bool {
+  proved require are_plausible(names, before, after), are_valid(excuses, before, after, names)
+  claim if result { is_excused(fault, before, after) } by { cases fault }
+  claim if keeps_names(names) and excuses.has(excuse_from(fault)) { result }
+  claim if result and has_only_doubts(excuses.keys()) {
+    before.observation_count < if fault is :few_bits(_, _, _) { 32 } else { 8 }
+  }
+
+  claim if result and fault is :writable(_) { before.writable_code.size > 0 }
+
   match fault {
     :fixed(region) => before.observation_count < launches_to_judge
       or excuses.has(:fixed(earlier_name(region, names)))
@@ -184,8 +267,10 @@ fn was_fixed_or_repeating(region: Identity, excuses: Set<Excuse>) -> Bool {
   excuses.has(:fixed(region)) or excuses.has(:repeats(region))
 }
 
-fn new_doubts(after: Analysis, names: EarlierNames, excuses: Set<Excuse>) -> List<Doubt> {
-  after.doubts()
+fn new_doubts(doubts: [Doubt], names: EarlierNames, excuses: Set<Excuse>) -> List<Doubt> {
+  claim if keeps_names(names) and doubts.all(doubt => excuses.has(:doubt(doubt))) { result == [] }
+
+  doubts
     .filter(doubt => not doubt.is_lack_of_observations())  // The gap `small_sample` covers those.
     .filter(doubt => not excuses.has(:doubt(earlier_doubt(doubt, names))))
 }
@@ -202,8 +287,14 @@ fn earlier_doubt(doubt: Doubt, names: EarlierNames) -> Doubt {
 
 // Covered code has no doubt of its own, since some data's fault or doubt speaks for its address. If
 // that data stayed put in the baseline too, it may be excused, so the code needs its own excuse.
-fn uncovered_code(after: Analysis, names: EarlierNames, excuses: Set<Excuse>) -> List<Doubt> {
-  after.taken.covered_code
+fn uncovered_code(
+  covered: [CoveredCode],
+  names: EarlierNames,
+  excuses: Set<Excuse>,
+) -> List<Doubt> {
+  claim if covered.all(code => excuses.has(:covered_code(code.address))) { result == [] }
+
+  covered
     .filter(code => code.covered_by.any(region => stayed_put(earlier_name(region, names), excuses)))
     .filter(code => not was_often_there(code, excuses))
     .map(code => Doubt.often_taken(code.address))

@@ -61,13 +61,16 @@ pub fn compare_program(before: Analysis, after: Analysis) -> Change {
   (added, removed) = (succession.added(after, names), succession.removed(before, names))
   prove if identical(before, after) { added == [] }
   new = excuses.find_new(before, after, names)
-  grown = increases.find(before, after)
+  faults = new.faults.map(fault => Loss.new_fault(fault))
+  grown = increases.find(before, after).map(increase => Loss.more_writable(increase))
   placed = placements.compare(before, after, names)
+  prove if increases.has_more_writable_code(before, after) {
+    grown.size > 0 and (faults + grown + placed.losses)[faults.size] is :more_writable(_)
+  }
+
   Change {
     role: after.role,
-    losses: new.faults.map(fault => Loss.new_fault(fault))
-      + grown.map(increase => Loss.more_writable(increase))
-      + placed.losses,
+    losses: faults + grown + placed.losses,
     gaps: other_name(before.role, after.role)
       + new.doubts.map(doubt => Gap.new_doubt(doubt))
       + succession.no_longer_matched(before, after, names)

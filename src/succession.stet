@@ -17,11 +17,15 @@ pub spec fn keeps_names(names: EarlierNames) -> Bool {
   every later, earlier in names { later == earlier }
 }
 
-pub fn earlier_names(before: Analysis, after: Analysis) -> EarlierNames {
-  claim every region, earlier in result {
+// Each region succeeds itself, or one with a like name that has gone.
+pub spec fn are_plausible(names: EarlierNames, before: Analysis, after: Analysis) -> Bool {
+  every region, earlier in names {
     pairing.may_succeed(region, earlier, all_names(before), all_names(after))
   }
+}
 
+pub fn earlier_names(before: Analysis, after: Analysis) -> EarlierNames {
+  claim are_plausible(result, before, after)
   claim every region in all_names(after) {
     if all_names(before).has(region) { result.get(region) == region }
   }
