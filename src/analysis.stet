@@ -288,7 +288,6 @@ pub fn Analysis.faults(self) -> List<Fault> {
     if placement_fault(region) is some(fault) { result.has(fault) }
   }
 
-  claim if @matched.any(region => placement_fault(region) is not none) { result.size > 0 }
   claim every code in @writable_code { result.has(:writable(code)) }
   claim every fault in result {
     match fault {

@@ -59,10 +59,12 @@ spec fn is_small(sample: [Analysis]) -> Bool {
   sample.all(program => program.observation_count < 32)
 }
 
+// There's a change for each program of the release, in order, and then for each that has gone.
 pub fn compare(before: [Analysis], after: [Analysis]) -> List<Change> {
+  claim result.size >= after.size
+
   // After a release that was seen to have no faults, any fault is a loss, however the programs are
   // paired.
-  claim result.size >= after.size
   claim every at in 0..after.size {
     if before.all(program => excuses.is_seen_to_be_faultless(program, after[at].min_bits)) {
       if after[at].faults().size > 0 { result[at].losses.size > 0 }
@@ -74,6 +76,7 @@ pub fn compare(before: [Analysis], after: [Analysis]) -> List<Change> {
     every at, program in after { is_judged_in_full(result[at], program, before, after) }
   }
 
+  // After a release that had no writable code, any is a loss, however small its sample was.
   claim if before.all(program => program.writable_code.size == 0) {
     every at, program in after {
       program.writable_code.size == 0 or result[at].losses.size > 0
@@ -85,16 +88,12 @@ pub fn compare(before: [Analysis], after: [Analysis]) -> List<Change> {
     has_like_partner(at, before, after) or result.any(change => misses(change, program.role))
   }
 
-  claim if before.size > 0 and (is_small(before) or is_small(after)) {
-    result.any(change => change.gaps.size > 0)
-  }
-
-  // A program with too few observations to judge or compare stops a pass, whatever the others have.
+  // A program with too few observations in the baseline stops a pass, whatever the others have.
   claim if before.any(program => program.observation_count < 32) {
     result.any(change => change.gaps.size > 0)
   }
 
-  // These are the gaps that no rule can accept.
+  // One with too few in the release has a gap that no rule can accept. So does a small sample.
   claim every at, program in after {
     program.has_enough_observations() or lacks_observations(result[at])
   }
@@ -103,6 +102,7 @@ pub fn compare(before: [Analysis], after: [Analysis]) -> List<Change> {
     result.any(change => lacks_observations(change))
   }
 
+  // Nothing has changed in a release that's compared with itself.
   claim if identical(before, after) and have_own_roles(before) {
     result.size == after.size and every at, program in after { is_unchanged(result[at], program) }
   }

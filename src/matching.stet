@@ -63,8 +63,7 @@ spec fn has_just_one(regions: [Region], name: Identity) -> Bool {
 }
 
 pub fn match_regions(observations: [Observation]) -> Matching {
-  // A matched region has one address for each observation, and no more.
-  claim every region in result.matched { region.placement.addresses.size == observations.size }
+  // With Matching's own claim, this gives a matched region one address for each observation.
   claim result.regions.size == observations.size
 
   // No region is dropped.
@@ -136,7 +135,6 @@ fn pin_changing_regions(
 
 fn match_by_identity(take found: List<List<Region>>) -> Matching {
   claim result.regions == found
-  claim every region in result.matched { region.placement.addresses.size == found.size }
   claim every at, regions in found {
     every region in regions {
       result.matched.any(

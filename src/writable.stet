@@ -73,10 +73,6 @@ pub fn count(process: Process) -> MappingCounts {
 
 // There's one entry for each mapping of writable code.
 pub fn find(process: Process) -> List<WritableCode> {
-  claim if process.mappings.any(each => each.permissions.has('w') and each.permissions.has('x')) {
-    result.size > 0
-  }
-
   claim result == process.mappings.filter_map(mapping => code_in(process, mapping))
 
   executable = regions.executable_path(process.mappings, process.code_start)
