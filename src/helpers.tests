@@ -201,3 +201,30 @@ pub fn report_on(launches: [Launch], machine: Str = "") -> Text {
   found = findings.in_programs(analyses, no_rules)
   report.describe(machine, analyses, found, programs.count_workers(launches))
 }
+
+// A JIT of `jit_pages` in every launch, and 64 MiB more writable code in the first `extra_in`.
+pub fn with_jit(
+  take launches: List<Launch>,
+  jit_pages: u64 = 16,
+  extra_in: Int = 0,
+) -> List<Launch> {
+  changed(launches, (at, edit process) => {
+    libraries = process.mappings[2].start
+    add_mapping(edit process, mapping("", libraries - (1 << 21), "rwxp", pages: jit_pages))
+    if at < extra_in {
+      add_mapping(edit process, mapping("", libraries - (1 << 27), "rwxp", pages: 16_384))
+    }
+  })
+}
+
+// Each launch maps code twice from each of its `files` temporary files, as libffi does.
+pub fn with_temporary_code(count: Int, seed: Int, files: Int = 1) -> List<Launch> {
+  changed(
+    healthy_launches(count, seed),
+    (at, edit process) => for file in 1..=files {
+      path = "/tmp/ffi{word_for(1000 * seed + 10 * at + file)} (deleted)"
+      start = process.code_start + (u64(file) << 32)
+      for added in mapped_twice(path, start, u64(file)) { add_mapping(edit process, added) }
+    },
+  )
+}

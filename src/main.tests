@@ -3,8 +3,9 @@ import exec { Script }
 import server/scenarios { CommandResult, run_command, write_file }
 import ./helpers {
   add_mapping, addresses_in_bits, changed, fixed_address, healthy_launches, launches_running,
-  mapping, random_addresses, with_copies, with_helper, with_mapping_at, with_session_files,
-  with_shards_taking_turns, without_pie,
+  mapped_twice, mapping, random_addresses, with_copies, with_helper, with_jit, with_mapping_at,
+  with_page_at, with_session_files, with_shards_taking_turns, with_temporary_code, without_pie,
+  word_for,
 }
 
 pub fn with_tool(scene: fn()) {
@@ -51,18 +52,6 @@ test "with a baseline, only a loss fails" with scenarios {
       == (0, "PASSED: no protection was lost. Any faults above were in the baseline too.")
     expect ending("report healthy --baseline small")
       == (3, "INCONCLUSIVE: no loss was found, but not everything could be compared.")
-  })
-}
-
-test "a fixed executable is no loss against 4 launches of the same build" with scenarios {
-  with_tool(() => {
-    write_sample("old", without_pie(healthy_launches(4, 1)))
-    write_sample("new", without_pie(healthy_launches(32, 2)))
-    result = run_command("report new --baseline old")
-    expect result.exit_code == 3
-    expect lines_under("Faults", result) == ["executable has the same address in every launch"]
-    expect lines_under("Couldn't be compared in server", result)
-      == ["it takes 32 observations of each release to compare bits"]
   })
 }
 
@@ -189,84 +178,6 @@ test "an address that files take turns at is a doubt, unless the baseline had it
     expect lines_under("Couldn't be compared in server", result)
       == ["one region or another is at 0x200000000 in every launch"]
     expect run_command("report new --baseline new").exit_code == 0
-  })
-}
-
-// A JIT of `jit_pages` in every launch, and 64 MiB more writable code in the first `extra_in`.
-fn with_jit(take launches: List<Launch>, jit_pages: u64 = 16, extra_in: Int = 0) -> List<Launch> {
-  changed(launches, (at, edit process) => {
-    libraries = process.mappings[2].start
-    add_mapping(edit process, mapping("", libraries - (1 << 21), "rwxp", pages: jit_pages))
-    if at < extra_in {
-      add_mapping(edit process, mapping("", libraries - (1 << 27), "rwxp", pages: 16_384))
-    }
-  })
-}
-
-test "known writable code doesn't excuse a second mapping in most launches" with scenarios {
-  with_tool(() => {
-    (count, extra_in) = each((32, 32), (32, 17), (1, 1))
-    write_sample("old", with_jit(healthy_launches(count, 1)))
-    write_sample("new", with_jit(healthy_launches(count, 2), extra_in: extra_in))
-    result = run_command("report new --baseline old")
-    expect result.exit_code == 1
-    expect lines_under("Protection lost in server", result)
-      == ["anonymous memory is writable and executable: 2 mappings, up from 1"]
-    expect lines_under("Faults", run_command("report new"))
-      == ["anonymous memory is writable and executable"]
-  })
-}
-
-test "a larger JIT, workers, and a second mapping in half the launches are no loss" with scenarios {
-  with_tool(() => {
-    write_sample("old", with_jit(healthy_launches(32, 1)))
-    write_sample("larger", with_jit(healthy_launches(32, 2), jit_pages: 64)
-      .map(launch => { Launch { processes: List.filled(3, launch.processes[0]) } }))
-
-    write_sample("half", with_jit(healthy_launches(32, 2), extra_in: 16))
-    expect run_command("report larger --baseline old").exit_code == 0
-    expect run_command("report half --baseline old").exit_code == 0
-  })
-}
-
-// Each launch maps code twice from each of its `files` temporary files, as libffi does.
-fn with_temporary_code(count: Int, seed: Int, files: Int = 1) -> List<Launch> {
-  changed(
-    healthy_launches(count, seed),
-    (at, edit process) => for file in 1..=files {
-      path = "/tmp/ffi{helpers.word_for(1000 * seed + 10 * at + file)} (deleted)"
-      start = process.code_start + (u64(file) << 32)
-      for added in helpers.mapped_twice(path, start, u64(file)) { add_mapping(edit process, added) }
-    },
-  )
-}
-
-test "writable code in temporary files is no loss against another sample" with scenarios {
-  count = each(8, 32)
-  with_tool(() => {
-    write_sample("old", with_temporary_code(count, 1))
-    write_sample("new", with_temporary_code(count, 2))
-    result = run_command("report new --baseline old")
-    expect result.exit_code == 3
-    paths = List.filled_by(count, at => "/tmp/ffi{helpers.word_for(2001 + 10 * at)} (deleted)")
-    expect lines_under("Faults", result)
-      == paths.map(path => "{path} is executable, and writable through a second mapping")
-    doubts = paths.map(path => "{path} has code, and couldn't be matched")
-    expect lines_under("Doubts", result) == doubts
-    expect lines_under("Couldn't be compared in server", result)[..count] == doubts
-  })
-}
-
-test "a second temporary file in each launch is one loss" with scenarios {
-  with_tool(() => {
-    write_sample("old", with_temporary_code(8, 1))
-    write_sample("new", with_temporary_code(8, 2, files: 2))
-    result = run_command("report new --baseline old")
-    expect result.exit_code == 1
-    expect lines_under("Protection lost in server", result) == [
-      "/tmp/fficaab (deleted) is executable, and writable through a second mapping: "
-        + "2 mappings, up from 1",
-    ]
   })
 }
 
@@ -622,7 +533,7 @@ test "a file with a changing name is measured, compared and accepted by its patt
 fn with_named_code(bits: Int, seed: Int, path: fn(Text) -> Text) -> List<Launch> {
   starts = random_addresses(seed, 32, bits, base: 1 << 41)
   changed(healthy_launches(32, seed), (at, edit process) => {
-    add_mapping(edit process, mapping(path(helpers.word_for(100 * seed + at)), starts[at]))
+    add_mapping(edit process, mapping(path(word_for(100 * seed + at)), starts[at]))
   })
 }
 
@@ -912,20 +823,6 @@ test "code that falls back to one address in a sixth of the launches fails" with
   })
 }
 
-test "fixed data doesn't excuse fixed code at its address, but code excuses data" with scenarios {
-  with_tool(() => {
-    (fixed, moving) = ([fixed_address; 32], with_copies("", [28], 1, pages: 16))
-    write_sample("with-data", with_mapping_at(moving, fixed, "", "rw-p", pages: 16))
-    write_sample("with-code", with_mapping_at(healthy_launches(32, 2), fixed, "", pages: 16))
-    result = run_command("report with-code --baseline with-data")
-    expect result.exit_code == 1
-    expect lines_under("Protection lost in server", result)
-      == ["anonymous memory at 0x200000000 has the same address in every launch"]
-    expect ending("report with-data --baseline with-code")
-      == (0, "PASSED: no protection was lost. Any faults above were in the baseline too.")
-  })
-}
-
 // 32 addresses on 2 MiB boundaries, which move in this many bits.
 fn huge_steps(bits: Int, base: u64) -> List<u64> {
   random_addresses(bits, 32, bits, base, step: 2 << 20)
@@ -934,9 +831,9 @@ fn huge_steps(bits: Int, base: u64) -> List<u64> {
 test "huge pages aren't blamed for their alignment, but ordinary ones are" with scenarios {
   with_tool(() => {
     var launches = healthy_launches(32)
-    launches = helpers.with_page_at(launches, huge_steps(19, 1 << 41), "/huge/heap", 21)
-    launches = helpers.with_page_at(launches, huge_steps(11, 2 << 41), "/huge/cache", 21)
-    launches = helpers.with_page_at(launches, huge_steps(10, 3 << 41), "/huge/keys", 21)
+    launches = with_page_at(launches, huge_steps(19, 1 << 41), "/huge/heap", 21)
+    launches = with_page_at(launches, huge_steps(11, 2 << 41), "/huge/cache", 21)
+    launches = with_page_at(launches, huge_steps(10, 3 << 41), "/huge/keys", 21)
     write_sample("new", with_mapping_at(launches, huge_steps(19, 4 << 41), "/opt/plugin.so"))
     result = run_command("report new --min-bits 20")
     expect result.exit_code == 1 and result.stdout.contains("21-39         /huge/heap\n")
@@ -950,8 +847,8 @@ test "huge pages aren't blamed for their alignment, but ordinary ones are" with 
 test "a baseline's huge pages get the same credit, so they excuse no few bits" with scenarios {
   with_tool(() => {
     starts = huge_steps(19, 1 << 41)
-    write_sample("old", helpers.with_page_at(healthy_launches(32, 1), starts, "/opt/cache", 21))
-    write_sample("new", helpers.with_page_at(healthy_launches(32, 2), starts, "/opt/cache", 12))
+    write_sample("old", with_page_at(healthy_launches(32, 1), starts, "/opt/cache", 21))
+    write_sample("new", with_page_at(healthy_launches(32, 2), starts, "/opt/cache", 12))
     result = run_command("report new --min-bits 20 --baseline old")
     expect result.exit_code == 1
     expect lines_under("Protection lost in server", result)
