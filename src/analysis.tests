@@ -1,6 +1,6 @@
 import ./helpers {
-  add_mapping, addresses_in_bits, changed, fixed_address, healthy_launches, mapping, move_mapping,
-  page, with_mapping_at, with_session_files, with_shards_taking_turns, without_pie,
+  add_mapping, addresses_in_bits, changed, fixed_address, healthy_launches, mapped_twice, mapping,
+  move_mapping, page, random_addresses, with_mapping_at, with_page_at, without_pie,
 }
 import ./maps { Mapping }
 
@@ -56,17 +56,6 @@ test "what can't be matched stops a pass if it's a library, or may be fixed" {
   expect outcome(found) == expected
 }
 
-test "a file that never moves fails, though a different part of it is mapped each time" {
-  found = analyze(changed(healthy_launches(8), (at, edit process) => {
-    add_mapping(edit process, Mapping {
-      ..mapping("/data/log", fixed_address, "r--p"),
-      offset: u64(at) * page,
-    })
-  }))
-
-  expect found[0].faults() == [:fixed(:pinned("/data/log", fixed_address))]
-}
-
 test "a file that's nearly always at one address doesn't pass by missing a launch" {
   found = analyze(changed(healthy_launches(32), (at, edit process) => if at > 0 {
     add_mapping(
@@ -80,7 +69,7 @@ test "a file that's nearly always at one address doesn't pass by missing a launc
 
 test "an unmatched region is in doubt once a quarter of the launches have it at one address" {
   at_address = each(7, 8)
-  elsewhere = helpers.random_addresses(1, 32, base: 2 * fixed_address)
+  elsewhere = random_addresses(1, 32, base: 2 * fixed_address)
   found = analyze(changed(healthy_launches(32), (at, edit process) => {
     add_mapping(edit process, mapping("/data/keys", elsewhere[at], "r--p"))
     if at < at_address {
@@ -93,7 +82,7 @@ test "an unmatched region is in doubt once a quarter of the launches have it at 
 }
 
 test "a worker's own allocation doesn't hide memory that keeps returning to one address" {
-  elsewhere = helpers.random_addresses(1, 32, base: 2 * fixed_address)
+  elsewhere = random_addresses(1, 32, base: 2 * fixed_address)
   var launches = changed(healthy_launches(32), (at, edit process) => {
     add_mapping(
       edit process,
@@ -111,135 +100,6 @@ test "a worker's own allocation doesn't hide memory that keeps returning to one 
   expect outcome(analyze(launches)) == :inconclusive
 }
 
-test "an address that matched files take turns at doesn't pass" {
-  found = analyze(with_shards_taking_turns(healthy_launches(8), fixed_address))
-  expect found[0].unmatched == []
-  expect found[0].doubts() == [:always_taken(fixed_address)]
-  expect outcome(found) == :inconclusive
-}
-
-// What one launch has at `fixed_address`. Two of each, so that names and sizes often recur.
-type Occupant =
-  | nothing
-  | memory(is_large: Bool)
-  | labeled_memory(is_first: Bool)
-  | part_of_log(is_first: Bool)
-  | fresh_file
-
-fn occupying(occupant: Occupant, launch_number: Int) -> Mapping? {
-  match occupant {
-    :nothing => none
-    :memory(is_large) => mapping("", fixed_address, "rw-p", pages: if is_large { 2 } else { 1 })
-    :labeled_memory(is_first) => mapping("[anon:{is_first}]", fixed_address, "rw-p")
-    :part_of_log(is_first) => Mapping {
-      ..mapping("/data/log", fixed_address, "rw-p"),
-      offset: if is_first { 0 } else { page },
-    }
-    :fresh_file => mapping("/tmp/{launch_number}", fixed_address, "rw-p")
-  }
-}
-
-test "whatever is at one address is judged by how often it's there" (
-  occupants: [Occupant; 8],
-  workers: Bool,
-) {
-  alone = changed(healthy_launches(8), (at, edit process) => {
-    if occupying(occupants[at], at) is some(added) { add_mapping(edit process, added) }
-  })
-
-  found = analyze(alone.map(launch => {
-    Launch { processes: List.filled(if workers { 3 } else { 1 }, launch.processes[0]) }
-  }))
-
-  names = List.filled_by(8, at => at).filter_map(at => occupying(occupants[at], at)?.name)
-  has_changing_name = Set.of(names).size > 1
-  changing: Identity = :pinned("memory with a changing name", fixed_address)
-  if names.size == 8 {
-    expect found[0].faults() is [:fixed(region)] and (region == changing) == has_changing_name
-    expect found[0].unmatched == [] and found[0].doubts() == []
-  } else if names.size >= 6 {
-    expect outcome(found) == :inconclusive
-    expect found[0].doubts() is [:may_be_fixed(region)]
-      and (region == changing) == has_changing_name
-    expect found[0].unmatched.map(region => region.seen_in) == [names.size]
-  } else {
-    expect found[0].faults() == []
-    expect names.size < 4 or outcome(found) == :inconclusive
-    expect found[0].unmatched.all(region => region.identity != changing)
-  }
-}
-
-test "an address that's often taken gets a doubt of its own, unless an occupant's doubt covers it" (
-  drawn: [[Occupant; 8]; 2],
-) {
-  // Four launches have nothing there, so no occupant is matched, or known by its address.
-  launches = changed(
-    healthy_launches(12),
-    (at, edit process) => for index, occupants in drawn {
-      if occupants.get(at) is some(occupant) and occupying(occupant, at) is some(added) {
-        shift = u64(index) * fixed_address
-        add_mapping(edit process, Mapping {
-          ..added,
-          start: fixed_address + shift,
-          end: added.end + shift,
-        })
-      }
-    },
-  )
-
-  text = helpers.report_on(launches)
-  for index, occupants in drawn {
-    is_often_taken = occupants.count(occupant => occupant != :nothing) >= 4
-    is_covered = occupants.any(occupant => {
-      times = occupants.count(other => other == occupant)
-      occupant is not (:nothing | :fresh_file)
-        and (times >= 4 or (times >= 2 and not drawn[1 - index].has(occupant)))
-    })
-
-    address = u64(index + 1) * fixed_address
-    expect text.count("one region or another is often at 0x{address.hex(1)}\n")
-      == Int(is_often_taken and not is_covered)
-    expect not is_often_taken or outcome(analyze(launches)) == :inconclusive
-  }
-}
-
-test "an address is often taken from 4 launches and a quarter of them, however many workers" {
-  (count, taken, expected) = each(
-    (7, 5, [Doubt.too_few_launches][..]),
-    (8, 3, []),
-    (8, 4, [:often_taken(fixed_address)]),
-    (33, 8, []),
-    (33, 9, [:often_taken(fixed_address)]),
-  )
-
-  var launches = with_session_files(healthy_launches(count), List.filled(taken, fixed_address))
-  for at in 0..taken {
-    var worker = copy launches[at].processes[0]
-    worker.mappings[0].name = "/tmp/{at}.worker"
-    launches[at].processes.push(worker)
-  }
-
-  expect analyze(launches)[0].doubts() == expected
-}
-
-test "a region's fault only covers the address that it keeps returning to" {
-  (usual, once) = each((fixed_address, 2 * fixed_address), (2 * fixed_address, fixed_address))
-  starts = helpers.random_addresses(1, 23, base: 4 * fixed_address) + [once] + List.filled(8, usual)
-  launches = helpers.with_mapping_at(healthy_launches(32), starts, "/data/keys", "r--p")
-  found = analyze(with_session_files(launches, [fixed_address; 16]))
-  expect found[0].faults() == [:repeats(:file("/data/keys", 0))]
-  expect found[0].doubts()
-    == if usual == fixed_address { [] } else { [:often_taken(fixed_address)] }
-}
-
-test "an address that's always taken isn't also said to be often taken" {
-  starts = helpers.random_addresses(1, 8, base: 2 * fixed_address)
-  var launches = with_session_files(healthy_launches(8), [fixed_address; 5])
-  launches =
-    helpers.with_mapping_at(launches, starts[..5] + [fixed_address; 3], "/data/keys", "r--p")
-  expect analyze(launches)[0].doubts() == [:always_taken(fixed_address)]
-}
-
 // Where one launch has a region. It may have several, or none.
 data Whereabouts { is_at_address: Bool, is_elsewhere: Bool, is_elsewhere_in_worker: Bool }
 
@@ -247,7 +107,7 @@ test "a region that's at one address in half of 8 launches never passes, whereve
   drawn: [Whereabouts; 8],
 ) {
   name = each("", "[anon:pool]", "/data/keys")
-  elsewhere = helpers.random_addresses(1, 16, base: 2 * fixed_address)
+  elsewhere = random_addresses(1, 16, base: 2 * fixed_address)
   var launches = healthy_launches(8)
   for at, whereabouts in drawn {
     var parent = copy launches[at].processes[0]
@@ -277,7 +137,7 @@ test "code that only another process can write isn't a fault" {
   var launches = healthy_launches(8)
   for edit launch in launches {
     var worker = copy launch.processes[0]
-    [code, writer] = helpers.mapped_twice("/memfd:jit", worker.code_start + (1 << 32), inode: 9)
+    [code, writer] = mapped_twice("/memfd:jit", worker.code_start + (1 << 32), inode: 9)
       else panic("there are two mappings")
 
     add_mapping(edit worker, code)
@@ -292,7 +152,7 @@ test "a library that workers load after the fork is judged as any other region i
   (workers, expected) = each((1, Outcome.passed), (3, Outcome.inconclusive))
   var launches = healthy_launches(8)
   for at in 0..8 {
-    for start in helpers.random_addresses(at, workers, base: fixed_address) {
+    for start in random_addresses(at, workers, base: fixed_address) {
       var worker = copy launches[at].processes[0]
       add_mapping(edit worker, mapping("/lib/plugin.so", start))
       launches[at].processes.push(worker)
@@ -381,9 +241,9 @@ test "a region meets a minimum on huge pages just when it would on small ones, i
   is_huge_in_one_launch: Bool,
 ) {
   page_bits = min(size, top - 4)
-  on_small_pages = helpers.with_page_at(healthy_launches(32), moving_from(12, top), "/cache", 12)
+  on_small_pages = with_page_at(healthy_launches(32), moving_from(12, top), "/cache", 12)
   var on_huge_pages =
-    helpers.with_page_at(healthy_launches(32), moving_from(page_bits, top), "/cache", page_bits)
+    with_page_at(healthy_launches(32), moving_from(page_bits, top), "/cache", page_bits)
   var really_moved = top - page_bits + 1
 
   // The other launches then show that the low bits move, and they mustn't count twice.

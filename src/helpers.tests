@@ -228,3 +228,6 @@ pub fn with_temporary_code(count: Int, seed: Int, files: Int = 1) -> List<Launch
     },
   )
 }
+
+// The doubt about `fixed_address`, as it's printed.
+pub const often_taken_line = "one region or another is often at 0x200000000"

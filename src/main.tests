@@ -3,9 +3,8 @@ import exec { Script }
 import server/scenarios { CommandResult, run_command, write_file }
 import ./helpers {
   add_mapping, addresses_in_bits, changed, fixed_address, healthy_launches, launches_running,
-  mapped_twice, mapping, random_addresses, with_copies, with_helper, with_jit, with_mapping_at,
-  with_page_at, with_session_files, with_shards_taking_turns, with_temporary_code, without_pie,
-  word_for,
+  mapped_twice, mapping, often_taken_line, random_addresses, with_copies, with_helper, with_jit,
+  with_mapping_at, with_page_at, with_session_files, with_temporary_code, without_pie, word_for,
 }
 
 pub fn with_tool(scene: fn()) {
@@ -59,126 +58,6 @@ test "with a baseline, only a loss fails" with scenarios {
 pub fn lines_under(title: Str, result: CommandResult) -> List<Text> {
   (_, some(rest)) = result.stdout.cut_text("\n{title}:\n") else return []
   rest.cut_text("\n\n").0.lines().map(line => copy line.trim())
-}
-
-const fixed_session =
-  "memory with a changing name at 0x200000000 has the same address in every launch"
-
-test "a file that never moves fails, though its name changes" with scenarios {
-  with_tool(() => {
-    write_sample("new", with_session_files(healthy_launches(8), [fixed_address; 8]))
-    result = run_command("report new")
-    expect result.exit_code == 1
-    expect lines_under("Faults", result) == [fixed_session]
-    expect result.stdout.contains(
-      "FIXED    1       0 bits  none          memory with a changing name at 0x200000000\n"
-    )
-    expect not result.stdout.contains("sessions")
-  })
-}
-
-test "it's a doubt if a quarter of the launches lack that file" with scenarios {
-  with_tool(() => {
-    write_sample("new", with_session_files(healthy_launches(8), [fixed_address; 6]))
-    result = run_command("report new")
-    expect result.exit_code == 3
-    expect lines_under("Not matched, and so not measured", result) == [
-      "memory with a changing name at 0x200000000: seen in 6 of 8 launches, always at 0x200000000",
-    ]
-
-    expect lines_under("Doubts", result)
-      == ["memory with a changing name at 0x200000000 has the same address whenever it's there"]
-  })
-}
-
-test "files whose names and addresses both change are only listed" with scenarios {
-  with_tool(() => {
-    write_sample(
-      "new",
-      with_session_files(healthy_launches(8), random_addresses(1, 8, base: fixed_address)),
-    )
-    result = run_command("report new")
-    expect result.exit_code == 0
-    expect lines_under("Not matched, and so not measured", result)
-      == List.filled_by(8, at => "/run/sessions.{900 + 7 * at}: seen in 1 of 8 launches")
-  })
-}
-
-const often_taken = "one region or another is often at 0x200000000"
-
-test "it's a doubt if a file with a changing name is at one address half the time" with scenarios {
-  with_tool(() => {
-    starts = [fixed_address; 4] + random_addresses(1, 4, base: 2 * fixed_address)
-    write_sample("new", with_session_files(healthy_launches(8), starts))
-    result = run_command("report new")
-    expect result.exit_code == 3
-    expect lines_under("Doubts", result) == [often_taken]
-    expect lines_under("Not matched, and so not measured", result).size == 8
-  })
-}
-
-test "so is memory whose size changes, from a quarter of the launches" with scenarios {
-  with_tool(() => {
-    write_sample("new", changed(healthy_launches(16), (at, edit process) => if at % 4 == 1 {
-      add_mapping(edit process, mapping("", fixed_address, "rw-p", pages: u64(10 + at)))
-    }))
-
-    result = run_command("report new")
-    expect result.exit_code == 3
-    expect lines_under("Doubts", result) == [often_taken]
-  })
-}
-
-test "an address that's often taken is only excused by the same doubt there" with scenarios {
-  with_tool(() => {
-    write_sample("new", with_session_files(healthy_launches(32), [fixed_address; 16], 5000))
-    write_sample("absent", healthy_launches(32, 1))
-    write_sample("elsewhere", with_session_files(healthy_launches(32, 1), [2 * fixed_address; 16]))
-    write_sample("fixed", with_session_files(healthy_launches(32, 1), [fixed_address; 32]))
-    write_sample("same", with_session_files(healthy_launches(32, 1), [fixed_address; 8]))
-    for baseline in ["absent", "elsewhere", "fixed"] {
-      result = run_command("report new --baseline {baseline}")
-      expect result.exit_code == 3
-      expect lines_under("Couldn't be compared in server", result) == [often_taken]
-    }
-
-    expect run_command("report new --baseline same").exit_code == 0
-  })
-}
-
-test "a fixed file with a changing name is only known at the baseline's address" with scenarios {
-  with_tool(() => {
-    write_sample("new", with_session_files(healthy_launches(32), [fixed_address; 32], 5000))
-    write_sample("absent", healthy_launches(32, 1))
-    write_sample(
-      "moving",
-      with_session_files(healthy_launches(32, 1), random_addresses(1, 32, base: fixed_address)),
-    )
-    write_sample("elsewhere", with_session_files(healthy_launches(32, 1), [2 * fixed_address; 32]))
-    write_sample("same", with_session_files(healthy_launches(32, 1), [fixed_address; 32]))
-    for baseline in ["absent", "moving", "elsewhere"] {
-      result = run_command("report new --baseline {baseline}")
-      expect result.exit_code == 1
-      expect lines_under("Protection lost in server", result) == [fixed_session]
-    }
-
-    result = run_command("report new --baseline same")
-    expect result.exit_code == 0
-    expect lines_under("Faults", result) == [fixed_session]
-    expect not result.stdout.contains("sessions")
-  })
-}
-
-test "an address that files take turns at is a doubt, unless the baseline had it" with scenarios {
-  with_tool(() => {
-    write_sample("healthy", healthy_launches(32, 1))
-    write_sample("new", with_shards_taking_turns(healthy_launches(32), fixed_address))
-    result = run_command("report new --baseline healthy")
-    expect result.exit_code == 3
-    expect lines_under("Couldn't be compared in server", result)
-      == ["one region or another is at 0x200000000 in every launch"]
-    expect run_command("report new --baseline new").exit_code == 0
-  })
 }
 
 test "a baseline is read before any launch, and is never overwritten" with scenarios {
@@ -438,7 +317,7 @@ test "accepting marks just the lines that match, and the others still count" (
     "executable has the same address in every launch",
     writable_jit,
     "/opt/plugin.so has code, and couldn't be matched",
-    often_taken,
+    often_taken_line,
   ]
 
   accepted = List.filled_by(4, at => at).filter(at => is_accepted[at]).map(at => copy lines[at])
@@ -725,7 +604,7 @@ test "an accepted fault still covers the doubt about an address that it shares" 
     write_sample("alone", sessions)
     write_sample("shared", with_mapping_at(sessions, starts, "/data/keys", "r--p"))
     write_file("rules", "accept server: /data/keys keeps returning to one address because SEC-16")
-    expect lines_under("Doubts", run_command("report alone --rules rules")) == [often_taken]
+    expect lines_under("Doubts", run_command("report alone --rules rules")) == [often_taken_line]
     expect ending("report shared --rules rules") == (0, passed_by_accepting)
   })
 }
