@@ -1,6 +1,6 @@
 import ./helpers {
-  add_mapping, addresses_in_bits, changed, fixed_address, healthy_launches, mapped_twice, mapping,
-  move_mapping, page, random_addresses, with_mapping_at, with_page_at, without_pie,
+  add_mapping, changed, fixed_address, healthy_launches, mapped_twice, mapping, move_mapping, page,
+  random_addresses, without_pie,
 }
 import ./maps { Mapping }
 
@@ -160,104 +160,4 @@ test "a library that workers load after the fork is judged as any other region i
   }
 
   expect outcome(analyze(launches)) == expected
-}
-
-const plugin = Identity.file("/opt/plugin.so", 0)
-
-fn with_plugin_at(starts: [u64]) -> List<Launch> {
-  with_mapping_at(healthy_launches(starts.size), starts, "/opt/plugin.so")
-}
-
-test "a region has a fault if it moves in fewer bits than the minimum, whatever a carry flips" {
-  (bits, minimum) = (each(3, 6, 10, 16), each(1, 6, 10, 11, 16))
-  starts = addresses_in_bits(bits, base: each(fixed_address, fixed_address - 3 * page))
-  expect analyze(with_plugin_at(starts), minimum)[0].faults()
-    == if bits < minimum { [:few_bits(plugin, bits, minimum)] } else { [] }
-  expect analyze(with_plugin_at(starts))[0].faults() == []
-}
-
-test "bits that are fixed between those that move aren't counted" {
-  starts = List.filled_by(32, at => fixed_address + u64(at % 4) * page + u64(at / 4) * (1 << 28))
-  expect analyze(with_plugin_at(starts), 16)[0].faults() == [:few_bits(plugin, 5, 16)]
-}
-
-test "each region has one fault at most, in the map's order, before writable code" {
-  launches = changed(with_plugin_at(addresses_in_bits(6)), (at, edit process) => {
-    move_mapping(edit process, 5, 0x7fff_0000_0000 + u64(at % 2) * page)
-    add_mapping(edit process, mapping("/opt/jit.so", page, "rwxp"))
-  })
-
-  expect analyze(launches, 16)[0].faults() is [
-    :fixed(:file("/opt/jit.so", 0)),
-    :few_bits(:file("/opt/plugin.so", 0), 6, 16),
-    :repeats(:labeled("[stack]")),
-    :writable(_),
-  ]
-}
-
-test "an unmatched region's bits aren't counted" {
-  launches = with_mapping_at(healthy_launches(64), addresses_in_bits(6, 63), "", "r-xp")
-  expect outcome(analyze(launches, 16)) == :passed
-}
-
-test "too few bits don't explain an address that regions take turns at" {
-  launches = changed(
-    healthy_launches(32),
-    (at, edit process) => for shard in 0..32 {
-      start = fixed_address + u64((at + shard) % 32) * page
-      add_mapping(edit process, mapping("/data/shard.{shard}", start, "r--p"))
-    },
-  )
-
-  found = analyze(launches, 16)[0]
-  expect found.faults().size == 32 and found.doubts().size == 32
-  expect found.doubts() == analyze(launches)[0].doubts()
-}
-
-test "with 8 to 31 observations nothing is counted, and the last doubt says so" {
-  count = each(7, 8, 31, 32)
-  launches = with_mapping_at(with_plugin_at(addresses_in_bits(6, count)), [page], "/opt/rare.so")
-  rare = Doubt.unmatched_code(:file("/opt/rare.so", 0))
-  found = analyze(launches, 16)[0]
-  expect found.faults() == if count == 32 { [:few_bits(plugin, 6, 16)] } else { [] }
-  expect found.doubts() == match count {
-    7 => [Doubt.too_few_launches][..]
-    32 => [rare]
-    else => [rare, :too_few_to_count]
-  }
-}
-
-type TopBit = Int where 16 <= it <= 39
-type PageSize = Int where 12 <= it <= 30
-
-// Addresses that move in each bit from `low` to `high`, and never repeat.
-fn moving_from(low: Int, high: Int) -> List<u64> {
-  addresses_in_bits(high - low + 1, base: 0).map(address => (1 << 41) + (address << (low - 12)))
-}
-
-test "a region meets a minimum on huge pages just when it would on small ones, in the same range" (
-  top: TopBit,
-  size: PageSize,
-  is_huge_in_one_launch: Bool,
-) {
-  page_bits = min(size, top - 4)
-  on_small_pages = with_page_at(healthy_launches(32), moving_from(12, top), "/cache", 12)
-  var on_huge_pages =
-    with_page_at(healthy_launches(32), moving_from(page_bits, top), "/cache", page_bits)
-  var really_moved = top - page_bits + 1
-
-  // The other launches then show that the low bits move, and they mustn't count twice.
-  if is_huge_in_one_launch {
-    on_huge_pages = on_huge_pages[..1] + on_small_pages[1..]
-    really_moved = top - 11
-  }
-
-  cache = Identity.file("/cache", 0)
-  for minimum in 1..=32 {
-    [small, huge] = [on_small_pages, on_huge_pages].map(launches => {
-      analyze(launches, minimum)[0].faults().filter(fault => fault.region() == cache)
-    }) else panic("there are two samples")
-
-    expect huge == if small.is_empty() { [] } else { [:few_bits(cache, really_moved, minimum)] }
-  }
 }

@@ -1,11 +1,7 @@
 import ./analysis { analyze }
 import ./changes { Loss }
-import ./helpers {
-  addresses_in_bits, healthy_launches, launches_running, page, process_at, random_bases,
-  with_helper, with_mapping_at,
-}
+import ./helpers { healthy_launches, launches_running, page, process_at, random_bases, with_helper }
 import ./maps { Mapping }
-import ./regions { Identity }
 import ./releases { Defect, launches_of, release }
 import ./sample { Process }
 import ./writable { WritableCode }
@@ -99,83 +95,6 @@ test "programs whose titles are alike lose nothing against themselves" {
   }))
 
   expect outcome(compare(same, same)) == :passed
-}
-
-test "that it takes 32 observations to count bits is only a gap of its own in a new program" {
-  launches = healthy_launches(32, 2)
-  helped = with_helper(launches, healthy_launches(31))
-  before = analyze(healthy_launches(32, 1), 16)
-  expect compare(before, analyze(helped, 16)).map(change => change.gaps)
-    == [[], [:new_doubt(:too_few_to_count)]]
-  expect compare(before, analyze(launches[..31], 16))[0].gaps == [:small_sample]
-}
-
-// How a build places its plugin.
-type Plugin = absent | unmatched | fixed | repeats | in_bits(Int)
-
-// Judged with a minimum of 16 bits.
-fn with_plugin(plugin: Plugin, name: Str = "/opt/plugin.so", count: Int = 32) -> List<Analysis> {
-  starts: List<u64> = match plugin {
-    :absent => []
-    :unmatched => addresses_in_bits(10, count - 1)
-    :fixed => addresses_in_bits(0, count)
-    :repeats => addresses_in_bits(1, count)
-    :in_bits(bits) => addresses_in_bits(bits, count)
-  }
-
-  analyze(with_mapping_at(healthy_launches(count), starts, name), 16)
-}
-
-test "too few bits are a loss, unless that region had them, or worse, in the baseline" {
-  (before, is_loss) = each(
-    (Plugin.absent, true),
-    (Plugin.unmatched, true),
-    (Plugin.in_bits(16), true),
-    (Plugin.in_bits(15), false),
-    (Plugin.in_bits(10), false),
-    (Plugin.in_bits(6), false),
-    (Plugin.repeats, false),
-    (Plugin.fixed, false),
-  )
-
-  name = each("/opt/plugin.so", "/opt/1.1/plugin.so.2")
-  [change] =
-    compare(with_plugin(before), with_plugin(:in_bits(10), name)) else panic("expected one program")
-  expect change.losses.filter(loss => loss is :new_fault(_))
-    == if is_loss { [:new_fault(:few_bits(:file(name, 0), 10, 16))] } else { [] }
-}
-
-test "one region's fault doesn't excuse another's few bits" {
-  before = with_plugin(each(Plugin.fixed, :repeats, :in_bits(10)), "/opt/other.so")
-  expect compare(before, with_plugin(:in_bits(10)))[0].losses
-    == [:new_fault(:few_bits(:file("/opt/plugin.so", 0), 10, 16))]
-}
-
-test "a baseline with under 32 observations can't show that few bits are new" {
-  count = each(1, 7, 8, 31, 32)
-  expect outcome(compare(with_plugin(:absent, count: count), with_plugin(:in_bits(10))))
-    == if count < 32 { :inconclusive } else { :failed }
-}
-
-test "few bits are a loss in a program that the baseline never ran, however small it is" {
-  launches = with_helper(healthy_launches(32, 2), healthy_launches(32, 3))
-  changes = compare(analyze(healthy_launches(8), 23), analyze(launches, 23))
-  expect changes.map(change => change.losses)
-    == [[], [:new_fault(:few_bits(:labeled("[stack]"), 22, 23))]]
-}
-
-test "few bits in the baseline excuse no other fault, and no lost bits or places" {
-  plugin = Identity.file("/opt/plugin.so", 0)
-  before = with_plugin(:in_bits(10))
-  expect compare(before, with_plugin(:fixed))[0].losses == [:new_fault(:fixed(plugin))]
-  expect compare(before, with_plugin(:repeats))[0].losses.has(:new_fault(:repeats(plugin)))
-  expect compare(before, with_plugin(:in_bits(6)))[0].losses
-    == [:narrowed(plugin, :lost_bits(0x3c_0000, none))]
-
-  pool = addresses_in_bits(10, 15)
-  pooled =
-    with_mapping_at(healthy_launches(32), List.filled_by(32, at => pool[at % 15]), "/opt/plugin.so")
-  expect compare(before, analyze(pooled, 16))[0].losses is [:narrowed(_, :fewer_places(_))]
 }
 
 // A program's name. Those of one family differ only in digits and punctuation.

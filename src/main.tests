@@ -2,9 +2,9 @@
 import exec { Script }
 import server/scenarios { CommandResult, run_command, write_file }
 import ./helpers {
-  add_mapping, addresses_in_bits, changed, fixed_address, healthy_launches, launches_running,
-  mapped_twice, mapping, often_taken_line, random_addresses, with_copies, with_helper, with_jit,
-  with_mapping_at, with_page_at, with_session_files, with_temporary_code, without_pie, word_for,
+  add_mapping, changed, fixed_address, healthy_launches, launches_running, mapped_twice, mapping,
+  often_taken_line, random_addresses, with_copies, with_helper, with_jit, with_mapping_at,
+  with_session_files, with_temporary_code, without_pie, word_for,
 }
 
 pub fn with_tool(scene: fn()) {
@@ -148,7 +148,7 @@ fn with_heap_at(take launches: List<Launch>, start: u64) -> List<Launch> {
 
 pub fn last_line(result: CommandResult) -> Text { result.stdout.lines().last() else "" }
 
-const passed_by_accepting = "PASSED: but only with the accepted findings above."
+pub const passed_by_accepting = "PASSED: but only with the accepted findings above."
 
 test "accepted faults stay where they are, with the first matching rule's reason" with scenarios {
   with_tool(() => {
@@ -486,100 +486,6 @@ test "rules are read before any launch, and are never overwritten" with scenario
   })
 }
 
-// The plugin's range is placed so that a carry flips twelve more bits.
-fn with_narrow_plugin(count: Int = 32, seed: Int = 0) -> List<Launch> {
-  starts = addresses_in_bits(10, count, base: fixed_address - 0x20_0000)
-  with_mapping_at(healthy_launches(count, seed), starts, "/opt/plugin.so")
-}
-
-const few_bits = "/opt/plugin.so moves in only 10 bits, under the minimum of"
-
-test "a minimum adds its fault to the report, and changes nothing else" with scenarios {
-  with_tool(() => {
-    write_sample("new", with_narrow_plugin())
-    plain = run_command("report new")
-    expect plain.exit_code == 0 and plain.stdout.contains("12-33         /opt/plugin.so\n")
-    expect run_command("report new --min-bits 10") == plain
-    stdout = plain.stdout
-      .replace("\nVARYING BITS were", "\nFaults:\n  {few_bits} 11\n\nVARYING BITS were")
-      .replace(last_line(plain), "FAILED: see the faults above.")
-    expect run_command("report new --min-bits 11") == CommandResult { exit_code: 1, stdout }
-  })
-}
-
-test "a fixed region gets no second fault from a minimum" with scenarios {
-  with_tool(() => {
-    write_sample("new", without_pie(healthy_launches(32)))
-    result = run_command("report new --min-bits 16")
-    expect result.exit_code == 1 and result == run_command("report new")
-  })
-}
-
-test "too few observations to count bits can't be accepted" with scenarios {
-  with_tool(() => {
-    write_sample("new", with_narrow_plugin(31))
-    rule = "accept server: it takes 32 observations to count bits because slow"
-    write_file("rules", rule)
-    result = run_command("report new --min-bits 16 --rules rules")
-    expect (result.exit_code, last_line(result))
-      == (3, "INCONCLUSIVE: no fault was found, but see the doubts above.")
-    expect lines_under("Faults", result) == []
-    expect lines_under("Doubts", result) == ["it takes 32 observations to count bits"]
-    expect lines_under("Unused rules", result) == ["line 1: {rule}"]
-  })
-}
-
-test "under 8 observations, a minimum changes nothing" with scenarios {
-  with_tool(() => {
-    write_sample("new", with_narrow_plugin(7))
-    expect run_command("report new --min-bits 16") == run_command("report new")
-  })
-}
-
-test "a baseline is judged with the same minimum" with scenarios {
-  with_tool(() => {
-    write_sample("new", with_narrow_plugin())
-    write_sample("healthy", healthy_launches(32, 1))
-    write_sample("narrow", with_narrow_plugin(seed: 1))
-    result = run_command("report new --min-bits 16 --baseline healthy")
-    expect result.exit_code == 1 and result.stdout.ends_with("""
-
-      Added to or removed from server:
-        /opt/plugin.so is new
-
-      Protection lost in server:
-        {few_bits} 16
-
-      FAILED: protection was lost since the baseline.
-
-      """)
-
-    known = run_command("report new --min-bits 16 --baseline narrow")
-    expect (known.exit_code, last_line(known))
-      == (0, "PASSED: no protection was lost. Any faults above were in the baseline too.")
-    expect lines_under("Faults", known) == ["{few_bits} 16"]
-  })
-}
-
-test "too few bits can be accepted" with scenarios {
-  with_tool(() => {
-    write_sample("new", with_narrow_plugin())
-    write_file("rules", "accept server: {few_bits} * because SEC-20\n")
-    result = run_command("report new --min-bits 16 --rules rules")
-    expect (result.exit_code, last_line(result)) == (0, passed_by_accepting)
-    expect lines_under("Faults", result) == ["{few_bits} 16 (accepted: SEC-20)"]
-  })
-}
-
-test "a rule that spells out a minimum only accepts the fault at that minimum" with scenarios {
-  (minimum, expected) = each((12, 1), (16, 0), (17, 1))
-  with_tool(() => {
-    write_sample("new", with_narrow_plugin())
-    write_file("rules", "accept server: {few_bits} 16 because SEC-20\n")
-    expect run_command("report new --min-bits {minimum} --rules rules").exit_code == expected
-  })
-}
-
 test "a minimum has to be from 1 to 64, and is checked before any launch" with scenarios {
   with_tool(() => {
     write_sample("new", healthy_launches(32))
@@ -699,38 +605,5 @@ test "code that falls back to one address in a sixth of the launches fails" with
     expect result.exit_code == 1 and result.stdout.count("REPEATS") == 1
     expect lines_under("Faults", result)
       == ["anonymous memory, r-xp, 64 KiB keeps returning to one address"]
-  })
-}
-
-// 32 addresses on 2 MiB boundaries, which move in this many bits.
-fn huge_steps(bits: Int, base: u64) -> List<u64> {
-  random_addresses(bits, 32, bits, base, step: 2 << 20)
-}
-
-test "huge pages aren't blamed for their alignment, but ordinary ones are" with scenarios {
-  with_tool(() => {
-    var launches = healthy_launches(32)
-    launches = with_page_at(launches, huge_steps(19, 1 << 41), "/huge/heap", 21)
-    launches = with_page_at(launches, huge_steps(11, 2 << 41), "/huge/cache", 21)
-    launches = with_page_at(launches, huge_steps(10, 3 << 41), "/huge/keys", 21)
-    write_sample("new", with_mapping_at(launches, huge_steps(19, 4 << 41), "/opt/plugin.so"))
-    result = run_command("report new --min-bits 20")
-    expect result.exit_code == 1 and result.stdout.contains("21-39         /huge/heap\n")
-    expect lines_under("Faults", result) == [
-      "/huge/keys moves in only 10 bits, under the minimum of 20",
-      "/opt/plugin.so moves in only 19 bits, under the minimum of 20",
-    ]
-  })
-}
-
-test "a baseline's huge pages get the same credit, so they excuse no few bits" with scenarios {
-  with_tool(() => {
-    starts = huge_steps(19, 1 << 41)
-    write_sample("old", with_page_at(healthy_launches(32, 1), starts, "/opt/cache", 21))
-    write_sample("new", with_page_at(healthy_launches(32, 2), starts, "/opt/cache", 12))
-    result = run_command("report new --min-bits 20 --baseline old")
-    expect result.exit_code == 1
-    expect lines_under("Protection lost in server", result)
-      == ["/opt/cache moves in only 19 bits, under the minimum of 20"]
   })
 }
