@@ -1,9 +1,11 @@
+import server/scenarios { run_command, write_file }
 import ./analysis { analyze }
 import ./changes { Loss }
-import ./helpers { healthy_launches, launches_running, page, process_at, random_bases, with_helper }
-import ./maps { Mapping }
-import ./releases { Defect, launches_of, release }
-import ./sample { Process }
+import ./helpers {
+  healthy_launches, launches_running, process_at, random_bases, with_helper, without_pie,
+}
+import ./main { last_line, lines_under, passed_by_accepting, with_tool, write_sample }
+import ./releases { Defect, release }
 import ./writable { WritableCode }
 
 fn losses(before: [Defect], after: [Defect]) -> List<Loss> {
@@ -13,34 +15,6 @@ fn losses(before: [Defect], after: [Defect]) -> List<Loss> {
 test "a release that's compared with itself has lost nothing" (defects: List<Defect>) {
   same = release(defects, 1)
   expect outcome(compare(same, same)) == :passed
-}
-
-// How many pages a worker's heap and stack have grown by since the fork.
-data Growth { heap: u8, stack: u8 }
-
-fn worker_of(take process: Process, growth: Growth) -> Process {
-  (heap, stack) = (process.mappings[1], process.mappings[4])
-  process.mappings[1] = Mapping { ..heap, end: heap.end + u64(growth.heap) * page }
-  process.mappings[4] = Mapping { ..stack, start: stack.start - u64(growth.stack) * page }
-  process
-}
-
-test "workers that have grown since the fork change no verdict and no count" (
-  defects: List<Defect>,
-  workers: [Growth; 3],
-) {
-  var launches = launches_of(defects, 1)
-  for edit launch in launches {
-    for growth in workers {
-      launch.processes.push(worker_of(launch.processes[0], growth))
-    }
-  }
-
-  (alone, with_workers) = (release(defects, 1), analyze(launches))
-  expect with_workers.map(program => (program.matched, program.faults(), program.doubts()))
-    == alone.map(program => (program.matched, program.faults(), program.doubts()))
-  expect outcome(compare(alone, with_workers)) == :passed
-  expect outcome(compare(with_workers, alone)) == :passed
 }
 
 test "each defect fails once, and then is known" {
@@ -127,4 +101,44 @@ test "first programs with like names need no rule, even if only their order pair
   after = launches_running(["/opt/job_3"], 32, 2)
   expect compare(analyze(before), analyze(after)).map(change => change.gaps)
     == [[], [:program_gone]]
+}
+
+const not_authd = "it's compared with the baseline's authd, which has another name"
+
+test "a start script doesn't pass in the place of a server that has died" with scenarios {
+  with_tool(() => {
+    write_sample("old", launches_running(["/opt/authd"], 32, 1))
+    write_sample("new", launches_running(["/usr/bin/dash", "/usr/bin/sleep"], 32, 2))
+    result = run_command("report new --baseline old")
+    expect result.exit_code == 3 and result.stdout.ends_with("""
+
+      Couldn't be compared in dash:
+        {not_authd}
+
+      Added to or removed from sleep:
+        the whole program is new
+
+      INCONCLUSIVE: no loss was found, but not everything could be compared.
+
+      """)
+  })
+}
+
+test "a new name can be accepted, and the two programs are still compared" with scenarios {
+  with_tool(() => {
+    write_sample("old", launches_running(["/opt/authd"], 32, 1))
+    write_sample("new", launches_running(["/opt/identityd"], 32, 2))
+    write_sample("fixed", without_pie(launches_running(["/opt/identityd"], 32, 2)))
+    write_sample("small", launches_running(["/opt/identityd"], 31, 2))
+    write_file("rules", "accept identityd: {not_authd} because renamed in 2.0\n")
+    accepted = "{not_authd} (accepted: renamed in 2.0)"
+    title = "Couldn't be compared in identityd"
+
+    result = run_command("report new --baseline old --rules rules")
+    expect (result.exit_code, last_line(result)) == (0, passed_by_accepting)
+    expect lines_under(title, result) == [accepted]
+    expect run_command("report fixed --baseline old --rules rules").exit_code == 1
+    expect lines_under(title, run_command("report small --baseline old --rules rules"))
+      == [accepted, "it takes 32 observations of each release to compare bits"]
+  })
 }

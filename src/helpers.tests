@@ -231,3 +231,9 @@ pub fn with_temporary_code(count: Int, seed: Int, files: Int = 1) -> List<Launch
 
 // The doubt about `fixed_address`, as it's printed.
 pub const often_taken_line = "one region or another is often at 0x200000000"
+
+// A runtime's heap, which starts lower when it's larger.
+pub fn with_heap_at(take launches: List<Launch>, start: u64) -> List<Launch> {
+  starts = List.filled(launches.size, start)
+  with_mapping_at(launches, starts, "", "rw-p", pages: 256)
+}

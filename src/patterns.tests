@@ -19,7 +19,7 @@ test matches {
   `a\*`, `a\b`                                   => true
 }
 
-// The ticket's words, tried in every way.
+// A slow model, which tries every run of characters that each star could stand for.
 fn matches_slowly(pattern: [Char], text: [Char]) -> Bool {
   first = pattern.first() else return text.is_empty()
   if first == '*' and matches_slowly(pattern[1..], text) { return true }
@@ -46,13 +46,13 @@ test "every short pattern matches what a slow search does" {
   }
 }
 
-test "many stars aren't slow" {
+test "many stars aren't slow on a long text" {
   text = "a".repeat(100_000)
   expect not matches("*a".repeat(50_000) + "*b*", text)
   expect matches("*a".repeat(50_000) + "*".repeat(50_000), text)
 }
 
-test "nor are they on each of many short texts" {
+test "many stars aren't slow on each of many short texts" {
   (long, only_stars) = (Pattern("*a".repeat(500_000)), Pattern("*".repeat(1_000_000)))
   for number in 0..20_000 {
     expect not long.matches("a{number}") and only_stars.matches("a{number}")

@@ -1,4 +1,12 @@
-import ./helpers { healthy_launches, mapping, process_at, random_bases }
+import server/scenarios { run_command, write_file }
+import ./analysis { analyze }
+import ./comparison { compare }
+import ./helpers {
+  add_mapping, healthy_launches, launches_running, mapping, page, process_at, random_addresses,
+  random_bases,
+}
+import ./main { lines_under, with_tool, write_sample }
+import ./releases { Defect, launches_of, release }
 
 test "workers that inherit a layout add nothing to it" (workers: u8) {
   alone = healthy_launches(1)
@@ -7,6 +15,34 @@ test "workers that inherit a layout add nothing to it" (workers: u8) {
   [program] = find([launch]) else panic("expected one program")
   expect program.observations == [Observation { regions: find(alone)[0].observations[0].regions }]
   expect count_workers([launch]) == Map.of_pairs([(program.role, Int(workers))])
+}
+
+// How many pages a worker's heap and stack have grown by since the fork.
+data Growth { heap: u8, stack: u8 }
+
+fn worker_of(take process: Process, growth: Growth) -> Process {
+  (heap, stack) = (process.mappings[1], process.mappings[4])
+  process.mappings[1] = Mapping { ..heap, end: heap.end + u64(growth.heap) * page }
+  process.mappings[4] = Mapping { ..stack, start: stack.start - u64(growth.stack) * page }
+  process
+}
+
+test "workers that have grown since the fork change no verdict and no count" (
+  defects: List<Defect>,
+  workers: [Growth; 3],
+) {
+  var launches = launches_of(defects, 1)
+  for edit launch in launches {
+    for growth in workers {
+      launch.processes.push(worker_of(launch.processes[0], growth))
+    }
+  }
+
+  (alone, with_workers) = (release(defects, 1), analyze(launches))
+  expect with_workers.map(program => (program.matched, program.faults(), program.doubts()))
+    == alone.map(program => (program.matched, program.faults(), program.doubts()))
+  expect comparison.outcome(compare(alone, with_workers)) == :passed
+  expect comparison.outcome(compare(with_workers, alone)) == :passed
 }
 
 test "a library that only the workers load is seen, once" {
@@ -42,7 +78,7 @@ test "writable code in one worker is enough" {
   var worker = copy parent
   worker.mappings.push(mapping("", 0x7fff_ffff_0000, "rwxp"))
   expect find([Launch { processes: [parent, parent, worker] }])[0].observations[0].writable_mappings
-    == [Map.of_pairs([(writable.WritableCode { owner: "anonymous memory", route: :direct }, 1)])]
+    == [Map.of_pairs([(WritableCode { owner: "anonymous memory", route: :direct }, 1)])]
 }
 
 // These have one name, but for the last, and some have more of their paths in common than others.
@@ -87,7 +123,7 @@ test "the order in which different files start changes no program's name or obse
 
 // What the programs of one launch are called.
 fn titles(paths: [Str]) -> List<Text> {
-  find(helpers.launches_running(paths, 1, 0)).map(program => program.role.title())
+  find(launches_running(paths, 1, 0)).map(program => program.role.title())
 }
 
 test "files with one name are called by the fewest last parts that tell them all apart" {
@@ -100,10 +136,10 @@ test "files with one name are called by the fewest last parts that tell them all
 
 test "each launch names its own files" {
   both = [1, 2].flat_map(seed => {
-    helpers.launches_running(["/tmp/{seed}/auth/job", "/tmp/{seed}/proxy/job"], 1, seed)
+    launches_running(["/tmp/{seed}/auth/job", "/tmp/{seed}/proxy/job"], 1, seed)
   })
 
-  found = find(both + helpers.launches_running(["/tmp/3/auth/job"], 1, 3))
+  found = find(both + launches_running(["/tmp/3/auth/job"], 1, 3))
   expect found.map(program => (program.role.title(), program.observations.size))
     == [("auth/job", 2), ("proxy/job", 2), ("job", 1)]
 }
@@ -124,4 +160,40 @@ test "paths are told apart by as many parts as a plain search needs" (drawn: Lis
 test "many deep paths that only differ at the top don't take long" {
   paths = List.filled_by(100, at => "/{at}{"/x".repeat(2000)}/job")
   expect parts_to_tell_apart(paths) == 2002
+}
+
+// Each launch starts two files called "server", in either order. Auth's code has this many bits.
+fn with_two_servers(auth_bits: Int, seed: Int) -> List<Launch> {
+  var launches = launches_running(["/opt/auth/server", "/opt/proxy/server"], 32, seed)
+  auth_code = random_addresses(seed, 32, auth_bits, base: 1 << 41)
+  proxy_code = random_addresses(seed + 10, 32, base: 1 << 41)
+  for at in 0..32 {
+    add_mapping(edit launches[at].processes[0], mapping("", auth_code[at], pages: 16))
+    add_mapping(edit launches[at].processes[1], mapping("", proxy_code[at], pages: 16))
+    if at % 2 == 1 { launches[at].processes.reverse() }
+  }
+
+  launches
+}
+
+test "two programs with one file name are judged apart, whichever starts first" with scenarios {
+  with_tool(() => {
+    write_sample("old", with_two_servers(28, 1))
+    write_sample("new", with_two_servers(10, 2))
+    narrow = "anonymous memory, r-xp, 64 KiB moves in only 10 bits, under the minimum of 16"
+    alone = run_command("report new --min-bits 16")
+    expect alone.exit_code == 1 and lines_under("Faults", alone) == [narrow]
+    expect alone.stdout.lines().filter(line => line.ends_with(": 32 observations"))
+      == ["auth/server: 32 observations", "proxy/server: 32 observations"]
+
+    compared = run_command("report new --baseline old")
+    expect compared.exit_code == 1
+    expect lines_under("Protection lost in auth/server", compared)
+      == ["the lowest anonymous code no longer moves in bits 22-39"]
+
+    for (name, code) in [("auth/server", 0), ("proxy/server", 1), ("server", 1)] {
+      write_file("rules", "accept {name}: {narrow} because SEC-21")
+      expect run_command("report new --min-bits 16 --rules rules").exit_code == code
+    }
+  })
 }

@@ -36,12 +36,12 @@ test "a rule that's malformed, or has an empty part, is refused with its line" {
   expect parse("# rules\n{rule}\n") fails BadRule { line: 2, problem: :bad_accept }
 }
 
-test "so is a same rule whose pattern isn't a path" {
+test "a same rule whose pattern isn't a path is refused with its line" {
   rule = each("same", "same ", "same *", "same tmp/a", "same [anon:*]", "same  /tmp/a")
   expect parse(rule) fails BadRule { line: 1, problem: :bad_same }
 }
 
-test "so is an unknown rule" {
+test "an unknown rule is refused with its line" {
   keyword = each("allow", "Accept", "accepts", "accept:", "//")
   expect parse("{keyword} a: b because c") fails BadRule { line: 1, problem: :unknown_rule }
 }
