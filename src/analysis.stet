@@ -32,14 +32,6 @@ pub type Fault =
   | few_bits(region: Identity, bits: Int, minimum: MinBits)
   | writable(WritableCode)
 
-// The matched region that it's about. Writable code is found without matching.
-pub fn Fault.region(self) -> Identity? {
-  match self {
-    :fixed(region) | :repeats(region) | :few_bits(region, _, _) => region
-    :writable(_) => none
-  }
-}
-
 // A reason why finding no fault isn't enough to pass.
 pub type Doubt =
   | too_few_launches

@@ -1,7 +1,9 @@
+import server/scenarios { run_command }
 import ./helpers {
   add_mapping, changed, fixed_address, healthy_launches, mapped_twice, mapping, move_mapping, page,
-  random_addresses, without_pie,
+  random_addresses, with_mapping_at, without_pie,
 }
+import ./main { lines_under, with_tool, write_sample }
 import ./maps { Mapping }
 
 test "a well-randomized program passes, though its low bits never vary" {
@@ -29,6 +31,23 @@ test "a stack that's fixed in every other launch fails" {
   }))
 
   expect found[0].faults() == [:repeats(:labeled("[stack]"))]
+}
+
+test "code that falls back to one address in a sixth of the launches fails" with scenarios {
+  (bits, count, fallbacks) = each((16, 64, 13), (19, 512, 93))
+  with_tool(() => {
+    starts = List.filled(fallbacks, fixed_address)
+      + random_addresses(1, count - fallbacks, bits, base: fixed_address)
+    launches = with_mapping_at(healthy_launches(count), starts, "", pages: 16)
+
+    // This has so little room that chance explains its repeats.
+    table_starts = random_addresses(2, count, bits: 6, base: 2 * fixed_address)
+    write_sample("new", with_mapping_at(launches, table_starts, "/opt/table", "r--p"))
+    result = run_command("report new")
+    expect result.exit_code == 1 and result.stdout.count("REPEATS") == 1
+    expect lines_under("Faults", result)
+      == ["anonymous memory, r-xp, 64 KiB keeps returning to one address"]
+  })
 }
 
 test "writable code in one launch fails, even in a small sample" {

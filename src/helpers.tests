@@ -195,13 +195,6 @@ pub fn with_shards_taking_turns(take launches: List<Launch>, address: u64) -> Li
   })
 }
 
-// The report on these launches, with no rules.
-pub fn report_on(launches: [Launch], machine: Str = "") -> Text {
-  (analyses, no_rules) = (analysis.analyze(launches), Rules {})
-  found = findings.in_programs(analyses, no_rules)
-  report.describe(machine, analyses, found, programs.count_workers(launches))
-}
-
 // A JIT of `jit_pages` in every launch, and 64 MiB more writable code in the first `extra_in`.
 pub fn with_jit(
   take launches: List<Launch>,
@@ -229,11 +222,18 @@ pub fn with_temporary_code(count: Int, seed: Int, files: Int = 1) -> List<Launch
   )
 }
 
-// The doubt about `fixed_address`, as it's printed.
-pub const often_taken_line = "one region or another is often at 0x200000000"
-
 // A runtime's heap, which starts lower when it's larger.
 pub fn with_heap_at(take launches: List<Launch>, start: u64) -> List<Launch> {
   starts = List.filled(launches.size, start)
   with_mapping_at(launches, starts, "", "rw-p", pages: 256)
+}
+
+// The doubt about `fixed_address`, as it's printed.
+pub const often_taken_line = "one region or another is often at 0x200000000"
+
+// The report on these launches, with no rules.
+pub fn report_on(launches: [Launch], machine: Str = "") -> Text {
+  (analyses, no_rules) = (analysis.analyze(launches), Rules {})
+  found = findings.in_programs(analyses, no_rules)
+  report.describe(machine, analyses, found, programs.count_workers(launches))
 }

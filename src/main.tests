@@ -1,7 +1,7 @@
 // These run the real main on a simulated machine. The scripts in test/ launch real programs.
 import exec { Script }
 import server/scenarios { CommandResult, run_command, write_file }
-import ./helpers { fixed_address, healthy_launches, random_addresses, with_mapping_at, without_pie }
+import ./helpers { healthy_launches, without_pie }
 
 pub fn with_tool(scene: fn()) {
   files: List<(Str, [u8])> = [
@@ -173,22 +173,5 @@ test "a minimum has to be from 1 to 64, and is checked before any launch" with s
     }
 
     expect Exec.calls == []
-  })
-}
-
-test "code that falls back to one address in a sixth of the launches fails" with scenarios {
-  (bits, count, fallbacks) = each((16, 64, 13), (19, 512, 93))
-  with_tool(() => {
-    starts = List.filled(fallbacks, fixed_address)
-      + random_addresses(1, count - fallbacks, bits, base: fixed_address)
-    launches = with_mapping_at(healthy_launches(count), starts, "", pages: 16)
-
-    // This has so little room that chance explains its repeats.
-    table_starts = random_addresses(2, count, bits: 6, base: 2 * fixed_address)
-    write_sample("new", with_mapping_at(launches, table_starts, "/opt/table", "r--p"))
-    result = run_command("report new")
-    expect result.exit_code == 1 and result.stdout.count("REPEATS") == 1
-    expect lines_under("Faults", result)
-      == ["anonymous memory, r-xp, 64 KiB keeps returning to one address"]
   })
 }

@@ -1,6 +1,6 @@
 // `--min-bits`, without a baseline and with one.
 import server/scenarios { CommandResult, run_command, write_file }
-import ./analysis { Analysis, Doubt, analyze }
+import ./analysis { Analysis, Doubt, Fault, analyze }
 import ./comparison { compare }
 import ./helpers {
   add_mapping, addresses_in_bits, changed, fixed_address, healthy_launches, mapping, move_mapping,
@@ -152,6 +152,13 @@ fn moving_from(low: Int, high: Int) -> List<u64> {
   addresses_in_bits(high - low + 1, base: 0).map(address => (1 << 41) + (address << (low - 12)))
 }
 
+fn region_of(fault: Fault) -> Identity? {
+  match fault {
+    :fixed(region) | :repeats(region) | :few_bits(region, _, _) => region
+    :writable(_) => none
+  }
+}
+
 test "a region meets a minimum on huge pages just when it would on small ones, in the same range" (
   top: TopBit,
   size: PageSize,
@@ -172,7 +179,7 @@ test "a region meets a minimum on huge pages just when it would on small ones, i
   cache = Identity.file("/cache", 0)
   for minimum in 1..=32 {
     [small, huge] = [on_small_pages, on_huge_pages].map(launches => {
-      analyze(launches, minimum)[0].faults().filter(fault => fault.region() == cache)
+      analyze(launches, minimum)[0].faults().filter(fault => region_of(fault) == cache)
     }) else panic("there are two samples")
 
     expect huge == if small.is_empty() { [] } else { [:few_bits(cache, really_moved, minimum)] }
