@@ -4,8 +4,9 @@ import ./changes { Loss }
 import ./helpers {
   healthy_launches, launches_running, process_at, random_bases, with_helper, without_pie,
 }
-import ./main { last_line, lines_under, passed_by_accepting, with_tool, write_sample }
-import ./releases { Defect, release }
+import ./main { after_legend, last_line, lines_under, passed_by_accepting, with_tool, write_sample }
+import ./releases { Defect, launches_of, release }
+import ./sample { Sample }
 import ./writable { WritableCode }
 
 fn losses(before: [Defect], after: [Defect]) -> List<Loss> {
@@ -39,6 +40,26 @@ test "each loss is named, and a known fault doesn't hide it" {
     == [:narrowed(:labeled("[stack]"), :lost_bits(0x3_ffc0_0000, none))]
   expect losses([:no_pie], [:no_pie, :writable_library])
     == [:new_fault(:writable(WritableCode { owner: "/lib/libssl.so.3", route: :direct }))]
+}
+
+test "a baseline from another kernel is compared, and lost bits come before ties" with scenarios {
+  with_tool(() => {
+    write_file("old", Sample { machine: "Linux 6.1", launches: launches_of([], 1) }.encode())
+    write_sample("new", launches_of([:narrow_stack, :heap_follows_executable], 2))
+    result = run_command("report new --baseline old")
+    expect result.exit_code == 1 and after_legend(result) == """
+
+      The baseline's kernel differs, which may explain a change:
+        it was measured on Linux 6.1
+
+      Protection lost in server:
+        [stack] no longer moves in bits 22-33
+        [heap] now keeps a constant distance from executable
+
+      FAILED: protection was lost since the baseline.
+
+      """
+  })
 }
 
 test "a new program that few launches run doesn't pass" {

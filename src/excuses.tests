@@ -4,11 +4,12 @@ import ./changes { Gap, Loss }
 import ./comparison { compare, outcome }
 import ./helpers {
   add_mapping, addresses_in_bits, changed, fixed_address, healthy_launches, mapping, move_mapping,
-  page, random_addresses, with_copies, with_helper, with_mapping_at, without_pie,
+  often_taken_line, page, random_addresses, with_copies, with_helper, with_mapping_at, without_pie,
 }
 import ./main { ending, lines_under, with_tool, write_sample }
 import ./maps { Mapping, Permissions }
 import ./releases { Defect, described, launches_of, release }
+import ./sample { Launch }
 
 test "a region that only repeated is a loss once it's fixed, but not the other way round" {
   sticky = release([:sticky_stack], 1)
@@ -114,6 +115,18 @@ test "fixed data doesn't excuse fixed code at its address, but code excuses data
   })
 }
 
+test "a doubt about a file's data doesn't excuse the same doubt about its code" with scenarios {
+  with_tool(() => {
+    starts = [fixed_address; 31]
+    write_sample("old", with_mapping_at(healthy_launches(32, 1), starts, "/opt/image", "r--p"))
+    write_sample("new", with_mapping_at(healthy_launches(32, 2), starts, "/opt/image", "r-xp"))
+    result = run_command("report new --baseline old")
+    expect result.exit_code == 3
+      and lines_under("Couldn't be compared in server", result)
+        == ["/opt/image has the same address whenever it's there"]
+  })
+}
+
 // The ways in which something can fail to move. Each gets a fault or a doubt of its own kind.
 type Stillness =
   | fixed_memory
@@ -204,9 +217,9 @@ test "fixed code is no loss against a baseline that's too small to have had that
 
 // Data is at `fixed_address` in a quarter of the launches, and code of some new size may be in
 // another quarter.
-fn with_code_between_data(data_name: Str, is_code_at_address: Bool, seed: Int) -> List<Analysis> {
+fn code_between_data(data_name: Str, is_code_at_address: Bool, seed: Int) -> List<Launch> {
   elsewhere = random_addresses(seed, 64, base: 2 * fixed_address)
-  analyze(changed(healthy_launches(64, seed), (at, edit process) => {
+  changed(healthy_launches(64, seed), (at, edit process) => {
     add_mapping(
       edit process,
       mapping(data_name, if at % 4 == 0 { fixed_address } else { elsewhere[at] }, "r--p"),
@@ -218,19 +231,32 @@ fn with_code_between_data(data_name: Str, is_code_at_address: Bool, seed: Int) -
     }
 
     add_mapping(edit process, mapping("", start, pages: u64(at + 1)))
-  }))
+  })
 }
 
 test "data's known fault doesn't stand for code that's often at the same address" {
   name = each("", "/data/keys")
-  (moving, stuck) = (with_code_between_data(name, false, 1), with_code_between_data(name, true, 2))
+  (moving, stuck) =
+    (analyze(code_between_data(name, false, 1)), analyze(code_between_data(name, true, 2)))
   expect stuck[0].faults() == moving[0].faults() and stuck[0].doubts() == []
   expect compare(moving, stuck)[0].gaps == [:new_doubt(:often_taken(fixed_address))]
-  expect outcome(compare(with_code_between_data(name, true, 3), stuck)) == :passed
+  expect outcome(compare(analyze(code_between_data(name, true, 3)), stuck)) == :passed
+}
+
+test "code behind data's known fault is printed as a gap, and not under Doubts" with scenarios {
+  with_tool(() => {
+    write_sample("old", code_between_data("/data/keys", false, 1))
+    write_sample("new", code_between_data("/data/keys", true, 2))
+    result = run_command("report new --baseline old")
+    expect result.exit_code == 3
+    expect lines_under("Faults", result) == ["/data/keys keeps returning to one address"]
+    expect lines_under("Doubts", result) == []
+    expect lines_under("Couldn't be compared in server", result) == [often_taken_line]
+  })
 }
 
 test "data's new fault covers an address that code is often at too" {
-  stuck = with_code_between_data("/data/keys", true, 2)
+  stuck = analyze(code_between_data("/data/keys", true, 2))
   [change] = compare(release([], 1), stuck) else panic("expected one program")
   expect (change.losses, change.gaps) == ([:new_fault(:repeats(:file("/data/keys", 0)))], [])
 }

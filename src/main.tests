@@ -30,6 +30,11 @@ pub fn lines_under(title: Str, result: CommandResult) -> List<Text> {
 
 pub fn last_line(result: CommandResult) -> Text { result.stdout.lines().last() else "" }
 
+// What the report says after its legend, which is all about the baseline if there is one.
+pub fn after_legend(result: CommandResult) -> Text {
+  result.stdout.cut_text("gives away the others.\n").1 else panic("a report has a legend")
+}
+
 pub const passed_by_accepting = "PASSED: but only with the accepted findings above."
 
 test "each outcome has its exit code" with scenarios {
@@ -77,6 +82,16 @@ test "a sample that's missing or damaged is an error" with scenarios {
     write_file("damaged", `{"machine":"test","laun`)
     (code, message) = ending("report damaged")
     expect code == 2 and message.contains("isn't a saved sample")
+  })
+}
+
+test "a damaged baseline is named in the error, and there's no report" with scenarios {
+  with_tool(() => {
+    write_sample("new", healthy_launches(1))
+    write_file("old.json", `{"machine":"test","laun`)
+    result = run_command("report new --baseline old.json")
+    expect (result.exit_code, result.stdout) == (2, "")
+    expect result.stderr.contains("old.json isn't a saved sample")
   })
 }
 

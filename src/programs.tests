@@ -144,6 +144,28 @@ test "each launch names its own files" {
     == [("auth/job", 2), ("proxy/job", 2), ("job", 1)]
 }
 
+test "a file that's run without its namesake is a third program, with its own workers"
+    with scenarios {
+  with_tool(() => {
+    auth = "/opt/auth/server"
+    var launches =
+      launches_running([auth, "/opt/proxy/server", auth], 8, 1) + launches_running([auth], 2, 2)
+    for edit launch in launches { launch.processes.grow_by(2, launch.processes[0]) }
+    write_sample("new", launches)
+    result = run_command("report new")
+    expect result.exit_code == 3
+    expect result.stdout.lines().filter(line => line.contains("server")) == [
+      "auth/server: 8 observations, not counting 16 workers with an inherited layout",
+      "proxy/server: 8 observations",
+      "auth/server #2: 8 observations",
+      "server: 2 observations, not counting 4 workers with an inherited layout",
+    ]
+
+    expect lines_under("Doubts", result)
+      == ["it takes 8 observations to judge whether a region moves"]
+  })
+}
+
 test "files with one name aren't taken for workers, even if neither is randomized" {
   processes = ["/auth/job", "/proxy/job"].map(path => process_at(random_bases(1), path))
   expect find([Launch { processes }]).map(program => program.role.title())

@@ -1,5 +1,9 @@
+import server/scenarios { run_command }
 import ./comparison { compare, outcome }
-import ./helpers { move_mapping, page }
+import ./helpers {
+  healthy_launches, move_mapping, page, random_addresses, with_helper, with_mapping_at,
+}
+import ./main { after_legend, with_tool, write_sample }
 import ./releases { FilePart, after_change, described, outcome_between, release_with }
 
 test "new names hide no loss, and what's added or removed is listed" {
@@ -30,6 +34,17 @@ test "a file that's mapped in two parts is followed to a new folder" {
   expect outcome_between(file_in_two_parts("/1.0", 0), file_in_two_parts("/1.1", 0)) == :passed
 }
 
+test "the one part of a moved file that has lost bits is named by its offset" {
+  after = file_in_two_parts("/1.1", 28)[..1] + file_in_two_parts("/1.1", 12)[1..]
+  changes = compare(release_with(file_in_two_parts("/1.0", 28), 1), release_with(after, 2))
+  expect described(changes) == """
+
+    Protection lost in server:
+      /1.1/classes.jsa from offset 0x1000 no longer moves in bits 24-39
+
+    """
+}
+
 fn namesakes(folder: Str, bits: Int) -> List<FilePart> {
   ["a", "b"].map(package => FilePart { path: "{folder}/{package}/speedups.so", bits })
 }
@@ -52,6 +67,38 @@ test "a library that can't be told from others with like names doesn't pass" {
   expect outcome_between(before, [FilePart { path: "/lib/b.so.3", bits: 12 }]) == :passed
   expect outcome_between(before, before[..1]) == :passed
   expect outcome_between(before[..1], before) == :passed
+}
+
+test "each region and program that can't be followed is listed" with scenarios {
+  with_tool(() => {
+    [keys, first, second] = [1, 2, 3].map(at => random_addresses(at, 32, base: u64(at) << 41))
+      else panic("there are three files")
+
+    var before = with_mapping_at(healthy_launches(32, 1), keys, "/data/keys", "r--p")
+    before = with_mapping_at(with_mapping_at(before, first, "/lib/a.so.1"), second, "/lib/a.so.2")
+    write_sample("old", with_helper(before, healthy_launches(32, 3)))
+    after = with_mapping_at(healthy_launches(32, 2), keys[1..], "/data/keys", "r--p")
+    write_sample("new", with_mapping_at(after, first, "/lib/a.so.3"))
+    result = run_command("report new --baseline old")
+    expect result.exit_code == 3 and after_legend(result) == """
+
+      Added to or removed from server:
+        /lib/a.so.3 is new
+        /lib/a.so.1 has gone
+        /lib/a.so.2 has gone
+
+      Couldn't be compared in server:
+        /data/keys can no longer be matched across launches
+        /lib/a.so.1 can't be told from others with like names
+        /lib/a.so.2 can't be told from others with like names
+
+      Couldn't be compared in helper:
+        the program is in the baseline, but wasn't running this time
+
+      INCONCLUSIVE: no loss was found, but not everything could be compared.
+
+      """
+  })
 }
 
 // Few names, which are all alike, so that they often coincide.

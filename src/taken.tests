@@ -27,6 +27,21 @@ test "an address that files take turns at is a doubt, unless the baseline had it
   })
 }
 
+test "a region's doubt comes before that about an address that's always taken" with scenarios {
+  with_tool(() => {
+    var launches = with_shards_taking_turns(healthy_launches(8), fixed_address)
+    launches =
+      with_mapping_at(launches, random_addresses(1, 8, base: 1 << 41), "/data/keys", "r--p")
+    write_sample("new", with_mapping_at(launches, [fixed_address / 2; 4], "/data/keys", "r--p"))
+    result = run_command("report new")
+    expect result.exit_code == 3
+      and lines_under("Doubts", result) == [
+        "/data/keys is often at one address, and couldn't be matched",
+        "one region or another is at 0x200000000 in every launch",
+      ]
+  })
+}
+
 test "an address that's always taken isn't also said to be often taken" {
   starts = random_addresses(1, 8, base: 2 * fixed_address)
   var launches = with_session_files(healthy_launches(8), [fixed_address; 5])
