@@ -40,16 +40,15 @@ pub fn find(observations: [Observation], found: Matching) -> Taken {
 
   always = unexplained(always_taken(observations), found)
   often = often_taken(places_of(found.unmatched, found), observations.size, always)
-  covering = if often.is_empty() { Covering() } else { covering_regions(found) }
+  if always.is_empty() and often.is_empty() { return Taken {} }
 
+  covering = if often.is_empty() { Covering() } else { covering_regions(found) }
   code_places = places_of(found.unmatched.filter(region => region.has_code), found)
   unmatched_code = Set.of(code_places)
-  matched_code = Set.of(
-    found.matched.filter(region => region.has_code).flat_map(region => region.placement.addresses)
-  )
-
+  matched_code = found.matched.filter(region => region.has_code)
+  all_code = Set.of(code_places + matched_code.flat_map(region => region.placement.addresses))
   Taken {
-    always: with_code_at(always, unmatched_code.union(matched_code)),
+    always: with_code_at(always, all_code),
     often: with_code_at(often.filter(address => not covering.has(address)), unmatched_code),
     covered_code: covered_by_data(often_taken(code_places, observations.size, always), covering),
   }
