@@ -1,159 +1,108 @@
 # layout-moves
 
-Checks that a Linux program still gets address randomization. It launches a build many times, waits
-for each launch to settle, and matches the regions of its memory maps. It reports which address bits
-vary, which regions stay fixed or move together, any code that can be written, and any protection
-that was lost since the previous release.
+This tool checks that a Linux program still gets address randomization, the protective shuffling of
+its memory at each launch. A release team runs it before a rollout. It launches a build many times,
+and reports the regions of memory that stay fixed or move together, any code that can be written,
+and any protection that was lost since the previous release.
 
-## Running it
+## Measuring a build, and comparing the next
 
-Build it with `stet release -o out/layout-moves`. These examples measure `sleep`, in place of your
-service:
+Build the tool, measure a program, and save the sample. In these examples, `sleep 600` stands for
+your service, and each measurement takes about 15 seconds.
 
+    stet release -o out/layout-moves
     out/layout-moves measure --save 1.0.json sleep 600
+
+Measure the next build with that sample as its baseline. `report` does the same for a sample that
+you have already saved.
+
     out/layout-moves measure --baseline 1.0.json --save 1.1.json sleep 600
     out/layout-moves report 1.1.json --baseline 1.0.json
-    out/layout-moves report 1.1.json --min-bits 16
-    out/layout-moves measure --baseline 1.0.json setarch -R sleep 600    # fails: nothing moves
 
-Options go before the program. `-n` sets the number of launches (64), `--settle` how long the maps
-have to stay the same (200ms), and `--timeout` how long a launch may take to get there (30s). If the
-program waits or computes for a while as it starts, make `--settle` longer than that, or what it
-maps afterward is missed. `--show-errors` shows its standard error.
+Those pass. To see a failure, turn the program's randomization off:
+
+    out/layout-moves measure --baseline 1.0.json setarch -R sleep 600
 
 The program really runs, with your rights, one launch at a time, and has to keep running until it's
-stopped. Reading its maps takes root if it changes its user or makes itself undumpable. The kernel
-needs `CONFIG_PROC_CHILDREN`, as the usual distributions' have.
+stopped. Options go before its name. `-n` sets the number of launches (64), `--settle` how long its
+memory maps have to stay the same before they're read (200ms), and `--timeout` how long a launch may
+take to get there (30s). `--show-errors` shows its standard error.
 
-A report has a table like this for each program that the launch ran, followed by the regions that
-couldn't be matched, and then the faults:
+### Reading the report
 
-    server: 64 observations, not counting 256 workers with an inherited layout
+Each program that the launches ran gets a table. This one is from the first example, and your
+machine may have other rows and bits.
+
+    sleep: 64 observations
 
     GROUP  VERDICT  PLACES  SHOWN   VARYING BITS  REGION
-    -      FIXED    1       0 bits  none          executable
-    1      moves    64      6 bits  12-30         [heap]
-    2      moves    64      6 bits  12-39         /usr/lib/x86_64-linux-gnu/libc.so.6
-    2      moves    64      6 bits  12-39         [vdso]
-    3      moves    64      6 bits  12-33         [stack]
+    1      moves    64      6 bits  12-41         executable
+    2      moves    64      6 bits  12-41         [heap]
+    3      moves    64      6 bits  12-39         anonymous memory, rw-p, 12 KiB
+    3      moves    64      6 bits  12-39         /usr/lib/x86_64-linux-gnu/libc.so.6
+    3      moves    64      6 bits  12-39         anonymous memory, rw-p, 8 KiB
+    3      moves    64      6 bits  12-39         [vvar]
+    3      moves    64      6 bits  12-39         [vvar_vclock]
+    3      moves    64      6 bits  12-39         [vdso]
+    3      moves    64      6 bits  12-39         /usr/lib/x86_64-linux-gnu/ld-linux-x86-64.so.2
+    4      moves    64      6 bits  12-33         [stack]
 
-A program is called by its file's name, and further runs of that file are `server #2` and so on, by
-age. If a launch runs different files with one name, each is called by the fewest last parts of its
-path that tell them all apart, as `auth/server` and `proxy/server`. `accept` and a baseline go by
-those names too.
+- An observation is one launch of the program, together with any workers that it forked.
+- Regions in one GROUP keep a constant distance, so the address of one gives away the others. That
+  isn't a fault, since Linux loads libraries side by side.
+- The VERDICT says whether a region `moves`, is `FIXED`, or `REPEATS` one address more often than
+  chance explains. With under 8 observations, it's `too few`.
+- PLACES counts the different addresses, and SHOWN is that number in bits. That's all that the
+  sample shows, so 64 launches never show more than six.
+- VARYING BITS are the bits of the address that were seen as both 0 and 1.
 
-Regions in one group keep a constant distance. PLACES counts the different addresses, and SHOWN is
-that number in bits. It's all that the sample shows, so 64 launches never show more than six.
+Below the table come the regions that couldn't be matched from one launch to the next, and then the
+findings. A **fault** is a region that's fixed or repeats, or code that can be written. A **doubt**
+is a reason why finding no fault isn't enough, such as too few launches, a library that couldn't be
+matched, or an address that one region or another keeps taking.
 
-| Exit code | Without a baseline | With one |
+With a baseline, the report goes on to say what has come or gone, what **couldn't be compared**, and
+what **protection was lost**. The last example ends with lines like these:
+
+    Protection lost in sleep:
+      executable has the same address in every launch
+      [heap] has the same address in every launch
+
+A loss is a new fault, more mappings of known writable code, a region that has fewer bits or places,
+or two regions that have begun to move together. Code that has no name, or that the baseline
+couldn't match, is compared by its lowest copy in each launch. A fault or a doubt that the baseline
+had too is still printed, but is excused, unless it was about data and is now about code.
+
+### Exit codes
+
+| Code | Without a baseline | With a baseline |
 |-|-|-|
-| 0 | Every matched region moves, and no process can write its code | No loss was found |
-| 1 | A region is fixed, keeps returning to one address or moves in under `--min-bits`, or code is writable | There's a new fault, known writable code has more mappings, a region has fewer bits or places, or regions that moved apart now move together |
-| 2 | A bad option, file or rule, or a launch that failed or didn't settle | The same |
-| 3 | Under 8 launches (32 with `--min-bits`), an unmatched library, an address that unmatched regions are often at, or one that regions take turns at | Under 32 launches on either side, code that's in too few of them, a new doubt, a program with another name, or a program or file that can't be followed |
+| 0 | There's no fault and no doubt. | No loss was found, and nothing is listed under "Couldn't be compared". |
+| 1 | There's a fault. | Protection was lost. |
+| 2 | An option, a file or a rule is bad, or a launch failed or didn't settle. | It's the same. |
+| 3 | There's no fault, but there's a doubt. It takes 8 launches to pass. | No loss was found, but there's a new doubt, or a program or a region can't be followed. It takes 32 launches on each side to pass. |
 
-A region `REPEATS` if it's at one address in at least 4 launches, and either that's a quarter of
-them, or chance would do that in under one sample in a million, given the room that it shows.
-NOTES.md has the estimate.
-
-A region that keeps its address while its name changes, as a file named after a process id may, is
-listed as `memory with a changing name at 0x200000000`. If it's there in under three quarters of the
-launches, but in at least 4 and a quarter of them, the doubt is
-`one region or another is often at 0x200000000`.
-
-Programs are compared with the baseline's by name, apart from digits and punctuation. If that leaves
-the first program of each release without a partner, the two are compared, but the result is
-inconclusive at best:
-
-    it's compared with the baseline's authd, which has another name
-
-**Careful: by accepting that line, you vouch that they're one program.** Maps can't tell a renamed
-server from a start script whose server has died.
-
-A fault or doubt that the baseline had is excused, unless it was about a region without code and is
-now about one with code, in any launch. So fixed code excuses fixed data at its address, and not the
-other way round.
-
-A baseline with under 8 observations of a program can't show that a region used to move. So a fixed
-or repeating region there is a fault but no loss, and the comparison is inconclusive.
-
-Writable code that the baseline had too is a loss if more than half of the launches have more
-mappings of it than the baseline ever did:
-
-    anonymous memory is writable and executable: 2 mappings, up from 1
-
-Sizes aren't compared. So a known mapping that grows, or that the kernel merges with a new one,
-isn't seen as a loss.
-
-Deleted files in one folder, such as `/tmp/ffiXXXXXX`, count as the same writable code if each name
-is in only one launch of its sample. They can't be matched, so such a build is inconclusive against
-itself, unless they keep one address, or a `same` rule names them.
-
-Bits, places and distances are compared for regions that have a name, and are matched in both
-releases. Maps can't tell copies apart, so other code is compared by its lowest start address in
-each launch that has it, for bits and places but not for distances. That's done for all of a
-program's anonymous code together, and for each library, piece of labeled code or executable that
-the baseline couldn't match:
-
-    the lowest anonymous code no longer moves in bits 22-39
-    the lowest copy of /opt/plugin.so no longer moves in bits 22-39
-    the lowest copy of [anon:jit] no longer moves in bits 22-39
-
-Other copies, and anonymous data, may still lose bits unseen. Regions that are known by their
-address are left out, and code that only one release has isn't compared. If both have it, but under
-32 launches of either do, the comparison is inconclusive, even against itself. More launches may
-help.
-
-The rules have these limits too:
-- An address that matched regions take turns at is a doubt, and not a fault. If even one launch
-  leaves it empty, it can pass.
-- Code that only another process can write isn't a fault, so a parent may write what its worker
-  executes.
-- Only one exact distance is a tie. Two regions whose distance falls from a million values to two
-  pass.
-- Workers only count once for the layout that they inherit. What they map after the fork is judged
-  as any other region is, so a library that three of them load at their own addresses is a doubt,
-  where with one it passes.
-- Fixed memory is known by its start. If a fixed arena commits more of itself, the rest of it starts
-  at a new address, which is a new fault.
-- One temporary file in the baseline may excuse two others, one by a like name and one by its
-  folder. Those are counted apart, so no increase is seen.
-
-NOTES.md has the finer rules, and the open questions.
+NOTES.md has the finer rules.
 
 ## Requiring a minimum of moving bits
 
-Code that lands in one of only 64 neighboring places still `moves`, and passes unless a baseline had
-more. With `--min-bits N`, from 1 to 64, `measure` and `report` give a fault to each matched region
-that `moves` in fewer than N bits:
+Code that lands in one of only 64 neighboring places still `moves`. With `--min-bits N`, from 1 to
+64, `measure` and `report` give a fault to each matched region that moves in fewer than N bits:
 
-    /opt/plugin.so moves in only 10 bits, under the minimum of 16
+    out/layout-moves report 1.1.json --min-bits 24
 
-The count is of the table's VARYING BITS, without those that only a carry flips, so it may be lower
-than the table suggests. Huge pages aren't blamed for their alignment: the bits from 12 up to a
-region's page size also count toward the minimum, each once, though the fault's line only gives
-those that moved. Ordinary pages on 2 MiB boundaries get no such credit.
+On x86-64, the stack doesn't have that many, so the report says:
 
-A fixed or repeating region gets no second fault. Counting takes 32 observations of a program, and
-with fewer it never passes. Saved samples don't keep N.
+    [stack] moves in only 22 bits, under the minimum of 24
 
-A baseline is judged with the same N. The fault is a loss, unless that region had it there too, with
-any count, or was fixed or repeating there, or the baseline has 1 to 31 observations of that
-program. A region that had it may still lose bits or places, or get another fault.
-
-The minimum has these limits:
-- **Unmatched regions aren't counted,** nor is the lowest copy of their code. So anonymous code that
-  has a twin, or whose size changes, can pass in however few bits it moves.
-- Bits aren't places. A region with a few places that are far apart varies in many bits, and may
-  meet the minimum. PLACES shows that.
-- All matched regions have the same minimum, including the stack and the heap, which have less room
-  to move.
-- A region's page size is the largest that it had, so one launch on huge pages earns the credit.
+The count leaves out the varying bits that only a carry flips, so it may be lower than the table
+suggests. Huge pages aren't blamed for their alignment. It takes 32 observations to count bits, and
+a baseline is judged with the same minimum.
 
 ## Your team's rules
 
-`measure` and `report` take `--rules FILE`, which has one rule on each line. Space around a line is
-ignored, as are blank lines and those that begin with `#`. This is a working file:
+`measure` and `report` take `--rules FILE`, which has one rule on each line. Blank lines and those
+that begin with `#` are ignored.
 
     # The runtime's heap is fixed, and starts lower when it's larger.
     accept server: anonymous memory at 0x* has the same address in every launch because SEC-12
@@ -162,199 +111,150 @@ ignored, as are blank lines and those that begin with `#`. This is a working fil
     same /tmp/ffi* (deleted)
     accept server: /tmp/ffi* (deleted) is writable and executable because SEC-14
 
-A pattern matches a whole text. `*` stands for any run of characters without a space, or none, and
-other characters stand for themselves. Where several rules match, the first applies.
+A pattern matches a whole text, and `*` stands for any run of characters without a space, or none.
+Where several rules match, the first applies. Rules that did nothing are listed under
+`Unused rules:`, and change no exit code.
+
+**`accept PROGRAM: FINDING because REASON`** accepts a finding that you have reviewed. PROGRAM is a
+pattern for the program's name in the report, and FINDING is one for the finding's line. That line
+is still printed, with the reason, but no longer counts toward the exit code. The lines that begin
+`it takes`, on too few observations, can't be accepted.
 
 **Careful: a `*` also accepts future findings.** The first rule above accepts any anonymous memory
 that a later release fixes at any address, and not just the heap that you reviewed. Write out as
 much of a finding as you can.
 
-**`accept PROGRAM: FINDING because REASON`** splits at its first `: ` and the next ` because `.
-PROGRAM is a pattern for the program's name in the report, and FINDING for one line under Faults,
-Doubts, Couldn't be compared or Protection lost.
-- The line is still printed, ends with ` (accepted: REASON)`, and no longer counts toward the exit
-  code. That's the only exception to the table of exit codes. If it changes the code, the report's
-  last line says so.
-- The lines that begin `it takes`, on too few observations, can't be accepted.
-- Once lost bits are accepted, any loss of places there is printed on the next line, and needs a
-  rule of its own.
-- Nothing else is brought out, so other findings that stand for several still do. If you accept that
-  `jit1.so` has more writable mappings, a new `jit2.so` with writable code is listed as a fault, but
-  isn't a loss. An accepted fault or doubt also still covers an address that other regions share.
-- A rule that ends `under the minimum of 16` only accepts that fault with `--min-bits 16`, so a
-  lower minimum fails where that one passes. Write `under the minimum of *` to accept it at any.
+If the first program of a release has a new name, the comparison is inconclusive at best, with this
+line:
 
-**`same PATTERN`** says that the paths it matches are one file. The pattern begins with `/`.
-- In the sample and the baseline, such a file takes the pattern as its path. It's then treated as
-  any file with that path would be, so `accept` sees the new name.
-- A program's own executable is never renamed.
-- If one rule would rename two different paths in one observation, they aren't one file. The exit
-  code is 2 and there's no report, but `--save` still saves.
+    it's compared with the baseline's authd, which has another name
 
-Rules that accepted or renamed nothing are listed under `Unused rules:`, and change no exit code. A
-rules file that can't be read, or has a bad rule, exits with 2 before anything is launched. Saved
-samples keep the real paths and no rules, and `--save` refuses to overwrite the rules file.
+**Careful: by accepting that line, you vouch that they're one program.** Maps can't tell a renamed
+server from a start script whose server has died.
 
-## Other known limits
+**`same PATTERN`** says that the paths it matches are one file, and the pattern has to begin with
+`/`. In the sample and the baseline, such a file takes the pattern as its path, so it can be matched
+and compared, and `accept` sees the new name. If one observation has two different paths for a rule,
+they aren't one file, and the exit code is 2.
 
-REVIEWS.md has examples of most of these.
+## Known limits
 
-**A bad build may pass:**
-- Fixed code isn't seen if another part of its file is mapped at a random place up to 2 MiB below
-  it. They're taken for one region.
-- Only a region's start is measured, so code of a random size may always end at one address.
-- Runs of one file, such as an interpreter, are only told apart by age. They're mixed up if their
-  order varies, and a new helper that starts first is compared in the server's place. Different
-  files with just the same path count as one.
+**A bad build may pass, even without a baseline.**
+- If a program waits or computes for longer than `--settle` as it starts, what it maps afterward is
+  missed. Make `--settle` longer than that pause.
 - A build that's replaced during the run isn't noticed, and the sample is a mixture.
-- A few stray launches hide lost bits, and so do a few hundred places that are far apart.
+- Runs of one file, such as an interpreter, are only told apart by age, so they're mixed up if their
+  order varies. Different files with just the same path count as one.
+- Fixed code isn't seen if another part of its file is mapped at a random place up to 2 MiB below
+  it, since they're taken for one region.
+- Only a region's start is measured, so code of a random size may always end at one address.
+- An address that matched regions take turns at is only a doubt, and it can pass if even one launch
+  leaves it empty.
+- Code that only another process can write isn't a fault, so a parent may write what its worker
+  executes.
+
+**A loss may go unseen.**
+- Anonymous data may lose bits, and so may any copy of some code but the lowest.
+- A few stray launches hide lost bits, and so do a few hundred places that are far apart. The tests
+  are statistical, so the loss of one bit may be missed too.
 - A library with a hash in its name is only listed as gone and new. So is anonymous code that
-  becomes shared or goes on huge pages. Either may lose its bits unseen.
-- Known writable code may move to another file with a like name, or spread from a worker to its
-  parent.
+  becomes shared or goes on huge pages. Either may lose its bits.
+- A new helper that runs the server's own file, and starts first, is compared in the server's place.
+- Only one exact distance counts as moving together. Two regions whose distance falls from a million
+  values to two pass.
+- Known writable code may grow, be merged with a new mapping by the kernel, move to another file
+  with a like name, or spread from a worker to its parent.
+- One temporary file in the baseline may excuse two others, one by a like name and one by its
+  folder.
+
+**`--min-bits` may be met too easily.**
+- Unmatched regions aren't counted, nor is the lowest copy of their code. So anonymous code that has
+  a twin, or whose size changes, can pass in however few bits it moves.
+- Bits aren't places. A few stray launches, or a few places that are far apart, vary many bits.
+- A region's page size is the largest that it had, so one launch on huge pages earns their credit.
+
+**An `accept` may excuse more than you meant.**
+- If you accept that `jit1.so` has more writable mappings, a new `jit2.so` with writable code is
+  listed as a fault, but isn't a loss.
+- An accepted fault or doubt still covers an address that other regions share.
 - If you accept that a library `can no longer be matched`, its lowest copy isn't compared.
 
-**A good build may not pass:**
+**A good build may not pass.**
 - A library with gaps between its segments may be taken for several regions, which can't be matched
-  or followed, and then escape `--min-bits`. Two parts of a file that land near each other by chance
-  may be taken for one, so that the second seems to be missing from that launch.
+  or followed, and which also escape `--min-bits`. Two parts of a file that land near each other by
+  chance may be taken for one, so that the second seems to be missing from that launch.
 - A region with few places, such as 6 neighboring or 64 scattered ones, repeats in some samples and
   not in others. So an unchanged build may often fail against its own baseline.
-- With `--min-bits`, fixed anonymous code that starts to move in too few bits is a loss.
+- Code in a file with a random name can't be matched, so the build is inconclusive unless the file
+  keeps one address or a `same` rule names it.
+- Code that's in under 32 launches makes a comparison inconclusive, even against itself. More
+  launches may help.
+- A library that three workers each load after the fork, at their own addresses, is a doubt.
+- Fixed memory is known by its start. If a fixed arena commits more of itself, the rest of it is a
+  new fault.
+- `--min-bits` is the same for all regions, though the stack and the heap have less room to move.
+  With it, fixed anonymous code that starts to move in too few bits is a loss.
+- A rule that ends `under the minimum of 16` accepts nothing at another minimum, so a lower one may
+  fail where 16 passes. Write `under the minimum of *` to accept the fault at any.
 
-**Time and memory:**
+**Some programs are hard to measure.**
+- It takes root to read the maps of a program that changes its user or makes itself undumpable. The
+  kernel needs `CONFIG_PROC_CHILDREN`, as the usual distributions' have.
 - Tens of thousands of double mappings of one file take minutes.
 - Hundreds of lightly busy workers are slow to settle, and may time out.
 - Every worker's map is kept. 200 workers with 1,000 mappings each take 5 GB, and a 1.7 GB sample.
 - `--save` into a missing folder only fails after all of the launches, and then prints no report.
 
-## What's proved
+## What's proved, and what's only tested
 
-The proofs start from maps that have already been read, and end at the findings or the exit code of
-a run that finishes. These steps are only tested, and everything below relies on them:
-- Passing on the options and files that you give, and printing the report.
-- Deciding which program a process belongs to and what it's called, whichever file starts first.
-- Dividing a map into regions, which has the limits above.
+The proofs start from maps that have been read, divided into regions and given to their programs,
+and they end at the findings and the exit code of a run that finishes. They're about a run with no
+`accept` rule, except where they mention rules.
 
-Below, a region's address is its start, or a stack's top, and a file that a `same` rule matches goes
-by its new path. Passing, failing and exit codes are for a run with no `accept` rule, except where a
-line speaks of a team's rules.
+**These things are proved of one sample.**
+- Every region is either matched, at addresses that it really had, or listed. It's measured at most
+  once in each launch, and another worker with just the same layout changes no verdict.
+- The varying bits and the groups are exact, and SHOWN is never more than the places support.
+- The exit code is 1 exactly when there's a fault, and 0 exactly when there's no fault or doubt.
+- A matched region with one address in 8 or more observations is a fault. No program passes if some
+  region starts at one address in every observation, whatever it's called.
+- Code that a process can write, directly or through a second mapping, always fails, and none is
+  found in a sample that has none.
+- With `--min-bits`, no program passes with a matched region that counts too few bits. Adding or
+  raising the minimum never makes a pass, unless a rule accepts a fault only at the higher one.
 
-**Workers**
-- However many workers there are, a region is measured at most once for each launch.
-- Another worker with just the same layout as an older process of its launch changes nothing that's
-  judged or compared, so no verdict and no count of writable code. Workers whose maps have changed
-  since the fork are only tested.
+**These things are proved of a comparison.**
+- Any loss gives exit code 1, and a sample that's compared with itself has lost nothing.
+- Every fault is a loss, unless the baseline had it or a worse one in that region or its
+  predecessor, or was too small to show it. Writable code may also be known by a like name, or by a
+  temporary file's folder. Data's fault never excuses one in code.
+- It's a loss if most launches have more mappings of known writable code than the baseline ever did.
+- A release doesn't pass if a program of the baseline has no partner with a like name.
+- Nor does it pass if the lowest copy of its anonymous code, or of unmatched code that kept its
+  name, is found to have lost bits or places, or is too rare to compare.
+- Bits below either release's page size are never blamed for lost bits or places, and two regions
+  are only said to have begun moving together if page alignment alone wouldn't explain it.
 
-**Regions**
-- Every region of every process is matched or listed, under its own name or one that gives its
-  address. No name is listed twice, and a match only has addresses that the region had in those
-  launches.
-- A file or a labeled region that's at just one address in each observation is always matched.
-- The varying bits are exactly those that differed between launches. SHOWN is never more than the
-  number of places supports.
-- A matched region is called fixed exactly when there are 8 or more observations and it has one
-  address in all of them. That's always a fault.
-- Two moving regions share a group exactly when they keep a constant distance in every launch.
+**These things are proved whatever the rules.**
+- A finding counts unless an `accept` matches both its program and its line, and every finding is
+  handed to the report.
+- No program passes with under 8 observations, or 32 with `--min-bits`, and no comparison passes
+  with under 32 launches on either side.
+- `same` changes only paths, and never hides that a sample has writable code.
+- Each launch that starts is told to stop.
 
-**Without a baseline**
-- The exit code is 1 exactly when there's a fault, and 0 exactly when there's no fault and no doubt.
-- If any process of any launch has a mapping that's writable and executable, or code that it can
-  write through a second, shared mapping, the exit code is 1. Writable code is never found in a
-  sample that has none.
-- No program passes with under 8 observations, or with a matched region that's fixed.
-- No program passes if every observation has a region that starts at one address, whatever it's
-  called. Whether that's a fault or a doubt is only tested. Memory that always covers an address,
-  but starts at different ones, may pass.
+**Everything else is only tested,** including the steps that those proofs rely on.
+- The tests cover options, files, /proc, settling, saving, the report's wording, reading and
+  matching rules, and that no process is left running.
+- They cover how a map is divided into regions, which program a process belongs to and what it's
+  called, and workers whose maps have changed since the fork.
+- They cover which names are alike, which files are temporary, which regions have code or are known
+  by their address, and which page size is taken.
+- They cover which doubts are raised and excused, following a library to a new name, and that a
+  baseline excuses all that it should.
+- They cover the noticing of repeats, lost bits, fewer places and regions that begin to move
+  together.
 
-**With a baseline**
-- Any loss gives exit code 1.
-- A pass takes 32 launches on each side, and 32 observations of every program. A program that's new
-  in the release only needs 8.
-- The "lowest copy" of some code is exactly its lowest start in each launch that has it, leaving out
-  regions that are known by their address. Which those are, and which page size is taken, are only
-  tested.
-- If a program has that code in both releases, it never passes when the lowest copy is found to have
-  lost bits or places, or is in under 32 launches of either. That's proved for anonymous code, and
-  for code that the baseline couldn't match and that kept its name and offset. Renamed libraries are
-  only tested, as is finding the loss, and whether the exit code is then 1 or 3.
-- A sample that's compared with itself has lost nothing, and passes if each of its programs has 32
-  observations, and 32 of all its code, named or anonymous. That a second sample of the same build
-  passes is only tested, and it may not if the build has code in a file with a random name.
-- If the baseline had 8 observations of each program (32 with `--min-bits`) and no faults, any fault
-  is a loss. If it had no writable code, any is a loss.
-- Each program of the baseline has a partner of its own with a like name, or else a finding says
-  that it has gone or was compared under another name, which stops a pass.
-- A program is only compared with the baseline's of the same name, or with one that has gone. Each
-  of its faults is a loss, unless that program excuses it:
-  - A fixed region was fixed there, or a repeating one was fixed or repeating, or the program had
-    under 8 observations.
-  - A region with too few bits had too few there, or was fixed or repeating, or the program had
-    under 32 observations.
-  - Writable code was writable in the same way there, under a like name, or both are temporary files
-    in one folder.
-- The region that excuses a fault has the same name, or has a like name and has gone. Fixed
-  anonymous memory is named by its address alone. A region with code is only excused by one that had
-  code. Finding which regions have code is only tested, and so is the same rule for doubts.
-- Each process's mappings of writable code are counted exactly. If more than half of a program's
-  launches have a process with more mappings of known code than any in the baseline, that's a loss,
-  whether they're counted by exact names, by like names or by temporary files' folders. That nothing
-  less is called an increase is proved for given counts and for a release against itself, and is
-  otherwise only tested.
-- A bit below either release's page size is never reported as lost, and has no effect on whether a
-  region has lost bits or places.
-- Two regions are only said to have a new tie if they keep a constant distance now, and wouldn't
-  have kept one in the baseline, even with the larger of each one's page sizes.
-
-Which names of programs or files are alike, which files are temporary, and what a mapping's owner is
-called, are only tested.
-
-**With `--min-bits`.** That the baseline's faults excuse all that they should is only tested.
-- The bits that moved are exactly the varying bits whose value is no more than the distance from the
-  region's lowest address to its highest. So a few stray launches can add many.
-- The bits that count are exactly those, and the bits from 12 up to the region's page size. Finding
-  that size is only tested.
-- A matched region has the fault exactly when it `moves`, has 32 observations and counts fewer than
-  N bits. The fault gives the number that moved. Without a baseline, no program passes with a
-  matched region that counts fewer.
-- Nothing that's matched or measured changes, and no other fault or doubt goes away.
-- No program in the release passes with under 32 observations, with any baseline and any rules.
-- Without a baseline, adding the option never makes a pass, whatever the rules. Nor does raising it,
-  unless the rules would accept some region's fault at the higher minimum and not at the lower.
-
-**With rules.** Reading the rules, whether a pattern matches a text, and how a finding is worded are
-only tested.
-- A finding counts unless an `accept` matches both its program and its line. An `it takes` line
-  always counts.
-- Without a baseline, the exit code is 1 exactly when a fault counts, and otherwise 3 exactly when a
-  doubt does. With one, the same goes for losses, and for what couldn't be compared. A loss of
-  places counts even if lost bits hide it, but that it's noticed is only tested.
-- Every finding is handed to the report, accepted or not. That it's printed there with the right
-  reason, and that the measurements are the same, is only tested.
-- No rules pass a program in the release with under 8 observations, a comparison with under 32
-  launches on either side, or a program that's compared with the baseline's when either has under 32
-  observations.
-- `same` changes only paths, each to the pattern of the first rule that matches it, and never the
-  path of a process's own executable. A sample that had writable code still has some.
-- The check for two paths of one rule in an observation misses none. That it refuses nothing else,
-  and that both samples are checked and renamed, is only tested. So is the list of unused rules.
-
-**Launching**
-- Each launch that starts is told to stop, however it ends, and isn't used if it wasn't seen to end
-  in time. That this leaves no process running is only tested.
-
-## What's only tested
-
-Besides what's named above:
-
-- Reading /proc, and deciding that a launch has settled.
-- When a region is recognized by its address, because its name, size or offset changes.
-- That an unmatched library is a doubt, and so is an address that unmatched regions are often at.
-- Following a program or a library to a new name or folder, and that the comparison is inconclusive
-  if like names get in the way.
-- That lost bits, fewer places and new ties are noticed, and that a new doubt stops a pass.
-- The thresholds for repeated addresses, lost bits and new ties. They're statistical, so a loss of
-  one bit may be missed, and a false alarm is possible. It's rare unless a region has few places.
-- Saving a sample, reading it back, and refusing to save over a program or the rules file.
-
-The scripts in test/ build real programs with known faults, and need a C compiler.
+The scripts in test/ build real programs with known faults, and need a C compiler. Labeled memory,
+such as `[anon:jit]`, has only been tried in made-up maps, and a program that changes its user
+hasn't been tried.
