@@ -168,6 +168,7 @@ pub fn analyze(launches: [Launch], min_bits: MinBits? = none) -> List<Analysis> 
   // None is reported unless the sample has some.
   claim has_writable_code(launches) == result.any(program => program.writable_code.size > 0)
 
+  // With `map`, the prover can't follow two analyses of one sample, as the lemmas above need.
   found = programs.find(launches)
   analyses = List.filled_by(found.size, at => analyze_program(found[at], min_bits))
   prove every launch in launches {

@@ -82,6 +82,7 @@ pub fn find_new(before: Analysis, after: Analysis, names: EarlierNames) -> Unexc
     result.faults.has(fault) or is_excused(fault, before, after)
   }
 
+  claim every fault in result.faults { after.faults().has(fault) }
   claim if is_seen_to_be_faultless(before, after.min_bits) {
     result.faults.size == after.faults().size
   }
