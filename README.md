@@ -111,21 +111,21 @@ that begin with `#` are ignored.
     same /tmp/ffi* (deleted)
     accept server: /tmp/ffi* (deleted) is writable and executable because SEC-14
 
-A pattern matches a whole text, and `*` stands for any run of characters without a space, or none.
-Where several rules match, the first applies. Rules that did nothing are listed under
-`Unused rules:`, and change no exit code.
+A pattern matches a whole text. `*` stands for any run of characters without a space, or none, and
+other characters stand for themselves. Where several rules match, the first applies. Rules that did
+nothing are listed under `Unused rules:`, and change no exit code.
 
 **`accept PROGRAM: FINDING because REASON`** accepts a finding that you have reviewed. PROGRAM is a
 pattern for the program's name in the report, and FINDING is one for the finding's line. That line
-is still printed, with the reason, but no longer counts toward the exit code. The lines that begin
-`it takes`, on too few observations, can't be accepted.
+is still printed, ending with `(accepted: REASON)`, but no longer counts toward the exit code. The
+lines that begin `it takes`, on too few observations, can't be accepted.
 
 **Careful: a `*` also accepts future findings.** The first rule above accepts any anonymous memory
 that a later release fixes at any address, and not just the heap that you reviewed. Write out as
 much of a finding as you can.
 
-If the first program of a release has a new name, the comparison is inconclusive at best, with this
-line:
+If a release's first program is renamed in more than digits and punctuation, the comparison is
+inconclusive at best, with this line:
 
     it's compared with the baseline's authd, which has another name
 
@@ -155,8 +155,8 @@ they aren't one file, and the exit code is 2.
 
 **A loss may go unseen.**
 - Anonymous data may lose bits, and so may any copy of some code but the lowest.
-- A few stray launches hide lost bits, and so do a few hundred places that are far apart. The tests
-  are statistical, so the loss of one bit may be missed too.
+- A few stray launches hide lost bits, and so do a few hundred places that are far apart. The
+  thresholds are statistical, so the loss of one bit may be missed too.
 - A library with a hash in its name is only listed as gone and new. So is anonymous code that
   becomes shared or goes on huge pages. Either may lose its bits.
 - A new helper that runs the server's own file, and starts first, is compared in the server's place.
@@ -211,7 +211,7 @@ The proofs start from maps that have been read, divided into regions and given t
 and they end at the findings and the exit code of a run that finishes. They're about a run with no
 `accept` rule, except where they mention rules.
 
-**These things are proved of one sample.**
+**These things are proved of a report without a baseline.**
 - Every region is either matched, at addresses that it really had, or listed. It's measured at most
   once in each launch, and another worker with just the same layout changes no verdict.
 - The varying bits and the groups are exact, and SHOWN is never more than the places support.
@@ -230,16 +230,17 @@ and they end at the findings and the exit code of a run that finishes. They're a
   temporary file's folder. Data's fault never excuses one in code.
 - It's a loss if most launches have more mappings of known writable code than the baseline ever did.
 - A release doesn't pass if a program of the baseline has no partner with a like name.
-- Nor does it pass if the lowest copy of its anonymous code, or of unmatched code that kept its
-  name, is found to have lost bits or places, or is too rare to compare.
+- Nor does it pass if the lowest copy of code that both releases have is found to have lost bits or
+  places, or is too rare to compare. That covers anonymous code, and code that the baseline couldn't
+  match and that kept its name and offset.
 - Bits below either release's page size are never blamed for lost bits or places, and two regions
   are only said to have begun moving together if page alignment alone wouldn't explain it.
 
 **These things are proved whatever the rules.**
 - A finding counts unless an `accept` matches both its program and its line, and every finding is
   handed to the report.
-- No program passes with under 8 observations, or 32 with `--min-bits`, and no comparison passes
-  with under 32 launches on either side.
+- No program of the release passes with under 8 observations, or 32 with `--min-bits`, and no
+  comparison passes with under 32 launches on either side.
 - `same` changes only paths, and never hides that a sample has writable code.
 - Each launch that starts is told to stop.
 
